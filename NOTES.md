@@ -1,0 +1,18 @@
+# Notes
+
+## Open questions
+- **What is a section?** The spec doesn't say. Each draft is one, and in Markdown each `#` heading
+  starts another. `--heading-level` changes that.
+- **Does a conflict cross sections?** Taken as yes, since the folder is one proposal. An acronym with
+  two meanings anywhere in it is listed in every section that uses it.
+- **Can a familiar acronym be single-use or conflicting?** Taken as yes, since the spec only excuses
+  it from being undefined.
+
+## Rules that must always hold
+1. Every definition in the glossary is quoted exactly from my drafts.
+2. Two different meanings of an acronym are never merged into one.
+3. An acronym on my familiar list is never flagged as undefined.
+4. Use counts and first positions are what a plain scan of my drafts gives.
+5. If a reviewer who reads only one section would meet an unfamiliar acronym before its explanation,
+   I'm told.
+6. A draft that couldn't be read never passes for a clean one.
