@@ -16,3 +16,10 @@
 5. If a reviewer who reads only one section would meet an unfamiliar acronym before its explanation,
    I'm told.
 6. A draft that couldn't be read never passes for a clean one.
+
+## Other rules
+- A word is a run of letters that have a case, accents, digits and `&`. So `NSF's`, `NSF-funded` and
+  `COVID-19` use NSF and COVID, `R&D` is one acronym, and `U.S.` is none.
+- A word of more than 32 bytes, such as a gene sequence, isn't an acronym.
+- A final `s` after a capital from A to Z or a digit is a plural. Otherwise case matters, so DoE and
+  DOE are two acronyms.
