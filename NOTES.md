@@ -23,3 +23,9 @@
 - A word of more than 32 bytes, such as a gene sequence, isn't an acronym.
 - A final `s` after a capital from A to Z or a digit is a plural. Otherwise case matters, so DoE and
   DOE are two acronyms.
+- Every word of a definition but the small ones (listed in src/letters.stet) has to give the acronym
+  its initial. So "Centers for Disease Control and Prevention (CDC)" isn't recognized, and belongs
+  on the familiar list.
+- A definition has at most three words for each byte of its acronym, and doesn't contain the acronym.
+  It may wrap onto the next line, but doesn't cross a sentence, a paragraph or a list item.
+- In a compound such as `LC-MS`, each acronym is defined by its own words.

@@ -26,7 +26,7 @@ pub inline fn each_use(index: Index, span: Span, visit: fn(Str, Size)) {
     inner_capital = index.find(from, span.end, block => block.capitals & ~block.word_starts)
     if inner_capital == span.end { break }
 
-    word = index.last_word(inner_capital) else panic("a capital is part of a word")
+    word = index.last_word(from, inner_capital) else panic("a capital is part of a word")
     if name_of(index, word) is some(name) { visit(name, word.start) }
     from = word.end
   }

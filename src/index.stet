@@ -38,17 +38,18 @@ pub inline fn Index.find(self, from: Size, to: Size, mask: fn(Block) -> u64) -> 
   min(number * block_size + bits.trailing_zeros(), to)
 }
 
-// Returns the last position before `to` whose bit is set.
-pub inline fn Index.find_last(self, to: Size, mask: fn(Block) -> u64) -> Size? {
+// Returns the last position in `from..to` whose bit is set.
+pub inline fn Index.find_last(self, from: Size, to: Size, mask: fn(Block) -> u64) -> Size? {
   var number = to / block_size
   var bits = mask(@blocks[number]) & bits_below(to)
   while bits == 0 {
-    if number == 0 { return none }
+    if number * block_size <= from { return none }
     number -= 1
     bits = mask(@blocks[number])
   }
 
-  number * block_size + bits.bit_width() - 1
+  position = number * block_size + bits.bit_width() - 1
+  if position >= from { position } else { none }
 }
 
 // Counts the bits that are set in a span.
@@ -68,9 +69,9 @@ pub inline fn Index.first_word(self, from: Size, to: Size) -> Span? {
   if start == to { none } else { @word_from(start) }
 }
 
-// Returns the last word that starts before `to`.
-pub inline fn Index.last_word(self, to: Size) -> Span? {
-  @word_from(try @find_last(to, block => block.word_starts))
+// Returns the last word that starts in `from..to`.
+pub inline fn Index.last_word(self, from: Size, to: Size) -> Span? {
+  @word_from(try @find_last(from, to, block => block.word_starts))
 }
 
 inline fn Index.word_from(self, start: Size) -> Span {

@@ -72,8 +72,8 @@ test "searches and counts match plain ones" (indent: Indent, pieces: List<Piece>
   facts = plain_facts(text)
   expect index.find(from, to, block => block.capitals)
     == from + (facts[from..to].find_where(byte => byte.is_capital) else to - from)
-  expect index.find_last(to, block => block.capitals)
-    == facts[..to].find_last_where(byte => byte.is_capital)
+  expect index.find_last(from, to, block => block.capitals)
+    == facts[from..to].find_last_where(byte => byte.is_capital).map(at => from + at)
   expect index.count(Span { start: from, end: to }, block => block.capitals)
     == facts[from..to].count(byte => byte.is_capital)
 }
@@ -81,6 +81,6 @@ test "searches and counts match plain ones" (indent: Indent, pieces: List<Piece>
 test "words are found in both directions" {
   index = Index("“R&D” café")
   expect index.text_of(try index.first_word(0, 5)) == "R&D"
-  expect index.text_of(try index.last_word(index.text.size)) == "café"
-  expect index.first_word(0, 3) is none and index.last_word(3) is none
+  expect index.text_of(try index.last_word(0, index.text.size)) == "café"
+  expect index.first_word(0, 3) is none and index.last_word(0, 3) is none
 }

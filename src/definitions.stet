@@ -1,0 +1,134 @@
+// Pairs acronyms with their definitions, which are written as "long form (LF)" or "LF (long form)".
+import ./acronyms
+import ./index { Index, Span }
+import ./letters { Matcher }
+import ./phrases
+
+// A definition has at most this many words for each byte of its acronym.
+const nearby_words_per_byte = 3
+
+// `at` is where the acronym is, and `quote` is where its long form is.
+pub data Definition { name: Str, at: Size, quote: Span }
+
+// Returns the definitions in a span, in the order of their acronyms.
+pub fn find_all(index: Index, span: Span) -> List<Definition> {
+  var found = List<Definition>(), from = span.start
+  var parenthesis = index.find(from, span.end, block => block.parentheses)
+  while parenthesis < span.end {
+    // No phrase has a parenthesis in it, so each search stays between two of them.
+    before = Span { start: from, end: parenthesis }
+    from = parenthesis + 1
+    parenthesis = index.find(from, span.end, block => block.parentheses)
+    if index.text[before.end] == '(' and parenthesis < span.end {
+      found.append(around_parenthesis(index, before, Span { start: from, end: parenthesis }))
+    }
+  }
+
+  found
+}
+
+const short_form_ends = ascii_set(",;)")
+const long_form_ends = ascii_set(";)")
+
+fn around_parenthesis(index: Index, before: Span, inside: Span) -> List<Definition> {
+  from index
+
+  if first_clause(index, inside, short_form_ends) is some(short) {
+    found = pair(index, short, before)
+    if not found.is_empty() { return found }
+  }
+
+  long = first_clause(index, inside, long_form_ends) else return []
+  found = pair(index, before, long)
+
+  // A remark whose last words happen to fit, as in "AI (which is also important)", defines nothing.
+  first = found.first() else return []
+  if has_only_small_words(index, long.start, first.quote.start) { found } else { [] }
+}
+
+// Leaves out what follows a definition in its parentheses, as in "(NSF; see below)".
+inline fn first_clause(index: Index, inside: Span, ends: AsciiSet) -> Span? {
+  size = try index.text[inside.start..inside.end + 1].find_in(ends)
+  Span { start: inside.start, end: inside.start + size }
+}
+
+// Pairs the acronym at the end of `short` with the words at the end of `long`. In a compound such
+// as RT-PCR, each acronym gets its own words.
+fn pair(index: Index, short: Span, long: Span) -> List<Definition> {
+  from index
+
+  var found = List<Definition>()
+  var part = phrases.last_word(index, short.start, short.end, :beside_parenthesis) else return found
+  if not has_acronym(index, short.start, part) { return found }
+
+  var last = phrases.last_word(index, long.start, long.end, :beside_parenthesis) else return found
+  loop {
+    name = acronyms.name_of(index, part)
+    if words_for(index, name else index.text_of(part), long.start, last) is some(quote) {
+      if name is some(acronym) {
+        found.push(Definition { name: acronym, at: part.start, quote })
+      }
+
+      last = last_main_word(index, long.start, quote.start) else break
+    } else if name is not none {
+      break
+    }
+
+    part = phrases.last_word(index, short.start, part.start, :in_compound) else break
+  }
+
+  found.reverse()
+  found
+}
+
+// Whether the compound that ends with this word has an acronym in it.
+fn has_acronym(index: Index, from: Size, last: Span) -> Bool {
+  var part = last
+  while acronyms.name_of(index, part) is none {
+    part = phrases.last_word(index, from, part.start, :in_compound) else return false
+  }
+
+  true
+}
+
+// Returns the words that end with `last` and spell `name`. If there's a choice, it takes the most
+// words, but doesn't start with a small word unless it has to.
+fn words_for(index: Index, name: Str, from: Size, last: Span) -> Span? {
+  if name.size > acronyms.max_name_bytes { return none }
+  is_number = name.bytes.all(byte => byte.is_digit())
+  if is_number and index.text_of(last).ends_with(name) { return last }  // as 19 stands for 2019
+
+  var matcher = Matcher(name), word = last, best: Span? = none
+  for _ in 0..nearby_words_per_byte * name.size {
+    if acronyms.name_of(index, word) == name { break }  // An acronym doesn't explain itself.
+    text = index.text_of(word)
+    if matcher.prepend(text) and (best is none or not letters.is_small_word(text)) {
+      best = Span { start: word.start, end: last.end }
+    }
+
+    if matcher.is_finished() { break }
+    word = phrases.last_word(index, from, word.start, :in_phrase) else break
+  }
+
+  best
+}
+
+// Returns the last word of the phrase before `to` that isn't a small one.
+fn last_main_word(index: Index, from: Size, to: Size) -> Span? {
+  var word = try phrases.last_word(index, from, to, :in_phrase)
+  while letters.is_small_word(index.text_of(word)) {
+    word = try phrases.last_word(index, from, word.start, :in_phrase)
+  }
+
+  word
+}
+
+fn has_only_small_words(index: Index, from: Size, to: Size) -> Bool {
+  var at = from
+  while index.first_word(at, to) is some(word) {
+    if not letters.is_small_word(index.text_of(word)) { return false }
+    at = word.end
+  }
+
+  true
+}

@@ -1,0 +1,99 @@
+import ./plain_scan
+
+fn defined_in(text: Str) -> Text {
+  index = Index(text)
+  found = find_all(index, Span { start: 0, end: text.size })
+  found.map(each_one => "{each_one.name}={index.text_of(each_one.quote)}").join("|")
+}
+
+const nsf = "NSF=National Science Foundation"
+
+test "the acronym may be in the parentheses" {
+  inside =
+    each("NSF", "NSFs", "NSF’s", "“NSF”", "**NSF**", "hereafter NSF", "NSF; Li (2020)", "NSF, 1")
+  expect defined_in("We thank the new National Science Foundation ({inside}) for it.") == nsf
+}
+
+test "the long form may be in the parentheses" {
+  inside = each("", "the ") + "National Science Foundation" + each("", "; see below")
+  expect defined_in("We thank {each("NSF", "NSF's", "*NSF*", "non-NSF")} ({inside}).") == nsf
+}
+
+test "what surrounds a long form isn't quoted" {
+  expect defined_in("the National Science Foundation's (NSF) aims") == nsf
+  expect defined_in("the **National Science Foundation**\n(NSF)") == nsf
+  expect defined_in("(with the National Science Foundation (NSF))") == nsf
+}
+
+test "a long form is quoted as it's written" {
+  long = each(
+    "Women’s  Health\r\n  Initiative",
+    "water, health, and income",
+    "well-being health/illness",
+    "W. H. Irwin",
+  )
+  name = if long.starts_with("well") { "WBHI" } else { "WHI" }
+  expect defined_in("Our {long} ({name})") == "{name}={long}"
+}
+
+test "of several matches, the one with the most main words wins" {
+  expect defined_in("for social services (SS)") == "SS=social services"
+  expect defined_in("an amino acid (AA)") == "AA=amino acid"
+  expect defined_in("an analysis (ANA)") == "ANA=analysis"
+  expect defined_in("used in in vitro fertilization (IVF)") == "IVF=in vitro fertilization"
+}
+
+test "each acronym of a compound gets its own words" {
+  expect defined_in("liquid chromatography with mass spectrometry (LC-MS)")
+    == "LC=liquid chromatography|MS=mass spectrometry"
+  expect defined_in("LC/MS (liquid chromatography–mass spectrometry)")
+    == "LC=liquid chromatography|MS=mass spectrometry"
+  expect defined_in("coronavirus disease 2019 (COVID-19)") == "COVID=coronavirus disease"
+  expect defined_in("interleukin-6 (IL-6)") == "IL=interleukin"
+  expect defined_in("single-cell RNA sequencing (scRNA-seq)") == "scRNA=single-cell RNA"
+  expect defined_in("a co-principal investigator (Co-PI)") == "PI=principal investigator"
+}
+
+test "a phrase ends at the end of a sentence, a paragraph or a list item" {
+  gap = each(". ", ": ", "; ", "—", "\n\n", "\r\n\r\n", "\n- ", "\n* ", " | ", ") ", "\r", "\u{1b}")
+  expect defined_in("National{gap}Science Foundation (NSF)") == ""
+  expect defined_in("National Science Foundation{gap}(NSF)") == ""
+}
+
+expect defined_in("our funder (NSF)") == ""
+expect defined_in("National Science Foundation (NSF") == ""
+expect defined_in("the NSF (NSF) and HIV (HIV-1) and PIs (PI)") == ""
+expect defined_in("AI (which is also important)") == ""
+expect defined_in("Office of the Director (OD)") == "OD=Office of the Director"
+expect defined_in("Grants to and from the Director (GD)") == "GD=Grants to and from the Director"
+expect defined_in("Grants to, by and from the Director (GD)") == ""
+
+table Token | text: Str {
+  short     | "AB"
+  compound  | "AB-BAs"
+  alpha     | "alpha "
+  beta      | "Béta "
+  both      | "alpha beta "
+  small     | "and "
+  owner     | "'s "
+  stop      | ". "
+  newline   | "\n"
+  open      | " ("
+  close     | ") "
+  explained | "(AB)"
+}
+
+test "each definition is of a real use, beside it, and in order" (tokens: List<Token>) {
+  text = tokens.map(token => token.text).join("")
+  uses = plain_scan.uses_in(text)
+  var previous = -1
+  for definition in find_all(Index(text), Span { start: 0, end: text.size }) {
+    Span { start, end } = definition.quote
+    expect definition.at > previous
+    expect uses.any(use => use.name == definition.name and use.at == definition.at)
+    expect text[start].lower_ascii() == definition.name[0].lower_ascii()
+    between = text[min(start, definition.at)..max(end, definition.at)]
+    expect between.count("(") == 1 and not between.has(')')
+    previous = definition.at
+  }
+}
