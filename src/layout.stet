@@ -1,0 +1,72 @@
+// Finds a draft's sections, and its titles that are written in capitals.
+import ./index { Index, Span }
+
+// Markdown headings with up to this many #s start sections. At 0, none does.
+pub type HeadingLevel = Int where 0 <= it <= 6
+
+// A section includes its heading. Text before a draft's first heading has none.
+pub data Section { heading: Str?, span: Span }
+
+pub data Layout {
+  sections: List<Section>,
+
+  // Lines such as "SPECIFIC AIMS", whose words look like acronyms.
+  capital_titles: List<Span>,
+}
+
+pub fn of(index: Index, level: HeadingLevel) -> Layout {
+  text = index.text
+  whole = Span { start: 0, end: text.size }
+  var sections: List<Section> = [Section { heading: none, span: whole }]
+  var capital_titles = List<Span>(), fence: Str? = none, follows_blank = true, start: Size = 0
+  while start < text.size {
+    span = Span { start, end: index.find(start, text.size, block => block.newlines) }
+    line = index.text_of(span).trim()
+    start = span.end + 1
+    starts_paragraph = replace(edit follows_blank, line.is_empty())
+    if fence is some(opening) {
+      if closes_fence(line, opening) { fence = none }
+      continue
+    }
+
+    fence = opening_fence(line)
+    heading = heading_of(line)
+    if heading is some(found) and found.level <= level {
+      sections[sections.size - 1].span.end = span.start
+      sections.push(Section { heading: found.title, span: Span { ..span, end: text.size } })
+    }
+
+    may_be_title = heading is not none or (starts_paragraph and not is_row_or_item(line))
+    if may_be_title and is_in_capitals(index, span) { capital_titles.push(span) }
+  }
+
+  if sections.size > 1 and index.text_of(sections[0].span).is_blank() { _ = sections.remove(0) }
+  Layout { sections, capital_titles }
+}
+
+data Heading { level: Int, title: Str }
+
+fn heading_of(line: Str) -> Heading? {
+  level = line.skip(0, "#")
+  if not (1 <= level <= 6) or line.get(level) is not some(' ' | '\t') { return none }
+  Heading { level, title: line[level..].trim() }
+}
+
+// Returns the run of backticks or tildes that opens a block of code, in which # starts no heading.
+fn opening_fence(line: Str) -> Str? {
+  size = max(line.skip(0, "`"), line.skip(0, "~"))
+  if size >= 3 and not line[size..].has(line[0]) { line[..size] } else { none }
+}
+
+fn closes_fence(line: Str, opening: Str) -> Bool {
+  line.starts_with(opening) and line.bytes.all(byte => byte == opening[0])
+}
+
+fn is_row_or_item(line: Str) -> Bool {
+  line.starts_with("|") or ["- ", "* ", "+ ", "•"].any(bullet => line.starts_with(bullet))
+}
+
+fn is_in_capitals(index: Index, line: Span) -> Bool {
+  index.find(line.start, line.end, block => block.lower_case) == line.end
+    and index.find(line.start, line.end, block => block.capitals) < line.end
+}

@@ -1,0 +1,39 @@
+fn headings_in(text: Str, level: HeadingLevel = 1) -> Text {
+  of(Index(text), level).sections.map(section => section.heading else "(none)").join("|")
+}
+
+fn titles_in(text: Str) -> Text {
+  index = Index(text)
+  of(index, 1).capital_titles.map(span => index.text_of(span)).join("|")
+}
+
+const outline = "Intro\n# Aims\r\n## First\ntext\n# Budget"
+
+expect headings_in(outline, 0) == "(none)"
+expect headings_in(outline, 1) == "(none)|Aims|Budget"
+expect headings_in(outline, 2) == "(none)|Aims|First|Budget"
+expect headings_in("") == "(none)"
+expect headings_in("\n \n# Aims\n") == "Aims"
+expect headings_in("#1 priority\n#\n####### Deep", 6) == "(none)"
+expect headings_in("# A\n````sh\n# no\n```\n# no\n````\n~~~\n# no\n~~~\n# B") == "A|B"
+expect headings_in("# A\n```code``` in a line\n# B") == "A|B"
+
+expect titles_in("SPECIFIC AIMS\nWe use\nPCR.\n## BUDGET\n\n**2. APPROACH**")
+  == "SPECIFIC AIMS|## BUDGET|**2. APPROACH**"
+
+expect titles_in("# NSF budget\n\n- PCR\n\n| NIH | 5 |\n\n2020") == ""
+
+table Line | text: Str {
+  top      | "# Top"
+  below    | "## Below"
+  blank    | ""
+  fence    | "```"
+  prose    | "Some NSF text"
+}
+
+test "every word is in exactly one section" (lines: List<Line>, level: HeadingLevel) {
+  text = lines.map(line => line.text).join("\n")
+  index = Index(text)
+  sections = of(index, level).sections
+  expect sections.map(section => index.text_of(section.span)).join("").trim() == text.trim()
+}
