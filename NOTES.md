@@ -29,5 +29,5 @@
 - A definition has at most three words for each byte of its acronym, and doesn't contain the acronym.
   It may wrap onto the next line, but doesn't cross a sentence, a paragraph or a list item.
 - In a compound such as `LC-MS`, each acronym is defined by its own words.
-- A Markdown heading is a line that starts with `#` marks and a space, outside fenced code. An
+- A Markdown heading is a line whose first word is one to six `#` marks, outside fenced code. An
   underlined heading starts no section. A heading is read as part of its section.

@@ -48,7 +48,7 @@ data Heading { level: Int, title: Str }
 
 fn heading_of(line: Str) -> Heading? {
   level = line.skip(0, "#")
-  if not (1 <= level <= 6) or line.get(level) is not some(' ' | '\t') { return none }
+  if not (1 <= level <= 6) or line.get(level) is not (none | some(' ' | '\t')) { return none }
   Heading { level, title: line[level..].trim() }
 }
 
