@@ -31,3 +31,8 @@
 - In a compound such as `LC-MS`, each acronym is defined by its own words.
 - A Markdown heading is a line whose first word is one to six `#` marks, outside fenced code. An
   underlined heading starts no section. A heading is read as part of its section.
+- Two definitions mean the same only if they have the same words, apart from case, punctuation, `&`
+  for "and", and one word's regular plural. A singular and its plural are both quoted.
+- A heading or a paragraph's first line that has no lower-case letter is a title, unless it's a list
+  item or a table row. A word that's only found in titles, and is never defined, isn't checked.
+- The Roman numerals II to XII aren't acronyms, unless a draft defines them.

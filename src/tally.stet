@@ -3,12 +3,13 @@ import ./acronyms
 import ./definitions
 import ./index { Index, Span }
 import ./layout
+import ./meanings
 
 // Both count from 1, and columns count characters.
 pub data Position { line: Int, column: Int }
 
 // `position` is where the acronym is, beside its long form.
-pub data Definition { quote: Text, position: Position }
+pub data Definition { quote: Text, wording: Text, position: Position }
 
 pub data Usage {
   first: Position,
@@ -37,7 +38,8 @@ pub fn sections_of(file: Str, text: Str, level: layout.HeadingLevel) -> List<Sec
 
       if pending.first() is some(definition) and definition.at == at {
         quote = index.text_of(definition.quote)
-        usage.definitions.push(Definition { quote, position: cursor.move_to(index, at) })
+        wording = meanings.wording_of(quote)
+        usage.definitions.push(Definition { quote, wording, position: cursor.move_to(index, at) })
         pending = pending[1..]
       }
     })

@@ -29,7 +29,11 @@ test "a definition is kept with its position" {
     first: Position { line: 1, column: 1 },
     count: 2,
     definitions: [
-      Definition { quote: "principal\ninvestigator", position: Position { line: 3, column: 15 } },
+      Definition {
+        quote: "principal\ninvestigator",
+        wording: "principal investigator",
+        position: Position { line: 3, column: 15 },
+      },
     ],
     is_in_prose: true,
   }

@@ -1,0 +1,32 @@
+fn summary_of(drafts: [Str]) -> List<Text> {
+  var sections = List<Section>()
+  for number, text in drafts { sections.append(tally.sections_of("{number}", text, 1)) }
+  glossary = of(sections)
+  lines = glossary.entries.map((name, entry) => {
+    quotes = entry.meanings.map(meaning => meaning.quotes.map(quote => quote.text).join(" = "))
+    "{name} {entry.count} {entry.first.file}:{entry.first.position.line} [{quotes.join(" / ")}]"
+  })
+
+  lines + glossary.title_words.map(word => "title {word}")
+}
+
+expect summary_of(["no acronyms", "\nNSF\n# B\nNSF", "NSF"]) == ["NSF 3 1:2 []"]
+
+test "conflicting meanings are kept apart, even in one section" {
+  expect summary_of([
+    "avian influenza (AI) or AI (artificial intelligence)",
+    "Avian Influenza (AI)",
+  ]) == ["AI 3 0:1 [avian influenza / artificial intelligence]"]
+}
+
+test "a plural shares its singular's meaning, and both are quoted" {
+  expect summary_of(["principal investigators (PIs)", "Principal Investigator (PI)"])
+    == ["PI 2 0:1 [principal investigators = Principal Investigator]"]
+}
+
+test "a word of a title is an acronym only if the drafts use or define it as one" {
+  expect summary_of(["# NSF AIMS\n\nDATA PLAN (DP)", "The NSF agrees."])
+    == ["NSF 2 0:1 []", "DP 1 0:3 [DATA PLAN]", "title AIMS", "title DATA", "title PLAN"]
+}
+
+expect summary_of(["Phase II uses intravenous (IV) doses."]) == ["IV 1 0:1 [intravenous]"]

@@ -1,0 +1,44 @@
+fn are_same(a: Str, b: Str) -> Bool {
+  known = Set.of([wording_of(a), wording_of(b)])
+  meaning_of(wording_of(a), known) == meaning_of(wording_of(b), known)
+}
+
+expect are_same("Long Short-Term\r\n  Memory", "long short term memory")
+expect are_same("monitoring & evaluation", "Monitoring and Evaluation")
+expect are_same("École d’été", "e\u{301}cole d'été")
+expect are_same("principal investigators", "principal investigator")
+expect are_same("community of practice", "communities of practice")
+expect are_same("Markov processes", "Markov process")
+expect are_same("cost analyses", "cost analysis")
+
+expect not are_same("artificial intelligence", "avian influenza")
+expect not are_same("Department of Energy", "Department of Education")
+expect not are_same("research for development", "research and development")
+expect not are_same("type 1 diabetes", "type 2 diabetes")
+expect not are_same("body mass", "body mas")
+expect not are_same("health car", "health care")
+expect not are_same("net rates", "net rat")
+
+// Words that are close in spelling. Those with the same `sense` may be merged, and no others.
+table Word | sense: Int {
+  base     | 1
+  basis    | 2
+  rat      | 3
+  rats     | 3
+  rate     | 4
+  rates    | 4
+  study    | 5
+  studies  | 5
+  studio   | 6
+}
+
+test "different meanings stay apart, whatever else is defined" (phrases: List<(Word, Word)>) {
+  var known = Set.of(phrases.map(((first, second)) => "{first.name} {second.name}"))
+  for word in Word.all { known.extend(["bases {word.name}", "{word.name} bases"]) }
+
+  var senses = Map<Text, (Int, Int)>()
+  for (first, second) in phrases {
+    sense = (first.sense, second.sense)
+    expect senses.get_or_insert(meaning_of("{first.name} {second.name}", known), sense) == sense
+  }
+}
