@@ -36,3 +36,4 @@
 - A heading or a paragraph's first line that has no lower-case letter is a title, unless it's a list
   item or a table row. A word that's only found in titles, and is never defined, isn't checked.
 - The Roman numerals II to XII aren't acronyms, unless a draft defines them.
+- On the familiar list, an acronym isn't flagged as used early either.

@@ -1,0 +1,33 @@
+// Returns the findings for each section of a draft.
+fn review_of(draft: Str, familiar_list: Str = "") -> List<Text> {
+  sections = tally.sections_of("a.md", draft, 1)
+  gathered = glossary.of(sections)
+  familiar = Familiar.parse(familiar_list)
+  sections.map(section => {
+    found = findings(section, gathered, familiar)
+    found.map(finding => "{finding.name} {finding.problem.label}").join(", ")
+  })
+}
+
+expect review_of("avian influenza (AI) and AI") == [""]
+expect review_of("AI (avian influenza) and AIs") == [""]
+expect review_of("AI and avian influenza (AI)") == ["AI used early"]
+expect review_of("AI and AI") == ["AI undefined"]
+expect review_of("avian influenza (AI)") == ["AI single-use"]
+expect review_of("AIMS\n\nPhase II") == [""]
+
+test "a definition doesn't reach another section" {
+  expect review_of("avian influenza (AI), AI\n# Next\nAI") == ["", "AI undefined, AI single-use"]
+}
+
+test "a conflict is listed wherever the acronym is used, even if it's familiar" {
+  draft = "avian influenza (AI), AI\n# B\nart institute (AI), AI\n# C\nAI, AI\n# D\nnothing"
+  expect review_of(draft, "AI") == ["AI conflicting", "AI conflicting", "AI conflicting", ""]
+}
+
+test "the familiar list is read as a draft is" {
+  list = "# not NSF\r\nHIV/AIDS, PIs\r\nCOVID-19  # nor NIH\nR&D"
+  draft = "We use HIV AIDS PI COVID R&D NSF NIH ".repeat(2)
+  expect review_of(draft, list) == ["NSF undefined, NIH undefined"]
+  expect review_of("AI and avian influenza (AI)", "AI") == [""]
+}
