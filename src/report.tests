@@ -1,0 +1,111 @@
+fn report_on(draft: Str, familiar_list: Str = "") -> Report {
+  of(tally.sections_of("a.md", draft, 1), Familiar.parse(familiar_list))
+}
+
+test "the report shows every kind of entry and problem" {
+  draft = """
+    # AIMS
+    The PI studies avian influenza (AI) in DNA and mRNA.
+    Both principal investigators (PIs) know AI.
+    # Plan
+    Our principal
+    investigator (PI) uses artificial intelligence (AI).
+    # Budget
+    The PI pays for AI, and AI helps the PI.
+    # Thanks
+    """
+  expect report_on(draft, "DNA").text == """
+    GLOSSARY
+      AI: 5 uses, first at a.md:2:33, 2 conflicting meanings
+          1. "avian influenza" at a.md:2:33
+          2. "artificial intelligence" at a.md:6:49
+      DNA: 1 use, first at a.md:2:40, familiar
+      mRNA: 1 use, first at a.md:2:48, never defined
+      PI: 5 uses, first at a.md:2:5
+          "principal investigators" at a.md:3:31
+          "principal
+    investigator" at a.md:6:15
+
+    Not checked, as they're only in titles of capitals: AIMS
+
+    SECTION a.md:1 AIMS
+      undefined    mRNA: 1 use, first at a.md:2:48
+      used early   PI: 2 uses, first at a.md:2:5; not defined until line 3
+      conflicting  AI: 2 uses, first at a.md:2:33; of its 2 meanings, this section gives no. 1
+      single-use   DNA: 1 use, first at a.md:2:40
+      single-use   mRNA: 1 use, first at a.md:2:48
+
+    SECTION a.md:4 Plan
+      conflicting  AI: 1 use, first at a.md:6:49; of its 2 meanings, this section gives no. 2
+      single-use   PI: 1 use, first at a.md:6:15
+      single-use   AI: 1 use, first at a.md:6:49
+
+    SECTION a.md:7 Budget
+      undefined    PI: 2 uses, first at a.md:8:5; another section defines it, at a.md:3:31
+      undefined    AI: 2 uses, first at a.md:8:17; another section defines it, at a.md:2:33
+      conflicting  AI: 2 uses, first at a.md:8:17; of its 2 meanings, this section gives none
+
+    SECTION a.md:9 Thanks
+      no problems
+
+    4 acronyms in 4 sections: 3 undefined, 1 used early, 3 conflicting, 4 single-use
+
+    """
+}
+
+expect report_on("").has_passed
+expect report_on("avian influenza (AI)").has_passed
+expect not report_on("an AI").has_passed
+expect not report_on("an AI or avian influenza (AI)").has_passed
+expect not report_on("avian influenza (AI) or art institute (AI)").has_passed
+expect not report_on("# a\u{1b}[2J").text.has('\u{1b}')
+
+// Definitions of AI. Those with the same `sense` mean the same.
+table Phrase   | text: Str               | sense: Int {
+  flu          | "avian influenza"       | 1
+  wrapped_flu  | "Avian\r\n  Influenza"  | 1
+  school       | "art institute"         | 2
+  schools      | "art institutes"        | 2
+  other_school | "arts & industry"       | 3
+  french       | "activité–industrielle" | 4
+}
+
+type Sentence = long_first(Phrase) | short_first(Phrase) | bare_use | heading
+
+test "quotes are exact, meanings stay apart, and a familiar acronym is never undefined" (
+  sentences: List<Sentence>,
+  is_familiar: Bool,
+) {
+  var draft = "", senses = Set<Int>(), is_explained = false, has_surprise = false
+  for sentence in sentences {
+    draft.add(match sentence {
+      :long_first(phrase) => "We like {phrase.text} (AI).\n"
+      :short_first(phrase) => "We like AIs ({phrase.text}).\n"
+      :bare_use => "We like AI.\n"
+      :heading => "# Next\n"
+    })
+
+    match sentence {
+      :long_first(phrase) | :short_first(phrase) => {
+        senses.add(phrase.sense)
+        is_explained = true
+      }
+      :bare_use => has_surprise = has_surprise or not is_explained
+      :heading => is_explained = false
+    }
+  }
+
+  report = report_on(draft, if is_familiar { "AI" } else { "" })
+  var quoted_senses = Set<Int>()
+  for number, quote in report.text.split('"').list() {
+    if number % 2 == 0 { continue }
+    expect draft.contains(quote)
+    quoted_senses.add((try Phrase.all.first_where(phrase => phrase.text == quote)).sense)
+  }
+
+  expect quoted_senses == senses
+  expect report.text.contains(", {senses.size} conflicting meanings") == (senses.size > 1)
+  is_flagged = report.text.contains("  undefined") or report.text.contains("  used early")
+  expect is_flagged == (has_surprise and not is_familiar)
+  expect report.has_passed == (not is_flagged and senses.size <= 1)
+}
