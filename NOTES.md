@@ -37,3 +37,5 @@
   item or a table row. A word that's only found in titles, and is never defined, isn't checked.
 - The Roman numerals II to XII aren't acronyms, unless a draft defines them.
 - On the familiar list, an acronym isn't flagged as used early either.
+- Drafts are read in the order of their paths, which decides an acronym's first position. Hidden
+  files and the familiar list aren't drafts. A link that leads out of the folder can't be read.
