@@ -58,10 +58,11 @@ fn pair(index: Index, short: Span, long: Span) -> List<Definition> {
   from index
 
   var found = List<Definition>()
-  var part = phrases.last_word(index, short.start, short.end, :beside_parenthesis) else return found
-  if not has_acronym(index, short.start, part) { return found }
+  tail = phrases.last_word(index, short.start, short.end, :beside_parenthesis) else return found
+  if not has_acronym(index, short.start, tail) { return found }
 
   var last = phrases.last_word(index, long.start, long.end, :beside_parenthesis) else return found
+  var part = tail
   loop {
     name = acronyms.name_of(index, part)
     if words_for(index, name else index.text_of(part), long.start, last) is some(quote) {
@@ -70,8 +71,8 @@ fn pair(index: Index, short: Span, long: Span) -> List<Definition> {
       }
 
       last = last_main_word(index, long.start, quote.start) else break
-    } else if name is not none {
-      break
+    } else if name is not none or part != tail {
+      break  // Only an ordinary last word, as in "(NSF-funded)", may go unexplained.
     }
 
     part = phrases.last_word(index, short.start, part.start, :in_compound) else break

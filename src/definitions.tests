@@ -51,6 +51,7 @@ test "each acronym of a compound gets its own words" {
   expect defined_in("coronavirus disease 2019 (COVID-19)") == "COVID=coronavirus disease"
   expect defined_in("interleukin-6 (IL-6)") == "IL=interleukin"
   expect defined_in("single-cell RNA sequencing (scRNA-seq)") == "scRNA=single-cell RNA"
+  expect defined_in("National Science Foundation (NSF-funded)") == nsf
   expect defined_in("a co-principal investigator (Co-PI)") == "PI=principal investigator"
 }
 

@@ -17,9 +17,9 @@ pub fn of(sections: [Section], familiar: Familiar) -> Report {
     for finding in findings { totals[Int(finding.problem)] += 1 }
   }
 
-  acronyms = gathered.entries.size.with_noun("acronym", "acronyms")
+  acronyms = counted(gathered.entries.size, "acronym")
   problems = Problem.all.map(problem => "{totals[Int(problem)]} {problem.label}").join(", ")
-  text.add("\n{acronyms} in {sections.size.with_noun("section", "sections")}: {problems}\n")
+  text.add("\n{acronyms} in {counted(sections.size, "section")}: {problems}\n")
   has_passed = Problem.all.all(problem => not problem.fails_check or totals[Int(problem)] == 0)
   Report { text, has_passed }
 }
@@ -28,7 +28,7 @@ fn add_glossary(edit text: Text, gathered: Glossary, familiar: Familiar) {
   text.add("GLOSSARY\n")
   for name in alphabetical(gathered.entries.keys()) {
     entry = gathered.entries[name]
-    text.add("  {name}: {uses(entry.count)}, first at {place_text(entry.first)}")
+    text.add("  {name}: {counted(entry.count, "use")}, first at {place_text(entry.first)}")
     if familiar.has(name) {
       text.add(", familiar")
     } else if not entry.is_defined() {
@@ -63,7 +63,9 @@ fn add_section(edit text: Text, section: Section, findings: [Finding], gathered:
       if finding.problem != problem { continue }
       usage = section.usages[finding.name]
       first = Place { file: section.file, position: usage.first }
-      text.add("  {label}  {finding.name}: {uses(usage.count)}, first at {place_text(first)}")
+      text.add(
+        "  {label}  {finding.name}: {counted(usage.count, "use")}, first at {place_text(first)}"
+      )
       add_reason(edit text, problem, usage, gathered.entries[finding.name])
       text.push('\n')
     }
@@ -88,6 +90,6 @@ fn add_reason(edit text: Text, problem: Problem, usage: Usage, entry: Entry) {
 
 fn alphabetical(names: [Str]) -> List<Str> { names.sorted_by(name => (unicode.lower(name), name)) }
 
-fn uses(count: Int) -> Text { count.with_noun("use", "uses") }
+fn counted(count: Int, noun: Str) -> Text { "{count} {noun}{if count == 1 { "" } else { "s" }}" }
 
 fn place_text(place: Place) -> Text { "{place.file}:{place.position.line}:{place.position.column}" }

@@ -1,0 +1,88 @@
+#!/usr/bin/env python3
+"""Runs the built program, $PROGRAM, on a large folder and on awkward drafts.
+
+For the folder, it compares every count and first position with a plain scan, and looks for every
+quote in the draft that it's said to come from.
+"""
+import os
+import random
+import re
+import subprocess
+import time
+from pathlib import Path
+
+WORDS = """adaptive basin clinical data energy field genome health imaging joint kinetic learning
+model network outcome public quality research survey training urban vaccine water youth""".split()
+FILLER = WORDS + "the of and to in we will The Our 2027 café “pilot” (Li, 2020)".split()
+
+
+def write_drafts(folder, count):
+    rng = random.Random(1)
+    terms = [rng.choices(WORDS, k=rng.randint(2, 5)) for _ in range(300)]
+
+    def sentence():
+        words = rng.choice(terms)
+        name = "".join(word[0] for word in words).upper()
+        long = rng.choice([" ", " ", " of ", "\n"]).join(words)
+        use = rng.choice([f"{long} ({name})", f"{name} ({long})", f"{name}s"] + [name] * 7)
+        return f"{' '.join(rng.choices(FILLER, k=20))}; {use}." + rng.choice([" ", "\n", "\n\n"])
+
+    folder.mkdir()
+    for number in range(count):
+        parts = [f"# Part {n}\n" + "".join(sentence() for _ in range(100)) for n in range(5)]
+        (folder / f"{number:04}.md").write_text("\n".join(parts), encoding="utf-8")
+
+
+def run(drafts):
+    start = time.monotonic()
+    result = subprocess.run([os.environ["PROGRAM"], drafts], capture_output=True, timeout=30)
+    print(f"{drafts}: {time.monotonic() - start:.2f} s")
+    assert result.returncode in (0, 1) and not result.stderr, result.stderr
+    return result.stdout.decode()
+
+
+def plain_scan(drafts):
+    found = {}
+    for file, text in drafts.items():
+        for number, line in enumerate(text.split("\n"), 1):
+            for use in re.finditer(r"\b([A-Z]{2,})s?\b", line):
+                count, first = found.get(use[1], (0, f"{file}:{number}:{use.start() + 1}"))
+                found[use[1]] = (count + 1, first)
+    return found
+
+
+def check_large_folder():
+    folder = Path("drafts")
+    write_drafts(folder, 200)
+    drafts = {path.name: path.read_text(encoding="utf-8") for path in sorted(folder.iterdir())}
+    glossary = run("drafts").split("\nSECTION ")[0]
+
+    entries = re.findall(r"^  (\w+): (\d+) uses?, first at ([\w.:]+)", glossary, re.MULTILINE)
+    assert {name: (int(count), first) for name, count, first in entries} == plain_scan(drafts)
+
+    quotes = re.findall(r'"([^"]+)" at ([\w.]+):(\d+)', glossary)
+    assert len(quotes) >= len(entries) and "never defined" not in glossary
+    for quote, file, line in quotes:
+        nearby = drafts[file].split("\n")[max(int(line) - 5, 0):int(line) + 4]
+        assert quote in "\n".join(nearby), (quote, file, line)
+
+
+def check_awkward_drafts():
+    """Each of these would take minutes if some search started again from the top of the draft."""
+    n = 200_000
+    cases = {
+        "parentheses": ("()" * 20 * n, "0 acronyms"),
+        "capitals": ("A" * 40 * n, "0 acronyms"),
+        "one-line": ("é " + " ".join(f"AB{k}" for k in range(n)), f"{n} acronyms"),
+        "compound": ("a " * 2 * n + "(" + "-".join(["AA"] * n) + ")", "1 acronym"),
+        "long-word": ("b" * 5 * n + " (AB" + "-x" * n + ")", "1 acronym"),
+        "meanings": ("".join(f"alpha{k} betas (AB). " for k in range(n)), f"{n} conflicting mean"),
+        "sections": ("# An AB\n" * n, f"in {n} sections"),
+    }
+    for name, (text, expected) in cases.items():
+        Path(f"{name}.md").write_text(text, encoding="utf-8")
+        assert expected in run(f"{name}.md"), name
+
+
+check_large_folder()
+check_awkward_drafts()
