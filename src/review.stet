@@ -55,6 +55,14 @@ pub fn findings(section: Section, glossary: Glossary, familiar: Familiar) -> Lis
     }
   }
 
+  // An acronym that's explained at its first use is never called undefined or early.
+  claim every finding in result {
+    if section.usages.get(finding.name) is some(usage)
+        and finding.problem is :undefined | :used_early {
+      usage.definitions.is_empty() or usage.definitions[0].position != usage.first
+    }
+  }
+
   var found = List<Finding>()
   for name, usage in section.usages {
     entry = glossary.entries.get(name) else continue  // It's a numeral or a word of a title.
