@@ -66,18 +66,21 @@ fn add_section(edit text: Text, section: Section, findings: [Finding], gathered:
       text.add(
         "  {label}  {finding.name}: {counted(usage.count, "use")}, first at {place_text(first)}"
       )
-      add_reason(edit text, problem, usage, gathered.entries[finding.name])
+      add_reason(edit text, problem, section.file, usage, gathered.entries[finding.name])
       text.push('\n')
     }
   }
 }
 
-fn add_reason(edit text: Text, problem: Problem, usage: Usage, entry: Entry) {
+fn add_reason(edit text: Text, problem: Problem, file: Str, usage: Usage, entry: Entry) {
   match problem {
     :undefined => if entry.meanings.first() is some(meaning) {
       text.add("; another section defines it, at {place_text(meaning.quotes[0].place)}")
     }
-    :used_early => text.add("; not defined until line {usage.definitions[0].position.line}")
+    :used_early => {
+      defined = Place { file, position: usage.definitions[0].position }
+      text.add("; not defined until {place_text(defined)}")
+    }
     :conflicting => {
       here = Set.of(usage.definitions.map(found => entry.meaning_by_wording[found.wording] + 1))
       numbers = here.map(number => "{number}").join(" and ")

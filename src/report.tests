@@ -30,7 +30,7 @@ test "the report shows every kind of entry and problem" {
 
     SECTION a.md:1 AIMS
       undefined    mRNA: 1 use, first at a.md:2:48
-      used early   PI: 2 uses, first at a.md:2:5; not defined until line 3
+      used early   PI: 2 uses, first at a.md:2:5; not defined until a.md:3:31
       conflicting  AI: 2 uses, first at a.md:2:33; of its 2 meanings, this section gives no. 1
       single-use   DNA: 1 use, first at a.md:2:40
       single-use   mRNA: 1 use, first at a.md:2:48
