@@ -1,0 +1,3 @@
+# Acronyms that every reviewer knows
+DNA
+USDA
