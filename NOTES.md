@@ -39,3 +39,4 @@
 - On the familiar list, an acronym isn't flagged as used early either.
 - Drafts are read in the order of their paths, which decides an acronym's first position. Hidden
   files and the familiar list aren't drafts. A link that leads out of the folder can't be read.
+- A file in another format, such as .docx or .png, isn't a draft. Skipping it doesn't fail the check.
