@@ -30,7 +30,9 @@ pub fn find_all(index: Index, span: Span) -> List<Definition> {
 const short_form_ends = ascii_set(",;)")
 const long_form_ends = ascii_set(";)")
 
-fn around_parenthesis(index: Index, before: Span, inside: Span) -> List<Definition> {
+// Returns the definitions at one opening parenthesis. `before` reaches back to the last
+// parenthesis, and `inside` on to the next.
+pub fn around_parenthesis(index: Index, before: Span, inside: Span) -> List<Definition> {
   from index
 
   if first_clause(index, inside, short_form_ends) is some(short) {

@@ -1,3 +1,7 @@
+import sim
+import ./plain_report
+import ./samples
+
 fn report_on(draft: Str, familiar_list: Str = "") -> Report {
   of(tally.sections_of("a.md", draft, 1), Familiar.parse(familiar_list))
 }
@@ -108,4 +112,27 @@ test "quotes are exact, meanings stay apart, and a familiar acronym is never und
   is_flagged = report.text.contains("  undefined") or report.text.contains("  used early")
   expect is_flagged == (has_surprise and not is_familiar)
   expect report.has_passed == (not is_flagged and senses.size <= 1)
+}
+
+fn expect_plain_report(drafts: [Text], familiar_list: Str, level: Int) {
+  var sections = List<Section>()
+  for number, text in drafts {
+    sections.append(tally.sections_of("{number}.md", text, level))
+  }
+
+  expect of(sections, Familiar.parse(familiar_list)).text
+    == plain_report.of(drafts, familiar_list, level)
+}
+
+const sample_drafts = embed "../sample/drafts/"
+
+test "the sample proposal gets the plain version's report" {
+  drafts = sample_drafts.map(((_, bytes)) => bytes.utf8_lossy())
+  expect_plain_report(drafts, "DNA USDA", 1)
+}
+
+test "generated drafts get the plain version's report" (size: u8, familiar: Bool) {
+  drafts = List.filled_by(1 + Sim.below(6), _ => samples.any_draft(Sim.below(Int(size) / 2 + 1)))
+  trace(drafts)
+  expect_plain_report(drafts, if familiar { "AB ÉB" } else { "" }, Sim.below(3))
 }

@@ -1,4 +1,5 @@
 // Builds texts for the generated tests, out of pieces that sit on the edges of the scanner's rules.
+import sim
 
 pub table Piece  | text: Str {
   capital        | "A"
@@ -28,4 +29,53 @@ pub type Indent = Int where 0 <= it <= 64
 
 pub fn text_of(indent: Indent, pieces: [Piece]) -> Text {
   " ".repeat(indent) + pieces.map(piece => piece.text).join("")
+}
+
+const short_forms: [Str] = [
+  "AB", "AB", "AB", "ABs", "AA", "SB", "AB's", "AB-BA", "AB-x", "x/AB", "ÉB", "II", "ABCDEFGH",
+  "ABCDEFGHs", "ABCDEFGHI", "McBride", "see AB", "AB, 2020", "Li, 2020",
+]
+
+const long_forms: [Str] = [
+  "alpha beta",
+  "alpha beta",
+  "alpha beta",
+  "Alpha\nBeta",
+  "alpha betas",
+  "art of bees",
+  "alphabet",
+  "an apple",
+  "amino acid",
+  "s beta",
+  "école belge",
+  "alpha beta, beta alpha",
+  "the alpha beta",
+  "inner island",
+  "a bb c d e f g h",
+  "a bb c d e f g h i",
+  "alpha beta; see AB",
+]
+
+const joints: [Str] = [
+  " ", " ", " ", ". ", ", ", "", "-", "’", "x", "é", " an ", " all ", "“", "(", ")", "\n", "\n\n",
+  "\r\n", "\n# ", "\n# AIMS\n", "\n  ## ", "\n```\n", "\n\n- ",
+]
+
+// Prose in which a few acronyms are defined again and again, with all sorts of text around them.
+pub fn any_draft(phrases: Int) -> Text {
+  var draft = ""
+  for _ in 0..phrases {
+    (short, long) = (sim.one_of(short_forms), sim.one_of(long_forms))
+    gap = sim.one_of([" ", " ", " ", " ", "", "\n", "** "])
+    draft.add(match Sim.below(5) {
+      0 | 1 => "{long}{gap}({short})"
+      2 => "{short}{gap}({long})"
+      3 => "{short}"
+      else => "{long}"
+    })
+
+    draft.add(sim.one_of(joints))
+  }
+
+  draft
 }

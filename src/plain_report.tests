@@ -1,0 +1,203 @@
+// The plain way to write the report, which the fast code has to match byte for byte. It keeps
+// everything as text, and remembers nothing from one draft to the next. It shares only the matching
+// of letters to words, and the rules for wordings, with the program.
+import printf
+import unicode
+import ./definitions
+import ./index { Index, Span }
+import ./meanings
+import ./plain_scan
+
+data Definition { quote: Text, wording: Text, place: Text }
+data Usage { first: Text, count: Int = 0, is_in_prose: Bool = false, given: List<Definition> = [] }
+data Section { start: Int, title: Text, usages: Map<Text, Usage> = Map() }
+
+// Returns a draft's sections, with no usages yet, and the numbers of its lines that are titles.
+fn outline_of(file: Str, text: Str, level: Int) -> (List<Section>, Set<Int>) {
+  var sections: List<Section> = [Section { start: 0, title: "{file}:1" }], titles = Set<Int>()
+  var start = 0, fence = "", follows_blank = true
+  for number, whole_line in text.split('\n').list() {
+    line = whole_line.trim()
+    hashes = line.skip(0, "#")
+    is_heading = 1 <= hashes <= 6 and line.get(hashes) is none | some(' ' | '\t')
+    if fence != "" {
+      if line.starts_with(fence) and line.bytes.all(byte => byte == fence[0]) { fence = "" }
+    } else {
+      marks = max(line.skip(0, "`"), line.skip(0, "~"))
+      if marks >= 3 and not line[marks..].has(line[0]) { fence = line[..marks] }
+      if is_heading and hashes <= level {
+        if text[..start].is_blank() { sections.clear() }
+        heading = printf.replace_control_chars(line[hashes..].trim())
+        sections.push(Section { start, title: "{file}:{number + 1} {heading}" })
+      }
+
+      is_item = ["|", "- ", "* ", "+ ", "•"].any(mark => line.starts_with(mark))
+      kinds = line.char_list().map(char => unicode.category(char))
+      is_in_capitals = kinds.has(:uppercase_letter) and not kinds.has(:lowercase_letter)
+      if is_in_capitals and (is_heading or (follows_blank and not is_item)) {
+        titles.add(number + 1)
+      }
+    }
+
+    follows_blank = line.is_empty()
+    start += whole_line.size + 1
+  }
+
+  (sections, titles)
+}
+
+// Returns the quote of each definition in `start..end`, by where its acronym is.
+pub fn quotes_in(text: Str, start: Int, end: Int) -> Map<Int, Span> {
+  index = Index(text)
+  var marks = List<Int>(), quotes = Map<Int, Span>()
+  for at in start..end {
+    if text[at] is '(' | ')' { marks.push(at) }
+  }
+
+  for k in 0..marks.size - 1 {
+    if text[marks[k]] == ')' { continue }
+    before = Span { start: if k == 0 { start } else { marks[k - 1] + 1 }, end: marks[k] }
+    inside = Span { start: marks[k] + 1, end: marks[k + 1] }
+    for found in definitions.around_parenthesis(index, before, inside) {
+      quotes[found.at] = found.quote
+    }
+  }
+
+  quotes
+}
+
+fn sections_of(file: Str, text: Str, level: Int) -> List<Section> {
+  (outline, titles) = outline_of(file, text, level)
+  uses = plain_scan.uses_in(text)
+  List.filled_by(outline.size, number => {
+    var section = outline[number]
+    end = outline.get(number + 1)?.start else text.size
+    quotes = quotes_in(text, section.start, end)
+    for use in uses.filter(use => outline[number].start <= use.at < end) {
+      place = "{file}:{use.line}:{use.column}"
+      edit usage = section.usages.get_or_insert(use.name, Usage { first: place })
+      usage.count += 1
+      if not titles.has(use.line) { usage.is_in_prose = true }
+      if quotes.get(use.at) is some(span) {
+        quote = text[span.start..span.end]
+        usage.given.push(Definition { quote, wording: meanings.wording_of(quote), place })
+      }
+    }
+
+    section
+  })
+}
+
+// `usage` adds up all the sections. `meanings` has the first definition of each wording.
+data Entry { usage: Usage, meanings: List<List<Definition>> = [] }
+
+fn entries_of(sections: [Section]) -> Map<Text, Entry> {
+  var entries = Map<Text, Entry>()
+  for section in sections {
+    for name, usage in section.usages {
+      edit total = entries.get_or_insert(name, Entry { usage: Usage { first: usage.first } }).usage
+      total.count += usage.count
+      total.is_in_prose = total.is_in_prose or usage.is_in_prose
+      for new in usage.given {
+        if not total.given.any(had => had.wording == new.wording) { total.given.push(new) }
+      }
+    }
+  }
+
+  for number in 0..entries.size {
+    edit entry = entries.value_at(number)
+    known = Set.of(entry.usage.given.map(given => given.wording))
+    entry.meanings =
+      entry.usage.given.group_by(given => meanings.meaning_of(given.wording, known)).values()
+  }
+
+  numerals = ["II", "III", "IV", "VI", "VII", "VIII", "IX", "XI", "XII"]
+  entries.filter((name, entry) => entry.meanings.size > 0 or not numerals.has(name))
+}
+
+fn counted(count: Int, noun: Str) -> Text { "{count} {noun}{if count == 1 { "" } else { "s" }}" }
+
+fn summary(name: Str, usage: Usage) -> Text {
+  "{name}: {counted(usage.count, "use")}, first at {usage.first}"
+}
+
+fn glossary_lines(name: Str, entry: Entry, is_familiar: Bool) -> Text {
+  count = entry.meanings.size
+  var text = "  {summary(name, entry.usage)}"
+  text.add(if is_familiar { ", familiar" } else if count == 0 { ", never defined" } else { "" })
+  text.add(if count > 1 { ", {count} conflicting meanings\n" } else { "\n" })
+  for number, meaning in entry.meanings {
+    label = if count > 1 { "{number + 1}. " } else { "" }
+    for given in meaning {
+      text.add("      {label}\"{given.quote}\" at {given.place}\n")
+    }
+  }
+
+  text
+}
+
+// Returns the end of a problem's line, or none if the usage doesn't have that problem.
+fn reason(problem: Str, usage: Usage, entry: Entry, is_familiar: Bool) -> Text? {
+  if problem == "undefined" {
+    if is_familiar or usage.given.size > 0 { return none }
+    meaning = entry.meanings.first() else return ""
+    "; another section defines it, at {meaning[0].place}"
+  } else if problem == "used early" {
+    given = try usage.given.first()
+    if is_familiar or given.place == usage.first { return none }
+    "; not defined until {given.place}"
+  } else if problem == "conflicting" {
+    if entry.meanings.size < 2 { return none }
+    var numbers = List<Text>()
+    for given in usage.given {
+      number = entry.meanings.find_where(all => all.any(one => one.wording == given.wording))
+      numbers.push_unique("{(try number) + 1}")
+    }
+
+    here = if numbers.is_empty() { "none" } else { "no. {numbers.join(" and ")}" }
+    "; of its {entry.meanings.size} meanings, this section gives {here}"
+  } else {
+    if usage.count == 1 { "" } else { none }
+  }
+}
+
+// The drafts are named 0.md, 1.md and so on.
+pub fn of(drafts: [Text], familiar_list: Str, level: Int) -> Text {
+  var sections = List<Section>()
+  for number, text in drafts { sections.append(sections_of("{number}.md", text, level)) }
+  familiar = plain_scan.uses_in(familiar_list).map(use => use.name)
+  found = entries_of(sections)
+  entries = found.filter((_, entry) => entry.usage.is_in_prose or entry.meanings.size > 0)
+  names = found.keys().sorted_by(name => (unicode.lower(name), name))
+
+  var text = "GLOSSARY\n"
+  for name in names {
+    if entries.has(name) {
+      text.add(glossary_lines(name, entries[name], familiar.has(name)))
+    }
+  }
+
+  unchecked = names.filter(name => not entries.has(name)).join(", ")
+  if unchecked != "" {
+    text.add("\nNot checked, as they're only in titles of capitals: {unchecked}\n")
+  }
+
+  problems = ["undefined", "used early", "conflicting", "single-use"]
+  var totals = [0; 4]
+  for section in sections {
+    var lines = ""
+    for kind, problem in problems {
+      for name, usage in section.usages {
+        entry = entries.get(name) else continue
+        ending = reason(problem, usage, entry, familiar.has(name)) else continue
+        lines.add("  {problem.pad_end(11)}  {summary(name, usage)}{ending}\n")
+        totals[kind] += 1
+      }
+    }
+
+    text.add("\nSECTION {section.title}\n{if lines == "" { "  no problems\n" } else { lines }}")
+  }
+
+  counts = List.filled_by(4, kind => "{totals[kind]} {problems[kind]}").join(", ")
+  text + "\n{counted(entries.size, "acronym")} in {counted(sections.size, "section")}: {counts}\n"
+}
