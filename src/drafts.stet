@@ -1,64 +1,71 @@
-// Finds the drafts on disk, and reads them on all cores.
+// Reads the drafts on all cores.
 import cores
 import io
 import printf
-import system
 import ./layout { HeadingLevel }
+import ./listing { Draft, Listing }
 import ./tally { Section }
 
-// `name` is how the report refers to it.
-pub data Draft { name: Text, path: Path }
+// The file that holds the familiar list. It isn't a draft, even if it's kept with them.
+pub data ListFile { path: Path, text: Text }
 
-// `skipped` has the files that aren't in a format that can be read.
-pub data Listing { drafts: List<Draft> = [], skipped: List<Text> = [] }
-
-// Lists the drafts in a folder and below it, or takes one file as the only draft.
-pub fn list(top: Path, familiar_list: Path?) -> Listing {
-  stat = io.stat(top) else fail io.error(top, :missing)
-  if stat.kind is not :folder {
-    return Listing { drafts: [Draft { name: top.display(), path: top }] }
+// Finds the drafts, names the files that it skips, and returns all the sections in order. Fails if
+// any draft can't be read.
+pub fn read_all(top: Path, list: ListFile?, level: HeadingLevel) -> List<Section> {
+  // It takes the exact listing to read a single draft, to look in a folder with a name such as
+  // "old.md", and to say what's wrong.
+  read_by_name(top, list, level) catch _ {
+    found = listing.exact(top, list?.path)
+    log_skipped(found)
+    read_listed(found, none, level)
   }
-
-  var listing = Listing {}
-  for entry in io.walk(top, below => not is_hidden(below)) {
-    if entry.stat.kind is :folder or is_hidden(entry.name) { continue }
-    if familiar_list is some(path) and io.is_same_file(entry.path, path) { continue }
-    if is_markdown(entry.name) or entry.name.ends_with_no_case_ascii(".txt") {
-      listing.drafts.push(Draft { name: entry.name, path: entry.path })
-    } else {
-      listing.skipped.push(entry.name)
-    }
-  }
-
-  listing
 }
 
-// Returns the sections of all the drafts, in order. Fails if any draft can't be read.
-pub fn read_sections(drafts: [Draft], level: HeadingLevel) -> List<Section> {
-  var sections = List<Section>()
-  for found in take cores.map(drafts, draft => sections_of(draft, level)) { sections.append(found) }
+fn read_by_name(top: Path, list: ListFile?, level: HeadingLevel) -> List<Section> {
+  found = listing.by_name(top, list?.path)
+  sections = read_listed(found, list, level)
+  log_skipped(found)
   sections
 }
 
-fn sections_of(draft: Draft, level: HeadingLevel) -> List<Section> {
-  contents = io.read_text(draft.path)
+fn log_skipped(found: Listing) {
+  for name in found.skipped {
+    Log.line("acronyms: skipped {name}, which isn't .md or .txt")
+  }
+}
+
+// `list` is the familiar list, if it may be among the drafts.
+fn read_listed(found: Listing, list: ListFile?, level: HeadingLevel) -> List<Section> {
+  var all = List<Draft>(), next: Draft = 0, sections = List<Section>()
+  while next < found.names.size {
+    all.push(next)
+    next += found.name_of(next).size + 1
+  }
+
+  for part in take cores.map(all, draft => sections_of(found, draft, list, level)) {
+    sections.append(part)
+  }
+
+  sections
+}
+
+fn sections_of(
+  found: Listing,
+  draft: Draft,
+  list: ListFile?,
+  level: HeadingLevel,
+) -> List<Section> {
+  (name, path) = (found.name_of(draft), found.path_of(draft))
+  contents = io.read_text(path)
+  if list is some(file) and contents == file.text and io.is_same_file(path, file.path) { return [] }
 
   // UTF-16 can pass for UTF-8, and would seem to have no acronyms.
-  if contents.first_bytes(64).has('\0') { fail io.error(draft.path, :not_utf8) }
+  if contents.first_bytes(64).has('\0') { fail io.error(path, :not_utf8) }
 
   // In plain text, a line such as "# of participants" isn't a heading.
   tally.sections_of(
-    printf.replace_control_chars(draft.name),
+    printf.replace_control_chars(name),
     contents.trim_prefix("\u{feff}"),
-    if is_markdown(draft.name) { level } else { 0 },
+    if listing.is_markdown(name) { level } else { 0 },
   )
-}
-
-fn is_markdown(name: Str) -> Bool {
-  name.ends_with_no_case_ascii(".md") or name.ends_with_no_case_ascii(".markdown")
-}
-
-fn is_hidden(path: Str) -> Bool {
-  (folder, name) = path.cut_last('/')
-  (name else folder).starts_with(".")
 }

@@ -18,14 +18,10 @@ Options is cli.Cli { drafts as "DRAFTS", familiar as "-f --familiar FILE" }
 type NoDrafts {}
 
 fn check(top: Path, familiar_list: Path?, level: HeadingLevel) -> report.Report {
-  familiar = Familiar.parse(if familiar_list is some(path) { io.read_text(path) } else { "" })
-  listing = drafts.list(top, familiar_list)
-  for name in listing.skipped {
-    Log.line("acronyms: skipped {name}, which isn't .md or .txt")
-  }
-
-  if listing.drafts.is_empty() { fail NoDrafts {} }
-  report.of(drafts.read_sections(listing.drafts, level), familiar)
+  list = familiar_list.map(path => drafts.ListFile { path, text: io.read_text(path) })
+  sections = drafts.read_all(top, list, level)
+  if sections.is_empty() { fail NoDrafts {} }
+  report.of(sections, Familiar.parse(list?.text else ""))
 }
 
 fn main() -> u8 {

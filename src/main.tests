@@ -50,6 +50,30 @@ test "sections come from files and Markdown headings" with scenarios {
   })
 }
 
+test "drafts are in the order of their paths, even in a folder that's named like one"
+    with scenarios {
+  with_clean_draft(() => {
+    var names: List<Text> = ["a-b/x.md", "a.txt", "a/b/c/x.md", "a/x.md", "a0.md", "aims.md"]
+    for number in 0..70 { names.push("p{number.zero_pad(2)}/x.md") }
+    names.push(each("z/x.md", "z.md/x.md"))
+    for name in reverse names { write_file("drafts/{name}", "") }
+    write_file("drafts/a/x.doc", "")
+
+    result = run_command("drafts")
+    expect sections_in(result) == names.map(name => "{name}:1")
+    expect result.stderr == "acronyms: skipped a/x.doc, which isn't .md or .txt\n"
+  })
+}
+
+test "a copy of the familiar list is a draft, but the list alone is none" with scenarios {
+  with_clean_draft(() => {
+    write_file("drafts/b/known.txt", "DNA")
+    expect run_command("drafts/b --familiar drafts/b/known.txt").exit_code == 2
+    write_file("drafts/b/copy.txt", "DNA")
+    expect sections_in(run_command("drafts/b --familiar drafts/b/known.txt")) == ["copy.txt:1"]
+  })
+}
+
 test "other files are named as skipped, unless they're hidden" with scenarios {
   with_clean_draft(() => {
     for name in ["budget.docx", ".old.md", ".git/notes.txt"] {

@@ -1,0 +1,126 @@
+// Finds the drafts on disk.
+import cores
+import io
+
+// `names` has each draft's path below `top`, in order, with a NUL after each. If `top` isn't a
+// folder, it's the only draft. `skipped` has the files that aren't in a format that can be read.
+pub data Listing { top: Path, is_folder: Bool = true, names: Text = "", skipped: List<Text> = [] }
+
+// A draft is known by where its name starts in a listing's `names`.
+pub type Draft = Size
+
+pub fn Listing.name_of(self, draft: Draft) -> Str { @names[draft..].cut('\0').0 }
+
+pub fn Listing.path_of(self, draft: Draft) -> Path {
+  from self
+
+  if not @is_folder { return @top }
+  @top.inside(@name_of(draft)) else panic("a listed name is a valid one")
+}
+
+// Lists the drafts in a folder and below it, or takes one file as the only draft.
+pub fn exact(top: Path, familiar_list: Path?) -> Listing {
+  stat = io.stat(top) else fail io.error(top, :missing)
+  if stat.kind is not :folder {
+    return Listing { top, is_folder: false, names: "{top.display()}\0" }
+  }
+
+  var listing = Listing { top }
+  for entry in io.walk(top, below => not is_hidden(below)) {
+    if entry.stat.kind is :folder or is_hidden(entry.name) { continue }
+    if familiar_list is some(path) and io.is_same_file(entry.path, path) { continue }
+    if is_draft_name(entry.name) {
+      listing.names.add("{entry.name}\0")
+    } else {
+      listing.skipped.push(entry.name)
+    }
+  }
+
+  listing
+}
+
+// Lists a folder on all cores, without looking up the names that end as a draft's does. That's many
+// times faster than `exact`, but the familiar list or a folder with such a name is taken for a
+// draft, which the reader has to notice.
+pub fn by_name(top: Path, familiar_list: Path?) -> Listing {
+  var runs = List<Run>(), skipped = List<Text>()
+  add_folder(edit runs, "", io.list_names(top))
+  while runs.any(run => run.unopened > 0) {
+    opened = cores.map(runs, run => if run.unopened > 0 { some(open_all(top, run)) } else { none })
+    var next = List<Run>()
+    for number, found in take opened {
+      if take found is some((inner, files)) {
+        next.append(inner)
+        skipped.append(files)
+      } else {
+        next.push(replace(edit runs[number], Run {}))
+      }
+    }
+
+    runs = next
+  }
+
+  if familiar_list is some(path) {
+    skipped.retain(name => not io.is_same_file(top.inside(name) else panic("it was listed"), path))
+  }
+
+  var names = ""
+  names.reserve(runs.sum(run => run.names.size))
+  for run in take runs { names.add(run.names) }
+  Listing { top, names, skipped: skipped.sorted() }
+}
+
+// Names in order, each with a NUL after it. One that may be a folder ends in a slash.
+data Run { names: Text = "", unopened: Size = 0 }
+
+// This many folders are one job for a core.
+const folders_in_run = 32
+
+fn add_name(edit runs: List<Run>, folder: Str, name: Str) {
+  if runs.is_empty() or runs[runs.size - 1].unopened == folders_in_run { runs.push(Run {}) }
+  edit run = runs[runs.size - 1]
+  run.names.add("{folder}{name}\0")
+  run.unopened += Int(name.ends_with("/"))
+}
+
+fn add_folder(edit runs: List<Run>, folder: Str, take names: List<Text>) {
+  names.retain(name => not name.starts_with("."))
+  for edit name in names {
+    if not is_draft_name(name) { name.push('/') }
+  }
+
+  names.sort()  // With its slash, a folder sorts as the paths in it do.
+  for name in names { add_name(edit runs, folder, name) }
+}
+
+// Replaces each folder in a run with what's in it. Also returns the names that weren't folders.
+fn open_all(top: Path, run: Run) -> (List<Run>, List<Text>) {
+  folder = io.Folder.open_to_read(top)
+  var runs = List<Run>(), files = List<Text>()
+  for name in run.names.trim_suffix("\0").split('\0') {
+    below = name.strip_suffix("/") else {
+      add_name(edit runs, "", name)
+      continue
+    }
+
+    names = folder.list_names(below) catch io.Error { reason: :not_folder | :link, .. } {
+      files.push(below)
+      continue
+    }
+
+    add_folder(edit runs, name, names)
+  }
+
+  (runs, files)
+}
+
+pub fn is_markdown(name: Str) -> Bool {
+  name.ends_with_no_case_ascii(".md") or name.ends_with_no_case_ascii(".markdown")
+}
+
+fn is_draft_name(name: Str) -> Bool { is_markdown(name) or name.ends_with_no_case_ascii(".txt") }
+
+fn is_hidden(path: Str) -> Bool {
+  (folder, name) = path.cut_last('/')
+  (name else folder).starts_with(".")
+}
