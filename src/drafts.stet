@@ -1,31 +1,31 @@
 // Reads the drafts on all cores.
 import cores
 import io
-import printf
 import ./layout { HeadingLevel }
 import ./listing { Draft, Listing }
-import ./tally { Section }
+import ./tally { Share, Tally }
 
 // The file that holds the familiar list. It isn't a draft, even if it's kept with them.
 pub data ListFile { path: Path, text: Text }
 
-// Finds the drafts, names the files that it skips, and returns all the sections in order. Fails if
-// any draft can't be read.
-pub fn read_all(top: Path, list: ListFile?, level: HeadingLevel) -> List<Section> {
+// Finds the drafts, names the files that it skips, and returns what each core found. Fails if any
+// draft can't be read.
+pub fn read_all(top: Path, list: ListFile?, level: HeadingLevel) -> (Listing, List<Share>) {
   // It takes the exact listing to read a single draft, to look in a folder with a name such as
   // "old.md", and to say what's wrong.
   read_by_name(top, list, level) catch _ {
     found = listing.exact(top, list?.path)
     log_skipped(found)
-    read_listed(found, none, level)
+    shares = read_listed(found, none, level)
+    (found, shares)
   }
 }
 
-fn read_by_name(top: Path, list: ListFile?, level: HeadingLevel) -> List<Section> {
+fn read_by_name(top: Path, list: ListFile?, level: HeadingLevel) -> (Listing, List<Share>) {
   found = listing.by_name(top, list?.path)
-  sections = read_listed(found, list, level)
+  shares = read_listed(found, list, level)
   log_skipped(found)
-  sections
+  (found, shares)
 }
 
 fn log_skipped(found: Listing) {
@@ -34,38 +34,83 @@ fn log_skipped(found: Listing) {
   }
 }
 
-// `list` is the familiar list, if it may be among the drafts.
-fn read_listed(found: Listing, list: ListFile?, level: HeadingLevel) -> List<Section> {
-  var all = List<Draft>(), next: Draft = 0, sections = List<Section>()
-  while next < found.names.size {
-    all.push(next)
-    next += found.name_of(next).size + 1
-  }
+// Deals the batches to the cores in order, until they run out or one fails.
+type Dealer { count: Size, next: Size = 0, failure: (Size, io.Error)? = none }
 
-  for part in take cores.map(all, draft => sections_of(found, draft, list, level)) {
-    sections.append(part)
-  }
+locked port Deals = Dealer { take_batch, note_failure, first_failure }
 
-  sections
+fn Dealer.take_batch(edit self) -> Size? {
+  if @next == @count or @failure is not none { return none }
+  @next += 1
+  @next - 1
 }
 
-fn sections_of(
-  found: Listing,
+fn Dealer.note_failure(edit self, batch: Size, take error: io.Error) {
+  if @failure is none or @failure is some((earlier, _)) and batch < earlier {
+    @failure = (batch, error)
+  }
+}
+
+fn Dealer.first_failure(self) -> io.Error? { @failure.map(((_, error)) => error) }
+
+// `list` is the familiar list, if it may be among the drafts.
+fn read_listed(found: Listing, list: ListFile?, level: HeadingLevel) -> List<Share> {
+  bounds = batch_bounds(found)
+  count = bounds.size - 1
+  with Deals = Dealer { count } {
+    shares = cores.map(List.filled(min(count, cores.count()), 0), _ => {
+      var tally = Tally()
+      while Deals.take_batch() is some(number) {
+        found.each_draft(bounds[number], bounds[number + 1], (draft, name) => {
+          read_draft(edit tally, draft, name, found.path_of(name), list, level)
+        }) catch e {
+          Deals.note_failure(number, e)
+        }
+
+        tally.end_batch(number)
+      }
+
+      tally.into_share()
+    })
+
+    if Deals.first_failure() is some(error) { fail error }
+    shares
+  }
+}
+
+// A batch's part of the report is written at once, so it should be large, but fit in a cache.
+const most_drafts_in_batch = 64
+
+// Smaller folders get smaller batches, so that long drafts are spread over the cores too.
+const wanted_batches = 256
+
+// Returns where each batch starts in the listing, and where the last one ends.
+fn batch_bounds(found: Listing) -> List<Draft> {
+  size = (found.names.count("\0") / wanted_batches).clamp(1, most_drafts_in_batch)
+  var bounds = List<Draft>(), count = 0
+  found.each_draft(0, found.names.size, (draft, _) => {
+    if count % size == 0 { bounds.push(draft) }
+    count += 1
+  })
+
+  bounds + [found.names.size]
+}
+
+fn read_draft(
+  edit tally: Tally,
   draft: Draft,
+  name: Str,
+  path: Path,
   list: ListFile?,
   level: HeadingLevel,
-) -> List<Section> {
-  (name, path) = (found.name_of(draft), found.path_of(draft))
+) {
   contents = io.read_text(path)
-  if list is some(file) and contents == file.text and io.is_same_file(path, file.path) { return [] }
+  if list is some(file) and contents == file.text and io.is_same_file(path, file.path) { return }
 
   // UTF-16 can pass for UTF-8, and would seem to have no acronyms.
   if contents.first_bytes(64).has('\0') { fail io.error(path, :not_utf8) }
 
   // In plain text, a line such as "# of participants" isn't a heading.
-  tally.sections_of(
-    printf.replace_control_chars(name),
-    contents.trim_prefix("\u{feff}"),
-    if listing.is_markdown(name) { level } else { 0 },
-  )
+  is_markdown = listing.is_markdown(name)
+  tally.add_draft(draft, contents.trim_prefix("\u{feff}"), if is_markdown { level } else { 0 })
 }

@@ -1,23 +1,16 @@
-// Gathers what all the sections say about each acronym.
+// Gathers what all the cores found out about each acronym.
 import ./meanings
-import ./tally { Position, Section }
-
-pub data Place { file: Str, position: Position }
-
-// The first definition that has some wording.
-pub data Quote { text: Str, place: Place }
+import ./tally { Share }
+import ./vocabulary { Place, Quote }
 
 // It has more than one quote if it's defined in both the singular and the plural.
-pub data Meaning { quotes: List<Quote> }
+pub data Meaning { quotes: List<read Quote> }
 
 pub data Entry {
   first: Place,
   count: Int = 0,
   is_in_prose: Bool = false,
   meanings: List<Meaning> = [],
-
-  // Each wording's position in `meanings`.
-  meaning_by_wording: Map<Str, Size> = Map(),
 }
 
 pub data Glossary {
@@ -25,49 +18,65 @@ pub data Glossary {
 
   // Words that look like acronyms, but are never defined and are only used in titles of capitals.
   title_words: List<Str>,
+
+  // For each share, and each of its wordings, the position of that wording's meaning in its entry.
+  meaning_of: List<List<Size>>,
 }
 
-pub fn of(sections: [Section]) -> Glossary {
-  var entries = Map<Str, Entry>(), quotes = Map<Str, Map<Str, Quote>>()
-  for section in sections {
-    for name, usage in section.usages {
-      first = Place { file: section.file, position: usage.first }
-      edit entry = entries.get_or_insert(name, Entry { first })
-      entry.count += usage.count
-      entry.is_in_prose = entry.is_in_prose or usage.is_in_prose
-      for definition in usage.definitions {
-        place = Place { file: section.file, position: definition.position }
-        quote = Quote { text: definition.quote, place }
-        _ = quotes.get_or_insert(name, Map()).get_or_insert(definition.wording, quote)
-      }
+// A wording of the share with the number `share`, where its own number is `number`.
+data Found { wording: Str, quote: read Quote, share: Size, number: Size }
+
+pub fn of(shares: [Share]) -> Glossary {
+  var entries = Map<Str, Entry>(), definitions = Map<Str, List<Found>>()
+  for share, Share { vocabulary, .. } in shares {
+    for name, acronym in vocabulary.acronyms {
+      edit entry = entries.get_or_insert(name, Entry { first: acronym.first })
+      entry.first = min(entry.first, acronym.first)
+      entry.count += acronym.count
+      entry.is_in_prose = entry.is_in_prose or acronym.count > acronym.count_in_titles
+    }
+
+    for number in 0..vocabulary.wordings.size {
+      key = vocabulary.wordings.key_at(number)
+      found = Found { wording: key.1, quote: vocabulary.wordings.value_at(number), share, number }
+      definitions.get_or_insert(vocabulary.acronyms.key_at(key.0), []).push(found)
     }
   }
 
-  for name, by_wording in quotes { entries[name].add_meanings(by_wording) }
+  var meaning_of = shares.map(share => List<Size>.filled(share.vocabulary.wordings.size, 0))
+  for name, found in take definitions {
+    entries[name].meanings = meanings_of(found, edit meaning_of)
+  }
 
   entries.retain((name, entry) => entry.is_defined() or not is_roman_numeral(name))
   title_words = entries.filter_map((name, entry) => if entry.is_title_word() { name } else { none })
   entries.retain((_, entry) => not entry.is_title_word())
-  Glossary { entries, title_words }
+  Glossary { entries, title_words, meaning_of }
 }
 
 pub fn Entry.is_defined(self) -> Bool { not @meanings.is_empty() }
 
 fn Entry.is_title_word(self) -> Bool { not @is_in_prose and not @is_defined() }
 
-fn Entry.add_meanings(edit self, quotes: Map<Str, Quote>) {
-  from quotes
+// Groups one acronym's wordings by meaning, in the order that the drafts first give them.
+fn meanings_of(take all: List<Found>, edit meaning_of: [List<Size>]) -> List<Meaning> {
+  from all
 
-  known = Set.of(quotes.map((wording, _) => "{wording}"))
-  var by_meaning = Map<Text, Meaning>()
-  for wording, quote in quotes {
-    number =
-      by_meaning.position_or_insert(meanings.meaning_of(wording, known), Meaning { quotes: [] })
-    by_meaning.value_at(number).quotes.push(quote)
-    @meaning_by_wording[wording] = number
+  all.sort_by(found => found.quote.place)
+  known = Set.of(all.map(found => "{found.wording}"))
+  var by_meaning = Map<Text, Meaning>(), by_wording = Map<Str, Size>()
+  for found in all {
+    if not by_wording.has(found.wording) {
+      meaning = meanings.meaning_of(found.wording, known)
+      number = by_meaning.position_or_insert(meaning, Meaning { quotes: [] })
+      by_meaning.value_at(number).quotes.push(found.quote)
+      by_wording[found.wording] = number
+    }
+
+    meaning_of[found.share][found.number] = by_wording[found.wording]
   }
 
-  @meanings = by_meaning.values()
+  by_meaning.values()
 }
 
 // As in "Phase II" and "Aim III".

@@ -1,10 +1,13 @@
-fn summary_of(drafts: [Str]) -> List<Text> {
-  var sections = List<Section>()
-  for number, text in drafts { sections.append(tally.sections_of("{number}", text, 1)) }
-  glossary = of(sections)
+import ./folders
+
+// Each draft is read by another core, and the last core has the first.
+fn summary_of(drafts: [Text]) -> List<Text> {
+  folder = folders.read(drafts, core_of: [2, 1, 0])
+  glossary = of(folder.shares)
   lines = glossary.entries.map((name, entry) => {
     quotes = entry.meanings.map(meaning => meaning.quotes.map(quote => quote.text).join(" = "))
-    "{name} {entry.count} {entry.first.file}:{entry.first.position.line} [{quotes.join(" / ")}]"
+    file = folder.drafts.name_of(entry.first.draft).trim_suffix(".md")
+    "{name} {entry.count} {file}:{entry.first.position.line} [{quotes.join(" / ")}]"
   })
 
   lines + glossary.title_words.map(word => "title {word}")

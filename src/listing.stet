@@ -11,11 +11,21 @@ pub type Draft = Size
 
 pub fn Listing.name_of(self, draft: Draft) -> Str { @names[draft..].cut('\0').0 }
 
-pub fn Listing.path_of(self, draft: Draft) -> Path {
+// Calls `visit` with each draft in `from..to`, and its name.
+pub inline fn Listing.each_draft<E>(self, from: Draft, to: Draft, visit: fn(Draft, Str) fails E) {
+  var draft = from
+  while draft < to {
+    name = @name_of(draft)
+    visit(draft, name)
+    draft += name.size + 1
+  }
+}
+
+pub fn Listing.path_of(self, name: Str) -> Path {
   from self
 
   if not @is_folder { return @top }
-  @top.inside(@name_of(draft)) else panic("a listed name is a valid one")
+  @top.inside(name) else panic("a listed name is a valid one")
 }
 
 // Lists the drafts in a folder and below it, or takes one file as the only draft.

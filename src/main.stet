@@ -1,8 +1,9 @@
 import cli
+import cores
 import io
 import ./drafts
 import ./layout { HeadingLevel }
-import ./report
+import ./report { Report, Totals }
 import ./review { Familiar }
 
 // Checks that each acronym in a proposal is explained before it's used, and prints a glossary.
@@ -17,22 +18,51 @@ Options is cli.Cli { drafts as "DRAFTS", familiar as "-f --familiar FILE" }
 
 type NoDrafts {}
 
-fn check(top: Path, familiar_list: Path?, level: HeadingLevel) -> report.Report {
+type LostOutput { error: io.Error }
+
+// Prints the report, and returns whether the drafts have passed.
+fn check(top: Path, familiar_list: Path?, level: HeadingLevel) -> Bool {
   list = familiar_list.map(path => drafts.ListFile { path, text: io.read_text(path) })
-  sections = drafts.read_all(top, list, level)
-  if sections.is_empty() { fail NoDrafts {} }
-  report.of(sections, Familiar.parse(list?.text else ""))
+  (found, shares) = drafts.read_all(top, list, level)
+  if shares.all(share => share.batches.all(((_, batch)) => batch.sections.is_empty())) {
+    fail NoDrafts {}
+  }
+
+  familiar = Familiar.parse(list?.text else "")
+  totals = print(Report(found, shares, familiar)) catch error { fail LostOutput { error } }
+  totals.has_passed()
+}
+
+fn print(report: Report) -> Totals {
+  io.write_stdout(report.glossary_text())
+  totals = cores.fold(
+    report.parts,
+    :in_order,
+    Totals {},
+    part => report.sections_text(part),
+    (edit totals, take piece) => {
+      io.write_stdout(piece.0)
+      totals.add(piece.1)
+    },
+  )
+
+  io.write_stdout(report.summary_text(totals))
+  totals
 }
 
 fn main() -> u8 {
   options = cli.read<Options>("acronyms") catch e { return cli.report(e) }
-  outcome = check(options.drafts.path(), options.familiar?.path(), options.heading_level) catch e {
+  has_passed = check(
+    options.drafts.path(),
+    options.familiar?.path(),
+    options.heading_level,
+  ) catch e {
     return match e {
       NoDrafts(_) => io.report(2, "acronyms: the folder has no .md or .txt drafts")
       io.Error(error) => io.report(2, "acronyms: {error}")
+      LostOutput(lost) => io.report(3, "acronyms: output was lost: {lost.error}")
     }
   }
 
-  io.write_stdout(outcome.text) catch e { return io.report(3, "acronyms: output was lost: {e}") }
-  if outcome.has_passed { 0 } else { 1 }
+  if has_passed { 0 } else { 1 }
 }

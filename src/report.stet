@@ -1,35 +1,69 @@
-// Writes the glossary, each section's problems and a summary.
+// Writes the glossary, each section's problems and a summary. The sections are written a batch at a
+// time, so that cores can share them and the whole report is never in memory.
 import printf
 import unicode
-import ./glossary { Entry, Glossary, Place }
-import ./review { Familiar, Finding, Problem }
-import ./tally { Section, Usage }
+import ./batches { Batch, LaterDefinition, Usage }
+import ./glossary { Glossary }
+import ./listing { Listing }
+import ./review { Familiar, Problem, Standing }
+import ./tally { Share }
+import ./vocabulary { Place, Position }
 
-pub data Report { text: Text, has_passed: Bool }
+pub type Report {
+  drafts: read Listing,
+  familiar: read Familiar,
+  gathered: Glossary,
+  legends: List<Legend>,
 
-pub fn of(sections: [Section], familiar: Familiar) -> Report {
-  gathered = glossary.of(sections)
-  var text = "", totals = [0; Problem.all.size]
-  add_glossary(edit text, gathered, familiar)
-  for section in sections {
-    findings = review.findings(section, gathered, familiar)
-    add_section(edit text, section, findings, gathered)
-    for finding in findings { totals[Int(finding.problem)] += 1 }
-  }
-
-  acronyms = counted(gathered.entries.size, "acronym")
-  problems = Problem.all.map(problem => "{totals[Int(problem)]} {problem.label}").join(", ")
-  text.add("\n{acronyms} in {counted(sections.size, "section")}: {problems}\n")
-  has_passed = Problem.all.all(problem => not problem.fails_check or totals[Int(problem)] == 0)
-  Report { text, has_passed }
+  // Each batch, in order, and the number of its share.
+  pub readonly parts: List<Part>,
 }
 
-fn add_glossary(edit text: Text, gathered: Glossary, familiar: Familiar) {
-  text.add("GLOSSARY\n")
-  for name in alphabetical(gathered.entries.keys()) {
-    entry = gathered.entries[name]
-    text.add("  {name}: {counted(entry.count, "use")}, first at {place_text(entry.first)}")
-    if familiar.has(name) {
+pub type Part { batch: read Batch, share: Size }
+
+// What to say of one share's acronyms, by their numbers.
+data Legend { names: List<Str>, standings: List<Standing>, remarks: List<Remarks> }
+
+// `elsewhere` follows an undefined use, and `conflict` a conflicting one.
+data Remarks { elsewhere: Text = "", conflict: Text = "" }
+
+pub fn Report.new(drafts: Listing, shares: [Share], familiar: Familiar) -> Report {
+  gathered = glossary.of(shares)
+  var numbered = List<(Size, Part)>()
+  for share in 0..shares.size {
+    for (number, batch) in shares[share].batches { numbered.push((number, Part { batch, share })) }
+  }
+
+  numbered.sort_by(((number, _)) => number)
+  legends = shares.map(share => {
+    names = share.vocabulary.acronyms.map((name, _) => name[..])
+    Legend {
+      names,
+      standings: names.map(name => review.standing_of(name, gathered, familiar)),
+      remarks: names.map(name => remarks_on(name, gathered, drafts)),
+    }
+  })
+
+  Report { drafts, familiar, gathered, legends, parts: numbered.map(((_, part)) => part) }
+}
+
+fn remarks_on(name: Str, gathered: Glossary, drafts: Listing) -> Remarks {
+  entry = gathered.entries.get(name) else return Remarks {}
+  first = entry.meanings.first() else return Remarks {}
+  count = entry.meanings.size
+  Remarks {
+    elsewhere: "; another section defines it, at {place_text(drafts, first.quotes[0].place)}",
+    conflict: if count > 1 { "; of its {count} meanings, this section gives " } else { "" },
+  }
+}
+
+pub fn Report.glossary_text(self) -> Text {
+  var text = "GLOSSARY\n"
+  for name in alphabetical(@gathered.entries.keys()) {
+    entry = @gathered.entries[name]
+    first = place_text(@drafts, entry.first)
+    text.add("  {name}: {counted(entry.count, "use")}, first at {first}")
+    if @familiar.has(name) {
       text.add(", familiar")
     } else if not entry.is_defined() {
       text.add(", never defined")
@@ -42,57 +76,118 @@ fn add_glossary(edit text: Text, gathered: Glossary, familiar: Familiar) {
 
       // A quote is printed byte for byte, even if it has a line break.
       for quote in meaning.quotes {
-        text.add("      {label}\"{quote.text}\" at {place_text(quote.place)}\n")
+        text.add("      {label}\"{quote.text}\" at {place_text(@drafts, quote.place)}\n")
       }
     }
   }
 
-  if not gathered.title_words.is_empty() {
+  if not @gathered.title_words.is_empty() {
     text.add("\nNot checked, as they're only in titles of capitals: ")
-    text.add("{alphabetical(gathered.title_words).join(", ")}\n")
+    text.add("{alphabetical(@gathered.title_words).join(", ")}\n")
   }
+
+  text
 }
 
-fn add_section(edit text: Text, section: Section, findings: [Finding], gathered: Glossary) {
-  text.add("\nSECTION {section.file}:{section.line}")
-  if section.heading is some(heading) { text.add(" {printf.replace_control_chars(heading)}") }
-  text.add(if findings.is_empty() { "\n  no problems\n" } else { "\n" })
-  for problem in Problem.all {
-    label = problem.label.pad_end(11)
-    for finding in findings {
-      if finding.problem != problem { continue }
-      usage = section.usages[finding.name]
-      first = Place { file: section.file, position: usage.first }
-      text.add(
-        "  {label}  {finding.name}: {counted(usage.count, "use")}, first at {place_text(first)}"
-      )
-      add_reason(edit text, problem, section.file, usage, gathered.entries[finding.name])
-      text.push('\n')
-    }
-  }
+pub data Totals { sections: Int = 0, problems: [Int; Problem.all.size] = [0; Problem.all.size] }
+
+pub fn Totals.add(edit self, more: Totals) {
+  @sections += more.sections
+  for kind, count in more.problems { @problems[kind] += count }
 }
 
-fn add_reason(edit text: Text, problem: Problem, file: Str, usage: Usage, entry: Entry) {
-  match problem {
-    :undefined => if entry.meanings.first() is some(meaning) {
-      text.add("; another section defines it, at {place_text(meaning.quotes[0].place)}")
+pub fn Totals.has_passed(self) -> Bool {
+  Problem.all.all(problem => not problem.fails_check or @problems[Int(problem)] == 0)
+}
+
+pub fn Report.summary_text(self, totals: Totals) -> Text {
+  acronyms = counted(@gathered.entries.size, "acronym")
+  problems = Problem.all.map(problem => "{totals.problems[Int(problem)]} {problem.label}")
+  "\n{acronyms} in {counted(totals.sections, "section")}: {problems.join(", ")}\n"
+}
+
+const labels: List<Text> = Problem.all.map(problem => "  {problem.label.pad_end(11)}  ")
+
+// Returns what the report says of a part's sections.
+pub fn Report.sections_text(self, part: Part) -> (Text, Totals) {
+  (batch, legend) = (part.batch, @legends[part.share])
+  findings = review.findings(batch.usages, legend.standings)
+  var text = "", totals = Totals { sections: batch.sections.size }, start: Size = 0
+  for section in batch.sections {
+    file = file_name(@drafts, section.draft)
+    text.add("\nSECTION {file}:{section.line}")
+    if section.heading is some(number) {
+      text.add(" {printf.replace_control_chars(batch.headings.key_at(number))}")
     }
-    :used_early => {
-      defined = Place { file, position: usage.definitions[0].position }
-      text.add("; not defined until {place_text(defined)}")
+
+    text.push('\n')
+    size_before = text.size
+    for problem in Problem.all {
+      for at in start..start + section.usage_count {
+        if not findings[at][Int(problem)] { continue }
+        usage = batch.usages[at]
+        totals.problems[Int(problem)] += 1
+        text.add("{labels[Int(problem)]}{legend.names[usage.acronym]}: {usage.count}")
+        text.add(if usage.count == 1 { " use, first at " } else { " uses, first at " })
+        add_place(edit text, file, usage.first)
+        match problem {
+          :undefined => text.add(legend.remarks[usage.acronym].elsewhere)
+          :used_early => {
+            text.add("; not defined until ")
+            add_place(edit text, file, later_definitions(batch, at)[0].position)
+          }
+          :conflicting => {
+            text.add(legend.remarks[usage.acronym].conflict)
+            meaning_of = @gathered.meaning_of[part.share]
+            add_meanings(edit text, usage, later_definitions(batch, at), meaning_of)
+          }
+          :single_use => {}
+        }
+
+        text.push('\n')
+      }
     }
-    :conflicting => {
-      here = Set.of(usage.definitions.map(found => entry.meaning_by_wording[found.wording] + 1))
-      numbers = here.map(number => "{number}").join(" and ")
-      text.add("; of its {entry.meanings.size} meanings, this section gives ")
-      text.add(if here.is_empty() { "none" } else { "no. {numbers}" })
-    }
-    :single_use => {}
+
+    if text.size == size_before { text.add("  no problems\n") }
+    start += section.usage_count
   }
+
+  (text, totals)
+}
+
+fn later_definitions(batch: Batch, usage: Size) -> [LaterDefinition] {
+  if not batch.usages[usage].is_defined_later { return [] }
+  rest = batch.later[batch.later.partition_point(later => later.usage < usage)..]
+  rest[..rest.partition_point(later => later.usage == usage)]
+}
+
+// Adds the numbers of the meanings that a section gives to an acronym.
+fn add_meanings(edit text: Text, usage: Usage, later: [LaterDefinition], meaning_of: [Size]) {
+  if later.is_empty() {
+    wording = usage.wording else return text.add("none")
+    return text.add("no. {meaning_of[wording] + 1}")
+  }
+
+  var given = Set<Size>()
+  if usage.wording is some(wording) { given.add(meaning_of[wording]) }
+  for definition in later { given.add(meaning_of[definition.wording]) }
+  text.add("no. {given.map(number => "{number + 1}").join(" and ")}")
 }
 
 fn alphabetical(names: [Str]) -> List<Str> { names.sorted_by(name => (unicode.lower(name), name)) }
 
 fn counted(count: Int, noun: Str) -> Text { "{count} {noun}{if count == 1 { "" } else { "s" }}" }
 
-fn place_text(place: Place) -> Text { "{place.file}:{place.position.line}:{place.position.column}" }
+fn file_name(drafts: Listing, draft: listing.Draft) -> Text {
+  printf.replace_control_chars(drafts.name_of(draft))
+}
+
+fn add_place(edit text: Text, file: Str, position: Position) {
+  text.add("{file}:{position.line}:{position.column}")
+}
+
+fn place_text(drafts: Listing, place: Place) -> Text {
+  var text = ""
+  add_place(edit text, file_name(drafts, place.draft), place.position)
+  text
+}

@@ -1,9 +1,12 @@
 import sim
+import ./folders { Outcome }
 import ./plain_report
 import ./samples
 
-fn report_on(draft: Str, familiar_list: Str = "") -> Report {
-  of(tally.sections_of("a.md", draft, 1), Familiar.parse(familiar_list))
+fn report_on(draft: Str, familiar_list: Str = "") -> Outcome {
+  var folder = folders.read([draft])
+  folder.drafts.names = "a.md\0"
+  folder.check(familiar_list)
 }
 
 test "the report shows every kind of entry and problem" {
@@ -114,13 +117,8 @@ test "quotes are exact, meanings stay apart, and a familiar acronym is never und
   expect report.has_passed == (not is_flagged and senses.size <= 1)
 }
 
-fn expect_plain_report(drafts: [Text], familiar_list: Str, level: Int) {
-  var sections = List<Section>()
-  for number, text in drafts {
-    sections.append(tally.sections_of("{number}.md", text, level))
-  }
-
-  expect of(sections, Familiar.parse(familiar_list)).text
+fn expect_plain_report(drafts: [Text], familiar_list: Str, level: Int, core_of: [Int]) {
+  expect folders.read(drafts, level, core_of).check(familiar_list).text
     == plain_report.of(drafts, familiar_list, level)
 }
 
@@ -128,11 +126,12 @@ const sample_drafts = embed "../sample/drafts/"
 
 test "the sample proposal gets the plain version's report" {
   drafts = sample_drafts.map(((_, bytes)) => bytes.utf8_lossy())
-  expect_plain_report(drafts, "DNA USDA", 1)
+  expect_plain_report(drafts, "DNA USDA", 1, [0, each(0, 1)])
 }
 
 test "generated drafts get the plain version's report" (size: u8, familiar: Bool) {
   drafts = List.filled_by(1 + Sim.below(6), _ => samples.any_draft(Sim.below(Int(size) / 2 + 1)))
   trace(drafts)
-  expect_plain_report(drafts, if familiar { "AB ÉB" } else { "" }, Sim.below(3))
+  core_of = drafts.map(_ => Sim.below(3))
+  expect_plain_report(drafts, if familiar { "AB ÉB" } else { "" }, Sim.below(3), core_of)
 }

@@ -1,8 +1,8 @@
-// Judges one section, as a reviewer who reads nothing else would.
+// Judges each section, as a reviewer who reads nothing else would.
 import ./acronyms
-import ./glossary { Entry, Glossary }
+import ./batches { Usage }
+import ./glossary { Glossary }
 import ./index { Index, Span }
-import ./tally { Section, Usage }
 
 // A single use is only advice, so it doesn't fail the check.
 pub table Problem | label: Str    | fails_check: Bool {
@@ -30,60 +30,69 @@ pub fn Familiar.parse(list: Str) -> Familiar {
 
 pub fn Familiar.has(self, name: Str) -> Bool { @names.has(name) }
 
-pub data Finding { problem: Problem, name: Text }
+// What the whole folder says about an acronym. A numeral or a word of a title isn't checked.
+pub data Standing { is_checked: Bool, needs_definition: Bool, is_conflicting: Bool }
 
-// Returns a section's problems, in the order of their acronyms' first uses.
-pub fn findings(section: Section, glossary: Glossary, familiar: Familiar) -> List<Finding> {
-  // A familiar acronym is never flagged for a missing or late definition.
-  claim every finding in result {
-    if finding.problem is :undefined | :used_early { not familiar.names.has(finding.name) }
+pub fn standing_of(name: Str, glossary: Glossary, familiar: Familiar) -> Standing {
+  // Every acronym in the glossary needs a definition, unless it's familiar.
+  tested claim result.needs_definition
+    == (glossary.entries.has(name) and not familiar.names.has(name))
+
+  // Two meanings are a conflict, even if the acronym is familiar.
+  tested claim if glossary.entries.get(name) is some(entry) and entry.meanings.size >= 2 {
+    result.is_conflicting
+  }
+
+  meanings = glossary.entries.get(name)?.meanings.size
+  is_checked = meanings is not none
+  Standing {
+    is_checked,
+    needs_definition: is_checked and not familiar.has(name),
+    is_conflicting: (meanings else 0) > 1,
+  }
+}
+
+// Whether a usage has each problem, in the order of `Problem.all`.
+pub type Findings = [Bool; Problem.all.size]
+
+spec fn is_unexplained(found: Findings) -> Bool {
+  found[Int(Problem.undefined)] or found[Int(Problem.used_early)]
+}
+
+// Returns the findings of each usage. `standings` has those of the acronyms, by number.
+pub fn findings(usages: [Usage], standings: [Standing]) -> List<Findings> {
+  tested claim result.size == usages.size
+
+  // An acronym that needs no definition is never flagged for a missing or late one.
+  tested claim every at, usage in usages {
+    if not standings[usage.acronym].needs_definition { not is_unexplained(result[at]) }
   }
 
   // Any other is flagged, unless the reviewer meets it first beside its definition.
-  claim every name, usage in section.usages {
-    if glossary.entries.has(name) and not familiar.names.has(name) {
-      usage.definitions.any(definition => definition.position == usage.first)
-        or result.has(Finding { problem: :undefined, name })
-        or result.has(Finding { problem: :used_early, name })
+  tested claim every at, usage in usages {
+    if standings[usage.acronym].needs_definition and usage.wording is none {
+      is_unexplained(result[at])
     }
   }
 
-  // A conflict is flagged in every section that uses the acronym, even if it's familiar.
-  claim every name, _ in section.usages {
-    if glossary.entries.get(name) is some(entry) and entry.meanings.size >= 2 {
-      result.has(Finding { problem: :conflicting, name })
-    }
+  // A conflict is flagged in every section that uses the acronym.
+  tested claim every at, usage in usages {
+    if standings[usage.acronym].is_conflicting { result[at][Int(Problem.conflicting)] }
   }
 
   // An acronym that's explained at its first use is never called undefined or early.
-  claim every finding in result {
-    if section.usages.get(finding.name) is some(usage)
-        and finding.problem is :undefined | :used_early {
-      usage.definitions.is_empty() or usage.definitions[0].position != usage.first
-    }
+  tested claim every at, usage in usages {
+    if usage.wording is not none { not is_unexplained(result[at]) }
   }
 
-  var found = List<Finding>()
-  for name, usage in section.usages {
-    entry = glossary.entries.get(name) else continue  // It's a numeral or a word of a title.
-    for problem in problems(usage, entry, familiar.has(name)) {
-      found.push(Finding { problem, name })
-    }
-  }
-
-  found
-}
-
-fn problems(usage: Usage, entry: Entry, is_familiar: Bool) -> List<Problem> {
-  var found = List<Problem>()
-  if not is_familiar {
-    match usage.definitions.first() {
-      none => found.push(:undefined)
-      some(definition) => if definition.position != usage.first { found.push(:used_early) }
-    }
-  }
-
-  if entry.meanings.size > 1 { found.push(:conflicting) }
-  if usage.count == 1 { found.push(:single_use) }
-  found
+  usages.map(usage => {
+    standing = standings[usage.acronym]
+    is_surprise = standing.needs_definition & (usage.wording is none)
+    [
+      is_surprise & (not usage.is_defined_later),
+      is_surprise & usage.is_defined_later,
+      standing.is_conflicting,
+      standing.is_checked & (usage.count == 1),
+    ]
+  })
 }

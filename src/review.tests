@@ -1,11 +1,23 @@
+import ./folders
+
 // Returns the findings for each section of a draft.
 fn review_of(draft: Str, familiar_list: Str = "") -> List<Text> {
-  sections = tally.sections_of("a.md", draft, 1)
-  gathered = glossary.of(sections)
-  familiar = Familiar.parse(familiar_list)
-  sections.map(section => {
-    found = findings(section, gathered, familiar)
-    found.map(finding => "{finding.name} {finding.problem.label}").join(", ")
+  shares = folders.read([draft]).shares
+  (batch, names) = (shares[0].batches[0].1, shares[0].vocabulary.acronyms.keys())
+  (gathered, familiar) = (glossary.of(shares), Familiar.parse(familiar_list))
+  found = findings(batch.usages, names.map(name => standing_of(name, gathered, familiar)))
+  var at = 0
+  batch.sections.map(section => {
+    var lines = List<Text>()
+    for _ in 0..section.usage_count {
+      for problem in Problem.all.filter(problem => found[at][Int(problem)]) {
+        lines.push("{names[batch.usages[at].acronym]} {problem.label}")
+      }
+
+      at += 1
+    }
+
+    lines.join(", ")
   })
 }
 

@@ -1,46 +1,53 @@
+import ./folders
 import ./plain_scan
 import ./samples { Indent, Piece }
+
+// Returns a draft's record, and the vocabulary that it refers to.
+fn tally_of(text: Str, level: layout.HeadingLevel) -> (Batch, Vocabulary) {
+  share = folders.read([text], level).shares[0]
+  (share.batches[0].1, share.vocabulary)
+}
 
 test "counts and first positions match a plain scan" (indent: Indent, parts: List<List<Piece>>) {
   texts = parts.map(pieces => "# {samples.text_of(indent, pieces)}.\n")
   text = texts.join("")
   uses = plain_scan.uses_in(text)
-  sections = sections_of("a.md", text, 1)
+  (batch, known) = tally_of(text, 1)
+  sections = batch.sections
   expect sections.size == max(texts.size, 1)
 
-  var start = 0
+  var start = 0, rest = batch.usages[..]
   for number, part in texts {
-    var expected = Map<Text, (Position, Int)>()
+    var expected = Map<Text, (Position, Size)>()
     for use in uses.filter(use => start <= use.at < start + part.size) {
       expected.get_or_insert(use.name, (Position { line: use.line, column: use.column }, 0)).1 += 1
     }
 
-    expect sections[number].usages.map((name, usage) => (name, (usage.first, usage.count)))
-      == expected.into_list()
+    usages = rest[..sections[number].usage_count]
+    rest = rest[usages.size..]
+    expect usages.map(
+      usage => ("{known.acronyms.key_at(usage.acronym)}", (usage.first, usage.count))
+    ) == expected.into_list()
     expect sections[number].line == text[..start].count("\n") + 1
     start += part.size
   }
 }
 
 test "a definition is kept with its position" {
-  [section] =
-    sections_of("a.txt", "PIs lead.\n“Our” principal\ninvestigator (PI)", 0) else panic("one")
-  expect section.usages["PI"] == Usage {
-    first: Position { line: 1, column: 1 },
-    count: 2,
-    definitions: [
-      Definition {
-        quote: "principal\ninvestigator",
-        wording: "principal investigator",
-        position: Position { line: 3, column: 15 },
-      },
-    ],
-    is_in_prose: true,
-  }
+  (batch, known) = tally_of("PIs lead.\n“Our” principal\ninvestigator (PI)", 0)
+  (first, position) = (Position { line: 1, column: 1 }, Position { line: 3, column: 15 })
+  expect batch.sections.size == 1
+  expect batch.usages == [Usage { acronym: 0, first, count: 2, is_defined_later: true }]
+  expect batch.later == [LaterDefinition { usage: 0, wording: 0, position }]
+  expect known.acronyms.into_list()
+    == [("PI", Acronym { first: Place { draft: 0, position: first }, count: 2 })]
+
+  quote = vocabulary.Quote { text: "principal\ninvestigator", place: Place { draft: 0, position } }
+  expect known.wordings.into_list() == [((0, "principal investigator"), quote)]
 }
 
 test "a use in a title of capitals is counted, but isn't prose" {
-  usages = sections_of("a.txt", "NSF AIMS\nThe NSF agrees.\n\nBUDGET", 0)[0].usages
-  expect usages.map((name, usage) => "{name} {usage.count} {usage.is_in_prose}")
-    == ["NSF 2 true", "AIMS 1 false", "BUDGET 1 false"]
+  (_, known) = tally_of("NSF AIMS\nThe NSF agrees.\n\nBUDGET", 0)
+  expect known.acronyms.map((name, acronym) => "{name} {acronym.count} {acronym.count_in_titles}")
+    == ["NSF 2 1", "AIMS 1 1", "BUDGET 1 1"]
 }

@@ -36,3 +36,12 @@ expect_text err 'lost.md'
 
 expect_exit 0 "$PROGRAM" --help
 expect_text out usage
+
+# Several cores fail at once, and the first of the unreadable drafts is always the one that's named.
+mkdir many
+for number in $(seq 100 999); do echo 'An AI.' > "many/$number.md"; done
+for number in $(seq 500 999); do printf '\223AI' > "many/$number.md"; done
+for _ in $(seq 20); do
+  expect_exit 2 "$PROGRAM" many
+  expect_text err 'many/500.md'
+done

@@ -1,0 +1,38 @@
+// Checks drafts that are in memory, as main does those on disk.
+import ./listing { Listing }
+import ./report { Report, Totals }
+import ./review { Familiar }
+import ./tally { Share, Tally }
+
+pub data Folder { drafts: Listing, shares: List<Share> }
+
+// The drafts are named 0.md, 1.md and so on. `core_of` says which of three cores reads each one,
+// and a core's batch goes on until another core's turn.
+pub fn read(texts: [Text], level: Int = 1, core_of: [Int] = []) -> Folder {
+  var drafts = Listing { top: "." }, tallies = List.filled(3, Tally())
+  for number, text in texts {
+    core = core_of.get(number) else 0
+    tallies[core].add_draft(drafts.names.size, text, level)
+    drafts.names.add("{number}.md\0")
+    if number == texts.size - 1 or (core_of.get(number + 1) else 0) != core {
+      tallies[core].end_batch(number)
+    }
+  }
+
+  Folder { drafts, shares: tallies.map(tally => tally.into_share()) }
+}
+
+pub data Outcome { text: Text, has_passed: Bool }
+
+pub fn Folder.check(self, familiar_list: Str) -> Outcome {
+  familiar = Familiar.parse(familiar_list)
+  report = Report(@drafts, @shares, familiar)
+  var text = report.glossary_text(), totals = Totals {}
+  for part in report.parts {
+    (more, counts) = report.sections_text(part)
+    text.add(more)
+    totals.add(counts)
+  }
+
+  Outcome { text: text + report.summary_text(totals), has_passed: totals.has_passed() }
+}

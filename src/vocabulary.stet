@@ -1,0 +1,31 @@
+// The acronyms and wordings that one core has met. Each has a number, so that a section can be
+// recorded without any text.
+import ./listing { Draft }
+import ./meanings
+
+// Both count from 1, and columns count characters.
+pub data Position { line: Size, column: Size }
+pub data Place { draft: Draft, position: Position }
+
+Position is Ordered
+Place is Ordered
+
+// `count` includes the uses in titles that are in capitals.
+pub data Acronym { first: Place, count: Int = 0, count_in_titles: Int = 0 }
+
+// The first definition of an acronym that has some wording.
+pub data Quote { text: Text, place: Place }
+
+// An acronym's number, or a wording's, is its position in its map.
+pub data Vocabulary {
+  acronyms: Map<Text, Acronym> = Map(),
+
+  // The key is an acronym's number and a wording of it.
+  wordings: Map<(Size, Text), Quote> = Map(),
+}
+
+// Returns the number of a definition's wording.
+pub fn Vocabulary.add_definition(edit self, acronym: Size, quote: Str, place: Place) -> Size {
+  key = (acronym, meanings.wording_of(quote))
+  @wordings.position(key) else @wordings.position_or_insert(key, Quote { text: quote, place })
+}
