@@ -1,7 +1,7 @@
 // What's kept of a run of drafts until the report is written. Acronyms and wordings are numbers in
 // the vocabulary of the core that read them.
+import ./index { Position }
 import ./listing { Draft }
-import ./vocabulary { Position }
 
 // How one section uses one acronym.
 pub data Usage {

@@ -1,6 +1,7 @@
 // Reads the drafts on all cores.
 import cores
 import io
+import ./index { Index }
 import ./layout { HeadingLevel }
 import ./listing { Draft, Listing }
 import ./tally { Share, Tally }
@@ -104,13 +105,16 @@ fn read_draft(
   list: ListFile?,
   level: HeadingLevel,
 ) {
-  contents = io.read_text(path)
-  if list is some(file) and contents == file.text and io.is_same_file(path, file.path) { return }
+  contents = io.read(path)
+  if list is some(file) and contents == file.text.bytes and io.is_same_file(path, file.path) {
+    return
+  }
 
   // UTF-16 can pass for UTF-8, and would seem to have no acronyms.
-  if contents.first_bytes(64).has('\0') { fail io.error(path, :not_utf8) }
+  if contents.first_items(64).has(0) { fail io.error(path, :not_utf8) }
+  text = contents.strip_prefix("\u{feff}") else contents
+  index = Index.of_bytes(text) else fail io.error(path, :not_utf8)
 
   // In plain text, a line such as "# of participants" isn't a heading.
-  is_markdown = listing.is_markdown(name)
-  tally.add_draft(draft, contents.trim_prefix("\u{feff}"), if is_markdown { level } else { 0 })
+  tally.add_draft(draft, index, if listing.is_markdown(name) { level } else { 0 })
 }

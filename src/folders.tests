@@ -1,4 +1,5 @@
 // Checks drafts that are in memory, as main does those on disk.
+import ./index { Index }
 import ./listing { Listing }
 import ./report { Report, Totals }
 import ./review { Familiar }
@@ -12,7 +13,7 @@ pub fn read(texts: [Text], level: Int = 1, core_of: [Int] = []) -> Folder {
   var drafts = Listing { top: "." }, tallies = List.filled(3, Tally())
   for number, text in texts {
     core = core_of.get(number) else 0
-    tallies[core].add_draft(drafts.names.size, text, level)
+    tallies[core].add_draft(drafts.names.size, Index(text), level)
     drafts.names.add("{number}.md\0")
     if number == texts.size - 1 or (core_of.get(number + 1) else 0) != core {
       tallies[core].end_batch(number)

@@ -18,11 +18,16 @@ pub fn of(index: Index, level: HeadingLevel) -> Layout {
   text = index.text
   whole = Span { start: 0, end: text.size }
   var sections: List<Section> = [Section { heading: none, span: whole }]
-  var capital_titles = List<Span>(), fence: Str? = none, follows_blank = true, start: Size = 0
-  while start < text.size {
-    span = Span { start, end: index.find(start, text.size, block => block.newlines) }
-    line = index.text_of(span).trim()
-    start = span.end + 1
+  var capital_titles = List<Span>(), fence: [u8]? = none, follows_blank = true
+  for number, start in index.line_starts {
+    end = (index.line_starts.get(number + 1) else text.size + 1) - 1
+    if start == end or is_prose(text[start..end]) {
+      follows_blank = start == end
+      continue
+    }
+
+    span = Span { start, end }
+    line = index.bytes_of(span).trim()
     starts_paragraph = replace(edit follows_blank, line.is_empty())
     if fence is some(opening) {
       if closes_fence(line, opening) { fence = none }
@@ -33,7 +38,8 @@ pub fn of(index: Index, level: HeadingLevel) -> Layout {
     heading = heading_of(line)
     if heading is some(found) and found.level <= level {
       sections[sections.size - 1].span.end = span.start
-      sections.push(Section { heading: found.title, span: Span { ..span, end: text.size } })
+      title = found.title.utf8() else panic("only ASCII was cut from its line")
+      sections.push(Section { heading: title, span: Span { ..span, end: text.size } })
     }
 
     may_be_title = heading is not none or (starts_paragraph and not is_row_or_item(line))
@@ -41,28 +47,34 @@ pub fn of(index: Index, level: HeadingLevel) -> Layout {
   }
 
   if sections.size > 1 and index.text_of(sections[0].span).is_blank() { _ = sections.remove(0) }
+
   Layout { sections, capital_titles }
 }
 
-data Heading { level: Int, title: Str }
+// Most lines show by their first two bytes that they're no heading, fence or title.
+inline fn is_prose(line: [u8]) -> Bool {
+  line.size >= 2 and (line[0].is_letter() & ((line[0] >= 'a') | (line[1] is 'a'..='z')))
+}
 
-fn heading_of(line: Str) -> Heading? {
+data Heading { level: Int, title: [u8] }
+
+fn heading_of(line: [u8]) -> Heading? {
   level = line.skip(0, "#")
   if not (1 <= level <= 6) or line.get(level) is not (none | some(' ' | '\t')) { return none }
   Heading { level, title: line[level..].trim() }
 }
 
 // Returns the run of backticks or tildes that opens a block of code, in which # starts no heading.
-fn opening_fence(line: Str) -> Str? {
+fn opening_fence(line: [u8]) -> [u8]? {
   size = max(line.skip(0, "`"), line.skip(0, "~"))
   if size >= 3 and not line[size..].has(line[0]) { line[..size] } else { none }
 }
 
-fn closes_fence(line: Str, opening: Str) -> Bool {
-  line.starts_with(opening) and line.bytes.all(byte => byte == opening[0])
+fn closes_fence(line: [u8], opening: [u8]) -> Bool {
+  line.starts_with(opening) and line.all(byte => byte == opening[0])
 }
 
-fn is_row_or_item(line: Str) -> Bool {
+fn is_row_or_item(line: [u8]) -> Bool {
   line.starts_with("|") or ["- ", "* ", "+ ", "•"].any(bullet => line.starts_with(bullet))
 }
 

@@ -14,6 +14,7 @@ expect headings_in(outline, 1) == "(none)|Aims|Budget"
 expect headings_in(outline, 2) == "(none)|Aims|First|Budget"
 expect headings_in("") == "(none)"
 expect headings_in("\n \n# Aims\n") == "Aims"
+expect headings_in("\u{a0}\u{200b}\n# Aims\n") == "Aims"
 expect headings_in("#1 priority\n####### Deep", 6) == "(none)"
 expect headings_in("# A\n# \n#\n# B") == "A|||B"
 expect headings_in("# A\n````sh\n# no\n```\n# no\n````\n~~~\n# no\n~~~\n# B") == "A|B"

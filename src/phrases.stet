@@ -11,15 +11,15 @@ pub type Gap =
 // possessive is passed over.
 pub fn last_word(index: Index, from: Size, to: Size, kind: Gap) -> Span? {
   word = try index.last_word(from, to)
-  var gap = index.text[word.end..to]
-  text = index.text_of(word)
+  var gap = index.text_of(Span { start: word.end, end: to })
+  text = index.bytes_of(word)
   if kind is :in_phrase and text.size == 1 and text[0] is 'A'..='Z' {
     gap = gap.trim_prefix(".")  // as in U.S. Geological Survey
   }
 
   if not is_gap(gap, kind) { return none }
   if text == "s" and index.last_word(from, word.start) is some(owner) {
-    if index.text[owner.end..word.start] is "'" | "’" { return owner }
+    if index.text_of(Span { start: owner.end, end: word.start }) is "'" | "’" { return owner }
   }
 
   word

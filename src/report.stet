@@ -4,10 +4,11 @@ import printf
 import unicode
 import ./batches { Batch, LaterDefinition, Usage }
 import ./glossary { Glossary }
+import ./index { Position }
 import ./listing { Listing }
 import ./review { Familiar, Problem, Standing }
 import ./tally { Share }
-import ./vocabulary { Place, Position }
+import ./vocabulary { Place }
 
 pub type Report {
   drafts: read Listing,

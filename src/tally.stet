@@ -2,10 +2,10 @@
 import ./acronyms
 import ./batches { Batch, LaterDefinition, Section, Usage }
 import ./definitions
-import ./index { Index, Span }
+import ./index { Index }
 import ./layout
 import ./listing { Draft }
-import ./vocabulary { Acronym, Place, Position, Vocabulary }
+import ./vocabulary { Acronym, Place, Vocabulary }
 
 // What one core found. Each batch is beside its number among those of all the cores.
 pub data Share { vocabulary: Vocabulary, batches: List<(Size, Batch)> }
@@ -30,17 +30,15 @@ pub fn Tally.into_share(take self) -> Share {
   Share { vocabulary: @vocabulary, batches: @finished }
 }
 
-pub fn Tally.add_draft(edit self, draft: Draft, text: Str, level: layout.HeadingLevel) {
-  index = Index(text)
+pub fn Tally.add_draft(edit self, draft: Draft, index: Index, level: layout.HeadingLevel) {
   parts = layout.of(index, level)
-  var cursor = Cursor {}
   for part in parts.sections {
-    line = cursor.move_to(index, part.span.start).line
+    line = index.position_of(part.span.start).line
     (first_usage, first_later) = (@batch.usages.size, @batch.later.size)
     found = definitions.find_all(index, part.span)
     var pending = found[..]
     acronyms.each_use(index, part.span, (name, at) => {
-      place = Place { draft, position: cursor.move_to(index, at) }
+      place = Place { draft, position: index.position_of(at) }
       usage = @add_use(name, place, first_usage)
       if pending.first() is some(definition) and definition.at == at {
         @add_definition(usage, index.text_of(definition.quote), place)
@@ -85,21 +83,4 @@ fn Tally.add_definition(edit self, at: Size, quote: Str, place: Place) {
     usage.is_defined_later = true
     @batch.later.push(LaterDefinition { usage: at, wording, position: place.position })
   }
-}
-
-// Turns offsets into positions. It only moves forward, so even one long line is counted just once.
-type Cursor { at: Size = 0, position: Position = Position { line: 1, column: 1 } }
-
-fn Cursor.move_to(edit self, index: Index, to: Size) -> Position {
-  require @at <= to
-
-  if index.find_last(@at, to, block => block.newlines) is some(newline) {
-    lines = index.count(Span { start: @at, end: to }, block => block.newlines)
-    @position = Position { line: @position.line + lines, column: 1 }
-    @at = newline + 1
-  }
-
-  @position.column += index.text[@at..to].char_count()
-  @at = to
-  @position
 }

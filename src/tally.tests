@@ -1,4 +1,5 @@
 import ./folders
+import ./index { Position }
 import ./plain_scan
 import ./samples { Indent, Piece }
 

@@ -1,13 +1,11 @@
 // The acronyms and wordings that one core has met. Each has a number, so that a section can be
 // recorded without any text.
+import ./index { Position }
 import ./listing { Draft }
 import ./meanings
 
-// Both count from 1, and columns count characters.
-pub data Position { line: Size, column: Size }
 pub data Place { draft: Draft, position: Position }
 
-Position is Ordered
 Place is Ordered
 
 // `count` includes the uses in titles that are in capitals.
