@@ -10,11 +10,15 @@ pub fn name_of(index: Index, word: Span) -> Str? {
   capitals = index.count(word, block => block.capitals)
   if capitals < 2 { return none }
 
-  is_plural = index.text[word.end - 1] == 's' and index.text[word.end - 2] is 'A'..='Z' | '0'..='9'
-  name = Span { start: word.start, end: word.end - Int(is_plural) }
+  name = Span { start: word.start, end: word.end - Int(is_plural(index, word)) }
   if name.end - name.start > max_name_bytes { return none }
   if index.count(name, block => block.lower_case) > capitals { return none }
   index.text_of(name)
+}
+
+pub inline fn is_plural(index: Index, word: Span) -> Bool {
+  before = index.text[word.end - 2]
+  (index.text[word.end - 1] == 's') & ((before -% 'A' < 26) | (before -% '0' < 10))
 }
 
 // Calls `visit` with the name and position of each acronym in a span, in order. The span has to
@@ -22,12 +26,12 @@ pub fn name_of(index: Index, word: Span) -> Str? {
 pub inline fn each_use(index: Index, span: Span, visit: fn(Str, Size)) {
   var from = span.start
   loop {
-    // Every acronym has a capital that doesn't start its word, and few other words do.
-    inner_capital = index.find(from, span.end, block => block.capitals & ~block.word_starts)
-    if inner_capital == span.end { break }
+    end = index.find(from, span.end + 1, block => block.candidate_ends)
+    if end > span.end { break }
 
-    word = index.last_word(from, inner_capital) else panic("a capital is part of a word")
+    word = index.word_to(end)
     if name_of(index, word) is some(name) { visit(name, word.start) }
-    from = word.end
+    from = end + 1
+    if from > span.end { break }
   }
 }

@@ -29,7 +29,8 @@ data Found { wording: Str, quote: read Quote, share: Size, number: Size }
 pub fn of(shares: [Share]) -> Glossary {
   var entries = Map<Str, Entry>(), definitions = Map<Str, List<Found>>()
   for share, Share { vocabulary, .. } in shares {
-    for name, acronym in vocabulary.acronyms {
+    for number, acronym in vocabulary.acronyms {
+      name = vocabulary.name_of(number)
       edit entry = entries.get_or_insert(name, Entry { first: acronym.first })
       entry.first = min(entry.first, acronym.first)
       entry.count += acronym.count
@@ -39,7 +40,7 @@ pub fn of(shares: [Share]) -> Glossary {
     for number in 0..vocabulary.wordings.size {
       key = vocabulary.wordings.key_at(number)
       found = Found { wording: key.1, quote: vocabulary.wordings.value_at(number), share, number }
-      definitions.get_or_insert(vocabulary.acronyms.key_at(key.0), []).push(found)
+      definitions.get_or_insert(vocabulary.name_of(key.0), []).push(found)
     }
   }
 

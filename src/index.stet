@@ -163,6 +163,12 @@ pub inline fn Index.last_word(self, from: Size, to: Size) -> Span? {
   @word_from(try @find_last(from, to, block => block.word_starts))
 }
 
+// Returns the word that ends at a position.
+pub inline fn Index.word_to(self, end: Size) -> Span {
+  start = @find_last(0, end, block => block.word_starts) else panic("a word ends there")
+  Span { start, end }
+}
+
 inline fn Index.word_from(self, start: Size) -> Span {
   Span { start, end: @find(start, @text.size, block => ~block.words) }
 }

@@ -37,7 +37,7 @@ pub fn Report.new(drafts: Listing, shares: [Share], familiar: Familiar) -> Repor
 
   numbered.sort_by(((number, _)) => number)
   legends = shares.map(share => {
-    names = share.vocabulary.acronyms.map((name, _) => name[..])
+    names = share.vocabulary.names.numbers.map((name, _) => name[..])
     Legend {
       names,
       standings: names.map(name => review.standing_of(name, gathered, familiar)),

@@ -1,8 +1,8 @@
 // Reads drafts, and records how each of their sections uses each acronym.
 import ./acronyms
 import ./batches { Batch, LaterDefinition, Section, Usage }
-import ./definitions
-import ./index { Index }
+import ./definitions { Definition }
+import ./index { Index, Span }
 import ./layout
 import ./listing { Draft }
 import ./vocabulary { Acronym, Place, Vocabulary }
@@ -16,9 +16,16 @@ pub type Tally {
   finished: List<(Size, Batch)> = [],
   batch: Batch = Batch {},
 
-  // For each acronym, where its latest usage is in the batch. It may be left from an earlier one.
+  // The usages of all its sections are numbered from 1, and this has each acronym's latest.
   latest: List<Size> = [],
+  next_usage: Size = 1,
+
+  // The usages of the section that's being read. The first has the number `next_usage`.
+  met: List<Met> = [],
 }
+
+// `at` is where the first use is.
+data Met { acronym: Size, at: Size, count: Size = 0 }
 
 pub fn Tally.new() -> Tally { Tally {} }
 
@@ -30,57 +37,92 @@ pub fn Tally.into_share(take self) -> Share {
   Share { vocabulary: @vocabulary, batches: @finished }
 }
 
-pub fn Tally.add_draft(edit self, draft: Draft, index: Index, level: layout.HeadingLevel) {
+pub simd fn Tally.add_draft(edit self, draft: Draft, index: Index, level: layout.HeadingLevel) {
   parts = layout.of(index, level)
+  all_ends = index.positions(block => block.candidate_ends)
+  var ends = all_ends[..]
   for part in parts.sections {
-    line = index.position_of(part.span.start).line
-    (first_usage, first_later) = (@batch.usages.size, @batch.later.size)
-    found = definitions.find_all(index, part.span)
-    var pending = found[..]
-    acronyms.each_use(index, part.span, (name, at) => {
-      place = Place { draft, position: index.position_of(at) }
-      usage = @add_use(name, place, first_usage)
-      if pending.first() is some(definition) and definition.at == at {
-        @add_definition(usage, index.text_of(definition.quote), place)
-        pending = pending[1..]
-      }
-    })
+    count = ends.partition_point(end => end <= part.span.end)
+    @count_uses(index, ends[..count])
+    ends = ends[count..]
 
-    if not pending.is_empty() { panic("every definition is at a use of its acronym") }
-    @batch.later[first_later..].sort_by(definition => definition.usage)
+    @add_usages(draft, index)
+    @add_definitions(draft, index, part.span)
+    @next_usage += @met.size
+
+    line = index.position_of(part.span.start).line
     heading = part.heading.map(title => @batch.headings.position_or_insert(title, ()))
-    usage_count = @batch.usages.size - first_usage
-    @batch.sections.push(Section { draft, line, heading, usage_count })
+    @batch.sections.push(Section { draft, line, heading, usage_count: @met.size })
   }
 
   for title in parts.capital_titles {
     acronyms.each_use(index, title, (name, _) => {
-      @vocabulary.acronyms[name].count_in_titles += 1
+      acronym = @vocabulary.number_of(name)
+      @vocabulary.acronyms[acronym].count_in_titles += 1
     })
   }
 }
 
-// Returns the position of its usage. The section's usages start at `first_usage`.
-fn Tally.add_use(edit self, name: Str, place: Place, first_usage: Size) -> Size {
-  acronym = @vocabulary.acronyms.position_or_insert(name, Acronym { first: place })
-  @vocabulary.acronyms.value_at(acronym).count += 1
-  @latest.grow_to(acronym + 1, 0)
-  if @latest[acronym] < first_usage or @batch.usages.get(@latest[acronym])?.acronym != acronym {
-    @latest[acronym] = @batch.usages.size
-    @batch.usages.push(Usage { acronym, first: place.position })
+// Fills `met` from the words that end at these positions. No branch could guess whether a use is
+// the first, so each is written as if it were, and only a first one is kept.
+simd fn Tally.count_uses(edit self, index: Index, ends: [Size]) {
+  first_usage = @next_usage
+  var count: Size = 0
+  for end in ends {
+    word = index.word_to(end)
+    acronym = @vocabulary.names.number_of(index, word) else continue
+    if acronym == @latest.size { @latest.push(0) }
+    if count == @met.size { @met.push(Met { acronym, at: word.start }) }
+    @met[count] = Met { acronym, at: word.start }
+
+    latest = @latest[acronym] - first_usage
+    is_first = Int(latest < 0)
+    usage = latest + is_first * (count - latest)
+    @latest[acronym] = first_usage + usage
+    @met[usage].count += 1
+    count += is_first
   }
 
-  @batch.usages[@latest[acronym]].count += 1
-  @latest[acronym]
+  @met.truncate(count)
 }
 
-fn Tally.add_definition(edit self, at: Size, quote: Str, place: Place) {
-  edit usage = @batch.usages[at]
-  wording = @vocabulary.add_definition(usage.acronym, quote, place)
-  if usage.first == place.position {
+simd fn Tally.add_usages(edit self, draft: Draft, index: Index) {
+  for Met { acronym, at, count } in @met {
+    position = index.position_of(at)
+    if acronym == @vocabulary.acronyms.size {
+      @vocabulary.acronyms.push(Acronym { first: Place { draft, position } })
+    }
+
+    @vocabulary.acronyms[acronym].count += count
+    @batch.usages.push(Usage { acronym, first: position, count })
+  }
+}
+
+simd fn Tally.add_definitions(edit self, draft: Draft, index: Index, section: Span) {
+  first_later = @batch.later.size
+  for Definition { name, at, quote } in definitions.find_all(index, section) {
+    acronym = @vocabulary.number_of(name)
+    place = Place { draft, position: index.position_of(at) }
+    @add_definition(
+      index,
+      acronym,
+      at,
+      @vocabulary.add_definition(acronym, index.text_of(quote), place),
+    )
+  }
+
+  @batch.later[first_later..].sort_by(definition => definition.usage)
+}
+
+// `at` is where the acronym is.
+inline fn Tally.add_definition(edit self, index: Index, acronym: Size, at: Size, wording: Size) {
+  in_section = @latest[acronym] - @next_usage
+  in_batch = @batch.usages.size - @met.size + in_section
+  edit usage = @batch.usages[in_batch]
+  if @met[in_section].at == at {
     usage.wording = wording
   } else if usage.wording != wording {
     usage.is_defined_later = true
-    @batch.later.push(LaterDefinition { usage: at, wording, position: place.position })
+    @batch.later.push(LaterDefinition { usage: in_batch, wording, position: index.position_of(at) })
   }
 }

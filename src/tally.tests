@@ -26,9 +26,8 @@ test "counts and first positions match a plain scan" (indent: Indent, parts: Lis
 
     usages = rest[..sections[number].usage_count]
     rest = rest[usages.size..]
-    expect usages.map(
-      usage => ("{known.acronyms.key_at(usage.acronym)}", (usage.first, usage.count))
-    ) == expected.into_list()
+    expect usages.map(usage => ("{known.name_of(usage.acronym)}", (usage.first, usage.count)))
+      == expected.into_list()
     expect sections[number].line == text[..start].count("\n") + 1
     start += part.size
   }
@@ -40,8 +39,8 @@ test "a definition is kept with its position" {
   expect batch.sections.size == 1
   expect batch.usages == [Usage { acronym: 0, first, count: 2, is_defined_later: true }]
   expect batch.later == [LaterDefinition { usage: 0, wording: 0, position }]
-  expect known.acronyms.into_list()
-    == [("PI", Acronym { first: Place { draft: 0, position: first }, count: 2 })]
+  expect known.name_of(0) == "PI"
+  expect known.acronyms == [Acronym { first: Place { draft: 0, position: first }, count: 2 }]
 
   quote = vocabulary.Quote { text: "principal\ninvestigator", place: Place { draft: 0, position } }
   expect known.wordings.into_list() == [((0, "principal investigator"), quote)]
@@ -49,6 +48,7 @@ test "a definition is kept with its position" {
 
 test "a use in a title of capitals is counted, but isn't prose" {
   (_, known) = tally_of("NSF AIMS\nThe NSF agrees.\n\nBUDGET", 0)
-  expect known.acronyms.map((name, acronym) => "{name} {acronym.count} {acronym.count_in_titles}")
-    == ["NSF 2 1", "AIMS 1 1", "BUDGET 1 1"]
+  expect known.names.numbers.keys() == ["NSF", "AIMS", "BUDGET"]
+  expect known.acronyms.map(acronym => (acronym.count, acronym.count_in_titles))
+    == [(2, 1), (1, 1), (1, 1)]
 }

@@ -3,6 +3,7 @@
 import ./index { Position }
 import ./listing { Draft }
 import ./meanings
+import ./names { Names }
 
 pub data Place { draft: Draft, position: Position }
 
@@ -14,12 +15,19 @@ pub data Acronym { first: Place, count: Int = 0, count_in_titles: Int = 0 }
 // The first definition of an acronym that has some wording.
 pub data Quote { text: Text, place: Place }
 
-// An acronym's number, or a wording's, is its position in its map.
+// An acronym's number, or a wording's, is its position here.
 pub data Vocabulary {
-  acronyms: Map<Text, Acronym> = Map(),
+  names: Names = Names(),
+  acronyms: List<Acronym> = [],
 
   // The key is an acronym's number and a wording of it.
   wordings: Map<(Size, Text), Quote> = Map(),
+}
+
+pub fn Vocabulary.name_of(self, acronym: Size) -> Str { @names.numbers.key_at(acronym) }
+
+pub fn Vocabulary.number_of(self, name: Str) -> Size {
+  @names.numbers.position(name) else panic("each name is numbered at its first use")
 }
 
 // Returns the number of a definition's wording.
