@@ -7,24 +7,40 @@ import ./phrases
 // A definition has at most this many words for each byte of its acronym.
 const nearby_words_per_byte = 3
 
-// `at` is where the acronym is, and `quote` is where its long form is.
-pub data Definition { name: Str, at: Size, quote: Span }
+// `at` is where the acronym is, and `quote` is where its long form is. It's settled if no text
+// before the quote could have made that any different.
+pub data Definition { name: Str, at: Size, quote: Span, is_settled: Bool }
 
-// Returns the definitions in a span, in the order of their acronyms.
-pub fn find_all(index: Index, span: Span) -> List<Definition> {
-  var found = List<Definition>(), from = span.start
-  var parenthesis = index.find(from, span.end, block => block.parentheses)
-  while parenthesis < span.end {
-    // No phrase has a parenthesis in it, so each search stays between two of them.
-    before = Span { start: from, end: parenthesis }
-    from = parenthesis + 1
-    parenthesis = index.find(from, span.end, block => block.parentheses)
-    if index.text[before.end] == '(' and parenthesis < span.end {
-      found.append(around_parenthesis(index, before, Span { start: from, end: parenthesis }))
+// Calls `visit` with the text before and after each opening parenthesis of a section, as far as the
+// neighboring parentheses. No phrase has one in it, so each search stays between two of them.
+pub inline fn each_opening(
+  index: Index,
+  section: Span,
+  parentheses: [Size],
+  visit: fn(Span, Span),
+) {
+  var from = section.start
+  for next in 1..parentheses.size {
+    at = parentheses[next - 1]
+    if index.text[at] == '(' {
+      visit(Span { start: from, end: at }, Span { start: at + 1, end: parentheses[next] })
     }
-  }
 
-  found
+    from = at + 1
+  }
+}
+
+// Rules out most citations and remarks, which have no acronym in them or just before them.
+pub inline fn may_define(index: Index, before: Span, inside: Span) -> Bool {
+  if has_candidate(index, inside) { return true }
+  word = index.last_word(before.start, before.end) else return false
+  index.has(word.end, block => block.candidate_ends)
+    or index.text.get(word.start - 1) is not (none | some(' ' | '\n'))
+}
+
+// Whether any word in a span may be an acronym.
+pub inline fn has_candidate(index: Index, span: Span) -> Bool {
+  index.find(span.start, span.end + 1, block => block.candidate_ends) <= span.end
 }
 
 const short_form_ends = ascii_set(",;)")
@@ -67,9 +83,10 @@ fn pair(index: Index, short: Span, long: Span) -> List<Definition> {
   var part = tail
   loop {
     name = acronyms.name_of(index, part)
-    if words_for(index, name else index.text_of(part), long.start, last) is some(quote) {
+    if words_for(index, name else index.text_of(part), long.start, last)
+        is some((quote, is_settled)) {
       if name is some(acronym) {
-        found.push(Definition { name: acronym, at: part.start, quote })
+        found.push(Definition { name: acronym, at: part.start, quote, is_settled })
       }
 
       last = last_main_word(index, long.start, quote.start) else break
@@ -95,18 +112,21 @@ fn has_acronym(index: Index, from: Size, last: Span) -> Bool {
 }
 
 // Returns the words that end with `last` and spell `name`. If there's a choice, it takes the most
-// words, but doesn't start with a small word unless it has to.
-fn words_for(index: Index, name: Str, from: Size, last: Span) -> Span? {
+// words, but doesn't start with a small word unless it has to. Also returns whether it's settled.
+fn words_for(index: Index, name: Str, from: Size, last: Span) -> (Span, Bool)? {
   if name.size > acronyms.max_name_bytes { return none }
-  is_number = name.bytes.all(byte => byte.is_digit())
-  if is_number and index.text_of(last).ends_with(name) { return last }  // as 19 stands for 2019
 
-  var matcher = Matcher(name), word = last, best: Span? = none
+  // As 19 stands for 2019.
+  is_number = name.bytes.all(byte => byte.is_digit())
+  if is_number and index.text_of(last).ends_with(name) { return (last, false) }
+
+  var matcher = Matcher(name), word = last, best: (Span, Bool)? = none
   for _ in 0..nearby_words_per_byte * name.size {
     if acronyms.name_of(index, word) == name { break }  // An acronym doesn't explain itself.
     text = index.text_of(word)
     if matcher.prepend(text) and (best is none or not letters.is_small_word(text)) {
-      best = Span { start: word.start, end: last.end }
+      // After an apostrophe, an s would be passed over as part of a possessive.
+      best = (Span { start: word.start, end: last.end }, matcher.is_finished() and text != "s")
     }
 
     if matcher.is_finished() { break }

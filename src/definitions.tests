@@ -1,5 +1,16 @@
 import ./plain_scan
 
+fn find_all(index: Index, section: Span) -> List<Definition> {
+  from index
+
+  var found = List<Definition>()
+  each_opening(index, section, index.positions(block => block.parentheses), (before, inside) => {
+    if may_define(index, before, inside) { found.append(around_parenthesis(index, before, inside)) }
+  })
+
+  found
+}
+
 fn defined_in(text: Str) -> Text {
   index = Index(text)
   found = find_all(index, Span { start: 0, end: text.size })

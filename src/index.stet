@@ -114,6 +114,10 @@ inline fn add_positions(
   }
 }
 
+pub inline fn Index.has(self, at: Size, mask: fn(Block) -> u64) -> Bool {
+  ((mask(@blocks[at / block_size]) >> (at % block_size)) & 1) == 1
+}
+
 // Returns the first position in `from..to` whose bit is set, or `to` if there's none.
 pub inline fn Index.find(self, from: Size, to: Size, mask: fn(Block) -> u64) -> Size {
   var number = from / block_size

@@ -1,8 +1,8 @@
 // Reads drafts, and records how each of their sections uses each acronym.
 import ./acronyms
 import ./batches { Batch, LaterDefinition, Section, Usage }
-import ./definitions { Definition }
-import ./index { Index, Span }
+import ./finder { Finder, Found }
+import ./index { Index }
 import ./layout
 import ./listing { Draft }
 import ./vocabulary { Acronym, Place, Vocabulary }
@@ -13,6 +13,7 @@ pub data Share { vocabulary: Vocabulary, batches: List<(Size, Batch)> }
 // One core's work so far. It has to be given its drafts in order.
 pub type Tally {
   vocabulary: Vocabulary = Vocabulary {},
+  finder: Finder = Finder(),
   finished: List<(Size, Batch)> = [],
   batch: Batch = Batch {},
 
@@ -39,15 +40,14 @@ pub fn Tally.into_share(take self) -> Share {
 
 pub simd fn Tally.add_draft(edit self, draft: Draft, index: Index, level: layout.HeadingLevel) {
   parts = layout.of(index, level)
-  all_ends = index.positions(block => block.candidate_ends)
-  var ends = all_ends[..]
+  ends = index.positions(block => block.candidate_ends)
+  parentheses = index.positions(block => block.parentheses)
   for part in parts.sections {
-    count = ends.partition_point(end => end <= part.span.end)
-    @count_uses(index, ends[..count])
-    ends = ends[count..]
-
+    @count_uses(index, between(ends, part.span.start, part.span.end + 1))
     @add_usages(draft, index)
-    @add_definitions(draft, index, part.span)
+    in_section = between(parentheses, part.span.start, part.span.end)
+    @finder.search(edit @vocabulary, draft, index, part.span, in_section)
+    @add_definitions(index)
     @next_usage += @met.size
 
     line = index.position_of(part.span.start).line
@@ -61,6 +61,11 @@ pub simd fn Tally.add_draft(edit self, draft: Draft, index: Index, level: layout
       @vocabulary.acronyms[acronym].count_in_titles += 1
     })
   }
+}
+
+// Returns the positions that are in `from..to`.
+fn between(positions: [Size], from: Int, to: Int) -> [Size] {
+  positions[positions.partition_point(at => at < from)..positions.partition_point(at => at < to)]
 }
 
 // Fills `met` from the words that end at these positions. No branch could guess whether a use is
@@ -88,6 +93,7 @@ simd fn Tally.count_uses(edit self, index: Index, ends: [Size]) {
 
 simd fn Tally.add_usages(edit self, draft: Draft, index: Index) {
   for Met { acronym, at, count } in @met {
+    @finder.prefetch(acronym)
     position = index.position_of(at)
     if acronym == @vocabulary.acronyms.size {
       @vocabulary.acronyms.push(Acronym { first: Place { draft, position } })
@@ -98,31 +104,19 @@ simd fn Tally.add_usages(edit self, draft: Draft, index: Index) {
   }
 }
 
-simd fn Tally.add_definitions(edit self, draft: Draft, index: Index, section: Span) {
-  first_later = @batch.later.size
-  for Definition { name, at, quote } in definitions.find_all(index, section) {
-    acronym = @vocabulary.number_of(name)
-    place = Place { draft, position: index.position_of(at) }
-    @add_definition(
-      index,
-      acronym,
-      at,
-      @vocabulary.add_definition(acronym, index.text_of(quote), place),
-    )
+simd fn Tally.add_definitions(edit self, index: Index) {
+  (first_usage, first_later) = (@batch.usages.size - @met.size, @batch.later.size)
+  for Found { acronym, at, wording } in @finder.found {
+    number = @latest[acronym] - @next_usage
+    edit usage = @batch.usages[first_usage + number]
+    if @met[number].at == at {
+      usage.wording = wording
+    } else if usage.wording != wording {
+      usage.is_defined_later = true
+      position = index.position_of(at)
+      @batch.later.push(LaterDefinition { usage: first_usage + number, wording, position })
+    }
   }
 
   @batch.later[first_later..].sort_by(definition => definition.usage)
-}
-
-// `at` is where the acronym is.
-inline fn Tally.add_definition(edit self, index: Index, acronym: Size, at: Size, wording: Size) {
-  in_section = @latest[acronym] - @next_usage
-  in_batch = @batch.usages.size - @met.size + in_section
-  edit usage = @batch.usages[in_batch]
-  if @met[in_section].at == at {
-    usage.wording = wording
-  } else if usage.wording != wording {
-    usage.is_defined_later = true
-    @batch.later.push(LaterDefinition { usage: in_batch, wording, position: index.position_of(at) })
-  }
 }

@@ -1,0 +1,112 @@
+// Finds a section's definitions, and matches letters only for those that it hasn't seen before.
+import hint
+import ./definitions { Definition }
+import ./index { Index, Span }
+import ./listing { Draft }
+import ./memory { Phrases }
+import ./vocabulary { Place, Vocabulary }
+
+// `at` is where the acronym is.
+pub data Found { acronym: Size, at: Size, wording: Size }
+
+// A phrase is kept only if it gives the same definition wherever it stands beside its acronym.
+pub type Finder {
+  // Of "long form (LF)", from the start of the long form up to the parenthesis.
+  leading: Phrases = Phrases(),
+
+  // Of "LF (long form)", all that's in the parentheses.
+  following: Phrases = Phrases(),
+
+  // The definitions of the latest section, in the order of their acronyms.
+  pub readonly found: List<Found> = [],
+}
+
+pub fn Finder.new() -> Finder { Finder {} }
+
+pub inline fn Finder.prefetch(self, acronym: Size) { @leading.prefetch(acronym) }
+
+// `parentheses` has where those of the section are. Its uses have to be in the vocabulary already.
+pub simd fn Finder.search(
+  edit self,
+  edit known: Vocabulary,
+  draft: Draft,
+  index: Index,
+  section: Span,
+  parentheses: [Size],
+) {
+  @found.clear()
+  definitions.each_opening(index, section, parentheses, (before, inside) => {
+    if not definitions.may_define(index, before, inside) { return }
+    if @recall(edit known, index, before, inside) is some(found) {
+      @found.push(found)
+    } else {
+      @match_letters(edit known, draft, index, before, inside)
+    }
+  })
+}
+
+inline fn Finder.recall(
+  self,
+  edit known: Vocabulary,
+  index: Index,
+  before: Span,
+  inside: Span,
+) -> Found? {
+  if index.text[inside.end] != ')' { return none }
+  if is_one_candidate(index, inside) {
+    acronym = try known.names.number_of(index, inside)
+    wording = try @leading.find(acronym, phrase => {
+      index.bytes_of(before).ends_with(phrase)
+        and index.has(before.end - phrase.size, block => block.word_starts)
+    })
+
+    return Found { acronym, at: inside.start, wording }
+  }
+
+  short = try candidate_before(index, before)
+  acronym = try known.names.number_of(index, short)
+  wording = try @following.find(acronym, phrase => phrase == index.bytes_of(inside))
+  Found { acronym, at: short.start, wording }
+}
+
+fn Finder.match_letters(
+  edit self,
+  edit known: Vocabulary,
+  draft: Draft,
+  index: Index,
+  before: Span,
+  inside: Span,
+) {
+  hint.no_inline()
+  for definition in definitions.around_parenthesis(index, before, inside) {
+    Definition { name, at, quote, .. } = definition
+    acronym = known.number_of(name)
+    place = Place { draft, position: index.position_of(at) }
+    wording = known.add_definition(acronym, index.text_of(quote), place)
+    @found.push(Found { acronym, at, wording })
+
+    if index.text[inside.end] != ')' { continue }
+    if is_one_candidate(index, inside) {
+      if at == inside.start and definition.is_settled {
+        @leading.add(acronym, index.text[quote.start..before.end], wording)
+      }
+    } else if candidate_before(index, before)?.start == at and quote.start == inside.start {
+      // An acronym among these words could be explained by what comes before the parenthesis.
+      if not definitions.has_candidate(index, inside) {
+        @following.add(acronym, index.bytes_of(inside), wording)
+      }
+    }
+  }
+}
+
+// Whether a span is one word that may be an acronym.
+inline fn is_one_candidate(index: Index, span: Span) -> Bool {
+  index.has(span.end, block => block.candidate_ends) and index.word_to(span.end).start == span.start
+}
+
+// Returns the word that may be an acronym, if a span ends with one and a space.
+inline fn candidate_before(index: Index, span: Span) -> Span? {
+  end = span.end - 1
+  if end < span.start or index.text[end] != ' ' { return none }
+  if index.has(end, block => block.candidate_ends) { index.word_to(end) } else { none }
+}

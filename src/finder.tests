@@ -1,0 +1,23 @@
+import ./folders
+import ./plain_report
+
+fn expect_plain_report(draft: Text) {
+  expect folders.read([draft]).check("").text == plain_report.of([draft], "", 1)
+}
+
+test "a long form that was seen before is matched afresh if what's before it matters" {
+  known = each("alpha beta (AB)", "an apple (AA)", "ant (AA)", "amana (AA)", "s beta (SB)")
+  expect_plain_report("{known}. {each("", "x", "é", "all ", "an ", "Sam’", "(", "\n# ")}{known}.")
+}
+
+test "what's in the parentheses is matched afresh if what's before them matters" {
+  inside = each("alpha beta", "the alpha beta", "x-ray alpha beta", "alpha BA", "alpha beta; see")
+  before = each("AB", "ABs", "XR-AB", "AB-x", "AB's", "BA", "big apple AB", "bad AB")
+  expect_plain_report("AB ({inside}). {before} ({inside}{each(")", "(", "s)")}.")
+}
+
+test "phrases that are too long or too many to remember are still found" {
+  long = "alpha b{"e".repeat(each(246..250))}"
+  many = List.filled_by(100, k => "alpha{k} beta (AB), AB (alpha{k} beta). ").join("")
+  expect_plain_report("{long} (AB), AB ({long}). {many}".repeat(2))
+}
