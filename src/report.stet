@@ -2,7 +2,7 @@
 // time, so that cores can share them and the whole report is never in memory.
 import printf
 import unicode
-import ./batches { Batch, LaterDefinition, Usage }
+import ./batches { Batch, LaterDefinition, Packed, Usage }
 import ./glossary { Glossary }
 import ./index { Position }
 import ./listing { Listing }
@@ -20,10 +20,15 @@ pub type Report {
   pub readonly parts: List<Part>,
 }
 
-pub type Part { batch: read Batch, share: Size }
+pub type Part { batch: read Packed, share: Size }
 
 // What to say of one share's acronyms, by their numbers.
-data Legend { names: List<Str>, standings: List<Standing>, remarks: List<Remarks> }
+data Legend {
+  names: List<Str>,
+  standings: List<Standing>,
+  remarks: List<Remarks>,
+  acronym_of: List<Size>,
+}
 
 // `elsewhere` follows an undefined use, and `conflict` a conflicting one.
 data Remarks { elsewhere: Text = "", conflict: Text = "" }
@@ -40,6 +45,7 @@ pub fn Report.new(drafts: Listing, shares: [Share], familiar: Familiar) -> Repor
     names = share.vocabulary.names.numbers.map((name, _) => name[..])
     Legend {
       names,
+      acronym_of: share.vocabulary.defined_acronyms(),
       standings: names.map(name => review.standing_of(name, gathered, familiar)),
       remarks: names.map(name => remarks_on(name, gathered, drafts)),
     }
@@ -111,7 +117,8 @@ const labels: List<Text> = Problem.all.map(problem => "  {problem.label.pad_end(
 
 // Returns what the report says of a part's sections.
 pub fn Report.sections_text(self, part: Part) -> (Text, Totals) {
-  (batch, legend) = (part.batch, @legends[part.share])
+  legend = @legends[part.share]
+  batch = part.batch.unpack(legend.acronym_of)
   findings = review.findings(batch.usages, legend.standings)
   var text = "", totals = Totals { sections: batch.sections.size }, start: Size = 0
   for section in batch.sections {

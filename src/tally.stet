@@ -1,6 +1,6 @@
 // Reads drafts, and records how each of their sections uses each acronym.
 import ./acronyms
-import ./batches { Batch, LaterDefinition, Section, Usage }
+import ./batches { Batch, LaterDefinition, Packed, Section, Usage }
 import ./finder { Finder, Found }
 import ./index { Index }
 import ./layout
@@ -8,13 +8,13 @@ import ./listing { Draft }
 import ./vocabulary { Acronym, Place, Vocabulary }
 
 // What one core found. Each batch is beside its number among those of all the cores.
-pub data Share { vocabulary: Vocabulary, batches: List<(Size, Batch)> }
+pub data Share { vocabulary: Vocabulary, batches: List<(Size, Packed)> }
 
 // One core's work so far. It has to be given its drafts in order.
 pub type Tally {
   vocabulary: Vocabulary = Vocabulary {},
   finder: Finder = Finder(),
-  finished: List<(Size, Batch)> = [],
+  finished: List<(Size, Packed)> = [],
   batch: Batch = Batch {},
 
   // The usages of all its sections are numbered from 1, and this has each acronym's latest.
@@ -30,9 +30,7 @@ data Met { acronym: Size, at: Size, count: Size = 0 }
 
 pub fn Tally.new() -> Tally { Tally {} }
 
-pub fn Tally.end_batch(edit self, number: Size) {
-  @finished.push((number, replace(edit @batch, Batch {})))
-}
+pub fn Tally.end_batch(edit self, number: Size) { @finished.push((number, @batch.pack())) }
 
 pub fn Tally.into_share(take self) -> Share {
   Share { vocabulary: @vocabulary, batches: @finished }
