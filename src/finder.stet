@@ -4,26 +4,23 @@ import ./definitions { Definition }
 import ./index { Index, Span }
 import ./listing { Draft }
 import ./memory { Phrases }
+import ./names
 import ./vocabulary { Place, Vocabulary }
 
 // `at` is where the acronym is.
 pub data Found { acronym: Size, at: Size, wording: Size }
 
-// A phrase is kept only if it gives the same definition wherever it stands beside its acronym.
 pub type Finder {
-  // Of "long form (LF)", from the start of the long form up to the parenthesis.
-  leading: Phrases = Phrases(),
-
-  // Of "LF (long form)", all that's in the parentheses.
-  following: Phrases = Phrases(),
+  // A phrase is kept only if it gives the same definition wherever it stands beside its acronym. A
+  // leading one runs from the start of the long form up to the parenthesis. A following one is all
+  // that's in the parentheses and then a space, so that it's usually the same text.
+  pub readonly phrases: Phrases = Phrases(),
 
   // The definitions of the latest section, in the order of their acronyms.
   pub readonly found: List<Found> = [],
 }
 
 pub fn Finder.new() -> Finder { Finder {} }
-
-pub inline fn Finder.prefetch(self, acronym: Size) { @leading.prefetch(acronym) }
 
 // `parentheses` has where those of the section are. Its uses have to be in the vocabulary already.
 pub simd fn Finder.search(
@@ -36,10 +33,9 @@ pub simd fn Finder.search(
 ) {
   @found.clear()
   definitions.each_opening(index, section, parentheses, (before, inside) => {
-    if not definitions.may_define(index, before, inside) { return }
     if @recall(edit known, index, before, inside) is some(found) {
       @found.push(found)
-    } else {
+    } else if definitions.may_define(index, before, inside) {
       @match_letters(edit known, draft, index, before, inside)
     }
   })
@@ -54,8 +50,8 @@ inline fn Finder.recall(
 ) -> Found? {
   if index.text[inside.end] != ')' { return none }
   if is_one_candidate(index, inside) {
-    acronym = try known.names.number_of(index, inside)
-    wording = try @leading.find(acronym, phrase => {
+    acronym = try known.names.number_of(index, inside, names.key_of(index, inside))
+    wording = try @phrases.find(acronym, :leading, phrase => {
       index.bytes_of(before).ends_with(phrase)
         and index.has(before.end - phrase.size, block => block.word_starts)
     })
@@ -64,8 +60,12 @@ inline fn Finder.recall(
   }
 
   short = try candidate_before(index, before)
-  acronym = try known.names.number_of(index, short)
-  wording = try @following.find(acronym, phrase => phrase == index.bytes_of(inside))
+  acronym = try known.names.number_of(index, short, names.key_of(index, short))
+  wording = try @phrases.find(
+    acronym,
+    :following,
+    phrase => phrase[..phrase.size - 1] == index.bytes_of(inside),
+  )
   Found { acronym, at: short.start, wording }
 }
 
@@ -88,12 +88,12 @@ fn Finder.match_letters(
     if index.text[inside.end] != ')' { continue }
     if is_one_candidate(index, inside) {
       if at == inside.start and definition.is_settled {
-        @leading.add(acronym, index.text[quote.start..before.end], wording)
+        @phrases.add(acronym, :leading, index.text[quote.start..before.end], wording)
       }
     } else if candidate_before(index, before)?.start == at and quote.start == inside.start {
       // An acronym among these words could be explained by what comes before the parenthesis.
       if not definitions.has_candidate(index, inside) {
-        @following.add(acronym, index.bytes_of(inside), wording)
+        @phrases.add(acronym, :following, concat([index.bytes_of(inside), " "]), wording)
       }
     }
   }

@@ -3,39 +3,75 @@ import hint
 import ./acronyms
 import ./index { Index, Span }
 
-const slot_bits = 15
-
 pub type Names {
   pub readonly numbers: Map<Text, ()> = Map(),
 
-  // A cache in front of `numbers`, for names of up to eight bytes. Each name's key is its bytes as
-  // one number, or 0 if it's longer. A slot has the number of the last name that hashed to it.
+  // Each name's key, by number.
   keys: List<u64> = [],
-  slots: List<u32> = List.filled(1 << slot_bits, 0),
+
+  // A hash table in front of `numbers`, which is small enough to stay in a cache while the drafts
+  // stream through. A slot has a number plus 1, or 0 if it's free.
+  slots: List<u32> = List.filled(64, 0),
 }
+
+// A name that finds no free slot this near its own is left to `numbers`, so no input can be slow.
+const most_probes = 8
 
 pub fn Names.new() -> Names { Names {} }
 
-// Returns the number of the acronym that a word stands for, or none if it isn't one. The word has
-// to have at least two bytes.
-pub inline fn Names.number_of(edit self, index: Index, word: Span) -> Size? {
+// Returns the bytes of the name that a word would stand for as one number, or 0 if there are more
+// than eight. The word has to have at least two bytes.
+pub inline fn key_of(index: Index, word: Span) -> u64 {
   size = word.end - word.start - Int(acronyms.is_plural(index, word))
-  if size > 8 { return @look_up(index, word, 0) }
+  if size > 8 { return 0 }
 
   bytes = index.text.le64(word.start) else index.text[word.start..].load_le64_padded()
-  key = bytes <<% (64 - 8 * size)
-  number = Int(@slots[slot_of(key)])
-  if @keys.get(number) == key { number } else { @look_up(index, word, key) }
+  bytes <<% (64 - 8 * size)
 }
 
-inline fn slot_of(key: u64) -> Size {
-  Int(((key ^ (key >> 32)) *% 0x9e37_79b9_7f4a_7c15) >> (64 - slot_bits))
+pub inline fn Names.prefetch(self, key: u64) { @slots.prefetch(@slot_of(key, 0)) }
+
+// Returns the number of the acronym that a word stands for, or none if it isn't one.
+pub inline fn Names.number_of(edit self, index: Index, word: Span, key: u64) -> Size? {
+  for probe in 0..most_probes {
+    slot = Int(@slots[@slot_of(key, probe)])
+    if slot == 0 { break }
+    if @keys[slot - 1] == key { return slot - 1 }
+  }
+
+  @look_up(index, word, key)
+}
+
+inline fn Names.slot_of(self, key: u64, probe: Size) -> Size {
+  hash = ((key ^ (key >> 32)) *% 0x9e37_79b9_7f4a_7c15) >> 32
+  (Int(hash) + probe) & (@slots.size - 1)
 }
 
 fn Names.look_up(edit self, index: Index, word: Span, key: u64) -> Size? {
   hint.no_inline()
   number = @numbers.position_or_insert(try acronyms.name_of(index, word), ())
-  if number == @keys.size { @keys.push(key) }
-  if u32.of(number) is some(small) { @slots[slot_of(key)] = small }
+  if number < @keys.size { return number }
+
+  @keys.push(key)
+  if 4 * @keys.size <= @slots.size {
+    @give_slot(number)
+  } else {
+    @slots = List.filled(2 * @slots.size, 0)
+    for known in 0..@keys.size { @give_slot(known) }
+  }
+
   number
+}
+
+fn Names.give_slot(edit self, number: Size) {
+  key = @keys[number]
+  value = u32.of(number + 1) else return
+  if key == 0 { return }
+  for probe in 0..most_probes {
+    edit slot = @slots[@slot_of(key, probe)]
+    if slot == 0 {
+      slot = value
+      return
+    }
+  }
 }

@@ -1,12 +1,25 @@
-test "names keep their own numbers, though many share a slot" {
-  set_time_limit(120s)
-  words = List.filled_by(2000, k => "AB{k * 37}" + "X".repeat(k % 4))
-  index = Index((words + words.map(word => "{word}s") + words).join(" "))
+fn expect_numbered_in_order(words: [Text]) -> Names {
+  index = Index([words, words.map(word => "{word}s"), words].map(all => all.join(" ")).join(" "))
   var names = Names()
   for k, end in index.positions(block => block.candidate_ends) {
-    expect names.number_of(index, index.word_to(end)) == k % words.size
+    word = index.word_to(end)
+    expect names.number_of(index, word, key_of(index, word)) == k % words.size
   }
 
   expect names.numbers.keys() == words
-  expect Set.of(names.keys.map(key => slot_of(key))).size < Set.of(names.keys).size
+  names
+}
+
+test "names of any length keep their numbers as the table grows" {
+  set_time_limit(120s)
+  _ = expect_numbered_in_order(List.filled_by(2000, k => "AB{k * 37}" + "X".repeat(k % 4)))
+}
+
+test "names that all want one slot keep their own numbers" {
+  empty = Names()
+  words = List.filled_by(2000, k => "AB{k}").filter(word => {
+    empty.slot_of(key_of(Index(word), Span { start: 0, end: word.size }), 0) == 63
+  })
+
+  expect expect_numbered_in_order(words[..12]).slots.count(slot => slot != 0) == most_probes
 }

@@ -2,9 +2,10 @@
 import ./acronyms
 import ./batches { Batch, LaterDefinition, Packed, Section, Usage }
 import ./finder { Finder, Found }
-import ./index { Index }
+import ./index { Index, Span }
 import ./layout
 import ./listing { Draft }
+import ./names
 import ./vocabulary { Acronym, Place, Vocabulary }
 
 // What one core found. Each batch is beside its number among those of all the cores.
@@ -25,25 +26,37 @@ pub type Tally {
   met: List<Met> = [],
 }
 
+// A word that may be an acronym, and its key among the names.
+data Candidate { word: Span, key: u64 }
+
 // `at` is where the first use is.
 data Met { acronym: Size, at: Size, count: Size = 0 }
 
 pub fn Tally.new() -> Tally { Tally {} }
 
-pub fn Tally.end_batch(edit self, number: Size) { @finished.push((number, @batch.pack())) }
+pub fn Tally.end_batch(edit self, number: Size) {
+  for usage in @batch.usages { @vocabulary.acronyms[usage.acronym].count += usage.count }
+  @finished.push((number, @batch.pack()))
+}
 
 pub fn Tally.into_share(take self) -> Share {
   Share { vocabulary: @vocabulary, batches: @finished }
 }
 
 pub simd fn Tally.add_draft(edit self, draft: Draft, index: Index, level: layout.HeadingLevel) {
+  candidates = index.positions(block => block.candidate_ends).map(end => {
+    word = index.word_to(end)
+    key = names.key_of(index, word)
+    @vocabulary.names.prefetch(key)
+    Candidate { word, key }
+  })
+
   parts = layout.of(index, level)
-  ends = index.positions(block => block.candidate_ends)
   parentheses = index.positions(block => block.parentheses)
   for part in parts.sections {
-    @count_uses(index, between(ends, part.span.start, part.span.end + 1))
+    @count_uses(index, within(part.span, candidates, candidate => candidate.word.start))
     @add_usages(draft, index)
-    in_section = between(parentheses, part.span.start, part.span.end)
+    in_section = within(part.span, parentheses, at => at)
     @finder.search(edit @vocabulary, draft, index, part.span, in_section)
     @add_definitions(index)
     @next_usage += @met.size
@@ -61,19 +74,22 @@ pub simd fn Tally.add_draft(edit self, draft: Draft, index: Index, level: layout
   }
 }
 
-// Returns the positions that are in `from..to`.
-fn between(positions: [Size], from: Int, to: Int) -> [Size] {
-  positions[positions.partition_point(at => at < from)..positions.partition_point(at => at < to)]
+// Returns the items that are in a span. They have to be in order.
+inline fn within<T>(span: Span, items: [T], at: fn(T) -> Size) -> [T] {
+  from items
+
+  rest = items[items.partition_point(item => at(item) < span.start)..]
+  rest[..rest.partition_point(item => at(item) < span.end)]
 }
 
-// Fills `met` from the words that end at these positions. No branch could guess whether a use is
-// the first, so each is written as if it were, and only a first one is kept.
-simd fn Tally.count_uses(edit self, index: Index, ends: [Size]) {
+// Fills `met`. No branch could guess whether a use is the first, so each is written as if it were,
+// and only a first one is kept.
+simd fn Tally.count_uses(edit self, index: Index, candidates: [Candidate]) {
   first_usage = @next_usage
   var count: Size = 0
-  for end in ends {
-    word = index.word_to(end)
-    acronym = @vocabulary.names.number_of(index, word) else continue
+  for Candidate { word, key } in candidates {
+    acronym = @vocabulary.names.number_of(index, word, key) else continue
+    @finder.phrases.prefetch_list(acronym)
     if acronym == @latest.size { @latest.push(0) }
     if count == @met.size { @met.push(Met { acronym, at: word.start }) }
     @met[count] = Met { acronym, at: word.start }
@@ -91,13 +107,12 @@ simd fn Tally.count_uses(edit self, index: Index, ends: [Size]) {
 
 simd fn Tally.add_usages(edit self, draft: Draft, index: Index) {
   for Met { acronym, at, count } in @met {
-    @finder.prefetch(acronym)
+    @finder.phrases.prefetch_text(acronym)
     position = index.position_of(at)
     if acronym == @vocabulary.acronyms.size {
       @vocabulary.acronyms.push(Acronym { first: Place { draft, position } })
     }
 
-    @vocabulary.acronyms[acronym].count += count
     @batch.usages.push(Usage { acronym, first: position, count })
   }
 }
