@@ -7,12 +7,12 @@ pub const max_name_bytes = 32
 // Returns the acronym that a word stands for, without the s of a plural. An acronym has at least
 // two capitals, and no more lower-case letters than capitals.
 pub fn name_of(index: Index, word: Span) -> Str? {
-  capitals = index.count(word, block => block.capitals)
+  capitals = index.capitals.count(word.start, word.end)
   if capitals < 2 { return none }
 
   name = Span { start: word.start, end: word.end - Int(is_plural(index, word)) }
   if name.end - name.start > max_name_bytes { return none }
-  if index.count(name, block => block.lower_case) > capitals { return none }
+  if index.lower_case.count(name.start, name.end) > capitals { return none }
   index.text_of(name)
 }
 
@@ -26,7 +26,7 @@ pub inline fn is_plural(index: Index, word: Span) -> Bool {
 pub inline fn each_use(index: Index, span: Span, visit: fn(Str, Size)) {
   var from = span.start
   loop {
-    end = index.find(from, span.end + 1, block => block.candidate_ends)
+    end = index.candidate_ends.find(from, span.end + 1)
     if end > span.end { break }
 
     word = index.word_to(end)

@@ -60,10 +60,10 @@ fn read_listed(found: Listing, list: ListFile?, level: HeadingLevel) -> List<Sha
   count = bounds.size - 1
   with Deals = Dealer { count } {
     shares = cores.map(List.filled(min(count, cores.count()), 0), _ => {
-      var tally = Tally()
+      var tally = Tally(), index = Index("")
       while Deals.take_batch() is some(number) {
         found.each_draft(bounds[number], bounds[number + 1], (draft, name) => {
-          read_draft(edit tally, draft, name, found.path_of(name), list, level)
+          read_draft(edit tally, edit index, draft, name, found.path_of(name), list, level)
         }) catch e {
           Deals.note_failure(number, e)
         }
@@ -97,23 +97,26 @@ fn batch_bounds(found: Listing) -> List<Draft> {
   bounds + [found.names.size]
 }
 
+const byte_order_mark = "\u{feff}"
+
 fn read_draft(
   edit tally: Tally,
+  edit index: Index,
   draft: Draft,
   name: Str,
   path: Path,
   list: ListFile?,
   level: HeadingLevel,
 ) {
-  contents = io.read(path)
+  var contents = io.read(path)
   if list is some(file) and contents == file.text.bytes and io.is_same_file(path, file.path) {
     return
   }
 
   // UTF-16 can pass for UTF-8, and would seem to have no acronyms.
   if contents.first_items(64).has(0) { fail io.error(path, :not_utf8) }
-  text = contents.strip_prefix("\u{feff}") else contents
-  index = Index.of_bytes(text) else fail io.error(path, :not_utf8)
+  if contents.starts_with(byte_order_mark) { contents.remove_range(0, byte_order_mark.size) }
+  if not index.load(contents) { fail io.error(path, :not_utf8) }
 
   // In plain text, a line such as "# of participants" isn't a heading.
   tally.add_draft(draft, index, if listing.is_markdown(name) { level } else { 0 })

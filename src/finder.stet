@@ -52,8 +52,7 @@ inline fn Finder.recall(
   if is_one_candidate(index, inside) {
     acronym = try known.names.number_of(index, inside, names.key_of(index, inside))
     wording = try @phrases.find(acronym, :leading, phrase => {
-      index.bytes_of(before).ends_with(phrase)
-        and index.has(before.end - phrase.size, block => block.word_starts)
+      index.bytes_of(before).ends_with(phrase) and index.word_starts.has(before.end - phrase.size)
     })
 
     return Found { acronym, at: inside.start, wording }
@@ -82,7 +81,7 @@ fn Finder.match_letters(
     Definition { name, at, quote, .. } = definition
     acronym = known.number_of(name)
     place = Place { draft, position: index.position_of(at) }
-    wording = known.add_definition(acronym, index.text_of(quote), place)
+    wording = known.add_definition(acronym, index, quote, place)
     @found.push(Found { acronym, at, wording })
 
     if index.text[inside.end] != ')' { continue }
@@ -101,12 +100,12 @@ fn Finder.match_letters(
 
 // Whether a span is one word that may be an acronym.
 inline fn is_one_candidate(index: Index, span: Span) -> Bool {
-  index.has(span.end, block => block.candidate_ends) and index.word_to(span.end).start == span.start
+  index.candidate_ends.has(span.end) and index.word_to(span.end).start == span.start
 }
 
 // Returns the word that may be an acronym, if a span ends with one and a space.
 inline fn candidate_before(index: Index, span: Span) -> Span? {
   end = span.end - 1
   if end < span.start or index.text[end] != ' ' { return none }
-  if index.has(end, block => block.candidate_ends) { index.word_to(end) } else { none }
+  if index.candidate_ends.has(end) { index.word_to(end) } else { none }
 }

@@ -38,19 +38,29 @@ fn plain_facts(text: Str) -> List<Facts> {
   facts
 }
 
+// An index that has held a longer text, with every kind of bit.
+fn reused(text: Str) -> Index {
+  var index = Index("(AÉb)\n".repeat(text.size / 7 + 20))
+  expect index.load(copy text.bytes)
+  index
+}
+
+fn is_indexed(text: [u8]) -> Bool {
+  var index = Index("")
+  index.load(text)
+}
+
 fn indexed_facts(text: Str) -> List<Facts> {
-  index = Index(text)
+  index = reused(text)
   List.filled_by(text.size, at => {
-    block = index.blocks[at / 64]
-    bit = u64(1) << (at % 64)
     Facts {
-      in_word: (block.words & bit) != 0,
-      starts_word: (block.word_starts & bit) != 0,
-      is_capital: (block.capitals & bit) != 0,
-      is_lower: (block.lower_case & bit) != 0,
-      is_parenthesis: (block.parentheses & bit) != 0,
-      is_newline: (block.newlines & bit) != 0,
-      position: if (block.char_starts & bit) != 0 { index.position_of(at) } else { none },
+      in_word: index.words.has(at),
+      starts_word: index.word_starts.has(at),
+      is_capital: index.capitals.has(at),
+      is_lower: index.lower_case.has(at),
+      is_parenthesis: index.parentheses.has(at),
+      is_newline: index.newlines.has(at),
+      position: if index.continuations.has(at) { none } else { index.position_of(at) },
     }
   })
 }
@@ -76,12 +86,11 @@ test "searches and counts match plain ones" (indent: Indent, pieces: List<Piece>
   from = Int(b) % (to + 1)
   index = Index(text)
   facts = plain_facts(text)
-  expect index.find(from, to, block => block.capitals)
+  expect index.capitals.find(from, to)
     == from + (facts[from..to].find_where(byte => byte.is_capital) else to - from)
-  expect index.find_last(from, to, block => block.capitals)
+  expect index.capitals.find_last(from, to)
     == facts[from..to].find_last_where(byte => byte.is_capital).map(at => from + at)
-  expect index.count(Span { start: from, end: to }, block => block.capitals)
-    == facts[from..to].count(byte => byte.is_capital)
+  expect index.capitals.count(from, to) == facts[from..to].count(byte => byte.is_capital)
 }
 
 test "the lists of positions match plain ones" (indent: Indent, pieces: List<Piece>) {
@@ -93,9 +102,14 @@ test "the lists of positions match plain ones" (indent: Indent, pieces: List<Pie
     is_candidate = byte.in_word and (is_candidate or (byte.is_capital and not byte.starts_word))
   }
 
-  index = Index(text)
-  expect index.positions(block => block.capitals) == capitals
-  expect index.positions(block => block.candidate_ends) == ends
+  index = reused(text)
+  var listed = List<Size>()
+  index.capitals.add_positions(edit listed)
+  expect listed == capitals
+
+  // A word that fills a block may be left out.
+  ends.retain(end => end - index.word_to(end).start < block_size or index.candidate_ends.has(end))
+  expect index.candidate_end_list == ends
 }
 
 test "only UTF-8 is indexed, wherever a bad byte falls in a block" {
@@ -105,14 +119,14 @@ test "only UTF-8 is indexed, wherever a bad byte falls in a block" {
   text.extend([each(edges), each(edges), each(edges)])
   for ending in ["", "a", "’"] {
     whole = concat([text, ending])
-    expect (Index.of_bytes(whole) is none) == (whole.utf8() is none)
+    expect is_indexed(whole) == (whole.utf8() is not none)
   }
 }
 
 test "only UTF-8 is indexed, whichever byte is changed" (pieces: List<Piece>, at: u16, byte: u8) {
   var text = samples.text_of(1, pieces).into_bytes()
   text[Int(at) % text.size] = byte
-  expect (Index.of_bytes(text) is none) == (text.utf8() is none)
+  expect is_indexed(text) == (text.utf8() is not none)
 }
 
 test "words are found in both directions" {

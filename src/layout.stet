@@ -79,6 +79,6 @@ fn is_row_or_item(line: [u8]) -> Bool {
 }
 
 fn is_in_capitals(index: Index, line: Span) -> Bool {
-  index.find(line.start, line.end, block => block.lower_case) == line.end
-    and index.find(line.start, line.end, block => block.capitals) < line.end
+  index.lower_case.find(line.start, line.end) == line.end
+    and index.capitals.find(line.start, line.end) < line.end
 }

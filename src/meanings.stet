@@ -1,14 +1,14 @@
 // Decides which definitions of an acronym mean the same. When in doubt, they don't.
 import unicode
-import ./index { Index }
+import ./index { Index, Span }
 
 // Returns a definition's words in lower case, with a space between them and "and" for "&".
-pub fn wording_of(quote: Str) -> Text {
-  index = Index(quote)
-  var wording = "", at: Size = 0
-  while index.first_word(at, quote.size) is some(word) {
-    if at > 0 { wording.push(' ') }
-    wording.add(if index.text_of(word) == "&" { "and" } else { index.text_of(word) })
+pub fn wording_of(index: Index, quote: Span) -> Text {
+  var wording = "", at = quote.start
+  while index.first_word(at, quote.end) is some(word) {
+    if at > quote.start { wording.push(' ') }
+    text = index.text_of(word)
+    wording.add(if text == "&" { "and" } else { text })
     at = word.end
   }
 

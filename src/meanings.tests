@@ -1,6 +1,8 @@
+fn wording_in(text: Str) -> Text { wording_of(Index(text), Span { start: 0, end: text.size }) }
+
 fn are_same(a: Str, b: Str) -> Bool {
-  known = Set.of([wording_of(a), wording_of(b)])
-  meaning_of(wording_of(a), known) == meaning_of(wording_of(b), known)
+  known = Set.of([wording_in(a), wording_in(b)])
+  meaning_of(wording_in(a), known) == meaning_of(wording_in(b), known)
 }
 
 expect are_same("Long Short-Term\r\n  Memory", "long short term memory")

@@ -80,7 +80,8 @@ fn sections_of(file: Str, text: Str, level: Int) -> List<Section> {
       if not titles.has(use.line) { usage.is_in_prose = true }
       if quotes.get(use.at) is some(span) {
         quote = text[span.start..span.end]
-        usage.given.push(Definition { quote, wording: meanings.wording_of(quote), place })
+        wording = meanings.wording_of(Index(quote), Span { start: 0, end: quote.size })
+        usage.given.push(Definition { quote, wording, place })
       }
     }
 

@@ -44,7 +44,7 @@ pub fn Tally.into_share(take self) -> Share {
 }
 
 pub simd fn Tally.add_draft(edit self, draft: Draft, index: Index, level: layout.HeadingLevel) {
-  candidates = index.positions(block => block.candidate_ends).map(end => {
+  candidates = index.candidate_end_list.map(end => {
     word = index.word_to(end)
     key = names.key_of(index, word)
     @vocabulary.names.prefetch(key)
@@ -52,11 +52,10 @@ pub simd fn Tally.add_draft(edit self, draft: Draft, index: Index, level: layout
   })
 
   parts = layout.of(index, level)
-  parentheses = index.positions(block => block.parentheses)
   for part in parts.sections {
     @count_uses(index, within(part.span, candidates, candidate => candidate.word.start))
     @add_usages(draft, index)
-    in_section = within(part.span, parentheses, at => at)
+    in_section = within(part.span, index.parenthesis_list, at => at)
     @finder.search(edit @vocabulary, draft, index, part.span, in_section)
     @add_definitions(index)
     @next_usage += @met.size

@@ -1,6 +1,6 @@
 // The acronyms and wordings that one core has met. Each has a number, so that a section can be
 // recorded without any text.
-import ./index { Position }
+import ./index { Index, Position, Span }
 import ./listing { Draft }
 import ./meanings
 import ./names { Names }
@@ -34,7 +34,14 @@ pub fn Vocabulary.number_of(self, name: Str) -> Size {
 pub fn Vocabulary.defined_acronyms(self) -> List<Size> { @wordings.map((key, _) => key.0) }
 
 // Returns the number of a definition's wording.
-pub fn Vocabulary.add_definition(edit self, acronym: Size, quote: Str, place: Place) -> Size {
-  key = (acronym, meanings.wording_of(quote))
-  @wordings.position(key) else @wordings.position_or_insert(key, Quote { text: quote, place })
+pub fn Vocabulary.add_definition(
+  edit self,
+  acronym: Size,
+  index: Index,
+  quote: Span,
+  place: Place,
+) -> Size {
+  key = (acronym, meanings.wording_of(index, quote))
+  @wordings.position(key)
+    else @wordings.position_or_insert(key, Quote { text: index.text_of(quote), place })
 }
