@@ -31,7 +31,7 @@ pub fn Folder.check(self, familiar_list: Str) -> Outcome {
   var text = report.glossary_text(), totals = Totals {}
   for part in report.parts {
     (more, counts) = report.sections_text(part)
-    text.add(more)
+    text.add(more.utf8() else panic("the report isn't UTF-8"))
     totals.add(counts)
   }
 

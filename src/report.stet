@@ -1,12 +1,14 @@
 // Writes the glossary, each section's problems and a summary. The sections are written a batch at a
 // time, so that cores can share them and the whole report is never in memory.
+import arrays
 import printf
 import unicode
 import ./batches { Batch, LaterDefinition, Packed, Usage }
-import ./glossary { Glossary }
-import ./index { Position }
+import ./glossary { Entry, Glossary }
+import ./index { Position, Span }
 import ./listing { Listing }
-import ./review { Familiar, Problem, Standing }
+import ./page { Page, Snippets }
+import ./review { Familiar, Findings, Problem, Standing }
 import ./tally { Share }
 import ./vocabulary { Place }
 
@@ -14,6 +16,7 @@ pub type Report {
   drafts: read Listing,
   familiar: read Familiar,
   gathered: Glossary,
+  snippets: Snippets,
   legends: List<Legend>,
 
   // Each batch, in order, and the number of its share.
@@ -23,15 +26,11 @@ pub type Report {
 pub type Part { batch: read Packed, share: Size }
 
 // What to say of one share's acronyms, by their numbers.
-data Legend {
-  names: List<Str>,
-  standings: List<Standing>,
-  remarks: List<Remarks>,
-  acronym_of: List<Size>,
-}
+data Legend { standings: List<Standing>, remarks: List<Remarks>, acronym_of: List<Size> }
 
-// `elsewhere` follows an undefined use, and `conflict` a conflicting one.
-data Remarks { elsewhere: Text = "", conflict: Text = "" }
+// The snippets for one acronym. `elsewhere` follows an undefined use, and `conflict` a conflicting
+// one.
+data Remarks { name: Span, elsewhere: Span, conflict: Span }
 
 pub fn Report.new(drafts: Listing, shares: [Share], familiar: Familiar) -> Report {
   gathered = glossary.of(shares)
@@ -41,26 +40,33 @@ pub fn Report.new(drafts: Listing, shares: [Share], familiar: Familiar) -> Repor
   }
 
   numbered.sort_by(((number, _)) => number)
+  var snippets = Snippets()
+  nothing = snippets.add("")
+  remarks = gathered.entries.map((name, entry) => remarks_on(name, entry, drafts, edit snippets))
   legends = shares.map(share => {
-    names = share.vocabulary.names.numbers.map((name, _) => name[..])
+    names = share.vocabulary.names.numbers
     Legend {
-      names,
+      standings: names.map((name, _) => review.standing_of(name, gathered, familiar)),
+      remarks: names.map((name, _) => match gathered.entries.position(name) {
+        some(number) => remarks[number]
+        none => Remarks { name: nothing, elsewhere: nothing, conflict: nothing }
+      }),
       acronym_of: share.vocabulary.defined_acronyms(),
-      standings: names.map(name => review.standing_of(name, gathered, familiar)),
-      remarks: names.map(name => remarks_on(name, gathered, drafts)),
     }
   })
 
-  Report { drafts, familiar, gathered, legends, parts: numbered.map(((_, part)) => part) }
+  Report { drafts, familiar, gathered, snippets, legends, parts: numbered.map(((_, part)) => part) }
 }
 
-fn remarks_on(name: Str, gathered: Glossary, drafts: Listing) -> Remarks {
-  entry = gathered.entries.get(name) else return Remarks {}
-  first = entry.meanings.first() else return Remarks {}
+fn remarks_on(name: Str, entry: Entry, drafts: Listing, edit snippets: Snippets) -> Remarks {
+  first = entry.meanings.first().map(meaning => place_text(drafts, meaning.quotes[0].place))
   count = entry.meanings.size
   Remarks {
-    elsewhere: "; another section defines it, at {place_text(drafts, first.quotes[0].place)}",
-    conflict: if count > 1 { "; of its {count} meanings, this section gives " } else { "" },
+    name: snippets.add("{name}: "),
+    elsewhere: snippets.add(first.map(place => "; another section defines it, at {place}") else ""),
+    conflict: snippets.add(
+      if count > 1 { "; of its {count} meanings, this section gives " } else { "" }
+    ),
   }
 }
 
@@ -113,73 +119,125 @@ pub fn Report.summary_text(self, totals: Totals) -> Text {
   "\n{acronyms} in {counted(totals.sections, "section")}: {problems.join(", ")}\n"
 }
 
-const labels: List<Text> = Problem.all.map(problem => "  {problem.label.pad_end(11)}  ")
-
 // Returns what the report says of a part's sections.
-pub fn Report.sections_text(self, part: Part) -> (Text, Totals) {
+pub simd fn Report.sections_text(self, part: Part) -> (List<u8>, Totals) {
   legend = @legends[part.share]
   batch = part.batch.unpack(legend.acronym_of)
   findings = review.findings(batch.usages, legend.standings)
-  var text = "", totals = Totals { sections: batch.sections.size }, start: Size = 0
+  flagged = arrays.map(Problem.all, problem => flagged_with(problem, findings))
+
+  var totals = Totals { sections: batch.sections.size }, local = Snippets(), end: Size = 0
+  var out = Page(usual_line_size * (batch.sections.size + flagged.sum(usages => usages.size)))
+  headings =
+    batch.headings.map((heading, _) => local.add(" {printf.replace_control_chars(heading)}"))
+  var later_onward = batch.later[..]
   for section in batch.sections {
-    file = file_name(@drafts, section.draft)
-    text.add("\nSECTION {file}:{section.line}")
-    if section.heading is some(number) {
-      text.add(" {printf.replace_control_chars(batch.headings.key_at(number))}")
+    file = local.add(file_name(@drafts, section.draft))
+    out.add("\nSECTION ")
+    out.add_snippet(local, file)
+    out.add(":")
+    out.add_number(section.line)
+    if section.heading is some(number) { out.add_snippet(local, headings[number]) }
+    out.add("\n")
+
+    // Writing the report pushes these out of the cache, so they're fetched ahead of their use.
+    for usage in batch.usages[end..][..section.usage_count] {
+      @snippets.prefetch(legend.remarks[usage.acronym].name)
     }
 
-    text.push('\n')
-    size_before = text.size
-    for problem in Problem.all {
-      for at in start..start + section.usage_count {
-        if not findings[at][Int(problem)] { continue }
-        usage = batch.usages[at]
-        totals.problems[Int(problem)] += 1
-        text.add("{labels[Int(problem)]}{legend.names[usage.acronym]}: {usage.count}")
-        text.add(if usage.count == 1 { " use, first at " } else { " uses, first at " })
-        add_place(edit text, file, usage.first)
-        match problem {
-          :undefined => text.add(legend.remarks[usage.acronym].elsewhere)
-          :used_early => {
-            text.add("; not defined until ")
-            add_place(edit text, file, later_definitions(batch, at)[0].position)
-          }
-          :conflicting => {
-            text.add(legend.remarks[usage.acronym].conflict)
-            meaning_of = @gathered.meaning_of[part.share]
-            add_meanings(edit text, usage, later_definitions(batch, at), meaning_of)
-          }
-          :single_use => {}
-        }
+    end += section.usage_count
+    for usage in batch.usages[end..].first_items(section.usage_count) {
+      legend.remarks.prefetch(usage.acronym)
+    }
 
-        text.push('\n')
+    later = later_onward[..later_onward.find_where(one => one.usage >= end) else later_onward.size]
+    later_onward = later_onward[later.size..]
+    context = Context { share: part.share, local, file, later }
+    size_before = out.bytes.size
+    for kind, usages in flagged {
+      // So far, the total is also how many of this kind have been written.
+      while usages.get(totals.problems[kind]) is some(at) and at < end {
+        totals.problems[kind] += 1
+        @add_finding(edit out, Problem.all[kind], batch.usages[at], at, context)
       }
     }
 
-    if text.size == size_before { text.add("  no problems\n") }
-    start += section.usage_count
+    if out.bytes.size == size_before { out.add("  no problems\n") }
   }
 
-  (text, totals)
+  (out.bytes, totals)
 }
 
-fn later_definitions(batch: Batch, usage: Size) -> [LaterDefinition] {
-  if not batch.usages[usage].is_defined_later { return [] }
-  rest = batch.later[batch.later.partition_point(later => later.usage < usage)..]
+const usual_line_size = 120
+
+// What a section's findings have in common. `file` is one of the `local` snippets.
+data Context { share: Size, local: read Snippets, file: Span, later: [LaterDefinition] }
+
+// `at` is the usage's position in its batch.
+inline fn Report.add_finding(
+  self,
+  edit out: Page,
+  problem: Problem,
+  usage: Usage,
+  at: Size,
+  context: Context,
+) {
+  remarks = @legends[context.share].remarks[usage.acronym]
+  out.add(labels[Int(problem)][..label_size])
+  out.add_snippet(@snippets, remarks.name)
+  out.add_number(usage.count)
+  out.add_first(" uses", 4 + Int(usage.count != 1))
+  out.add(", first at ")
+  add_place(edit out, context, usage.first)
+  match problem {
+    :undefined => out.add_snippet(@snippets, remarks.elsewhere)
+    :used_early => {
+      out.add("; not defined until ")
+      add_place(edit out, context, definitions_of(at, context.later)[0].position)
+    }
+    :conflicting => {
+      out.add_snippet(@snippets, remarks.conflict)
+      later = if usage.is_defined_later { definitions_of(at, context.later) } else { [] }
+      add_meanings(edit out, usage, later, @gathered.meaning_of[context.share])
+    }
+    :single_use => {}
+  }
+
+  out.add("\n")
+}
+
+const label_size = 15
+const labels: List<Text> = Problem.all.map(problem => "  {problem.label}".pad_end(label_size))
+
+// Returns the positions of the usages that have a problem. It takes no branch for each.
+inline fn flagged_with(problem: Problem, findings: [Findings]) -> List<Size> {
+  var flagged = List<Size>.filled(findings.size, 0), count = 0
+  for at, found in findings {
+    flagged[count] = at
+    count += Int(found[Int(problem)])
+  }
+
+  flagged.truncate(count)
+  flagged
+}
+
+fn definitions_of(usage: Size, all: [LaterDefinition]) -> [LaterDefinition] {
+  rest = all[all.partition_point(later => later.usage < usage)..]
   rest[..rest.partition_point(later => later.usage == usage)]
 }
 
 // Adds the numbers of the meanings that a section gives to an acronym.
-fn add_meanings(edit text: Text, usage: Usage, later: [LaterDefinition], meaning_of: [Size]) {
+inline fn add_meanings(edit out: Page, usage: Usage, later: [LaterDefinition], meaning_of: [Size]) {
   if later.is_empty() {
-    wording = usage.wording else return text.add("none")
-    return text.add("no. {meaning_of[wording] + 1}")
+    wording = usage.wording else return out.add("none")
+    out.add("no. ")
+    return out.add_number(meaning_of[wording] + 1)
   }
 
   var given = Set<Size>()
   if usage.wording is some(wording) { given.add(meaning_of[wording]) }
   for definition in later { given.add(meaning_of[definition.wording]) }
-  text.add("no. {given.map(number => "{number + 1}").join(" and ")}")
+  out.add("no. {given.map(number => "{number + 1}").join(" and ")}")
 }
 
 fn alphabetical(names: [Str]) -> List<Str> { names.sorted_by(name => (unicode.lower(name), name)) }
@@ -190,12 +248,14 @@ fn file_name(drafts: Listing, draft: listing.Draft) -> Text {
   printf.replace_control_chars(drafts.name_of(draft))
 }
 
-fn add_place(edit text: Text, file: Str, position: Position) {
-  text.add("{file}:{position.line}:{position.column}")
+inline fn add_place(edit out: Page, context: Context, position: Position) {
+  out.add_snippet(context.local, context.file)
+  out.add(":")
+  out.add_number(position.line)
+  out.add(":")
+  out.add_number(position.column)
 }
 
 fn place_text(drafts: Listing, place: Place) -> Text {
-  var text = ""
-  add_place(edit text, file_name(drafts, place.draft), place.position)
-  text
+  "{file_name(drafts, place.draft)}:{place.position.line}:{place.position.column}"
 }
