@@ -3,13 +3,15 @@
 import ./columns
 import ./index { Position }
 import ./listing { Draft }
+import ./vocabulary { Vocabulary }
 
 // How one section uses one acronym.
 pub data Usage {
   acronym: Size,
   first: Position,
   count: Size = 0,
-  wording: Size? = none,           // of the definition beside its first use
+  is_explained: Bool = false,      // whether a definition is beside its first use
+  wording: Size = 0,               // that definition's, if there is one
   is_defined_later: Bool = false,  // whether it has a LaterDefinition
 }
 
@@ -43,7 +45,7 @@ pub type Packed {
 
 // Leaves the batch empty, to be filled again.
 pub simd fn Batch.pack(edit self) -> Packed {
-  // Most of these are near the one before, so only the step is kept.
+  // A usage's line is near the one before, as is a section's draft, so only the step is kept.
   var end = @usages.size
   for section in reverse @sections {
     edit usages = @usages[end - section.usage_count..end]
@@ -54,29 +56,25 @@ pub simd fn Batch.pack(edit self) -> Packed {
     end -= section.usage_count
   }
 
-  for k in reverse 1..@sections.size { @sections[k].draft -= @sections[k - 1].draft }
-
-  var out = List<u8>(), headings = ""
+  var out = List<u8>(), headings = "", draft: Draft = 0
   out.reserve(8 * @usages.size)
-  columns.write(edit out, @sections, section => section.draft)
-  columns.write(edit out, @sections, section => section.line)
-  columns.write(edit out, @sections, section => (section.heading else -1) + 1)
-  columns.write(edit out, @sections, section => section.usage_count)
+  columns.write(edit out, @sections, section => {
+    step = section.draft - replace(edit draft, section.draft)
+    [step, section.line, (section.heading else -1) + 1, section.usage_count]
+  })
 
-  // A wording belongs to one acronym, so a usage needs just one of the two.
-  columns.write(
-    edit out,
-    @usages,
-    usage => 2 * (usage.wording else usage.acronym) + Int(usage.wording is not none),
-  )
-  columns.write(edit out, @usages, usage => usage.first.line)
-  columns.write(edit out, @usages, usage => usage.first.column)
-  columns.write(edit out, @usages, usage => usage.count - 1)
-
-  columns.write(edit out, @later, later => later.usage)
-  columns.write(edit out, @later, later => later.wording)
-  columns.write(edit out, @later, later => later.position.line)
-  columns.write(edit out, @later, later => later.position.column)
+  columns.write(edit out, @usages, usage => [
+    term_of(usage),
+    usage.first.line,
+    usage.first.column,
+    usage.count - 1,
+  ])
+  columns.write(edit out, @later, later => [
+    later.usage,
+    later.wording,
+    later.position.line,
+    later.position.column,
+  ])
   out.extend(columns.padding)
 
   for heading, _ in @headings { headings.add("{heading}\n") }
@@ -95,42 +93,60 @@ pub simd fn Batch.pack(edit self) -> Packed {
   packed
 }
 
-// `acronym_of` has the acronym of each wording.
+// A wording belongs to one acronym, so a usage needs just one of the two. A term is twice an
+// acronym's number, or twice a wording's plus 1.
+inline fn term_of(usage: Usage) -> Int {
+  is_explained = Int(usage.is_explained)
+  (1 - is_explained) * 2 * usage.acronym + is_explained * (2 * usage.wording + 1)
+}
+
+// Returns the acronym of each term. Terms that don't exist get 0.
+pub fn acronyms_of_terms(known: Vocabulary) -> List<Size> {
+  var acronyms = List<Size>.filled(2 * max(known.acronyms.size, known.wordings.size), 0)
+  for number in 0..known.acronyms.size { acronyms[2 * number] = number }
+  for number in 0..known.wordings.size {
+    acronyms[2 * number + 1] = known.wordings.key_at(number).0
+  }
+
+  acronyms
+}
+
+// `acronym_of` is what `acronyms_of_terms` gives.
 pub simd fn Packed.unpack(self, acronym_of: [Size]) -> Batch {
-  position = Position { line: 0, column: 0 }
-  var sections =
-    List.filled(@section_count, Section { draft: 0, line: 0, heading: none, usage_count: 0 })
-  var usages = List.filled(@usage_count, Usage { acronym: 0, first: position })
-  var later = List.filled(@later_count, LaterDefinition { usage: 0, wording: 0, position })
+  var at: Size = 0, draft: Draft = 0
+  sections = columns.read<Section, 4>(
+    @numbers,
+    edit at,
+    @section_count,
+    ([step, line, heading, usage_count]) => {
+      draft += step
+      Section { draft, line, heading: Size.of(heading - 1), usage_count }
+    },
+  )
+  var usages = columns.read<Usage, 4>(
+    @numbers,
+    edit at,
+    @usage_count,
+    ([term, line, column, more]) => Usage {
+      acronym: acronym_of[term],
+      first: Position { line, column },
+      count: more + 1,
+      is_explained: term % 2 == 1,
+      wording: term % 2 * (term / 2),
+    },
+  )
+  later = columns.read<LaterDefinition, 4>(
+    @numbers,
+    edit at,
+    @later_count,
+    ([usage, wording, line, column]) => {
+      usages[usage].is_defined_later = true
+      LaterDefinition { usage, wording, position: Position { line, column } }
+    },
+  )
 
-  var at: Size = 0
-  columns.read(@numbers, edit at, edit sections, (edit section, n) => { section.draft = n })
-  columns.read(@numbers, edit at, edit sections, (edit section, n) => { section.line = n })
-  columns.read(@numbers, edit at, edit sections, (edit section, n) => {
-    section.heading = Size.of(n - 1)
-  })
-
-  columns.read(@numbers, edit at, edit sections, (edit section, n) => { section.usage_count = n })
-
-  columns.read(@numbers, edit at, edit usages, (edit usage, n) => {
-    usage.wording = if n % 2 == 1 { n / 2 } else { none }
-    usage.acronym = if n % 2 == 1 { acronym_of[n / 2] } else { n / 2 }
-  })
-
-  columns.read(@numbers, edit at, edit usages, (edit usage, n) => { usage.first.line = n })
-  columns.read(@numbers, edit at, edit usages, (edit usage, n) => { usage.first.column = n })
-  columns.read(@numbers, edit at, edit usages, (edit usage, n) => { usage.count = n + 1 })
-
-  columns.read(@numbers, edit at, edit later, (edit one, n) => { one.usage = n })
-  columns.read(@numbers, edit at, edit later, (edit one, n) => { one.wording = n })
-  columns.read(@numbers, edit at, edit later, (edit one, n) => { one.position.line = n })
-  columns.read(@numbers, edit at, edit later, (edit one, n) => { one.position.column = n })
-  for one in later { usages[one.usage].is_defined_later = true }
-
-  var draft: Draft = 0, start: Size = 0
-  for edit section in sections {
-    draft += section.draft
-    section.draft = draft
+  var start: Size = 0
+  for section in sections {
     var line = section.line
     for edit usage in usages[start..start + section.usage_count] {
       line += usage.first.line

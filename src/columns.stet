@@ -1,50 +1,76 @@
-// Packs lists of numbers, so that each takes only as many bits as its largest neighbor needs.
+// Packs rows of numbers, so that each takes only as many bits as the largest near it in its column.
 //
-// A list is cut into frames. Each is one byte with its width, and then its numbers at that width,
-// lowest bit first.
+// The rows are cut into frames. Each has a byte for each column's width, and then its rows at those
+// widths, lowest bit first.
+import arrays
 
 // It fits in one load of eight bytes, wherever it starts in the first.
 pub type Number = Int where 0 <= it < 1 << 56
 
-const frame_size = 16
+const frame_size = 32
 
 // Eight bytes are read and written at once, so these have to follow the last frame.
 pub const padding = [u8(0); 8]
 
-pub inline fn write<T>(edit out: List<u8>, items: [T], number_of: fn(T) -> Number) {
+// Calls `row_of` once for each item, in order.
+pub inline fn write<T, n>(edit out: List<u8>, items: [T], row_of: fn(T) -> [Number; n]) {
+  var rows = [[u64(0); n]; frame_size]
   for frame in items.chunks(frame_size) {
-    var all_bits: u64 = 0
-    for item in frame { all_bits |= u64(number_of(item)) }
-    width = all_bits.bit_width()
-    out.push(u8(width))
+    var all_bits = [u64(0); n]
+    for k, item in frame {
+      row = row_of(item)
+      for column in 0..n {
+        rows[k][column] = u64(row[column])
+        all_bits[column] |= u64(row[column])
+      }
+    }
+
+    widths = arrays.map(all_bits, bits => bits.bit_width())
+    for width in widths { out.push(u8(width)) }
 
     var at = out.size, bits: u64 = 0, filled = 0
-    end = at + (frame.size * width + 7) / 8
+    end = at + (frame.size * widths.sum() + 7) / 8
     out.grow_to(end + padding.size, 0)
-    for item in frame {
-      bits |= u64(number_of(item)) <<% filled
-      out.store_le64(at, bits)
-      filled += width
-      at += filled >> 3
-      bits >>= filled & 56
-      filled &= 7
+    for row in rows[..frame.size] {
+      for column in 0..n {
+        bits |= row[column] <<% filled
+        out.store_le64(at, bits)
+        filled += widths[column]
+        at += filled >> 3
+        bits >>= filled & 56
+        filled &= 7
+      }
     }
 
     out.truncate(end)
   }
 }
 
-// Reads a list that starts at `at`, passes each number with its item, and moves `at` past the list.
-pub inline fn read<T>(packed: [u8], edit at: Size, edit items: [T], set: fn(edit T, Number)) {
-  for first in 0..items.size by frame_size {
-    width = Int(packed[at])
-    mask = (u64(1) << width) - 1
-    var bit = 8 * (at + 1)
-    for edit item in items[first..min(first + frame_size, items.size)] {
-      set(edit item, Int((packed.load_le64(bit >> 3) >> (bit & 7)) & mask))
-      bit += width
+// Reads `count` rows that start at `at`, in order, and moves `at` past them.
+pub inline fn read<T: Owned, n>(
+  packed: [u8],
+  edit at: Size,
+  count: Size,
+  item_of: fn([Number; n]) -> T,
+) -> List<T> {
+  var items = List<T>()
+  items.reserve_exact(count)
+  for first in 0..count by frame_size {
+    var widths = [u8(0); n], bit = 8 * (at + n)
+    widths.copy_from(packed[at..at + n])
+    masks = arrays.map(widths, width => (u64(1) << width) - 1)
+    for _ in first..min(first + frame_size, count) {
+      var row: [Number; n] = [0; n]
+      for column in 0..n {
+        row[column] = Int((packed.load_le64(bit >> 3) >> (bit & 7)) & masks[column])
+        bit += widths[column]
+      }
+
+      items.push(item_of(row))
     }
 
     at = (bit + 7) >> 3
   }
+
+  items
 }

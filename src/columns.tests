@@ -1,19 +1,18 @@
-fn round_trip(numbers: [Number]) -> List<Number> {
-  var packed = List<u8>(), at: Size = 0, first = List<Number>.filled(numbers.size, 0)
-  for _ in 0..2 { write(edit packed, numbers, number => number) }
+fn round_trip(rows: [[Number; 3]]) -> List<[Number; 3]> {
+  var packed = List<u8>(), at: Size = 0
+  for _ in 0..2 { write(edit packed, rows, row => row) }
   packed.extend(padding)
 
-  var second = copy first
-  read(packed, edit at, edit first, (edit item, number) => { item = number })
-  read(packed, edit at, edit second, (edit item, number) => { item = number })
-  expect first == second and at == packed.size - padding.size
+  first = read<[Number; 3], 3>(packed, edit at, rows.size, row => row)
+  expect read<[Number; 3], 3>(packed, edit at, rows.size, row => row) == first
+  expect at == packed.size - padding.size
   first
 }
 
-test "any numbers come back" (numbers: List<Number>) { expect round_trip(numbers) == numbers }
+test "any numbers come back" (rows: List<[Number; 3]>) { expect round_trip(rows) == rows }
 
 test "numbers of every width come back" {
   largest = (1 << each(0..=56)) - 1
-  numbers = List<Number>.filled_by(each(1, 16, 35), k => if k % 3 == 1 { 0 } else { largest })
-  expect round_trip(numbers) == numbers
+  rows = List<[Number; 3]>.filled_by(each(1, 32, 67), k => [k % 2, largest, largest / (k + 1)])
+  expect round_trip(rows) == rows
 }

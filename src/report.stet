@@ -51,7 +51,7 @@ pub fn Report.new(drafts: Listing, shares: [Share], familiar: Familiar) -> Repor
         some(number) => remarks[number]
         none => Remarks { name: nothing, elsewhere: nothing, conflict: nothing }
       }),
-      acronym_of: share.vocabulary.defined_acronyms(),
+      acronym_of: batches.acronyms_of_terms(share.vocabulary),
     }
   })
 
@@ -229,13 +229,13 @@ fn definitions_of(usage: Size, all: [LaterDefinition]) -> [LaterDefinition] {
 // Adds the numbers of the meanings that a section gives to an acronym.
 inline fn add_meanings(edit out: Page, usage: Usage, later: [LaterDefinition], meaning_of: [Size]) {
   if later.is_empty() {
-    wording = usage.wording else return out.add("none")
+    if not usage.is_explained { return out.add("none") }
     out.add("no. ")
-    return out.add_number(meaning_of[wording] + 1)
+    return out.add_number(meaning_of[usage.wording] + 1)
   }
 
   var given = Set<Size>()
-  if usage.wording is some(wording) { given.add(meaning_of[wording]) }
+  if usage.is_explained { given.add(meaning_of[usage.wording]) }
   for definition in later { given.add(meaning_of[definition.wording]) }
   out.add("no. {given.map(number => "{number + 1}").join(" and ")}")
 }

@@ -70,7 +70,7 @@ pub fn findings(usages: [Usage], standings: [Standing]) -> List<Findings> {
 
   // Any other is flagged, unless the reviewer meets it first beside its definition.
   tested claim every at, usage in usages {
-    if standings[usage.acronym].needs_definition and usage.wording is none {
+    if standings[usage.acronym].needs_definition and not usage.is_explained {
       is_unexplained(result[at])
     }
   }
@@ -82,12 +82,12 @@ pub fn findings(usages: [Usage], standings: [Standing]) -> List<Findings> {
 
   // An acronym that's explained at its first use is never called undefined or early.
   tested claim every at, usage in usages {
-    if usage.wording is not none { not is_unexplained(result[at]) }
+    if usage.is_explained { not is_unexplained(result[at]) }
   }
 
   usages.map(usage => {
     standing = standings[usage.acronym]
-    is_surprise = standing.needs_definition & (usage.wording is none)
+    is_surprise = standing.needs_definition & (not usage.is_explained)
     [
       is_surprise & (not usage.is_defined_later),
       is_surprise & usage.is_defined_later,

@@ -3,7 +3,7 @@ import ./folders
 // Returns the findings for each section of a draft.
 fn review_of(draft: Str, familiar_list: Str = "") -> List<Text> {
   shares = folders.read([draft]).shares
-  batch = shares[0].batches[0].1.unpack(shares[0].vocabulary.defined_acronyms())
+  batch = shares[0].batches[0].1.unpack(batches.acronyms_of_terms(shares[0].vocabulary))
   names = shares[0].vocabulary.names.numbers.keys()
   (gathered, familiar) = (glossary.of(shares), Familiar.parse(familiar_list))
   found = findings(batch.usages, names.map(name => standing_of(name, gathered, familiar)))

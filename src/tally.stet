@@ -122,8 +122,9 @@ simd fn Tally.add_definitions(edit self, index: Index) {
     number = @latest[acronym] - @next_usage
     edit usage = @batch.usages[first_usage + number]
     if @met[number].at == at {
+      usage.is_explained = true
       usage.wording = wording
-    } else if usage.wording != wording {
+    } else if not usage.is_explained or usage.wording != wording {
       usage.is_defined_later = true
       position = index.position_of(at)
       @batch.later.push(LaterDefinition { usage: first_usage + number, wording, position })

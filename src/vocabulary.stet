@@ -30,9 +30,6 @@ pub fn Vocabulary.number_of(self, name: Str) -> Size {
   @names.numbers.position(name) else panic("each name is numbered at its first use")
 }
 
-// Returns the acronym of each wording.
-pub fn Vocabulary.defined_acronyms(self) -> List<Size> { @wordings.map((key, _) => key.0) }
-
 // Returns the number of a definition's wording.
 pub fn Vocabulary.add_definition(
   edit self,
