@@ -30,19 +30,6 @@ pub inline fn each_opening(
   }
 }
 
-// Rules out most citations and remarks, which have no acronym in them or just before them.
-pub inline fn may_define(index: Index, before: Span, inside: Span) -> Bool {
-  if has_candidate(index, inside) { return true }
-  word = index.last_word(before.start, before.end) else return false
-  index.candidate_ends.has(word.end)
-    or index.text.get(word.start - 1) is not (none | some(' ' | '\n'))
-}
-
-// Whether any word in a span may be an acronym.
-pub inline fn has_candidate(index: Index, span: Span) -> Bool {
-  index.candidate_ends.find(span.start, span.end + 1) <= span.end
-}
-
 const short_form_ends = ascii_set(",;)")
 const long_form_ends = ascii_set(";)")
 

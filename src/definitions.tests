@@ -5,7 +5,7 @@ fn find_all(index: Index, section: Span) -> List<Definition> {
 
   var found = List<Definition>()
   each_opening(index, section, index.parenthesis_list, (before, inside) => {
-    if may_define(index, before, inside) { found.append(around_parenthesis(index, before, inside)) }
+    found.append(around_parenthesis(index, before, inside))
   })
 
   found

@@ -4,7 +4,7 @@ import ./definitions { Definition }
 import ./index { Index, Span }
 import ./listing { Draft }
 import ./memory { Phrases }
-import ./names
+import ./names { Candidate }
 import ./vocabulary { Place, Vocabulary }
 
 // `at` is where the acronym is.
@@ -22,50 +22,54 @@ pub type Finder {
 
 pub fn Finder.new() -> Finder { Finder {} }
 
-// `parentheses` has where those of the section are. Its uses have to be in the vocabulary already.
+// An opening parenthesis, with the text on each side as far as the next one. `next` is the first
+// candidate after it, and `previous` is the last before it.
+data Opening { before: Span, inside: Span, previous: read Candidate?, next: read Candidate? }
+
+// `parentheses` has where those of the section are, and `candidates` has all those of the draft.
 pub simd fn Finder.search(
   edit self,
   edit known: Vocabulary,
   draft: Draft,
   index: Index,
+  candidates: [Candidate],
   section: Span,
   parentheses: [Size],
 ) {
   @found.clear()
   definitions.each_opening(index, section, parentheses, (before, inside) => {
-    if @recall(edit known, index, before, inside) is some(found) {
+    count = index.candidates_before(inside.start)
+    opening = Opening {
+      before,
+      inside,
+      previous: candidates.get(count - 1),
+      next: candidates.get(count),
+    }
+
+    if @recall(index, opening) is some(found) {
       @found.push(found)
-    } else if definitions.may_define(index, before, inside) {
-      @match_letters(edit known, draft, index, before, inside)
+    } else if opening.may_define(index) {
+      @match_letters(edit known, draft, index, opening)
     }
   })
 }
 
-inline fn Finder.recall(
-  self,
-  edit known: Vocabulary,
-  index: Index,
-  before: Span,
-  inside: Span,
-) -> Found? {
-  if index.text[inside.end] != ')' { return none }
-  if is_one_candidate(index, inside) {
-    acronym = try known.names.number_of(index, inside, names.key_of(index, inside))
+inline fn Finder.recall(self, index: Index, opening: Opening) -> Found? {
+  if opening.only_word_inside(index) is some(short) {
+    acronym = try short.acronym
+    before = index.bytes_of(opening.before)
     wording = try @phrases.find(acronym, :leading, phrase => {
-      index.bytes_of(before).ends_with(phrase) and index.word_starts.has(before.end - phrase.size)
+      before.ends_with(phrase) and index.word_starts.has(opening.before.end - phrase.size)
     })
 
-    return Found { acronym, at: inside.start, wording }
+    return Found { acronym, at: short.word.start, wording }
   }
 
-  short = try candidate_before(index, before)
-  acronym = try known.names.number_of(index, short, names.key_of(index, short))
-  wording = try @phrases.find(
-    acronym,
-    :following,
-    phrase => phrase[..phrase.size - 1] == index.bytes_of(inside),
-  )
-  Found { acronym, at: short.start, wording }
+  short = try opening.word_just_before(index)
+  acronym = try short.acronym
+  inside = index.bytes_of(opening.inside)
+  wording = try @phrases.find(acronym, :following, phrase => phrase[..phrase.size - 1] == inside)
+  Found { acronym, at: short.word.start, wording }
 }
 
 fn Finder.match_letters(
@@ -73,39 +77,52 @@ fn Finder.match_letters(
   edit known: Vocabulary,
   draft: Draft,
   index: Index,
-  before: Span,
-  inside: Span,
+  opening: Opening,
 ) {
   hint.no_inline()
-  for definition in definitions.around_parenthesis(index, before, inside) {
-    Definition { name, at, quote, .. } = definition
+  Opening { before, inside, .. } = opening
+  for Definition { name, at, quote, is_settled } in definitions.around_parenthesis(
+    index, before, inside,
+  ) {
     acronym = known.number_of(name)
-    place = Place { draft, position: index.position_of(at) }
-    wording = known.add_definition(acronym, index, quote, place)
+    wording =
+      known.add_definition(acronym, index, quote, Place { draft, position: index.position_of(at) })
     @found.push(Found { acronym, at, wording })
 
-    if index.text[inside.end] != ')' { continue }
-    if is_one_candidate(index, inside) {
-      if at == inside.start and definition.is_settled {
-        @phrases.add(acronym, :leading, index.text[quote.start..before.end], wording)
-      }
-    } else if candidate_before(index, before)?.start == at and quote.start == inside.start {
-      // An acronym among these words could be explained by what comes before the parenthesis.
-      if not definitions.has_candidate(index, inside) {
-        @phrases.add(acronym, :following, concat([index.bytes_of(inside), " "]), wording)
-      }
+    if opening.only_word_inside(index)?.word.start == at and is_settled {
+      @phrases.add(acronym, :leading, index.text[quote.start..before.end], wording)
+    }
+
+    // If there's an acronym inside, the words before the parenthesis might explain that instead.
+    is_all_inside = quote.start == inside.start and not opening.has_candidate_inside()
+    if opening.word_just_before(index)?.word.start == at and is_all_inside {
+      @phrases.add(acronym, :following, concat([index.bytes_of(inside), " "]), wording)
     }
   }
 }
 
-// Whether a span is one word that may be an acronym.
-inline fn is_one_candidate(index: Index, span: Span) -> Bool {
-  index.candidate_ends.has(span.end) and index.word_to(span.end).start == span.start
+// Returns the candidate of "(LF)".
+inline fn Opening.only_word_inside(self, index: Index) -> read Candidate? {
+  next = try @next
+  if next.word == @inside and index.text[@inside.end] == ')' { next } else { none }
 }
 
-// Returns the word that may be an acronym, if a span ends with one and a space.
-inline fn candidate_before(index: Index, span: Span) -> Span? {
-  end = span.end - 1
-  if end < span.start or index.text[end] != ' ' { return none }
-  if index.candidate_ends.has(end) { index.word_to(end) } else { none }
+// Returns the candidate of "LF (…)".
+inline fn Opening.word_just_before(self, index: Index) -> read Candidate? {
+  previous = try @previous
+  end = previous.word.end
+  is_beside = end + 1 == @before.end and index.text[end] == ' '
+  if is_beside and index.text[@inside.end] == ')' { previous } else { none }
+}
+
+inline fn Opening.has_candidate_inside(self) -> Bool {
+  @next is some(next) and next.word.end <= @inside.end
+}
+
+// Rules out most citations and remarks, which have no acronym inside, and follow a word that's
+// neither an acronym nor the end of a compound.
+inline fn Opening.may_define(self, index: Index) -> Bool {
+  if @has_candidate_inside() { return true }
+  start = index.word_starts.find_last(@before.start, @before.end) else return false
+  @previous?.word.start == start or index.text.get(start - 1) is not (none | some(' ' | '\n'))
 }

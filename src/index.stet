@@ -37,7 +37,7 @@ pub type Index {
 }
 
 // How many of each the text has before some block.
-data Before { newlines: Size = 0, continuations: Size = 0 }
+data Before { newlines: Size = 0, continuations: Size = 0, candidates: Size = 0 }
 
 pub fn Index.new(text: Str) -> Index {
   var index = Index {}
@@ -81,6 +81,11 @@ pub inline fn Index.position_of(self, at: Size) -> Position {
 
 inline fn Index.chars_before(self, at: Size) -> Int {
   at - @before_blocks[at / block_size].continuations - @continuations.count_in_block_before(at)
+}
+
+// Returns how many candidates end before a position.
+pub inline fn Index.candidates_before(self, at: Size) -> Size {
+  @before_blocks[at / block_size].candidates + @candidate_ends.count_in_block_before(at)
 }
 
 // Returns the first word that starts in `from..to`.
@@ -215,10 +220,12 @@ simd fn Index.count_before_blocks(edit self) {
   count = @block_count()
   @before_blocks.grow_to(count, Before {})
   (newlines, continuations) = (@newlines.masks[..count], @continuations.masks[..count])
+  candidate_ends = @candidate_ends.masks[..count]
   var total = Before {}
   for k, edit before in @before_blocks[..count] {
     before = total
     total.newlines += newlines[k].count_ones()
     total.continuations += continuations[k].count_ones()
+    total.candidates += candidate_ends[k].count_ones()
   }
 }

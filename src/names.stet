@@ -19,9 +19,28 @@ const most_probes = 8
 
 pub fn Names.new() -> Names { Names {} }
 
+// A word with a capital past its first letter, and its number if it's an acronym.
+pub data Candidate { word: Span, key: u64, acronym: Size? = none }
+
+// Returns a text's candidates in order, and numbers any new acronyms among them.
+pub simd fn Names.candidates_in(edit self, index: Index) -> List<Candidate> {
+  var candidates = index.candidate_end_list.map(end => {
+    word = index.word_to(end)
+    key = key_of(index, word)
+    @slots.prefetch(@slot_of(key, 0))
+    Candidate { word, key }
+  })
+
+  for edit candidate in candidates {
+    candidate.acronym = @number_of(index, candidate.word, candidate.key)
+  }
+
+  candidates
+}
+
 // Returns the bytes of the name that a word would stand for as one number, or 0 if there are more
 // than eight. The word has to have at least two bytes.
-pub inline fn key_of(index: Index, word: Span) -> u64 {
+inline fn key_of(index: Index, word: Span) -> u64 {
   size = word.end - word.start - Int(acronyms.is_plural(index, word))
   if size > 8 { return 0 }
 
@@ -29,10 +48,8 @@ pub inline fn key_of(index: Index, word: Span) -> u64 {
   bytes <<% (64 - 8 * size)
 }
 
-pub inline fn Names.prefetch(self, key: u64) { @slots.prefetch(@slot_of(key, 0)) }
-
 // Returns the number of the acronym that a word stands for, or none if it isn't one.
-pub inline fn Names.number_of(edit self, index: Index, word: Span, key: u64) -> Size? {
+inline fn Names.number_of(edit self, index: Index, word: Span, key: u64) -> Size? {
   for probe in 0..most_probes {
     slot = Int(@slots[@slot_of(key, probe)])
     if slot == 0 { break }

@@ -1,10 +1,7 @@
 fn expect_numbered_in_order(words: [Text]) -> Names {
   index = Index([words, words.map(word => "{word}s"), words].map(all => all.join(" ")).join(" "))
   var names = Names()
-  for k, end in index.candidate_end_list {
-    word = index.word_to(end)
-    expect names.number_of(index, word, key_of(index, word)) == k % words.size
-  }
+  for k, candidate in names.candidates_in(index) { expect candidate.acronym == k % words.size }
 
   expect names.numbers.keys() == words
   names

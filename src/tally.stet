@@ -5,7 +5,7 @@ import ./finder { Finder, Found }
 import ./index { Index, Span }
 import ./layout
 import ./listing { Draft }
-import ./names
+import ./names { Candidate }
 import ./vocabulary { Acronym, Place, Vocabulary }
 
 // What one core found. Each batch is beside its number among those of all the cores.
@@ -18,45 +18,44 @@ pub type Tally {
   finished: List<(Size, Packed)> = [],
   batch: Batch = Batch {},
 
-  // The usages of all its sections are numbered from 1, and this has each acronym's latest.
-  latest: List<Size> = [],
+  seen: List<Seen> = [],  // by acronym
   next_usage: Size = 1,
 
   // The usages of the section that's being read. The first has the number `next_usage`.
   met: List<Met> = [],
 }
 
-// A word that may be an acronym, and its key among the names.
-data Candidate { word: Span, key: u64 }
+// The usages of all a core's sections are numbered from 1, and `latest` is an acronym's latest.
+data Seen { latest: Size = 0, count: Int = 0 }
 
 // `at` is where the first use is.
 data Met { acronym: Size, at: Size, count: Size = 0 }
 
 pub fn Tally.new() -> Tally { Tally {} }
 
-pub fn Tally.end_batch(edit self, number: Size) {
-  for usage in @batch.usages { @vocabulary.acronyms[usage.acronym].count += usage.count }
-  @finished.push((number, @batch.pack()))
-}
+pub fn Tally.end_batch(edit self, number: Size) { @finished.push((number, @batch.pack())) }
 
 pub fn Tally.into_share(take self) -> Share {
+  for acronym, seen in @seen { @vocabulary.acronyms[acronym].count = seen.count }
   Share { vocabulary: @vocabulary, batches: @finished }
 }
 
 pub simd fn Tally.add_draft(edit self, draft: Draft, index: Index, level: layout.HeadingLevel) {
-  candidates = index.candidate_end_list.map(end => {
-    word = index.word_to(end)
-    key = names.key_of(index, word)
-    @vocabulary.names.prefetch(key)
-    Candidate { word, key }
-  })
+  candidates = @vocabulary.names.candidates_in(index)
+  @seen.grow_to(@vocabulary.names.numbers.size, Seen {})
+  for candidate in candidates {
+    if candidate.acronym is some(acronym) {
+      @seen.prefetch(acronym)
+      @finder.phrases.prefetch_list(acronym)
+    }
+  }
 
   parts = layout.of(index, level)
   for part in parts.sections {
-    @count_uses(index, within(part.span, candidates, candidate => candidate.word.start))
+    @count_uses(candidates[index.candidates_before(part.span.start)..], part.span.end)
     @add_usages(draft, index)
-    in_section = within(part.span, index.parenthesis_list, at => at)
-    @finder.search(edit @vocabulary, draft, index, part.span, in_section)
+    in_section = within(part.span, index.parenthesis_list)
+    @finder.search(edit @vocabulary, draft, index, candidates, part.span, in_section)
     @add_definitions(index)
     @next_usage += @met.size
 
@@ -73,30 +72,28 @@ pub simd fn Tally.add_draft(edit self, draft: Draft, index: Index, level: layout
   }
 }
 
-// Returns the items that are in a span. They have to be in order.
-inline fn within<T>(span: Span, items: [T], at: fn(T) -> Size) -> [T] {
-  from items
-
-  rest = items[items.partition_point(item => at(item) < span.start)..]
-  rest[..rest.partition_point(item => at(item) < span.end)]
+// Returns the positions that are in a span. They have to be in order.
+inline fn within(span: Span, positions: [Size]) -> [Size] {
+  rest = positions[positions.partition_point(at => at < span.start)..]
+  rest[..rest.partition_point(at => at < span.end)]
 }
 
 // Fills `met`. No branch could guess whether a use is the first, so each is written as if it were,
 // and only a first one is kept.
-simd fn Tally.count_uses(edit self, index: Index, candidates: [Candidate]) {
+simd fn Tally.count_uses(edit self, onward: [Candidate], section_end: Size) {
   first_usage = @next_usage
   var count: Size = 0
-  for Candidate { word, key } in candidates {
-    acronym = @vocabulary.names.number_of(index, word, key) else continue
-    @finder.phrases.prefetch_list(acronym)
-    if acronym == @latest.size { @latest.push(0) }
-    if count == @met.size { @met.push(Met { acronym, at: word.start }) }
-    @met[count] = Met { acronym, at: word.start }
+  for candidate in onward {
+    if candidate.word.start >= section_end { break }
+    acronym = candidate.acronym else continue
+    if count == @met.size { @met.grow_by(8, Met { acronym: 0, at: 0 }) }
+    @met[count] = Met { acronym, at: candidate.word.start }
 
-    latest = @latest[acronym] - first_usage
+    edit seen = @seen[acronym]
+    latest = seen.latest - first_usage
     is_first = Int(latest < 0)
     usage = latest + is_first * (count - latest)
-    @latest[acronym] = first_usage + usage
+    seen = Seen { latest: first_usage + usage, count: seen.count + 1 }
     @met[usage].count += 1
     count += is_first
   }
@@ -119,7 +116,7 @@ simd fn Tally.add_usages(edit self, draft: Draft, index: Index) {
 simd fn Tally.add_definitions(edit self, index: Index) {
   (first_usage, first_later) = (@batch.usages.size - @met.size, @batch.later.size)
   for Found { acronym, at, wording } in @finder.found {
-    number = @latest[acronym] - @next_usage
+    number = @seen[acronym].latest - @next_usage
     edit usage = @batch.usages[first_usage + number]
     if @met[number].at == at {
       usage.is_explained = true
