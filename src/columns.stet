@@ -2,7 +2,6 @@
 //
 // The rows are cut into frames. Each has a byte for each column's width, and then its rows at those
 // widths, lowest bit first.
-import arrays
 
 // It fits in one load of eight bytes, wherever it starts in the first.
 pub type Number = Int where 0 <= it < 1 << 56
@@ -25,11 +24,12 @@ pub inline fn write<T, n>(edit out: List<u8>, items: [T], row_of: fn(T) -> [Numb
       }
     }
 
-    widths = arrays.map(all_bits, bits => bits.bit_width())
-    for width in widths { out.push(u8(width)) }
+    var widths = [u8(0); n]
+    for column in 0..n { widths[column] = u8(all_bits[column].bit_width()) }
+    out.extend(widths)
 
     var at = out.size, bits: u64 = 0, filled = 0
-    end = at + (frame.size * widths.sum() + 7) / 8
+    end = at + (frame.size * widths.sum(width => Int(width)) + 7) / 8
     out.grow_to(end + padding.size, 0)
     for row in rows[..frame.size] {
       for column in 0..n {
@@ -58,7 +58,8 @@ pub inline fn read<T: Owned, n>(
   for first in 0..count by frame_size {
     var widths = [u8(0); n], bit = 8 * (at + n)
     widths.copy_from(packed[at..at + n])
-    masks = arrays.map(widths, width => (u64(1) << width) - 1)
+    var masks = [u64(0); n]
+    for column in 0..n { masks[column] = (u64(1) << widths[column]) - 1 }
     for _ in first..min(first + frame_size, count) {
       var row: [Number; n] = [0; n]
       for column in 0..n {

@@ -1,5 +1,4 @@
 // Finds a section's definitions, and matches letters only for those that it hasn't seen before.
-import hint
 import ./definitions { Definition }
 import ./index { Index, Span }
 import ./listing { Draft }
@@ -79,11 +78,9 @@ fn Finder.match_letters(
   index: Index,
   opening: Opening,
 ) {
-  hint.no_inline()
   Opening { before, inside, .. } = opening
-  for Definition { name, at, quote, is_settled } in definitions.around_parenthesis(
-    index, before, inside,
-  ) {
+  matched = definitions.around_parenthesis(index, before, inside)
+  for Definition { name, at, quote, is_settled } in matched {
     acronym = known.number_of(name)
     wording =
       known.add_definition(acronym, index, quote, Place { draft, position: index.position_of(at) })

@@ -2,7 +2,7 @@
 // most definitions repeat one, and comparing bytes is much faster than matching letters again.
 
 // The limits only decide what's remembered. Any other phrase is matched each time it comes.
-const most_bytes_per_acronym = 1024
+const most_bytes_per_acronym = 512
 
 // Where a phrase stands: before the acronym's parentheses, or in parentheses after it.
 pub table Side | bit: u8 {

@@ -1,5 +1,4 @@
 // Numbers the acronyms that one core meets, in that order.
-import hint
 import ./acronyms
 import ./index { Index, Span }
 
@@ -65,7 +64,6 @@ inline fn Names.slot_of(self, key: u64, probe: Size) -> Size {
 }
 
 fn Names.look_up(edit self, index: Index, word: Span, key: u64) -> Size? {
-  hint.no_inline()
   number = @numbers.position_or_insert(try acronyms.name_of(index, word), ())
   if number < @keys.size { return number }
 

@@ -1,6 +1,5 @@
 // Writes the glossary, each section's problems and a summary. The sections are written a batch at a
 // time, so that cores can share them and the whole report is never in memory.
-import arrays
 import printf
 import unicode
 import ./batches { Batch, LaterDefinition, Packed, Usage }
@@ -124,7 +123,7 @@ pub simd fn Report.sections_text(self, part: Part) -> (List<u8>, Totals) {
   legend = @legends[part.share]
   batch = part.batch.unpack(legend.acronym_of)
   findings = review.findings(batch.usages, legend.standings)
-  flagged = arrays.map(Problem.all, problem => flagged_with(problem, findings))
+  flagged = Problem.all.map(problem => flagged_with(problem, findings))
 
   var totals = Totals { sections: batch.sections.size }, local = Snippets(), end: Size = 0
   var out = Page(usual_line_size * (batch.sections.size + flagged.sum(usages => usages.size)))
