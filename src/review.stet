@@ -35,11 +35,10 @@ pub data Standing { is_checked: Bool, needs_definition: Bool, is_conflicting: Bo
 
 pub fn standing_of(name: Str, glossary: Glossary, familiar: Familiar) -> Standing {
   // Every acronym in the glossary needs a definition, unless it's familiar.
-  tested claim result.needs_definition
-    == (glossary.entries.has(name) and not familiar.names.has(name))
+  claim result.needs_definition == (glossary.entries.has(name) and not familiar.names.has(name))
 
   // Two meanings are a conflict, even if the acronym is familiar.
-  tested claim if glossary.entries.get(name) is some(entry) and entry.meanings.size >= 2 {
+  claim if glossary.entries.get(name) is some(entry) and entry.meanings.size >= 2 {
     result.is_conflicting
   }
 
@@ -61,27 +60,27 @@ spec fn is_unexplained(found: Findings) -> Bool {
 
 // Returns the findings of each usage. `standings` has those of the acronyms, by number.
 pub fn findings(usages: [Usage], standings: [Standing]) -> List<Findings> {
-  tested claim result.size == usages.size
+  claim result.size == usages.size
 
   // An acronym that needs no definition is never flagged for a missing or late one.
-  tested claim every at, usage in usages {
+  claim every at, usage in usages {
     if not standings[usage.acronym].needs_definition { not is_unexplained(result[at]) }
   }
 
   // Any other is flagged, unless the reviewer meets it first beside its definition.
-  tested claim every at, usage in usages {
+  claim every at, usage in usages {
     if standings[usage.acronym].needs_definition and not usage.is_explained {
       is_unexplained(result[at])
     }
   }
 
   // A conflict is flagged in every section that uses the acronym.
-  tested claim every at, usage in usages {
+  claim every at, usage in usages {
     if standings[usage.acronym].is_conflicting { result[at][Int(Problem.conflicting)] }
   }
 
   // An acronym that's explained at its first use is never called undefined or early.
-  tested claim every at, usage in usages {
+  claim every at, usage in usages {
     if usage.is_explained { not is_unexplained(result[at]) }
   }
 
