@@ -7,13 +7,16 @@ fn expect_plain_report(draft: Text) {
 
 test "a long form that was seen before is matched afresh if what's before it matters" {
   known = each("alpha beta (AB)", "an apple (AA)", "ant (AA)", "amana (AA)", "s beta (SB)")
-  expect_plain_report("{known}. {each("", "x", "é", "all ", "an ", "Sam’", "(", "\n# ")}{known}.")
+  before = each("", "x", "é", "all ", "an ", "Sam’", "(", "\n# ")
+  expect_plain_report("{known}.\n# Next\n{before}{known}.")
 }
 
 test "what's in the parentheses is matched afresh if what's before them matters" {
   inside = each("alpha beta", "the alpha beta", "x-ray alpha beta", "alpha BA", "alpha beta; see")
   before = each("AB", "ABs", "XR-AB", "AB-x", "AB's", "BA", "big apple AB", "bad AB")
-  expect_plain_report("AB ({inside}). {before} ({inside}{each(")", "(", "s)")}.")
+  (plain, other) = ("AB ({inside}).", "{before} ({inside}{each(")", "(", "s)")}.")
+  expect_plain_report("{plain}\n# Next\n{other}")
+  expect_plain_report("{other}\n# Next\n{plain}")
 }
 
 test "phrases that are too long or too many to remember are still found" {

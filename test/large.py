@@ -33,9 +33,10 @@ def write_drafts(folder, count):
         (folder / f"{number:04}.md").write_text("\n".join(parts), encoding="utf-8")
 
 
-def run(drafts):
+def run(drafts, **settings):
     start = time.monotonic()
-    result = subprocess.run([os.environ["PROGRAM"], drafts], capture_output=True, timeout=30)
+    result = subprocess.run(
+        [os.environ["PROGRAM"], drafts], capture_output=True, timeout=30, env=os.environ | settings)
     print(f"{drafts}: {time.monotonic() - start:.2f} s")
     assert result.returncode in (0, 1) and not result.stderr, result.stderr
     return result.stdout.decode()
@@ -67,6 +68,27 @@ def check_large_folder():
         assert quote in "\n".join(nearby), (quote, file, line)
 
 
+def check_many_drafts():
+    """Cores race for batches of several drafts, and the report has to be the same as one core's."""
+    rng = random.Random(2)
+    names = [f"many/{folder:03}/{draft}.md" for folder in range(300) for draft in range(10)]
+    drafts = {}
+    for name in names:
+        terms = [rng.choices(WORDS, k=2) for _ in range(5)]
+        uses = [f"{a} {b} ({(a[0] + b[0]).upper()})" if rng.random() < 0.5 else (a[0] + b[0]).upper()
+                for a, b in terms]
+        drafts[name.removeprefix("many/")] = text = "We use " + "; then ".join(uses) + ".\n"
+        Path(name).parent.mkdir(parents=True, exist_ok=True)
+        Path(name).write_text(text, encoding="utf-8")
+
+    report = run("many", STET_CORES="1")
+    assert re.findall(r"^SECTION (\S+):1$", report, re.MULTILINE) == list(drafts)
+    entries = re.findall(r"^  (\w+): (\d+) uses?, first at ([\w.:/]+)", report, re.MULTILINE)
+    assert {name: (int(count), first) for name, count, first in entries} == plain_scan(drafts)
+    for cores in "2", "4", "7":
+        assert run("many", STET_CORES=cores) == report, cores
+
+
 def check_awkward_drafts():
     """Each of these would take minutes if some search started again from the top of the draft."""
     n = 200_000
@@ -85,4 +107,5 @@ def check_awkward_drafts():
 
 
 check_large_folder()
+check_many_drafts()
 check_awkward_drafts()
