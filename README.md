@@ -47,19 +47,33 @@ That prints:
 - **It exits** with 0 if the worst problem is a single use, 1 if an acronym is undefined, used early
   or conflicting, 2 for a wrong option or unreadable input, and 3 if the report couldn't be written.
 
-NOTES.md has the finer rules. On four cores, 400 MB of prose in 5,000 drafts takes about 0.3 s.
+NOTES.md has the finer rules.
+
+## Speed
+On four cores, 100,000 drafts (1.7 GB, already in the system's cache) take about 0.6 s and 41 MB,
+which includes writing a 331 MB report. bench/make_load.py writes that folder.
+
+Each core holds one draft at a time, with an index of it. That's two to three times the size of
+ordinary prose, and up to eleven times for a draft of nothing but line breaks or parentheses. After
+that, about five bytes are kept for each acronym in each section, and the report is written in pieces.
 
 ## What's proved and what's tested
-These are proved of each section's findings, given the uses and definitions that were found in it:
+These are proved of the two steps that decide the findings, given the glossary, and given whether a
+section defines an acronym at its first use:
 - An acronym on the familiar list is never flagged as undefined or used early.
 - Any other acronym in the glossary is flagged as one of those, unless the section defines it at its
-  first use. If the section's first definition of it is there, it isn't flagged as either.
+  first use. If it does, the acronym isn't flagged as either.
 - An acronym with two meanings in the glossary is flagged as conflicting if the section uses it.
 
-The rest is only tested:
+The rest is only tested, including the numbering of acronyms that joins those two steps:
 - The SIMD masks, use counts and first positions are compared with a plain scan, on generated text.
   Counts and positions are also compared on a 14 MB folder, through the built program.
+- The whole report is compared with a plain version's, on the sample and on generated drafts. That
+  covers the remembered definitions, the packed records and the merging of the cores' work. The two
+  versions share the rules that match a definition and that compare meanings.
+- The built program has to give the same report for 3,000 drafts on one, two, four and seven cores.
 - Letter matching is compared with trying every way in turn, on short phrases.
 - That quotes are exact, and that conflicting meanings stay apart, is tested on generated drafts.
-- Finding definitions and sections, single uses, reading files and the familiar list, and printing
-  the report are tested by examples.
+- That only UTF-8 is accepted is compared with the standard library's check, on damaged text.
+- Finding definitions and sections, single uses, and reading files and the familiar list are tested
+  by examples.

@@ -1,6 +1,6 @@
 // The plain way to write the report, which the fast code has to match byte for byte. It keeps
-// everything as text, and remembers nothing from one draft to the next. It shares only the matching
-// of letters to words, and the rules for wordings, with the program.
+// everything as text, and remembers nothing from one draft to the next. It shares only the rules
+// for a definition at one parenthesis, and for wordings, with the program.
 import printf
 import unicode
 import ./definitions
