@@ -54,8 +54,9 @@ On four cores, 100,000 drafts (1.7 GB, already in the system's cache) take about
 which includes writing a 331 MB report. bench/make_load.py writes that folder.
 
 Each core holds one draft at a time, with an index of it. That's two to three times the size of
-ordinary prose, and up to eleven times for a draft of nothing but line breaks or parentheses. After
-that, about five bytes are kept for each acronym in each section, and the report is written in pieces.
+ordinary prose, but ten to twenty times for a draft of nothing but line breaks, parentheses or
+acronyms. After that, about five bytes are kept for each acronym in each section, and the report is
+written in pieces.
 
 ## What's proved and what's tested
 These are proved of the two steps that decide the findings, given the glossary, and given whether a
