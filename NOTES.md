@@ -7,6 +7,8 @@
   two meanings anywhere in it is listed in every section that uses it.
 - **Can a familiar acronym be single-use or conflicting?** Taken as yes, since the spec only excuses
   it from being undefined.
+- **May a link such as logo.png lead out of the folder?** Taken as no. The checker may not look
+  there, so it can't tell a picture from a folder of drafts, and it exits with 2.
 
 ## Rules that must always hold
 1. Every definition in the glossary is quoted exactly from my drafts.
@@ -38,5 +40,7 @@
 - The Roman numerals II to XII aren't acronyms, unless a draft defines them.
 - On the familiar list, an acronym isn't flagged as used early either.
 - Drafts are read in the order of their paths, which decides an acronym's first position. Hidden
-  files and the familiar list aren't drafts. A link that leads out of the folder can't be read.
+  files and the familiar list aren't drafts.
+- A link that leads out of the folder, to nothing or to a hidden folder can't be read, so it stops
+  the check. A link to any other subfolder is skipped, since that's read under its own name.
 - A file in another format, such as .docx or .png, isn't a draft. Skipping it doesn't fail the check.

@@ -1,5 +1,6 @@
 // Finds the drafts on disk.
 import cores
+import file_details
 import io
 
 // `names` has each draft's path below `top`, in order, with a NUL after each. If `top` isn't a
@@ -42,6 +43,7 @@ pub fn exact(top: Path, familiar_list: Path?) -> Listing {
     if is_draft_name(entry.name) {
       listing.names.add("{entry.name}\0")
     } else {
+      if entry.stat.kind is :link { check_link(top, entry.name) }
       listing.skipped.push(entry.name)
     }
   }
@@ -114,6 +116,7 @@ fn open_all(top: Path, run: Run) -> (List<Run>, List<Text>) {
     }
 
     names = folder.list_names(below) catch io.Error { reason: :not_folder | :link, .. } {
+      if folder.stat(below)?.kind is some(:link) { check_link(top, below) }
       files.push(below)
       continue
     }
@@ -122,6 +125,17 @@ fn open_all(top: Path, run: Run) -> (List<Run>, List<Text>) {
   }
 
   (runs, files)
+}
+
+// Fails if skipping a link could leave drafts unread. What's behind one that leads out of the
+// folder or to nothing can't be told, and a hidden folder isn't read under its own name.
+fn check_link(top: Path, name: Str) {
+  path = top.inside(name) else panic("a listed name is a valid one")
+  stat = io.stat(path) else fail io.error(path, :missing)
+  if stat.kind is not :folder { return }
+
+  target = file_details.resolve_inside_text(top, name, :follow)
+  if target.split('/').any(part => is_hidden(part)) { fail io.error(path, :link) }
 }
 
 pub fn is_markdown(name: Str) -> Bool {

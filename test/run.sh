@@ -33,6 +33,28 @@ expect_exit 0 "$PROGRAM" drafts --familiar familiar
 ln -s nowhere drafts/lost.md
 expect_exit 2 "$PROGRAM" drafts
 expect_text err 'lost.md'
+rm drafts/lost.md
+
+# A link may stand for a folder of drafts, so it's only skipped if that leaves none unread.
+mkdir -p linked/.old linked/v2 linked/sub elsewhere
+echo 'Plain words.' | tee linked/v2/aims.md > linked/logo.png
+echo 'An XYZ.' | tee linked/.old/aims.md > elsewhere/aims.md
+for target in ../../elsewhere "$PWD/elsewhere" ../../elsewhere/aims.md ../.old nowhere more; do
+  ln -s "$target" linked/sub/more
+  expect_exit 2 "$PROGRAM" linked
+  expect_text err 'linked/sub/more'
+  [ ! -s out ]
+  expect_exit 2 "$PROGRAM" linked --familiar familiar
+  rm linked/sub/more
+done
+
+for target in ../v2 ../logo.png .. .; do
+  ln -s "$target" linked/sub/more
+  expect_exit 0 "$PROGRAM" linked
+  expect_text err 'skipped sub/more'
+  expect_text out 'in 1 section'
+  rm linked/sub/more
+done
 
 expect_exit 0 "$PROGRAM" --help
 expect_text out usage
