@@ -37,7 +37,11 @@ pub fn exact(top: Path, familiar_list: Path?) -> Listing {
   }
 
   var listing = Listing { top }
-  for entry in io.walk(top, below => not is_hidden(below)) {
+  entries = io.walk(top, below => not is_hidden(below), on_failure: (below, error) => {
+    fail io.error(top.inside(below) else top, error.reason)
+  })
+
+  for entry in entries {
     if entry.stat.kind is :folder or is_hidden(entry.name) { continue }
     if familiar_list is some(path) and io.is_same_file(entry.path, path) { continue }
     if is_draft_name(entry.name) {

@@ -1,5 +1,6 @@
 // These tests run the real main on a simulated machine.
-import server/scenarios { CommandResult, run_command, start_command, write_file }
+import file_details
+import server/scenarios { CommandResult, main_host, run_command, start_command, write_file }
 
 const clean = "We study avian influenza (AI). AI spreads.\n"
 
@@ -110,5 +111,47 @@ test "a report that's lost is an error" with scenarios {
     process = start_command("drafts")
     process.close_output()
     expect process.wait_for_exit(1m) == 3
+  })
+}
+
+test "a subfolder or a draft that can't be read gives no report" with scenarios {
+  with_clean_draft(() => {
+    write_file("drafts/old/plan/b.md", "an XYZ")
+
+    // The second needs the exact listing.
+    write_file(each("drafts/z/c.md", "drafts/z.md/c.md"), "")
+    path: Path = each("drafts/old", "drafts/old/plan", "drafts/old/plan/b.md")
+    main_host().run_function(() => {
+      file_details.chmod(path, 0) catch e { panic("{e}") }
+    })
+
+    expect run_command("drafts") == CommandResult {
+      exit_code: 2,
+      stderr: "acronyms: \"{path.display()}\": access is denied\n",
+    }
+  })
+}
+
+test "whichever call to the disk fails, there's the whole report or none" with scenarios {
+  with_clean_draft(() => {
+    write_file("drafts/old/plan/b.md", "an XYZ and DNA")
+    write_file("drafts/old/logo.png", "")
+    write_file("drafts/known.txt", "DNA")
+    command = "drafts --familiar drafts/known.txt"
+    whole = run_command(command)
+    expect whole.exit_code == 1
+
+    // After one failure the drafts are listed again, and the second failure may strike that.
+    calls_between = each(0, 5, 10, 15, 1000)
+    var calls_before = 0
+    loop {
+      main_host().edit_disk(disk => { disk.failing_calls = [calls_before, calls_between] })
+      result = run_command(command)
+      expect result == whole or (result.exit_code == 2 and result.stdout == "")
+      if main_host().edit_disk(disk => disk.failing_calls.size == 2) { break }
+      calls_before += 1
+    }
+
+    expect calls_before > 10
   })
 }
