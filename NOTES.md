@@ -38,7 +38,8 @@
 - A heading or a paragraph's first line that has no lower-case letter is a title, unless it's a list
   item or a table row. A word that's only found in titles, and is never defined, isn't checked.
 - The Roman numerals II to XII aren't acronyms, unless a draft defines them.
-- On the familiar list, an acronym isn't flagged as used early either.
+- On the familiar list, an acronym isn't flagged as used early either. The list has to be UTF-8, as
+  a draft does. Its lines may end in a lone CR, but a draft's end only in LF or CR LF.
 - Drafts are read in the order of their paths, which decides an acronym's first position. Hidden
   files and the familiar list aren't drafts.
 - A link that leads out of the folder, to nothing or to a hidden folder can't be read, so it stops

@@ -9,6 +9,15 @@ import ./tally { Share, Tally }
 // The file that holds the familiar list. It isn't a draft, even if it's kept with them.
 pub data ListFile { path: Path, text: Text }
 
+pub fn ListFile.read(path: Path) -> ListFile {
+  text = io.read_text(path)
+  if is_utf16(text) { fail io.error(path, :not_utf8) }
+  ListFile { path, text }
+}
+
+// UTF-16 can pass for UTF-8, and would seem to have no acronyms.
+fn is_utf16(contents: [u8]) -> Bool { contents.first_items(64).has(0) }
+
 // Finds the drafts, names the files that it skips, and returns what each core found. Fails if any
 // draft can't be read.
 pub fn read_all(top: Path, list: ListFile?, level: HeadingLevel) -> (Listing, List<Share>) {
@@ -113,8 +122,7 @@ fn read_draft(
     return
   }
 
-  // UTF-16 can pass for UTF-8, and would seem to have no acronyms.
-  if contents.first_items(64).has(0) { fail io.error(path, :not_utf8) }
+  if is_utf16(contents) { fail io.error(path, :not_utf8) }
   if contents.starts_with(byte_order_mark) { contents.remove_range(0, byte_order_mark.size) }
   if not index.load(contents) { fail io.error(path, :not_utf8) }
 

@@ -22,7 +22,7 @@ type LostOutput { error: io.Error }
 
 // Prints the report, and returns whether the drafts have passed.
 fn check(top: Path, familiar_list: Path?, level: HeadingLevel) -> Bool {
-  list = familiar_list.map(path => drafts.ListFile { path, text: io.read_text(path) })
+  list = familiar_list.map(path => drafts.ListFile.read(path))
   (found, shares) = drafts.read_all(top, list, level)
   if shares.all(share => share.batches.all(((_, batch)) => batch.section_count == 0)) {
     fail NoDrafts {}

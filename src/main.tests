@@ -98,6 +98,10 @@ test "input that can't be read gives no report" with scenarios {
       == CommandResult { exit_code: 2, stderr: "acronyms: the folder has no .md or .txt drafts\n" }
 
     other_encoding: [u8] = each([0x93, 'A', 'I', 0x94], ['A', 0, 'I', 0])
+    write_file("known", other_encoding)
+    expect run_command("drafts --familiar known")
+      == CommandResult { exit_code: 2, stderr: "acronyms: \"known\": it isn't UTF-8 text\n" }
+
     write_file("drafts/word.txt", other_encoding)
     expect run_command("drafts") == CommandResult {
       exit_code: 2,

@@ -15,11 +15,14 @@ pub table Problem | label: Str    | fails_check: Bool {
 // The acronyms that the writers expect every reviewer to know.
 pub type Familiar { names: Set<Text> = Set() }
 
+// A lone CR ends a line too, or one comment would take the rest of such a list with it.
+const line_ends = ascii_set("\r\n")
+
 // Takes every acronym in a list, apart from # comments. It finds them as it does in a draft, so
 // that "PIs" or "HIV/AIDS" on the list covers what the same words are in a draft.
 pub fn Familiar.parse(list: Str) -> Familiar {
   var names = Set<Text>()
-  for line in list.lines() {
+  for line in list.split_in(line_ends) {
     (listed, _) = line.cut('#')
     whole = Span { start: 0, end: listed.size }
     acronyms.each_use(Index(listed), whole, (name, _) => { names.add(name) })

@@ -43,4 +43,5 @@ test "the familiar list is read as a draft is" {
   draft = "We use HIV AIDS PI COVID R&D NSF NIH ".repeat(2)
   expect review_of(draft, list) == ["NSF undefined, NIH undefined"]
   expect review_of("AI and avian influenza (AI)", "AI") == [""]
+  expect review_of("We use NSF and NSF", "# funders\rNSF\r") == [""]
 }
