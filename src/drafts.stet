@@ -21,6 +21,8 @@ fn is_utf16(contents: [u8]) -> Bool { contents.first_items(64).has(0) }
 // Finds the drafts, names the files that it skips, and returns what each core found. Fails if any
 // draft can't be read.
 pub fn read_all(top: Path, list: ListFile?, level: HeadingLevel) -> (Listing, List<Share>) {
+  claim if succeeds { last read_listed returned _ }
+
   // It takes the exact listing to read a single draft, to look in a folder with a name such as
   // "old.md", and to say what's wrong.
   read_by_name(top, list, level) catch _ {
@@ -45,47 +47,69 @@ fn log_skipped(found: Listing) {
 }
 
 // Deals the batches to the cores in order, until they run out or one fails.
-type Dealer { count: Size, next: Size = 0, failure: (Size, io.Error)? = none }
+type Dealer { count: Size, next: Size = 0, is_stopped: Bool = false }
 
-locked port Deals = Dealer { take_batch, note_failure, first_failure }
+locked port Deals = Dealer { take_batch, stop }
 
 fn Dealer.take_batch(edit self) -> Size? {
-  if @next == @count or @failure is not none { return none }
+  if @next == @count or @is_stopped { return none }
   @next += 1
   @next - 1
 }
 
-fn Dealer.note_failure(edit self, batch: Size, take error: io.Error) {
-  if @failure is none or @failure is some((earlier, _)) and batch < earlier {
-    @failure = (batch, error)
-  }
-}
+fn Dealer.stop(edit self) { @is_stopped = true }
 
-fn Dealer.first_failure(self) -> io.Error? { @failure.map(((_, error)) => error) }
+type Outcome = finished(Share) | failed(batch: Size, error: io.Error)
 
 // `list` is the familiar list, if it may be among the drafts.
 fn read_listed(found: Listing, list: ListFile?, level: HeadingLevel) -> List<Share> {
+  claim if succeeds { shares_of returned _ }
+
   bounds = batch_bounds(found)
   count = bounds.size - 1
   with Deals = Dealer { count } {
-    shares = cores.map(List.filled(min(count, cores.count()), 0), _ => {
-      var tally = Tally(), index = Index("")
-      while Deals.take_batch() is some(number) {
-        found.each_draft(bounds[number], bounds[number + 1], (draft, name) => {
-          read_draft(edit tally, edit index, draft, name, found.path_of(name), list, level)
-        }) catch e {
-          Deals.note_failure(number, e)
-        }
-
-        tally.end_batch(number)
-      }
-
-      tally.into_share()
-    })
-
-    if Deals.first_failure() is some(error) { fail error }
-    shares
+    cores_used = List.filled(min(count, cores.count()), 0)
+    shares_of(cores.map(cores_used, _ => read_share(found, bounds, list, level)))
   }
+}
+
+// Reads batches on one core, for as long as there are any.
+fn read_share(found: Listing, bounds: [Draft], list: ListFile?, level: HeadingLevel) -> Outcome {
+  // A core that couldn't read a draft says so.
+  claim if result is :finished(_) { read_draft never failed }
+
+  var tally = Tally(), index = Index("")
+  while Deals.take_batch() is some(number) {
+    found.each_draft(bounds[number], bounds[number + 1], (draft, name) => {
+      read_draft(edit tally, edit index, draft, name, found.path_of(name), list, level)
+    }) catch error {
+      Deals.stop()
+      return :failed(number, error)
+    }
+
+    tally.end_batch(number)
+  }
+
+  :finished(tally.into_share())
+}
+
+// If several cores failed, it reports the earliest batch, so that every run names the same draft.
+fn shares_of(take outcomes: List<Outcome>) -> List<Share> {
+  claim succeeds == outcomes.all(outcome => outcome is :finished(_))
+  claim if succeeds { result.size == outcomes.size }
+
+  var shares = List<Share>(), first: (Size, io.Error)? = none
+  for outcome in take outcomes {
+    match take outcome {
+      :finished(share) => shares.push(share)
+      :failed(batch, error) => if first is none or first is some((earlier, _)) and batch < earlier {
+        first = (batch, error)
+      }
+    }
+  }
+
+  if first is some((_, error)) { fail error }
+  shares
 }
 
 // A batch's part of the report is written at once, so it should be large, but fit in a cache.
@@ -117,6 +141,12 @@ fn read_draft(
   list: ListFile?,
   level: HeadingLevel,
 ) {
+  // A draft is never passed over, unless it's the familiar list.
+  claim if succeeds {
+    io.read(path, _) returned _
+      and (Tally.add_draft(draft: draft) called or io.is_same_file returned true)
+  }
+
   var contents = io.read(path)
   if list is some(file) and contents == file.text.bytes and io.is_same_file(path, file.path) {
     return

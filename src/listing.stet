@@ -111,6 +111,11 @@ fn add_folder(edit runs: List<Run>, folder: Str, take names: List<Text>) {
 
 // Replaces each folder in a run with what's in it. Also returns the names that weren't folders.
 fn open_all(top: Path, run: Run) -> (List<Run>, List<Text>) {
+  // A folder that can't be listed is never taken for a file.
+  claim if succeeds {
+    every io.Folder.list_names(_, _) failed error { error.reason is :not_folder | :link }
+  }
+
   folder = io.Folder.open_to_read(top)
   var runs = List<Run>(), files = List<Text>()
   for name in run.names.trim_suffix("\0").split('\0') {
