@@ -22,6 +22,13 @@ type LostOutput { error: io.Error }
 
 // Prints the report, and returns whether the drafts have passed.
 fn check(top: Path, familiar_list: Path?, level: HeadingLevel) -> Bool {
+  claim if succeeds {
+    drafts.read_all returned _ and (any print returned totals { result == totals.has_passed() })
+  }
+
+  // Nothing is printed until every draft has been read.
+  claim before print(_) { drafts.read_all returned _ }
+
   list = familiar_list.map(path => drafts.ListFile.read(path))
   (found, shares) = drafts.read_all(top, list, level)
   if shares.all(share => share.batches.all(((_, batch)) => batch.section_count == 0)) {
@@ -34,6 +41,8 @@ fn check(top: Path, familiar_list: Path?, level: HeadingLevel) -> Bool {
 }
 
 fn print(report: Report) -> Totals {
+  claim if succeeds { io.write_stdout never failed }
+
   io.write_stdout(report.glossary_text())
   totals = cores.fold(
     report.parts,
@@ -51,6 +60,13 @@ fn print(report: Report) -> Totals {
 }
 
 fn main() -> u8 {
+  claim if check returned true { result == 0 }
+  claim if check returned false { result == 1 }
+  claim if check failed _ { result >= 2 }
+
+  // Only a request for help ends without a check.
+  claim check called or cli.report called
+
   options = cli.read<Options>("acronyms") catch e { return cli.report(e) }
   has_passed = check(
     options.drafts.path(),

@@ -104,11 +104,18 @@ pub fn Report.glossary_text(self) -> Text {
 pub data Totals { sections: Int = 0, problems: [Int; Problem.all.size] = [0; Problem.all.size] }
 
 pub fn Totals.add(edit self, more: Totals) {
+  claim every kind, count in more.problems { @problems[kind] == (old @problems)[kind] + count }
+
   @sections += more.sections
   for kind, count in more.problems { @problems[kind] += count }
 }
 
 pub fn Totals.has_passed(self) -> Bool {
+  claim result
+    == (@problems[Int(Problem.undefined)] == 0
+      and @problems[Int(Problem.used_early)] == 0
+      and @problems[Int(Problem.conflicting)] == 0)
+
   Problem.all.all(problem => not problem.fails_check or @problems[Int(problem)] == 0)
 }
 

@@ -37,13 +37,14 @@ pub fn Familiar.has(self, name: Str) -> Bool { @names.has(name) }
 pub data Standing { is_checked: Bool, needs_definition: Bool, is_conflicting: Bool }
 
 pub fn standing_of(name: Str, glossary: Glossary, familiar: Familiar) -> Standing {
+  claim result.is_checked == glossary.entries.has(name)
+
   // Every acronym in the glossary needs a definition, unless it's familiar.
   claim result.needs_definition == (glossary.entries.has(name) and not familiar.names.has(name))
 
-  // Two meanings are a conflict, even if the acronym is familiar.
-  claim if glossary.entries.get(name) is some(entry) and entry.meanings.size >= 2 {
-    result.is_conflicting
-  }
+  // Two meanings are a conflict, even if the acronym is familiar, and nothing else is.
+  claim result.is_conflicting
+    == (glossary.entries.get(name) is some(entry) and entry.meanings.size >= 2)
 
   meanings = glossary.entries.get(name)?.meanings.size
   is_checked = meanings is not none
@@ -77,9 +78,22 @@ pub fn findings(usages: [Usage], standings: [Standing]) -> List<Findings> {
     }
   }
 
-  // A conflict is flagged in every section that uses the acronym.
+  // It's used early if the section defines it later on, and undefined if not.
   claim every at, usage in usages {
-    if standings[usage.acronym].is_conflicting { result[at][Int(Problem.conflicting)] }
+    if is_unexplained(result[at]) {
+      result[at][Int(Problem.used_early)] == usage.is_defined_later
+        and result[at][Int(Problem.undefined)] != usage.is_defined_later
+    }
+  }
+
+  // A conflict is flagged in every section that uses the acronym, and only a conflict is.
+  claim every at, usage in usages {
+    result[at][Int(Problem.conflicting)] == standings[usage.acronym].is_conflicting
+  }
+
+  claim every at, usage in usages {
+    result[at][Int(Problem.single_use)]
+      == (standings[usage.acronym].is_checked and usage.count == 1)
   }
 
   // An acronym that's explained at its first use is never called undefined or early.
