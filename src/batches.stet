@@ -1,9 +1,11 @@
 // What's kept of a run of drafts until the report is written. Acronyms and wordings are numbers in
 // the vocabulary of the core that read them.
-import ./columns
+import ./columns { Row, Written }
 import ./index { Position }
 import ./listing { Draft }
 import ./vocabulary { Vocabulary }
+
+part proofs/batches
 
 // How one section uses one acronym.
 pub data Usage {
@@ -41,41 +43,59 @@ pub type Packed {
   later_count: Size,
   headings: Text,  // with a line break after each
   numbers: List<u8>,
+
+  // The batch that was packed, and the rows that it became.
+  pub readonly original: ProofOnly<Batch>,
+  tables: ProofOnly<Tables>,
+}
+  claim are_in(@tables, @numbers) and are_rows_of(@tables, @original)
+  claim @section_count == @original.sections.size
+  claim @usage_count == @original.usages.size and @later_count == @original.later.size
+
+// Where the usages of the section with this number start.
+pub spec fn first_usage(sections: [Section], number: Int) -> Int {
+  require 0 <= number <= sections.size
+  claim result >= 0
+  decreases number
+
+  if number == 0 {
+    0
+  } else {
+    first_usage(sections, number - 1) + sections[number - 1].usage_count
+  }
+}
+
+// A wording belongs to one acronym, so a usage needs just one of the two. A term is twice an
+// acronym's number, or twice a wording's plus 1.
+pub spec fn Usage.term(self) -> Int {
+  if @is_explained { 2 * @wording + 1 } else { 2 * @acronym }
+}
+
+inline fn term_of(usage: Usage) -> Int {
+  claim result == usage.term()
+
+  is_explained = Int(usage.is_explained)
+  (1 - is_explained) * 2 * usage.acronym + is_explained * (2 * usage.wording + 1)
 }
 
 // Leaves the batch empty, to be filled again.
 pub simd fn Batch.pack(edit self) -> Packed {
-  // A usage's line is near the one before, as is a section's draft, so only the step is kept.
-  var end = @usages.size
-  for section in reverse @sections {
-    edit usages = @usages[end - section.usage_count..end]
-    for k in reverse 0..usages.size {
-      usages[k].first.line -= if k == 0 { section.line } else { usages[k - 1].first.line }
-    }
+  claim identical(result.original, old self)
+  claim @sections.is_empty() and @usages.is_empty() and @later.is_empty()
 
-    end -= section.usage_count
-  }
-
-  var out = List<u8>(), headings = "", draft: Draft = 0
+  (sections, usages, later) =
+    (section_rows(@sections), usage_rows(@sections, @usages), later_rows(@later))
+  var out = List<u8>(), headings = ""
   out.reserve(8 * @usages.size)
-  columns.write(edit out, @sections, section => {
-    step = section.draft - replace(edit draft, section.draft)
-    [step, section.line, (section.heading else -1) + 1, section.usage_count]
-  })
-
-  columns.write(edit out, @usages, usage => [
-    term_of(usage),
-    usage.first.line,
-    usage.first.column,
-    usage.count - 1,
-  ])
-  columns.write(edit out, @later, later => [
-    later.usage,
-    later.wording,
-    later.position.line,
-    later.position.column,
-  ])
+  columns.write(edit out, sections)
+  spec first = out
+  columns.write(edit out, usages)
+  spec second = out
+  columns.write(edit out, later)
+  spec third = out
   out.extend(columns.padding)
+  prove out[..first.size] == first[0..] and out[first.size..second.size] == second[first.size..]
+  prove out[second.size..third.size] == third[second.size..]
 
   for heading, _ in @headings { headings.add("{heading}\n") }
   packed = Packed {
@@ -84,6 +104,14 @@ pub simd fn Batch.pack(edit self) -> Packed {
     later_count: @later.size,
     headings,
     numbers: copy out[..],  // It has no spare room.
+    original: proof_only(self),
+    tables: proof_only(
+      Tables {
+        sections: Written { rows: sections, end: first.size },
+        usages: Written { rows: usages, end: second.size },
+        later: Written { rows: later, end: third.size },
+      }
+    ),
   }
 
   @sections.clear()
@@ -93,15 +121,69 @@ pub simd fn Batch.pack(edit self) -> Packed {
   packed
 }
 
-// A wording belongs to one acronym, so a usage needs just one of the two. A term is twice an
-// acronym's number, or twice a wording's plus 1.
-inline fn term_of(usage: Usage) -> Int {
-  is_explained = Int(usage.is_explained)
-  (1 - is_explained) * 2 * usage.acronym + is_explained * (2 * usage.wording + 1)
+// A section's draft is near the one before, as is a usage's line, so only the step is kept.
+inline fn section_rows(sections: [Section]) -> List<Row> {
+  claim are_section_rows(result, sections)
+
+  List<Row>.filled_by(sections.size, k => {
+    Section { draft, line, heading, usage_count } = sections[k]
+    [
+      draft - (if k == 0 { 0 } else { sections[k - 1].draft }),
+      line,
+      (heading else -1) + 1,
+      usage_count,
+    ]
+  })
+}
+
+inline fn usage_rows(sections: [Section], usages: [Usage]) -> List<Row> {
+  claim are_usage_rows(result, sections, usages)
+
+  var rows = List<Row>()
+  rows.reserve_exact(usages.size)
+  for number, section in sections {
+    invariant rows.size == first_usage(sections, number)
+    invariant every k in 0..number {
+      are_rows_in_section(rows, usages, first_usage(sections, k), sections[k])
+    }
+
+    spec before = rows
+    first = rows.size
+    var line = section.line
+    for done, usage in usages[first..first + section.usage_count] {
+      invariant rows.size == first + done and before.is_prefix_of(rows)
+      invariant line == if done == 0 { section.line } else { usages[first + done - 1].first.line }
+      invariant every k in first..rows.size {
+        is_usage_row(
+          rows[k],
+          usages[k],
+          if k == first { section.line } else { usages[k - 1].first.line },
+        )
+      }
+
+      rows.push([term_of(usage), usage.first.line - line, usage.first.column, usage.count - 1])
+      line = usage.first.line
+    }
+  }
+
+  if rows.size != usages.size { panic("every usage is in a section") }
+  rows
+}
+
+inline fn later_rows(later: [LaterDefinition]) -> List<Row> {
+  claim are_later_rows(result, later)
+
+  later.map<Row>(one => [one.usage, one.wording, one.position.line, one.position.column])
 }
 
 // Returns the acronym of each term. Terms that don't exist get 0.
 pub fn acronyms_of_terms(known: Vocabulary) -> List<Size> {
+  claim result.size == 2 * max(known.acronyms.size, known.wordings.size)
+  claim every number in 0..known.acronyms.size { result[2 * number] == number }
+  claim every number in 0..known.wordings.size {
+    result[2 * number + 1] == known.wordings.key_at(number).0
+  }
+
   var acronyms = List<Size>.filled(2 * max(known.acronyms.size, known.wordings.size), 0)
   for number in 0..known.acronyms.size { acronyms[2 * number] = number }
   for number in 0..known.wordings.size {
@@ -111,52 +193,123 @@ pub fn acronyms_of_terms(known: Vocabulary) -> List<Size> {
   acronyms
 }
 
+// Whether a usage has come back as it was, apart from `is_defined_later`.
+pub spec fn is_restored(usage: Usage, original: Usage, acronym_of: [Size]) -> Bool {
+  acronym_of.get(original.term()) == usage.acronym
+    and usage.first == original.first
+    and usage.count == original.count
+    and usage.is_explained == original.is_explained
+    and usage.wording == if original.is_explained { original.wording } else { 0 }
+}
+
 // `acronym_of` is what `acronyms_of_terms` gives.
 pub simd fn Packed.unpack(self, acronym_of: [Size]) -> Batch {
-  var at: Size = 0, draft: Draft = 0
-  sections = columns.read<Section, 4>(
-    @numbers,
-    edit at,
-    @section_count,
-    ([step, line, heading, usage_count]) => {
-      draft += step
-      Section { draft, line, heading: Size.of(heading - 1), usage_count }
-    },
-  )
-  var usages = columns.read<Usage, 4>(
-    @numbers,
-    edit at,
-    @usage_count,
-    ([term, line, column, more]) => Usage {
-      acronym: acronym_of[term],
-      first: Position { line, column },
-      count: more + 1,
-      is_explained: term % 2 == 1,
-      wording: term % 2 * (term / 2),
-    },
-  )
-  later = columns.read<LaterDefinition, 4>(
-    @numbers,
-    edit at,
-    @later_count,
-    ([usage, wording, line, column]) => {
-      usages[usage].is_defined_later = true
-      LaterDefinition { usage, wording, position: Position { line, column } }
-    },
-  )
+  claim result.sections == @original.sections and result.later == @original.later
+  claim result.usages.size
+    == @original.usages.size
+    == first_usage(result.sections, result.sections.size)
+  claim every k, usage in result.usages { is_restored(usage, @original.usages[k], acronym_of) }
+  claim every k, usage in result.usages {
+    usage.is_defined_later == result.later.any(one => one.usage == k)
+  }
 
-  var start: Size = 0
-  for section in sections {
-    var line = section.line
-    for edit usage in usages[start..start + section.usage_count] {
-      line += usage.first.line
-      usage.first.line = line
+  var at: Size = 0
+  sections = sections_in(
+    columns.read(@numbers, edit at, @section_count, proof_only(@tables.sections)),
+    proof_only(@original.sections),
+  )
+  rows = columns.read(@numbers, edit at, @usage_count, proof_only(@tables.usages))
+  var usages = usages_in(rows, sections, acronym_of, proof_only(@original.usages))
+  later = later_in(
+    columns.read(@numbers, edit at, @later_count, proof_only(@tables.later)),
+    proof_only(@original.later),
+  )
+  for done, definition in later {
+    invariant usages.size == @original.usages.size
+    invariant every k, usage in usages { is_restored(usage, @original.usages[k], acronym_of) }
+    invariant every k, usage in usages {
+      usage.is_defined_later == later[..done].any(one => one.usage == k)
     }
 
-    start += section.usage_count
+    usages[definition.usage].is_defined_later = true
   }
 
   var headings = Map<Text, ()>()
   for heading in @headings.split_inclusive('\n') { headings[heading.trim_suffix("\n")] = () }
   Batch { sections, headings, usages, later }
+}
+
+inline fn sections_in(rows: [Row], original: ProofOnly<List<Section>>) -> List<Section> {
+  proved require are_section_rows(rows, original)
+  claim result == original
+
+  var sections = List<Section>(), draft: Draft = 0
+  for k, [step, line, heading, usage_count] in rows {
+    invariant sections == original[..k] and draft == if k == 0 { 0 } else { original[k - 1].draft }
+
+    draft += step
+    sections.push(Section { draft, line, heading: Size.of(heading - 1), usage_count })
+    prove sections[k] == original[k]
+  }
+
+  sections
+}
+
+inline fn usages_in(
+  rows: [Row],
+  sections: [Section],
+  acronym_of: [Size],
+  original: ProofOnly<List<Usage>>,
+) -> List<Usage> {
+  proved require are_usage_rows(rows, sections, original)
+  claim result.size == original.size
+  claim every k, usage in result {
+    is_restored(usage, original[k], acronym_of) and not usage.is_defined_later
+  }
+
+  var usages = List<Usage>()
+  usages.reserve_exact(rows.size)
+  for number, section in sections {
+    invariant usages.size == first_usage(sections, number) and usages.size <= original.size
+    invariant every k, usage in usages {
+      is_restored(usage, original[k], acronym_of) and not usage.is_defined_later
+    }
+
+    first = usages.size
+    prove are_rows_in_section(rows, original, first, section)
+    var line = section.line
+    for done, [term, step, column, more] in rows[first..first + section.usage_count] {
+      invariant usages.size == first + done
+      invariant line == if done == 0 { section.line } else { original[first + done - 1].first.line }
+      invariant every k, usage in usages {
+        is_restored(usage, original[k], acronym_of) and not usage.is_defined_later
+      }
+
+      prove is_usage_row(rows[usages.size], original[usages.size], line)
+      line += step
+      usages.push(Usage {
+        acronym: acronym_of[term],
+        first: Position { line, column },
+        count: more + 1,
+        is_explained: term % 2 == 1,
+        wording: term % 2 * (term / 2),
+      })
+    }
+  }
+
+  usages
+}
+
+inline fn later_in(
+  rows: [Row],
+  original: ProofOnly<List<LaterDefinition>>,
+) -> List<LaterDefinition> {
+  proved require are_later_rows(rows, original)
+  claim result == original
+
+  rows.map(([usage, wording, line, column]) => LaterDefinition {
+    usage,
+    wording,
+    position: Position { line, column },
+  })
 }
