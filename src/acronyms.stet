@@ -4,9 +4,28 @@ import ./index { Index, Span }
 // A longer word, such as a gene sequence, isn't an acronym.
 pub const max_name_bytes = 32
 
+pub spec fn is_word(index: Index, word: Span) -> Bool {
+  word.start + 2 <= word.end <= index.text.size
+}
+
+// A word without the s of a plural.
+pub spec fn singular(index: Index, word: Span) -> [u8] {
+  require is_word(index, word)
+
+  text = index.text[word.start..word.end]
+  has_plural_s = text[text.size - 1] == 's' and text[text.size - 2] is 'A'..='Z' | '0'..='9'
+  if has_plural_s { text[..text.size - 1] } else { text }
+}
+
+pub spec fn is_name_of(name: [u8], index: Index, word: Span) -> Bool {
+  is_word(index, word) and name == singular(index, word)
+}
+
 // Returns the acronym that a word stands for, without the s of a plural. An acronym has at least
 // two capitals, and no more lower-case letters than capitals.
 pub fn name_of(index: Index, word: Span) -> Str? {
+  claim if result is some(name) and is_word(index, word) { name == singular(index, word) }
+
   capitals = index.capitals.count(word.start, word.end)
   if capitals < 2 { return none }
 

@@ -2,6 +2,8 @@
 import ./acronyms
 import ./index { Index, Span }
 
+part proofs/names
+
 pub type Names {
   pub readonly numbers: Map<Text, ()> = Map(),
 
@@ -11,6 +13,25 @@ pub type Names {
   // A hash table in front of `numbers`, which is small enough to stay in a cache while the drafts
   // stream through. A slot has a number plus 1, or 0 if it's free.
   slots: List<u32> = List.filled(64, 0),
+}
+  claim @keys.size == @numbers.size
+  claim every number, key in @keys { is_key_of(key, @numbers.key_at(number)) }
+  claim are_slots_for(@slots, @keys)
+
+// Whether a word has the number of its own name, or has none and is no acronym.
+pub spec fn Names.is_number_of(self, number: Size?, index: Index, word: Span) -> Bool {
+  match number {
+    some(known) =>
+      known < @numbers.size and acronyms.is_name_of(@numbers.key_at(known), index, word)
+    none => acronyms.name_of(index, word) is none
+  }
+}
+
+// Whether every name that had a number still has it.
+pub spec fn Names.extends(self, earlier: Names) -> Bool {
+  earlier.numbers.size <= @numbers.size and every number in 0..earlier.numbers.size {
+    @numbers.key_at(number) == earlier.numbers.key_at(number)
+  }
 }
 
 // A name that finds no free slot this near its own is left to `numbers`, so no input can be slow.
@@ -23,6 +44,12 @@ pub data Candidate { word: Span, key: u64, acronym: Size? = none }
 
 // Returns a text's candidates in order, and numbers any new acronyms among them.
 pub simd fn Names.candidates_in(edit self, index: Index) -> List<Candidate> {
+  claim @extends(old self) and result.size == index.candidate_end_list.size
+  claim every k, candidate in result {
+    candidate.word.end == index.candidate_end_list[k]
+      and @is_number_of(candidate.acronym, index, candidate.word)
+  }
+
   var candidates = index.candidate_end_list.map(end => {
     word = index.word_to(end)
     key = key_of(index, word)
@@ -30,7 +57,16 @@ pub simd fn Names.candidates_in(edit self, index: Index) -> List<Candidate> {
     Candidate { word, key }
   })
 
-  for edit candidate in candidates {
+  spec words = candidates
+  prove every candidate in words { is_key_for(candidate.key, index, candidate.word) }
+  for done, edit candidate in candidates {
+    invariant @extends(old self) and candidates.size == words.size
+    invariant every k in 0..words.size {
+      candidates[k].word == words[k].word and candidates[k].key == words[k].key
+    }
+
+    invariant every k in 0..done { @is_number_of(candidates[k].acronym, index, words[k].word) }
+
     candidate.acronym = @number_of(index, candidate.word, candidate.key)
   }
 
@@ -38,21 +74,33 @@ pub simd fn Names.candidates_in(edit self, index: Index) -> List<Candidate> {
 }
 
 // Returns the bytes of the name that a word would stand for as one number, or 0 if there are more
-// than eight. The word has to have at least two bytes.
+// than eight.
 inline fn key_of(index: Index, word: Span) -> u64 {
+  require word.end - word.start >= 2
+  require index.text[word.start] != 0  // Otherwise its key would be a shorter name's too.
+  claim is_key_for(result, index, word)
+
   size = word.end - word.start - Int(acronyms.is_plural(index, word))
   if size > 8 { return 0 }
 
   bytes = index.text.le64(word.start) else index.text[word.start..].load_le64_padded()
+  prove every k in 0..size { byte_of(bytes, k) == index.text[word.start + k] }
+  proof shift_moves_bytes(bytes, size)
   bytes <<% (64 - 8 * size)
 }
 
 // Returns the number of the acronym that a word stands for, or none if it isn't one.
 inline fn Names.number_of(edit self, index: Index, word: Span, key: u64) -> Size? {
+  proved require is_key_for(key, index, word)
+  claim @extends(old self) and @is_number_of(result, index, word)
+
   for probe in 0..most_probes {
     slot = Int(@slots[@slot_of(key, probe)])
     if slot == 0 { break }
-    if @keys[slot - 1] == key { return slot - 1 }
+    if @keys[slot - 1] == key {
+      proof key_has_one_name(key, @numbers.key_at(slot - 1), acronyms.singular(index, word))
+      return slot - 1
+    }
   }
 
   @look_up(index, word, key)
@@ -64,6 +112,9 @@ inline fn Names.slot_of(self, key: u64, probe: Size) -> Size {
 }
 
 fn Names.look_up(edit self, index: Index, word: Span, key: u64) -> Size? {
+  proved require is_key_for(key, index, word)
+  claim @extends(old self) and @is_number_of(result, index, word)
+
   number = @numbers.position_or_insert(try acronyms.name_of(index, word), ())
   if number < @keys.size { return number }
 
@@ -79,6 +130,8 @@ fn Names.look_up(edit self, index: Index, word: Span, key: u64) -> Size? {
 }
 
 fn Names.give_slot(edit self, number: Size) {
+  claim identical(@numbers, old @numbers) and @keys == old @keys
+
   key = @keys[number]
   value = u32.of(number + 1) else return
   if key == 0 { return }
