@@ -19,7 +19,27 @@ pub type Finder {
   pub readonly found: List<Found> = [],
 }
 
-pub fn Finder.new() -> Finder { Finder {} }
+pub fn Finder.new() -> Finder {
+  claim every acronym: Size { result.phrases.added(acronym) == [] }
+  claim result.found == []
+
+  Finder {}
+}
+
+// Whether each wording that's been found or remembered is one of its own acronym's.
+pub spec fn Finder.agrees_with(self, known: Vocabulary) -> Bool {
+  (every found in @found { known.is_wording_of(found.acronym, found.wording) })
+    and every acronym: Size {
+      every phrase in @phrases.added(acronym) { known.is_wording_of(acronym, phrase.wording) }
+    }
+}
+
+// Whether nothing has changed, but for new wordings.
+pub spec fn has_only_gained_wordings(known: Vocabulary, earlier: Vocabulary) -> Bool {
+  known.keeps_wordings_of(earlier)
+    and identical(known.names, earlier.names)
+    and known.acronyms == earlier.acronyms
+}
 
 // An opening parenthesis, with the text on each side as far as the next one. `next` is the first
 // candidate after it, and `previous` is the last before it.
@@ -35,8 +55,13 @@ pub simd fn Finder.search(
   section: Span,
   parentheses: [Size],
 ) {
+  proved require @agrees_with(known)
+  claim @agrees_with(known) and has_only_gained_wordings(known, old known)
+
   @found.clear()
   definitions.each_opening(index, section, parentheses, (before, inside) => {
+    invariant @agrees_with(known) and has_only_gained_wordings(known, old known)
+
     count = index.candidates_before(inside.start)
     opening = Opening {
       before,
@@ -54,6 +79,10 @@ pub simd fn Finder.search(
 }
 
 inline fn Finder.recall(self, index: Index, opening: Opening) -> Found? {
+  claim if result is some(found) {
+    any phrase in @phrases.added(found.acronym) { phrase.wording == found.wording }
+  }
+
   if opening.only_word_inside(index) is some(short) {
     acronym = try short.acronym
     before = index.bytes_of(opening.before)
@@ -67,7 +96,10 @@ inline fn Finder.recall(self, index: Index, opening: Opening) -> Found? {
   short = try opening.word_just_before(index)
   acronym = try short.acronym
   inside = index.bytes_of(opening.inside)
-  wording = try @phrases.find(acronym, :following, phrase => phrase[..phrase.size - 1] == inside)
+  wording = try @phrases.find(acronym, :following, phrase => {
+    phrase.size == inside.size + 1 and phrase.starts_with(inside)
+  })
+
   Found { acronym, at: short.word.start, wording }
 }
 
@@ -78,9 +110,14 @@ fn Finder.match_letters(
   index: Index,
   opening: Opening,
 ) {
+  proved require @agrees_with(known)
+  claim @agrees_with(known) and has_only_gained_wordings(known, old known)
+
   Opening { before, inside, .. } = opening
   matched = definitions.around_parenthesis(index, before, inside)
   for Definition { name, at, quote, is_settled } in matched {
+    invariant @agrees_with(known) and has_only_gained_wordings(known, old known)
+
     acronym = known.number_of(name)
     wording =
       known.add_definition(acronym, index, quote, Place { draft, position: index.position_of(at) })

@@ -1,6 +1,8 @@
 // Remembers the phrases that have defined each acronym. Drafts are assembled from old material, so
 // most definitions repeat one, and comparing bytes is much faster than matching letters again.
 
+part proofs/memory
+
 // The limits only decide what's remembered. Any other phrase is matched each time it comes.
 const most_bytes_per_acronym = 512
 
@@ -10,43 +12,113 @@ pub table Side | bit: u8 {
   following    | 2
 }
 
-// Each acronym's phrases are in one list, so that they can be fetched together. A phrase has its
+pub type Phrases { by_acronym: List<Remembered> = [] }
+
+// One acronym's phrases are in one list, so that they can be fetched together. A phrase has its
 // wording's number in four bytes, a byte for its sides and one for its size, and then its text.
-pub type Phrases { by_acronym: List<List<u8>> = [] }
+type Remembered { bytes: List<u8> = [], added: ProofOnly<List<Phrase>> = proof_only([]) }
+  claim has_only(@bytes, @added)
 
 const sides_at = 4
 const size_at = 5
 const header_size = 6
 
-pub fn Phrases.new() -> Phrases { Phrases {} }
+// What one call of `add` was given.
+pub spec data Phrase { side: Side, text: List<u8>, wording: Int }
+
+// The phrases that have been added for an acronym. Its bytes hold some of them, and no others.
+pub spec fn Phrases.added(self, acronym: Int) -> [Phrase] {
+  if 0 <= acronym < @by_acronym.size { @by_acronym[acronym].added } else { [] }
+}
+
+pub fn Phrases.new() -> Phrases {
+  claim every acronym: Size { result.added(acronym) == [] }
+
+  Phrases {}
+}
 
 pub fn Phrases.add(edit self, acronym: Size, side: Side, phrase: [u8], wording: Size) {
-  (some(number), some(size)) = (u32.of(wording), u8.of(phrase.size)) else return
-  @by_acronym.grow_to(acronym + 1, [])
-  edit known = @by_acronym[acronym]
-  if find_in(known, (_, text) => text == phrase) is some(at) and known.load_le32(at) == number {
-    known[at + sides_at] |= side.bit
-  } else if known.size + header_size + phrase.size <= most_bytes_per_acronym {
-    known.reserve_exact(header_size + phrase.size)
-    known.put_le32(number)
-    known.extend([side.bit, size])
-    known.extend(phrase)
+  claim every other: Size {
+    @added(other) == (old self).added(other)
+      or (other == acronym
+        and @added(other) == (old self).added(other) + [Phrase { side, text: phrase, wording }])
   }
+
+  (some(number), some(size)) = (u32.of(wording), u8.of(phrase.size)) else return
+  @by_acronym.grow_to(acronym + 1, Remembered {})
+  @by_acronym[acronym].add(side, phrase, size, number)
+}
+
+fn Remembered.add(edit self, side: Side, phrase: [u8], size: u8, wording: u32) {
+  proved require size == phrase.size
+  claim @added == old @added + [Phrase { side, text: phrase, wording }]
+
+  spec before = @bytes
+  spec added = @added + [Phrase { side, text: phrase, wording }]
+  prove added[added.size - 1] == Phrase { side, text: phrase, wording }
+  proof more_may_be_added(before, @added, added)
+  if @find((_, text) => text == phrase) is some(at) and @bytes.load_le32(at) == wording {
+    proof more_may_be_added(before[..at], @added, added)
+    proof more_may_be_added(before[at..], @added, added)
+    @bytes[at + sides_at] |= side.bit
+    proof side_may_be_added(before[at..], @bytes[at..], side, added)
+    proof both_parts_have_only(@bytes[..at], @bytes[at..], added)
+    prove @bytes[..at] + @bytes[at..] == @bytes
+  } else if @bytes.size + header_size + phrase.size <= most_bytes_per_acronym {
+    @bytes.reserve_exact(header_size + phrase.size)
+    @bytes.put_le32(wording)
+    @bytes.extend([side.bit, size])
+    @bytes.extend(phrase)
+    spec record = @bytes[before.size..]
+    prove text_of(record) == phrase
+      and record.load_le32(0) == wording
+      and record[sides_at] == side.bit
+    prove has_only(record[record.size..], added) and has_only(record, added)
+    proof both_parts_have_only(before, record, added)
+    prove before + record == @bytes
+  }
+
+  @added = proof_only(added)
 }
 
 // Returns the wording of the first of an acronym's phrases that fits.
 pub inline fn Phrases.find(self, acronym: Size, side: Side, fits: fn([u8]) -> Bool) -> Size? {
+  claim if result is some(wording) {
+    any phrase in @added(acronym) {
+      phrase.side == side
+        and phrase.wording == wording
+        and phrase.text.size < 256
+        and fits(phrase.text)
+    }
+  }
+
   known = try @by_acronym.get(acronym)
-  at = try find_in(known, (sides, text) => (sides & side.bit) != 0 and fits(text))
-  Int(known.load_le32(at))
+  at = try known.find((sides, text) => (sides & side.bit) != 0 and fits(text))
+  prove is_added(known.bytes[at..], side, known.added)
+  prove known.bytes[at..].load_le32(0) == known.bytes.load_le32(at)
+  Int(known.bytes.load_le32(at))
 }
 
 // Returns where the first phrase starts whose sides and text pass a test.
-inline fn find_in(known: [u8], test: fn(u8, [u8]) -> Bool) -> Size? {
+inline fn Remembered.find(self, test: fn(u8, [u8]) -> Bool) -> Size? {
+  claim if result is some(at) {
+    at < @bytes.size
+      and has_only(@bytes[..at], @added)
+      and has_only(@bytes[at..], @added)
+      and has_record(@bytes[at..])
+      and test(@bytes[at + sides_at], text_of(@bytes[at..]))
+  }
+
   var at: Size = 0
-  while at < known.size {
-    end = at + header_size + Int(known[at + size_at])
-    if test(known[at + sides_at], known[at + header_size..end]) { return at }
+  while at < @bytes.size {
+    invariant at <= @bytes.size
+      and has_only(@bytes[..at], @added)
+      and has_only(@bytes[at..], @added)
+
+    end = at + header_size + Int(@bytes[at + size_at])
+    prove text_of(@bytes[at..]) == @bytes[at + header_size..end]
+    if test(@bytes[at + sides_at], @bytes[at + header_size..end]) { return at }
+    proof record_may_be_passed(@bytes, at, end, @added)
     at = end
   }
 
@@ -59,7 +131,7 @@ pub inline fn Phrases.prefetch_list(self, acronym: Size) { @by_acronym.prefetch(
 
 pub inline fn Phrases.prefetch_text(self, acronym: Size) {
   if @by_acronym.get(acronym) is some(known) {
-    known.prefetch(0)
-    known.prefetch(min(known.size - 1, 64))
+    known.bytes.prefetch(0)
+    known.bytes.prefetch(min(known.bytes.size - 1, 64))
   }
 }

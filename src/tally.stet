@@ -24,6 +24,7 @@ pub type Tally {
   // The usages of the section that's being read. The first has the number `next_usage`.
   met: List<Met> = [],
 }
+  claim @finder.agrees_with(@vocabulary)
 
 // The usages of all a core's sections are numbered from 1, and `latest` is an acronym's latest.
 data Seen { latest: Size = 0, count: Int = 0 }

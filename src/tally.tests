@@ -42,8 +42,9 @@ test "a definition is kept with its position" {
   expect known.name_of(0) == "PI"
   expect known.acronyms == [Acronym { first: Place { draft: 0, position: first }, count: 2 }]
 
-  quote = vocabulary.Quote { text: "principal\ninvestigator", place: Place { draft: 0, position } }
-  expect known.wordings.into_list() == [((0, "principal investigator"), quote)]
+  expect known.wordings.keys() == [(0, "principal investigator")]
+  quote = known.wordings.value_at(0)
+  expect quote.text == "principal\ninvestigator" and quote.place == Place { draft: 0, position }
 }
 
 test "a use in a title of capitals is counted, but isn't prose" {

@@ -12,8 +12,8 @@ Place is Ordered
 // `count` includes the uses in titles that are in capitals.
 pub data Acronym { first: Place, count: Int = 0, count_in_titles: Int = 0 }
 
-// The first definition of an acronym that has some wording.
-pub data Quote { text: Text, place: Place }
+// The first definition of an acronym that has some wording. Only `add_definition` can make one.
+pub type Quote { pub readonly text: Text, pub readonly place: Place }
 
 // An acronym's number, or a wording's, is its position here.
 pub data Vocabulary {
@@ -27,7 +27,22 @@ pub data Vocabulary {
 pub fn Vocabulary.name_of(self, acronym: Size) -> Str { @names.numbers.key_at(acronym) }
 
 pub fn Vocabulary.number_of(self, name: Str) -> Size {
+  claim result < @names.numbers.size and @name_of(result) == name
+
   @names.numbers.position(name) else panic("each name is numbered at its first use")
+}
+
+// Whether this is the number of one of an acronym's wordings.
+pub spec fn Vocabulary.is_wording_of(self, acronym: Int, wording: Int) -> Bool {
+  0 <= wording < @wordings.size and @wordings.key_at(wording).0 == acronym
+}
+
+// Whether every wording that had a number still has it, and has the same quote.
+pub spec fn Vocabulary.keeps_wordings_of(self, earlier: Vocabulary) -> Bool {
+  earlier.wordings.size <= @wordings.size and every number in 0..earlier.wordings.size {
+    @wordings.key_at(number) == earlier.wordings.key_at(number)
+      and @wordings.value_at(number) == earlier.wordings.value_at(number)
+  }
 }
 
 // Returns the number of a definition's wording.
@@ -38,6 +53,19 @@ pub fn Vocabulary.add_definition(
   quote: Span,
   place: Place,
 ) -> Size {
+  // Two definitions only share a number if they have the same acronym and wording.
+  claim @is_wording_of(acronym, result)
+    and @wordings.key_at(result).1 == meanings.wording_of(index, quote)
+
+  // A new wording is quoted byte for byte, and no quote is ever changed.
+  claim @keeps_wordings_of(old self)
+  claim every number in old @wordings.size..@wordings.size {
+    @wordings.value_at(number).text.bytes == index.text[quote.start..quote.end]
+      and @wordings.value_at(number).place == place
+  }
+
+  claim identical(@names, old @names) and @acronyms == old @acronyms
+
   key = (acronym, meanings.wording_of(index, quote))
   @wordings.position(key)
     else @wordings.position_or_insert(key, Quote { text: index.text_of(quote), place })
