@@ -1,6 +1,7 @@
 // Reads drafts, and records how each of their sections uses each acronym.
 import ./acronyms
 import ./batches { Batch, LaterDefinition, Packed, Section, Usage }
+import ./counter { Counter, Met }
 import ./finder { Finder, Found }
 import ./index { Index, Span }
 import ./layout
@@ -9,61 +10,68 @@ import ./names { Candidate }
 import ./vocabulary { Acronym, Place, Vocabulary }
 
 // What one core found. Each batch is beside its number among those of all the cores.
-pub data Share { vocabulary: Vocabulary, batches: List<(Size, Packed)> }
+pub type Share { pub readonly vocabulary: Vocabulary, pub readonly batches: List<(Size, Packed)> }
+  claim every numbered in @batches { is_in_terms_of(numbered.1.original, @vocabulary) }
 
 // One core's work so far. It has to be given its drafts in order.
 pub type Tally {
   vocabulary: Vocabulary = Vocabulary {},
+  counter: Counter = Counter(),
   finder: Finder = Finder(),
   finished: List<(Size, Packed)> = [],
   batch: Batch = Batch {},
-
-  seen: List<Seen> = [],  // by acronym
-  next_usage: Size = 1,
-
-  // The usages of the section that's being read. The first has the number `next_usage`.
-  met: List<Met> = [],
 }
-  claim @finder.agrees_with(@vocabulary)
+  claim @finder.agrees_with(@vocabulary) and is_in_terms_of(@batch, @vocabulary)
+  claim every numbered in @finished { is_in_terms_of(numbered.1.original, @vocabulary) }
 
-// The usages of all a core's sections are numbered from 1, and `latest` is an acronym's latest.
-data Seen { latest: Size = 0, count: Int = 0 }
-
-// `at` is where the first use is.
-data Met { acronym: Size, at: Size, count: Size = 0 }
+// Whether a batch's acronyms are in the vocabulary, and each definition is one of its own
+// acronym's.
+pub spec fn is_in_terms_of(batch: Batch, known: Vocabulary) -> Bool {
+  (every usage in batch.usages {
+    usage.acronym < known.acronyms.size
+      and (not usage.is_explained or known.is_wording_of(usage.acronym, usage.wording))
+  })
+    and every later in batch.later {
+      later.usage < batch.usages.size
+        and known.is_wording_of(batch.usages[later.usage].acronym, later.wording)
+    }
+}
 
 pub fn Tally.new() -> Tally { Tally {} }
 
-pub fn Tally.end_batch(edit self, number: Size) { @finished.push((number, @batch.pack())) }
+pub fn Tally.end_batch(edit self, number: Size) {
+  claim @finished.size == old @finished.size + 1 and @finished[old @finished.size].0 == number
+  claim identical(@finished[old @finished.size].1.original, old @batch)
+  claim identical(@finished[..old @finished.size], (old @finished)[..])
+
+  @finished.push((number, @batch.pack()))
+}
 
 pub fn Tally.into_share(take self) -> Share {
-  for acronym, seen in @seen { @vocabulary.acronyms[acronym].count = seen.count }
-  Share { vocabulary: @vocabulary, batches: @finished }
+  claim identical(result.batches, @finished)
+  claim result.vocabulary.acronyms.size == @vocabulary.acronyms.size
+  claim every number, acronym in result.vocabulary.acronyms {
+    acronym.count == @counter.total(number) and acronym.first == @vocabulary.acronyms[number].first
+  }
+
+  Tally { vocabulary, counter, finished, .. } = take self
+  var known = vocabulary
+  for number, edit acronym in known.acronyms { acronym.count = counter.total(number) }
+  Share { vocabulary: known, batches: finished }
 }
 
 pub simd fn Tally.add_draft(edit self, draft: Draft, index: Index, level: layout.HeadingLevel) {
   candidates = @vocabulary.names.candidates_in(index)
-  @seen.grow_to(@vocabulary.names.numbers.size, Seen {})
+  @counter.make_room(@vocabulary.names.numbers.size)
   for candidate in candidates {
     if candidate.acronym is some(acronym) {
-      @seen.prefetch(acronym)
+      @counter.prefetch(acronym)
       @finder.phrases.prefetch_list(acronym)
     }
   }
 
   parts = layout.of(index, level)
-  for part in parts.sections {
-    @count_uses(candidates[index.candidates_before(part.span.start)..], part.span.end)
-    @add_usages(draft, index)
-    in_section = within(part.span, index.parenthesis_list)
-    @finder.search(edit @vocabulary, draft, index, candidates, part.span, in_section)
-    @add_definitions(index)
-    @next_usage += @met.size
-
-    line = index.position_of(part.span.start).line
-    heading = part.heading.map(title => @batch.headings.position_or_insert(title, ()))
-    @batch.sections.push(Section { draft, line, heading, usage_count: @met.size })
-  }
+  for part in parts.sections { @add_section(draft, index, candidates, part) }
 
   for title in parts.capital_titles {
     acronyms.each_use(index, title, (name, _) => {
@@ -79,34 +87,106 @@ inline fn within(span: Span, positions: [Size]) -> [Size] {
   rest[..rest.partition_point(at => at < span.end)]
 }
 
-// Fills `met`. No branch could guess whether a use is the first, so each is written as if it were,
-// and only a first one is kept.
-simd fn Tally.count_uses(edit self, onward: [Candidate], section_end: Size) {
-  first_usage = @next_usage
-  var count: Size = 0
-  for candidate in onward {
-    if candidate.word.start >= section_end { break }
-    acronym = candidate.acronym else continue
-    if count == @met.size { @met.grow_by(8, Met { acronym: 0, at: 0 }) }
-    @met[count] = Met { acronym, at: candidate.word.start }
+// Whether a usage has an acronym's count and first position, and is explained just if a definition
+// was found there.
+spec fn is_record_of(usage: Usage, met: Met, index: Index, found: [Found]) -> Bool {
+  usage.acronym == met.acronym
+    and usage.count == met.count
+    and usage.first == index.position_of(met.at)
+    and usage.is_explained == found.any(one => one.acronym == met.acronym and one.at == met.at)
+}
 
-    edit seen = @seen[acronym]
-    latest = seen.latest - first_usage
-    is_first = Int(latest < 0)
-    usage = latest + is_first * (count - latest)
-    seen = Seen { latest: first_usage + usage, count: seen.count + 1 }
-    @met[usage].count += 1
-    count += is_first
+// Whether definitions have only been added, and only to usages from `first` on.
+spec fn has_new_later(later: [LaterDefinition], before: [LaterDefinition], first: Int) -> Bool {
+  before.is_prefix_of(later) and every one in later[before.size..] { one.usage >= first }
+}
+
+// `candidates` has all those of the draft.
+simd fn Tally.add_section(
+  edit self,
+  draft: Draft,
+  index: Index,
+  candidates: [Candidate],
+  part: layout.Section,
+) {
+  spec first = old @batch.usages.size
+  spec uses = counter.up_to(part.span.end, candidates[index.candidates_before(part.span.start)..])
+
+  // The section gets one usage for each acronym that it uses, and no earlier usage is changed.
+  claim counter.is_plain_count(@counter.met, uses)
+  claim @batch.usages.size == first + @counter.met.size
+    and @batch.usages[..first] == old @batch.usages
+  claim every k, met in @counter.met {
+    is_record_of(@batch.usages[first + k], met, index, @finder.found)
   }
 
-  @met.truncate(count)
+  // One that isn't explained at once has a later definition just if any was found in the section.
+  claim every k, met in @counter.met {
+    @batch.usages[first + k].is_explained
+      or @batch.later.any(later => later.usage == first + k)
+        == @finder.found.any(one => one.acronym == met.acronym)
+  }
+
+  claim has_new_later(@batch.later, old @batch.later, first)
+  claim @batch.sections.size == old @batch.sections.size + 1
+    and (old @batch.sections).is_prefix_of(@batch.sections)
+  claim @batch.sections.last() is some(section)
+    and section.draft == draft
+    and section.usage_count == @counter.met.size
+
+  @counter.count_section(candidates[index.candidates_before(part.span.start)..], part.span.end)
+  @add_usages(draft, index)
+  in_section = within(part.span, index.parenthesis_list)
+  @finder.search(edit @vocabulary, draft, index, candidates, part.span, in_section)
+  @add_definitions(index)
+
+  line = index.position_of(part.span.start).line
+  heading = part.heading.map(title => @batch.headings.position_or_insert(title, ()))
+  @batch.sections.push(Section { draft, line, heading, usage_count: @counter.met.size })
 }
 
 simd fn Tally.add_usages(edit self, draft: Draft, index: Index) {
-  for Met { acronym, at, count } in @met {
+  spec first = old @batch.usages.size
+  claim @batch.usages.size == first + @counter.met.size
+    and @batch.usages[..first] == old @batch.usages
+  claim every k, met in @counter.met { is_record_of(@batch.usages[first + k], met, index, []) }
+
+  // An acronym's first place is set by the first section that uses it.
+  claim (old @vocabulary.acronyms).is_prefix_of(@vocabulary.acronyms)
+  claim every number in old @vocabulary.acronyms.size..@vocabulary.acronyms.size {
+    any met in @counter.met {
+      met.acronym == number
+        and @vocabulary.acronyms[number].first
+          == Place { draft, position: index.position_of(met.at) }
+    }
+  }
+
+  for done, Met { acronym, at, count } in @counter.met {
+    invariant @batch.usages.size == first + done and @batch.usages[..first] == old @batch.usages
+    invariant every k in 0..done {
+      is_record_of(@batch.usages[first + k], @counter.met[k], index, [])
+    }
+
+    invariant every usage in @batch.usages[first..] {
+      usage.acronym < @vocabulary.acronyms.size and not usage.is_explained
+    }
+
+    invariant (old @vocabulary.acronyms).is_prefix_of(@vocabulary.acronyms)
+    invariant every number in old @vocabulary.acronyms.size..@vocabulary.acronyms.size {
+      any met in @counter.met {
+        met.acronym == number
+          and @vocabulary.acronyms[number].first
+            == Place { draft, position: index.position_of(met.at) }
+      }
+    }
+
     @finder.phrases.prefetch_text(acronym)
     position = index.position_of(at)
-    if acronym == @vocabulary.acronyms.size {
+    if acronym >= @vocabulary.acronyms.size {
+      if acronym > @vocabulary.acronyms.size {
+        panic("acronyms are numbered in the order of first use")
+      }
+
       @vocabulary.acronyms.push(Acronym { first: Place { draft, position } })
     }
 
@@ -115,11 +195,45 @@ simd fn Tally.add_usages(edit self, draft: Draft, index: Index) {
 }
 
 simd fn Tally.add_definitions(edit self, index: Index) {
-  (first_usage, first_later) = (@batch.usages.size - @met.size, @batch.later.size)
-  for Found { acronym, at, wording } in @finder.found {
-    number = @seen[acronym].latest - @next_usage
+  spec first = old @batch.usages.size - old @counter.met.size
+  proved require first >= 0 and every later in @batch.later { later.usage < first }
+  proved require every k, met in @counter.met {
+    is_record_of(@batch.usages[first + k], met, index, [])
+  }
+
+  claim @batch.usages.size == old @batch.usages.size
+    and @batch.usages[..first] == (old @batch.usages)[..first]
+  claim every k, met in @counter.met {
+    is_record_of(@batch.usages[first + k], met, index, @finder.found)
+  }
+
+  claim every k, met in @counter.met {
+    @batch.usages[first + k].is_explained
+      or @batch.later.any(later => later.usage == first + k)
+        == @finder.found.any(one => one.acronym == met.acronym)
+  }
+
+  claim has_new_later(@batch.later, old @batch.later, first)
+
+  (first_usage, first_later) = (@batch.usages.size - @counter.met.size, @batch.later.size)
+  for done, Found { acronym, at, wording } in @finder.found {
+    invariant @batch.usages.size == old @batch.usages.size
+      and @batch.usages[..first] == (old @batch.usages)[..first]
+    invariant is_in_terms_of(@batch, @vocabulary)
+      and has_new_later(@batch.later, old @batch.later, first)
+    invariant every k, met in @counter.met {
+      is_record_of(@batch.usages[first + k], met, index, @finder.found[..done])
+    }
+
+    invariant every k, met in @counter.met {
+      @batch.usages[first + k].is_explained
+        or @batch.later.any(later => later.usage == first + k)
+          == @finder.found[..done].any(one => one.acronym == met.acronym)
+    }
+
+    number = @counter.position_of(acronym)
     edit usage = @batch.usages[first_usage + number]
-    if @met[number].at == at {
+    if @counter.met[number].at == at {
       usage.is_explained = true
       usage.wording = wording
     } else if not usage.is_explained or usage.wording != wording {
