@@ -1,10 +1,12 @@
 // Gathers what all the cores found out about each acronym.
 import ./meanings
 import ./tally { Share }
-import ./vocabulary { Place, Quote }
+import ./vocabulary { Place, Quote, Vocabulary }
+
+part proofs/glossary
 
 // It has more than one quote if it's defined in both the singular and the plural.
-pub data Meaning { quotes: List<read Quote> }
+pub data Meaning { quotes: List<read Quote>, singular: ProofOnly<Text> }
 
 pub data Entry {
   first: Place,
@@ -26,33 +28,152 @@ pub data Glossary {
 // A wording of the share with the number `share`, where its own number is `number`.
 data Found { wording: Str, quote: read Quote, share: Size, number: Size }
 
-pub fn of(shares: [Share]) -> Glossary {
-  var entries = Map<Str, Entry>(), definitions = Map<Str, List<Found>>()
-  for share, Share { vocabulary, .. } in shares {
-    for number, acronym in vocabulary.acronyms {
-      name = vocabulary.name_of(number)
-      edit entry = entries.get_or_insert(name, Entry { first: acronym.first })
-      entry.first = min(entry.first, acronym.first)
-      entry.count += acronym.count
-      entry.is_in_prose = entry.is_in_prose or acronym.count > acronym.count_in_titles
-    }
+// The record of an acronym that one core has met.
+pub spec fn record_of(name: Str, known: Vocabulary) -> vocabulary.Acronym? {
+  known.acronyms.get(try known.names.numbers.position(name))
+}
 
-    for number in 0..vocabulary.wordings.size {
-      key = vocabulary.wordings.key_at(number)
-      found = Found { wording: key.1, quote: vocabulary.wordings.value_at(number), share, number }
-      definitions.get_or_insert(vocabulary.name_of(key.0), []).push(found)
+pub fn of(shares: [Share]) -> Glossary {
+  claim every name, entry in result.entries { is_merged(name, entry, shares) }
+
+  // Every acronym that's used outside titles has an entry, unless it's a numeral.
+  claim every name: Text {
+    if shares.any(share => is_in_prose(name, share)) and not is_roman_numeral(name) {
+      result.entries.has(name)
     }
   }
 
+  // Each quote is one that a core took from a definition of that acronym, with that meaning.
+  claim every name, entry in result.entries { has_only_quotes_of(name, entry.meanings, shares) }
+
+  // No wording is dropped, and two only share a meaning if they're the same but for plurals.
+  claim are_all_filed(result.entries, result.meaning_of, shares)
+
+  var entries = entries_of(shares)
+  spec counted = entries
+  definitions = definitions_of(shares)
   var meaning_of = shares.map(share => List<Size>.filled(share.vocabulary.wordings.size, 0))
-  for name, found in take definitions {
-    entries[name].meanings = meanings_of(found, edit meaning_of)
+  for name, found in definitions {
+    invariant every other: Text { entries.has(other) == counted.has(other) }
+    invariant every other, entry in entries {
+      counted.get(other) is some(was)
+        and entry.count == was.count
+        and entry.first == was.first
+        and entry.is_in_prose == was.is_in_prose
+    }
+
+    invariant every other, entry in entries { has_only_quotes_of(other, entry.meanings, shares) }
+    invariant every other, all in definitions {
+      _rest.has(other)
+        or (entries.get(other) is some(entry) and every one in all {
+          is_filed(entry.meanings, meaning_of, shares, one.share, one.number)
+        })
+    }
+
+    entries[name].meanings =
+      meanings_of(found, edit meaning_of, proof_only(shares), proof_only(name))
+  }
+
+  prove are_all_filed(entries, meaning_of, shares)
+  title_words = remove_unchecked(edit entries)
+  Glossary { entries, title_words, meaning_of }
+}
+
+// Removes the numerals and the words of titles, and returns the words of titles.
+fn remove_unchecked(edit entries: Map<Str, Entry>) -> List<Str> {
+  claim every name: Text {
+    if (old entries).get(name) is some(entry)
+        and (entry.is_defined() or (entry.is_in_prose and not is_roman_numeral(name))) {
+      identical(entries.get(name), (old entries).get(name))
+    } else {
+      not entries.has(name)
+    }
   }
 
   entries.retain((name, entry) => entry.is_defined() or not is_roman_numeral(name))
   title_words = entries.filter_map((name, entry) => if entry.is_title_word() { name } else { none })
   entries.retain((_, entry) => not entry.is_title_word())
-  Glossary { entries, title_words, meaning_of }
+  title_words
+}
+
+// Returns an entry for every acronym, with no meanings yet.
+fn entries_of(shares: [Share]) -> Map<Str, Entry> {
+  claim are_entries_of(result, shares)
+
+  var entries = Map<Str, Entry>()
+  for done, share in shares {
+    invariant are_entries_of(entries, shares[..done])
+
+    spec before = entries
+    add_share(edit entries, share.vocabulary)
+    prove shares[..done + 1] == shares[..done] + [share]
+    prove every name: Text {
+      if not before.has(name) { shares[..done].sum(one => count_of(name, one)) == 0 }
+    }
+  }
+
+  entries
+}
+
+fn add_share(edit entries: Map<Str, Entry>, known: Vocabulary) {
+  from known
+  claim every name: Text {
+    is_added(entries.get(name), (old entries).get(name), record_of(name, known))
+  }
+
+  for number, acronym in known.acronyms {
+    invariant every name: Text {
+      is_done = known.names.numbers.position(name) is some(at) and at < number
+      is_added(
+        entries.get(name),
+        (old entries).get(name),
+        if is_done { record_of(name, known) } else { none },
+      )
+    }
+
+    edit entry = entries.get_or_insert(known.name_of(number), Entry { first: acronym.first })
+    entry.first = min(entry.first, acronym.first)
+    entry.count += acronym.count
+    entry.is_in_prose = entry.is_in_prose or acronym.count > acronym.count_in_titles
+  }
+}
+
+// Returns the wordings of all the shares, by acronym.
+fn definitions_of(shares: [Share]) -> Map<Str, List<Found>> {
+  claim has_only_found(result, shares)
+  claim every share in 0..shares.size {
+    every number in 0..shares[share].vocabulary.wordings.size {
+      lists(result, shares, share, number)
+    }
+  }
+
+  var definitions = Map<Str, List<Found>>()
+  for share in 0..shares.size {
+    invariant has_only_found(definitions, shares)
+    invariant every earlier in 0..share {
+      every number in 0..shares[earlier].vocabulary.wordings.size {
+        lists(definitions, shares, earlier, number)
+      }
+    }
+
+    known = shares[share].vocabulary
+    for number in 0..known.wordings.size {
+      invariant has_only_found(definitions, shares)
+      invariant every earlier in 0..share {
+        every k in 0..shares[earlier].vocabulary.wordings.size {
+          lists(definitions, shares, earlier, k)
+        }
+      }
+
+      invariant every k in 0..number { lists(definitions, shares, share, k) }
+
+      key = known.wordings.key_at(number)
+      found = Found { wording: key.1, quote: known.wordings.value_at(number), share, number }
+      definitions.get_or_insert(known.name_of(key.0), []).push(found)
+    }
+  }
+
+  definitions
 }
 
 pub fn Entry.is_defined(self) -> Bool { not @meanings.is_empty() }
@@ -60,24 +181,54 @@ pub fn Entry.is_defined(self) -> Bool { not @meanings.is_empty() }
 fn Entry.is_title_word(self) -> Bool { not @is_in_prose and not @is_defined() }
 
 // Groups one acronym's wordings by meaning, in the order that the drafts first give them.
-fn meanings_of(take all: List<Found>, edit meaning_of: [List<Size>]) -> List<Meaning> {
+fn meanings_of(
+  take all: List<Found>,
+  edit meaning_of: [List<Size>],
+  shares: ProofOnly<List<Share>>,
+  name: ProofOnly<Text>,
+) -> List<Meaning> {
   from all
+  proved require every found in all { is_found_in(shares, name, found) }
+  claim has_only_quotes_of(name, result, shares)
+  claim every found in old all {
+    is_filed(result, meaning_of, shares, found.share, found.number)
+  }
+
+  claim is_same_for_others(meaning_of, old meaning_of, shares, name)
 
   all.sort_by(found => found.quote.place)
   known = Set.of(all.map(found => "{found.wording}"))
-  var by_meaning = Map<Text, Meaning>(), by_wording = Map<Str, Size>()
-  for found in all {
+  var groups = List<Meaning>(), by_meaning = Map<Text, ()>(), by_wording = Map<Str, Size>()
+  for done, found in all {
+    invariant has_only_quotes_of(name, groups, shares) and groups.size == by_meaning.size
+    invariant every k, group in groups { group.singular == by_meaning.key_at(k) }
+    invariant every wording, k in by_wording {
+      k < groups.size and meanings.reduces_to(wording, groups[k].singular)
+    }
+
+    invariant every k in 0..done {
+      is_filed(groups, meaning_of, shares, all[k].share, all[k].number)
+    }
+
+    invariant is_same_for_others(meaning_of, old meaning_of, shares, name)
+
+    prove is_found_in(shares, name, found)
     if not by_wording.has(found.wording) {
       meaning = meanings.meaning_of(found.wording, known)
-      number = by_meaning.position_or_insert(meaning, Meaning { quotes: [] })
-      by_meaning.value_at(number).quotes.push(found.quote)
+      number = by_meaning.position_or_insert(meaning, ())
+      if number == groups.size {
+        groups.push(Meaning { quotes: [], singular: proof_only(meaning) })
+      }
+
+      prove is_quote_of(name, meaning, found.quote, shares)
+      groups[number].quotes.push(found.quote)
       by_wording[found.wording] = number
     }
 
     meaning_of[found.share][found.number] = by_wording[found.wording]
   }
 
-  by_meaning.values()
+  groups
 }
 
 // As in "Phase II" and "Aim III".
