@@ -176,13 +176,17 @@ inline fn later_rows(later: [LaterDefinition]) -> List<Row> {
   later.map<Row>(one => [one.usage, one.wording, one.position.line, one.position.column])
 }
 
+pub spec fn are_acronyms_of_terms(acronyms: [Size], known: Vocabulary) -> Bool {
+  acronyms.size == 2 * max(known.acronyms.size, known.wordings.size)
+    and (every number in 0..known.acronyms.size { acronyms[2 * number] == number })
+    and every number in 0..known.wordings.size {
+      acronyms[2 * number + 1] == known.wordings.key_at(number).0
+    }
+}
+
 // Returns the acronym of each term. Terms that don't exist get 0.
 pub fn acronyms_of_terms(known: Vocabulary) -> List<Size> {
-  claim result.size == 2 * max(known.acronyms.size, known.wordings.size)
-  claim every number in 0..known.acronyms.size { result[2 * number] == number }
-  claim every number in 0..known.wordings.size {
-    result[2 * number + 1] == known.wordings.key_at(number).0
-  }
+  claim are_acronyms_of_terms(result, known)
 
   var acronyms = List<Size>.filled(2 * max(known.acronyms.size, known.wordings.size), 0)
   for number in 0..known.acronyms.size { acronyms[2 * number] = number }

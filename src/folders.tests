@@ -29,7 +29,7 @@ pub fn Folder.check(self, familiar_list: Str) -> Outcome {
   familiar = Familiar.parse(familiar_list)
   report = Report(@drafts, @shares, familiar)
   var text = report.glossary_text(), totals = Totals {}
-  for part in report.parts {
+  for part in report.part_numbers() {
     (more, counts) = report.sections_text(part)
     text.add(more.utf8() else panic("the report isn't UTF-8"))
     totals.add(counts)

@@ -43,9 +43,16 @@ fn check(top: Path, familiar_list: Path?, level: HeadingLevel) -> Bool {
 fn print(report: Report) -> Totals {
   claim if succeeds { io.write_stdout never failed }
 
+  // The totals are those of all the parts.
+  claim if succeeds {
+    every kind, total in result.problems {
+      total == report.part_numbers().sum(part => report.sections_text(part).1.problems[kind])
+    }
+  }
+
   io.write_stdout(report.glossary_text())
   totals = cores.fold(
-    report.parts,
+    report.part_numbers(),
     :in_order,
     Totals {},
     part => report.sections_text(part),

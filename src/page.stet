@@ -6,10 +6,23 @@ const step = 32
 
 // The pieces that a page can copy. There's always a spare step after the last.
 pub type Snippets { bytes: List<u8> = List.filled(step, 0) }
+  claim @bytes.size >= step
+
+pub spec fn Snippets.has(self, snippet: Span, text: [u8]) -> Bool {
+  snippet.start <= snippet.end <= @bytes.size - step and @bytes[snippet.start..snippet.end] == text
+}
+
+// Whether every earlier snippet is still there.
+pub spec fn Snippets.extends(self, earlier: Snippets) -> Bool {
+  earlier.bytes.size <= @bytes.size
+    and earlier.bytes[..earlier.bytes.size - step] == @bytes[..earlier.bytes.size - step]
+}
 
 pub fn Snippets.new() -> Snippets { Snippets {} }
 
 pub fn Snippets.add(edit self, text: Str) -> Span {
+  claim @has(result, text) and @extends(old self)
+
   start = @bytes.size - step
   @bytes.truncate(start)
   @bytes.extend(text)
@@ -23,6 +36,8 @@ pub inline fn Snippets.prefetch(self, snippet: Span) {
 }
 
 pub type Page { pub readonly bytes: List<u8> }
+  // Nothing that's been added is ever lost.
+  claim every method { (old @bytes).is_prefix_of(@bytes) }
 
 pub fn Page.new(expected_size: Size) -> Page {
   var bytes = List<u8>()
@@ -30,7 +45,11 @@ pub fn Page.new(expected_size: Size) -> Page {
   Page { bytes }
 }
 
-pub inline fn Page.add(edit self, text: Str) { @bytes.extend(text) }
+pub inline fn Page.add(edit self, text: Str) {
+  claim @bytes == old @bytes + text.bytes
+
+  @bytes.extend(text)
+}
 
 // Adds the first `size` bytes of a text.
 pub inline fn Page.add_first(edit self, text: [u8], size: Size) {
@@ -40,9 +59,21 @@ pub inline fn Page.add_first(edit self, text: [u8], size: Size) {
 }
 
 pub inline fn Page.add_snippet(edit self, snippets: Snippets, snippet: Span) {
+  require snippet.start <= snippet.end
+  claim every text: List<u8> {
+    if snippets.has(snippet, text) { @bytes == old @bytes + text }
+  }
+
   end = @bytes.size + snippet.end - snippet.start
   var from = snippet.start
   loop {
+    invariant snippet.start <= from <= snippets.bytes.size or from == snippet.start
+    invariant @bytes.size == old @bytes.size + from - snippet.start
+      and (old @bytes).is_prefix_of(@bytes)
+    invariant every k in snippet.start..from {
+      @bytes[old @bytes.size + k - snippet.start] == snippets.bytes[k]
+    }
+
     @bytes.extend(snippets.bytes[from..][..step])
     from += step
     if from >= snippet.end { break }

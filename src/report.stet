@@ -1,5 +1,6 @@
 // Writes the glossary, each section's problems and a summary. The sections are written a batch at a
 // time, so that cores can share them and the whole report is never in memory.
+import arrays
 import printf
 import unicode
 import ./batches { Batch, LaterDefinition, Packed, Usage }
@@ -9,20 +10,54 @@ import ./listing { Listing }
 import ./page { Page, Snippets }
 import ./review { Familiar, Findings, Problem, Standing }
 import ./tally { Share }
-import ./vocabulary { Place }
+import ./vocabulary { Place, Vocabulary }
 
 pub type Report {
   drafts: read Listing,
+  shares: [Share],
   familiar: read Familiar,
   gathered: Glossary,
   snippets: Snippets,
   legends: List<Legend>,
 
   // Each batch, in order, and the number of its share.
-  pub readonly parts: List<Part>,
+  parts: List<Part>,
+}
+  claim @legends.size == @shares.size
+  claim every share, legend in @legends {
+    is_legend_of(legend, @shares[share].vocabulary, @gathered, @familiar, @snippets)
+  }
+  claim every part in @parts { is_part_of(part, @shares) }
+
+type Part { number: Size, batch: read Packed, share: Size }
+
+spec fn is_part_of(part: Part, shares: [Share]) -> Bool {
+  part.share < shares.size
+    and tally.is_in_terms_of(part.batch.original, shares[part.share].vocabulary)
 }
 
-pub type Part { batch: read Packed, share: Size }
+spec fn has_part(parts: [Part], share: Int, batch: Packed) -> Bool {
+  any part in parts { part.share == share and identical(part.batch, batch) }
+}
+
+// Whether what a legend has for each number is about the acronym with that number.
+spec fn is_legend_of(
+  legend: Legend,
+  known: Vocabulary,
+  gathered: Glossary,
+  familiar: Familiar,
+  snippets: Snippets,
+) -> Bool {
+  names = known.names.numbers
+  legend.standings.size == names.size == legend.remarks.size
+    and batches.are_acronyms_of_terms(legend.acronym_of, known)
+    and every number in 0..names.size {
+      name = names.key_at(number)
+      review.is_standing_of(legend.standings[number], name, gathered, familiar)
+        and (not gathered.entries.has(name)
+          or snippets.has(legend.remarks[number].name, name.bytes + ": ".bytes))
+    }
+}
 
 // What to say of one share's acronyms, by their numbers.
 data Legend { standings: List<Standing>, remarks: List<Remarks>, acronym_of: List<Size> }
@@ -32,21 +67,35 @@ data Legend { standings: List<Standing>, remarks: List<Remarks>, acronym_of: Lis
 data Remarks { name: Span, elsewhere: Span, conflict: Span }
 
 pub fn Report.new(drafts: Listing, shares: [Share], familiar: Familiar) -> Report {
-  gathered = glossary.of(shares)
-  var numbered = List<(Size, Part)>()
-  for share in 0..shares.size {
-    for (number, batch) in shares[share].batches { numbered.push((number, Part { batch, share })) }
+  claim identical(result.shares, shares) and identical(result.familiar, familiar)
+  claim identical(result.gathered, glossary.of(shares))
+
+  // No batch is left out.
+  claim every share in 0..shares.size {
+    every numbered in shares[share].batches { has_part(result.parts, share, numbered.1) }
   }
 
-  numbered.sort_by(((number, _)) => number)
-  var snippets = Snippets()
+  gathered = glossary.of(shares)
+  var snippets = Snippets(), remarks = List<Remarks>()
   nothing = snippets.add("")
-  remarks = gathered.entries.map((name, entry) => remarks_on(name, entry, drafts, edit snippets))
+  for number in 0..gathered.entries.size {
+    invariant remarks.size == number
+    invariant every k in 0..number {
+      snippets.has(remarks[k].name, gathered.entries.key_at(k).bytes + ": ".bytes)
+    }
+
+    (name, entry) = (gathered.entries.key_at(number), gathered.entries.value_at(number))
+    remarks.push(remarks_on(name, entry, drafts, edit snippets))
+  }
+
   legends = shares.map(share => {
     names = share.vocabulary.names.numbers
     Legend {
-      standings: names.map((name, _) => review.standing_of(name, gathered, familiar)),
-      remarks: names.map((name, _) => match gathered.entries.position(name) {
+      standings: List.filled_by(
+        names.size,
+        k => review.standing_of(names.key_at(k), gathered, familiar),
+      ),
+      remarks: List.filled_by(names.size, k => match gathered.entries.position(names.key_at(k)) {
         some(number) => remarks[number]
         none => Remarks { name: nothing, elsewhere: nothing, conflict: nothing }
       }),
@@ -54,10 +103,46 @@ pub fn Report.new(drafts: Listing, shares: [Share], familiar: Familiar) -> Repor
     }
   })
 
-  Report { drafts, familiar, gathered, snippets, legends, parts: numbered.map(((_, part)) => part) }
+  Report { drafts, shares, familiar, gathered, snippets, legends, parts: parts_of(shares) }
+}
+
+fn parts_of(shares: [Share]) -> List<Part> {
+  claim every part in result { is_part_of(part, shares) }
+  claim every share in 0..shares.size {
+    every numbered in shares[share].batches { has_part(result, share, numbered.1) }
+  }
+
+  var parts = List<Part>()
+  for share in 0..shares.size {
+    invariant every part in parts { is_part_of(part, shares) }
+    invariant every earlier in 0..share {
+      every numbered in shares[earlier].batches { has_part(parts, earlier, numbered.1) }
+    }
+
+    for done, (number, batch) in shares[share].batches {
+      invariant every part in parts { is_part_of(part, shares) }
+      invariant every earlier in 0..share {
+        every numbered in shares[earlier].batches { has_part(parts, earlier, numbered.1) }
+      }
+
+      invariant every k in 0..done { has_part(parts, share, shares[share].batches[k].1) }
+
+      parts.push(Part { number, batch, share })
+    }
+  }
+
+  parts.sort_by(part => part.number)
+  parts
+}
+
+// Returns the numbers that `sections_text` takes, in order.
+pub fn Report.part_numbers(self) -> List<Size> {
+  List<Size>.filled_by(@parts.size, number => number)
 }
 
 fn remarks_on(name: Str, entry: Entry, drafts: Listing, edit snippets: Snippets) -> Remarks {
+  claim snippets.extends(old snippets) and snippets.has(result.name, name.bytes + ": ".bytes)
+
   first = entry.meanings.first().map(meaning => place_text(drafts, meaning.quotes[0].place))
   count = entry.meanings.size
   Remarks {
@@ -125,19 +210,108 @@ pub fn Report.summary_text(self, totals: Totals) -> Text {
   "\n{acronyms} in {counted(totals.sections, "section")}: {problems.join(", ")}\n"
 }
 
-// Returns what the report says of a part's sections.
-pub simd fn Report.sections_text(self, part: Part) -> (List<u8>, Totals) {
+// Returns a part's sections as they were read, and the findings of each usage.
+inline fn Report.review(self, number: Size) -> (Batch, List<Findings>) {
+  require number < @parts.size
+
+  spec read = @parts[number].batch.original
+  spec names = @shares[@parts[number].share].vocabulary.names.numbers
+  claim result.0.sections == read.sections and result.0.later == read.later
+  claim result.0.usages.size == result.1.size == read.usages.size
+  claim result.1.size == batches.first_usage(read.sections, read.sections.size)
+  claim every at, usage in read.usages {
+    back = result.0.usages[at]
+    back.acronym == usage.acronym < names.size
+      and back.count == usage.count
+      and back.first == usage.first
+  }
+
+  // An acronym on the familiar list is never flagged as undefined or used early.
+  claim every at, usage in read.usages {
+    if @familiar.has(names.key_at(usage.acronym)) { not review.is_unexplained(result.1[at]) }
+  }
+
+  // Any other in the glossary is flagged just if the section doesn't define it at its first use.
+  claim every at, usage in read.usages {
+    name = names.key_at(usage.acronym)
+    if not @familiar.has(name) {
+      review.is_unexplained(result.1[at])
+        == (@gathered.entries.has(name) and not usage.is_explained)
+    }
+  }
+
+  // It's used early if the section defines it later on, and undefined if not.
+  claim every at, found in result.1 {
+    if review.is_unexplained(found) {
+      found[Int(Problem.used_early)] == read.later.any(later => later.usage == at)
+        and found[Int(Problem.undefined)] != found[Int(Problem.used_early)]
+    }
+  }
+
+  // It's conflicting just if it has two meanings, and single-use just if the section uses it once.
+  claim every at, usage in read.usages {
+    entry = @gathered.entries.get(names.key_at(usage.acronym))
+    result.1[at][Int(Problem.conflicting)] == ((entry?.meanings.size else 0) >= 2)
+      and result.1[at][Int(Problem.single_use)] == (entry is not none and usage.count == 1)
+  }
+
+  part = @parts[number]
   legend = @legends[part.share]
   batch = part.batch.unpack(legend.acronym_of)
+  prove every at, usage in read.usages { batch.usages[at].acronym == usage.acronym }
   findings = review.findings(batch.usages, legend.standings)
-  flagged = Problem.all.map(problem => flagged_with(problem, findings))
+  (batch, findings)
+}
 
-  var totals = Totals { sections: batch.sections.size }, local = Snippets(), end: Size = 0
+// Returns what the report says of a part's sections.
+pub simd fn Report.sections_text(self, number: Size) -> (List<u8>, Totals) {
+  // Every finding gets a line, and is counted.
+  claim every problem: Problem {
+    every at, found in @review(number).1 {
+      if found[Int(problem)] { is_written(problem, at) }
+    }
+  }
+
+  claim every problem: Problem {
+    result.1.problems[Int(problem)] == count_with(problem, @review(number).1)
+  }
+
+  (batch, findings) = @review(number)
+  flagged = Problem.all.map(problem => flagged_with(problem, findings))
+  problems = arrays.map(Problem.all, problem => flagged[Int(problem)].size)
+  text = @findings_text(@parts[number].share, batch, flagged)
+  (text, Totals { sections: batch.sections.size, problems })
+}
+
+// `flagged` has the positions of the usages that have each problem.
+simd fn Report.findings_text(self, share: Size, batch: Batch, flagged: [List<Size>]) -> List<u8> {
+  proved require flagged.size == Problem.all.size
+  proved require every usages in flagged {
+    every at in usages {
+      at < batches.first_usage(batch.sections, batch.sections.size)
+    }
+  }
+
+  claim every problem: Problem {
+    every at in flagged[Int(problem)] { is_written(problem, at) }
+  }
+
+  claim before Report.add_finding(_, _, problem, usage, at, _) {
+    flagged[Int(problem)].has(at) and batch.usages.get(at) == usage
+  }
+
+  legend = @legends[share]
+  var written = [0; Problem.all.size], local = Snippets(), end: Size = 0
   var out = Page(usual_line_size * (batch.sections.size + flagged.sum(usages => usages.size)))
   headings =
     batch.headings.map((heading, _) => local.add(" {printf.replace_control_chars(heading)}"))
   var later_onward = batch.later[..]
-  for section in batch.sections {
+  for done, section in batch.sections {
+    invariant end == batches.first_usage(batch.sections, done)
+    invariant every problem: Problem {
+      is_written_up_to(end, problem, flagged[Int(problem)], written[Int(problem)])
+    }
+
     file = local.add(file_name(@drafts, section.draft))
     out.add("\nSECTION ")
     out.add_snippet(local, file)
@@ -158,23 +332,57 @@ pub simd fn Report.sections_text(self, part: Part) -> (List<u8>, Totals) {
 
     later = later_onward[..later_onward.find_where(one => one.usage >= end) else later_onward.size]
     later_onward = later_onward[later.size..]
-    context = Context { share: part.share, local, file, later }
+    context = Context { share, local, file, later }
     size_before = out.bytes.size
-    for kind, usages in flagged {
-      // So far, the total is also how many of this kind have been written.
-      while usages.get(totals.problems[kind]) is some(at) and at < end {
-        totals.problems[kind] += 1
-        @add_finding(edit out, Problem.all[kind], batch.usages[at], at, context)
+    for kind, problem in Problem.all {
+      invariant every other: Problem {
+        is_written_up_to(
+          if Int(other) < kind { end } else { 0 },
+          other,
+          flagged[Int(other)],
+          written[Int(other)],
+        )
+      }
+
+      while flagged[kind].get(written[kind]) is some(at) and at < end {
+        invariant every other: Problem {
+          is_written_up_to(
+            if Int(other) < kind { end } else { 0 },
+            other,
+            flagged[Int(other)],
+            written[Int(other)],
+          )
+        }
+
+        written[kind] += 1
+        @add_finding(edit out, problem, batch.usages[at], at, context)
       }
     }
 
     if out.bytes.size == size_before { out.add("  no problems\n") }
   }
 
-  (out.bytes, totals)
+  out.bytes
 }
 
 const usual_line_size = 120
+
+spec fn count_with(problem: Problem, findings: [Findings]) -> Int {
+  findings.count(found => found[Int(problem)])
+}
+
+spec fn is_written(problem: Problem, at: Int) -> Bool {
+  any Report.add_finding(_, _, kind, _, position, _) returned _ {
+    kind == problem and position == at
+  }
+}
+
+// Whether the first `count` flagged usages have been written, and no other is before `end`.
+spec fn is_written_up_to(end: Int, problem: Problem, flagged: [Size], count: Int) -> Bool {
+  0 <= count <= flagged.size
+    and (count == flagged.size or flagged[count] >= end)
+    and every k in 0..count { is_written(problem, flagged[k]) }
+}
 
 // What a section's findings have in common. `file` is one of the `local` snippets.
 data Context { share: Size, local: read Snippets, file: Span, later: [LaterDefinition] }
@@ -188,6 +396,17 @@ inline fn Report.add_finding(
   at: Size,
   context: Context,
 ) {
+  // The line starts with the problem, and with the name of the usage's own acronym.
+  spec names = @shares[context.share].vocabulary.names.numbers
+  claim if @gathered.entries.has(names.key_at(usage.acronym)) {
+    (
+      old out.bytes
+        + labels[Int(problem)].bytes[..label_size]
+        + names.key_at(usage.acronym).bytes
+        + ": ".bytes
+    ).is_prefix_of(out.bytes)
+  }
+
   remarks = @legends[context.share].remarks[usage.acronym]
   out.add(labels[Int(problem)][..label_size])
   out.add_snippet(@snippets, remarks.name)
@@ -217,8 +436,23 @@ const labels: List<Text> = Problem.all.map(problem => "  {problem.label}".pad_en
 
 // Returns the positions of the usages that have a problem. It takes no branch for each.
 inline fn flagged_with(problem: Problem, findings: [Findings]) -> List<Size> {
+  claim result.size == count_with(problem, findings)
+  claim every at in result { at < findings.size and findings[at][Int(problem)] }
+  claim every at, found in findings {
+    if found[Int(problem)] { result.has(at) }
+  }
+
   var flagged = List<Size>.filled(findings.size, 0), count = 0
   for at, found in findings {
+    invariant flagged.size == findings.size and 0 <= count <= at
+    invariant count == count_with(problem, findings[..at])
+    invariant every k in 0..count { flagged[k] < at and findings[flagged[k]][Int(problem)] }
+    invariant every k in 0..at {
+      if findings[k][Int(problem)] {
+        any j in 0..count { flagged[j] == k }
+      }
+    }
+
     flagged[count] = at
     count += Int(found[Int(problem)])
   }

@@ -36,15 +36,22 @@ pub fn Familiar.has(self, name: Str) -> Bool { @names.has(name) }
 // What the whole folder says about an acronym. A numeral or a word of a title isn't checked.
 pub data Standing { is_checked: Bool, needs_definition: Bool, is_conflicting: Bool }
 
+// Every acronym in the glossary needs a definition, unless it's familiar. Two meanings are a
+// conflict, even if the acronym is familiar, and nothing else is.
+pub spec fn is_standing_of(
+  standing: Standing,
+  name: Str,
+  glossary: Glossary,
+  familiar: Familiar,
+) -> Bool {
+  standing.is_checked == glossary.entries.has(name)
+    and standing.needs_definition == (glossary.entries.has(name) and not familiar.names.has(name))
+    and standing.is_conflicting
+      == (glossary.entries.get(name) is some(entry) and entry.meanings.size >= 2)
+}
+
 pub fn standing_of(name: Str, glossary: Glossary, familiar: Familiar) -> Standing {
-  claim result.is_checked == glossary.entries.has(name)
-
-  // Every acronym in the glossary needs a definition, unless it's familiar.
-  claim result.needs_definition == (glossary.entries.has(name) and not familiar.names.has(name))
-
-  // Two meanings are a conflict, even if the acronym is familiar, and nothing else is.
-  claim result.is_conflicting
-    == (glossary.entries.get(name) is some(entry) and entry.meanings.size >= 2)
+  claim is_standing_of(result, name, glossary, familiar)
 
   meanings = glossary.entries.get(name)?.meanings.size
   is_checked = meanings is not none
@@ -58,7 +65,7 @@ pub fn standing_of(name: Str, glossary: Glossary, familiar: Familiar) -> Standin
 // Whether a usage has each problem, in the order of `Problem.all`.
 pub type Findings = [Bool; Problem.all.size]
 
-spec fn is_unexplained(found: Findings) -> Bool {
+pub spec fn is_unexplained(found: Findings) -> Bool {
   found[Int(Problem.undefined)] or found[Int(Problem.used_early)]
 }
 
