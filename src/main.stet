@@ -26,6 +26,12 @@ fn check(top: Path, familiar_list: Path?, level: HeadingLevel) -> Bool {
     drafts.read_all returned _ and (any print returned totals { result == totals.has_passed() })
   }
 
+  // The report is of all that was read, and of the familiar list.
+  claim before Report.new(_, shares, familiar) {
+    (any drafts.read_all returned read { identical(read.1, shares) })
+      and (any Familiar.parse returned parsed { identical(parsed, familiar) })
+  }
+
   // Nothing is printed until every draft has been read.
   claim before print(_) { drafts.read_all returned _ }
 
@@ -43,7 +49,13 @@ fn check(top: Path, familiar_list: Path?, level: HeadingLevel) -> Bool {
 fn print(report: Report) -> Totals {
   claim if succeeds { io.write_stdout never failed }
 
-  // The totals are those of all the parts.
+  // Every part is printed, and the totals are those of all the parts.
+  claim if succeeds {
+    every part in report.part_numbers() {
+      any io.write_stdout(text) returned _ { text == report.sections_text(part).0 }
+    }
+  }
+
   claim if succeeds {
     every kind, total in result.problems {
       total == report.part_numbers().sum(part => report.sections_text(part).1.problems[kind])

@@ -10,7 +10,7 @@ import ./listing { Listing }
 import ./page { Page, Snippets }
 import ./review { Familiar, Findings, Problem, Standing }
 import ./tally { Share }
-import ./vocabulary { Place, Vocabulary }
+import ./vocabulary { Place, Quote, Vocabulary }
 
 pub type Report {
   drafts: read Listing,
@@ -155,27 +155,14 @@ fn remarks_on(name: Str, entry: Entry, drafts: Listing, edit snippets: Snippets)
 }
 
 pub fn Report.glossary_text(self) -> Text {
+  claim every name, _ in @gathered.entries { result.contains(@entry_text(name)) }
+
   var text = "GLOSSARY\n"
-  for name in alphabetical(@gathered.entries.keys()) {
-    entry = @gathered.entries[name]
-    first = place_text(@drafts, entry.first)
-    text.add("  {name}: {counted(entry.count, "use")}, first at {first}")
-    if @familiar.has(name) {
-      text.add(", familiar")
-    } else if not entry.is_defined() {
-      text.add(", never defined")
-    }
+  names = alphabetical(@gathered.entries.keys())
+  for done, name in names {
+    invariant every k in 0..done { text.contains(@entry_text(names[k])) }
 
-    is_conflicting = entry.meanings.size > 1
-    text.add(if is_conflicting { ", {entry.meanings.size} conflicting meanings\n" } else { "\n" })
-    for number, meaning in entry.meanings {
-      label = if is_conflicting { "{number + 1}. " } else { "" }
-
-      // A quote is printed byte for byte, even if it has a line break.
-      for quote in meaning.quotes {
-        text.add("      {label}\"{quote.text}\" at {place_text(@drafts, quote.place)}\n")
-      }
-    }
+    text.add(@entry_text(name))
   }
 
   if not @gathered.title_words.is_empty() {
@@ -184,6 +171,47 @@ pub fn Report.glossary_text(self) -> Text {
   }
 
   text
+}
+
+fn Report.entry_text(self, name: Str) -> Text {
+  require @gathered.entries.has(name)
+
+  spec merged = @gathered.entries[name]
+  claim result.starts_with("  {name}: {merged.count} use")
+
+  // Every quote is printed byte for byte, even if it has a line break.
+  claim every meaning in merged.meanings { has_quotes(result, meaning.quotes) }
+
+  entry = @gathered.entries[name]
+  var text = "  {name}: {counted(entry.count, "use")}, first at {place_text(@drafts, entry.first)}"
+  spec start = text
+  if @familiar.has(name) {
+    text.add(", familiar")
+  } else if not entry.is_defined() {
+    text.add(", never defined")
+  }
+
+  is_conflicting = entry.meanings.size > 1
+  text.add(if is_conflicting { ", {entry.meanings.size} conflicting meanings\n" } else { "\n" })
+  for number, meaning in entry.meanings {
+    invariant text.starts_with(start)
+      and every k in 0..number { has_quotes(text, entry.meanings[k].quotes) }
+
+    label = if is_conflicting { "{number + 1}. " } else { "" }
+    for done, quote in meaning.quotes {
+      invariant text.starts_with(start)
+        and every k in 0..number { has_quotes(text, entry.meanings[k].quotes) }
+      invariant has_quotes(text, meaning.quotes[..done])
+
+      text.add("      {label}\"{quote.text}\" at {place_text(@drafts, quote.place)}\n")
+    }
+  }
+
+  text
+}
+
+spec fn has_quotes(text: Str, quotes: [read Quote]) -> Bool {
+  every quote in quotes { text.contains("\"{quote.text}\"") }
 }
 
 pub data Totals { sections: Int = 0, problems: [Int; Problem.all.size] = [0; Problem.all.size] }
