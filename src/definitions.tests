@@ -67,7 +67,22 @@ test "each acronym of a compound gets its own words" {
 }
 
 test "a phrase ends at the end of a sentence, a paragraph or a list item" {
-  gap = each(". ", ": ", "; ", "—", "\n\n", "\r\n\r\n", "\n- ", "\n* ", " | ", ") ", "\r", "\u{1b}")
+  gap = each(
+    ". ",
+    "? ",
+    "! ",
+    ": ",
+    "; ",
+    "—",
+    "\n\n",
+    "\r\n\r\n",
+    "\n- ",
+    "\n* ",
+    " | ",
+    ") ",
+    "\r",
+    "\u{1b}",
+  )
   expect defined_in("National{gap}Science Foundation (NSF)") == ""
   expect defined_in("National Science Foundation{gap}(NSF)") == ""
 }

@@ -24,3 +24,8 @@ test "phrases that are too long or too many to remember are still found" {
   many = List.filled_by(100, k => "alpha{k} beta (AB), AB (alpha{k} beta). ").join("")
   expect_plain_report("{long} (AB), AB ({long}). {many}".repeat(2))
 }
+
+test "a remembered long form doesn't define an acronym across punctuation" {
+  gap = each(".", ",", ";", ":", "-", "/", "\n", "\t", "", "x")
+  expect_plain_report("AB (alpha beta).\n# Next\nAB{gap}(alpha beta), alpha beta{gap}(AB).")
+}

@@ -33,3 +33,9 @@ test "a word of a title is an acronym only if the drafts use or define it as one
 }
 
 expect summary_of(["Phase II uses intravenous (IV) doses."]) == ["IV 1 0:1 [intravenous]"]
+
+test "of the words that look like numerals, only II to XII go unchecked" {
+  expect summary_of(["Aims II III IV VI VII VIII IX XI XII"]) == []
+  name = each("XIII", "XX", "MD", "CV", "DC", "MI", "LV", "CD")
+  expect summary_of(["an {name}"]) == ["{name} 1 0:1 []"]
+}

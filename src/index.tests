@@ -106,6 +106,10 @@ test "the lists of positions match plain ones" (indent: Indent, pieces: List<Pie
   var listed = List<Size>()
   index.capitals.add_positions(edit listed)
   expect listed == capitals
+  expect index.parenthesis_list
+    == List<Size>.filled_by(text.size, at => at).filter(at => text[at] is '(' | ')')
+  expect index.line_starts
+    == List<Size>.filled_by(text.size + 1, at => at).filter(at => at == 0 or text[at - 1] == '\n')
 
   // A word that fills a block may be left out.
   ends.retain(end => end - index.word_to(end).start < block_size or index.candidate_ends.has(end))
@@ -134,4 +138,10 @@ test "words are found in both directions" {
   expect index.text_of(try index.first_word(0, 5)) == "R&D"
   expect index.text_of(try index.last_word(0, index.text.size)) == "café"
   expect index.first_word(0, 3) is none and index.last_word(0, 3) is none
+}
+
+test "an empty draft keeps nothing of the one before" {
+  index = reused("")
+  expect index.parenthesis_list == [] and index.candidate_end_list == []
+  expect index.line_starts == [0]
 }

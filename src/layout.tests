@@ -24,6 +24,8 @@ expect titles_in("SPECIFIC AIMS\nWe use\nPCR.\n## BUDGET\n\n**2. APPROACH**")
   == "SPECIFIC AIMS|## BUDGET|**2. APPROACH**"
 
 expect titles_in("# NSF budget\n\n- PCR\n\n| NIH | 5 |\n\n2020") == ""
+expect titles_in("* PCR\n\n+ PCR\n\n• PCR") == ""
+expect headings_in("#\tAims") == "Aims"
 
 table Line | text: Str {
   top      | "# Top"

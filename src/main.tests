@@ -97,7 +97,8 @@ test "input that can't be read gives no report" with scenarios {
     expect run_command("empty")
       == CommandResult { exit_code: 2, stderr: "acronyms: the folder has no .md or .txt drafts\n" }
 
-    other_encoding: [u8] = each([0x93, 'A', 'I', 0x94], ['A', 0, 'I', 0])
+    other_encoding: [u8] =
+      each([0x93, 'A', 'I', 0x94], ['A', 0, 'I', 0], [0x1c, 0x20, 'A', 0, 'I', 0])
     write_file("known", other_encoding)
     expect run_command("drafts --familiar known")
       == CommandResult { exit_code: 2, stderr: "acronyms: \"known\": it isn't UTF-8 text\n" }
@@ -157,5 +158,63 @@ test "whichever call to the disk fails, there's the whole report or none" with s
     }
 
     expect calls_before > 10
+  })
+}
+
+table Name | text: Str    | is_draft: Bool {
+  markdown | "a.md"       | true
+  long     | "a.Markdown" | true
+  plain    | "b.TXT"      | true
+  backup   | "a.md.bak"   | false
+  bare     | "md"         | false
+  hidden   | ".a.md"      | false
+}
+
+table Folder | text: Str {
+  top        | ""
+  below      | "a/"
+  deep       | "a/b/"
+  hidden     | ".a/"
+  in_hidden  | "a/.b/c/"
+  like_draft | "c.md/"  // This one needs the exact listing.
+}
+
+test "every file is read, named as skipped or hidden" with scenarios {
+  with_clean_draft(() => {
+    write_file("drafts/a/known", "DNA")
+    var read: List<Text> = ["aims.md"], skipped = List<Text>()
+    for folder in Folder.all[..Folder.all.size - each(0, 1)] {
+      for name in Name.all {
+        path = "{folder.text}{name.text}"
+        write_file("drafts/{path}", "")
+        if name is :hidden or folder is :hidden | :in_hidden { continue }
+        if name.is_draft { read.push(path) } else { skipped.push(path) }
+      }
+    }
+
+    result = run_command("drafts --familiar drafts/a/known")
+    expect result.exit_code == 0 and sections_in(result) == read.sorted().map(path => "{path}:1")
+    notices = skipped.sorted().map(path => "acronyms: skipped {path}, which isn't .md or .txt\n")
+    expect result.stderr == notices.join("")
+  })
+}
+
+test "each kind of problem gives its exit code" with scenarios {
+  (draft, exit_code) = each(
+    ("an XY", 1),
+    ("an AI or avian influenza (AI)", 1),
+    ("art institute (AI)", 1),
+    ("big data (BD)", 0),
+  )
+  with_clean_draft(() => {
+    write_file("drafts/plan.md", draft)
+    expect run_command("drafts").exit_code == exit_code
+  })
+}
+
+test "a file's name can't forge a line of the report" with scenarios {
+  with_clean_draft(() => {
+    write_file("drafts/b\nSECTION c.md", "")
+    expect sections_in(run_command("drafts")) == ["aims.md:1", "b\u{fffd}SECTION c.md:1"]
   })
 }

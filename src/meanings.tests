@@ -44,3 +44,18 @@ test "different meanings stay apart, whatever else is defined" (phrases: List<(W
     expect senses.get_or_insert(meaning_of("{first.name} {second.name}", known), sense) == sense
   }
 }
+
+// The claims take the table of endings on trust, so this tries it against the rule in NOTES.md.
+test "no ending but a regular plural's is ignored" {
+  stem = each("cost", "box", "rich", "dish", "gas", "stud")
+  suffixes = ["", "s", "es", "e", "ed", "er", "ing", "al", "y", "ies", "is", "a", "i", "ly", "ion"]
+  for plural in suffixes {
+    for singular in suffixes {
+      is_regular = (plural == "{singular}s" and not "{stem}{singular}".ends_with("s"))
+        or ((plural, singular) == ("es", "") and stem is "box" | "rich" | "dish" | "gas")
+        or ((plural, singular) == ("es", "is") and stem == "gas")
+        or (plural, singular) == ("ies", "y")
+      expect singulars_of("{stem}{plural}").has("{stem}{singular}") == is_regular
+    }
+  }
+}

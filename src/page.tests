@@ -30,3 +30,13 @@ test "numbers are written in full on both sides of each power of ten" {
   page.add_number(number)
   expect page.bytes == "{number}".bytes
 }
+
+test "every number in the table of small ones is right" {
+  var page = Page(0), expected = ""
+  for number in 0..=small_numbers.size {
+    page.add_number(number)
+    expected.add("{number}")
+  }
+
+  expect page.bytes == expected.bytes
+}
