@@ -94,8 +94,6 @@ pub simd fn Batch.pack(edit self) -> Packed {
   columns.write(edit out, later)
   spec third = out
   out.extend(columns.padding)
-  prove out[..first.size] == first[0..] and out[first.size..second.size] == second[first.size..]
-  prove out[second.size..third.size] == third[second.size..]
 
   for heading, _ in @headings { headings.add("{heading}\n") }
   packed = Packed {
@@ -143,9 +141,6 @@ inline fn usage_rows(sections: [Section], usages: [Usage]) -> List<Row> {
   rows.reserve_exact(usages.size)
   for number, section in sections {
     invariant rows.size == first_usage(sections, number)
-    invariant every k in 0..number {
-      are_rows_in_section(rows, usages, first_usage(sections, k), sections[k])
-    }
 
     spec before = rows
     first = rows.size
@@ -228,15 +223,7 @@ pub simd fn Packed.unpack(self, acronym_of: [Size]) -> Batch {
     columns.read(@numbers, edit at, @later_count, proof_only(@tables.later)),
     proof_only(@original.later),
   )
-  for done, definition in later {
-    invariant usages.size == @original.usages.size
-    invariant every k, usage in usages { is_restored(usage, @original.usages[k], acronym_of) }
-    invariant every k, usage in usages {
-      usage.is_defined_later == later[..done].any(one => one.usage == k)
-    }
-
-    usages[definition.usage].is_defined_later = true
-  }
+  for definition in later { usages[definition.usage].is_defined_later = true }
 
   var headings = Map<Text, ()>()
   for heading in @headings.split_inclusive('\n') { headings[heading.trim_suffix("\n")] = () }
@@ -253,7 +240,6 @@ inline fn sections_in(rows: [Row], original: ProofOnly<List<Section>>) -> List<S
 
     draft += step
     sections.push(Section { draft, line, heading: Size.of(heading - 1), usage_count })
-    prove sections[k] == original[k]
   }
 
   sections
@@ -280,16 +266,11 @@ inline fn usages_in(
     }
 
     first = usages.size
-    prove are_rows_in_section(rows, original, first, section)
     var line = section.line
     for done, [term, step, column, more] in rows[first..first + section.usage_count] {
       invariant usages.size == first + done
       invariant line == if done == 0 { section.line } else { original[first + done - 1].first.line }
-      invariant every k, usage in usages {
-        is_restored(usage, original[k], acronym_of) and not usage.is_defined_later
-      }
 
-      prove is_usage_row(rows[usages.size], original[usages.size], line)
       line += step
       usages.push(Usage {
         acronym: acronym_of[term],

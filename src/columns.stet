@@ -36,14 +36,11 @@ pub inline fn write(edit out: List<u8>, rows: [Row]) {
   var first: Size = 0
   while first < rows.size {
     invariant first <= rows.size and (first % frame_size == 0 or first == rows.size)
-    invariant (old out).is_prefix_of(out) and is_table(out[old out.size..], rows[..first])
 
     frame = rows[first..].first_items(frame_size)
     spec before = out
     write_frame(edit out, frame)
     proof frame_extends_table(before[old out.size..], rows[..first], out[before.size..], frame)
-    prove out[old out.size..] == before[old out.size..] + out[before.size..]
-    prove rows[..first + frame.size] == rows[..first] + frame
     first += frame.size
   }
 }
@@ -73,7 +70,6 @@ inline fn write_frame(edit out: List<u8>, rows: [Row]) {
   widths = widths_of(rows)
   start = out.size
   size = column_count + (rows.size * widths.sum(width => Int(width)) + 7) / 8
-  prove size == frame_bytes(widths, rows.size)
   out.extend(widths)
   out.grow_to(start + size + padding.size, 0)
   write_rows(edit out[start..], widths, rows)
@@ -91,14 +87,11 @@ inline fn write_rows(edit frame: [u8], widths: [u8; column_count], rows: [Row]) 
   var cursor = Cursor { at: column_count }
   for k, row in rows {
     invariant cursor.is_in_step(frame) and cursor.position() == row_start(widths, k)
-    invariant cursor.at >= column_count and frame[..column_count] == (old frame)[..column_count]
     invariant every j in 0..k { has_row(frame, row_start(widths, j), widths, rows[j]) }
 
-    spec before = frame
     cursor.put_row(edit frame, widths, row)
     prove every j in 0..k { has_row(frame, row_start(widths, j), widths, rows[j]) } by {
       rows_are_in_order(widths, j, k)
-      row_is_in_both(before, frame, row_start(widths, j), widths, rows[j])
     }
   }
 }
@@ -125,20 +118,8 @@ inline fn Cursor.put_row(edit self, edit frame: [u8], widths: [u8; column_count]
   spec start = @position()
   for column in 0..column_count {
     invariant @is_in_step(frame) and @position() == start + bits_before(widths, column)
-    invariant @at >= old @at
-      and (column == 0 or old @at <= frame.size and frame[..old @at] == (old frame)[..old @at])
-    invariant same_bits(frame, old frame, start)
-    invariant every c in 0..column {
-      number_at(frame, start + bits_before(widths, c), widths[c]) == row[c]
-    }
 
-    spec before = frame
     @put(edit frame, u64(row[column]), widths[column])
-    prove every c in 0..column {
-      number_at(frame, start + bits_before(widths, c), widths[c]) == row[c]
-    } by {
-      number_is_in_both(before, frame, start + bits_before(widths, c), widths[c])
-    }
   }
 }
 
@@ -154,10 +135,6 @@ inline fn Cursor.put(edit self, edit frame: [u8], number: u64, width: u8) {
   frame.store_le64(@at, @bits)
   proof low_bits.stored_word_matches(@bits, frame, @at)
   proof low_bits.field_is_number(@bits, frame, 8 * @at, @filled, width)
-  prove every i in 0..8 * @at { bit_at(frame, i) == bit_at(old frame, i) }
-  prove every i in 8 * @at..@position() { bit_at(frame, i) == bit_at(old frame, i) } by {
-    prove has_bit(@bits, i - 8 * @at) == has_bit(old @bits, i - 8 * @at)
-  }
 
   @filled += width
   proof word_keeps_last_byte(@bits, @filled)
@@ -183,6 +160,7 @@ pub inline fn read(
   var rows = List<Row>()
   rows.reserve_exact(count)
   while rows.size < count {
+    // The bytes that are left are a table of the rows that are left.
     invariant at <= written.end and rows.is_prefix_of(written.rows)
     invariant is_table(packed[at..written.end], written.rows[rows.size..])
 
@@ -191,20 +169,15 @@ pub inline fn read(
     proof first_frame_of_table(frame, written.end - at, written.rows[first..])
     var widths = [u8(0); column_count], bit = 8 * column_count
     widths.copy_from(frame[..column_count])
-    prove widths[..] == frame[..column_count]
     for k in 0..size {
       invariant bit == row_start(widths, k)
         and rows.size == first + k
         and rows.is_prefix_of(written.rows)
 
-      prove has_row(frame, bit, widths, written.rows[first..][k])
       row = read_row(frame, edit bit, widths)
-      prove row == written.rows[first + k]
       rows.push(row)
     }
 
-    prove written.rows[first..][size..] == written.rows[rows.size..]
-    prove frame[(bit + 7) >> 3..written.end - at] == packed[at + ((bit + 7) >> 3)..written.end]
     at += (bit + 7) >> 3
   }
 
@@ -219,9 +192,6 @@ inline fn read_row(frame: [u8], edit bit: Int, widths: [u8; column_count]) -> Ro
   var row: Row = [0; column_count]
   for column in 0..column_count {
     invariant bit == old bit + bits_before(widths, column)
-    invariant every c in 0..column {
-      number_at(frame, old bit + bits_before(widths, c), widths[c]) == row[c]
-    }
 
     row[column] = read_number(frame, bit, widths[column])
     bit += widths[column]

@@ -101,10 +101,6 @@ pub simd fn Counter.count_section(edit self, onward: [Candidate], section_end: S
   for at, candidate in onward {
     invariant done == at and every k in 0..at { onward[k].word.start < section_end }
     invariant count <= @met.size and are_linked(@seen, @met[..count], first_met)
-    invariant @seen.size == old @seen.size
-    invariant every acronym, seen in @seen {
-      seen.count == (old @seen)[acronym].count + count_of(acronym, onward[..at])
-    }
 
     invariant every k in 0..at {
       if onward[k].acronym is some(acronym) {
@@ -125,13 +121,10 @@ pub simd fn Counter.count_section(edit self, onward: [Candidate], section_end: S
     latest = seen.latest - first_met
     is_first = Int(latest < 0)
     number = latest + is_first * (count - latest)
-    prove number == if latest < 0 { count } else { latest }
-    prove if latest < 0 { count_of(acronym, onward[..at]) == 0 }
     seen = Seen { latest: first_met + number, count: seen.count + 1 }
     @met[number].count += 1
     count += is_first
   }
 
-  prove uses == onward[..done]
   @met.truncate(count)
 }

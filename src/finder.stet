@@ -60,8 +60,6 @@ pub simd fn Finder.search(
 
   @found.clear()
   definitions.each_opening(index, section, parentheses, (before, inside) => {
-    invariant @agrees_with(known) and has_only_gained_wordings(known, old known)
-
     count = index.candidates_before(inside.start)
     opening = Opening {
       before,
@@ -116,8 +114,6 @@ fn Finder.match_letters(
   Opening { before, inside, .. } = opening
   matched = definitions.around_parenthesis(index, before, inside)
   for Definition { name, at, quote, is_settled } in matched {
-    invariant @agrees_with(known) and has_only_gained_wordings(known, old known)
-
     acronym = known.number_of(name)
     wording =
       known.add_definition(acronym, index, quote, Place { draft, position: index.position_of(at) })

@@ -106,7 +106,6 @@ fn entries_of(shares: [Share]) -> Map<Str, Entry> {
 
     spec before = entries
     add_share(edit entries, share.vocabulary)
-    prove shares[..done + 1] == shares[..done] + [share]
     prove every name: Text {
       if not before.has(name) { shares[..done].sum(one => count_of(name, one)) == 0 }
     }

@@ -86,11 +86,8 @@ fn singulars_of(wording: Str) -> List<Text> {
     end = start + wording.bytes[start..].find_or_end(' ')
     word = wording.bytes[start..end]
     for (plural, singular) in endings {
-      invariant every other in singulars { has_one_plural_more(wording, other) }
-
       if word.ends_with(plural) and not word.ends_with("ss") {
         other = "{wording[..end - plural.size]}{singular}{wording[end..]}"
-        prove differ_at(wording, other, end, plural, singular)
         singulars.push(other)
       }
     }

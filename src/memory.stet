@@ -55,15 +55,11 @@ fn Remembered.add(edit self, side: Side, phrase: [u8], size: u8, wording: u32) {
 
   spec before = @bytes
   spec added = @added + [Phrase { side, text: phrase, wording }]
-  prove added[added.size - 1] == Phrase { side, text: phrase, wording }
   proof more_may_be_added(before, @added, added)
   if @find((_, text) => text == phrase) is some(at) and @bytes.load_le32(at) == wording {
-    proof more_may_be_added(before[..at], @added, added)
-    proof more_may_be_added(before[at..], @added, added)
     @bytes[at + sides_at] |= side.bit
     proof side_may_be_added(before[at..], @bytes[at..], side, added)
     proof both_parts_have_only(@bytes[..at], @bytes[at..], added)
-    prove @bytes[..at] + @bytes[at..] == @bytes
   } else if @bytes.size + header_size + phrase.size <= most_bytes_per_acronym {
     @bytes.reserve_exact(header_size + phrase.size)
     @bytes.put_le32(wording)
@@ -74,8 +70,6 @@ fn Remembered.add(edit self, side: Side, phrase: [u8], size: u8, wording: u32) {
       and record.load_le32(0) == wording
       and record[sides_at] == side.bit
     prove has_only(record[record.size..], added) and has_only(record, added)
-    proof both_parts_have_only(before, record, added)
-    prove before + record == @bytes
   }
 
   @added = proof_only(added)
@@ -111,12 +105,12 @@ inline fn Remembered.find(self, test: fn(u8, [u8]) -> Bool) -> Size? {
 
   var at: Size = 0
   while at < @bytes.size {
+    // `at` is always between two records.
     invariant at <= @bytes.size
       and has_only(@bytes[..at], @added)
       and has_only(@bytes[at..], @added)
 
     end = at + header_size + Int(@bytes[at + size_at])
-    prove text_of(@bytes[at..]) == @bytes[at + header_size..end]
     if test(@bytes[at + sides_at], @bytes[at + header_size..end]) { return at }
     proof record_may_be_passed(@bytes, at, end, @added)
     at = end

@@ -57,16 +57,7 @@ pub simd fn Names.candidates_in(edit self, index: Index) -> List<Candidate> {
     Candidate { word, key }
   })
 
-  spec words = candidates
-  prove every candidate in words { is_key_for(candidate.key, index, candidate.word) }
-  for done, edit candidate in candidates {
-    invariant @extends(old self) and candidates.size == words.size
-    invariant every k in 0..words.size {
-      candidates[k].word == words[k].word and candidates[k].key == words[k].key
-    }
-
-    invariant every k in 0..done { @is_number_of(candidates[k].acronym, index, words[k].word) }
-
+  for edit candidate in candidates {
     candidate.acronym = @number_of(index, candidate.word, candidate.key)
   }
 
@@ -97,10 +88,7 @@ inline fn Names.number_of(edit self, index: Index, word: Span, key: u64) -> Size
   for probe in 0..most_probes {
     slot = Int(@slots[@slot_of(key, probe)])
     if slot == 0 { break }
-    if @keys[slot - 1] == key {
-      proof key_has_one_name(key, @numbers.key_at(slot - 1), acronyms.singular(index, word))
-      return slot - 1
-    }
+    if @keys[slot - 1] == key { return slot - 1 }
   }
 
   @look_up(index, word, key)

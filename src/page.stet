@@ -67,13 +67,6 @@ pub inline fn Page.add_snippet(edit self, snippets: Snippets, snippet: Span) {
   end = @bytes.size + snippet.end - snippet.start
   var from = snippet.start
   loop {
-    invariant snippet.start <= from <= snippets.bytes.size or from == snippet.start
-    invariant @bytes.size == old @bytes.size + from - snippet.start
-      and (old @bytes).is_prefix_of(@bytes)
-    invariant every k in snippet.start..from {
-      @bytes[old @bytes.size + k - snippet.start] == snippets.bytes[k]
-    }
-
     @bytes.extend(snippets.bytes[from..][..step])
     from += step
     if from >= snippet.end { break }

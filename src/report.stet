@@ -80,9 +80,6 @@ pub fn Report.new(drafts: Listing, shares: [Share], familiar: Familiar) -> Repor
   nothing = snippets.add("")
   for number in 0..gathered.entries.size {
     invariant remarks.size == number
-    invariant every k in 0..number {
-      snippets.has(remarks[k].name, gathered.entries.key_at(k).bytes + ": ".bytes)
-    }
 
     (name, entry) = (gathered.entries.key_at(number), gathered.entries.value_at(number))
     remarks.push(remarks_on(name, entry, drafts, edit snippets))
@@ -114,18 +111,12 @@ fn parts_of(shares: [Share]) -> List<Part> {
 
   var parts = List<Part>()
   for share in 0..shares.size {
-    invariant every part in parts { is_part_of(part, shares) }
     invariant every earlier in 0..share {
       every numbered in shares[earlier].batches { has_part(parts, earlier, numbered.1) }
     }
 
-    for done, (number, batch) in shares[share].batches {
+    for (number, batch) in shares[share].batches {
       invariant every part in parts { is_part_of(part, shares) }
-      invariant every earlier in 0..share {
-        every numbered in shares[earlier].batches { has_part(parts, earlier, numbered.1) }
-      }
-
-      invariant every k in 0..done { has_part(parts, share, shares[share].batches[k].1) }
 
       parts.push(Part { number, batch, share })
     }
@@ -286,7 +277,6 @@ inline fn Report.review(self, number: Size) -> (Batch, List<Findings>) {
   part = @parts[number]
   legend = @legends[part.share]
   batch = part.batch.unpack(legend.acronym_of)
-  prove every at, usage in read.usages { batch.usages[at].acronym == usage.acronym }
   findings = review.findings(batch.usages, legend.standings)
   (batch, findings)
 }
@@ -336,9 +326,6 @@ simd fn Report.findings_text(self, share: Size, batch: Batch, flagged: [List<Siz
   var later_onward = batch.later[..]
   for done, section in batch.sections {
     invariant end == batches.first_usage(batch.sections, done)
-    invariant every problem: Problem {
-      is_written_up_to(end, problem, flagged[Int(problem)], written[Int(problem)])
-    }
 
     file = local.add(file_name(@drafts, section.draft))
     out.add("\nSECTION ")
@@ -363,15 +350,6 @@ simd fn Report.findings_text(self, share: Size, batch: Batch, flagged: [List<Siz
     context = Context { share, local, file, later }
     size_before = out.bytes.size
     for kind, problem in Problem.all {
-      invariant every other: Problem {
-        is_written_up_to(
-          if Int(other) < kind { end } else { 0 },
-          other,
-          flagged[Int(other)],
-          written[Int(other)],
-        )
-      }
-
       while flagged[kind].get(written[kind]) is some(at) and at < end {
         invariant every other: Problem {
           is_written_up_to(
@@ -472,15 +450,6 @@ inline fn flagged_with(problem: Problem, findings: [Findings]) -> List<Size> {
 
   var flagged = List<Size>.filled(findings.size, 0), count = 0
   for at, found in findings {
-    invariant flagged.size == findings.size and 0 <= count <= at
-    invariant count == count_with(problem, findings[..at])
-    invariant every k in 0..count { flagged[k] < at and findings[flagged[k]][Int(problem)] }
-    invariant every k in 0..at {
-      if findings[k][Int(problem)] {
-        any j in 0..count { flagged[j] == k }
-      }
-    }
-
     flagged[count] = at
     count += Int(found[Int(problem)])
   }

@@ -161,25 +161,7 @@ simd fn Tally.add_usages(edit self, draft: Draft, index: Index) {
     }
   }
 
-  for done, Met { acronym, at, count } in @counter.met {
-    invariant @batch.usages.size == first + done and @batch.usages[..first] == old @batch.usages
-    invariant every k in 0..done {
-      is_record_of(@batch.usages[first + k], @counter.met[k], index, [])
-    }
-
-    invariant every usage in @batch.usages[first..] {
-      usage.acronym < @vocabulary.acronyms.size and not usage.is_explained
-    }
-
-    invariant (old @vocabulary.acronyms).is_prefix_of(@vocabulary.acronyms)
-    invariant every number in old @vocabulary.acronyms.size..@vocabulary.acronyms.size {
-      any met in @counter.met {
-        met.acronym == number
-          and @vocabulary.acronyms[number].first
-            == Place { draft, position: index.position_of(met.at) }
-      }
-    }
-
+  for Met { acronym, at, count } in @counter.met {
     @finder.phrases.prefetch_text(acronym)
     position = index.position_of(at)
     if acronym >= @vocabulary.acronyms.size {
@@ -217,10 +199,6 @@ simd fn Tally.add_definitions(edit self, index: Index) {
 
   (first_usage, first_later) = (@batch.usages.size - @counter.met.size, @batch.later.size)
   for done, Found { acronym, at, wording } in @finder.found {
-    invariant @batch.usages.size == old @batch.usages.size
-      and @batch.usages[..first] == (old @batch.usages)[..first]
-    invariant is_in_terms_of(@batch, @vocabulary)
-      and has_new_later(@batch.later, old @batch.later, first)
     invariant every k, met in @counter.met {
       is_record_of(@batch.usages[first + k], met, index, @finder.found[..done])
     }

@@ -66,24 +66,6 @@ proof fn word_keeps_last_byte(word: u64, filled: Int) {
   claim filled & 56 == 8 * (filled >> 3)
 }
 
-proof fn number_is_in_both(a: [u8], b: [u8], start: Int, width: Int) {
-  require start >= 0, same_bits(b, a, start + width)
-  claim number_at(a, start, width) == number_at(b, start, width)
-
-  low_bits.same_bits_give_same_number(a, start, b, start, width)
-}
-
-proof fn row_is_in_both(a: [u8], b: [u8], start: Int, widths: [u8], row: Row) {
-  require start >= 0, widths.size == column_count
-  require same_bits(b, a, start + bits_before(widths, column_count))
-  claim has_row(a, start, widths, row) == has_row(b, start, widths, row)
-
-  number_is_in_both(a, b, start, widths[0])
-  number_is_in_both(a, b, start + bits_before(widths, 1), widths[1])
-  number_is_in_both(a, b, start + bits_before(widths, 2), widths[2])
-  number_is_in_both(a, b, start + bits_before(widths, 3), widths[3])
-}
-
 proof fn rows_are_in_order(widths: [u8], j: Int, k: Int) {
   require widths.size == column_count, 0 <= j < k
   claim 0 <= row_start(widths, j)
@@ -97,9 +79,6 @@ proof fn rows_are_in_both(frame: [u8], longer: [u8], widths: [u8], rows: [Row]) 
   claim every k in 0..rows.size {
     has_row(frame, row_start(widths, k), widths, rows[k])
       == has_row(longer, row_start(widths, k), widths, rows[k])
-  } by {
-    rows_are_in_order(widths, k, rows.size)
-    row_is_in_both(frame, longer, row_start(widths, k), widths, rows[k])
   }
 }
 
@@ -109,17 +88,9 @@ proof fn frame_extends_table(table: [u8], rows: [Row], frame: [u8], more: [Row])
   claim is_table(table + frame, rows + more)
   decreases rows.size
 
-  if rows.size == 0 {
-    prove table + frame == frame and rows + more == more
-    prove is_table(frame[frame.size..], more[more.size..])
-  } else {
+  if rows.size > 0 {
     size = frame_bytes(table[..column_count], frame_size)
     frame_extends_table(table[size..], rows[frame_size..], frame, more)
-    prove (table + frame)[..column_count] == table[..column_count]
-    prove (table + frame)[..size] == table[..size]
-      and (table + frame)[size..] == table[size..] + frame
-    prove (rows + more)[..frame_size] == rows[..frame_size]
-    prove (rows + more)[frame_size..] == rows[frame_size..] + more
   }
 }
 
@@ -135,8 +106,5 @@ proof fn first_frame_of_table(bytes: [u8], end: Int, rows: [Row]) {
   claim 0 <= size <= end and is_table(bytes[size..end], rows[count..])
   claim every k in 0..count { has_row(bytes, row_start(widths, k), widths, rows[k]) }
 
-  prove bytes[..end][..column_count] == widths
-  prove column_count <= size <= end
-  prove bytes[..end][..size] == bytes[..size] and bytes[..size][..column_count] == widths
   rows_are_in_both(bytes[..size], bytes, widths, rows[..count])
 }

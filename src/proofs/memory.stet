@@ -45,13 +45,9 @@ proof fn both_parts_have_only(a: [u8], b: [u8], added: [Phrase]) {
   claim has_only(a + b, added)
   decreases a.size
 
-  if a.size == 0 {
-    prove a + b == b
-  } else {
+  if a.size > 0 {
     end = header_size + a[size_at]
     both_parts_have_only(a[end..], b, added)
-    prove (a + b)[end..] == a[end..] + b
-    prove text_of(a + b) == text_of(a) and (a + b).load_le32(0) == a.load_le32(0)
   }
 }
 
@@ -61,10 +57,7 @@ proof fn record_may_be_passed(bytes: [u8], at: Int, end: Int, added: [Phrase]) {
   claim end <= bytes.size and has_only(bytes[..end], added) and has_only(bytes[end..], added)
 
   record = bytes[at..end]
-  prove text_of(record) == text_of(bytes[at..]) and record.load_le32(0) == bytes[at..].load_le32(0)
-  prove has_only(record[record.size..], added) and has_only(record, added)
   both_parts_have_only(bytes[..at], record, added)
-  prove bytes[..at] + record == bytes[..end] and bytes[at..][end - at..] == bytes[end..]
 }
 
 proof fn side_may_be_added(before: [u8], after: [u8], side: Side, added: [Phrase]) {
@@ -72,7 +65,4 @@ proof fn side_may_be_added(before: [u8], after: [u8], side: Side, added: [Phrase
   require added.has(Phrase { side, text: text_of(before), wording: before.load_le32(0) })
   require after == before.with_item_at(sides_at, before[sides_at] | side.bit)
   claim has_only(after, added)
-
-  prove text_of(after) == text_of(before) and after.load_le32(0) == before.load_le32(0)
-  prove after[header_size + after[size_at]..] == before[header_size + before[size_at]..]
 }

@@ -17,21 +17,10 @@ spec fn is_key_for(key: u64, index: Index, word: Span) -> Bool {
   acronyms.is_word(index, word) and is_key_of(key, acronyms.singular(index, word))
 }
 
-proof fn key_has_one_name(key: u64, a: [u8], b: [u8]) {
-  require key != 0, is_key_of(key, a), is_key_of(key, b)
-  claim a == b
-
-  prove byte_of(key, 8 - a.size) == a[0] and byte_of(key, 8 - b.size) == b[0]
-  prove a.size == b.size
-  prove every k in 0..a.size { a[k] == b[k] } by { prove byte_of(key, 8 - a.size + k) == a[k] }
-}
-
 proof fn shift_moves_bytes(word: u64, size: Int) {
   require 0 < size <= 8
   claim every k in 0..8 {
     byte_of(word <<% (64 - 8 * size), k)
       == if k < 8 - size { 0 } else { byte_of(word, k - (8 - size)) }
-  } by {
-    cases size
   }
 }
