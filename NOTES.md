@@ -9,6 +9,8 @@
   it from being undefined.
 - **May a link such as logo.png lead out of the folder?** Taken as no. The checker may not look
   there, so it can't tell a picture from a folder of drafts, and it exits with 2.
+- **Is a word that only looks like a plural another meaning?** Taken as no, since spelling can't tell.
+  So "news agency" and "new agency" are both quoted, but as one meaning, which bends rule 2.
 
 ## Rules that must always hold
 1. Every definition in the glossary is quoted exactly from my drafts.
@@ -34,9 +36,11 @@
 - A Markdown heading is a line whose first word is one to six `#` marks, outside fenced code. An
   underlined heading starts no section. A heading is read as part of its section.
 - Two definitions mean the same only if they have the same words, apart from case, punctuation, `&`
-  for "and", and one word's regular plural. A singular and its plural are both quoted.
-- A heading or a paragraph's first line that has no lower-case letter is a title, unless it's a list
-  item or a table row. A word that's only found in titles, and is never defined, isn't checked.
+  for "and", and one word's regular plural. More plurals may differ if the drafts also have each
+  wording in between. A singular and its plural are both quoted.
+- A heading or a paragraph's first line that has no lower-case letter is a title, unless it's a
+  bulleted item or a table row. So "2. APPROACH" is one. A word that's only found in titles, and is
+  never defined, isn't checked.
 - The Roman numerals II to XII aren't acronyms, unless a draft defines them.
 - On the familiar list, an acronym isn't flagged as used early either. The list has to be UTF-8, as
   a draft does. Its lines may end in a lone CR, but a draft's end only in LF or CR LF.

@@ -36,6 +36,7 @@ That prints:
 ## Using it
 - **Drafts** are the UTF-8 `.md`, `.markdown` and `.txt` files in the folder and below it, or one
   file that you name. Export other formats to text first. Skipped files are named on standard error.
+  A link that leads out of the folder stops the check, so copy what it leads to in its place.
 - **Sections.** Each draft is a section, and a Markdown `#` heading starts another.
   `--heading-level 2` also splits at `##`, and `--heading-level 0` only by file.
 - **An acronym** is a word with at least two capitals, and no more lower-case letters than capitals,
@@ -59,22 +60,59 @@ acronyms. After that, about five bytes are kept for each acronym in each section
 written in pieces.
 
 ## What's proved and what's tested
-These are proved of the two steps that decide the findings, given the glossary, and given whether a
-section defines an acronym at its first use:
-- An acronym on the familiar list is never flagged as undefined or used early.
-- Any other acronym in the glossary is flagged as one of those, unless the section defines it at its
-  first use. If it does, the acronym isn't flagged as either.
-- An acronym with two meanings in the glossary is flagged as conflicting if the section uses it.
+The proofs follow an acronym from the scan's list of words to the report, a step at a time. They
+cover the runs that don't panic.
 
-The rest is only tested, including the numbering of acronyms that joins those two steps:
-- The SIMD masks, use counts and first positions are compared with a plain scan, on generated text.
-  Counts and positions are also compared on a 14 MB folder, through the built program.
-- The whole report is compared with a plain version's, on the sample and on generated drafts. That
-  covers the remembered definitions, the packed records and the merging of the cores' work. The two
-  versions share the rules that match a definition and that compare meanings.
-- The built program has to give the same report for 3,000 drafts on one, two, four and seven cores.
-- Letter matching is compared with trying every way in turn, on short phrases.
-- That quotes are exact, and that conflicting meanings stay apart, is tested on generated drafts.
-- That only UTF-8 is accepted is compared with the standard library's check, on damaged text.
-- Finding definitions and sections, single uses, and reading files and the familiar list are tested
-  by examples.
+### Proved
+- **Names.** A word that gets a number gets the number of its own name, without a plural's s, and a
+  name keeps its number. Every listed word that passes the test for an acronym gets one.
+- **Counts and first positions.** Given a section's words, it has one record for each acronym, with
+  the count and the first use that a plain count gives. The glossary has the sum of the cores'
+  counts, and the earliest of their first places.
+- **Explained before use.** A record is marked as explained just if a definition was found at the
+  first use. If it isn't, it has a later definition just if any was found in the section.
+- **Packing.** Records come back from their bits with the same acronym, count, first position and
+  definitions.
+- **Findings,** for each record, by the acronym's name:
+  - One on the familiar list is never flagged as undefined or used early.
+  - Any other in the glossary is flagged just if it isn't explained at its first use. It's "used
+    early" if the section defines it later, and otherwise "undefined".
+  - It's conflicting just if it has two or more meanings in the glossary, and single-use just if
+    it's in the glossary and the section uses it once.
+- **The glossary** has every acronym that's defined, and every one that's counted outside titles,
+  apart from the numerals.
+- **Quotes.** Each is a byte-for-byte copy of the span that was matched, stays with its own acronym,
+  and is printed unchanged. A remembered phrase only gives back a wording that it was stored with.
+- **Meanings.** No wording is dropped. Two only share a meaning if they become the same when words
+  lose the plural endings that src/meanings.stet lists.
+- **The report.** No batch of records is left out. Every finding is counted, and is given a line
+  that starts with its problem and its acronym. Every part of the report is written.
+- **The exit code** after a check is 0 just if nothing was counted as undefined, used early or
+  conflicting, and at least 2 if the check failed.
+- **Unreadable input.** No report is printed unless reading succeeded. A core that couldn't read a
+  draft says so, and reading fails if any core's result does. The quick listing never takes a folder
+  that it couldn't list for a file.
+
+### Checked as it runs
+The program panics unless acronyms are numbered in the order of their first use, every record is in
+a section, and every definition is of an acronym that its section uses.
+
+### Only tested
+- **The scan:** the SIMD masks, which words are acronyms, where each starts, and its line and column.
+  These are compared with a plain scan on generated text, and counts and first positions also on a
+  14 MB folder, through the built program. That only UTF-8 is accepted is compared with the standard
+  library's check.
+- **Sections and titles,** and which words fall in each, are tested by examples and generated drafts.
+- **Finding a definition** and the ends of its quote are tested by examples. Letter matching is
+  compared with trying every way in turn, on short phrases.
+- **Wordings:** how case and punctuation are ignored, the list of plural endings, and that two
+  wordings of one meaning aren't called a conflict.
+- **Reading the familiar list** is tested by examples.
+- **The steps together, and the rest of the report's text:** its numbers, places, headings and order,
+  and which section a line is under. The whole report is compared with a plain version's, on the
+  sample and on generated drafts. That also shows that a remembered phrase gives what matching again
+  would. The two versions share the rules that match a definition and that compare meanings.
+- **Which files are drafts,** links, and the slower listing that's used after an error are tested by
+  examples. One test fails each call to the disk in turn, and expects the whole report or none.
+- **That each batch goes to one core, and each core's result is kept.** The built program has to give
+  the same report for 3,000 drafts on one, two, four and seven cores.
