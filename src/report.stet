@@ -1,6 +1,5 @@
 // Writes the glossary, each section's problems and a summary. The sections are written a batch at a
 // time, so that cores can share them and the whole report is never in memory.
-import arrays
 import printf
 import unicode
 import ./batches { Batch, LaterDefinition, Packed, Usage }
@@ -296,7 +295,8 @@ pub simd fn Report.sections_text(self, number: Size) -> (List<u8>, Totals) {
 
   (batch, findings) = @review(number)
   flagged = Problem.all.map(problem => flagged_with(problem, findings))
-  problems = arrays.map(Problem.all, problem => flagged[Int(problem)].size)
+  var problems = [0; Problem.all.size]
+  for kind, usages in flagged { problems[kind] = usages.size }
   text = @findings_text(@parts[number].share, batch, flagged)
   (text, Totals { sections: batch.sections.size, problems })
 }
