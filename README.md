@@ -83,10 +83,10 @@ cover the runs that don't panic.
   apart from the numerals.
 - **Quotes.** Each is a byte-for-byte copy of the span that was matched, stays with its own acronym,
   and is printed unchanged. A remembered phrase only gives back a wording that it was stored with.
-- **Meanings.** No wording is dropped. Two only share a meaning if they become the same when words
-  lose the plural endings that src/meanings.stet lists.
+- **Meanings.** Every wording is put under a meaning. Two only share one if they become the same
+  when words lose the plural endings that src/meanings.stet lists.
 - **The report.** No batch of records is left out. Every finding is counted, and is given a line
-  that starts with its problem and its acronym. Every part of the report is written.
+  that starts with its problem and its acronym. The glossary and every batch's text are printed.
 - **The exit code** after a check is 0 just if nothing was counted as undefined, used early or
   conflicting, and at least 2 if the check failed.
 - **Unreadable input.** No report is printed unless reading succeeded. A core that couldn't read a

@@ -49,6 +49,11 @@ fn check(top: Path, familiar_list: Path?, level: HeadingLevel) -> Bool {
 fn print(report: Report) -> Totals {
   claim if succeeds { io.write_stdout never failed }
 
+  // The glossary is printed.
+  claim if succeeds {
+    any io.write_stdout(text) returned _ { text == report.glossary_text().bytes }
+  }
+
   // Every part is printed, and the totals are those of all the parts.
   claim if succeeds {
     every part in report.part_numbers() {
