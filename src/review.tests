@@ -45,3 +45,8 @@ test "the familiar list is read as a draft is" {
   expect review_of("AI and avian influenza (AI)", "AI") == [""]
   expect review_of("We use NSF and NSF", "# funders\rNSF\r") == [""]
 }
+
+test "a remark in parentheses doesn't explain an acronym" {
+  expect review_of("We run the statistical analysis (using SAS). SAS is fast.") == ["SAS undefined"]
+  expect review_of("We use ML (for modeling). ML is fast.") == ["ML undefined"]
+}
