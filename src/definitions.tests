@@ -30,6 +30,37 @@ test "the long form may be in the parentheses" {
   expect defined_in("We thank {each("NSF", "NSF's", "*NSF*", "non-NSF")} ({inside}).") == nsf
 }
 
+// What may come first in parentheses. Some words start a remark, and others say that a name
+// follows.
+const remark_leads = """
+  using,See,not,without,including,mostly,e.g.,Contact,which is,see Aim 2 on,we use
+  and,as,at,by,for,from,in,into,of,on,per,to,via,with,de,also in,or with,called by
+  """
+
+const naming_leads = """
+  ,a,an,the,or,la,hereafter,Henceforth,also called,also known as,hereinafter referred to as
+  abbreviated as,commonly termed,aka,i.e.,short for
+  """
+
+test "parentheses only define an acronym if all that comes first in them introduces a name" {
+  (short, long) = each(("ML", "modeling"), ("ML", "machine learning"), ("Co-ML", "modeling"))
+  (leads, expected) = each((remark_leads, ""), (naming_leads, "ML={long}"))
+  for lead in leads.replace("\n", ",").split(',') {
+    for start in ["{lead} ", "{lead} the ", "{lead} “"] {
+      expect (start, defined_in("Our {long} ({start}{short}).")) == (start, expected)
+      expect (start, defined_in("Our {short} ({start}{long}).")) == (start, expected)
+    }
+  }
+}
+
+test "the words that qualify an acronym are no remark" {
+  agency = "Environmental Protection Agency"
+  expect defined_in("the {agency} ({each("US", "U.S.", "the US")} EPA)") == "EPA={agency}"
+  expect defined_in("Deep reinforcement learning (deep RL)") == "RL=reinforcement learning"
+  expect defined_in("our reinforcement learning (deep RL)") == ""
+  expect defined_in("avian influenza and machine learning (AI and ML)") == "ML=machine learning"
+}
+
 test "what surrounds a long form isn't quoted" {
   expect defined_in("the National Science Foundation's (NSF) aims") == nsf
   expect defined_in("the **National Science Foundation**\n(NSF)") == nsf
