@@ -32,6 +32,10 @@
   on the familiar list.
 - A definition has at most three words for each byte of its acronym, and doesn't contain the acronym.
   It may wrap onto the next line, but doesn't cross a sentence, a paragraph or a list item.
+- A remark such as "analysis (using AI)" or "ML (for modeling)" defines nothing. In the parentheses,
+  only words such as "the", "or" and "also known as" (listed in src/definitions.stet) may come first.
+  An acronym may also follow words in capitals, as in "(US EPA)", or the words that its long form
+  follows, as in "deep reinforcement learning (deep RL)".
 - In a compound such as `LC-MS`, each acronym is defined by its own words.
 - A Markdown heading is a line whose first word is one to six `#` marks, outside fenced code. An
   underlined heading starts no section. A heading is read as part of its section.

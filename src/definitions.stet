@@ -34,21 +34,23 @@ const short_form_ends = ascii_set(",;)")
 const long_form_ends = ascii_set(";)")
 
 // Returns the definitions at one opening parenthesis. `before` reaches back to the last
-// parenthesis, and `inside` on to the next.
+// parenthesis, and `inside` on to the next. A remark whose last words happen to fit defines
+// nothing, as in "analysis (using AI)" or "AI (which is also important)".
 pub fn around_parenthesis(index: Index, before: Span, inside: Span) -> List<Definition> {
   from index
 
   if first_clause(index, inside, short_form_ends) is some(short) {
     found = pair(index, short, before)
-    if not found.is_empty() { return found }
+    if found.first() is some(first) {
+      start = start_of_short_form(index, short, before, first)
+      if only_introduces(index, short.start, start) { return found }
+    }
   }
 
   long = first_clause(index, inside, long_form_ends) else return []
   found = pair(index, before, long)
-
-  // A remark whose last words happen to fit, as in "AI (which is also important)", defines nothing.
   first = found.first() else return []
-  if has_only_small_words(index, long.start, first.quote.start) { found } else { [] }
+  if only_introduces(index, long.start, first.quote.start) { found } else { [] }
 }
 
 // Leaves out what follows a definition in its parentheses, as in "(NSF; see below)".
@@ -133,10 +135,40 @@ fn last_main_word(index: Index, from: Size, to: Size) -> Span? {
   word
 }
 
-fn has_only_small_words(index: Index, from: Size, to: Size) -> Bool {
-  var at = from
+// Returns where a defined acronym starts, with the words that qualify it. Those are the rest of its
+// compound, words in capitals, as in "(US EPA)", and words that also come before its long form, as
+// in "deep reinforcement learning (deep RL)".
+fn start_of_short_form(index: Index, short: Span, long: Span, definition: Definition) -> Size {
+  var start = definition.at, long_start = definition.quote.start
+  while phrases.last_word(index, short.start, start, :in_phrase) is some(word) {
+    if phrases.last_word(index, long.start, long_start, :in_phrase) is some(other)
+        and index.bytes_of(other).equals_no_case_ascii(index.bytes_of(word)) {
+      long_start = other.start
+    } else if index.lower_case.count(word.start, word.end) > 0
+        and phrases.last_word(index, short.start, start, :in_compound) is none {
+      break
+    }
+
+    start = word.start
+  }
+
+  start
+}
+
+// Whether the words in `from..to` say no more than that a name follows, as "also known as the"
+// does.
+fn only_introduces(index: Index, from: Size, to: Size) -> Bool {
+  var at = from, is_naming = false
   while index.first_word(at, to) is some(word) {
-    if not letters.is_small_word(index.text_of(word)) { return false }
+    match index.text_of(word).lower_ascii() {
+      "a" | "an" | "the" | "la" | "or" | "also" | "commonly" | "aka" => {}
+      "i" | "e" => {}  // as in "i.e."
+      "hereafter" | "hereinafter" | "henceforth" | "called" | "termed" => {}
+      "known" | "referred" | "abbreviated" | "short" => is_naming = true
+      "as" | "to" | "for" if is_naming => {}
+      else => return false
+    }
+
     at = word.end
   }
 
