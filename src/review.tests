@@ -50,3 +50,8 @@ test "a remark in parentheses doesn't explain an acronym" {
   expect review_of("We run the statistical analysis (using SAS). SAS is fast.") == ["SAS undefined"]
   expect review_of("We use ML (for modeling). ML is fast.") == ["ML undefined"]
 }
+
+test "a heading starts a section after a list item's code, and in drafts that were joined" {
+  between = each("1. ```sh\n   run\n   ```\n\n", "\u{feff}")
+  expect review_of("avian influenza (AI), AI\n{between}# Next\nAI, AI") == ["", "AI undefined"]
+}
