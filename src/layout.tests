@@ -41,3 +41,45 @@ test "every word is in exactly one section" (lines: List<Line>, level: HeadingLe
   sections = of(index, level).sections
   expect sections.map(section => index.text_of(section.span)).join("").trim() == text.trim()
 }
+
+// What a draft is built from, so that its headings are known without reading it.
+type Block = heading(Unseen) | code(Marker, has_tildes: Bool) | item(Marker) | paragraph
+
+table Unseen      | text: Str {
+  nothing         | ""
+  spaces          | "  "
+  page_break      | "\u{c}"
+  byte_order_mark | "\u{feff}"
+  zero_width      | "\u{200b}\u{2060}"
+  no_break_space  | "\u{a0} "
+}
+
+table Marker | text: Str {
+  nothing    | ""
+  dash       | "- "
+  star       | "*\t"
+  plus       | "  +   "
+  number     | "1. "
+  bracket    | "12) "
+  nested     | "1. - "
+}
+
+test "each heading outside code starts a section, and nothing else does" (blocks: List<Block>) {
+  var text = "# Top\n", expected = "Top"
+  for number, block in blocks {
+    match block {
+      :heading(unseen) => {
+        text.add("{unseen.text}# Part {number}\n")
+        expected.add("|Part {number}")
+      }
+      :code(marker, has_tildes) => {
+        (indent, fence) = (" ".repeat(marker.text.size), if has_tildes { "~~~" } else { "```" })
+        text.add("{marker.text}{fence}sh\n{indent}# no\n{indent}- {fence}\n{indent}{fence}\n")
+      }
+      :item(marker) => text.add("{marker.text}```code``` and # of items\n")
+      :paragraph => text.add("\n“Aim” # 2\n1.5 ``` -\n\n")
+    }
+  }
+
+  expect headings_in(text) == expected
+}
