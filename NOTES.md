@@ -37,8 +37,9 @@
   An acronym may also follow words in capitals, as in "(US EPA)", or the words that its long form
   follows, as in "deep reinforcement learning (deep RL)".
 - In a compound such as `LC-MS`, each acronym is defined by its own words.
-- A Markdown heading is a line whose first word is one to six `#` marks, outside fenced code. An
-  underlined heading starts no section. A heading is read as part of its section.
+- A Markdown heading is a line whose first visible word is one to six `#` marks, outside fenced code,
+  which may start on a list item's first line. A heading is read as part of its section.
+- An underlined heading starts no section.
 - Two definitions mean the same only if they have the same words, apart from case, punctuation, `&`
   for "and", and one word's regular plural. More plurals may differ if the drafts also have each
   wording in between. A singular and its plural are both quoted.

@@ -34,7 +34,7 @@ pub fn of(index: Index, level: HeadingLevel) -> Layout {
       continue
     }
 
-    fence = opening_fence(line)
+    fence = opening_fence(without_list_markers(line))
     heading = heading_of(line)
     if heading is some(found) and found.level <= level {
       sections[sections.size - 1].span.end = span.start
@@ -58,10 +58,14 @@ inline fn is_prose(line: [u8]) -> Bool {
 
 data Heading { level: Int, title: [u8] }
 
+// Anything that can't be seen may come first, such as the byte-order mark of a draft that was
+// joined to another.
 fn heading_of(line: [u8]) -> Heading? {
-  level = line.skip(0, "#")
-  if not (1 <= level <= 6) or line.get(level) is not (none | some(' ' | '\t')) { return none }
-  Heading { level, title: line[level..].trim() }
+  start = try line.find('#')
+  end = line.skip(start, "#")
+  if end - start > 6 or line.get(end) is not (none | some(' ' | '\t')) { return none }
+  indent = line[..start].utf8() else panic("only ASCII was cut from its line")
+  if indent.is_blank() { Heading { level: end - start, title: line[end..].trim() } } else { none }
 }
 
 // Returns the run of backticks or tildes that opens a block of code, in which # starts no heading.
@@ -72,6 +76,20 @@ fn opening_fence(line: [u8]) -> [u8]? {
 
 fn closes_fence(line: [u8], opening: [u8]) -> Bool {
   line.starts_with(opening) and line.all(byte => byte == opening[0])
+}
+
+const digits = ascii_set("0123456789")
+
+// Leaves out the "- " or "1. " of each list item that starts on a line.
+fn without_list_markers(line: [u8]) -> [u8] {
+  var rest = line
+  loop {
+    at = rest.skip(0, digits)
+    marks = if at == 0 { "-*+" } else { ".)" }
+    [mark, ' ' | '\t', ..] = rest[at..] else return rest
+    if not marks.bytes.has(mark) { return rest }
+    rest = rest[at + 1..].trim_start()
+  }
 }
 
 fn is_row_or_item(line: [u8]) -> Bool {

@@ -12,22 +12,34 @@ data Definition { quote: Text, wording: Text, place: Text }
 data Usage { first: Text, count: Int = 0, is_in_prose: Bool = false, given: List<Definition> = [] }
 data Section { start: Int, title: Text, usages: Map<Text, Usage> = Map() }
 
+fn is_list_marker(word: Str) -> Bool {
+  number = word.strip_suffix(".") else word.strip_suffix(")") else return word is "-" | "*" | "+"
+  number.to_u64() is not none
+}
+
 // Returns a draft's sections, with no usages yet, and the numbers of its lines that are titles.
 fn outline_of(file: Str, text: Str, level: Int) -> (List<Section>, Set<Int>) {
   var sections: List<Section> = [Section { start: 0, title: "{file}:1" }], titles = Set<Int>()
   var start = 0, fence = "", follows_blank = true
   for number, whole_line in text.split('\n').list() {
     line = whole_line.trim()
-    hashes = line.skip(0, "#")
-    is_heading = 1 <= hashes <= 6 and line.get(hashes) is none | some(' ' | '\t')
+    var seen = line
+    while seen.char_list().first() is some(char) and "{char}".is_blank() {
+      seen = seen[char.utf8_size()..]
+    }
+
+    hashes = seen.skip(0, "#")
+    is_heading = 1 <= hashes <= 6 and seen.get(hashes) is none | some(' ' | '\t')
     if fence != "" {
       if line.starts_with(fence) and line.bytes.all(byte => byte == fence[0]) { fence = "" }
     } else {
-      marks = max(line.skip(0, "`"), line.skip(0, "~"))
-      if marks >= 3 and not line[marks..].has(line[0]) { fence = line[..marks] }
+      words = line.words().list()
+      item = words[words.find_where(word => not is_list_marker(word)) else words.size..].join(" ")
+      marks = max(item.skip(0, "`"), item.skip(0, "~"))
+      if marks >= 3 and not item[marks..].has(item[0]) { fence = item[..marks] }
       if is_heading and hashes <= level {
         if text[..start].is_blank() { sections.clear() }
-        heading = printf.replace_control_chars(line[hashes..].trim())
+        heading = printf.replace_control_chars(seen[hashes..].trim())
         sections.push(Section { start, title: "{file}:{number + 1} {heading}" })
       }
 

@@ -57,8 +57,31 @@ const long_forms: [Str] = [
 ]
 
 const joints: [Str] = [
-  " ", " ", " ", ". ", ", ", "", "-", "’", "x", "é", " an ", " all ", "“", "(", ")", "\n", "\n\n",
-  "\r\n", "\n# ", "\n# AIMS\n", "\n  ## ", "\n```\n", "\n\n- ",
+  " ",
+  " ",
+  " ",
+  ". ",
+  ", ",
+  "",
+  "-",
+  "’",
+  "x",
+  "é",
+  " an ",
+  " all ",
+  "“",
+  "(",
+  ")",
+  "\n",
+  "\n\n",
+  "\r\n",
+  "\n# ",
+  "\n# AIMS\n",
+  "\n  ## ",
+  "\n```\n",
+  "\n\n- ",
+  "\n\u{feff}# ",
+  "\n1. ```\n",
 ]
 
 // Prose in which a few acronyms are defined again and again, with all sorts of text around them.
