@@ -55,3 +55,7 @@ test "a heading starts a section after a list item's code, and in drafts that we
   between = each("1. ```sh\n   run\n   ```\n\n", "\u{feff}")
   expect review_of("avian influenza (AI), AI\n{between}# Next\nAI, AI") == ["", "AI undefined"]
 }
+
+test "an acronym in Chinese prose, or after a bullet and a tab, is checked" {
+  expect review_of(each("我们使用PCR方法。", "-\tPCR")) == ["PCR undefined, PCR single-use"]
+}
