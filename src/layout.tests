@@ -27,6 +27,21 @@ expect titles_in("# NSF budget\n\n- PCR\n\n| NIH | 5 |\n\n2020") == ""
 expect titles_in("* PCR\n\n+ PCR\n\n• PCR") == ""
 expect headings_in("#\tAims") == "Aims"
 
+test "a line is only a title if all its letters are capitals, in any script" {
+  start = each("", "# ", "2. ")
+  for word in ["use", "é", "метод", "方法", "を使う", "방법", "طريقة", "שיטה", "विधि", "วิธี", "ǅ"] {
+    expect titles_in("{start}{word} PCR\n\n{start}PCR{word}") == ""
+  }
+
+  for word in ["USE", "É", "E\u{301}", "МЕТОД", "2", "—", "。", "\u{26a0}\u{fe0f}"] {
+    expect titles_in("{start}{word} PCR") == "{start}{word} PCR"
+  }
+}
+
+test "no bulleted item is a title" {
+  expect titles_in("{each("", "  ")}{each("-", "*", "+", "•")}{each(" ", "\t", "   ")}PCR") == ""
+}
+
 table Line | text: Str {
   top      | "# Top"
   below    | "## Below"
