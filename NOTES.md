@@ -43,7 +43,7 @@
 - Two definitions mean the same only if they have the same words, apart from case, punctuation, `&`
   for "and", and one word's regular plural. More plurals may differ if the drafts also have each
   wording in between. A singular and its plural are both quoted.
-- A heading or a paragraph's first line that has no lower-case letter is a title, unless it's a
+- A heading or a paragraph's first line whose letters are all capitals is a title, unless it's a
   bulleted item or a table row. So "2. APPROACH" is one. A word that's only found in titles, and is
   never defined, isn't checked.
 - The Roman numerals II to XII aren't acronyms, unless a draft defines them.

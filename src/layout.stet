@@ -1,4 +1,5 @@
 // Finds a draft's sections, and its titles that are written in capitals.
+import unicode
 import ./index { Index, Span }
 
 // Markdown headings with up to this many #s start sections. At 0, none does.
@@ -93,10 +94,14 @@ fn without_list_markers(line: [u8]) -> [u8] {
 }
 
 fn is_row_or_item(line: [u8]) -> Bool {
-  line.starts_with("|") or ["- ", "* ", "+ ", "•"].any(bullet => line.starts_with(bullet))
+  line.starts_with("|") or line.starts_with("•") or line is ['-' | '*' | '+', ' ' | '\t', ..]
 }
 
+// Chinese or Arabic prose has no lower case either, so every letter has to be a capital.
 fn is_in_capitals(index: Index, line: Span) -> Bool {
   index.lower_case.find(line.start, line.end) == line.end
     and index.capitals.find(line.start, line.end) < line.end
+    and index.text_of(line).char_list().all(char => {
+      unicode.category(char) is :uppercase_letter or not unicode.is_letter(char)
+    })
 }

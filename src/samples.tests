@@ -80,6 +80,8 @@ const joints: [Str] = [
   "\n  ## ",
   "\n```\n",
   "\n\n- ",
+  "\n\n*\t",
+  "\n\n中",
   "\n\u{feff}# ",
   "\n1. ```\n",
 ]
