@@ -59,3 +59,8 @@ test "a heading starts a section after a list item's code, and in drafts that we
 test "an acronym in Chinese prose, or after a bullet and a tab, is checked" {
   expect review_of(each("我们使用PCR方法。", "-\tPCR")) == ["PCR undefined, PCR single-use"]
 }
+
+test "a definition doesn't start in the heading or the list item above" {
+  above = each("## Personnel\n", "* Personnel\n*\t")
+  expect review_of("{above}Ivanova (PI) leads. The PI signs.") == ["PI undefined"]
+}
