@@ -29,3 +29,30 @@ test "a remembered long form doesn't define an acronym across punctuation" {
   gap = each(".", ",", ";", ":", "-", "/", "\n", "\t", "", "x")
   expect_plain_report("AB (alpha beta).\n# Next\nAB{gap}(alpha beta), alpha beta{gap}(AB).")
 }
+
+// How two lines start, and whether the second goes on from the first.
+table Lines    | first: Str     | second: Str | is_wrapped: Bool {
+  prose        | "Our "         | ""          | true
+  indented     | "Our "         | "\t"        | true
+  emphasis     | "Our "         | "*"         | true
+  in_item      | "* "           | "  "        | true
+  hash_in_text | "#1 "          | ""          | true
+  heading      | "## "          | ""          | false
+  long_heading | "###### Our "  | "  "        | false
+  joined       | "\u{feff}##\t" | "*"         | false
+  to_heading   | "Our "         | "## "       | false
+  star_item    | "* "           | "* "        | false
+  tab_item     | "*\t"          | "*\t"       | false
+  inner_item   | "- "           | "  *\t"     | false
+  dash_item    | "-\t"          | "-\t"       | false
+  number_item  | "1. "          | "2. "       | false
+}
+
+test "a long form only wraps within its paragraph, even if it was seen before" {
+  lines = each(Lines.all)
+  long = "alpha{each("\n", "\r\n")}{lines.second}beta"
+  phrase = each("{long} (AB)", "AB ({long})")
+  earlier = each("", "Our {phrase}.\n")
+  text = folders.read(["{earlier}# Next\n\n{lines.first}{phrase}."]).check("").text
+  expect text.contains(" 0 undefined") == lines.is_wrapped
+}
