@@ -31,7 +31,8 @@
   its initial. So "Centers for Disease Control and Prevention (CDC)" isn't recognized, and belongs
   on the familiar list.
 - A definition has at most three words for each byte of its acronym, and doesn't contain the acronym.
-  It may wrap onto the next line, but doesn't cross a sentence, a paragraph or a list item.
+  It may wrap onto the next line, but doesn't cross a sentence, a paragraph, a list item or the end
+  of a line that starts as a Markdown heading does.
 - A remark such as "analysis (using AI)" or "ML (for modeling)" defines nothing. In the parentheses,
   only words such as "the", "or" and "also known as" (listed in src/definitions.stet) may come first.
   An acronym may also follow words in capitals, as in "(US EPA)", or the words that its long form

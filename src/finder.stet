@@ -119,6 +119,9 @@ fn Finder.match_letters(
       known.add_definition(acronym, index, quote, Place { draft, position: index.position_of(at) })
     @found.push(Found { acronym, at, wording })
 
+    // The same words wouldn't wrap if their first line were a heading.
+    if index.bytes_of(quote).has('\n') { continue }
+
     if opening.only_word_inside(index)?.word.start == at and is_settled {
       @phrases.add(acronym, :leading, index.text[quote.start..before.end], wording)
     }

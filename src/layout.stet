@@ -52,6 +52,13 @@ pub fn of(index: Index, level: HeadingLevel) -> Layout {
   Layout { sections, capital_titles }
 }
 
+// Whether a position is on a line that starts as a heading does, at any level.
+pub fn is_in_heading(index: Index, at: Size) -> Bool {
+  start = index.line_starts[index.position_of(at).line - 1]
+  line = index.text[start..at]
+  not is_prose(line) and heading_of(line) is not none
+}
+
 // Most lines show by their first two bytes that they're no heading, fence or title.
 inline fn is_prose(line: [u8]) -> Bool {
   line.size >= 2 and (line[0].is_letter() & ((line[0] >= 'a') | (line[1] is 'a'..='z')))
@@ -65,7 +72,7 @@ fn heading_of(line: [u8]) -> Heading? {
   start = try line.find('#')
   end = line.skip(start, "#")
   if end - start > 6 or line.get(end) is not (none | some(' ' | '\t')) { return none }
-  indent = line[..start].utf8() else panic("only ASCII was cut from its line")
+  indent = line[..start].utf8() else panic("a line is cut between characters")
   if indent.is_blank() { Heading { level: end - start, title: line[end..].trim() } } else { none }
 }
 
@@ -93,8 +100,10 @@ fn without_list_markers(line: [u8]) -> [u8] {
   }
 }
 
-fn is_row_or_item(line: [u8]) -> Bool {
-  line.starts_with("|") or line.starts_with("•") or line is ['-' | '*' | '+', ' ' | '\t', ..]
+fn is_row_or_item(line: [u8]) -> Bool { line.starts_with("|") or starts_with_bullet(line) }
+
+pub fn starts_with_bullet(line: [u8]) -> Bool {
+  line.starts_with("•") or line is ['-' | '*' | '+', ' ' | '\t', ..]
 }
 
 // Chinese or Arabic prose has no lower case either, so every letter has to be a capital.

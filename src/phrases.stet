@@ -1,5 +1,6 @@
 // Walks backward over the words of a phrase, and stops at punctuation that would end it.
 import ./index { Index, Span }
+import ./layout
 
 // What may stand between two words.
 pub type Gap =
@@ -18,6 +19,7 @@ pub fn last_word(index: Index, from: Size, to: Size, kind: Gap) -> Span? {
   }
 
   if not is_gap(gap, kind) { return none }
+  if kind is :in_phrase and gap.has('\n') and layout.is_in_heading(index, word.end) { return none }
   if text == "s" and index.last_word(from, word.start) is some(owner) {
     if index.text_of(Span { start: owner.end, end: word.start }) is "'" | "’" { return owner }
   }
@@ -32,7 +34,7 @@ fn is_gap(gap: Str, kind: Gap) -> Bool {
   if gap == " " { return true }
 
   (this_line, some(next_line)) = gap.cut('\n') else return is_all_filler(gap, kind)
-  is_bullet = next_line.trim_start().starts_with("* ")
+  is_bullet = layout.starts_with_bullet(next_line.trim_start())
   is_all_filler(this_line.trim_suffix("\r"), kind)
     and is_all_filler(next_line, :beside_parenthesis)
     and not is_bullet
