@@ -218,3 +218,16 @@ test "a file's name can't forge a line of the report" with scenarios {
     expect sections_in(run_command("drafts")) == ["aims.md:1", "b\u{fffd}SECTION c.md:1"]
   })
 }
+
+// Windows PowerShell's >> adds UTF-16 to a file, with no byte-order mark.
+const added_in_utf16 = "X\0Y\0Z\0\r\0\n\0"
+
+test "a draft or a list that goes on in UTF-16 gives no report" with scenarios {
+  with_clean_draft(() => {
+    write_file("known.txt", "DNA")
+    path = each("drafts/aims.md", "known.txt")
+    write_file(path, "{clean}{clean}{added_in_utf16}")
+    expect run_command("drafts --familiar known.txt")
+      == CommandResult { exit_code: 2, stderr: "acronyms: \"{path}\": it isn't UTF-8 text\n" }
+  })
+}
