@@ -10,6 +10,8 @@ import ./tally { Share, Tally }
 pub data ListFile { path: Path, text: Text }
 
 pub fn ListFile.read(path: Path) -> ListFile {
+  claim if succeeds { not result.text.bytes.has(0) }
+
   text = io.read_text(path)
   if is_utf16(text) { fail io.error(path, :not_utf8) }
   ListFile { path, text }
@@ -145,6 +147,11 @@ fn read_draft(
   claim if succeeds {
     io.read(path, _) returned _
       and (Tally.add_draft(draft: draft) called or io.is_same_file returned true)
+  }
+
+  // No part of a draft that's checked has the zeros of UTF-16.
+  claim before Tally.add_draft(_, _, _, _) {
+    any io.read(_, _) returned read { not read.has(0) }
   }
 
   var contents = io.read(path)
