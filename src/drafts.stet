@@ -13,12 +13,13 @@ pub fn ListFile.read(path: Path) -> ListFile {
   claim if succeeds { not result.text.bytes.has(0) }
 
   text = io.read_text(path)
-  if is_utf16(text) { fail io.error(path, :not_utf8) }
+  if has_utf16(text) { fail io.error(path, :not_utf8) }
   ListFile { path, text }
 }
 
-// UTF-16 can pass for UTF-8, and would seem to have no acronyms.
-fn is_utf16(contents: [u8]) -> Bool { contents.first_items(64).has(0) }
+// UTF-16 can pass for UTF-8, and would seem to have no acronyms. It may start anywhere, as when
+// PowerShell has added to a file.
+fn has_utf16(contents: [u8]) -> Bool { contents.has(0) }
 
 // Finds the drafts, names the files that it skips, and returns what each core found. Fails if any
 // draft can't be read.
@@ -159,7 +160,7 @@ fn read_draft(
     return
   }
 
-  if is_utf16(contents) { fail io.error(path, :not_utf8) }
+  if has_utf16(contents) { fail io.error(path, :not_utf8) }
   if contents.starts_with(byte_order_mark) { contents.remove_range(0, byte_order_mark.size) }
   if not index.load(contents) { fail io.error(path, :not_utf8) }
 
