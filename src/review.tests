@@ -64,3 +64,9 @@ test "a definition doesn't start in the heading or the list item above" {
   above = each("## Personnel\n", "* Personnel\n*\t")
   expect review_of("{above}Ivanova (PI) leads. The PI signs.") == ["PI undefined"]
 }
+
+test "a familiar acronym is known however its accents are stored" {
+  spellings = ["ÉTÉ", "E\u{301}TE\u{301}", "ÉTE\u{301}"]
+  (listed, used) = (spellings[each(0..3)], spellings[each(0..3)])
+  expect review_of("At {used} and {used}, not ETE or ETE", listed) == ["ETE undefined"]
+}
