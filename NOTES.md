@@ -50,6 +50,7 @@
 - The Roman numerals II to XII aren't acronyms, unless a draft defines them.
 - On the familiar list, an acronym isn't flagged as used early either. The list has to be UTF-8, as
   a draft does. Its lines may end in a lone CR, but a draft's end only in LF or CR LF.
+- The familiar list covers an acronym whether its É is stored as one character or as E and an accent.
 - A draft or a list with a zero byte anywhere in it is taken for UTF-16, and can't be read.
 - Drafts are read in the order of their paths, which decides an acronym's first position. Hidden
   files and the familiar list aren't drafts.

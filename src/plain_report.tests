@@ -178,7 +178,7 @@ fn reason(problem: Str, usage: Usage, entry: Entry, is_familiar: Bool) -> Text? 
 pub fn of(drafts: [Text], familiar_list: Str, level: Int) -> Text {
   var sections = List<Section>()
   for number, text in drafts { sections.append(sections_of("{number}.md", text, level)) }
-  familiar = plain_scan.uses_in(familiar_list).map(use => use.name)
+  familiar = plain_scan.uses_in(familiar_list).map(use => unicode.nfc(use.name))
   found = entries_of(sections)
   entries = found.filter((_, entry) => entry.usage.is_in_prose or entry.meanings.size > 0)
   names = found.keys().sorted_by(name => (unicode.lower(name), name))
@@ -186,7 +186,7 @@ pub fn of(drafts: [Text], familiar_list: Str, level: Int) -> Text {
   var text = "GLOSSARY\n"
   for name in names {
     if entries.has(name) {
-      text.add(glossary_lines(name, entries[name], familiar.has(name)))
+      text.add(glossary_lines(name, entries[name], familiar.has(unicode.nfc(name))))
     }
   }
 
@@ -202,7 +202,7 @@ pub fn of(drafts: [Text], familiar_list: Str, level: Int) -> Text {
     for kind, problem in problems {
       for name, usage in section.usages {
         entry = entries.get(name) else continue
-        ending = reason(problem, usage, entry, familiar.has(name)) else continue
+        ending = reason(problem, usage, entry, familiar.has(unicode.nfc(name))) else continue
         lines.add("  {problem.pad_end(11)}  {summary(name, usage)}{ending}\n")
         totals[kind] += 1
       }

@@ -1,4 +1,5 @@
 // Judges each section, as a reviewer who reads nothing else would.
+import unicode
 import ./acronyms
 import ./batches { Usage }
 import ./glossary { Glossary }
@@ -12,7 +13,8 @@ pub table Problem | label: Str    | fails_check: Bool {
   single_use      | "single-use"  | false
 }
 
-// The acronyms that the writers expect every reviewer to know.
+// The acronyms that the writers expect every reviewer to know. They're in NFC, since an accented
+// letter may be stored as one character or as two.
 pub type Familiar { names: Set<Text> = Set() }
 
 // A lone CR ends a line too, or one comment would take the rest of such a list with it.
@@ -25,13 +27,13 @@ pub fn Familiar.parse(list: Str) -> Familiar {
   for line in list.split_in(line_ends) {
     (listed, _) = line.cut('#')
     whole = Span { start: 0, end: listed.size }
-    acronyms.each_use(Index(listed), whole, (name, _) => { names.add(name) })
+    acronyms.each_use(Index(listed), whole, (name, _) => { names.add(unicode.nfc(name)) })
   }
 
   Familiar { names }
 }
 
-pub fn Familiar.has(self, name: Str) -> Bool { @names.has(name) }
+pub fn Familiar.has(self, name: Str) -> Bool { @names.has(unicode.nfc(name)) }
 
 // What the whole folder says about an acronym. A numeral or a word of a title isn't checked.
 pub data Standing { is_checked: Bool, needs_definition: Bool, is_conflicting: Bool }
@@ -45,7 +47,8 @@ pub spec fn is_standing_of(
   familiar: Familiar,
 ) -> Bool {
   standing.is_checked == glossary.entries.has(name)
-    and standing.needs_definition == (glossary.entries.has(name) and not familiar.names.has(name))
+    and standing.needs_definition
+      == (glossary.entries.has(name) and not familiar.names.has(unicode.nfc(name)))
     and standing.is_conflicting
       == (glossary.entries.get(name) is some(entry) and entry.meanings.size >= 2)
 }
