@@ -70,3 +70,9 @@ test "a familiar acronym is known however its accents are stored" {
   (listed, used) = (spellings[each(0..3)], spellings[each(0..3)])
   expect review_of("At {used} and {used}, not ETE or ETE", listed) == ["ETE undefined"]
 }
+
+test "a compound is defined even if its long form keeps one of its parts" {
+  draft = "real-time PCR (RT-PCR), RT\n# Next\nreverse transcription PCR (RT-PCR), RT"
+  expect review_of(draft, "PCR") == ["RT conflicting", "RT conflicting"]
+  expect review_of("Co-PI (co-principal investigator), PI") == [""]
+}
