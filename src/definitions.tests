@@ -97,6 +97,25 @@ test "each acronym of a compound gets its own words" {
   expect defined_in("a co-principal investigator (Co-PI)") == "PI=principal investigator"
 }
 
+// A part of a compound, what stands for it in the long form, and what that defines.
+table Part    | short: Str | long: Str     | defines: Str? {
+  spelled     | "RT"       | "real time"   | "RT=real time"
+  one_word    | "IL"       | "interleukin" | "IL=interleukin"
+  kept        | "PCR"      | "PCR"         | none
+  kept_plural | "DNA"      | "DNAs"        | none
+  prefix      | "Co"       | "co"          | none
+  shortened   | "seq"      | "sequencing"  | none
+}
+
+test "a compound defines just the acronyms that are spelled out, in either form" {
+  parts = [each(Part.all), each(Part.all), each(Part.all)].first_items(each(2, 3))
+  short = parts.map(part => part.short).join("-")
+  long = parts.map(part => part.long).join(each(" ", "-"))
+  expected = parts.filter_map(part => part.defines).join("|")
+  expect defined_in("Our {long} ({short}).") == expected
+  expect defined_in("Our {short} ({long}).") == expected
+}
+
 test "a phrase ends at the end of a sentence, a paragraph or a list item" {
   gap = each(
     ". ",
