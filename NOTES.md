@@ -37,7 +37,8 @@
   only words such as "the", "or" and "also known as" (listed in src/definitions.stet) may come first.
   An acronym may also follow words in capitals, as in "(US EPA)", or the words that its long form
   follows, as in "deep reinforcement learning (deep RL)".
-- In a compound such as `LC-MS`, each acronym is defined by its own words.
+- In a compound such as `LC-MS`, each acronym is defined by its own words. One that the long form
+  keeps stays undefined, so "real-time PCR (RT-PCR)" defines only RT.
 - A Markdown heading is a line whose first visible word is one to six `#` marks, outside fenced code,
   which may start on a list item's first line. A heading is read as part of its section.
 - An underlined heading starts no section.

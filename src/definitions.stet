@@ -39,18 +39,15 @@ const long_form_ends = ascii_set(";)")
 pub fn around_parenthesis(index: Index, before: Span, inside: Span) -> List<Definition> {
   from index
 
-  if first_clause(index, inside, short_form_ends) is some(short) {
-    found = pair(index, short, before)
-    if found.first() is some(first) {
-      start = start_of_short_form(index, short, before, first)
-      if only_introduces(index, short.start, start) { return found }
-    }
+  if first_clause(index, inside, short_form_ends) is some(short)
+      and pair(index, short, before) is some(pairing)
+      and only_introduces(index, short.start, start_of_short_form(index, short, before, pairing)) {
+    return pairing.found
   }
 
   long = first_clause(index, inside, long_form_ends) else return []
-  found = pair(index, before, long)
-  first = found.first() else return []
-  if only_introduces(index, long.start, first.quote.start) { found } else { [] }
+  pairing = pair(index, before, long) else return []
+  if only_introduces(index, long.start, pairing.long_start) { pairing.found } else { [] }
 }
 
 // Leaves out what follows a definition in its parentheses, as in "(NSF; see below)".
@@ -59,25 +56,36 @@ inline fn first_clause(index: Index, inside: Span, ends: AsciiSet) -> Span? {
   Span { start: inside.start, end: inside.start + size }
 }
 
+// One or more definitions, and where the matching text starts on each side.
+data Pairing { found: List<Definition>, short_start: Size, long_start: Size }
+
 // Pairs the acronym at the end of `short` with the words at the end of `long`. In a compound such
 // as RT-PCR, each acronym gets its own words.
-fn pair(index: Index, short: Span, long: Span) -> List<Definition> {
+fn pair(index: Index, short: Span, long: Span) -> Pairing? {
   from index
 
-  var found = List<Definition>()
-  tail = phrases.last_word(index, short.start, short.end, :beside_parenthesis) else return found
-  if not has_acronym(index, short.start, tail) { return found }
+  tail = try phrases.last_word(index, short.start, short.end, :beside_parenthesis)
+  if not has_acronym(index, short.start, tail) { return none }
 
-  var last = phrases.last_word(index, long.start, long.end, :beside_parenthesis) else return found
-  var part = tail
+  var last = try phrases.last_word(index, long.start, long.end, :beside_parenthesis)
+  var part = tail, pairing = Pairing { found: [], short_start: short.end, long_start: long.end }
   loop {
     name = acronyms.name_of(index, part)
-    if words_for(index, name else index.text_of(part), long.start, last)
-        is some((quote, is_settled)) {
-      if name is some(acronym) {
-        found.push(Definition { name: acronym, at: part.start, quote, is_settled })
+
+    // The long form may keep a part as it is, as in "real-time PCR (RT-PCR)".
+    is_kept = name is not none and acronyms.name_of(index, last) == name
+    words = if is_kept {
+      some((last, false))
+    } else {
+      words_for(index, name else index.text_of(part), long.start, last)
+    }
+
+    if words is some((quote, is_settled)) {
+      if name is some(acronym) and not is_kept {
+        pairing.found.push(Definition { name: acronym, at: part.start, quote, is_settled })
       }
 
+      (pairing.short_start, pairing.long_start) = (part.start, quote.start)
       last = last_main_word(index, long.start, quote.start) else break
     } else if name is not none or part != tail {
       break  // Only an ordinary last word, as in "(NSF-funded)", may go unexplained.
@@ -86,8 +94,8 @@ fn pair(index: Index, short: Span, long: Span) -> List<Definition> {
     part = phrases.last_word(index, short.start, part.start, :in_compound) else break
   }
 
-  found.reverse()
-  found
+  pairing.found.reverse()
+  if pairing.found.is_empty() { none } else { pairing }
 }
 
 // Whether the compound that ends with this word has an acronym in it.
@@ -138,8 +146,8 @@ fn last_main_word(index: Index, from: Size, to: Size) -> Span? {
 // Returns where a defined acronym starts, with the words that qualify it. Those are the rest of its
 // compound, words in capitals, as in "(US EPA)", and words that also come before its long form, as
 // in "deep reinforcement learning (deep RL)".
-fn start_of_short_form(index: Index, short: Span, long: Span, definition: Definition) -> Size {
-  var start = definition.at, long_start = definition.quote.start
+fn start_of_short_form(index: Index, short: Span, long: Span, pairing: Pairing) -> Size {
+  var start = pairing.short_start, long_start = pairing.long_start
   while phrases.last_word(index, short.start, start, :in_phrase) is some(word) {
     if phrases.last_word(index, long.start, long_start, :in_phrase) is some(other)
         and index.bytes_of(other).equals_no_case_ascii(index.bytes_of(word)) {

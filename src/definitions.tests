@@ -43,7 +43,7 @@ const naming_leads = """
   """
 
 test "parentheses only define an acronym if all that comes first in them introduces a name" {
-  (short, long) = each(("ML", "modeling"), ("ML", "machine learning"), ("Co-ML", "modeling"))
+  (short, long) = each(("ML", "modeling"), ("ML", "machine learning"), ("anti-ML", "modeling"))
   (leads, expected) = each((remark_leads, ""), (naming_leads, "ML={long}"))
   for lead in leads.replace("\n", ",").split(',') {
     for start in ["{lead} ", "{lead} the ", "{lead} “"] {

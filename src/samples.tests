@@ -54,6 +54,7 @@ const long_forms: [Str] = [
   "a bb c d e f g h",
   "a bb c d e f g h i",
   "alpha beta; see AB",
+  "alpha beta BA",
 ]
 
 const joints: [Str] = [
