@@ -81,6 +81,11 @@ fn read_share(found: Listing, bounds: [Draft], list: ListFile?, level: HeadingLe
   // A core that couldn't read a draft says so.
   claim if result is :finished(_) { read_draft never failed }
 
+  // Each batch that it takes is kept, unless it fails.
+  claim after Deals.take_batch() returned some(taken) {
+    result is :failed(_, _) or Tally.end_batch(number: taken) called
+  }
+
   var tally = Tally(), index = Index("")
   while Deals.take_batch() is some(number) {
     found.each_draft(bounds[number], bounds[number + 1], (draft, name) => {

@@ -32,6 +32,11 @@ fn check(top: Path, familiar_list: Path?, level: HeadingLevel) -> Bool {
       and (any Familiar.parse returned parsed { identical(parsed, familiar) })
   }
 
+  // The list that's used is the one that was named.
+  claim before Familiar.parse(text) {
+    familiar_list is none or any drafts.ListFile.read returned file { text == file.text }
+  }
+
   // Nothing is printed until every draft has been read.
   claim before print(_) { drafts.read_all returned _ }
 

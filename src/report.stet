@@ -127,6 +127,9 @@ fn parts_of(shares: [Share]) -> List<Part> {
 
 // Returns the numbers that `sections_text` takes, in order.
 pub fn Report.part_numbers(self) -> List<Size> {
+  // What's claimed of printing is about these, so none may be missing.
+  claim result.size == @parts.size and every at, number in result { number == at }
+
   List<Size>.filled_by(@parts.size, number => number)
 }
 
