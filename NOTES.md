@@ -11,6 +11,25 @@
   there, so it can't tell a picture from a folder of drafts, and it exits with 2.
 - **Is a word that only looks like a plural another meaning?** Taken as no, since spelling can't tell.
   So "news agency" and "new agency" are both quoted, but as one meaning, which bends rule 2.
+  So are "AIDS research" and "aid research". The alternative is to call every plural a conflict.
+- **May one word define an acronym?** Taken as yes, for "intravenous (IV)" and "California (CA)". But
+  then "Dr. Phillips (PI)" and "Aim II (Implementation)" are definitions too, which can hide an
+  undefined acronym or invent a conflict. The alternative is to ask for a word for each capital.
+- **Does a capital and a full stop end a sentence?** Taken as no, for "U.S. Geological Survey". So
+  "See Appendix C. Tomography (CT)" defines CT as "C. Tomography".
+- **Should an underlined heading start a section, or a lone CR end a draft's line?** Taken as no. Such
+  a draft is one section, so it passes if only its first part explains an acronym, which bends
+  rule 5. The alternative is to read those too, or to refuse the draft.
+- **Is "1. PCR" a title?** Taken as yes at the start of a paragraph, since "2. APPROACH" looks the
+  same. If PCR is used nowhere else, it's only named as not checked. The alternative flags APPROACH.
+- **Is an undefined IV or VI a numeral?** Taken as yes, so "We give IV fluids" passes, and the report
+  doesn't mention IV. The alternative is to check numerals unless they're on the familiar list.
+- **Should Markdown be read as a reviewer sees it?** Taken as no, since counts have to match a plain
+  scan. So a definition in a `<!-- comment -->` counts, which bends rule 5, and capitals in a link's
+  address or an embedded picture are flagged. A long form isn't recognized if it's the text of a link,
+  wraps in a `>` quotation or has a soft hyphen.
+- **Are MScs and OSes uses of MSc and OS?** Taken as no, so the familiar list needs both forms. Nor is
+  ÉTS one acronym if the drafts store its É in two ways, so a conflict between those is missed.
 
 ## Rules that must always hold
 1. Every definition in the glossary is quoted exactly from my drafts.
@@ -41,7 +60,6 @@
   keeps stays undefined, so "real-time PCR (RT-PCR)" defines only RT.
 - A Markdown heading is a line whose first visible word is one to six `#` marks, outside fenced code,
   which may start on a list item's first line. A heading is read as part of its section.
-- An underlined heading starts no section.
 - Two definitions mean the same only if they have the same words, apart from case, punctuation, `&`
   for "and", and one word's regular plural. More plurals may differ if the drafts also have each
   wording in between. A singular and its plural are both quoted.
@@ -56,5 +74,6 @@
 - Drafts are read in the order of their paths, which decides an acronym's first position. Hidden
   files and the familiar list aren't drafts.
 - A link that leads out of the folder, to nothing or to a hidden folder can't be read, so it stops
-  the check. A link to any other subfolder is skipped, since that's read under its own name.
+  the check. A link to any other subfolder is skipped, since that's read under its own name. A link
+  that's named as a draft has to lead to a file, which is then read under both names.
 - A file in another format, such as .docx or .png, isn't a draft. Skipping it doesn't fail the check.

@@ -74,7 +74,7 @@ cover the runs that don't panic.
 - **Packing.** Records come back from their bits with the same acronym, count, first position and
   definitions.
 - **Findings,** for each record, by the acronym's name:
-  - One on the familiar list is never flagged as undefined or used early.
+  - One that was read from the familiar list is never flagged as undefined or used early.
   - Any other in the glossary is flagged just if it isn't explained at its first use. It's "used
     early" if the section defines it later, and otherwise "undefined".
   - It's conflicting just if it has two or more meanings in the glossary, and single-use just if
@@ -85,13 +85,15 @@ cover the runs that don't panic.
   and is printed unchanged. A remembered phrase only gives back a wording that it was stored with.
 - **Meanings.** Every wording is put under a meaning. Two only share one if they become the same
   when words lose the plural endings that src/meanings.stet lists.
-- **The report.** No batch of records is left out. Every finding is counted, and is given a line
-  that starts with its problem and its acronym. The glossary and every batch's text are printed.
+- **The report.** A core keeps each batch of drafts that it takes, and every batch that the cores
+  hand in is printed, as is the glossary. Every finding is counted, and a line is written for it that
+  starts with its problem and its acronym. That a batch's text keeps all its lines is only tested.
 - **The exit code** after a check is 0 just if nothing was counted as undefined, used early or
   conflicting, and at least 2 if the check failed.
 - **Unreadable input.** No report is printed unless reading succeeded. A core that couldn't read a
   draft says so, and reading fails if any core's result does. The quick listing never takes a folder
-  that it couldn't list for a file.
+  that it couldn't list for a file. No draft or familiar list with a zero byte, as UTF-16 has, is
+  accepted.
 
 ### Checked as it runs
 The program panics unless acronyms are numbered in the order of their first use, every record is in
@@ -103,11 +105,12 @@ a section, and every definition is of an acronym that its section uses.
   14 MB folder, through the built program. That only UTF-8 is accepted is compared with the standard
   library's check.
 - **Sections and titles,** and which words fall in each, are tested by examples and generated drafts.
-- **Finding a definition** and the ends of its quote are tested by examples. Letter matching is
-  compared with trying every way in turn, on short phrases.
+- **Finding a definition,** telling it from a remark, and the ends of its quote are tested by
+  examples. Letter matching is compared with trying every way in turn, on short phrases. The match is
+  by spelling alone, so read the glossary: "Dr. Phillips (PI)" passes for a definition.
 - **Wordings:** how case and punctuation are ignored, the list of plural endings, and that two
   wordings of one meaning aren't called a conflict.
-- **Reading the familiar list** is tested by examples.
+- **Finding the acronyms in the familiar list** is tested by examples.
 - **The steps together, and the rest of the report's text:** its numbers, places, headings and order,
   and which section a line is under. The whole report is compared with a plain version's, on the
   sample and on generated drafts. That also shows that a remembered phrase gives what matching again
