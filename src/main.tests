@@ -231,3 +231,15 @@ test "a draft or a list that goes on in UTF-16 gives no report" with scenarios {
       == CommandResult { exit_code: 2, stderr: "acronyms: \"{path}\": it isn't UTF-8 text\n" }
   })
 }
+
+test "a Word draft stops the check, though another folder has a draft of its name" with scenarios {
+  with_clean_draft(() => {
+    write_file("drafts/plan.docx", "PK")
+    write_file("drafts/old/plan.txt", "An old plan.\n")
+    expect run_command("drafts") == unexported("drafts/plan.docx")
+  })
+}
+
+fn unexported(path: Str) -> CommandResult {
+  CommandResult { exit_code: 2, stderr: "acronyms: {path} can't be read, so export it as text\n" }
+}
