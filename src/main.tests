@@ -243,3 +243,78 @@ test "a Word draft stops the check, though another folder has a draft of its nam
 fn unexported(path: Str) -> CommandResult {
   CommandResult { exit_code: 2, stderr: "acronyms: {path} can't be read, so export it as text\n" }
 }
+
+table Extension | text: Str   | is_draft: Bool | is_document: Bool {
+  md            | ".md"       | true           | false
+  markdown      | ".Markdown" | true           | false
+  txt           | ".TXT"      | true           | false
+  doc           | ".doc"      | false          | true
+  docx          | ".docx"     | false          | true
+  docx_capitals | ".DOCX"     | false          | true
+  odt           | ".Odt"      | false          | true
+  rtf           | ".rtf"      | false          | true
+  pdf           | ".pdf"      | false          | false
+  backup        | ".doc.bak"  | false          | false
+}
+
+table Stem | text: Str {
+  plan     | "plan"
+  capital  | "Plan"
+  version  | "plan.v2"
+  lock     | "~$plan"
+  hidden   | "._plan"
+}
+
+// The second is named as a lock file is, and the third as a draft of a plan would be.
+table Subfolder | text: Str {
+  top           | ""
+  like_lock     | "~$a/"
+  like_draft    | "plan.txt/"
+}
+
+data File { folder: Subfolder, stem: Stem, extension: Extension }
+
+fn File.path(self) -> Text { "drafts/{@folder.text}{@stem.text}{@extension.text}" }
+
+test "there's only a report if each document's text is in a draft that's read" (
+  files: List<File>,
+  is_first_the_list: Bool,
+) with scenarios {
+  list = if is_first_the_list { files.first() } else { none }
+  seen = files.filter(file => file.stem is not :hidden and file != list)
+  unread = seen.filter(file => {
+    is_exported = seen.any(other => {
+      other.extension.is_draft and (other.folder, other.stem) == (file.folder, file.stem)
+    })
+
+    file.extension.is_document and file.stem is not :lock and not is_exported
+  })
+
+  with_clean_draft(() => {
+    for file in files { write_file(file.path(), "") }
+    result = run_command("drafts" + (list.map(file => " --familiar '{file.path()}'") else ""))
+    match unread.map(file => file.path()).min() {
+      some(path) => expect result == unexported(if path.has('~') { "\"{path}\"" } else { path })
+      none => expect result.exit_code == 0
+    }
+  })
+}
+
+test "neither the familiar list nor a folder is a document's export" with scenarios {
+  with_clean_draft(() => {
+    for name in ["plan.docx", "known.txt"] { write_file("drafts/{name}", "") }
+    (name, list) = each(("plan.txt", "plan.txt"), ("plan.md/a.md", "known.txt"))
+    write_file("drafts/{name}", "")
+    expect run_command("drafts --familiar drafts/{list}") == unexported("drafts/plan.docx")
+  })
+}
+
+test "a document stops the check if it's all there is, or is named by itself" with scenarios {
+  with_clean_draft(() => {
+    path = "drafts/b/plan{each(Extension.all.filter(extension => extension.is_document)).text}"
+    write_file(path, "")
+    expect run_command("drafts/b") == unexported(path)
+    write_file("drafts/b/plan.md", "")
+    expect run_command(path) == unexported(path)
+  })
+}
