@@ -76,4 +76,8 @@
 - A link that leads out of the folder, to nothing or to a hidden folder can't be read, so it stops
   the check. A link to any other subfolder is skipped, since that's read under its own name. A link
   that's named as a draft has to lead to a file, which is then read under both names.
-- A file in another format, such as .docx or .png, isn't a draft. Skipping it doesn't fail the check.
+- A .doc, .docx, .odt or .rtf file stops the check, unless its own folder has a draft of exactly the
+  same name apart from the extension, or its name starts with `~$`. The familiar list doesn't count as
+  that draft. The error names the first such file in path order. One that's named on the command line
+  in place of a folder always stops the check.
+- A file in any other format, such as .pdf or .png, isn't a draft. Skipping it doesn't fail the check.

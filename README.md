@@ -35,7 +35,9 @@ That prints:
 
 ## Using it
 - **Drafts** are the UTF-8 `.md`, `.markdown` and `.txt` files in the folder and below it, or one
-  file that you name. Export other formats to text first. Skipped files are named on standard error.
+  file that you name. Export other formats to text first. A `.doc`, `.docx`, `.odt` or `.rtf` file
+  stops the check until a draft of the same name is beside it, as plan.txt would be for plan.docx.
+  Skipped files are named on standard error.
   A link that leads out of the folder stops the check, so copy what it leads to in its place.
 - **Sections.** Each draft is a section, and a Markdown `#` heading starts another.
   `--heading-level 2` also splits at `##`, and `--heading-level 0` only by file.

@@ -29,10 +29,14 @@ pub fn Listing.path_of(self, name: Str) -> Path {
   @top.inside(name) else panic("a listed name is a valid one")
 }
 
+// A word processor's document, whose text is in no draft that can be read.
+pub data Unexported { path: Text }
+
 // Lists the drafts in a folder and below it, or takes one file as the only draft.
 pub fn exact(top: Path, familiar_list: Path?) -> Listing {
   stat = io.stat(top) else fail io.error(top, :missing)
   if stat.kind is not :folder {
+    if is_document_name(top.display()) { fail Unexported { path: top.display() } }
     return Listing { top, is_folder: false, names: "{top.display()}\0" }
   }
 
@@ -52,6 +56,7 @@ pub fn exact(top: Path, familiar_list: Path?) -> Listing {
     }
   }
 
+  listing.check_documents(familiar_list)
   listing
 }
 
@@ -83,7 +88,32 @@ pub fn by_name(top: Path, familiar_list: Path?) -> Listing {
   var names = ""
   names.reserve(runs.sum(run => run.names.size))
   for run in take runs { names.add(run.names) }
-  Listing { top, names, skipped: skipped.sorted() }
+  listing = Listing { top, names, skipped: skipped.sorted() }
+  listing.check_documents(familiar_list)
+  listing
+}
+
+// Fails at the first skipped document that has no draft of the same name beside it. A name that
+// starts with ~$ is only Word's lock on a document.
+fn Listing.check_documents(self, familiar_list: Path?) {
+  documents =
+    @skipped.filter(name => is_document_name(name) and not file_of(name).starts_with("~$"))
+  if documents.is_empty() { return }
+
+  var unread = Set.of(documents.map(name => without_extension(name)))
+  @each_draft(0, @names.size, (_, name) => {
+    if unread.has(without_extension(name)) {
+      is_list = familiar_list is some(path) and io.is_same_file(@path_of(name), path)
+      if not is_list { _ = unread.swap_remove(without_extension(name)) }
+    }
+  })
+
+  for name in documents {
+    // It may be a link to a subfolder, which is read under its own name.
+    if unread.has(without_extension(name)) and io.stat(@path_of(name))?.kind is not some(:folder) {
+      fail Unexported { path: @path_of(name).display() }
+    }
+  }
 }
 
 // Names in order, each with a NUL after it. One that may be a folder ends in a slash.
@@ -153,7 +183,14 @@ pub fn is_markdown(name: Str) -> Bool {
 
 fn is_draft_name(name: Str) -> Bool { is_markdown(name) or name.ends_with_no_case_ascii(".txt") }
 
-fn is_hidden(path: Str) -> Bool {
-  (folder, name) = path.cut_last('/')
-  (name else folder).starts_with(".")
+const document_extensions: [Str] = [".doc", ".docx", ".odt", ".rtf"]
+
+fn is_document_name(name: Str) -> Bool {
+  document_extensions.any(extension => name.ends_with_no_case_ascii(extension))
 }
+
+fn is_hidden(path: Str) -> Bool { file_of(path).starts_with(".") }
+
+fn file_of(path: Str) -> Str { path.cut_last('/').1 else path }
+
+fn without_extension(name: Str) -> Str { name.cut_last('.').0 }

@@ -3,6 +3,7 @@ import cores
 import io
 import ./drafts
 import ./layout { HeadingLevel }
+import ./listing { Unexported }
 import ./report { Report, Totals }
 import ./review { Familiar }
 
@@ -104,6 +105,7 @@ fn main() -> u8 {
   ) catch e {
     return match e {
       NoDrafts(_) => io.report(2, "acronyms: the folder has no .md or .txt drafts")
+      Unexported(file) => io.report(2, "acronyms: {file.path} can't be read, so export it as text")
       io.Error(error) => io.report(2, "acronyms: {error}")
       LostOutput(lost) => io.report(3, "acronyms: output was lost: {lost.error}")
     }

@@ -58,11 +58,11 @@ test "drafts are in the order of their paths, even in a folder that's named like
     for number in 0..70 { names.push("p{number.zero_pad(2)}/x.md") }
     names.push(each("z/x.md", "z.md/x.md"))
     for name in reverse names { write_file("drafts/{name}", "") }
-    write_file("drafts/a/x.doc", "")
+    write_file("drafts/a/x.pdf", "")
 
     result = run_command("drafts")
     expect sections_in(result) == names.map(name => "{name}:1")
-    expect result.stderr == "acronyms: skipped a/x.doc, which isn't .md or .txt\n"
+    expect result.stderr == "acronyms: skipped a/x.pdf, which isn't .md or .txt\n"
   })
 }
 
@@ -77,13 +77,13 @@ test "a copy of the familiar list is a draft, but the list alone is none" with s
 
 test "other files are named as skipped, unless they're hidden" with scenarios {
   with_clean_draft(() => {
-    for name in ["budget.docx", ".old.md", ".git/notes.txt"] {
+    for name in ["budget.xlsx", ".old.md", ".git/notes.txt"] {
       write_file("drafts/{name}", "an XYZ")
     }
 
     result = run_command("drafts")
     expect result.exit_code == 0
-    expect result.stderr == "acronyms: skipped budget.docx, which isn't .md or .txt\n"
+    expect result.stderr == "acronyms: skipped budget.xlsx, which isn't .md or .txt\n"
   })
 }
 
@@ -141,6 +141,7 @@ test "whichever call to the disk fails, there's the whole report or none" with s
   with_clean_draft(() => {
     write_file("drafts/old/plan/b.md", "an XYZ and DNA")
     write_file("drafts/old/logo.png", "")
+    write_file("drafts/old/plan/b.docx", "")
     write_file("drafts/known.txt", "DNA")
     command = "drafts --familiar drafts/known.txt"
     whole = run_command(command)

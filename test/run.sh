@@ -56,6 +56,13 @@ for target in ../v2 ../logo.png .. .; do
   rm linked/sub/more
 done
 
+# A link that's named as a document is one, unless it leads to a folder.
+ln -s v2 linked/plan.docx
+expect_exit 0 "$PROGRAM" linked
+ln -s logo.png linked/team.docx
+expect_exit 2 "$PROGRAM" linked
+expect_text err 'linked/team.docx'
+
 expect_exit 0 "$PROGRAM" --help
 expect_text out usage
 
