@@ -319,3 +319,33 @@ test "a document stops the check if it's all there is, or is named by itself" wi
     expect run_command(path) == unexported(path)
   })
 }
+
+fn expect_failed_check(name: Str, draft: Str, stdout: Str) {
+  scenarios.run(main, autostart: false, () => {
+    write_file("drafts/{name}", draft)
+    expect run_command("drafts") == CommandResult { exit_code: 1, stdout }
+  })
+}
+
+test "a surname doesn't define PI, nor an aim's name its numeral" with scenarios {
+  draft = """
+    Dr. Phillips (PI) leads Aim II (Implementation). The PI reports.
+    Tuberculosis (TB) needs intravenous (IV) drugs. TB patients get IV care.
+
+    """
+  stdout = """
+    GLOSSARY
+      IV: 2 uses, first at team.md:2:38
+          "intravenous" at team.md:2:38
+      PI: 2 uses, first at team.md:1:15, never defined
+      TB: 2 uses, first at team.md:2:15
+          "Tuberculosis" at team.md:2:15
+
+    SECTION team.md:1
+      undefined    PI: 2 uses, first at team.md:1:15
+
+    3 acronyms in 1 section: 1 undefined, 0 used early, 0 conflicting, 0 single-use
+
+    """
+  expect_failed_check("team.md", draft, stdout)
+}
