@@ -97,6 +97,50 @@ test "each acronym of a compound gets its own words" {
   expect defined_in("a co-principal investigator (Co-PI)") == "PI=principal investigator"
 }
 
+// Words that spell an acronym, and whether they define it from before its parentheses, and from
+// parentheses after it.
+table Spelling | short: Str | long: Str                | as_leading: Bool | as_following: Bool {
+  surname      | "PI"       | "Phillips"               | false            | false
+  accented     | "PI"       | "Pépin"                  | false            | false
+  capitals     | "PI"       | "PATIL"                  | false            | false
+  lower_case   | "PI"       | "phosphatidylinositol"   | true             | true
+  two_words    | "PI"       | "Principal Investigator" | true             | true
+  hyphenated   | "PI"       | "Principal-Investigator" | true             | true
+  disease      | "TB"       | "Tuberculosis"           | true             | true
+  longer_name  | "PIP"      | "Phillips"               | true             | true
+  two          | "II"       | "Implementation"         | true             | false
+  three        | "III"      | "impact in industry"     | true             | false
+  four         | "IV"       | "intravenous"            | true             | false
+  six          | "VI"       | "Validation"             | true             | false
+  seven        | "VII"      | "Visiting"               | true             | false
+  eight        | "VIII"     | "Visibility"             | true             | false
+  nine         | "IX"       | "inbox"                  | true             | false
+  eleven       | "XI"       | "Xenon imaging"          | true             | false
+  twelve       | "XII"      | "Xenobiotics"            | true             | false
+  thirteen     | "XIII"     | "Xenobiotic imaging"     | true             | true
+}
+
+test "a name doesn't define PI, nor does what follows a numeral, however they're written" {
+  spelling = each(Spelling.all)
+  for ending in ["", "s", "’s", "-led"] {
+    for mark in ["", "**", "\""] {
+      (short, long) = ("{mark}{spelling.short}{ending}{mark}", "{mark}{spelling.long}{mark}")
+      (leading, following) = ("Dr. {long} ({short})", "Our {short} ({long})")
+      expected = "{spelling.short}={spelling.long}"
+      expect (leading, defined_in(leading))
+        == (leading, if spelling.as_leading { expected } else { "" })
+      expect (following, defined_in(following))
+        == (following, if spelling.as_following { expected } else { "" })
+    }
+  }
+}
+
+test "the rest of a compound is defined without its PI or its numeral" {
+  expect defined_in("Dr. Carlos Phillips’s (Co-PI)") == ""
+  expect defined_in("PI-PK (Phosphatidylinositol protein kinase)") == "PK=protein kinase"
+  expect defined_in("LC-IV (liquid crystal intravenous)") == "LC=liquid crystal"
+}
+
 // A part of a compound, what stands for it in the long form, and what that defines.
 table Part    | short: Str | long: Str     | defines: Str? {
   spelled     | "RT"       | "real time"   | "RT=real time"

@@ -30,6 +30,10 @@ test "a remembered long form doesn't define an acronym across punctuation" {
   expect_plain_report("AB (alpha beta).\n# Next\nAB{gap}(alpha beta), alpha beta{gap}(AB).")
 }
 
+test "a long form that's remembered before a numeral doesn't define it from after it" {
+  expect_plain_report("intravenous (IV).\n# Next\nIV (intravenous), IV (intravenous).")
+}
+
 // How two lines start, and whether the second goes on from the first.
 table Lines    | first: Str     | second: Str | is_wrapped: Bool {
   prose        | "Our "         | ""          | true
