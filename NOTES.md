@@ -12,9 +12,6 @@
 - **Is a word that only looks like a plural another meaning?** Taken as no, since spelling can't tell.
   So "news agency" and "new agency" are both quoted, but as one meaning, which bends rule 2.
   So are "AIDS research" and "aid research". The alternative is to call every plural a conflict.
-- **May one word define an acronym?** Taken as yes, for "intravenous (IV)" and "California (CA)". But
-  then "Dr. Phillips (PI)" and "Aim II (Implementation)" are definitions too, which can hide an
-  undefined acronym or invent a conflict. The alternative is to ask for a word for each capital.
 - **Does a capital and a full stop end a sentence?** Taken as no, for "U.S. Geological Survey". So
   "See Appendix C. Tomography (CT)" defines CT as "C. Tomography".
 - **Should an underlined heading start a section, or a lone CR end a draft's line?** Taken as no. Such
@@ -56,6 +53,8 @@
   only words such as "the", "or" and "also known as" (listed in src/definitions.stet) may come first.
   An acronym may also follow words in capitals, as in "(US EPA)", or the words that its long form
   follows, as in "deep reinforcement learning (deep RL)".
+- One word may define an acronym, as in "Tuberculosis (TB)". But one that starts with a capital never
+  defines PI, in either form, since it's likely to be a surname.
 - In a compound such as `LC-MS`, each acronym is defined by its own words. One that the long form
   keeps stays undefined, so "real-time PCR (RT-PCR)" defines only RT.
 - A Markdown heading is a line whose first visible word is one to six `#` marks, outside fenced code,
@@ -66,7 +65,8 @@
 - A heading or a paragraph's first line whose letters are all capitals is a title, unless it's a
   bulleted item or a table row. So "2. APPROACH" is one. A word that's only found in titles, and is
   never defined, isn't checked.
-- The Roman numerals II to XII aren't acronyms, unless a draft defines them.
+- The Roman numerals II to XII aren't acronyms, unless a draft defines them with the numeral inside
+  the parentheses. So "intravenous (IV)" defines IV, and "Aim II (Implementation)" defines nothing.
 - On the familiar list, an acronym isn't flagged as used early either. The list has to be UTF-8, as
   a draft does. Its lines may end in a lone CR, but a draft's end only in LF or CR LF.
 - The familiar list covers an acronym whether its É is stored as one character or as E and an accent.

@@ -109,7 +109,7 @@ a section, and every definition is of an acronym that its section uses.
 - **Sections and titles,** and which words fall in each, are tested by examples and generated drafts.
 - **Finding a definition,** telling it from a remark, and the ends of its quote are tested by
   examples. Letter matching is compared with trying every way in turn, on short phrases. The match is
-  by spelling alone, so read the glossary: "Dr. Phillips (PI)" passes for a definition.
+  by spelling alone, so read the glossary: "Paula Ivanova (PI)" passes for a definition.
 - **Wordings:** how case and punctuation are ignored, the list of plural endings, and that two
   wordings of one meaning aren't called a conflict.
 - **Finding the acronyms in the familiar list** is tested by examples.

@@ -40,6 +40,11 @@ pub inline fn is_plural(index: Index, word: Span) -> Bool {
   (index.text[word.end - 1] == 's') & ((before -% 'A' < 26) | (before -% '0' < 10))
 }
 
+// As in "Phase II" and "Aim III".
+pub fn is_roman_numeral(name: Str) -> Bool {
+  name is "II" | "III" | "IV" | "VI" | "VII" | "VIII" | "IX" | "XI" | "XII"
+}
+
 // Calls `visit` with the name and position of each acronym in a span, in order. The span has to
 // start and end between words.
 pub inline fn each_use(index: Index, span: Span, visit: fn(Str, Size)) {

@@ -81,7 +81,7 @@ fn pair(index: Index, short: Span, long: Span) -> Pairing? {
     }
 
     if words is some((quote, is_settled)) {
-      if name is some(acronym) and not is_kept {
+      if name is some(acronym) and not is_kept and not is_lookalike(index, acronym, part, quote) {
         pairing.found.push(Definition { name: acronym, at: part.start, quote, is_settled })
       }
 
@@ -96,6 +96,15 @@ fn pair(index: Index, short: Span, long: Span) -> Pairing? {
 
   pairing.found.reverse()
   if pairing.found.is_empty() { none } else { pairing }
+}
+
+// Whether the words spell the acronym only by chance, as in "Dr. Phillips (PI)" and "Aim II
+// (Implementation)".
+fn is_lookalike(index: Index, name: Str, short: Span, quote: Span) -> Bool {
+  if acronyms.is_roman_numeral(name) { return short.start < quote.start }
+  name == "PI"
+    and index.capitals.has(quote.start)
+    and index.word_starts.count(quote.start, quote.end) == 1
 }
 
 // Whether the compound that ends with this word has an acronym in it.

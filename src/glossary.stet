@@ -1,4 +1,5 @@
 // Gathers what all the cores found out about each acronym.
+import ./acronyms { is_roman_numeral }
 import ./meanings
 import ./tally { Share }
 import ./vocabulary { Place, Quote, Vocabulary }
@@ -228,9 +229,4 @@ fn meanings_of(
   }
 
   groups
-}
-
-// As in "Phase II" and "Aim III".
-fn is_roman_numeral(name: Str) -> Bool {
-  name is "II" | "III" | "IV" | "VI" | "VII" | "VIII" | "IX" | "XI" | "XII"
 }
