@@ -349,3 +349,33 @@ test "a surname doesn't define PI, nor an aim's name its numeral" with scenarios
     """
   expect_failed_check("team.md", draft, stdout)
 }
+
+test "a numbered item is checked, but a numbered heading is a title" with scenarios {
+  draft = """
+    ## 2. APPROACH
+
+    We use these methods:
+
+    1. PCR
+
+    12) ELISA
+
+    """
+  stdout = """
+    GLOSSARY
+      ELISA: 1 use, first at plan.md:7:5, never defined
+      PCR: 1 use, first at plan.md:5:4, never defined
+
+    Not checked, as they're only in titles of capitals: APPROACH
+
+    SECTION plan.md:1
+      undefined    PCR: 1 use, first at plan.md:5:4
+      undefined    ELISA: 1 use, first at plan.md:7:5
+      single-use   PCR: 1 use, first at plan.md:5:4
+      single-use   ELISA: 1 use, first at plan.md:7:5
+
+    2 acronyms in 1 section: 2 undefined, 0 used early, 0 conflicting, 2 single-use
+
+    """
+  expect_failed_check("plan.md", draft, stdout)
+}
