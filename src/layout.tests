@@ -28,7 +28,7 @@ expect titles_in("* PCR\n\n+ PCR\n\n• PCR") == ""
 expect headings_in("#\tAims") == "Aims"
 
 test "a line is only a title if all its letters are capitals, in any script" {
-  start = each("", "# ", "2. ")
+  start = each("", "# ", "2.1 ")
   for word in ["use", "é", "метод", "方法", "を使う", "방법", "طريقة", "שיטה", "विधि", "วิธี", "ǅ"] {
     expect titles_in("{start}{word} PCR\n\n{start}PCR{word}") == ""
   }
@@ -38,8 +38,16 @@ test "a line is only a title if all its letters are capitals, in any script" {
   }
 }
 
-test "no bulleted item is a title" {
-  expect titles_in("{each("", "  ")}{each("-", "*", "+", "•")}{each(" ", "\t", "   ")}PCR") == ""
+test "no list item is a title" {
+  marker = each("-", "*", "+", "•", "1.", "0)", "12)", "007.", "{"9".repeat(30)}.")
+  above = each("", "We use:\n\n", "1. DNA\r\n \r\n")
+  expect titles_in("{above}{each("", "  ")}{marker}{each(" ", "\t", "   ")}PCR") == ""
+}
+
+test "a title may have a number that doesn't make it a list item" {
+  line =
+    "{each("## 2. ", "# 2) ", "**2. ", "2 ", "2.1 ", "2.", "2: ", "(2) ", "A. ", ". ")}APPROACH"
+  expect titles_in(line) == line
 }
 
 table Line | text: Str {

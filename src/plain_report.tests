@@ -43,7 +43,9 @@ fn outline_of(file: Str, text: Str, level: Int) -> (List<Section>, Set<Int>) {
         sections.push(Section { start, title: "{file}:{number + 1} {heading}" })
       }
 
-      is_item = ["|", "- ", "* ", "+ ", "•"].any(mark => line.replace("\t", " ").starts_with(mark))
+      is_item = line.starts_with("|")
+        or line.starts_with("•")
+        or (words.size > 1 and is_list_marker(words[0]))
       kinds = line.char_list().map(char => unicode.category(char).label)
       is_in_capitals = kinds.has("Lu") and not ["Ll", "Lt", "Lm", "Lo"].any(kind => kinds.has(kind))
       if is_in_capitals and (is_heading or (follows_blank and not is_item)) {

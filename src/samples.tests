@@ -82,6 +82,8 @@ const joints: [Str] = [
   "\n```\n",
   "\n\n- ",
   "\n\n*\t",
+  "\n\n1. ",
+  "\n\n12)\t",
   "\n\n中",
   "\n\u{feff}# ",
   "\n1. ```\n",
