@@ -17,8 +17,6 @@
 - **Should an underlined heading start a section, or a lone CR end a draft's line?** Taken as no. Such
   a draft is one section, so it passes if only its first part explains an acronym, which bends
   rule 5. The alternative is to read those too, or to refuse the draft.
-- **Is "1. PCR" a title?** Taken as yes at the start of a paragraph, since "2. APPROACH" looks the
-  same. If PCR is used nowhere else, it's only named as not checked. The alternative flags APPROACH.
 - **Is an undefined IV or VI a numeral?** Taken as yes, so "We give IV fluids" passes, and the report
   doesn't mention IV. The alternative is to check numerals unless they're on the familiar list.
 - **Should Markdown be read as a reviewer sees it?** Taken as no, since counts have to match a plain
@@ -63,8 +61,9 @@
   for "and", and one word's regular plural. More plurals may differ if the drafts also have each
   wording in between. A singular and its plural are both quoted.
 - A heading or a paragraph's first line whose letters are all capitals is a title, unless it's a
-  bulleted item or a table row. So "2. APPROACH" is one. A word that's only found in titles, and is
-  never defined, isn't checked.
+  list item or a table row. A word that's only found in titles, and is never defined, isn't checked.
+- A numbered item starts with digits, then `.` or `)`, then a space or a tab. So a bare "2. APPROACH"
+  is checked, and "## 2. APPROACH" is a title.
 - The Roman numerals II to XII aren't acronyms, unless a draft defines them with the numeral inside
   the parentheses. So "intravenous (IV)" defines IV, and "Aim II (Implementation)" defines nothing.
 - On the familiar list, an acronym isn't flagged as used early either. The list has to be UTF-8, as

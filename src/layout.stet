@@ -100,7 +100,9 @@ fn without_list_markers(line: [u8]) -> [u8] {
   }
 }
 
-fn is_row_or_item(line: [u8]) -> Bool { line.starts_with("|") or starts_with_bullet(line) }
+fn is_row_or_item(line: [u8]) -> Bool {
+  line.starts_with("|") or starts_with_bullet(line) or without_list_markers(line).size < line.size
+}
 
 pub fn starts_with_bullet(line: [u8]) -> Bool {
   line.starts_with("•") or line is ['-' | '*' | '+', ' ' | '\t', ..]
