@@ -379,3 +379,25 @@ test "a numbered item is checked, but a numbered heading is a title" with scenar
     """
   expect_failed_check("plan.md", draft, stdout)
 }
+
+test "tildes in plain text hide no title, and an exported document is skipped" with scenarios {
+  draft = "Summary\n~~~~~~~\nWe study soil.\n\nSPECIFIC AIMS\n=============\nWe study more soil.\n"
+  stdout = """
+    GLOSSARY
+
+    Not checked, as they're only in titles of capitals: AIMS, SPECIFIC
+
+    SECTION aims.txt:1
+      no problems
+
+    0 acronyms in 1 section: 0 undefined, 0 used early, 0 conflicting, 0 single-use
+
+    """
+  skipped = ["aims.DOCX", "figure.pdf", "\"~$aims.docx\""]
+  stderr = skipped.map(name => "acronyms: skipped {name}, which isn't .md or .txt\n").join("")
+  scenarios.run(main, autostart: false, () => {
+    write_file("drafts/aims.txt", draft)
+    for name in ["aims.DOCX", "~$aims.docx", "figure.pdf"] { write_file("drafts/{name}", "PK") }
+    expect run_command("drafts") == CommandResult { stdout, stderr }
+  })
+}
