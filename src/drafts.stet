@@ -169,6 +169,9 @@ fn read_draft(
   if contents.starts_with(byte_order_mark) { contents.remove_range(0, byte_order_mark.size) }
   if not index.load(contents) { fail io.error(path, :not_utf8) }
 
-  // In plain text, a line such as "# of participants" isn't a heading.
-  tally.add_draft(draft, index, if listing.is_markdown(name) { level } else { 0 })
+  tally.add_draft(
+    draft,
+    index,
+    if listing.is_markdown(name) { :markdown(level) } else { :plain_text },
+  )
 }

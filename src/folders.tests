@@ -1,5 +1,6 @@
 // Checks drafts that are in memory, as main does those on disk.
 import ./index { Index }
+import ./layout { Format }
 import ./listing { Listing }
 import ./report { Report, Totals }
 import ./review { Familiar }
@@ -7,14 +8,15 @@ import ./tally { Share, Tally }
 
 pub data Folder { drafts: Listing, shares: List<Share> }
 
-// The drafts are named 0.md, 1.md and so on. `core_of` says which of three cores reads each one,
-// and a core's batch goes on until another core's turn.
-pub fn read(texts: [Text], level: Int = 1, core_of: [Int] = []) -> Folder {
+// The drafts are named 0.md, 1.md and so on, or .txt if their numbers are in `plain`. `core_of`
+// says which of three cores reads each one, and a core's batch goes on until another core's turn.
+pub fn read(texts: [Text], level: Int = 1, core_of: [Int] = [], plain: [Int] = []) -> Folder {
   var drafts = Listing { top: "." }, tallies = List.filled(3, Tally())
   for number, text in texts {
     core = core_of.get(number) else 0
-    tallies[core].add_draft(drafts.names.size, Index(text), level)
-    drafts.names.add("{number}.md\0")
+    format: Format = if plain.has(number) { :plain_text } else { :markdown(level) }
+    tallies[core].add_draft(drafts.names.size, Index(text), format)
+    drafts.names.add("{number}.{if plain.has(number) { "txt" } else { "md" }}\0")
     if number == texts.size - 1 or (core_of.get(number + 1) else 0) != core {
       tallies[core].end_batch(number)
     }

@@ -5,6 +5,9 @@ import ./index { Index, Span }
 // Markdown headings with up to this many #s start sections. At 0, none does.
 pub type HeadingLevel = Int where 0 <= it <= 6
 
+// Plain text is one section, since a line such as "# of participants" isn't a heading there.
+pub type Format = markdown(HeadingLevel) | plain_text
+
 // A section includes its heading. Text before a draft's first heading has none.
 pub data Section { heading: Str?, span: Span }
 
@@ -15,7 +18,7 @@ pub data Layout {
   capital_titles: List<Span>,
 }
 
-pub fn of(index: Index, level: HeadingLevel) -> Layout {
+pub fn of(index: Index, format: Format) -> Layout {
   text = index.text
   whole = Span { start: 0, end: text.size }
   var sections: List<Section> = [Section { heading: none, span: whole }]
@@ -37,7 +40,7 @@ pub fn of(index: Index, level: HeadingLevel) -> Layout {
 
     fence = opening_fence(without_list_markers(line))
     heading = heading_of(line)
-    if heading is some(found) and found.level <= level {
+    if heading is some(found) and format is :markdown(level) and found.level <= level {
       sections[sections.size - 1].span.end = span.start
       title = found.title.utf8() else panic("only ASCII was cut from its line")
       sections.push(Section { heading: title, span: Span { ..span, end: text.size } })

@@ -1,10 +1,10 @@
 fn headings_in(text: Str, level: HeadingLevel = 1) -> Text {
-  of(Index(text), level).sections.map(section => section.heading else "(none)").join("|")
+  of(Index(text), :markdown(level)).sections.map(section => section.heading else "(none)").join("|")
 }
 
-fn titles_in(text: Str) -> Text {
+fn titles_in(text: Str, format: Format = :markdown(1)) -> Text {
   index = Index(text)
-  of(index, 1).capital_titles.map(span => index.text_of(span)).join("|")
+  of(index, format).capital_titles.map(span => index.text_of(span)).join("|")
 }
 
 const outline = "Intro\n# Aims\r\n## First\ntext\n# Budget"
@@ -61,7 +61,7 @@ table Line | text: Str {
 test "every word is in exactly one section" (lines: List<Line>, level: HeadingLevel) {
   text = lines.map(line => line.text).join("\n")
   index = Index(text)
-  sections = of(index, level).sections
+  sections = of(index, :markdown(level)).sections
   expect sections.map(section => index.text_of(section.span)).join("").trim() == text.trim()
 }
 
@@ -105,4 +105,23 @@ test "each heading outside code starts a section, and nothing else does" (blocks
   }
 
   expect headings_in(text) == expected
+}
+
+table Markup | text: Str {
+  tildes     | "~~~~~~~"
+  backticks  | "```"
+  named_code | "```sh"
+  in_item    | "- ~~~"
+  equals     | "==="
+  dashes     | "---"
+  heading    | "# Aims"
+  comment    | "<!--"
+  prose      | "Summary"
+  blank      | ""
+}
+
+test "plain text is one section, and no line of it hides a title" (parts: List<List<Markup>>) {
+  text = parts.map(lines => lines.map(line => "{line.text}\n").join("") + "\nAIMS\n").join("")
+  expect of(Index(text), :plain_text).sections.size == 1
+  expect titles_in(text, :plain_text) == parts.map(_ => "AIMS").join("|")
 }

@@ -21,6 +21,7 @@ fn is_list_marker(word: Str) -> Bool {
 fn outline_of(file: Str, text: Str, level: Int) -> (List<Section>, Set<Int>) {
   var sections: List<Section> = [Section { start: 0, title: "{file}:1" }], titles = Set<Int>()
   var start = 0, fence = "", follows_blank = true
+  is_markdown = file.ends_with(".md")
   for number, whole_line in text.split('\n').list() {
     line = whole_line.trim()
     var seen = line
@@ -36,8 +37,8 @@ fn outline_of(file: Str, text: Str, level: Int) -> (List<Section>, Set<Int>) {
       words = line.words().list()
       item = words[words.find_where(word => not is_list_marker(word)) else words.size..].join(" ")
       marks = max(item.skip(0, "`"), item.skip(0, "~"))
-      if marks >= 3 and not item[marks..].has(item[0]) { fence = item[..marks] }
-      if is_heading and hashes <= level {
+      if is_markdown and marks >= 3 and not item[marks..].has(item[0]) { fence = item[..marks] }
+      if is_markdown and is_heading and hashes <= level {
         if text[..start].is_blank() { sections.clear() }
         heading = printf.replace_control_chars(seen[hashes..].trim())
         sections.push(Section { start, title: "{file}:{number + 1} {heading}" })
@@ -176,10 +177,14 @@ fn reason(problem: Str, usage: Usage, entry: Entry, is_familiar: Bool) -> Text? 
   }
 }
 
-// The drafts are named 0.md, 1.md and so on.
-pub fn of(drafts: [Text], familiar_list: Str, level: Int) -> Text {
+// The drafts are named 0.md, 1.md and so on, or .txt if their numbers are in `plain`.
+pub fn of(drafts: [Text], familiar_list: Str, level: Int, plain: [Int] = []) -> Text {
   var sections = List<Section>()
-  for number, text in drafts { sections.append(sections_of("{number}.md", text, level)) }
+  for number, text in drafts {
+    file = if plain.has(number) { "{number}.txt" } else { "{number}.md" }
+    sections.append(sections_of(file, text, level))
+  }
+
   familiar = plain_scan.uses_in(familiar_list).map(use => unicode.nfc(use.name))
   found = entries_of(sections)
   entries = found.filter((_, entry) => entry.usage.is_in_prose or entry.meanings.size > 0)

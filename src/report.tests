@@ -117,9 +117,15 @@ test "quotes are exact, meanings stay apart, and a familiar acronym is never und
   expect report.has_passed == (not is_flagged and senses.size <= 1)
 }
 
-fn expect_plain_report(drafts: [Text], familiar_list: Str, level: Int, core_of: [Int]) {
-  expect folders.read(drafts, level, core_of).check(familiar_list).text
-    == plain_report.of(drafts, familiar_list, level)
+fn expect_plain_report(
+  drafts: [Text],
+  familiar_list: Str,
+  level: Int,
+  core_of: [Int],
+  plain: [Int] = [],
+) {
+  expect folders.read(drafts, level, core_of, plain).check(familiar_list).text
+    == plain_report.of(drafts, familiar_list, level, plain)
 }
 
 const sample_drafts = embed "../sample/drafts/"
@@ -133,5 +139,6 @@ test "generated drafts get the plain version's report" (size: u8, familiar: Bool
   drafts = List.filled_by(1 + Sim.below(6), _ => samples.any_draft(Sim.below(Int(size) / 2 + 1)))
   trace(drafts)
   core_of = drafts.map(_ => Sim.below(3))
-  expect_plain_report(drafts, if familiar { "AB ÉB" } else { "" }, Sim.below(3), core_of)
+  plain = List.filled_by(Sim.below(3), _ => Sim.below(6))
+  expect_plain_report(drafts, if familiar { "AB ÉB" } else { "" }, Sim.below(3), core_of, plain)
 }

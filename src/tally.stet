@@ -60,7 +60,7 @@ pub fn Tally.into_share(take self) -> Share {
   Share { vocabulary: known, batches: finished }
 }
 
-pub simd fn Tally.add_draft(edit self, draft: Draft, index: Index, level: layout.HeadingLevel) {
+pub simd fn Tally.add_draft(edit self, draft: Draft, index: Index, format: layout.Format) {
   candidates = @vocabulary.names.candidates_in(index)
   @counter.make_room(@vocabulary.names.numbers.size)
   for candidate in candidates {
@@ -70,7 +70,7 @@ pub simd fn Tally.add_draft(edit self, draft: Draft, index: Index, level: layout
     }
   }
 
-  parts = layout.of(index, level)
+  parts = layout.of(index, format)
   for part in parts.sections { @add_section(draft, index, candidates, part) }
 
   for title in parts.capital_titles {
