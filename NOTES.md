@@ -57,6 +57,7 @@
   keeps stays undefined, so "real-time PCR (RT-PCR)" defines only RT.
 - A Markdown heading is a line whose first visible word is one to six `#` marks, outside fenced code,
   which may start on a list item's first line. A heading is read as part of its section.
+- Only Markdown has fenced code, so a line of tildes or backticks hides nothing in a .txt draft.
 - Two definitions mean the same only if they have the same words, apart from case, punctuation, `&`
   for "and", and one word's regular plural. More plurals may differ if the drafts also have each
   wording in between. A singular and its plural are both quoted.

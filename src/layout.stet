@@ -38,7 +38,7 @@ pub fn of(index: Index, format: Format) -> Layout {
       continue
     }
 
-    fence = opening_fence(without_list_markers(line))
+    if format is :markdown(_) { fence = opening_fence(without_list_markers(line)) }
     heading = heading_of(line)
     if heading is some(found) and format is :markdown(level) and found.level <= level {
       sections[sections.size - 1].span.end = span.start
