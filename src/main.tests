@@ -401,3 +401,35 @@ test "tildes in plain text hide no title, and an exported document is skipped" w
     expect run_command("drafts") == CommandResult { stdout, stderr }
   })
 }
+
+test "an underlined heading starts a section" with scenarios {
+  draft = """
+    Summary
+    =======
+    We use polymerase chain reaction (PCR).
+
+    Detail
+    ------
+    PCR is fast.
+
+    Plan
+    ====
+    We run PCR, and then PCR again.
+
+    """
+  stdout = """
+    GLOSSARY
+      PCR: 4 uses, first at all.md:3:35
+          "polymerase chain reaction" at all.md:3:35
+
+    SECTION all.md:1 Summary
+      no problems
+
+    SECTION all.md:9 Plan
+      undefined    PCR: 2 uses, first at all.md:11:8; another section defines it, at all.md:3:35
+
+    1 acronym in 2 sections: 1 undefined, 0 used early, 0 conflicting, 0 single-use
+
+    """
+  expect_failed_check("all.md", draft, stdout)
+}
