@@ -60,3 +60,24 @@ test "a long form only wraps within its paragraph, even if it was seen before" {
   text = folders.read(["{earlier}# Next\n\n{lines.first}{phrase}."]).check("").text
   expect text.contains(" 0 undefined") == lines.is_wrapped
 }
+
+test "no definition runs into or out of an underlined heading, even if it was seen before" {
+  (first, second) = each(
+    ("alpha", "beta (AB)"),
+    ("alpha beta", "(AB)"),
+    ("alpha beta (", "AB)"),
+    ("AB", "(alpha beta)"),
+    ("AB (alpha", "beta)"),
+  )
+  earlier = each("", "Our {first}\n{second}.\n")
+  (lines, is_defined) = each(
+    ("{first}\n{second}\n---", false),
+    ("{first}\n---\n{second}", false),
+    ("{first}\n{second}\nText\n---", true),
+    ("Text\n---\n{first}\n{second}", true),
+    ("Text\n{first} {second}\n---", true),
+    ("```\n{first}\n{second}\n---", true),
+  )
+  text = folders.read(["{earlier}# Next\n\n{lines}"], each(1, 2)).check("").text
+  expect text.contains(" 0 undefined") == is_defined
+}

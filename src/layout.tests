@@ -107,6 +107,71 @@ test "each heading outside code starts a section, and nothing else does" (blocks
   expect headings_in(text) == expected
 }
 
+// What stands over an underline, and the heading that it then is.
+table Above  | text: Str              | heading: Str? {
+  prose      | "Plan"                 | "Plan"
+  lower_case | "the plan"             | "the plan"
+  one_letter | "A"                    | "A"
+  padded     | "  Our plan \t"        | "Our plan"
+  wide       | "计划"                 | "计划"
+  emphasis   | "**2. Plan**"          | "**2. Plan**"
+  number     | "2.1 Plan"             | "2.1 Plan"
+  hash       | "#1 priority"          | "#1 priority"
+  second     | "We study soil.\nPlan" | "Plan"
+  after_code | "```\n```\nPlan"       | "Plan"
+  blank      | "Plan\n "              | none
+  unseen     | "Plan\n\u{a0}"         | none
+  bullet     | "- Plan"               | none
+  dot        | "•Plan"                | none
+  numbered   | " 2)\tPlan"            | none
+  empty_item | "2. "                  | none
+  row        | "| Plan |"             | none
+  rule       | "\n---"                | none
+  opening    | "```"                  | none
+  in_code    | "~~~\nPlan"            | none
+  closing    | "```\n```"             | none
+}
+
+table Below  | text: Str      | level: Int? {
+  equals     | "==="          | 1
+  dashes     | "---"          | 2
+  padded     | "     ====== " | 1
+  tabs       | "\t-----\t"    | 2
+  two_equals | "=="           | none
+  two_dashes | "--"           | none
+  mixed      | "===-"         | none
+  spaced     | "--- ---"      | none
+  with_text  | "=== x"        | none
+  stars      | "***"          | none
+  apart      | "\n==="        | none
+}
+
+test "just a line of text with an underline is a heading, and its section starts there" {
+  (above, below) = (each(Above.all), each(Below.all))
+  for line_end in ["\n", "\r\n"] {
+    start = "Intro\n\n{above.text}".replace("\n", line_end)
+    for rest in ["", "\nText"] {
+      index = Index(start + "\n{below.text}{rest}".replace("\n", line_end))
+      for level in 0..=3 {
+        sections = of(index, :markdown(level)).sections[1..]
+        is_heading = above.heading is not none and below.level is some(own) and own <= level
+        expect sections.map(section => (section.heading, section.span.start))
+          == if is_heading { [(above.heading, (try start.find_last('\n')) + 1)] } else { [] }
+      }
+    }
+  }
+}
+
+expect headings_in("Aims\n===\n---\n===\nPlan\n---\nText", 2) == "Aims|Plan"
+expect headings_in("# Aims\n---\n## First\n===") == "Aims"
+
+test "an underlined heading in capitals is one title, at any level, and only in Markdown" {
+  (line, level) = ("AIMS\n{each("===", "---")}", each(0..=2))
+  expect titles_in("{each("", "Text\n", "Text\n\n")}{line}", :markdown(level)) == "AIMS"
+  expect titles_in("2. {line}", :markdown(level)) == ""
+  expect titles_in("Text\n{line}", :plain_text) == ""
+}
+
 table Markup | text: Str {
   tildes     | "~~~~~~~"
   backticks  | "```"

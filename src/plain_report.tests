@@ -17,12 +17,19 @@ fn is_list_marker(word: Str) -> Bool {
   number.to_u64() is not none
 }
 
-// Returns a draft's sections, with no usages yet, and the numbers of its lines that are titles.
-fn outline_of(file: Str, text: Str, level: Int) -> (List<Section>, Set<Int>) {
+fn is_underline(line: Str) -> Bool {
+  line.size >= 3 and (line == "=".repeat(line.size) or line == "-".repeat(line.size))
+}
+
+// The sections have no usages yet. `titles` has the numbers of lines, and `underlined` has where
+// each underlined heading starts.
+data Outline { sections: List<Section>, titles: Set<Int>, underlined: List<Int> }
+
+fn outline_of(file: Str, text: Str, level: Int) -> Outline {
   var sections: List<Section> = [Section { start: 0, title: "{file}:1" }], titles = Set<Int>()
-  var start = 0, fence = "", follows_blank = true
-  is_markdown = file.ends_with(".md")
-  for number, whole_line in text.split('\n').list() {
+  var start = 0, fence = "", follows_blank = true, underlined = List<Int>()
+  (is_markdown, lines) = (file.ends_with(".md"), text.split('\n').list())
+  for number, whole_line in lines {
     line = whole_line.trim()
     var seen = line
     while seen.char_list().first() is some(char) and "{char}".is_blank() {
@@ -30,7 +37,7 @@ fn outline_of(file: Str, text: Str, level: Int) -> (List<Section>, Set<Int>) {
     }
 
     hashes = seen.skip(0, "#")
-    is_heading = 1 <= hashes <= 6 and seen.get(hashes) is none | some(' ' | '\t')
+    has_hashes = 1 <= hashes <= 6 and seen.get(hashes) is none | some(' ' | '\t')
     if fence != "" {
       if line.starts_with(fence) and line.bytes.all(byte => byte == fence[0]) { fence = "" }
     } else {
@@ -38,15 +45,26 @@ fn outline_of(file: Str, text: Str, level: Int) -> (List<Section>, Set<Int>) {
       item = words[words.find_where(word => not is_list_marker(word)) else words.size..].join(" ")
       marks = max(item.skip(0, "`"), item.skip(0, "~"))
       if is_markdown and marks >= 3 and not item[marks..].has(item[0]) { fence = item[..marks] }
-      if is_markdown and is_heading and hashes <= level {
+      is_item = line.starts_with("|")
+        or line.starts_with("•")
+        or (words.size > 0
+          and is_list_marker(words[0])
+          and whole_line.trim_suffix("\r").trim_start() != words[0])
+
+      below = (lines.get(number + 1) else "").trim()
+      is_text = not (line.is_blank() or is_item or has_hashes or fence != "" or is_underline(line))
+      is_underlined = is_markdown and is_text and is_underline(below)
+      if is_underlined { underlined.push(start) }
+
+      is_heading = has_hashes or is_underlined
+      own_level = if has_hashes { hashes } else if below.has('=') { 1 } else { 2 }
+      if is_markdown and is_heading and own_level <= level {
         if text[..start].is_blank() { sections.clear() }
-        heading = printf.replace_control_chars(seen[hashes..].trim())
+        heading =
+          printf.replace_control_chars(if has_hashes { seen[hashes..].trim() } else { line })
         sections.push(Section { start, title: "{file}:{number + 1} {heading}" })
       }
 
-      is_item = line.starts_with("|")
-        or line.starts_with("•")
-        or (words.size > 1 and is_list_marker(words[0]))
       kinds = line.char_list().map(char => unicode.category(char).label)
       is_in_capitals = kinds.has("Lu") and not ["Ll", "Lt", "Lm", "Lo"].any(kind => kinds.has(kind))
       if is_in_capitals and (is_heading or (follows_blank and not is_item)) {
@@ -58,7 +76,7 @@ fn outline_of(file: Str, text: Str, level: Int) -> (List<Section>, Set<Int>) {
     start += whole_line.size + 1
   }
 
-  (sections, titles)
+  Outline { sections, titles, underlined }
 }
 
 // Returns the quote of each definition in `start..end`, by where its acronym is.
@@ -82,7 +100,7 @@ pub fn quotes_in(text: Str, start: Int, end: Int) -> Map<Int, Span> {
 }
 
 fn sections_of(file: Str, text: Str, level: Int) -> List<Section> {
-  (outline, titles) = outline_of(file, text, level)
+  Outline { sections: outline, titles, underlined } = outline_of(file, text, level)
   uses = plain_scan.uses_in(text)
   List.filled_by(outline.size, number => {
     var section = outline[number]
@@ -94,6 +112,9 @@ fn sections_of(file: Str, text: Str, level: Int) -> List<Section> {
       usage.count += 1
       if not titles.has(use.line) { usage.is_in_prose = true }
       if quotes.get(use.at) is some(span) {
+        (from, to) = (min(use.at, span.start), max(use.at + 1, span.end))
+        if underlined.any(heading => from < heading < to) { continue }
+
         quote = text[span.start..span.end]
         wording = meanings.wording_of(Index(quote), Span { start: 0, end: quote.size })
         usage.given.push(Definition { quote, wording, place })
