@@ -14,9 +14,8 @@
   So are "AIDS research" and "aid research". The alternative is to call every plural a conflict.
 - **Does a capital and a full stop end a sentence?** Taken as no, for "U.S. Geological Survey". So
   "See Appendix C. Tomography (CT)" defines CT as "C. Tomography".
-- **Should an underlined heading start a section, or a lone CR end a draft's line?** Taken as no. Such
-  a draft is one section, so it passes if only its first part explains an acronym, which bends
-  rule 5. The alternative is to read those too, or to refuse the draft.
+- **Should a lone CR end a draft's line?** Taken as no. Such a draft is one section, so it passes if
+  only its first part explains an acronym, which bends rule 5. The alternative is to refuse the draft.
 - **Is an undefined IV or VI a numeral?** Taken as yes, so "We give IV fluids" passes, and the report
   doesn't mention IV. The alternative is to check numerals unless they're on the familiar list.
 - **Should Markdown be read as a reviewer sees it?** Taken as no, since counts have to match a plain
@@ -57,6 +56,10 @@
   keeps stays undefined, so "real-time PCR (RT-PCR)" defines only RT.
 - A Markdown heading is a line whose first visible word is one to six `#` marks, outside fenced code,
   which may start on a list item's first line. A heading is read as part of its section.
+- In Markdown, outside fenced code, a line of text is also a heading if the next line is just three or
+  more `=` (level 1) or `-` (level 2), with any spaces around them. A list item, a table row, a `#`
+  heading or another underline isn't changed by one. Only that one line is the heading, so no
+  definition runs into it from the line above, or out of it.
 - Only Markdown has fenced code, so a line of tildes or backticks hides nothing in a .txt draft.
 - Two definitions mean the same only if they have the same words, apart from case, punctuation, `&`
   for "and", and one word's regular plural. More plurals may differ if the drafts also have each

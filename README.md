@@ -39,8 +39,9 @@ That prints:
   stops the check until a draft of the same name is beside it, as plan.txt would be for plan.docx.
   Skipped files are named on standard error.
   A link that leads out of the folder stops the check, so copy what it leads to in its place.
-- **Sections.** Each draft is a section, and a Markdown `#` heading starts another.
-  `--heading-level 2` also splits at `##`, and `--heading-level 0` only by file.
+- **Sections.** Each draft is a section, and a Markdown heading with one `#`, or underlined with
+  `===`, starts another. `--heading-level 2` also splits at `##` and at lines underlined with `---`,
+  and `--heading-level 0` only by file.
 - **An acronym** is a word with at least two capitals, and no more lower-case letters than capitals,
   such as NSF, mRNA, PhD or R&D. A plural, such as PIs, is a use of its singular.
 - **A definition** is written as "National Institutes of Health (NIH)" or "NIH (National Institutes

@@ -1,6 +1,7 @@
 // Finds a section's definitions, and matches letters only for those that it hasn't seen before.
 import ./definitions { Definition }
 import ./index { Index, Span }
+import ./layout { Layout }
 import ./listing { Draft }
 import ./memory { Phrases }
 import ./names { Candidate }
@@ -52,6 +53,7 @@ pub simd fn Finder.search(
   draft: Draft,
   index: Index,
   candidates: [Candidate],
+  parts: Layout,
   section: Span,
   parentheses: [Size],
 ) {
@@ -68,10 +70,11 @@ pub simd fn Finder.search(
       next: candidates.get(count),
     }
 
-    if @recall(index, opening) is some(found) {
+    is_clear = not parts.has_barrier(Span { start: before.start, end: inside.end })
+    if is_clear and @recall(index, opening) is some(found) {
       @found.push(found)
     } else if opening.may_define(index) {
-      @match_letters(edit known, draft, index, opening)
+      @match_letters(edit known, draft, index, parts, opening)
     }
   })
 }
@@ -106,6 +109,7 @@ fn Finder.match_letters(
   edit known: Vocabulary,
   draft: Draft,
   index: Index,
+  parts: Layout,
   opening: Opening,
 ) {
   proved require @agrees_with(known)
@@ -114,6 +118,9 @@ fn Finder.match_letters(
   Opening { before, inside, .. } = opening
   matched = definitions.around_parenthesis(index, before, inside)
   for Definition { name, at, quote, is_settled } in matched {
+    extent = Span { start: min(at, quote.start), end: max(at + name.size, quote.end) }
+    if parts.has_barrier(extent) { continue }
+
     acronym = known.number_of(name)
     wording =
       known.add_definition(acronym, index, quote, Place { draft, position: index.position_of(at) })

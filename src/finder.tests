@@ -69,7 +69,9 @@ test "no definition runs into or out of an underlined heading, even if it was se
     ("AB", "(alpha beta)"),
     ("AB (alpha", "beta)"),
   )
-  earlier = each("", "Our {first}\n{second}.\n")
+
+  // Either keeps AB from being only a word of a title.
+  earlier = each("Our amino base (AB).\n", "Our {first}\n{second}.\n")
   (lines, is_defined) = each(
     ("{first}\n{second}\n---", false),
     ("{first}\n---\n{second}", false),

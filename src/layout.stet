@@ -2,7 +2,7 @@
 import unicode
 import ./index { Index, Span }
 
-// Markdown headings with up to this many #s start sections. At 0, none does.
+// Markdown headings of up to this level start sections. At 0, none does.
 pub type HeadingLevel = Int where 0 <= it <= 6
 
 // Plain text is one section, since a line such as "# of participants" isn't a heading there.
@@ -16,16 +16,30 @@ pub data Layout {
 
   // Lines such as "SPECIFIC AIMS", whose words look like acronyms.
   capital_titles: List<Span>,
+
+  // The line breaks on both sides of each underlined heading's text.
+  heading_breaks: List<Span>,
+}
+
+// Whether a span has anything in it that a definition can't.
+pub inline fn Layout.has_barrier(self, span: Span) -> Bool { overlaps(span, @heading_breaks) }
+
+// The others have to be in order, and apart.
+inline fn overlaps(span: Span, others: [Span]) -> Bool {
+  next = others.get(others.partition_point(other => other.end <= span.start))
+  next is some(other) and other.start < span.end
 }
 
 pub fn of(index: Index, format: Format) -> Layout {
   text = index.text
   whole = Span { start: 0, end: text.size }
   var sections: List<Section> = [Section { heading: none, span: whole }]
-  var capital_titles = List<Span>(), fence: [u8]? = none, follows_blank = true
+  var capital_titles = List<Span>(), heading_breaks = List<Span>()
+  var fence: [u8]? = none, follows_blank = true
   for number, start in index.line_starts {
-    end = (index.line_starts.get(number + 1) else text.size + 1) - 1
-    if start == end or is_prose(text[start..end]) {
+    end = end_of_line(index, number)
+    underline = if format is :markdown(_) { underline_below(index, number) } else { none }
+    if start == end or (is_prose(text[start..end]) and underline is none) {
       follows_blank = start == end
       continue
     }
@@ -39,7 +53,13 @@ pub fn of(index: Index, format: Format) -> Layout {
     }
 
     if format is :markdown(_) { fence = opening_fence(without_list_markers(line)) }
-    heading = heading_of(line)
+    var heading = heading_of(line)
+    if underline is some(level) and heading is none and fence is none and is_text(index, span) {
+      heading = Heading { level, title: line }
+      if start > 0 { heading_breaks.push(Span { start: start - 1, end: start }) }
+      heading_breaks.push(Span { start: end, end: end + 1 })
+    }
+
     if heading is some(found) and format is :markdown(level) and found.level <= level {
       sections[sections.size - 1].span.end = span.start
       title = found.title.utf8() else panic("only ASCII was cut from its line")
@@ -52,7 +72,11 @@ pub fn of(index: Index, format: Format) -> Layout {
 
   if sections.size > 1 and index.text_of(sections[0].span).is_blank() { _ = sections.remove(0) }
 
-  Layout { sections, capital_titles }
+  Layout { sections, capital_titles, heading_breaks }
+}
+
+inline fn end_of_line(index: Index, number: Size) -> Size {
+  (index.line_starts.get(number + 1) else index.text.size + 1) - 1
 }
 
 // Whether a position is on a line that starts as a heading does, at any level.
@@ -62,7 +86,7 @@ pub fn is_in_heading(index: Index, at: Size) -> Bool {
   not is_prose(line) and heading_of(line) is not none
 }
 
-// Most lines show by their first two bytes that they're no heading, fence or title.
+// Most lines show by their first two bytes that they're no # heading, underline, fence or title.
 inline fn is_prose(line: [u8]) -> Bool {
   line.size >= 2 and (line[0].is_letter() & ((line[0] >= 'a') | (line[1] is 'a'..='z')))
 }
@@ -77,6 +101,31 @@ fn heading_of(line: [u8]) -> Heading? {
   if end - start > 6 or line.get(end) is not (none | some(' ' | '\t')) { return none }
   indent = line[..start].utf8() else panic("a line is cut between characters")
   if indent.is_blank() { Heading { level: end - start, title: line[end..].trim() } } else { none }
+}
+
+inline fn underline_below(index: Index, number: Size) -> Int? {
+  start = try index.line_starts.get(number + 1)
+  underline_level(index.text[start..end_of_line(index, number + 1)])
+}
+
+// Returns the level of the heading that a line of = or - marks would make.
+inline fn underline_level(line: [u8]) -> Int? {
+  if is_prose(line) { return none }
+  marks = line.trim()
+  if marks.size < 3 { return none }
+  if marks.skip(0, "=") == marks.size {
+    1
+  } else if marks.skip(0, "-") == marks.size {
+    2
+  } else {
+    none
+  }
+}
+
+// Whether a line has text that an underline would make a heading of.
+fn is_text(index: Index, span: Span) -> Bool {
+  line = index.text_of(span)
+  not line.is_blank() and not is_row_or_item(line.trim_start()) and underline_level(line) is none
 }
 
 // Returns the run of backticks or tildes that opens a block of code, in which # starts no heading.

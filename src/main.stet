@@ -12,7 +12,7 @@ import ./review { Familiar }
 data Options {
   drafts: cli.File,                 // a folder of .md and .txt drafts, or one draft
   familiar: cli.File?,              // a list of acronyms that need no definition
-  heading_level: HeadingLevel = 1,  // start a section at Markdown headings with up to this many #s
+  heading_level: HeadingLevel = 1,  // start a section at Markdown headings of up to this level
 }
 
 Options is cli.Cli { drafts as "DRAFTS", familiar as "-f --familiar FILE" }

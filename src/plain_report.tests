@@ -22,7 +22,7 @@ fn is_underline(line: Str) -> Bool {
 }
 
 // The sections have no usages yet. `titles` has the numbers of lines, and `underlined` has where
-// each underlined heading starts.
+// each underlined heading and its underline start.
 data Outline { sections: List<Section>, titles: Set<Int>, underlined: List<Int> }
 
 fn outline_of(file: Str, text: Str, level: Int) -> Outline {
@@ -54,7 +54,7 @@ fn outline_of(file: Str, text: Str, level: Int) -> Outline {
       below = (lines.get(number + 1) else "").trim()
       is_text = not (line.is_blank() or is_item or has_hashes or fence != "" or is_underline(line))
       is_underlined = is_markdown and is_text and is_underline(below)
-      if is_underlined { underlined.push(start) }
+      if is_underlined { underlined.extend([start, start + whole_line.size + 1]) }
 
       is_heading = has_hashes or is_underlined
       own_level = if has_hashes { hashes } else if below.has('=') { 1 } else { 2 }
@@ -113,7 +113,7 @@ fn sections_of(file: Str, text: Str, level: Int) -> List<Section> {
       if not titles.has(use.line) { usage.is_in_prose = true }
       if quotes.get(use.at) is some(span) {
         (from, to) = (min(use.at, span.start), max(use.at + 1, span.end))
-        if underlined.any(heading => from < heading < to) { continue }
+        if underlined.any(line => from < line < to) { continue }
 
         quote = text[span.start..span.end]
         wording = meanings.wording_of(Index(quote), Span { start: 0, end: quote.size })

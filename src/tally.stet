@@ -4,7 +4,7 @@ import ./batches { Batch, LaterDefinition, Packed, Section, Usage }
 import ./counter { Counter, Met }
 import ./finder { Finder, Found }
 import ./index { Index, Span }
-import ./layout
+import ./layout { Layout }
 import ./listing { Draft }
 import ./names { Candidate }
 import ./vocabulary { Acronym, Place, Vocabulary }
@@ -71,7 +71,7 @@ pub simd fn Tally.add_draft(edit self, draft: Draft, index: Index, format: layou
   }
 
   parts = layout.of(index, format)
-  for part in parts.sections { @add_section(draft, index, candidates, part) }
+  for part in parts.sections { @add_section(draft, index, candidates, parts, part) }
 
   for title in parts.capital_titles {
     acronyms.each_use(index, title, (name, _) => {
@@ -107,6 +107,7 @@ simd fn Tally.add_section(
   draft: Draft,
   index: Index,
   candidates: [Candidate],
+  parts: Layout,
   part: layout.Section,
 ) {
   spec first = old @batch.usages.size
@@ -137,7 +138,7 @@ simd fn Tally.add_section(
   @counter.count_section(candidates[index.candidates_before(part.span.start)..], part.span.end)
   @add_usages(draft, index)
   in_section = within(part.span, index.parenthesis_list)
-  @finder.search(edit @vocabulary, draft, index, candidates, part.span, in_section)
+  @finder.search(edit @vocabulary, draft, index, candidates, parts, part.span, in_section)
   @add_definitions(index)
 
   line = index.position_of(part.span.start).line
