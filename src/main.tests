@@ -433,3 +433,27 @@ test "an underlined heading starts a section" with scenarios {
     """
   expect_failed_check("all.md", draft, stdout)
 }
+
+test "a definition in a comment doesn't count, but its use does" with scenarios {
+  draft = """
+    <!-- Old text:
+
+    polymerase chain reaction (PCR) -->
+    We use PCR on avian influenza (AI). AI spreads.
+    <!-- artificial intelligence (AI)
+
+    """
+  stdout = """
+    GLOSSARY
+      AI: 3 uses, first at aims.md:4:32
+          "avian influenza" at aims.md:4:32
+      PCR: 2 uses, first at aims.md:3:28, never defined
+
+    SECTION aims.md:1
+      undefined    PCR: 2 uses, first at aims.md:3:28
+
+    2 acronyms in 1 section: 1 undefined, 0 used early, 0 conflicting, 0 single-use
+
+    """
+  expect_failed_check("aims.md", draft, stdout)
+}
