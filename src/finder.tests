@@ -83,3 +83,51 @@ test "no definition runs into or out of an underlined heading, even if it was se
   text = folders.read(["{earlier}# Next\n\n{lines}"], each(1, 2)).check("").text
   expect text.contains(" 0 undefined") == is_defined
 }
+
+table Scrap | text: Str             | defines: Bool {
+  open      | "<!--"                | false
+  close     | ".-->"                | false
+  near_miss | "<!- -- > ->"         | false
+  heading   | "\n# Next\n"          | false
+  fence     | "\n```\n"             | false
+  blank     | "\n\n"                | false
+  use       | " an AB."             | false
+  leading   | " alpha beta (AB)."   | true
+  following | " AB (alpha beta)."   | true
+  other     | " amino base (AB; x)" | true
+}
+
+test "a section is only explained by what a reviewer can see, and comments change no count" (
+  scraps: List<Scrap>,
+  is_markdown: Bool,
+) {
+  // The same draft, with each hidden definition's parentheses changed so that it defines nothing.
+  var draft = "", seen = "", is_hidden = false
+  for scrap in scraps {
+    is_hidden = is_markdown and (scrap is :open or (is_hidden and scrap is not :close))
+    draft.add(scrap.text)
+    seen.add(if is_hidden and scrap.defines { scrap.text.replace("(", "[") } else { scrap.text })
+  }
+
+  plain: List<Int> = if is_markdown { [] } else { [0] }
+  expect folders.read([draft], plain: plain).check("")
+    == folders.read([seen.replace("<!--", "<?--")], plain: plain).check("")
+}
+
+test "a definition doesn't count if either half is in a comment, even if it was seen before" {
+  (phrase, is_defined) = each(
+    ("<!-- alpha beta ( --> AB)", false),
+    ("<!-- AB ( --> alpha beta)", false),
+    ("alpha beta (<!-- AB; -->)", false),
+    ("AB (<!-- alpha beta; -->)", false),
+    ("<!--> alpha beta (AB) -->", false),
+    ("<!---> alpha beta (AB) -->", false),
+    ("<!---->alpha beta (AB)<!--", true),
+    ("<!-- <!-- -->AB (alpha beta)-->", true),
+    ("alpha beta (AB; <!-- (see) --> below)", true),
+    ("AB (alpha beta; <!-- see --> below)", true),
+  )
+  earlier = each("", "Our alpha beta (AB), or AB (alpha beta).")
+  text = folders.read([earlier, "Our {phrase}"]).check("").text
+  expect text.contains(" 0 undefined") == is_defined
+}

@@ -99,9 +99,24 @@ pub fn quotes_in(text: Str, start: Int, end: Int) -> Map<Int, Span> {
   quotes
 }
 
+// Returns whether each byte of a Markdown draft is in a comment.
+fn hidden_bytes(text: [u8]) -> List<Bool> {
+  var opened: Int? = none, hidden = List<Bool>()
+  for at in 0..text.size {
+    if opened is none and text[at..].starts_with("<!--") { opened = at }
+    hidden.push(opened is not none)
+    if opened is some(start) and at >= start + 6 and text[..at + 1].ends_with("-->") {
+      opened = none
+    }
+  }
+
+  hidden
+}
+
 fn sections_of(file: Str, text: Str, level: Int) -> List<Section> {
   Outline { sections: outline, titles, underlined } = outline_of(file, text, level)
   uses = plain_scan.uses_in(text)
+  hidden = hidden_bytes(text)
   List.filled_by(outline.size, number => {
     var section = outline[number]
     end = outline.get(number + 1)?.start else text.size
@@ -114,6 +129,7 @@ fn sections_of(file: Str, text: Str, level: Int) -> List<Section> {
       if quotes.get(use.at) is some(span) {
         (from, to) = (min(use.at, span.start), max(use.at + 1, span.end))
         if underlined.any(line => from < line < to) { continue }
+        if file.ends_with(".md") and hidden[from..to].has(true) { continue }
 
         quote = text[span.start..span.end]
         wording = meanings.wording_of(Index(quote), Span { start: 0, end: quote.size })

@@ -79,6 +79,9 @@ const joints: [Str] = [
   "\n# ",
   "\n# AIMS\n",
   "\n  ## ",
+  "<!--",
+  "-->",
+  " --> ",
   "\n===\n",
   "\n --- \r\n",
   "\nAIMS\n---\n",
