@@ -19,9 +19,8 @@
 - **Is an undefined IV or VI a numeral?** Taken as yes, so "We give IV fluids" passes, and the report
   doesn't mention IV. The alternative is to check numerals unless they're on the familiar list.
 - **Should Markdown be read as a reviewer sees it?** Taken as no, since counts have to match a plain
-  scan. So a definition in a `<!-- comment -->` counts, which bends rule 5, and capitals in a link's
-  address or an embedded picture are flagged. A long form isn't recognized if it's the text of a link,
-  wraps in a `>` quotation or has a soft hyphen.
+  scan. So capitals in a link's address or an embedded picture are flagged. A long form isn't
+  recognized if it's the text of a link, wraps in a `>` quotation or has a soft hyphen.
 - **Are MScs and OSes uses of MSc and OS?** Taken as no, so the familiar list needs both forms. Nor is
   ÉTS one acronym if the drafts store its É in two ways, so a conflict between those is missed.
 
@@ -60,6 +59,8 @@
   more `=` (level 1) or `-` (level 2), with any spaces around them. A list item, a table row, a `#`
   heading or another underline isn't changed by one. Only that one line is the heading, so no
   definition runs into it from the line above, or out of it.
+- In Markdown, nothing from `<!--` to the next `-->` after it, or else to the draft's end, is a
+  definition or half of one, even in code. Uses and headings there still count.
 - Only Markdown has fenced code, so a line of tildes or backticks hides nothing in a .txt draft.
 - Two definitions mean the same only if they have the same words, apart from case, punctuation, `&`
   for "and", and one word's regular plural. More plurals may differ if the drafts also have each

@@ -46,7 +46,8 @@ That prints:
   such as NSF, mRNA, PhD or R&D. A plural, such as PIs, is a use of its singular.
 - **A definition** is written as "National Institutes of Health (NIH)" or "NIH (National Institutes
   of Health)". It's quoted byte for byte, with any line break. Positions are the acronym's, as
-  file:line:column, and the acronym beside a definition counts as a use.
+  file:line:column, and the acronym beside a definition counts as a use. One in a Markdown
+  `<!-- comment -->` explains nothing, but the acronyms there are still counted.
 - **The familiar list** is a text file of acronyms that need no definition. `#` starts a comment.
 - **It exits** with 0 if the worst problem is a single use, 1 if an acronym is undefined, used early
   or conflicting, 2 for a wrong option or unreadable input, and 3 if the report couldn't be written.

@@ -1,4 +1,4 @@
-// Finds a draft's sections, and its titles that are written in capitals.
+// Finds a draft's sections, its comments, and its titles that are written in capitals.
 import unicode
 import ./index { Index, Span }
 
@@ -19,10 +19,14 @@ pub data Layout {
 
   // The line breaks on both sides of each underlined heading's text.
   heading_breaks: List<Span>,
+
+  comments: List<Span>,
 }
 
 // Whether a span has anything in it that a definition can't.
-pub inline fn Layout.has_barrier(self, span: Span) -> Bool { overlaps(span, @heading_breaks) }
+pub inline fn Layout.has_barrier(self, span: Span) -> Bool {
+  overlaps(span, @heading_breaks) or overlaps(span, @comments)
+}
 
 // The others have to be in order, and apart.
 inline fn overlaps(span: Span, others: [Span]) -> Bool {
@@ -72,7 +76,25 @@ pub fn of(index: Index, format: Format) -> Layout {
 
   if sections.size > 1 and index.text_of(sections[0].span).is_blank() { _ = sections.remove(0) }
 
-  Layout { sections, capital_titles, heading_breaks }
+  comments = if format is :markdown(_) { comments_in(text) } else { List<Span>() }
+  Layout { sections, capital_titles, heading_breaks, comments }
+}
+
+const comment_start = "<!--"
+const comment_end = "-->"
+
+// A comment that's never closed goes on to the end of the draft.
+fn comments_in(text: [u8]) -> List<Span> {
+  var comments = List<Span>(), at: Size = 0
+  while text[at..].find_bytes(comment_start) is some(distance) {
+    start = at + distance
+    inside = start + comment_start.size
+    size = text[inside..].find_bytes(comment_end)
+    at = if size is some(found) { inside + found + comment_end.size } else { text.size }
+    comments.push(Span { start, end: at })
+  }
+
+  comments
 }
 
 inline fn end_of_line(index: Index, number: Size) -> Size {
