@@ -457,3 +457,32 @@ test "a definition in a comment doesn't count, but its use does" with scenarios 
     """
   expect_failed_check("aims.md", draft, stdout)
 }
+
+test "a news agency isn't a new agency, but regions of interest are a region's plural"
+    with scenarios {
+  draft = """
+    A news agency (NA) and a new agency (NA).
+    One region of interest (ROI), two regions of interest (ROIs).
+    One odds ratio (OR), two odds ratios (OR).
+
+    """
+  stdout = """
+    GLOSSARY
+      NA: 2 uses, first at aims.md:1:16, 2 conflicting meanings
+          1. "news agency" at aims.md:1:16
+          2. "new agency" at aims.md:1:38
+      OR: 2 uses, first at aims.md:3:17
+          "odds ratio" at aims.md:3:17
+          "odds ratios" at aims.md:3:39
+      ROI: 2 uses, first at aims.md:2:25
+          "region of interest" at aims.md:2:25
+          "regions of interest" at aims.md:2:56
+
+    SECTION aims.md:1
+      conflicting  NA: 2 uses, first at aims.md:1:16; of its 2 meanings, this section gives no. 1 and 2
+
+    3 acronyms in 1 section: 0 undefined, 0 used early, 1 conflicting, 0 single-use
+
+    """
+  expect_failed_check("aims.md", draft, stdout)
+}
