@@ -15,26 +15,36 @@ pub fn wording_of(index: Index, quote: Span) -> Text {
   if wording.is_ascii() { wording.lower_ascii() } else { unicode.fold_simple(unicode.nfc(wording)) }
 }
 
-// Whether one wording becomes the other if none or more of its words lose a plural ending.
+// Whether two wordings are the same, or the first is the plural of the second.
 pub spec fn reduces_to(wording: [u8], singular: [u8]) -> Bool {
   opaque
 
-  any steps: Steps { steps.lead(wording, singular) }
+  wording == singular or is_plural_of(wording, singular)
 }
 
-spec data Steps { wordings: List<List<u8>> }
-
-spec fn Steps.lead(self, first: [u8], last: [u8]) -> Bool {
-  @wordings.size > 0
-    and @wordings[0] == first
-    and @wordings[@wordings.size - 1] == last
-    and every k in 1..@wordings.size { has_one_plural_more(@wordings[k - 1], @wordings[k]) }
-}
-
-spec fn has_one_plural_more(wording: [u8], other: [u8]) -> Bool {
+spec fn is_plural_of(wording: [u8], other: [u8]) -> Bool {
   any end in 0..=wording.size {
-    any ending in endings { differ_at(wording, other, end, ending.0, ending.1) }
+    is_end_of_head(wording, end)
+      and any ending in endings { differ_at(wording, other, end, ending.0, ending.1) }
   }
+}
+
+// A wording's head is the word just before its first "of", or its last word if there's no such
+// word.
+spec fn is_end_of_head(wording: [u8], end: Int) -> Bool {
+  if end == wording.size {
+    has_of_at(wording, 0) or every at in 0..end { not has_of_at(wording, at) }
+  } else {
+    has_of_at(wording, end + 1) and every at in 0..=end { not has_of_at(wording, at) }
+  }
+}
+
+spec fn has_of_at(wording: [u8], at: Int) -> Bool {
+  0 <= at <= wording.size - 2
+    and (at == 0 or wording[at - 1] == ' ')
+    and wording[at] == 'o'
+    and wording[at + 1] == 'f'
+    and (at + 2 == wording.size or wording[at + 2] == ' ')
 }
 
 // Whether the only difference is the ending of the word that ends at `end`.
@@ -53,11 +63,7 @@ pub fn meaning_of(wording: Str, known: Set<Text>) -> Text {
   claim result == wording or known.has(result)
 
   var meaning: Text = wording
-  spec var steps = Steps { wordings: [wording.bytes] }
   while singulars_of(meaning).first_where(singular => known.has(singular)) is some(singular) {
-    invariant steps.lead(wording, meaning) and (meaning == wording or known.has(meaning))
-
-    spec steps = Steps { wordings: steps.wordings + [singular.bytes] }
     meaning = singular
   }
 
@@ -77,11 +83,11 @@ const endings: [(Str, Str)] = [
 
 // Returns each way to make one word of a wording singular.
 fn singulars_of(wording: Str) -> List<Text> {
-  claim every other in result { has_one_plural_more(wording, other) }
+  claim every other in result { is_plural_of(wording, other) }
 
   var singulars = List<Text>(), start: Size = 0
   while start <= wording.size {
-    invariant every other in singulars { has_one_plural_more(wording, other) }
+    invariant every other in singulars { is_plural_of(wording, other) }
 
     end = start + wording.bytes[start..].find_or_end(' ')
     word = wording.bytes[start..end]

@@ -21,6 +21,44 @@ expect not are_same("body mass", "body mas")
 expect not are_same("health car", "health care")
 expect not are_same("net rates", "net rat")
 
+// A wording with two words that may be plural, and which of them is its head.
+table Frame  | text: Str            | is_first_head: Bool {
+  plain      | "1 2"                | false
+  before_of  | "1 of 2"             | true
+  longer     | "net 1 of net 2"     | true
+  second_of  | "1 of 2 of use"      | true
+  middle     | "1 2 of use"         | false
+  leading_of | "of 1 of 2"          | false
+  last_of    | "1 2 of"             | false
+  lookalikes | "1 off roof offer 2" | false
+  other_word | "1 for 2"            | false
+}
+
+test "only the plural of the head is ignored, whichever wordings lie between" (
+  frame: Frame,
+  plurals: List<(Bool, Bool)>,
+) {
+  wordings = plurals.map(((first, second)) => {
+    frame.text
+      .replace("1", if first { "news" } else { "new" })
+      .replace("2", if second { "agencies" } else { "agency" })
+  })
+
+  known = Set.of(wordings)
+  others = plurals.map(((first, second)) => if frame.is_first_head { second } else { first })
+  for a in 0..plurals.size {
+    for b in 0..a {
+      is_same = meaning_of(wordings[a], known) == meaning_of(wordings[b], known)
+      expect is_same == (others[a] == others[b])
+    }
+  }
+}
+
+test "a word that looks like both a plural and a singular doesn't tie two others together" {
+  known = Set.of(["army corpses", "army corps", "army corp"].map(wording => "{wording}"))
+  expect meaning_of("army corpses", known) != meaning_of("army corp", known)
+}
+
 // Words that are close in spelling. Those with the same `sense` may be merged, and no others.
 table Word | sense: Int {
   base     | 1
