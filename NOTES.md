@@ -9,9 +9,6 @@
   it from being undefined.
 - **May a link such as logo.png lead out of the folder?** Taken as no. The checker may not look
   there, so it can't tell a picture from a folder of drafts, and it exits with 2.
-- **Is a word that only looks like a plural another meaning?** Taken as no, since spelling can't tell.
-  So "news agency" and "new agency" are both quoted, but as one meaning, which bends rule 2.
-  So are "AIDS research" and "aid research". The alternative is to call every plural a conflict.
 - **Does a capital and a full stop end a sentence?** Taken as no, for "U.S. Geological Survey". So
   "See Appendix C. Tomography (CT)" defines CT as "C. Tomography".
 - **Should a lone CR end a draft's line?** Taken as no. Such a draft is one section, so it passes if
@@ -63,8 +60,9 @@
   definition or half of one, even in code. Uses and headings there still count.
 - Only Markdown has fenced code, so a line of tildes or backticks hides nothing in a .txt draft.
 - Two definitions mean the same only if they have the same words, apart from case, punctuation, `&`
-  for "and", and one word's regular plural. More plurals may differ if the drafts also have each
-  wording in between. A singular and its plural are both quoted.
+  for "and", and one word's regular plural. That word is the one just before the first "of", or the
+  last if there's no such word. No wording in between ties two others together. A singular and its
+  plural are both quoted.
 - A heading or a paragraph's first line whose letters are all capitals is a title, unless it's a
   list item or a table row. A word that's only found in titles, and is never defined, isn't checked.
 - A numbered item starts with digits, then `.` or `)`, then a space or a tab. So a bare "2. APPROACH"

@@ -87,8 +87,9 @@ cover the runs that don't panic.
   apart from the numerals.
 - **Quotes.** Each is a byte-for-byte copy of the span that was matched, stays with its own acronym,
   and is printed unchanged. A remembered phrase only gives back a wording that it was stored with.
-- **Meanings.** Every wording is put under a meaning. Two only share one if they become the same
-  when words lose the plural endings that src/meanings.stet lists.
+- **Meanings.** Every wording is put under a meaning. Two only share one if each is the same
+  singular, or is that with a plural ending from src/meanings.stet on one word: the one before the
+  first "of", or else the last.
 - **The report.** A core keeps each batch of drafts that it takes, and every batch that the cores
   hand in is printed, as is the glossary. Every finding is counted, and a line is written for it that
   starts with its problem and its acronym. That a batch's text keeps all its lines is only tested.

@@ -56,21 +56,16 @@ spec fn differ_at(wording: [u8], other: [u8], end: Int, plural: [u8], singular: 
 }
 
 // Returns the wording that stands for this one's meaning: its singular, if that's also `known`, and
-// otherwise itself. Only a plural ever follows another wording, and it follows just one, so "bases"
-// can't tie "base" to "basis".
+// otherwise itself. A plural follows just one wording, and by just one step, so "bases" can't tie
+// "base" to "basis", nor "corps" tie "corpses" to "corp".
 pub fn meaning_of(wording: Str, known: Set<Text>) -> Text {
   claim reduces_to(wording, result)
   claim result == wording or known.has(result)
 
-  var meaning: Text = wording
-  while singulars_of(meaning).first_where(singular => known.has(singular)) is some(singular) {
-    meaning = singular
-  }
-
-  meaning
+  singulars_of(wording).first_where(singular => known.has(singular)) else wording
 }
 
-// Each plural ending, with its singular. None leads back to an earlier word, so `meaning_of` ends.
+// Each plural ending, with its singular.
 const endings: [(Str, Str)] = [
   ("s", ""),
   ("ses", "s"),
@@ -81,25 +76,24 @@ const endings: [(Str, Str)] = [
   ("ses", "sis"),
 ]
 
-// Returns each way to make one word of a wording singular.
+// Returns each way to make a wording's head singular.
 fn singulars_of(wording: Str) -> List<Text> {
   claim every other in result { is_plural_of(wording, other) }
 
-  var singulars = List<Text>(), start: Size = 0
-  while start <= wording.size {
-    invariant every other in singulars { is_plural_of(wording, other) }
-
-    end = start + wording.bytes[start..].find_or_end(' ')
-    word = wording.bytes[start..end]
-    for (plural, singular) in endings {
-      if word.ends_with(plural) and not word.ends_with("ss") {
-        other = "{wording[..end - plural.size]}{singular}{wording[end..]}"
-        singulars.push(other)
-      }
+  end = end_of_head(wording)
+  var singulars = List<Text>()
+  for (plural, singular) in endings {
+    if wording[..end].ends_with(plural) and not wording[..end].ends_with("ss") {
+      singulars.push("{wording[..end - plural.size]}{singular}{wording[end..]}")
     }
-
-    start = end + 1
   }
 
   singulars
+}
+
+fn end_of_head(wording: Str) -> Size {
+  claim result <= wording.size and is_end_of_head(wording, result)
+
+  at = " {wording} ".find_bytes(" of ") else return wording.size
+  if at == 0 { wording.size } else { at - 1 }
 }
