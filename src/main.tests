@@ -486,3 +486,19 @@ test "a news agency isn't a new agency, but regions of interest are a region's p
     """
   expect_failed_check("aims.md", draft, stdout)
 }
+
+fn lone_cr(path: Str) -> CommandResult {
+  stderr = "acronyms: {path} has a CR with no LF, so save it with LF or CR LF line endings\n"
+  CommandResult { exit_code: 2, stderr }
+}
+
+test "a draft whose lines end in CR alone gives no report" with scenarios {
+  with_clean_draft(() => {
+    write_file("drafts/aims.md", "We study soil.\r\n")
+    write_file(
+      "drafts/mac.md",
+      "# Summary\rWe use polymerase chain reaction (PCR).\r# Plan\rWe run PCR.\r",
+    )
+    expect run_command("drafts") == lone_cr("drafts/mac.md")
+  })
+}
