@@ -21,6 +21,12 @@ pub fn ListFile.read(path: Path) -> ListFile {
 // PowerShell has added to a file.
 fn has_utf16(contents: [u8]) -> Bool { contents.has(0) }
 
+spec fn has_lf_after_each_cr(contents: [u8]) -> Bool {
+  every at, byte in contents {
+    if byte == '\r' { at + 1 < contents.size and contents[at + 1] == '\n' }
+  }
+}
+
 // Finds the drafts, names the files that it skips, and returns what each core found. Fails if any
 // draft can't be read.
 pub fn read_all(top: Path, list: ListFile?, level: HeadingLevel) -> (Listing, List<Share>) {
@@ -158,6 +164,11 @@ fn read_draft(
   // No part of a draft that's checked has the zeros of UTF-16.
   claim before Tally.add_draft(_, _, _, _) {
     any io.read(_, _) returned read { not read.has(0) }
+  }
+
+  // Each line of a draft that's checked ends in LF, so none runs into the next.
+  claim before Tally.add_draft(_, _, _, _) {
+    any io.read(_, _) returned read { has_lf_after_each_cr(read) }
   }
 
   var contents = io.read(path)

@@ -502,3 +502,17 @@ test "a draft whose lines end in CR alone gives no report" with scenarios {
     expect run_command("drafts") == lone_cr("drafts/mac.md")
   })
 }
+
+test "any lone CR in a draft stops the check, but none in the familiar list does" with scenarios {
+  (ending, is_lone) =
+    each(("\r", true), ("\r\r\n", true), ("\n\r", true), ("\r \n", true), ("\r\n\r\n", false))
+  path = each("drafts/plan.md", "drafts/z.md/plan.txt")
+  with_clean_draft(() => {
+    write_file("drafts/known.txt", "# methods\rDNA\r")
+    for text in [ending, "We read DNA.\r\n".repeat(9) + ending, "{ending}We read DNA.\n"] {
+      write_file(path, text)
+      result = run_command("drafts --familiar drafts/known.txt")
+      expect if is_lone { result == lone_cr(path) } else { result.exit_code == 0 }
+    }
+  })
+}
