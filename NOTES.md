@@ -11,8 +11,6 @@
   there, so it can't tell a picture from a folder of drafts, and it exits with 2.
 - **Does a capital and a full stop end a sentence?** Taken as no, for "U.S. Geological Survey". So
   "See Appendix C. Tomography (CT)" defines CT as "C. Tomography".
-- **Should a lone CR end a draft's line?** Taken as no. Such a draft is one section, so it passes if
-  only its first part explains an acronym, which bends rule 5. The alternative is to refuse the draft.
 - **Is an undefined IV or VI a numeral?** Taken as yes, so "We give IV fluids" passes, and the report
   doesn't mention IV. The alternative is to check numerals unless they're on the familiar list.
 - **Should Markdown be read as a reviewer sees it?** Taken as no, since counts have to match a plain
@@ -70,7 +68,8 @@
 - The Roman numerals II to XII aren't acronyms, unless a draft defines them with the numeral inside
   the parentheses. So "intravenous (IV)" defines IV, and "Aim II (Implementation)" defines nothing.
 - On the familiar list, an acronym isn't flagged as used early either. The list has to be UTF-8, as
-  a draft does. Its lines may end in a lone CR, but a draft's end only in LF or CR LF.
+  a draft does.
+- A draft with a CR that no LF follows stops the check. The familiar list's lines may end that way.
 - The familiar list covers an acronym whether its É is stored as one character or as E and an accent.
 - A draft or a list with a zero byte anywhere in it is taken for UTF-16, and can't be read.
 - Drafts are read in the order of their paths, which decides an acronym's first position. Hidden

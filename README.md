@@ -37,7 +37,7 @@ That prints:
 - **Drafts** are the UTF-8 `.md`, `.markdown` and `.txt` files in the folder and below it, or one
   file that you name. Export other formats to text first. A `.doc`, `.docx`, `.odt` or `.rtf` file
   stops the check until a draft of the same name is beside it, as plan.txt would be for plan.docx.
-  Skipped files are named on standard error.
+  Skipped files are named on standard error. A draft's lines have to end in LF or CR LF.
   A link that leads out of the folder stops the check, so copy what it leads to in its place.
 - **Sections.** Each draft is a section, and a Markdown heading with one `#`, or underlined with
   `===`, starts another. `--heading-level 2` also splits at `##` and at lines underlined with `---`,
@@ -98,7 +98,7 @@ cover the runs that don't panic.
 - **Unreadable input.** No report is printed unless reading succeeded. A core that couldn't read a
   draft says so, and reading fails if any core's result does. The quick listing never takes a folder
   that it couldn't list for a file. No draft or familiar list with a zero byte, as UTF-16 has, is
-  accepted.
+  accepted, and no draft with a CR that no LF follows.
 
 ### Checked as it runs
 The program panics unless acronyms are numbered in the order of their first use, every record is in

@@ -27,6 +27,19 @@ spec fn has_lf_after_each_cr(contents: [u8]) -> Bool {
   }
 }
 
+simd fn has_lone_cr(contents: [u8]) -> Bool {
+  claim result == not has_lf_after_each_cr(contents)
+
+  for at in 1..contents.size {
+    if (contents[at - 1] == '\r') & (contents[at] != '\n') { return true }
+  }
+
+  contents.last() == '\r'
+}
+
+// Why a draft can't be checked. Lines that end in a CR alone would be read as one.
+pub type DraftError = unreadable(io.Error) | lone_cr(path: Text)
+
 // Finds the drafts, names the files that it skips, and returns what each core found. Fails if any
 // draft can't be read.
 pub fn read_all(top: Path, list: ListFile?, level: HeadingLevel) -> (Listing, List<Share>) {
@@ -68,7 +81,7 @@ fn Dealer.take_batch(edit self) -> Size? {
 
 fn Dealer.stop(edit self) { @is_stopped = true }
 
-type Outcome = finished(Share) | failed(batch: Size, error: io.Error)
+type Outcome = finished(Share) | failed(batch: Size, error: DraftError)
 
 // `list` is the familiar list, if it may be among the drafts.
 fn read_listed(found: Listing, list: ListFile?, level: HeadingLevel) -> List<Share> {
@@ -98,7 +111,10 @@ fn read_share(found: Listing, bounds: [Draft], list: ListFile?, level: HeadingLe
       read_draft(edit tally, edit index, draft, name, found.path_of(name), list, level)
     }) catch error {
       Deals.stop()
-      return :failed(number, error)
+      return match error {
+        io.Error(inner) => :failed(number, :unreadable(inner))
+        DraftError(inner) => :failed(number, inner)
+      }
     }
 
     tally.end_batch(number)
@@ -112,7 +128,7 @@ fn shares_of(take outcomes: List<Outcome>) -> List<Share> {
   claim succeeds == outcomes.all(outcome => outcome is :finished(_))
   claim if succeeds { result.size == outcomes.size }
 
-  var shares = List<Share>(), first: (Size, io.Error)? = none
+  var shares = List<Share>(), first: (Size, DraftError)? = none
   for outcome in take outcomes {
     match take outcome {
       :finished(share) => shares.push(share)
@@ -177,6 +193,7 @@ fn read_draft(
   }
 
   if has_utf16(contents) { fail io.error(path, :not_utf8) }
+  if has_lone_cr(contents) { fail DraftError.lone_cr(path.display()) }
   if contents.starts_with(byte_order_mark) { contents.remove_range(0, byte_order_mark.size) }
   if not index.load(contents) { fail io.error(path, :not_utf8) }
 

@@ -1,7 +1,7 @@
 import cli
 import cores
 import io
-import ./drafts
+import ./drafts { DraftError }
 import ./layout { HeadingLevel }
 import ./listing { Unexported }
 import ./report { Report, Totals }
@@ -106,7 +106,11 @@ fn main() -> u8 {
     return match e {
       NoDrafts(_) => io.report(2, "acronyms: the folder has no .md or .txt drafts")
       Unexported(file) => io.report(2, "acronyms: {file.path} can't be read, so export it as text")
-      io.Error(error) => io.report(2, "acronyms: {error}")
+      DraftError(:lone_cr(path)) => io.report(
+        2,
+        "acronyms: {path} has a CR with no LF, so save it with LF or CR LF line endings",
+      )
+      DraftError(:unreadable(error)) | io.Error(error) => io.report(2, "acronyms: {error}")
       LostOutput(lost) => io.report(3, "acronyms: output was lost: {lost.error}")
     }
   }
