@@ -100,6 +100,9 @@ def check_awkward_drafts():
         "long-word": ("b" * 5 * n + " (AB" + "-x" * n + ")", "1 acronym"),
         "meanings": ("".join(f"alpha{k} betas (AB). " for k in range(n)), f"{n} conflicting mean"),
         "sections": ("# An AB\n" * n, f"in {n} sections"),
+        "underlined": ("An alpha beta (AB)\r\n===\r\n" * n, f"in {n} sections: 0 undefined"),
+        "comments": ("<!-- amino base (AB) --> alpha beta (AB). " * n, "1 used early, 0 conflicting"),
+        "open-comments": ("<!-- alpha beta (AB) " * n, "never defined"),
     }
     for name, (text, expected) in cases.items():
         Path(f"{name}.md").write_text(text, encoding="utf-8")
