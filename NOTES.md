@@ -1,23 +1,7 @@
 # Notes
 
 ## Open questions
-- **What is a section?** The spec doesn't say. Each draft is one, and in Markdown each `#` heading
-  starts another. `--heading-level` changes that.
-- **Does a conflict cross sections?** Taken as yes, since the folder is one proposal. An acronym with
-  two meanings anywhere in it is listed in every section that uses it.
-- **Can a familiar acronym be single-use or conflicting?** Taken as yes, since the spec only excuses
-  it from being undefined.
-- **May a link such as logo.png lead out of the folder?** Taken as no. The checker may not look
-  there, so it can't tell a picture from a folder of drafts, and it exits with 2.
-- **Does a capital and a full stop end a sentence?** Taken as no, for "U.S. Geological Survey". So
-  "See Appendix C. Tomography (CT)" defines CT as "C. Tomography".
-- **Is an undefined IV or VI a numeral?** Taken as yes, so "We give IV fluids" passes, and the report
-  doesn't mention IV. The alternative is to check numerals unless they're on the familiar list.
-- **Should Markdown be read as a reviewer sees it?** Taken as no, since counts have to match a plain
-  scan. So capitals in a link's address or an embedded picture are flagged. A long form isn't
-  recognized if it's the text of a link, wraps in a `>` quotation or has a soft hyphen.
-- **Are MScs and OSes uses of MSc and OS?** Taken as no, so the familiar list needs both forms. Nor is
-  ÉTS one acronym if the drafts store its É in two ways, so a conflict between those is missed.
+None.
 
 ## Rules that must always hold
 1. Every definition in the glossary is quoted exactly from my drafts.
@@ -34,12 +18,16 @@
 - A word of more than 32 bytes, such as a gene sequence, isn't an acronym.
 - A final `s` after a capital from A to Z or a digit is a plural. Otherwise case matters, so DoE and
   DOE are two acronyms.
+- MScs and OSes aren't uses of MSc and OS, so the familiar list needs both forms. Nor is ÉTS one
+  acronym if the drafts store its É in two ways, so a conflict between those is missed.
 - Every word of a definition but the small ones (listed in src/letters.stet) has to give the acronym
   its initial. So "Centers for Disease Control and Prevention (CDC)" isn't recognized, and belongs
   on the familiar list.
 - A definition has at most three words for each byte of its acronym, and doesn't contain the acronym.
   It may wrap onto the next line, but doesn't cross a sentence, a paragraph, a list item or the end
   of a line that starts as a Markdown heading does.
+- A capital and a full stop don't end a sentence, for the sake of "U.S. Geological Survey". So "See
+  Appendix C. Tomography (CT)" defines CT as "C. Tomography".
 - A remark such as "analysis (using AI)" or "ML (for modeling)" defines nothing. In the parentheses,
   only words such as "the", "or" and "also known as" (listed in src/definitions.stet) may come first.
   An acronym may also follow words in capitals, as in "(US EPA)", or the words that its long form
@@ -48,6 +36,7 @@
   defines PI, in either form, since it's likely to be a surname.
 - In a compound such as `LC-MS`, each acronym is defined by its own words. One that the long form
   keeps stays undefined, so "real-time PCR (RT-PCR)" defines only RT.
+- Each draft is a section, and in Markdown each heading of up to `--heading-level` starts another.
 - A Markdown heading is a line whose first visible word is one to six `#` marks, outside fenced code,
   which may start on a list item's first line. A heading is read as part of its section.
 - In Markdown, outside fenced code, a line of text is also a heading if the next line is just three or
@@ -56,27 +45,34 @@
   definition runs into it from the line above, or out of it.
 - In Markdown, nothing from `<!--` to the next `-->` after it, or else to the draft's end, is a
   definition or half of one, even in code. Uses and headings there still count.
+- Markdown is otherwise read as it's typed, since counts have to match a plain scan. So capitals in a
+  link's address or an embedded picture are flagged. A long form isn't recognized if it's the text of
+  a link, wraps in a `>` quotation or has a soft hyphen.
 - Only Markdown has fenced code, so a line of tildes or backticks hides nothing in a .txt draft.
 - Two definitions mean the same only if they have the same words, apart from case, punctuation, `&`
   for "and", and one word's regular plural. That word is the one just before the first "of", or the
-  last if there's no such word. No wording in between ties two others together. A singular and its
-  plural are both quoted.
+  last if there's no such word, even in "point-of-care tests". No wording in between ties two others
+  together. A singular and its plural are both quoted.
+- The folder is one proposal, so an acronym with two meanings anywhere in it is listed as conflicting
+  in every section that uses it.
 - A heading or a paragraph's first line whose letters are all capitals is a title, unless it's a
   list item or a table row. A word that's only found in titles, and is never defined, isn't checked.
 - A numbered item starts with digits, then `.` or `)`, then a space or a tab. So a bare "2. APPROACH"
   is checked, and "## 2. APPROACH" is a title.
 - The Roman numerals II to XII aren't acronyms, unless a draft defines them with the numeral inside
   the parentheses. So "intravenous (IV)" defines IV, and "Aim II (Implementation)" defines nothing.
-- On the familiar list, an acronym isn't flagged as used early either. The list has to be UTF-8, as
-  a draft does.
+  "We give IV fluids" passes, and the report doesn't mention IV.
+- On the familiar list, an acronym isn't flagged as used early either, but it can still be single-use
+  or conflicting. The list has to be UTF-8, as a draft does.
 - A draft with a CR that no LF follows stops the check. The familiar list's lines may end that way.
 - The familiar list covers an acronym whether its É is stored as one character or as E and an accent.
 - A draft or a list with a zero byte anywhere in it is taken for UTF-16, and can't be read.
 - Drafts are read in the order of their paths, which decides an acronym's first position. Hidden
   files and the familiar list aren't drafts.
 - A link that leads out of the folder, to nothing or to a hidden folder can't be read, so it stops
-  the check. A link to any other subfolder is skipped, since that's read under its own name. A link
-  that's named as a draft has to lead to a file, which is then read under both names.
+  the check, even if it's named logo.png. A link to any other subfolder is skipped, since that's read
+  under its own name. A link that's named as a draft has to lead to a file, which is then read under
+  both names.
 - A .doc, .docx, .odt or .rtf file stops the check, unless its own folder has a draft of exactly the
   same name apart from the extension, or its name starts with `~$`. The familiar list doesn't count as
   that draft. The error names the first such file in path order. One that's named on the command line

@@ -54,6 +54,13 @@ That prints:
 
 NOTES.md has the finer rules.
 
+## Limits
+Definitions are matched by spelling alone, so read the glossary.
+- "Paula Ivanova (PI)" passes for a definition of PI.
+- "hearing aid" and "hearing AIDS" pass for one meaning, though both are quoted.
+- An undefined IV isn't checked, since it's taken for a numeral, as II to XII all are.
+- A report that's saved in the folder as `.txt` or `.md` is read as a draft, so save it elsewhere.
+
 ## Speed
 On four cores, 100,000 drafts (1.7 GB, already in the system's cache) take about 0.6 s and 41 MB,
 which includes writing a 331 MB report. bench/make_load.py writes that folder.
@@ -109,10 +116,11 @@ a section, and every definition is of an acronym that its section uses.
   These are compared with a plain scan on generated text, and counts and first positions also on a
   14 MB folder, through the built program. That only UTF-8 is accepted is compared with the standard
   library's check.
-- **Sections and titles,** and which words fall in each, are tested by examples and generated drafts.
+- **Sections, titles and comments,** and which words fall in each, are tested by examples and
+  generated drafts, as is that a comment defines nothing.
 - **Finding a definition,** telling it from a remark, and the ends of its quote are tested by
-  examples. Letter matching is compared with trying every way in turn, on short phrases. The match is
-  by spelling alone, so read the glossary: "Paula Ivanova (PI)" passes for a definition.
+  examples. Letter matching is compared with trying every way in turn, on short phrases. What may
+  define PI or a numeral is tested by examples too.
 - **Wordings:** how case and punctuation are ignored, the list of plural endings, and that two
   wordings of one meaning aren't called a conflict.
 - **Finding the acronyms in the familiar list** is tested by examples.
@@ -121,6 +129,7 @@ a section, and every definition is of an acronym that its section uses.
   sample and on generated drafts. That also shows that a remembered phrase gives what matching again
   would. The two versions share the rules that match a definition and that compare meanings.
 - **Which files are drafts,** links, and the slower listing that's used after an error are tested by
-  examples. One test fails each call to the disk in turn, and expects the whole report or none.
+  examples, and which documents stop the check also by generated folders. One test fails each call
+  to the disk in turn, and expects the whole report or none.
 - **That each batch goes to one core, and each core's result is kept.** The built program has to give
   the same report for 3,000 drafts on one, two, four and seven cores.
