@@ -5,14 +5,16 @@ None.
 
 ## Rules that must always hold
 1. Every definition in the glossary is quoted exactly from my drafts.
-2. Two different meanings of an acronym are never merged into one.
+2. Two different meanings of an acronym are only joined if I put them on one line of my list of terms.
 3. An acronym on my familiar list is never flagged as undefined.
 4. Use counts and first positions are what a plain scan of my drafts gives.
 5. If a reviewer who reads only one section would meet an unfamiliar acronym before its explanation,
    I'm told.
 6. A draft that couldn't be read never passes for a clean one.
+7. The list of terms alone explains nothing: every definition stands beside its acronym in my drafts.
 
 ## Other rules
+The list of terms makes the exceptions to these that are given in the next section.
 - A word is a run of letters that have a case, accents, digits and `&`. So `NSF's`, `NSF-funded` and
   `COVID-19` use NSF and COVID, `R&D` is one acronym, and `U.S.` is none.
 - A word of more than 32 bytes, such as a gene sequence, isn't an acronym.
@@ -22,7 +24,7 @@ None.
   acronym if the drafts store its É in two ways, so a conflict between those is missed.
 - Every word of a definition but the small ones (listed in src/letters.stet) has to give the acronym
   its initial. So "Centers for Disease Control and Prevention (CDC)" isn't recognized, and belongs
-  on the familiar list.
+  on the list of terms.
 - A definition has at most three words for each byte of its acronym, and doesn't contain the acronym.
   It may wrap onto the next line, but doesn't cross a sentence, a paragraph, a list item or the end
   of a line that starts as a Markdown heading does.
@@ -78,3 +80,35 @@ None.
   that draft. The error names the first such file in path order. One that's named on the command line
   in place of a folder always stops the check.
 - A file in any other format, such as .pdf or .png, isn't a draft. Skipping it doesn't fail the check.
+
+## Rules for the list of terms
+- It's read as the familiar list is: it has to be UTF-8, its lines may end in CR alone, it covers an
+  acronym however its É is stored, and it's neither a draft nor a document's export.
+- Left of a line's first `=` is exactly one use of an acronym, with any other words, so `SF-36` is SF
+  and `HIV/AIDS` is bad. A line is also bad if a wording has no words, contains its acronym, or agrees
+  with one on an earlier line for that acronym. The first bad line stops the check.
+- Words in a draft are listed if they agree with one of the acronym's wordings, as two definitions
+  do. They define it whatever their spelling or length, even if it's PI or a numeral, but not if they
+  contain it.
+- In parentheses or square brackets, listed words follow the rules for remarks and compounds. They
+  may take in the words for a compound's ordinary parts, as in "coronavirus disease 2019 (COVID-19)",
+  and any number of those parts may go unexplained, as in "EQ-5D-5L".
+- In "long form, or LF" and "LF = long form", no "the" or other word may come between the halves, but
+  for the ordinary parts of a compound, as in "5-FU" or "SF-36". So "LC-MS = liquid chromatography-mass
+  spectrometry" defines nothing.
+- `:`, `,` or `|` may stand for that `=`. After any spaces, quotation marks and emphasis, the long form
+  has to be followed by the line's end or one of `; , . ) ] |`.
+- Listed words may cross a full stop or a colon only if their wording has the same mark after the same
+  word. That includes the last, as in "Acme Inc. (AI)".
+- Of a use's possible long forms, listed or spelled, the one with the most words is taken, and on a
+  tie the earliest.
+- A line's wordings are one meaning, and each that the drafts give is quoted. Two lines conflict only
+  if the drafts give both. Words that agree with two lines, as "bases" does with "base" and "basis",
+  have the earlier line's meaning.
+- A wording on the list doesn't tie two others together either. If it has just "air bases", then "air
+  base" and "air basis" are both listed, but conflict if the drafts give both.
+- An acronym on the list is always checked if a draft uses it, even as a numeral or only in titles.
+  The list doesn't make it familiar.
+- A section that defines such an acronym by words that aren't listed gets an off-list line, even if
+  the acronym is familiar. It gives the first such definition, which still counts as an explanation.
+  With `--terms`, the last line counts these, even if the list is empty.
