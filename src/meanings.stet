@@ -65,6 +65,16 @@ pub fn meaning_of(wording: Str, known: Set<Text>) -> Text {
   singulars_of(wording).first_where(singular => known.has(singular)) else wording
 }
 
+// Whether two wordings are the same, or one is the plural of the other.
+pub fn agree(a: Str, b: Str) -> Bool {
+  claim if result { reduces_to(a, b) or reduces_to(b, a) }
+
+  a == b or singulars_of(a).has(b) or singulars_of(b).has(a)
+}
+
+// Returns a wording, and each that it may be the plural of.
+pub fn reductions_of(wording: Str) -> List<Text> { ["{wording}"] + singulars_of(wording) }
+
 // Each plural ending, with its singular.
 const endings: [(Str, Str)] = [
   ("s", ""),

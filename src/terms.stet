@@ -1,0 +1,92 @@
+// The writers' agreed long forms. Each line of their list gives an acronym one meaning, in one or
+// more wordings, as in "RCT = randomized controlled trial | randomised controlled trial".
+import unicode
+import ./acronyms
+import ./index { Index, Span }
+import ./meanings
+
+// The names are in NFC, since an accented letter may be stored as one character or as two.
+pub type Terms { by_name: Map<Text, Term> = Map() }
+
+// What the list has for one acronym.
+pub type Term {
+  wordings: List<Wording> = [],
+
+  // The positions of the wordings that are this text, or its plural.
+  by_singular: Map<Text, List<Size>> = Map(),
+}
+
+// `text` is what `meanings.wording_of` gives, and `line` counts from 1.
+pub data Wording { text: Text, line: Size }
+
+pub table Mistake | message: Str {
+  wrong_form      | "expected one acronym, then =, then its wordings"
+  no_words        | "a wording has no words"
+  has_acronym     | "a wording contains its acronym"
+  repeated        | "a wording agrees with one on an earlier line"
+}
+
+pub data BadLine { line: Size, mistake: Mistake }
+
+// Fails at the first bad line. As in the familiar list, a lone CR ends a line too.
+pub fn Terms.parse(list: Str) -> Terms {
+  var terms = Terms {}
+  for number, line in list.replace("\r\n", "\n").replace("\r", "\n").split('\n') {
+    (entry, _) = line.cut('#')
+    if entry.is_blank() { continue }
+    terms.add_line(Index(entry), number + 1) catch mistake {
+      fail BadLine { line: number + 1, mistake }
+    }
+  }
+
+  terms
+}
+
+fn Terms.add_line(edit self, index: Index, line: Size) {
+  var at = index.text.find('=') else fail Mistake.wrong_form
+  [name] = names_in(index, Span { start: 0, end: at }) else fail Mistake.wrong_form
+  edit term = @by_name.get_or_insert(name, Term {})
+  for part in index.text[at + 1..].split('|') {
+    span = Span { start: at + 1, end: at + 1 + part.size }
+    text = meanings.wording_of(index, span)
+    if text.is_empty() { fail Mistake.no_words }
+    if names_in(index, span).has(name) { fail Mistake.has_acronym }
+    if term.agreeing(text).any(other => other.line < line) { fail Mistake.repeated }
+
+    term.add(Wording { text, line })
+    at = span.end
+  }
+}
+
+fn names_in(index: Index, span: Span) -> List<Text> {
+  var names = List<Text>()
+  acronyms.each_use(index, span, (name, _) => names.push(unicode.nfc(name)))
+  names
+}
+
+fn Term.add(edit self, take wording: Wording) {
+  for singular in meanings.reductions_of(wording.text) {
+    @by_singular.get_or_insert(singular, []).push(@wordings.size)
+  }
+
+  @wordings.push(wording)
+}
+
+pub fn Terms.get(self, name: Str) -> read Term? {
+  if name.is_ascii() { @by_name.get(name) } else { @by_name.get(unicode.nfc(name)) }
+}
+
+// Returns the list's wordings that agree with this one.
+pub fn Term.agreeing(self, wording: Str) -> List<read Wording> {
+  from self
+
+  var found = List<read Wording>()
+  for singular in meanings.reductions_of(wording) {
+    positions = @by_singular.get(singular) else continue
+    for position in positions {
+      if meanings.agree(wording, @wordings[position].text) { found.push(@wordings[position]) }
+    }
+  }
+
+  found
+}
