@@ -6,7 +6,8 @@ import ./layout { HeadingLevel }
 import ./listing { Draft, Listing }
 import ./tally { Share, Tally }
 
-// The file that holds the familiar list. It isn't a draft, even if it's kept with them.
+// The file that holds the familiar list or the list of terms. It isn't a draft, even if it's kept
+// with them.
 pub data ListFile { path: Path, text: Text }
 
 pub fn ListFile.read(path: Path) -> ListFile {
@@ -42,22 +43,22 @@ pub type DraftError = unreadable(io.Error) | lone_cr(path: Text)
 
 // Finds the drafts, names the files that it skips, and returns what each core found. Fails if any
 // draft can't be read.
-pub fn read_all(top: Path, list: ListFile?, level: HeadingLevel) -> (Listing, List<Share>) {
+pub fn read_all(top: Path, lists: [ListFile], level: HeadingLevel) -> (Listing, List<Share>) {
   claim if succeeds { last read_listed returned _ }
 
   // It takes the exact listing to read a single draft, to look in a folder with a name such as
   // "old.md", and to say what's wrong.
-  read_by_name(top, list, level) catch _ {
-    found = listing.exact(top, list?.path)
+  read_by_name(top, lists, level) catch _ {
+    found = listing.exact(top, lists.map(list => list.path))
     log_skipped(found)
-    shares = read_listed(found, none, level)
+    shares = read_listed(found, [], level)
     (found, shares)
   }
 }
 
-fn read_by_name(top: Path, list: ListFile?, level: HeadingLevel) -> (Listing, List<Share>) {
-  found = listing.by_name(top, list?.path)
-  shares = read_listed(found, list, level)
+fn read_by_name(top: Path, lists: [ListFile], level: HeadingLevel) -> (Listing, List<Share>) {
+  found = listing.by_name(top, lists.map(list => list.path))
+  shares = read_listed(found, lists, level)
   log_skipped(found)
   (found, shares)
 }
@@ -83,20 +84,20 @@ fn Dealer.stop(edit self) { @is_stopped = true }
 
 type Outcome = finished(Share) | failed(batch: Size, error: DraftError)
 
-// `list` is the familiar list, if it may be among the drafts.
-fn read_listed(found: Listing, list: ListFile?, level: HeadingLevel) -> List<Share> {
+// `lists` has those that may be among the drafts.
+fn read_listed(found: Listing, lists: [ListFile], level: HeadingLevel) -> List<Share> {
   claim if succeeds { shares_of returned _ }
 
   bounds = batch_bounds(found)
   count = bounds.size - 1
   with Deals = Dealer { count } {
     cores_used = List.filled(min(count, cores.count()), 0)
-    shares_of(cores.map(cores_used, _ => read_share(found, bounds, list, level)))
+    shares_of(cores.map(cores_used, _ => read_share(found, bounds, lists, level)))
   }
 }
 
 // Reads batches on one core, for as long as there are any.
-fn read_share(found: Listing, bounds: [Draft], list: ListFile?, level: HeadingLevel) -> Outcome {
+fn read_share(found: Listing, bounds: [Draft], lists: [ListFile], level: HeadingLevel) -> Outcome {
   // A core that couldn't read a draft says so.
   claim if result is :finished(_) { read_draft never failed }
 
@@ -108,7 +109,7 @@ fn read_share(found: Listing, bounds: [Draft], list: ListFile?, level: HeadingLe
   var tally = Tally(), index = Index("")
   while Deals.take_batch() is some(number) {
     found.each_draft(bounds[number], bounds[number + 1], (draft, name) => {
-      read_draft(edit tally, edit index, draft, name, found.path_of(name), list, level)
+      read_draft(edit tally, edit index, draft, name, found.path_of(name), lists, level)
     }) catch error {
       Deals.stop()
       return match error {
@@ -168,10 +169,10 @@ fn read_draft(
   draft: Draft,
   name: Str,
   path: Path,
-  list: ListFile?,
+  lists: [ListFile],
   level: HeadingLevel,
 ) {
-  // A draft is never passed over, unless it's the familiar list.
+  // A draft is never passed over, unless it's one of the lists.
   claim if succeeds {
     io.read(path, _) returned _
       and (Tally.add_draft(draft: draft) called or io.is_same_file returned true)
@@ -188,8 +189,8 @@ fn read_draft(
   }
 
   var contents = io.read(path)
-  if list is some(file) and contents == file.text.bytes and io.is_same_file(path, file.path) {
-    return
+  for list in lists {
+    if contents == list.text.bytes and io.is_same_file(path, list.path) { return }
   }
 
   if has_utf16(contents) { fail io.error(path, :not_utf8) }

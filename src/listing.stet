@@ -32,8 +32,9 @@ pub fn Listing.path_of(self, name: Str) -> Path {
 // A word processor's document, whose text is in no draft that can be read.
 pub data Unexported { path: Text }
 
-// Lists the drafts in a folder and below it, or takes one file as the only draft.
-pub fn exact(top: Path, familiar_list: Path?) -> Listing {
+// Lists the drafts in a folder and below it, or takes one file as the only draft. The writers'
+// `lists` aren't drafts.
+pub fn exact(top: Path, lists: [Path]) -> Listing {
   stat = io.stat(top) else fail io.error(top, :missing)
   if stat.kind is not :folder {
     if is_document_name(top.display()) { fail Unexported { path: top.display() } }
@@ -47,7 +48,7 @@ pub fn exact(top: Path, familiar_list: Path?) -> Listing {
 
   for entry in entries {
     if entry.stat.kind is :folder or is_hidden(entry.name) { continue }
-    if familiar_list is some(path) and io.is_same_file(entry.path, path) { continue }
+    if is_among(entry.path, lists) { continue }
     if is_draft_name(entry.name) {
       listing.names.add("{entry.name}\0")
     } else {
@@ -56,14 +57,14 @@ pub fn exact(top: Path, familiar_list: Path?) -> Listing {
     }
   }
 
-  listing.check_documents(familiar_list)
+  listing.check_documents(lists)
   listing
 }
 
 // Lists a folder on all cores, without looking up the names that end as a draft's does. That's many
-// times faster than `exact`, but the familiar list or a folder with such a name is taken for a
+// times faster than `exact`, but one of the lists or a folder with such a name is taken for a
 // draft, which the reader has to notice.
-pub fn by_name(top: Path, familiar_list: Path?) -> Listing {
+pub fn by_name(top: Path, lists: [Path]) -> Listing {
   var runs = List<Run>(), skipped = List<Text>()
   add_folder(edit runs, "", io.list_names(top))
   while runs.any(run => run.unopened > 0) {
@@ -81,30 +82,29 @@ pub fn by_name(top: Path, familiar_list: Path?) -> Listing {
     runs = next
   }
 
-  if familiar_list is some(path) {
-    skipped.retain(name => not io.is_same_file(top.inside(name) else panic("it was listed"), path))
-  }
+  skipped.retain(name => not is_among(top.inside(name) else panic("it was listed"), lists))
 
   var names = ""
   names.reserve(runs.sum(run => run.names.size))
   for run in take runs { names.add(run.names) }
   listing = Listing { top, names, skipped: skipped.sorted() }
-  listing.check_documents(familiar_list)
+  listing.check_documents(lists)
   listing
 }
 
+fn is_among(path: Path, lists: [Path]) -> Bool { lists.any(list => io.is_same_file(path, list)) }
+
 // Fails at the first skipped document that has no draft of the same name beside it. A name that
 // starts with ~$ is only Word's lock on a document.
-fn Listing.check_documents(self, familiar_list: Path?) {
+fn Listing.check_documents(self, lists: [Path]) {
   documents =
     @skipped.filter(name => is_document_name(name) and not file_of(name).starts_with("~$"))
   if documents.is_empty() { return }
 
   var unread = Set.of(documents.map(name => without_extension(name)))
   @each_draft(0, @names.size, (_, name) => {
-    if unread.has(without_extension(name)) {
-      is_list = familiar_list is some(path) and io.is_same_file(@path_of(name), path)
-      if not is_list { _ = unread.swap_remove(without_extension(name)) }
+    if unread.has(without_extension(name)) and not is_among(@path_of(name), lists) {
+      _ = unread.swap_remove(without_extension(name))
     }
   })
 

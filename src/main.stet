@@ -6,23 +6,29 @@ import ./layout { HeadingLevel }
 import ./listing { Unexported }
 import ./report { Report, Totals }
 import ./review { Familiar }
+import ./terms { BadLine, Terms }
 
 // Checks that each acronym in a proposal is explained before it's used, and prints a glossary.
 // Exits with 1 if any is undefined, used early or conflicting.
 data Options {
   drafts: cli.File,                 // a folder of .md and .txt drafts, or one draft
   familiar: cli.File?,              // a list of acronyms that need no definition
+  terms: cli.File?,                 // a list of agreed long forms, as in "LF = long form"
   heading_level: HeadingLevel = 1,  // start a section at Markdown headings of up to this level
 }
 
-Options is cli.Cli { drafts as "DRAFTS", familiar as "-f --familiar FILE" }
+Options is cli.Cli {
+  drafts as "DRAFTS", familiar as "-f --familiar FILE", terms as "--terms FILE"
+}
 
 type NoDrafts {}
+
+type BadTerms { path: Text, bad: BadLine }
 
 type LostOutput { error: io.Error }
 
 // Prints the report, and returns whether the drafts have passed.
-fn check(top: Path, familiar_list: Path?, level: HeadingLevel) -> Bool {
+fn check(top: Path, familiar_list: Path?, terms_list: Path?, level: HeadingLevel) -> Bool {
   claim if succeeds {
     drafts.read_all returned _ and (any print returned totals { result == totals.has_passed() })
   }
@@ -41,15 +47,22 @@ fn check(top: Path, familiar_list: Path?, level: HeadingLevel) -> Bool {
   // Nothing is printed until every draft has been read.
   claim before print(_) { drafts.read_all returned _ }
 
-  list = familiar_list.map(path => drafts.ListFile.read(path))
-  (found, shares) = drafts.read_all(top, list, level)
+  familiar_file = familiar_list.map(path => drafts.ListFile.read(path))
+  terms_file = terms_list.map(path => drafts.ListFile.read(path))
+  _agreed = terms_file.map(file => terms_in(file))
+  lists = [familiar_file, terms_file].filter_map(file => file)
+  (found, shares) = drafts.read_all(top, lists, level)
   if shares.all(share => share.batches.all(((_, batch)) => batch.section_count == 0)) {
     fail NoDrafts {}
   }
 
-  familiar = Familiar.parse(list?.text else "")
+  familiar = Familiar.parse(familiar_file?.text else "")
   totals = print(Report(found, shares, familiar)) catch error { fail LostOutput { error } }
   totals.has_passed()
+}
+
+fn terms_in(file: drafts.ListFile) -> Terms {
+  Terms.parse(file.text) catch bad { fail BadTerms { path: file.path.display(), bad } }
 }
 
 fn print(report: Report) -> Totals {
@@ -101,10 +114,13 @@ fn main() -> u8 {
   has_passed = check(
     options.drafts.path(),
     options.familiar?.path(),
+    options.terms?.path(),
     options.heading_level,
   ) catch e {
     return match e {
       NoDrafts(_) => io.report(2, "acronyms: the folder has no .md or .txt drafts")
+      BadTerms(list) =>
+        io.report(2, "acronyms: {list.path}, line {list.bad.line}: {list.bad.mistake.message}")
       Unexported(file) => io.report(2, "acronyms: {file.path} can't be read, so export it as text")
       DraftError(:lone_cr(path)) => io.report(
         2,

@@ -516,3 +516,48 @@ test "any lone CR in a draft stops the check, but none in the familiar list does
     }
   })
 }
+
+test "the first bad line of the list of terms stops the check" with scenarios {
+  list = """
+    # Agreed terms
+    EHR = electronic health record
+
+    EHRs = electronic medical record | Electronic Health Records
+    HIV/AIDS = human immunodeficiency virus
+
+    """
+  stderr = "acronyms: terms.txt, line 4: a wording agrees with one on an earlier line\n"
+  scenarios.run(main, autostart: false, () => {
+    write_file("drafts/a.md", "Nothing to explain.\n")
+    write_file("terms.txt", list)
+    expect run_command("drafts --terms terms.txt") == CommandResult { exit_code: 2, stderr }
+  })
+}
+
+test "a list of terms that can't be read gives no report" with scenarios {
+  with_clean_draft(() => {
+    expect run_command("drafts --terms x")
+      == CommandResult { exit_code: 2, stderr: "acronyms: \"x\": no such file or folder\n" }
+
+    other_encoding: [u8] = each([0x93, 'A', 'I', 0x94], ['A', 0, 'I', 0])
+    write_file("x", other_encoding)
+    expect run_command("drafts --terms x")
+      == CommandResult { exit_code: 2, stderr: "acronyms: \"x\": it isn't UTF-8 text\n" }
+  })
+}
+
+test "the list of terms is no draft, skipped file or export" with scenarios {
+  with_clean_draft(() => {
+    // The second needs the exact listing.
+    write_file(each("drafts/z/.keep", "drafts/z.md/.keep"), "")
+    name = each("terms.txt", "terms")
+    write_file("drafts/{name}", "\u{feff}XY = x ray\r")
+    write_file("drafts/known.txt", "DNA")
+    command = "drafts --terms drafts/{name} --familiar drafts/known.txt"
+    result = run_command(command)
+    expect result.exit_code == 0 and result.stderr == "" and sections_in(result) == ["aims.md:1"]
+
+    write_file("drafts/terms.docx", "PK")
+    expect run_command(command) == unexported("drafts/terms.docx")
+  })
+}

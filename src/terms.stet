@@ -19,7 +19,7 @@ pub type Term {
 // `text` is what `meanings.wording_of` gives, and `line` counts from 1.
 pub data Wording { text: Text, line: Size }
 
-pub table Mistake | message: Str {
+pub table Mistake | message: LogLine {
   wrong_form      | "expected one acronym, then =, then its wordings"
   no_words        | "a wording has no words"
   has_acronym     | "a wording contains its acronym"
