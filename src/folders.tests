@@ -5,12 +5,20 @@ import ./listing { Listing }
 import ./report { Report, Totals }
 import ./review { Familiar }
 import ./tally { Share, Tally }
+import ./terms { Terms }
 
-pub data Folder { drafts: Listing, shares: List<Share> }
+pub data Folder { drafts: Listing, shares: List<Share>, agreed: Terms }
 
 // The drafts are named 0.md, 1.md and so on, or .txt if their numbers are in `plain`. `core_of`
 // says which of three cores reads each one, and a core's batch goes on until another core's turn.
-pub fn read(texts: [Text], level: Int = 1, core_of: [Int] = [], plain: [Int] = []) -> Folder {
+pub fn read(
+  texts: [Text],
+  level: Int = 1,
+  core_of: [Int] = [],
+  plain: [Int] = [],
+  terms_list: Str? = none,
+) -> Folder {
+  agreed = terms_list.map(list => Terms.parse(list)) else Terms()
   var drafts = Listing { top: "." }, tallies = List.filled(3, Tally())
   for number, text in texts {
     core = core_of.get(number) else 0
@@ -22,14 +30,14 @@ pub fn read(texts: [Text], level: Int = 1, core_of: [Int] = [], plain: [Int] = [
     }
   }
 
-  Folder { drafts, shares: tallies.map(tally => tally.into_share()) }
+  Folder { drafts, shares: tallies.map(tally => tally.into_share()), agreed }
 }
 
 pub data Outcome { text: Text, has_passed: Bool }
 
 pub fn Folder.check(self, familiar_list: Str) -> Outcome {
   familiar = Familiar.parse(familiar_list)
-  report = Report(@drafts, @shares, familiar)
+  report = Report(@drafts, @shares, familiar, @agreed)
   var text = report.glossary_text(), totals = Totals {}
   for part in report.part_numbers() {
     (more, counts) = report.sections_text(part)

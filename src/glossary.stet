@@ -2,6 +2,7 @@
 import ./acronyms { is_roman_numeral }
 import ./meanings
 import ./tally { Share }
+import ./terms { Terms }
 import ./vocabulary { Place, Quote, Vocabulary }
 
 part proofs/glossary
@@ -19,7 +20,8 @@ pub data Entry {
 pub data Glossary {
   entries: Map<Str, Entry>,
 
-  // Words that look like acronyms, but are never defined and are only used in titles of capitals.
+  // Words that look like acronyms, but are only used in titles of capitals, and are neither defined
+  // nor on the list of terms.
   title_words: List<Str>,
 
   // For each share, and each of its wordings, the position of that wording's meaning in its entry.
@@ -34,13 +36,20 @@ pub spec fn record_of(name: Str, known: Vocabulary) -> vocabulary.Acronym? {
   known.acronyms.get(try known.names.numbers.position(name))
 }
 
-pub fn of(shares: [Share]) -> Glossary {
+pub fn of(shares: [Share], agreed: Terms) -> Glossary {
   claim every name, entry in result.entries { is_merged(name, entry, shares) }
 
   // Every acronym that's used outside titles has an entry, unless it's a numeral.
   claim every name: Text {
     if shares.any(share => is_in_prose(name, share)) and not is_roman_numeral(name) {
       result.entries.has(name)
+    }
+  }
+
+  // One on the list of terms has an entry just if a draft uses it.
+  claim every name: Text {
+    if agreed.has(name) {
+      result.entries.has(name) == shares.any(share => record_of(name, share.vocabulary) is not none)
     }
   }
 
@@ -76,24 +85,33 @@ pub fn of(shares: [Share]) -> Glossary {
   }
 
   prove are_all_filed(entries, meaning_of, shares)
-  title_words = remove_unchecked(edit entries)
+  title_words = remove_unchecked(edit entries, agreed)
   Glossary { entries, title_words, meaning_of }
 }
 
 // Removes the numerals and the words of titles, and returns the words of titles.
-fn remove_unchecked(edit entries: Map<Str, Entry>) -> List<Str> {
+fn remove_unchecked(edit entries: Map<Str, Entry>, agreed: Terms) -> List<Str> {
   claim every name: Text {
     if (old entries).get(name) is some(entry)
-        and (entry.is_defined() or (entry.is_in_prose and not is_roman_numeral(name))) {
+        and (entry.is_defined()
+          or agreed.has(name)
+          or (entry.is_in_prose and not is_roman_numeral(name))) {
       identical(entries.get(name), (old entries).get(name))
     } else {
       not entries.has(name)
     }
   }
 
-  entries.retain((name, entry) => entry.is_defined() or not is_roman_numeral(name))
-  title_words = entries.filter_map((name, entry) => if entry.is_title_word() { name } else { none })
-  entries.retain((_, entry) => not entry.is_title_word())
+  entries.retain(
+    (name, entry) => entry.is_defined() or not is_roman_numeral(name) or agreed.has(name)
+  )
+  title_words = entries.filter_map((name, entry) => if is_title_word(name, entry, agreed) {
+    name
+  } else {
+    none
+  })
+
+  entries.retain((name, entry) => not is_title_word(name, entry, agreed))
   title_words
 }
 
@@ -178,7 +196,9 @@ fn definitions_of(shares: [Share]) -> Map<Str, List<Found>> {
 
 pub fn Entry.is_defined(self) -> Bool { not @meanings.is_empty() }
 
-fn Entry.is_title_word(self) -> Bool { not @is_in_prose and not @is_defined() }
+fn is_title_word(name: Str, entry: Entry, agreed: Terms) -> Bool {
+  not entry.is_in_prose and not entry.is_defined() and not agreed.has(name)
+}
 
 // Groups one acronym's wordings by meaning, in the order that the drafts first give them.
 fn meanings_of(

@@ -1,9 +1,9 @@
 import ./folders
 
 // Each draft is read by another core, and the last core has the first.
-fn summary_of(drafts: [Text]) -> List<Text> {
-  folder = folders.read(drafts, core_of: [2, 1, 0])
-  glossary = of(folder.shares)
+fn summary_of(drafts: [Text], terms_list: Str? = none) -> List<Text> {
+  folder = folders.read(drafts, core_of: [2, 1, 0], terms_list: terms_list)
+  glossary = of(folder.shares, folder.agreed)
   lines = glossary.entries.map((name, entry) => {
     quotes = entry.meanings.map(meaning => meaning.quotes.map(quote => quote.text).join(" = "))
     file = folder.drafts.name_of(entry.first.draft).trim_suffix(".md")
@@ -38,4 +38,10 @@ test "of the words that look like numerals, only II to XII go unchecked" {
   expect summary_of(["Aims II III IV VI VII VIII IX XI XII"]) == []
   name = each("XIII", "XX", "MD", "CV", "DC", "MI", "LV", "CD")
   expect summary_of(["an {name}"]) == ["{name} 1 0:1 []"]
+}
+
+test "an acronym on the list of terms is checked wherever it's used, and only if it is" {
+  list = "IV = intravenous\nCMS = Centers for Medicare\nNSF = National Science Foundation"
+  expect summary_of(["# CMS PARTNERS\nAim II needs an IV line."], list)
+    == ["CMS 1 0:1 []", "IV 1 0:2 []", "title PARTNERS"]
 }

@@ -34,7 +34,7 @@ fn check(top: Path, familiar_list: Path?, terms_list: Path?, level: HeadingLevel
   }
 
   // The report is of all that was read, and of the familiar list.
-  claim before Report.new(_, shares, familiar) {
+  claim before Report.new(_, shares, familiar, _) {
     (any drafts.read_all returned read { identical(read.1, shares) })
       and (any Familiar.parse returned parsed { identical(parsed, familiar) })
   }
@@ -49,7 +49,7 @@ fn check(top: Path, familiar_list: Path?, terms_list: Path?, level: HeadingLevel
 
   familiar_file = familiar_list.map(path => drafts.ListFile.read(path))
   terms_file = terms_list.map(path => drafts.ListFile.read(path))
-  _agreed = terms_file.map(file => terms_in(file))
+  agreed = terms_file.map(file => terms_in(file)) else Terms()
   lists = [familiar_file, terms_file].filter_map(file => file)
   (found, shares) = drafts.read_all(top, lists, level)
   if shares.all(share => share.batches.all(((_, batch)) => batch.section_count == 0)) {
@@ -57,7 +57,7 @@ fn check(top: Path, familiar_list: Path?, terms_list: Path?, level: HeadingLevel
   }
 
   familiar = Familiar.parse(familiar_file?.text else "")
-  totals = print(Report(found, shares, familiar)) catch error { fail LostOutput { error } }
+  totals = print(Report(found, shares, familiar, agreed)) catch error { fail LostOutput { error } }
   totals.has_passed()
 }
 

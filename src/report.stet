@@ -9,6 +9,7 @@ import ./listing { Listing }
 import ./page { Page, Snippets }
 import ./review { Familiar, Findings, Problem, Standing }
 import ./tally { Share }
+import ./terms { Terms }
 import ./vocabulary { Place, Quote, Vocabulary }
 
 pub type Report {
@@ -65,16 +66,16 @@ data Legend { standings: List<Standing>, remarks: List<Remarks>, acronym_of: Lis
 // one.
 data Remarks { name: Span, elsewhere: Span, conflict: Span }
 
-pub fn Report.new(drafts: Listing, shares: [Share], familiar: Familiar) -> Report {
+pub fn Report.new(drafts: Listing, shares: [Share], familiar: Familiar, agreed: Terms) -> Report {
   claim identical(result.shares, shares) and identical(result.familiar, familiar)
-  claim identical(result.gathered, glossary.of(shares))
+  claim identical(result.gathered, glossary.of(shares, agreed))
 
   // No batch is left out.
   claim every share in 0..shares.size {
     every numbered in shares[share].batches { has_part(result.parts, share, numbered.1) }
   }
 
-  gathered = glossary.of(shares)
+  gathered = glossary.of(shares, agreed)
   var snippets = Snippets(), remarks = List<Remarks>()
   nothing = snippets.add("")
   for number in 0..gathered.entries.size {

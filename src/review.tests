@@ -1,11 +1,12 @@
 import ./folders
 
 // Returns the findings for each section of a draft.
-fn review_of(draft: Str, familiar_list: Str = "") -> List<Text> {
-  shares = folders.read([draft]).shares
+fn review_of(draft: Str, familiar_list: Str = "", terms_list: Str? = none) -> List<Text> {
+  folder = folders.read([draft], terms_list: terms_list)
+  shares = folder.shares
   batch = shares[0].batches[0].1.unpack(batches.acronyms_of_terms(shares[0].vocabulary))
   names = shares[0].vocabulary.names.numbers.keys()
-  (gathered, familiar) = (glossary.of(shares), Familiar.parse(familiar_list))
+  (gathered, familiar) = (glossary.of(shares, folder.agreed), Familiar.parse(familiar_list))
   found = findings(batch.usages, names.map(name => standing_of(name, gathered, familiar)))
   var at = 0
   batch.sections.map(section => {
@@ -75,4 +76,10 @@ test "a compound is defined even if its long form keeps one of its parts" {
   draft = "real-time PCR (RT-PCR), RT\n# Next\nreverse transcription PCR (RT-PCR), RT"
   expect review_of(draft, "PCR") == ["RT conflicting", "RT conflicting"]
   expect review_of("Co-PI (co-principal investigator), PI") == [""]
+}
+
+test "the list of terms neither explains an acronym nor makes it familiar" {
+  list = "AI = avian influenza"
+  expect review_of("Avian influenza spreads, and AI is AI.", "", list) == ["AI undefined"]
+  expect review_of("We study AI and AI.", "AI", list) == [""]
 }

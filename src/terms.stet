@@ -28,6 +28,8 @@ pub table Mistake | message: LogLine {
 
 pub data BadLine { line: Size, mistake: Mistake }
 
+pub fn Terms.new() -> Terms { Terms {} }
+
 // Fails at the first bad line. As in the familiar list, a lone CR ends a line too.
 pub fn Terms.parse(list: Str) -> Terms {
   var terms = Terms {}
@@ -75,6 +77,8 @@ fn Term.add(edit self, take wording: Wording) {
 pub fn Terms.get(self, name: Str) -> read Term? {
   if name.is_ascii() { @by_name.get(name) } else { @by_name.get(unicode.nfc(name)) }
 }
+
+pub fn Terms.has(self, name: Str) -> Bool { @get(name) is not none }
 
 // Returns the list's wordings that agree with this one.
 pub fn Term.agreeing(self, wording: Str) -> List<read Wording> {
