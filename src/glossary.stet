@@ -2,13 +2,14 @@
 import ./acronyms { is_roman_numeral }
 import ./meanings
 import ./tally { Share }
-import ./terms { Terms }
+import ./terms { Sense, Terms }
 import ./vocabulary { Place, Quote, Vocabulary }
 
 part proofs/glossary
 
-// It has more than one quote if it's defined in both the singular and the plural.
-pub data Meaning { quotes: List<read Quote>, singular: ProofOnly<Text> }
+// It has more than one quote if it's defined in both the singular and the plural, or in several
+// wordings from one line of the list of terms.
+pub data Meaning { quotes: List<read Quote>, sense: ProofOnly<Sense> }
 
 pub data Entry {
   first: Place,
@@ -54,10 +55,13 @@ pub fn of(shares: [Share], agreed: Terms) -> Glossary {
   }
 
   // Each quote is one that a core took from a definition of that acronym, with that meaning.
-  claim every name, entry in result.entries { has_only_quotes_of(name, entry.meanings, shares) }
+  claim every name, entry in result.entries {
+    has_only_quotes_of(name, entry.meanings, shares, agreed)
+  }
 
-  // No wording is dropped, and two only share a meaning if they're the same but for plurals.
-  claim are_all_filed(result.entries, result.meaning_of, shares)
+  // No wording is dropped, and two only share a meaning if they're the same but for plurals, or
+  // each agrees with a wording on the same line of the list.
+  claim are_all_filed(result.entries, result.meaning_of, shares, agreed)
 
   var entries = entries_of(shares)
   spec counted = entries
@@ -72,19 +76,21 @@ pub fn of(shares: [Share], agreed: Terms) -> Glossary {
         and entry.is_in_prose == was.is_in_prose
     }
 
-    invariant every other, entry in entries { has_only_quotes_of(other, entry.meanings, shares) }
+    invariant every other, entry in entries {
+      has_only_quotes_of(other, entry.meanings, shares, agreed)
+    }
+
     invariant every other, all in definitions {
       _rest.has(other)
         or (entries.get(other) is some(entry) and every one in all {
-          is_filed(entry.meanings, meaning_of, shares, one.share, one.number)
+          is_filed(other, entry.meanings, meaning_of, shares, agreed, one.share, one.number)
         })
     }
 
-    entries[name].meanings =
-      meanings_of(found, edit meaning_of, proof_only(shares), proof_only(name))
+    entries[name].meanings = meanings_of(name, found, agreed, edit meaning_of, proof_only(shares))
   }
 
-  prove are_all_filed(entries, meaning_of, shares)
+  prove are_all_filed(entries, meaning_of, shares, agreed)
   title_words = remove_unchecked(edit entries, agreed)
   Glossary { entries, title_words, meaning_of }
 }
@@ -202,45 +208,51 @@ fn is_title_word(name: Str, entry: Entry, agreed: Terms) -> Bool {
 
 // Groups one acronym's wordings by meaning, in the order that the drafts first give them.
 fn meanings_of(
+  name: Str,
   take all: List<Found>,
+  agreed: Terms,
   edit meaning_of: [List<Size>],
   shares: ProofOnly<List<Share>>,
-  name: ProofOnly<Text>,
 ) -> List<Meaning> {
   from all
   proved require every found in all { is_found_in(shares, name, found) }
-  claim has_only_quotes_of(name, result, shares)
+  claim has_only_quotes_of(name, result, shares, agreed)
   claim every found in old all {
-    is_filed(result, meaning_of, shares, found.share, found.number)
+    is_filed(name, result, meaning_of, shares, agreed, found.share, found.number)
   }
 
   claim is_same_for_others(meaning_of, old meaning_of, shares, name)
 
   all.sort_by(found => found.quote.place)
   known = Set.of(all.map(found => "{found.wording}"))
-  var groups = List<Meaning>(), by_meaning = Map<Text, ()>(), by_wording = Map<Str, Size>()
+  lines = agreed.lines_of(name, known)
+  var groups = List<Meaning>(), by_meaning = Map<Sense, ()>(), by_wording = Map<Str, Size>()
   for done, found in all {
-    invariant has_only_quotes_of(name, groups, shares) and groups.size == by_meaning.size
-    invariant every k, group in groups { group.singular == by_meaning.key_at(k) }
+    invariant has_only_quotes_of(name, groups, shares, agreed) and groups.size == by_meaning.size
+    invariant every k, group in groups { group.sense == by_meaning.key_at(k) }
     invariant every wording, k in by_wording {
-      k < groups.size and meanings.reduces_to(wording, groups[k].singular)
+      k < groups.size and agreed.is_sense_of(groups[k].sense, name, wording)
     }
 
     invariant every k in 0..done {
-      is_filed(groups, meaning_of, shares, all[k].share, all[k].number)
+      is_filed(name, groups, meaning_of, shares, agreed, all[k].share, all[k].number)
     }
 
     invariant is_same_for_others(meaning_of, old meaning_of, shares, name)
 
     prove is_found_in(shares, name, found)
     if not by_wording.has(found.wording) {
-      meaning = meanings.meaning_of(found.wording, known)
-      number = by_meaning.position_or_insert(meaning, ())
-      if number == groups.size {
-        groups.push(Meaning { quotes: [], singular: proof_only(meaning) })
+      meaning: Sense = match lines.get(found.wording) {
+        some(line) => :line(line)
+        none => :singular(meanings.meaning_of(found.wording, known))
       }
 
-      prove is_quote_of(name, meaning, found.quote, shares)
+      number = by_meaning.position_or_insert(meaning, ())
+      if number == groups.size {
+        groups.push(Meaning { quotes: [], sense: proof_only(meaning) })
+      }
+
+      prove is_quote_of(name, meaning, found.quote, shares, agreed)
       groups[number].quotes.push(found.quote)
       by_wording[found.wording] = number
     }

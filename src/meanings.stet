@@ -87,7 +87,7 @@ const endings: [(Str, Str)] = [
 ]
 
 // Returns each way to make a wording's head singular.
-fn singulars_of(wording: Str) -> List<Text> {
+pub fn singulars_of(wording: Str) -> List<Text> {
   claim every other in result { is_plural_of(wording, other) }
 
   end = end_of_head(wording)

@@ -83,6 +83,7 @@ pub fn Terms.has(self, name: Str) -> Bool { @get(name) is not none }
 // Returns the list's wordings that agree with this one.
 pub fn Term.agreeing(self, wording: Str) -> List<read Wording> {
   from self
+  claim every listed in result { @wordings.has(listed) and listed.agrees_with(wording) }
 
   var found = List<read Wording>()
   for singular in meanings.reductions_of(wording) {
@@ -93,4 +94,41 @@ pub fn Term.agreeing(self, wording: Str) -> List<read Wording> {
   }
 
   found
+}
+
+spec fn Wording.agrees_with(self, other: Str) -> Bool {
+  meanings.reduces_to(other, @text) or meanings.reduces_to(@text, other)
+}
+
+// What the wordings of one meaning have in common: a line of the list, or else their singular.
+pub type Sense = line(Size) | singular(Text)
+
+pub spec fn Terms.is_sense_of(self, sense: Sense, name: Str, wording: Str) -> Bool {
+  match sense {
+    :line(line) => @get(name) is some(term)
+      and any listed in term.wordings { listed.line == line and listed.agrees_with(wording) }
+    :singular(singular) => meanings.reduces_to(wording, singular)
+  }
+}
+
+// `known` has all the wordings that the drafts give an acronym. Returns the line of each that has
+// the meaning of one.
+pub fn Terms.lines_of(self, name: Str, known: Set<Text>) -> Map<Text, Size> {
+  claim every wording, line in result { @is_sense_of(:line(line), name, wording) }
+
+  var lines = Map<Text, Size>()
+  term = @get(name) else return lines
+  singulars = Set.of(known.keys().flat_map(wording => meanings.singulars_of(wording)))
+  for wording in known {
+    // A wording on the list follows just one singular, and none if the drafts give its plural. So
+    // "bases" there can't tie "base" to "basis", nor "corps" tie "corpses" to "corp".
+    tied = term.agreeing(wording).filter(listed => {
+      meanings.reductions_of(wording).has(listed.text)
+        or (meanings.meaning_of(listed.text, known) == wording and not singulars.has(listed.text))
+    })
+
+    if tied.min_by(listed => listed.line) is some(first) { lines[wording] = first.line }
+  }
+
+  lines
 }

@@ -27,28 +27,31 @@ spec fn defines(shares: [Share], share: Int, number: Int, name: Str) -> Bool {
     and has_name(shares[share].vocabulary, shares[share].vocabulary.wordings.key_at(number).0, name)
 }
 
-spec fn is_quote_of(name: Str, singular: Str, quote: Quote, shares: [Share]) -> Bool {
+spec fn is_quote_of(name: Str, sense: Sense, quote: Quote, shares: [Share], agreed: Terms) -> Bool {
   any share in 0..shares.size {
     any number in 0..shares[share].vocabulary.wordings.size {
       defines(shares, share, number, name)
         and shares[share].vocabulary.wordings.value_at(number) == quote
-        and meanings.reduces_to(shares[share].vocabulary.wordings.key_at(number).1, singular)
+        and agreed.is_sense_of(sense, name, shares[share].vocabulary.wordings.key_at(number).1)
     }
   }
 }
 
-spec fn has_only_quotes_of(name: Str, all: [Meaning], shares: [Share]) -> Bool {
+spec fn has_only_quotes_of(name: Str, all: [Meaning], shares: [Share], agreed: Terms) -> Bool {
   every meaning in all {
     meaning.quotes.size > 0
-      and every quote in meaning.quotes { is_quote_of(name, meaning.singular, quote, shares) }
+      and every quote in meaning.quotes { is_quote_of(name, meaning.sense, quote, shares, agreed) }
   }
 }
 
-// Whether a wording's meaning is one of these, and is that wording but for plurals.
+// Whether a wording's meaning is one of these, and is that wording but for plurals, or a line of
+// the list that has it.
 spec fn is_filed(
+  name: Str,
   all: [Meaning],
   meaning_of: [List<Size>],
   shares: [Share],
+  agreed: Terms,
   share: Int,
   number: Int,
 ) -> Bool {
@@ -57,19 +60,25 @@ spec fn is_filed(
     and meaning < all.size
     and share < shares.size
     and number < shares[share].vocabulary.wordings.size
-    and meanings.reduces_to(
+    and agreed.is_sense_of(
+      all[meaning].sense,
+      name,
       shares[share].vocabulary.wordings.key_at(number).1,
-      all[meaning].singular,
     )
 }
 
-spec fn are_all_filed(entries: Map<Str, Entry>, meaning_of: [List<Size>], shares: [Share]) -> Bool {
+spec fn are_all_filed(
+  entries: Map<Str, Entry>,
+  meaning_of: [List<Size>],
+  shares: [Share],
+  agreed: Terms,
+) -> Bool {
   every share in 0..shares.size {
     every number in 0..shares[share].vocabulary.wordings.size {
       every name: Text {
         if defines(shares, share, number, name) {
           entries.get(name) is some(entry)
-            and is_filed(entry.meanings, meaning_of, shares, share, number)
+            and is_filed(name, entry.meanings, meaning_of, shares, agreed, share, number)
         }
       }
     }
