@@ -9,7 +9,7 @@ import ./review { Familiar }
 import ./terms { BadLine, Terms }
 
 // Checks that each acronym in a proposal is explained before it's used, and prints a glossary.
-// Exits with 1 if any is undefined, used early or conflicting.
+// Exits with 1 if any is undefined, used early, conflicting or off-list.
 data Options {
   drafts: cli.File,                 // a folder of .md and .txt drafts, or one draft
   familiar: cli.File?,              // a list of acronyms that need no definition
@@ -39,9 +39,22 @@ fn check(top: Path, familiar_list: Path?, terms_list: Path?, level: HeadingLevel
       and (any Familiar.parse returned parsed { identical(parsed, familiar) })
   }
 
-  // The list that's used is the one that was named.
+  // With --terms, it's also of the list that was named, and every line of that was good.
+  claim before Report.new(_, _, _, agreed) {
+    terms_list is none or any Terms.parse returned parsed { identical(parsed, agreed) }
+  }
+
+  claim before Terms.parse(text) {
+    any drafts.ListFile.read(path) returned file {
+      identical(some(path), terms_list) and text == file.text
+    }
+  }
+
+  // The familiar list that's used is the one that was named.
   claim before Familiar.parse(text) {
-    familiar_list is none or any drafts.ListFile.read returned file { text == file.text }
+    familiar_list is none or any drafts.ListFile.read(path) returned file {
+      identical(some(path), familiar_list) and text == file.text
+    }
   }
 
   // Nothing is printed until every draft has been read.

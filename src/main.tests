@@ -561,3 +561,67 @@ test "the list of terms is no draft, skipped file or export" with scenarios {
     expect run_command(command) == unexported("drafts/terms.docx")
   })
 }
+
+test "a name that spells PI is off-list" with scenarios {
+  stdout = """
+    GLOSSARY
+      PI: 2 uses, first at a.md:1:16
+          "Paula Ivanova" at a.md:1:16
+
+    SECTION a.md:1
+      off-list     PI: 2 uses, first at a.md:1:16; the list doesn't have its definition at a.md:1:16
+
+    1 acronym in 1 section: 0 undefined, 0 used early, 0 conflicting, 1 off-list, 0 single-use
+
+    """
+  scenarios.run(main, autostart: false, () => {
+    write_file("drafts/a.md", "Paula Ivanova (PI) leads, and the PI signs.\n")
+    write_file("terms.txt", "PI = principal investigator\n")
+    expect run_command("drafts --terms terms.txt") == CommandResult { exit_code: 1, stdout }
+  })
+}
+
+test "wordings on one line are one meaning, and an unused line is no conflict" with scenarios {
+  a = """
+    A randomized controlled trial (RCT) of a point-of-care test (POCT) for
+    avian influenza (AI). The RCT compares one POCT for AI with usual care.
+
+    """
+  list = """
+    RCT = randomized controlled trial | randomised controlled trial
+    POCTs = point-of-care test | point-of-care tests
+    AI = artificial intelligence
+    AI = avian influenza
+
+    """
+  stdout = """
+    GLOSSARY
+      AI: 2 uses, first at a.md:2:18
+          "avian influenza" at a.md:2:18
+      POCT: 3 uses, first at a.md:1:62
+          "point-of-care test" at a.md:1:62
+          "point-of-care tests" at b.txt:1:65
+      RCT: 3 uses, first at a.md:1:32
+          "randomized controlled trial" at a.md:1:32
+          "randomised controlled trials" at b.txt:1:35
+
+    SECTION a.md:1
+      no problems
+
+    SECTION b.txt:1
+      single-use   RCT: 1 use, first at b.txt:1:35
+      single-use   POCT: 1 use, first at b.txt:1:65
+
+    3 acronyms in 2 sections: 0 undefined, 0 used early, 0 conflicting, 0 off-list, 2 single-use
+
+    """
+  scenarios.run(main, autostart: false, () => {
+    write_file("drafts/a.md", a)
+    write_file(
+      "drafts/b.txt",
+      "Two randomised controlled trials (RCTs) of point-of-care tests (POCTs) failed.\n",
+    )
+    write_file("terms.txt", list)
+    expect run_command("drafts --terms terms.txt") == CommandResult { stdout }
+  })
+}

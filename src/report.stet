@@ -16,6 +16,7 @@ pub type Report {
   drafts: read Listing,
   shares: [Share],
   familiar: read Familiar,
+  agreed: read Terms,
   gathered: Glossary,
   snippets: Snippets,
   legends: List<Legend>,
@@ -26,6 +27,7 @@ pub type Report {
   claim @legends.size == @shares.size
   claim every share, legend in @legends {
     is_legend_of(legend, @shares[share].vocabulary, @gathered, @familiar, @snippets)
+      and are_off_list(legend.off_list, @shares[share].vocabulary, @agreed)
   }
   claim every part in @parts { is_part_of(part, @shares) }
 
@@ -59,8 +61,27 @@ spec fn is_legend_of(
     }
 }
 
-// What to say of one share's acronyms, by their numbers.
-data Legend { standings: List<Standing>, remarks: List<Remarks>, acronym_of: List<Size> }
+spec fn are_off_list(flags: [Bool], known: Vocabulary, agreed: Terms) -> Bool {
+  flags.size == known.wordings.size
+    and every number, flag in flags { flag == is_off_list(number, known, agreed) }
+}
+
+spec fn is_off_list(wording: Int, known: Vocabulary, agreed: Terms) -> Bool {
+  0 <= wording < known.wordings.size
+    and known.wordings.key_at(wording).0 < known.names.numbers.size
+    and agreed.is_off_list(
+      known.names.numbers.key_at(known.wordings.key_at(wording).0),
+      known.wordings.key_at(wording).1,
+    )
+}
+
+// What to say of one share's acronyms and wordings, by their numbers.
+data Legend {
+  standings: List<Standing>,
+  remarks: List<Remarks>,
+  acronym_of: List<Size>,
+  off_list: List<Bool>,
+}
 
 // The snippets for one acronym. `elsewhere` follows an undefined use, and `conflict` a conflicting
 // one.
@@ -68,6 +89,7 @@ data Remarks { name: Span, elsewhere: Span, conflict: Span }
 
 pub fn Report.new(drafts: Listing, shares: [Share], familiar: Familiar, agreed: Terms) -> Report {
   claim identical(result.shares, shares) and identical(result.familiar, familiar)
+  claim identical(result.agreed, agreed)
   claim identical(result.gathered, glossary.of(shares, agreed))
 
   // No batch is left out.
@@ -97,10 +119,14 @@ pub fn Report.new(drafts: Listing, shares: [Share], familiar: Familiar, agreed: 
         none => Remarks { name: nothing, elsewhere: nothing, conflict: nothing }
       }),
       acronym_of: batches.acronyms_of_terms(share.vocabulary),
+      off_list: List.filled_by(share.vocabulary.wordings.size, k => {
+        key = share.vocabulary.wordings.key_at(k)
+        agreed.is_off_list(names.key_at(key.0), key.1)
+      }),
     }
   })
 
-  Report { drafts, shares, familiar, gathered, snippets, legends, parts: parts_of(shares) }
+  Report { drafts, shares, familiar, agreed, gathered, snippets, legends, parts: parts_of(shares) }
 }
 
 fn parts_of(shares: [Share]) -> List<Part> {
@@ -221,14 +247,16 @@ pub fn Totals.has_passed(self) -> Bool {
   claim result
     == (@problems[Int(Problem.undefined)] == 0
       and @problems[Int(Problem.used_early)] == 0
-      and @problems[Int(Problem.conflicting)] == 0)
+      and @problems[Int(Problem.conflicting)] == 0
+      and @problems[Int(Problem.off_list)] == 0)
 
   Problem.all.all(problem => not problem.fails_check or @problems[Int(problem)] == 0)
 }
 
 pub fn Report.summary_text(self, totals: Totals) -> Text {
   acronyms = counted(@gathered.entries.size, "acronym")
-  problems = Problem.all.map(problem => "{totals.problems[Int(problem)]} {problem.label}")
+  shown = Problem.all.filter(problem => problem is not :off_list or @agreed.is_given)
+  problems = shown.map(problem => "{totals.problems[Int(problem)]} {problem.label}")
   "\n{acronyms} in {counted(totals.sections, "section")}: {problems.join(", ")}\n"
 }
 
@@ -277,10 +305,20 @@ inline fn Report.review(self, number: Size) -> (Batch, List<Findings>) {
       and result.1[at][Int(Problem.single_use)] == (entry is not none and usage.count == 1)
   }
 
+  // It's off-list just if the section gives it a wording that is, even if it's familiar.
+  spec known = @shares[@parts[number].share].vocabulary
+  claim every at, usage in read.usages {
+    result.1[at][Int(Problem.off_list)]
+      == ((usage.is_explained and is_off_list(usage.wording, known, @agreed))
+        or read.later.any(
+          later => later.usage == at and is_off_list(later.wording, known, @agreed)
+        ))
+  }
+
   part = @parts[number]
   legend = @legends[part.share]
   batch = part.batch.unpack(legend.acronym_of)
-  findings = review.findings(batch.usages, legend.standings)
+  findings = review.findings(batch.usages, batch.later, legend.standings, legend.off_list)
   (batch, findings)
 }
 
@@ -435,6 +473,11 @@ inline fn Report.add_finding(
       later = if usage.is_defined_later { definitions_of(at, context.later) } else { [] }
       add_meanings(edit out, usage, later, @gathered.meaning_of[context.share])
     }
+    :off_list => {
+      out.add("; the list doesn't have its definition at ")
+      later = definitions_of(at, context.later)
+      add_place(edit out, context, first_off_list(usage, later, @legends[context.share].off_list))
+    }
     :single_use => {}
   }
 
@@ -465,6 +508,12 @@ inline fn flagged_with(problem: Problem, findings: [Findings]) -> List<Size> {
 fn definitions_of(usage: Size, all: [LaterDefinition]) -> [LaterDefinition] {
   rest = all[all.partition_point(later => later.usage < usage)..]
   rest[..rest.partition_point(later => later.usage == usage)]
+}
+
+// Returns where a section first defines an acronym by words that aren't listed.
+fn first_off_list(usage: Usage, later: [LaterDefinition], off_list: [Bool]) -> Position {
+  if usage.is_explained and off_list[usage.wording] { return usage.first }
+  later.first_where(one => off_list[one.wording])?.position else panic("the usage was flagged")
 }
 
 // Adds the numbers of the meanings that a section gives to an acronym.

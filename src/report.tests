@@ -142,3 +142,19 @@ test "generated drafts get the plain version's report" (size: u8, familiar: Bool
   plain = List.filled_by(Sim.below(3), _ => Sim.below(6))
   expect_plain_report(drafts, if familiar { "AB ÉB" } else { "" }, Sim.below(3), core_of, plain)
 }
+
+test "an off-list line gives the section's first definition that isn't listed" {
+  (draft, place) = each(
+    ("art institute (AI), ant island (AI), avian influenza (AI)", "1:16"),
+    ("avian influenza (AI), art institute (AI), ant island (AI)", "1:38"),
+    ("AI, avian influenza (AI), art institute (AI)", "1:42"),
+  )
+  outcome = folders.read([draft], terms_list: "AI = avian influenza").check("")
+  expect outcome.text.count("; the list doesn't have its definition at 0.md:{place}\n") == 1
+  expect outcome.text.contains(" 1 conflicting, 1 off-list, 0 single-use")
+}
+
+test "with a list of terms, the last line counts off-list lines even if the list is empty" {
+  outcome = folders.read(["avian influenza (AI)"], terms_list: "").check("")
+  expect outcome.has_passed and outcome.text.ends_with(" 0 conflicting, 0 off-list, 1 single-use\n")
+}

@@ -1,7 +1,7 @@
 // Judges each section, as a reviewer who reads nothing else would.
 import unicode
 import ./acronyms
-import ./batches { Usage }
+import ./batches { LaterDefinition, Usage }
 import ./glossary { Glossary }
 import ./index { Index, Span }
 
@@ -10,6 +10,7 @@ pub table Problem | label: Str    | fails_check: Bool {
   undefined       | "undefined"   | true
   used_early      | "used early"  | true
   conflicting     | "conflicting" | true
+  off_list        | "off-list"    | true
   single_use      | "single-use"  | false
 }
 
@@ -72,8 +73,14 @@ pub spec fn is_unexplained(found: Findings) -> Bool {
   found[Int(Problem.undefined)] or found[Int(Problem.used_early)]
 }
 
-// Returns the findings of each usage. `standings` has those of the acronyms, by number.
-pub fn findings(usages: [Usage], standings: [Standing]) -> List<Findings> {
+// Returns the findings of each usage. `standings` has those of the acronyms, by number, and
+// `off_list` says of each wording whether the list of terms should have it but doesn't.
+pub fn findings(
+  usages: [Usage],
+  later: [LaterDefinition],
+  standings: [Standing],
+  off_list: [Bool],
+) -> List<Findings> {
   claim result.size == usages.size
 
   // An acronym that needs no definition is never flagged for a missing or late one.
@@ -111,14 +118,28 @@ pub fn findings(usages: [Usage], standings: [Standing]) -> List<Findings> {
     if usage.is_explained { not is_unexplained(result[at]) }
   }
 
-  usages.map(usage => {
+  // It's off-list just if any of the section's definitions is.
+  claim every at, usage in usages {
+    result[at][Int(Problem.off_list)]
+      == ((usage.is_explained and off_list.get(usage.wording) == true)
+        or later.any(one => one.usage == at and off_list.get(one.wording) == true))
+  }
+
+  var found = usages.map<Findings>(usage => {
     standing = standings[usage.acronym]
     is_surprise = standing.needs_definition & (not usage.is_explained)
     [
       is_surprise & (not usage.is_defined_later),
       is_surprise & usage.is_defined_later,
       standing.is_conflicting,
+      usage.is_explained & (off_list.get(usage.wording) == true),
       standing.is_checked & (usage.count == 1),
     ]
   })
+
+  for definition in later {
+    if off_list[definition.wording] { found[definition.usage][Int(Problem.off_list)] = true }
+  }
+
+  found
 }

@@ -7,7 +7,10 @@ fn review_of(draft: Str, familiar_list: Str = "", terms_list: Str? = none) -> Li
   batch = shares[0].batches[0].1.unpack(batches.acronyms_of_terms(shares[0].vocabulary))
   names = shares[0].vocabulary.names.numbers.keys()
   (gathered, familiar) = (glossary.of(shares, folder.agreed), Familiar.parse(familiar_list))
-  found = findings(batch.usages, names.map(name => standing_of(name, gathered, familiar)))
+  standings = names.map(name => standing_of(name, gathered, familiar))
+  off_list =
+    shares[0].vocabulary.wordings.map((key, _) => folder.agreed.is_off_list(names[key.0], key.1))
+  found = findings(batch.usages, batch.later, standings, off_list)
   var at = 0
   batch.sections.map(section => {
     var lines = List<Text>()
@@ -82,4 +85,11 @@ test "the list of terms neither explains an acronym nor makes it familiar" {
   list = "AI = avian influenza"
   expect review_of("Avian influenza spreads, and AI is AI.", "", list) == ["AI undefined"]
   expect review_of("We study AI and AI.", "AI", list) == [""]
+}
+
+test "a definition that isn't listed still explains, but is off-list even if it's familiar" {
+  draft = "art institute (AI), AI\n# B\nArt institutes (AIs), AI\n# C\nbig data (BD), BD"
+  expect review_of(draft, each("", "AI"), "AI = avian influenza")
+    == ["AI off-list", "AI off-list", ""]
+  expect review_of(draft, "", "AI = art institute") == ["", "", ""]
 }

@@ -6,7 +6,8 @@ import ./index { Index, Span }
 import ./meanings
 
 // The names are in NFC, since an accented letter may be stored as one character or as two.
-pub type Terms { by_name: Map<Text, Term> = Map() }
+// `is_given` tells an empty list from none at all.
+pub type Terms { pub readonly is_given: Bool = false, by_name: Map<Text, Term> = Map() }
 
 // What the list has for one acronym.
 pub type Term {
@@ -32,7 +33,7 @@ pub fn Terms.new() -> Terms { Terms {} }
 
 // Fails at the first bad line. As in the familiar list, a lone CR ends a line too.
 pub fn Terms.parse(list: Str) -> Terms {
-  var terms = Terms {}
+  var terms = Terms { is_given: true }
   for number, line in list.replace("\r\n", "\n").replace("\r", "\n").split('\n') {
     (entry, _) = line.cut('#')
     if entry.is_blank() { continue }
@@ -98,6 +99,19 @@ pub fn Term.agreeing(self, wording: Str) -> List<read Wording> {
 
 spec fn Wording.agrees_with(self, other: Str) -> Bool {
   meanings.reduces_to(other, @text) or meanings.reduces_to(@text, other)
+}
+
+// Whether an acronym is on the list, and this wording of it isn't.
+pub fn Terms.is_off_list(self, name: Str, wording: Str) -> Bool {
+  // An acronym that isn't on the list may have any wording.
+  claim if result { @has(name) }
+
+  // One that is only gets by with a wording that agrees with one of its own.
+  claim if @get(name) is some(term) and not result {
+    any listed in term.wordings { listed.agrees_with(wording) }
+  }
+
+  @get(name) is some(term) and term.agreeing(wording).is_empty()
 }
 
 // What the wordings of one meaning have in common: a line of the list, or else their singular.
