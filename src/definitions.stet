@@ -11,6 +11,11 @@ const nearby_words_per_byte = 3
 // before the quote could have made that any different.
 pub data Definition { name: Str, at: Size, quote: Span, is_settled: Bool }
 
+// Returns the span of both halves, and all that's between them.
+pub inline fn Definition.extent(self) -> Span {
+  Span { start: min(@at, @quote.start), end: max(@at + @name.size, @quote.end) }
+}
+
 // Calls `visit` with the text before and after each opening parenthesis of a section, as far as the
 // neighboring parentheses. No phrase has one in it, so each search stays between two of them.
 pub inline fn each_opening(
@@ -30,8 +35,8 @@ pub inline fn each_opening(
   }
 }
 
-const short_form_ends = ascii_set(",;)")
-const long_form_ends = ascii_set(";)")
+pub const short_form_ends = ascii_set(",;)")
+pub const long_form_ends = ascii_set(";)")
 
 // Returns the definitions at one opening parenthesis. `before` reaches back to the last
 // parenthesis, and `inside` on to the next. A remark whose last words happen to fit defines
@@ -41,7 +46,7 @@ pub fn around_parenthesis(index: Index, before: Span, inside: Span) -> List<Defi
 
   if first_clause(index, inside, short_form_ends) is some(short)
       and pair(index, short, before) is some(pairing)
-      and only_introduces(index, short.start, start_of_short_form(index, short, before, pairing)) {
+      and introduces_short_form(index, short, before, pairing) {
     return pairing.found
   }
 
@@ -51,13 +56,24 @@ pub fn around_parenthesis(index: Index, before: Span, inside: Span) -> List<Defi
 }
 
 // Leaves out what follows a definition in its parentheses, as in "(NSF; see below)".
-inline fn first_clause(index: Index, inside: Span, ends: AsciiSet) -> Span? {
+pub inline fn first_clause(index: Index, inside: Span, ends: AsciiSet) -> Span? {
   size = try index.text[inside.start..inside.end + 1].find_in(ends)
   Span { start: inside.start, end: inside.start + size }
 }
 
 // One or more definitions, and where the matching text starts on each side.
-data Pairing { found: List<Definition>, short_start: Size, long_start: Size }
+pub data Pairing { found: List<Definition>, short_start: Size, long_start: Size }
+
+// The words that stand for one part of a compound, and what they define.
+pub data PartWords { quote: Span, definition: Definition? }
+
+// Takes the part before those that it has.
+pub inline fn Pairing.add(edit self, part: Span, words: PartWords) {
+  from words
+
+  if words.definition is some(definition) { @found.push(definition) }
+  (@short_start, @long_start) = (part.start, words.quote.start)
+}
 
 // Pairs the acronym at the end of `short` with the words at the end of `long`. In a compound such
 // as RT-PCR, each acronym gets its own words.
@@ -70,24 +86,10 @@ fn pair(index: Index, short: Span, long: Span) -> Pairing? {
   var last = try phrases.last_word(index, long.start, long.end, :beside_parenthesis)
   var part = tail, pairing = Pairing { found: [], short_start: short.end, long_start: long.end }
   loop {
-    name = acronyms.name_of(index, part)
-
-    // The long form may keep a part as it is, as in "real-time PCR (RT-PCR)".
-    is_kept = name is not none and acronyms.name_of(index, last) == name
-    words = if is_kept {
-      some((last, false))
-    } else {
-      words_for(index, name else index.text_of(part), long.start, last)
-    }
-
-    if words is some((quote, is_settled)) {
-      if name is some(acronym) and not is_kept and not is_lookalike(index, acronym, part, quote) {
-        pairing.found.push(Definition { name: acronym, at: part.start, quote, is_settled })
-      }
-
-      (pairing.short_start, pairing.long_start) = (part.start, quote.start)
-      last = last_main_word(index, long.start, quote.start) else break
-    } else if name is not none or part != tail {
+    if words_for_part(index, part, long.start, last) is some(words) {
+      pairing.add(part, words)
+      last = last_main_word(index, long.start, words.quote.start) else break
+    } else if acronyms.name_of(index, part) is not none or part != tail {
       break  // Only an ordinary last word, as in "(NSF-funded)", may go unexplained.
     }
 
@@ -96,6 +98,24 @@ fn pair(index: Index, short: Span, long: Span) -> Pairing? {
 
   pairing.found.reverse()
   if pairing.found.is_empty() { none } else { pairing }
+}
+
+// Returns the words that end with `last` and spell a part of a compound.
+pub inline fn words_for_part(index: Index, part: Span, from: Size, last: Span) -> PartWords? {
+  from index
+
+  // The long form may keep a part as it is, as in "real-time PCR (RT-PCR)".
+  name = acronyms.name_of(index, part)
+  if name is not none and acronyms.name_of(index, last) == name {
+    return PartWords { quote: last, definition: none }
+  }
+
+  (quote, is_settled) = try words_for(index, name else index.text_of(part), from, last)
+  if name is some(acronym) and not is_lookalike(index, acronym, part, quote) {
+    PartWords { quote, definition: Definition { name: acronym, at: part.start, quote, is_settled } }
+  } else {
+    PartWords { quote, definition: none }
+  }
 }
 
 // Whether the words spell the acronym only by chance, as in "Dr. Phillips (PI)" and "Aim II
@@ -108,7 +128,7 @@ fn is_lookalike(index: Index, name: Str, short: Span, quote: Span) -> Bool {
 }
 
 // Whether the compound that ends with this word has an acronym in it.
-fn has_acronym(index: Index, from: Size, last: Span) -> Bool {
+pub fn has_acronym(index: Index, from: Size, last: Span) -> Bool {
   var part = last
   while acronyms.name_of(index, part) is none {
     part = phrases.last_word(index, from, part.start, :in_compound) else return false
@@ -143,13 +163,18 @@ fn words_for(index: Index, name: Str, from: Size, last: Span) -> (Span, Bool)? {
 }
 
 // Returns the last word of the phrase before `to` that isn't a small one.
-fn last_main_word(index: Index, from: Size, to: Size) -> Span? {
+pub fn last_main_word(index: Index, from: Size, to: Size) -> Span? {
   var word = try phrases.last_word(index, from, to, :in_phrase)
   while letters.is_small_word(index.text_of(word)) {
     word = try phrases.last_word(index, from, word.start, :in_phrase)
   }
 
   word
+}
+
+// Whether all that comes before a paired acronym in `short` introduces it or qualifies it.
+pub fn introduces_short_form(index: Index, short: Span, long: Span, pairing: Pairing) -> Bool {
+  only_introduces(index, short.start, start_of_short_form(index, short, long, pairing))
 }
 
 // Returns where a defined acronym starts, with the words that qualify it. Those are the rest of its
@@ -174,7 +199,7 @@ fn start_of_short_form(index: Index, short: Span, long: Span, pairing: Pairing) 
 
 // Whether the words in `from..to` say no more than that a name follows, as "also known as the"
 // does.
-fn only_introduces(index: Index, from: Size, to: Size) -> Bool {
+pub fn only_introduces(index: Index, from: Size, to: Size) -> Bool {
   var at = from, is_naming = false
   while index.first_word(at, to) is some(word) {
     match index.text_of(word).lower_ascii() {

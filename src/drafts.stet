@@ -5,6 +5,7 @@ import ./index { Index }
 import ./layout { HeadingLevel }
 import ./listing { Draft, Listing }
 import ./tally { Share, Tally }
+import ./terms { Terms }
 
 // The file that holds the familiar list or the list of terms. It isn't a draft, even if it's kept
 // with them.
@@ -43,22 +44,32 @@ pub type DraftError = unreadable(io.Error) | lone_cr(path: Text)
 
 // Finds the drafts, names the files that it skips, and returns what each core found. Fails if any
 // draft can't be read.
-pub fn read_all(top: Path, lists: [ListFile], level: HeadingLevel) -> (Listing, List<Share>) {
+pub fn read_all(
+  top: Path,
+  lists: [ListFile],
+  agreed: Terms,
+  level: HeadingLevel,
+) -> (Listing, List<Share>) {
   claim if succeeds { last read_listed returned _ }
 
   // It takes the exact listing to read a single draft, to look in a folder with a name such as
   // "old.md", and to say what's wrong.
-  read_by_name(top, lists, level) catch _ {
+  read_by_name(top, lists, agreed, level) catch _ {
     found = listing.exact(top, lists.map(list => list.path))
     log_skipped(found)
-    shares = read_listed(found, [], level)
+    shares = read_listed(found, [], agreed, level)
     (found, shares)
   }
 }
 
-fn read_by_name(top: Path, lists: [ListFile], level: HeadingLevel) -> (Listing, List<Share>) {
+fn read_by_name(
+  top: Path,
+  lists: [ListFile],
+  agreed: Terms,
+  level: HeadingLevel,
+) -> (Listing, List<Share>) {
   found = listing.by_name(top, lists.map(list => list.path))
-  shares = read_listed(found, lists, level)
+  shares = read_listed(found, lists, agreed, level)
   log_skipped(found)
   (found, shares)
 }
@@ -85,19 +96,30 @@ fn Dealer.stop(edit self) { @is_stopped = true }
 type Outcome = finished(Share) | failed(batch: Size, error: DraftError)
 
 // `lists` has those that may be among the drafts.
-fn read_listed(found: Listing, lists: [ListFile], level: HeadingLevel) -> List<Share> {
+fn read_listed(
+  found: Listing,
+  lists: [ListFile],
+  agreed: Terms,
+  level: HeadingLevel,
+) -> List<Share> {
   claim if succeeds { shares_of returned _ }
 
   bounds = batch_bounds(found)
   count = bounds.size - 1
   with Deals = Dealer { count } {
     cores_used = List.filled(min(count, cores.count()), 0)
-    shares_of(cores.map(cores_used, _ => read_share(found, bounds, lists, level)))
+    shares_of(cores.map(cores_used, _ => read_share(found, bounds, lists, agreed, level)))
   }
 }
 
 // Reads batches on one core, for as long as there are any.
-fn read_share(found: Listing, bounds: [Draft], lists: [ListFile], level: HeadingLevel) -> Outcome {
+fn read_share(
+  found: Listing,
+  bounds: [Draft],
+  lists: [ListFile],
+  agreed: Terms,
+  level: HeadingLevel,
+) -> Outcome {
   // A core that couldn't read a draft says so.
   claim if result is :finished(_) { read_draft never failed }
 
@@ -106,7 +128,7 @@ fn read_share(found: Listing, bounds: [Draft], lists: [ListFile], level: Heading
     result is :failed(_, _) or Tally.end_batch(number: taken) called
   }
 
-  var tally = Tally(), index = Index("")
+  var tally = Tally(agreed), index = Index("")
   while Deals.take_batch() is some(number) {
     found.each_draft(bounds[number], bounds[number + 1], (draft, name) => {
       read_draft(edit tally, edit index, draft, name, found.path_of(name), lists, level)

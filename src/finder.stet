@@ -2,15 +2,19 @@
 import ./definitions { Definition }
 import ./index { Index, Span }
 import ./layout { Layout }
+import ./listed
 import ./listing { Draft }
 import ./memory { Phrases }
 import ./names { Candidate }
+import ./terms { Terms }
 import ./vocabulary { Place, Vocabulary }
 
 // `at` is where the acronym is.
 pub data Found { acronym: Size, at: Size, wording: Size }
 
 pub type Finder {
+  agreed: Terms,
+
   // A phrase is kept only if it gives the same definition wherever it stands beside its acronym. A
   // leading one runs from the start of the long form up to the parenthesis. A following one is all
   // that's in the parentheses and then a space, so that it's usually the same text.
@@ -20,11 +24,11 @@ pub type Finder {
   pub readonly found: List<Found> = [],
 }
 
-pub fn Finder.new() -> Finder {
+pub fn Finder.new(take agreed: Terms) -> Finder {
   claim every acronym: Size { result.phrases.added(acronym) == [] }
   claim result.found == []
 
-  Finder {}
+  Finder { agreed }
 }
 
 // Whether each wording that's been found or remembered is one of its own acronym's.
@@ -61,6 +65,14 @@ pub simd fn Finder.search(
   claim @agrees_with(known) and has_only_gained_wordings(known, old known)
 
   @found.clear()
+
+  // A remembered phrase might not be the best long form of an acronym on the list.
+  if @agreed.is_given
+      and listed.definitions_in(index, parts, section, parentheses, @agreed) is some(all) {
+    for definition in all { @found.push(record(edit known, draft, index, definition)) }
+    return
+  }
+
   definitions.each_opening(index, section, parentheses, (before, inside) => {
     count = index.candidates_before(inside.start)
     opening = Opening {
@@ -117,13 +129,11 @@ fn Finder.match_letters(
 
   Opening { before, inside, .. } = opening
   matched = definitions.around_parenthesis(index, before, inside)
-  for Definition { name, at, quote, is_settled } in matched {
-    extent = Span { start: min(at, quote.start), end: max(at + name.size, quote.end) }
-    if parts.has_barrier(extent) { continue }
+  for definition in matched {
+    if parts.has_barrier(definition.extent()) { continue }
 
-    acronym = known.number_of(name)
-    wording =
-      known.add_definition(acronym, index, quote, Place { draft, position: index.position_of(at) })
+    Definition { quote, is_settled, .. } = definition
+    Found { acronym, at, wording } = record(edit known, draft, index, definition)
     @found.push(Found { acronym, at, wording })
 
     // The same words wouldn't wrap if their first line were a heading.
@@ -139,6 +149,23 @@ fn Finder.match_letters(
       @phrases.add(acronym, :following, concat([index.bytes_of(inside), " "]), wording)
     }
   }
+}
+
+// Adds a definition's wording to the vocabulary.
+inline fn record(
+  edit known: Vocabulary,
+  draft: Draft,
+  index: Index,
+  definition: Definition,
+) -> Found {
+  claim known.is_wording_of(result.acronym, result.wording)
+  claim has_only_gained_wordings(known, old known)
+
+  Definition { name, at, quote, .. } = definition
+  acronym = known.number_of(name)
+  wording =
+    known.add_definition(acronym, index, quote, Place { draft, position: index.position_of(at) })
+  Found { acronym, at, wording }
 }
 
 // Returns the candidate of "(LF)".

@@ -19,7 +19,7 @@ pub fn read(
   terms_list: Str? = none,
 ) -> Folder {
   agreed = terms_list.map(list => Terms.parse(list)) else Terms()
-  var drafts = Listing { top: "." }, tallies = List.filled(3, Tally())
+  var drafts = Listing { top: "." }, tallies = List.filled(3, Tally(agreed))
   for number, text in texts {
     core = core_of.get(number) else 0
     format: Format = if plain.has(number) { :plain_text } else { :markdown(level) }

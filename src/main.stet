@@ -64,7 +64,7 @@ fn check(top: Path, familiar_list: Path?, terms_list: Path?, level: HeadingLevel
   terms_file = terms_list.map(path => drafts.ListFile.read(path))
   agreed = terms_file.map(file => terms_in(file)) else Terms()
   lists = [familiar_file, terms_file].filter_map(file => file)
-  (found, shares) = drafts.read_all(top, lists, level)
+  (found, shares) = drafts.read_all(top, lists, agreed, level)
   if shares.all(share => share.batches.all(((_, batch)) => batch.section_count == 0)) {
     fail NoDrafts {}
   }

@@ -625,3 +625,145 @@ test "wordings on one line are one meaning, and an unused line is no conflict" w
     expect run_command("drafts --terms terms.txt") == CommandResult { stdout }
   })
 }
+
+test "listed words define an acronym that they don't spell" with scenarios {
+  aims = """
+    # Aims
+    The Centers for Disease Control & Prevention (the CDC) tracks glycated
+    hemoglobin (HbA1c). CDC data link HbA1c to the 36-Item Short Form Survey (SF-36).
+    The Special Supplemental Nutrition Program for Women, Infants, and Children (WIC)
+    refers to SJCRH (St. Jude Children's Research Hospital). WIC and SJCRH use the SF-36.
+
+    """
+  list = """
+    # Agreed with the NIH liaison
+    CDC = Centers for Disease Control and Prevention
+    HbA1c = Glycated Hemoglobin  # not the older name
+
+    SF-36 = 36-item short form survey
+    WIC = Special Supplemental Nutrition Program for Women, Infants, and Children
+    SJCRH = St. Jude Children's Research Hospital
+    CMS = Centers for Medicare and Medicaid Services
+
+    """
+  stdout = """
+    GLOSSARY
+      CDC: 2 uses, first at aims.md:2:51
+          "Centers for Disease Control & Prevention" at aims.md:2:51
+      HbA1c: 2 uses, first at aims.md:3:13
+          "glycated
+    hemoglobin" at aims.md:3:13
+      SF: 2 uses, first at aims.md:3:75
+          "36-Item Short Form Survey" at aims.md:3:75
+      SJCRH: 2 uses, first at aims.md:5:11
+          "St. Jude Children's Research Hospital" at aims.md:5:11
+      WIC: 2 uses, first at aims.md:4:78
+          "Special Supplemental Nutrition Program for Women, Infants, and Children" at aims.md:4:78
+
+    SECTION aims.md:1 Aims
+      no problems
+
+    5 acronyms in 1 section: 0 undefined, 0 used early, 0 conflicting, 0 off-list, 0 single-use
+
+    """
+  scenarios.run(main, autostart: false, () => {
+    write_file("drafts/aims.md", aims)
+    write_file("drafts/terms.txt", list)
+    expect run_command("drafts --terms drafts/terms.txt") == CommandResult { stdout }
+  })
+}
+
+test "listed words and spelled ones conflict, and the one with more words is taken" with scenarios {
+  a = """
+    The Centers for Disease Control and Prevention (CDC) counts dementia (AD).
+    The CDC has no figure for alcoholic dementia (AD).
+
+    """
+  b = """
+    Our Community Development Corporation (CDC) and the
+    Communicable Disease Center (CDC) share no staff.
+
+    """
+  list = """
+    CDC = Centers for Disease Control and Prevention
+    CDC = Community Development Corporation
+    AD = Alzheimer's disease | dementia
+
+    """
+  stdout = """
+    GLOSSARY
+      AD: 2 uses, first at a.md:1:71, 2 conflicting meanings
+          1. "dementia" at a.md:1:71
+          2. "alcoholic dementia" at a.md:2:47
+      CDC: 5 uses, first at a.md:1:49, familiar, 3 conflicting meanings
+          1. "Centers for Disease Control and Prevention" at a.md:1:49
+          2. "Community Development Corporation" at b.md:1:40
+          3. "Communicable Disease Center" at b.md:2:30
+
+    SECTION a.md:1
+      conflicting  CDC: 2 uses, first at a.md:1:49; of its 3 meanings, this section gives no. 1
+      conflicting  AD: 2 uses, first at a.md:1:71; of its 2 meanings, this section gives no. 1 and 2
+      off-list     AD: 2 uses, first at a.md:1:71; the list doesn't have its definition at a.md:2:47
+
+    SECTION b.md:1
+      conflicting  CDC: 2 uses, first at b.md:1:40; of its 3 meanings, this section gives no. 2 and 3
+      off-list     CDC: 2 uses, first at b.md:1:40; the list doesn't have its definition at b.md:2:30
+
+    SECTION c.md:1
+      conflicting  CDC: 1 use, first at c.md:1:5; of its 3 meanings, this section gives none
+      single-use   CDC: 1 use, first at c.md:1:5
+
+    2 acronyms in 3 sections: 0 undefined, 0 used early, 4 conflicting, 2 off-list, 1 single-use
+
+    """
+  scenarios.run(main, autostart: false, () => {
+    write_file("drafts/a.md", a)
+    write_file("drafts/b.md", b)
+    write_file("drafts/c.md", "The CDC agrees.\n")
+    write_file("familiar.txt", "CDC\n")
+    write_file("terms.txt", list)
+    expect run_command("drafts --familiar familiar.txt --terms terms.txt")
+      == CommandResult { exit_code: 1, stdout }
+  })
+}
+
+test "listed words define PI and a numeral, and a listed acronym is always checked" with scenarios {
+  a = """
+    # CMS PARTNERS
+    Phosphatidylinositol (PI) is given by IV (intravenous) drip.
+    In Aim II, PI goes into the VI by IV line.
+
+    """
+  list = """
+    PI = phosphatidylinositol
+    IV = intravenous
+    VI = ventral intermediate nucleus
+    CMS = Centers for Medicare and Medicaid Services
+
+    """
+  stdout = """
+    GLOSSARY
+      CMS: 1 use, first at a.md:1:3, never defined
+      IV: 2 uses, first at a.md:2:39
+          "intravenous" at a.md:2:39
+      PI: 2 uses, first at a.md:2:23
+          "Phosphatidylinositol" at a.md:2:23
+      VI: 1 use, first at a.md:3:29, never defined
+
+    Not checked, as they're only in titles of capitals: PARTNERS
+
+    SECTION a.md:1 CMS PARTNERS
+      undefined    CMS: 1 use, first at a.md:1:3
+      undefined    VI: 1 use, first at a.md:3:29
+      single-use   CMS: 1 use, first at a.md:1:3
+      single-use   VI: 1 use, first at a.md:3:29
+
+    4 acronyms in 1 section: 2 undefined, 0 used early, 0 conflicting, 0 off-list, 2 single-use
+
+    """
+  scenarios.run(main, autostart: false, () => {
+    write_file("drafts/a.md", a)
+    write_file("terms.txt", list)
+    expect run_command("drafts --terms terms.txt") == CommandResult { exit_code: 1, stdout }
+  })
+}

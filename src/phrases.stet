@@ -12,19 +12,40 @@ pub type Gap =
 // possessive is passed over.
 pub fn last_word(index: Index, from: Size, to: Size, kind: Gap) -> Span? {
   word = try index.last_word(from, to)
-  var gap = index.text_of(Span { start: word.end, end: to })
-  text = index.bytes_of(word)
-  if kind is :in_phrase and text.size == 1 and text[0] is 'A'..='Z' {
-    gap = gap.trim_prefix(".")  // as in U.S. Geological Survey
+  if not is_gap_after(index, word, index.text_of(Span { start: word.end, end: to }), kind) {
+    return none
   }
 
-  if not is_gap(gap, kind) { return none }
-  if kind is :in_phrase and gap.has('\n') and layout.is_in_heading(index, word.end) { return none }
-  if text == "s" and index.last_word(from, word.start) is some(owner) {
-    if index.text_of(Span { start: owner.end, end: word.start }) is "'" | "’" { return owner }
+  owner_of(index, from, word) else word
+}
+
+// Returns the word before this one, if this is the s of its possessive.
+pub inline fn owner_of(index: Index, from: Size, word: Span) -> Span? {
+  if index.bytes_of(word) != "s" { return none }
+  owner = try index.last_word(from, word.start)
+  if index.text_of(Span { start: owner.end, end: word.start }) is "'" | "’" { owner } else { none }
+}
+
+// Whether there's only a gap of this kind from a word to `to`, apart from any of these `stops`.
+pub fn is_followed_by(index: Index, word: Span, to: Size, kind: Gap, stops: [u8]) -> Bool {
+  gap = index.text_of(Span { start: word.end, end: to })
+  if stops.is_empty() { return is_gap_after(index, word, gap, kind) }
+
+  var rest = "{gap}"
+  for stop in stops {
+    if rest.bytes.find(stop) is some(at) { rest = "{rest[..at]}{rest[at + 1..]}" }
   }
 
-  word
+  is_gap_after(index, word, rest, kind)
+}
+
+inline fn is_gap_after(index: Index, word: Span, gap: Str, kind: Gap) -> Bool {
+  if kind is not :in_phrase { return is_gap(gap, kind) }
+
+  // As in U.S. Geological Survey.
+  is_initial = index.bytes_of(word) is ['A'..='Z']
+  is_gap(if is_initial { gap.trim_prefix(".") } else { gap }, kind)
+    and not (gap.has('\n') and layout.is_in_heading(index, word.end))
 }
 
 // A phrase may wrap onto the next line, but not into another paragraph or the next item of a list.

@@ -7,6 +7,7 @@ import ./index { Index, Span }
 import ./layout { Layout }
 import ./listing { Draft }
 import ./names { Candidate }
+import ./terms { Terms }
 import ./vocabulary { Acronym, Place, Vocabulary }
 
 // What one core found. Each batch is beside its number among those of all the cores.
@@ -17,7 +18,7 @@ pub type Share { pub readonly vocabulary: Vocabulary, pub readonly batches: List
 pub type Tally {
   vocabulary: Vocabulary = Vocabulary {},
   counter: Counter = Counter(),
-  finder: Finder = Finder(),
+  finder: Finder,
   finished: List<(Size, Packed)> = [],
   batch: Batch = Batch {},
 }
@@ -37,7 +38,7 @@ pub spec fn is_in_terms_of(batch: Batch, known: Vocabulary) -> Bool {
     }
 }
 
-pub fn Tally.new() -> Tally { Tally {} }
+pub fn Tally.new(take agreed: Terms) -> Tally { Tally { finder: Finder(agreed) } }
 
 pub fn Tally.end_batch(edit self, number: Size) {
   claim @finished.size == old @finished.size + 1 and @finished[old @finished.size].0 == number

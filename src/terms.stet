@@ -15,10 +15,15 @@ pub type Term {
 
   // The positions of the wordings that are this text, or its plural.
   by_singular: Map<Text, List<Size>> = Map(),
+
+  // The numbers of words that the wordings have.
+  pub readonly sizes: Set<Size> = Set(),
+  pub readonly most_words: Size = 0,
 }
 
-// `text` is what `meanings.wording_of` gives, and `line` counts from 1.
-pub data Wording { text: Text, line: Size }
+// `text` is what `meanings.wording_of` gives, and `line` counts from 1. For each word, `stops` has
+// the full stops and colons that follow it.
+pub data Wording { text: Text, line: Size, stops: List<List<u8>> }
 
 pub table Mistake | message: LogLine {
   wrong_form      | "expected one acronym, then =, then its wordings"
@@ -56,7 +61,7 @@ fn Terms.add_line(edit self, index: Index, line: Size) {
     if names_in(index, span).has(name) { fail Mistake.has_acronym }
     if term.agreeing(text).any(other => other.line < line) { fail Mistake.repeated }
 
-    term.add(Wording { text, line })
+    term.add(Wording { text, line, stops: stops_in(index, span) })
     at = span.end
   }
 }
@@ -67,11 +72,23 @@ fn names_in(index: Index, span: Span) -> List<Text> {
   names
 }
 
+fn stops_in(index: Index, span: Span) -> List<List<u8>> {
+  var stops = List<List<u8>>(), at = span.start
+  while index.first_word(at, span.end) is some(word) {
+    at = index.word_starts.find(word.end, span.end)
+    stops.push(index.text[word.end..at].filter(byte => byte is '.' | ':'))
+  }
+
+  stops
+}
+
 fn Term.add(edit self, take wording: Wording) {
   for singular in meanings.reductions_of(wording.text) {
     @by_singular.get_or_insert(singular, []).push(@wordings.size)
   }
 
+  @sizes.add(wording.stops.size)
+  @most_words = max(@most_words, wording.stops.size)
   @wordings.push(wording)
 }
 

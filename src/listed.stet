@@ -1,0 +1,174 @@
+// Finds the definitions of a section that uses acronyms from the list of terms. Words that agree
+// with the list needn't spell their acronym.
+import ./acronyms
+import ./definitions { Definition, Pairing, PartWords }
+import ./index { Index, Span }
+import ./layout { Layout }
+import ./meanings
+import ./phrases { Gap }
+import ./terms { Term, Terms }
+
+type Search { index: read Index, parts: read Layout, agreed: read Terms }
+
+// A use of an acronym that's on the list.
+data Use { name: Str, word: Span, term: read Term }
+
+// Returns all of a section's definitions, listed or spelled, in the order of their acronyms. It
+// returns none if the section uses no acronym on the list.
+pub fn definitions_in(
+  index: Index,
+  parts: Layout,
+  section: Span,
+  parentheses: [Size],
+  agreed: Terms,
+) -> List<Definition>? {
+  from index, parts, agreed
+
+  var starts = List<Size>()
+  acronyms.each_use(index, section, (_, at) => starts.push(at))
+  search = Search { index, parts, agreed }
+  uses = starts.filter_map(at => search.use_of(try index.first_word(at, section.end)))
+  if uses.is_empty() { return none }
+
+  var found = List<Definition>()
+  definitions.each_opening(index, section, parentheses, (before, inside) => {
+    found.append(definitions.around_parenthesis(index, before, inside))
+    found.append(search.around(before, inside))
+  })
+
+  // Each use keeps its best long form.
+  found.retain(definition => not parts.has_barrier(definition.extent()))
+  found.sort_by(definition => (definition.at, rank_of(index, definition.quote)))
+  found.dedup_by(definition => definition.at)
+  found
+}
+
+// The long form with the most words comes first, and on a tie the earliest.
+fn rank_of(index: Index, quote: Span) -> (Int, Size) {
+  (-index.word_starts.count(quote.start, quote.end), quote.start)
+}
+
+fn Search.use_of(self, word: Span) -> Use? {
+  name = try acronyms.name_of(@index, word)
+  Use { name, word, term: try @agreed.get(name) }
+}
+
+// Returns the definitions that listed words give at one opening parenthesis.
+fn Search.around(self, before: Span, inside: Span) -> List<Definition> {
+  from self
+
+  var found = List<Definition>()
+  if definitions.first_clause(@index, inside, definitions.short_form_ends) is some(short) {
+    var long = before
+    while @pair(short, long) is some(pairing) {
+      if definitions.introduces_short_form(@index, short, before, pairing) {
+        found.extend(pairing.found)
+        break
+      }
+
+      // A shorter wording may leave a word to qualify the acronym, as in "mean pulse (mean HR)".
+      [only] = pairing.found else break
+      long.start = only.quote.start + 1
+    }
+  }
+
+  if definitions.first_clause(@index, inside, definitions.long_form_ends) is some(long)
+      and @pair(before, long) is some(pairing)
+      and definitions.only_introduces(@index, long.start, pairing.long_start) {
+    found.extend(pairing.found)
+  }
+
+  found
+}
+
+// Pairs the compound at the end of `short` with the words at the end of `long`, if any of its
+// acronyms gets listed words. Its other parts are spelled, and ordinary ones may go unexplained.
+fn Search.pair(self, short: Span, long: Span) -> Pairing? {
+  from self
+
+  var part = try phrases.last_word(@index, short.start, short.end, :beside_parenthesis)
+  if not definitions.has_acronym(@index, short.start, part) { return none }
+
+  var pairing = Pairing { found: [], short_start: short.end, long_start: long.end }
+  var last = phrases.last_word(@index, long.start, long.end, :beside_parenthesis)
+  var end = long.end, has_listed = false
+  loop {
+    name = acronyms.name_of(@index, part)
+    var words: PartWords? = none
+    if @use_of(part) is some(use) and @words_before(use, long, last, end) is some(quote) {
+      words = PartWords { quote, definition: use.defined_by(quote) }
+      has_listed = true
+    } else if last is some(word) {
+      words = definitions.words_for_part(@index, part, long.start, word)
+    }
+
+    if words is some(taken) {
+      pairing.add(part, taken)
+      last = definitions.last_main_word(@index, long.start, taken.quote.start)
+      if name is not none { end = taken.quote.start }
+    } else if name is not none {
+      break
+    }
+
+    part = phrases.last_word(@index, short.start, part.start, :in_compound) else break
+  }
+
+  if has_listed { pairing } else { none }
+}
+
+fn Use.defined_by(self, quote: Span) -> Definition {
+  from self
+
+  Definition { name: @name, at: @word.start, quote, is_settled: false }
+}
+
+// Returns the best listed words in `long` that come before `end`. Spelled ones would end with
+// `last`. These may go on past it, as in "Boston Children's (BCH)" or "Short Form 36 (SF-36)".
+fn Search.words_before(self, use: Use, long: Span, last: Span?, end: Size) -> Span? {
+  var quotes = List<Span>(), ending = last else @index.last_word(long.start, end)
+  while ending is some(word) {
+    next = @index.first_word(word.end, long.end)
+    gap: Gap = if next is none { :beside_parenthesis } else { :in_phrase }
+    var first = word
+    for size in 1..=use.term.most_words {
+      if acronyms.name_of(@index, first) == use.name { break }
+      quote = Span { start: first.start, end: word.end }
+      if use.term.sizes.has(size)
+          and phrases.owner_of(@index, long.start, first) is none
+          and @is_listed(use.term, quote, next?.start else long.end, gap) {
+        quotes.push(quote)
+      }
+
+      first = @index.last_word(long.start, first.start) else break
+    }
+
+    ending = @index.first_word(word.end, end)
+  }
+
+  quotes.min_by(quote => rank_of(@index, quote))
+}
+
+// Whether the words of `quote` are listed, and are one phrase with a gap of this kind from there to
+// `to`, apart from the stops that the list has.
+fn Search.is_listed(self, term: Term, quote: Span, to: Size, kind: Gap) -> Bool {
+  not @parts.has_barrier(quote)
+    and term.agreeing(meanings.wording_of(@index, quote)).any(listed => {
+      var at = quote.start
+      for stops in listed.stops {
+        word = @index.first_word(at, quote.end) else panic("wordings that agree have as many words")
+        is_last = word.end == quote.end
+        at = if is_last { to } else { @index.word_starts.find(word.end, quote.end) }
+        if not phrases.is_followed_by(
+          @index,
+          word,
+          at,
+          if is_last { kind } else { :in_phrase },
+          stops,
+        ) {
+          return false
+        }
+      }
+
+      true
+    })
+}

@@ -1,0 +1,142 @@
+import ./folders
+
+// Returns the first definition of each wording in a draft.
+fn defined_in(draft: Str, list: Str) -> Text {
+  known = folders.read([draft], terms_list: list).shares[0].vocabulary
+  known.wordings.map((key, quote) => "{known.name_of(key.0)}={quote.text}").join("|")
+}
+
+const sodium = "NA = table salt"
+
+// The ways to put an acronym beside its long form.
+table Form  | text: Str {
+  leading   | "$long ($short)"
+  following | "$short ($long)"
+}
+
+fn Form.of(self, short: Str, long: Str) -> Text {
+  @text.replace("$short", short).replace("$long", long)
+}
+
+test "listed words define their acronym whatever their spelling or length, and no others do" {
+  form = each(Form.all)
+  for (short, long) in [
+    ("NA", "table salt"),
+    ("NA", "a b c d e f g"),
+    ("PI", "Phillips"),
+    ("IV", "drip"),
+  ] {
+    draft = "We use: {form.of(short, long)}"
+    expect defined_in(draft, "{short} = {long}") == "{short}={long}"
+    expect defined_in(draft, "{short} = salt lick\nXY = {long}") == ""
+  }
+}
+
+test "listed words are quoted as the draft has them" {
+  long = each("Salt & Pepper", "salt-and-peppers", "salt, and\r\n  pepper", "SALT* and *pepper")
+  mark = each("", "**", "_", "\"")
+  draft = each(Form.all).of("{mark}NAs{mark}", "{mark}{long}{mark}")
+  expect defined_in("Our {draft}.", "NA = salt and pepper").cut('|').0 == "NA={long}"
+}
+
+test "listed words don't cross what ends a phrase" {
+  gap = each(
+    ". ",
+    ": ",
+    "; ",
+    "? ",
+    "—",
+    "\n\n",
+    "\n- ",
+    "\n* ",
+    " | ",
+    ") ",
+    "]",
+    "<!-- -->",
+    "\u{1b}",
+  )
+  expect defined_in(each(Form.all).of("NA", "table{gap}salt"), sodium) == ""
+}
+
+test "listed words only cross a full stop or a colon where their wording has the same one" {
+  (long, is_defined) = each(
+    ("St. Jude: Main Campus", true),
+    ("St Jude Main Campus", true),
+    ("St.*\n*Jude* Main Campuses", true),
+    ("St: Jude Main Campus", false),
+    ("St Jude. Main Campus", false),
+    ("St. Jude Main. Campus", false),
+    ("St... Jude Main Campus", false),
+    ("St.\n\nJude Main Campus", false),
+  )
+  list = "XY = Saint Jude Main. Campus | St Jude Main Campus | St. Jude: Main Campus"
+  expect defined_in(each(Form.all).of("XY", long), list)
+    == if is_defined { "XY={long}" } else { "" }
+}
+
+test "a wording may end with a full stop or a possessive, but doesn't start with one" {
+  form = each(Form.all)
+  expect defined_in(form.of("XY", "Acme Inc."), "XY = Acme Inc.") == "XY=Acme Inc"
+  expect defined_in(form.of("XY", "Boston Children’s"), "XY = Boston Children's")
+    == "XY=Boston Children’s"
+  expect defined_in(form.of("XY", "a cell's phase"), "XY = S phase") == ""
+}
+
+expect defined_in("Acme Inc. (XY)", "XY = Acme Inc") == ""
+expect defined_in("table salt's (NA) taste", sodium) == "NA=table salt"
+expect defined_in("stable salt (NA), table salty (NA), table salt, (NA)", sodium) == ""
+
+test "words that contain their acronym don't define it" {
+  expect defined_in(each(Form.all).of("AIDS", "hearing AIDS"), "AIDS = hearing aids") == ""
+}
+
+test "listed words define nothing in a comment, or across the edge of a heading or a section" {
+  form = each(Form.all)
+  (phrase, wrapped) = (form.of("NA", "table salt"), form.of("NA", "table\nsalt"))
+  for draft in ["<!-- {phrase} -->", "## {wrapped}", "{wrapped}\n---", "{wrapped}\n==="] {
+    expect (draft, defined_in(draft, sodium)) == (draft, "")
+  }
+}
+
+test "a remark in parentheses defines nothing, though its words are listed" {
+  (lead, is_defined) = each(("also called the", true), ("using", false), ("for", false))
+  draft = each("table salt ({lead} NA, 2020)", "NA ({lead} table salt; see below)")
+  expect defined_in(draft, sodium) == if is_defined { "NA=table salt" } else { "" }
+}
+
+test "of a use's long forms, listed or spelled, the one with the most words is taken" {
+  list = "AD = dementia | mild senile dementia | senile dementia"
+  for long in ["dementia", "alcoholic dementia", "senile dementia", "mild senile dementia"] {
+    expect defined_in("Our {long} (AD) and AD ({long}).", list) == "AD={long}"
+  }
+
+  // The longer ones aren't possible here.
+  expect defined_in("mild senile dementia (mild AD)", list) == "AD=senile dementia"
+  expect defined_in("senile\ndementia (AD)\n---", list) == "AD=dementia"
+}
+
+test "listed words may take in a compound's ordinary parts, or leave them unexplained" {
+  (short, long) = each(
+    ("COVID-19", "coronavirus disease 2019"),
+    ("SF-36", "36-item short form survey"),
+    ("EQ-5D-5L", "EuroQol five-level scale"),
+    ("5-FU", "5-fluorouracil"),
+  )
+  expect defined_in("Our {each(Form.all).of(short, long)}", "{short} = {long}").ends_with("={long}")
+}
+
+test "each acronym of a compound gets its own words, listed or spelled" {
+  (draft, expected) = each(
+    ("table salt and black pepper (NA/BP)", "NA=table salt|BP=black pepper"),
+    ("BP/NA (black pepper and table salt)", "BP=black pepper|NA=table salt"),
+    ("NA-PCR (table salt PCR)", "NA=table salt"),
+    ("table salt-9 (NA-9)", "NA=table salt"),
+    ("table salt (NA/BP)", ""),
+  )
+  expect defined_in(draft, sodium) == expected
+}
+
+test "a definition by spelling still counts, whether or not its section uses a listed acronym" {
+  expect defined_in("nitric acid (NA), BP (black pepper)\n# B\nbig data (BD)", sodium)
+    == "NA=nitric acid|BP=black pepper|BD=big data"
+}
