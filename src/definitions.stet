@@ -17,7 +17,8 @@ pub inline fn Definition.extent(self) -> Span {
 }
 
 // Calls `visit` with the text before and after each opening parenthesis of a section, as far as the
-// neighboring parentheses. No phrase has one in it, so each search stays between two of them.
+// neighboring parentheses. No phrase has one in it, so each search stays between two of them. It
+// takes a section's square brackets in the same way.
 pub inline fn each_opening(
   index: Index,
   section: Span,
@@ -27,7 +28,7 @@ pub inline fn each_opening(
   var from = section.start
   for next in 1..parentheses.size {
     at = parentheses[next - 1]
-    if index.text[at] == '(' {
+    if index.text[at] is '(' | '[' {
       visit(Span { start: from, end: at }, Span { start: at + 1, end: parentheses[next] })
     }
 
@@ -35,8 +36,11 @@ pub inline fn each_opening(
   }
 }
 
-pub const short_form_ends = ascii_set(",;)")
-pub const long_form_ends = ascii_set(";)")
+// What ends an acronym, or a long form, in each kind of bracket.
+pub table Bracket | short_form_ends: AsciiSet | long_form_ends: AsciiSet {
+  round           | ascii_set(",;)")          | ascii_set(";)")
+  square          | ascii_set(",;]")          | ascii_set(";]")
+}
 
 // Returns the definitions at one opening parenthesis. `before` reaches back to the last
 // parenthesis, and `inside` on to the next. A remark whose last words happen to fit defines
@@ -44,13 +48,13 @@ pub const long_form_ends = ascii_set(";)")
 pub fn around_parenthesis(index: Index, before: Span, inside: Span) -> List<Definition> {
   from index
 
-  if first_clause(index, inside, short_form_ends) is some(short)
+  if first_clause(index, inside, Bracket.round.short_form_ends) is some(short)
       and pair(index, short, before) is some(pairing)
       and introduces_short_form(index, short, before, pairing) {
     return pairing.found
   }
 
-  long = first_clause(index, inside, long_form_ends) else return []
+  long = first_clause(index, inside, Bracket.round.long_form_ends) else return []
   pairing = pair(index, before, long) else return []
   if only_introduces(index, long.start, pairing.long_start) { pairing.found } else { [] }
 }

@@ -1,7 +1,7 @@
 // Finds the definitions of a section that uses acronyms from the list of terms. Words that agree
 // with the list needn't spell their acronym.
 import ./acronyms
-import ./definitions { Definition, Pairing, PartWords }
+import ./definitions { Bracket, Definition, Pairing, PartWords }
 import ./index { Index, Span }
 import ./layout { Layout }
 import ./meanings
@@ -33,13 +33,29 @@ pub fn definitions_in(
   var found = List<Definition>()
   definitions.each_opening(index, section, parentheses, (before, inside) => {
     found.append(definitions.around_parenthesis(index, before, inside))
-    found.append(search.around(before, inside))
+    found.append(search.around(:round, before, inside))
+  })
+
+  definitions.each_opening(index, section, square_brackets_in(index, section), (before, inside) => {
+    found.append(search.around(:square, before, inside))
   })
 
   // Each use keeps its best long form.
   found.retain(definition => not parts.has_barrier(definition.extent()))
   found.sort_by(definition => (definition.at, rank_of(index, definition.quote)))
   found.dedup_by(definition => definition.at)
+  found
+}
+
+const square_brackets = ascii_set("[]")
+
+fn square_brackets_in(index: Index, section: Span) -> List<Size> {
+  var found = List<Size>(), at = section.start
+  while index.text[at..section.end].find_in(square_brackets) is some(distance) {
+    found.push(at + distance)
+    at += distance + 1
+  }
+
   found
 }
 
@@ -53,14 +69,14 @@ fn Search.use_of(self, word: Span) -> Use? {
   Use { name, word, term: try @agreed.get(name) }
 }
 
-// Returns the definitions that listed words give at one opening parenthesis.
-fn Search.around(self, before: Span, inside: Span) -> List<Definition> {
+// Returns the definitions that listed words give at one opening bracket.
+fn Search.around(self, bracket: Bracket, before: Span, inside: Span) -> List<Definition> {
   from self
 
   var found = List<Definition>()
-  if definitions.first_clause(@index, inside, definitions.short_form_ends) is some(short) {
+  if definitions.first_clause(@index, inside, bracket.short_form_ends) is some(short) {
     var long = before
-    while @pair(short, long) is some(pairing) {
+    while @pair(bracket, short, long) is some(pairing) {
       if definitions.introduces_short_form(@index, short, before, pairing) {
         found.extend(pairing.found)
         break
@@ -72,8 +88,8 @@ fn Search.around(self, before: Span, inside: Span) -> List<Definition> {
     }
   }
 
-  if definitions.first_clause(@index, inside, definitions.long_form_ends) is some(long)
-      and @pair(before, long) is some(pairing)
+  if definitions.first_clause(@index, inside, bracket.long_form_ends) is some(long)
+      and @pair(bracket, before, long) is some(pairing)
       and definitions.only_introduces(@index, long.start, pairing.long_start) {
     found.extend(pairing.found)
   }
@@ -83,7 +99,8 @@ fn Search.around(self, before: Span, inside: Span) -> List<Definition> {
 
 // Pairs the compound at the end of `short` with the words at the end of `long`, if any of its
 // acronyms gets listed words. Its other parts are spelled, and ordinary ones may go unexplained.
-fn Search.pair(self, short: Span, long: Span) -> Pairing? {
+// In square brackets, spelled words only hold their part's place.
+fn Search.pair(self, bracket: Bracket, short: Span, long: Span) -> Pairing? {
   from self
 
   var part = try phrases.last_word(@index, short.start, short.end, :beside_parenthesis)
@@ -100,6 +117,7 @@ fn Search.pair(self, short: Span, long: Span) -> Pairing? {
       has_listed = true
     } else if last is some(word) {
       words = definitions.words_for_part(@index, part, long.start, word)
+      if bracket is :square and edit words is some(spelled) { spelled.definition = none }
     }
 
     if words is some(taken) {

@@ -9,9 +9,11 @@ fn defined_in(draft: Str, list: Str) -> Text {
 const sodium = "NA = table salt"
 
 // The ways to put an acronym beside its long form.
-table Form  | text: Str {
-  leading   | "$long ($short)"
-  following | "$short ($long)"
+table Form         | text: Str {
+  leading          | "$long ($short)"
+  following        | "$short ($long)"
+  square_leading   | "$long [$short]"
+  square_following | "$short [$long]"
 }
 
 fn Form.of(self, short: Str, long: Str) -> Text {
@@ -139,4 +141,19 @@ test "each acronym of a compound gets its own words, listed or spelled" {
 test "a definition by spelling still counts, whether or not its section uses a listed acronym" {
   expect defined_in("nitric acid (NA), BP (black pepper)\n# B\nbig data (BD)", sodium)
     == "NA=nitric acid|BP=black pepper|BD=big data"
+}
+
+test "square brackets are read as parentheses are, but only for listed words" {
+  (draft, expected) = each(
+    ("(table salt [NA] and black pepper [BP])", "NA=table salt"),
+    ("table salt [the NA, 2020]", "NA=table salt"),
+    ("NA [the table salt; (see below)]", "NA=table salt"),
+    ("table salt and black pepper [NA/BP]", "NA=table salt"),
+    ("natural table salt [NA]", "NA=table salt"),
+    ("nitric acid [NA], NA [nitric acid]", ""),
+    ("table salt [using NA], NA [for table salt]", ""),
+    ("table salt [NA), table salt (NA]", ""),
+    ("table salt [NA\n# Next\n]", ""),
+  )
+  expect defined_in(draft, sodium) == expected
 }
