@@ -40,6 +40,12 @@ pub fn definitions_in(
     found.append(search.around(:square, before, inside))
   })
 
+  for use in uses {
+    if search.words_before_or(use, section.start) is some(quote) {
+      found.push(use.defined_by(quote))
+    }
+  }
+
   // Each use keeps its best long form.
   found.retain(definition => not parts.has_barrier(definition.extent()))
   found.sort_by(definition => (definition.at, rank_of(index, definition.quote)))
@@ -138,6 +144,28 @@ fn Use.defined_by(self, quote: Span) -> Definition {
   from self
 
   Definition { name: @name, at: @word.start, quote, is_settled: false }
+}
+
+// Returns the long form of "long form, or LF".
+fn Search.words_before_or(self, use: Use, from: Size) -> Span? {
+  var first = use.word  // It may have ordinary parts before it, as "5-FU" does.
+  while phrases.last_word(@index, from, first.start, :in_compound) is some(part)
+      and acronyms.name_of(@index, part) is none {
+    first = part
+  }
+
+  joint = try @index.last_word(from, first.start)
+  if not @index.bytes_of(joint).equals_no_case_ascii("or") { return none }
+
+  previous = try @index.last_word(from, joint.start)
+  comma = previous.end + (try @index.text[previous.end..joint.start].find(','))
+  if not phrases.is_spacing(@index, comma + 1, joint.start)
+      or not phrases.is_spacing(@index, joint.end, first.start) {
+    return none
+  }
+
+  last = phrases.last_word(@index, from, comma, :beside_parenthesis)
+  @words_before(use, Span { start: from, end: comma }, last, comma)
 }
 
 // Returns the best listed words in `long` that come before `end`. Spelled ones would end with

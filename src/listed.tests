@@ -14,6 +14,7 @@ table Form         | text: Str {
   following        | "$short ($long)"
   square_leading   | "$long [$short]"
   square_following | "$short [$long]"
+  with_or          | "$long, or $short"
 }
 
 fn Form.of(self, short: Str, long: Str) -> Text {
@@ -157,3 +158,26 @@ test "square brackets are read as parentheses are, but only for listed words" {
   )
   expect defined_in(draft, sodium) == expected
 }
+
+test "only a comma and \"or\" may join a long form to the acronym after it" {
+  (joint, is_defined) = each(
+    (",\nor ", true),
+    (", or\r\n", true),
+    (",” or “", true),
+    (", OR ", true),
+    (" or ", false),
+    (", ", false),
+    (", nor ", false),
+    (", or the ", false),
+    (", or, ", false),
+    (",, or ", false),
+    ("., or ", false),
+    (", or\n\n", false),
+    (",\n* or ", false),
+    (", or BP/", false),
+  )
+  expect defined_in("table salt{joint}NA", sodium) == if is_defined { "NA=table salt" } else { "" }
+}
+
+expect defined_in("nitric acid, or NA; black pepper, or BP", sodium) == ""
+expect defined_in("## table salt,\nor NA\n\n## table salt, or\nNA", sodium) == ""

@@ -39,6 +39,13 @@ pub fn is_followed_by(index: Index, word: Span, to: Size, kind: Gap, stops: [u8]
   is_gap_after(index, word, rest, kind)
 }
 
+// Whether `from..to` has only spaces, quotation marks and emphasis. It may wrap, but not out of a
+// heading.
+pub fn is_spacing(index: Index, from: Size, to: Size) -> Bool {
+  gap = index.text_of(Span { start: from, end: to })
+  is_gap(gap, :beside_parenthesis) and not (gap.has('\n') and layout.is_in_heading(index, from))
+}
+
 inline fn is_gap_after(index: Index, word: Span, gap: Str, kind: Gap) -> Bool {
   if kind is not :in_phrase { return is_gap(gap, kind) }
 
