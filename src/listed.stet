@@ -41,6 +41,7 @@ pub fn definitions_in(
   })
 
   for use in uses {
+    if search.words_in_legend(use, section.end) is some(quote) { found.push(use.defined_by(quote)) }
     if search.words_before_or(use, section.start) is some(quote) {
       found.push(use.defined_by(quote))
     }
@@ -166,6 +167,44 @@ fn Search.words_before_or(self, use: Use, from: Size) -> Span? {
 
   last = phrases.last_word(@index, from, comma, :beside_parenthesis)
   @words_before(use, Span { start: from, end: comma }, last, comma)
+}
+
+const legend_joints = ascii_set("=:,|")
+const legend_ends = ascii_set(";,.)]|\r\n")
+
+// Returns the long form of "LF = long form".
+fn Search.words_in_legend(self, use: Use, to: Size) -> Span? {
+  var last = use.word  // It may have ordinary parts after it, as "SF-36" does.
+  while @index.first_word(last.end, to) is some(part)
+      and phrases.is_followed_by(@index, last, part.start, :in_compound, [])
+      and acronyms.name_of(@index, part) is none {
+    last = part
+  }
+
+  first = try @index.first_word(last.end, to)
+  joint = last.end + (try @index.text[last.end..first.start].find_in(legend_joints))
+  if not phrases.is_spacing(@index, last.end, joint)
+      or not phrases.is_spacing(@index, joint + 1, first.start) {
+    return none
+  }
+
+  var word = first, best: Span? = none
+  for size in 1..=use.term.most_words {
+    if acronyms.name_of(@index, word) == use.name { break }
+    if use.term.sizes.has(size) {
+      quote = Span { start: first.start, end: word.end }
+      next = @index.word_starts.find(word.end, to)
+      end = @index.text[word.end..next].find_in(legend_ends).map(distance => word.end + distance)
+      if (end is not none or next == to)
+          and @is_listed(use.term, quote, end else to, :beside_parenthesis) {
+        best = quote
+      }
+    }
+
+    word = @index.first_word(word.end, to) else break
+  }
+
+  best
 }
 
 // Returns the best listed words in `long` that come before `end`. Spelled ones would end with

@@ -15,6 +15,10 @@ table Form         | text: Str {
   square_leading   | "$long [$short]"
   square_following | "$short [$long]"
   with_or          | "$long, or $short"
+  equals           | "$short = $long"
+  colon            | "$short: $long;"
+  comma            | "$short, $long."
+  row              | "| $short | $long |"
 }
 
 fn Form.of(self, short: Str, long: Str) -> Text {
@@ -181,3 +185,61 @@ test "only a comma and \"or\" may join a long form to the acronym after it" {
 
 expect defined_in("nitric acid, or NA; black pepper, or BP", sodium) == ""
 expect defined_in("## table salt,\nor NA\n\n## table salt, or\nNA", sodium) == ""
+
+test "a legend's long form has to be followed by the line's end or by punctuation" {
+  (ending, is_defined) = each(
+    ("", true),
+    ("** \r\nis white", true),
+    (";", true),
+    (", which", true),
+    ("”.", true),
+    (")", true),
+    ("]", true),
+    (" | x", true),
+    (" mines", false),
+    ("-based.", false),
+    ("’s.", false),
+    (": x", false),
+    ("?", false),
+    (" (x)", false),
+    (" <!-- -->", false),
+  )
+  expect defined_in("NA{each("=", ": ", ", ", " | ")}table salt{ending}", sodium)
+    == if is_defined { "NA=table salt" } else { "" }
+}
+
+test "only one mark may join a legend's acronym to its long form" {
+  (joint, is_defined) = each(
+    (":** ", true),
+    (" =\n  ", true),
+    ("\n: ", true),
+    (" ", false),
+    ("; ", false),
+    (" - ", false),
+    (" == ", false),
+    (" | | ", false),
+    (" |\n| ", false),
+    (", the ", false),
+    (":\n\n", false),
+    (":\n* ", false),
+    ("/BP = ", false),
+  )
+  expect defined_in("NA{joint}table salt", sodium) == if is_defined { "NA=table salt" } else { "" }
+}
+
+expect defined_in("NA = nitric acid; BP = black pepper", sodium) == ""
+expect defined_in("## NA:\ntable salt\n\n## NA\n= table salt", sodium) == ""
+
+test "one use takes the long form with the most words in any form, and on a tie the earliest" {
+  list = "NA = salt | table salt | sea salt | salt, fine grain"
+  (draft, expected) = each(
+    ("NA = salt, fine grain.", "NA=salt, fine grain"),
+    ("NA = salt, fine grain size.", "NA=salt"),
+    ("salt, or NA (sea salt)", "NA=sea salt"),
+    ("salt, or NA (nitric acid)", "NA=nitric acid"),
+    ("table salt, or NA [sea salt]", "NA=table salt"),
+    ("nitric acid (NA, sea salt)", "NA=nitric acid"),
+    ("nitric acid (NA, salt, fine grain)", "NA=salt, fine grain"),
+  )
+  expect defined_in(draft, list) == expected
+}

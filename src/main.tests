@@ -767,3 +767,102 @@ test "listed words define PI and a numeral, and a listed acronym is always check
     expect run_command("drafts --terms terms.txt") == CommandResult { exit_code: 1, stdout }
   })
 }
+
+test "listed words define an acronym in brackets, after a comma and in legends" with scenarios {
+  plan = """
+    We test lipids (high-density lipoprotein [HDL] and low-density lipoprotein [LDL]).
+    Time in range, or TIR, is our outcome.
+
+    | DDS | Diabetes Distress Scale |
+
+    SD = standard deviation; CIs, confidence intervals. **BP**: blood pressure
+    Unlike BMI, body mass index charts are free.
+    We report HDL, LDL, TIR, DDS, SD, CI, BP and BMI.
+
+    """
+  list = """
+    HDL = high-density lipoprotein
+    TIR = time in range
+    DDS = Diabetes Distress Scale
+    SD = standard deviation
+    CI = confidence interval
+    BP = blood pressure
+    BMI = body mass index
+
+    """
+  stdout = """
+    GLOSSARY
+      BMI: 2 uses, first at plan.md:7:8, never defined
+      BP: 2 uses, first at plan.md:6:55
+          "blood pressure" at plan.md:6:55
+      CI: 2 uses, first at plan.md:6:26
+          "confidence intervals" at plan.md:6:26
+      DDS: 2 uses, first at plan.md:4:3
+          "Diabetes Distress Scale" at plan.md:4:3
+      HDL: 2 uses, first at plan.md:1:43
+          "high-density lipoprotein" at plan.md:1:43
+      LDL: 2 uses, first at plan.md:1:77, never defined
+      SD: 2 uses, first at plan.md:6:1
+          "standard deviation" at plan.md:6:1
+      TIR: 2 uses, first at plan.md:2:19
+          "Time in range" at plan.md:2:19
+
+    SECTION plan.md:1
+      undefined    LDL: 2 uses, first at plan.md:1:77
+      undefined    BMI: 2 uses, first at plan.md:7:8
+
+    8 acronyms in 1 section: 2 undefined, 0 used early, 0 conflicting, 0 off-list, 0 single-use
+
+    """
+  scenarios.run(main, autostart: false, () => {
+    write_file("drafts/plan.md", plan)
+    write_file("terms.txt", list)
+    expect run_command("drafts --terms terms.txt") == CommandResult { exit_code: 1, stdout }
+  })
+}
+
+test "the list alone explains nothing, nor does a legend in a comment" with scenarios {
+  a = """
+    # Aims
+    Glycated hemoglobin is our outcome, and HbA1c is drawn twice.
+    <!-- HbA1c = glycated hemoglobin; -->
+    # Plan
+    We give the DDS and draw HbA1c.
+
+    DDS = Diabetes Distress Scale
+    # Budget
+    The DDS is free.
+
+    """
+  list = """
+    HbA1c = glycated hemoglobin
+    DDS = Diabetes Distress Scale
+
+    """
+  stdout = """
+    GLOSSARY
+      DDS: 3 uses, first at a.md:5:13
+          "Diabetes Distress Scale" at a.md:7:1
+      HbA1c: 3 uses, first at a.md:2:41, never defined
+
+    SECTION a.md:1 Aims
+      undefined    HbA1c: 2 uses, first at a.md:2:41
+
+    SECTION a.md:4 Plan
+      undefined    HbA1c: 1 use, first at a.md:5:26
+      used early   DDS: 2 uses, first at a.md:5:13; not defined until a.md:7:1
+      single-use   HbA1c: 1 use, first at a.md:5:26
+
+    SECTION a.md:8 Budget
+      undefined    DDS: 1 use, first at a.md:9:5; another section defines it, at a.md:7:1
+      single-use   DDS: 1 use, first at a.md:9:5
+
+    2 acronyms in 3 sections: 3 undefined, 1 used early, 0 conflicting, 0 off-list, 2 single-use
+
+    """
+  scenarios.run(main, autostart: false, () => {
+    write_file("drafts/a.md", a)
+    write_file("terms.txt", list)
+    expect run_command("drafts --terms terms.txt") == CommandResult { exit_code: 1, stdout }
+  })
+}
