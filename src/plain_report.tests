@@ -7,8 +7,10 @@ import ./definitions
 import ./index { Index, Span }
 import ./meanings
 import ./plain_scan
+import ./plain_terms { Agreed }
 
-data Definition { quote: Text, wording: Text, place: Text }
+// `line` is that of the list of terms, if it has the wording.
+data Definition { quote: Text, wording: Text, place: Text, line: Int? }
 data Usage { first: Text, count: Int = 0, is_in_prose: Bool = false, given: List<Definition> = [] }
 data Section { start: Int, title: Text, usages: Map<Text, Usage> = Map() }
 
@@ -113,27 +115,35 @@ fn hidden_bytes(text: [u8]) -> List<Bool> {
   hidden
 }
 
-fn sections_of(file: Str, text: Str, level: Int) -> List<Section> {
+fn sections_of(file: Str, text: Str, level: Int, list: [Agreed]) -> List<Section> {
   Outline { sections: outline, titles, underlined } = outline_of(file, text, level)
   uses = plain_scan.uses_in(text)
   hidden = hidden_bytes(text)
+  index = Index(text)
   List.filled_by(outline.size, number => {
     var section = outline[number]
     end = outline.get(number + 1)?.start else text.size
-    quotes = quotes_in(text, section.start, end)
+    quotes = quotes_in(text, section.start, end).into_list()
+      + plain_terms.quotes_in(text, Span { start: section.start, end }, list)
     for use in uses.filter(use => outline[number].start <= use.at < end) {
       place = "{file}:{use.line}:{use.column}"
       edit usage = section.usages.get_or_insert(use.name, Usage { first: place })
       usage.count += 1
       if not titles.has(use.line) { usage.is_in_prose = true }
-      if quotes.get(use.at) is some(span) {
+      possible = quotes.filter_map(((at, span)) => {
+        if at != use.at { return none }
         (from, to) = (min(use.at, span.start), max(use.at + 1, span.end))
-        if underlined.any(line => from < line < to) { continue }
-        if file.ends_with(".md") and hidden[from..to].has(true) { continue }
+        if underlined.any(line => from < line < to) { return none }
+        if file.ends_with(".md") and hidden[from..to].has(true) { return none }
+        some(span)
+      })
 
+      if possible.min_by(span => (-plain_terms.words_in(index, span).size, span.start))
+          is some(span) {
         quote = text[span.start..span.end]
-        wording = meanings.wording_of(Index(quote), Span { start: 0, end: quote.size })
-        usage.given.push(Definition { quote, wording, place })
+        wording = plain_terms.wording_in(quote)
+        line = list.first_where(agreed => agreed.has(use.name, wording))?.line
+        usage.given.push(Definition { quote, wording, place, line })
       }
     }
 
@@ -142,9 +152,9 @@ fn sections_of(file: Str, text: Str, level: Int) -> List<Section> {
 }
 
 // `usage` adds up all the sections. `meanings` has the first definition of each wording.
-data Entry { usage: Usage, meanings: List<List<Definition>> = [] }
+data Entry { usage: Usage, is_listed: Bool = false, meanings: List<List<Definition>> = [] }
 
-fn entries_of(sections: [Section]) -> Map<Text, Entry> {
+fn entries_of(sections: [Section], list: [Agreed]) -> Map<Text, Entry> {
   var entries = Map<Text, Entry>()
   for section in sections {
     for name, usage in section.usages {
@@ -158,14 +168,21 @@ fn entries_of(sections: [Section]) -> Map<Text, Entry> {
   }
 
   for number in 0..entries.size {
+    is_listed = list.any(agreed => agreed.name == entries.key_at(number))
     edit entry = entries.value_at(number)
+    entry.is_listed = is_listed
     known = Set.of(entry.usage.given.map(given => given.wording))
-    entry.meanings =
-      entry.usage.given.group_by(given => meanings.meaning_of(given.wording, known)).values()
+    entry.meanings = entry.usage.given
+      .group_by(given => {
+        given.line.map(line => "#{line}") else meanings.meaning_of(given.wording, known)
+      })
+      .values()
   }
 
   numerals = ["II", "III", "IV", "VI", "VII", "VIII", "IX", "XI", "XII"]
-  entries.filter((name, entry) => entry.meanings.size > 0 or not numerals.has(name))
+  entries.filter(
+    (name, entry) => entry.meanings.size > 0 or entry.is_listed or not numerals.has(name)
+  )
 }
 
 fn counted(count: Int, noun: Str) -> Text { "{count} {noun}{if count == 1 { "" } else { "s" }}" }
@@ -209,22 +226,35 @@ fn reason(problem: Str, usage: Usage, entry: Entry, is_familiar: Bool) -> Text? 
 
     here = if numbers.is_empty() { "none" } else { "no. {numbers.join(" and ")}" }
     "; of its {entry.meanings.size} meanings, this section gives {here}"
+  } else if problem == "off-list" {
+    if not entry.is_listed { return none }
+    given = try usage.given.first_where(given => given.line is none)
+    "; the list doesn't have its definition at {given.place}"
   } else {
     if usage.count == 1 { "" } else { none }
   }
 }
 
 // The drafts are named 0.md, 1.md and so on, or .txt if their numbers are in `plain`.
-pub fn of(drafts: [Text], familiar_list: Str, level: Int, plain: [Int] = []) -> Text {
+pub fn of(
+  drafts: [Text],
+  familiar_list: Str,
+  level: Int,
+  plain: [Int] = [],
+  terms_list: Str? = none,
+) -> Text {
+  list = plain_terms.parse(terms_list else "")
   var sections = List<Section>()
   for number, text in drafts {
     file = if plain.has(number) { "{number}.txt" } else { "{number}.md" }
-    sections.append(sections_of(file, text, level))
+    sections.append(sections_of(file, text, level, list))
   }
 
   familiar = plain_scan.uses_in(familiar_list).map(use => unicode.nfc(use.name))
-  found = entries_of(sections)
-  entries = found.filter((_, entry) => entry.usage.is_in_prose or entry.meanings.size > 0)
+  found = entries_of(sections, list)
+  entries = found.filter(
+    (_, entry) => entry.usage.is_in_prose or entry.meanings.size > 0 or entry.is_listed
+  )
   names = found.keys().sorted_by(name => (unicode.lower(name), name))
 
   var text = "GLOSSARY\n"
@@ -239,8 +269,10 @@ pub fn of(drafts: [Text], familiar_list: Str, level: Int, plain: [Int] = []) -> 
     text.add("\nNot checked, as they're only in titles of capitals: {unchecked}\n")
   }
 
-  problems = ["undefined", "used early", "conflicting", "single-use"]
-  var totals = [0; 4]
+  problems = ["undefined", "used early", "conflicting", "off-list", "single-use"].filter(
+    problem => problem != "off-list" or terms_list is not none
+  )
+  var totals = List.filled(problems.size, 0)
   for section in sections {
     var lines = ""
     for kind, problem in problems {
@@ -255,6 +287,6 @@ pub fn of(drafts: [Text], familiar_list: Str, level: Int, plain: [Int] = []) -> 
     text.add("\nSECTION {section.title}\n{if lines == "" { "  no problems\n" } else { lines }}")
   }
 
-  counts = List.filled_by(4, kind => "{totals[kind]} {problems[kind]}").join(", ")
+  counts = List.filled_by(problems.size, kind => "{totals[kind]} {problems[kind]}").join(", ")
   text + "\n{counted(entries.size, "acronym")} in {counted(sections.size, "section")}: {counts}\n"
 }

@@ -123,9 +123,10 @@ fn expect_plain_report(
   level: Int,
   core_of: [Int],
   plain: [Int] = [],
+  terms_list: Str? = none,
 ) {
-  expect folders.read(drafts, level, core_of, plain).check(familiar_list).text
-    == plain_report.of(drafts, familiar_list, level, plain)
+  expect folders.read(drafts, level, core_of, plain, terms_list).check(familiar_list).text
+    == plain_report.of(drafts, familiar_list, level, plain, terms_list)
 }
 
 const sample_drafts = embed "../sample/drafts/"
@@ -157,4 +158,25 @@ test "an off-list line gives the section's first definition that isn't listed" {
 test "with a list of terms, the last line counts off-list lines even if the list is empty" {
   outcome = folders.read(["avian influenza (AI)"], terms_list: "").check("")
   expect outcome.has_passed and outcome.text.ends_with(" 0 conflicting, 0 off-list, 1 single-use\n")
+}
+
+test "with a list of terms, generated drafts get the plain version's report" (
+  size: u8,
+  familiar: Bool,
+) {
+  drafts = List.filled_by(
+    1 + Sim.below(4),
+    _ => samples.any_draft_with_terms(Sim.below(Int(size) / 6 + 2)),
+  )
+  trace(drafts)
+  core_of = drafts.map(_ => Sim.below(3))
+  plain = List.filled_by(Sim.below(2), _ => Sim.below(4))
+  list = samples.terms_list
+  expect_plain_report(drafts, if familiar { "AB" } else { "" }, Sim.below(3), core_of, plain, list)
+}
+
+test "a wording that no draft has changes no definition, whatever the compounds" (size: u8) {
+  drafts = [samples.any_draft(Sim.below(Int(size) / 2 + 1))]
+  trace(drafts)
+  expect_plain_report(drafts, "", Sim.below(3), [], [], "AB = never used\nII = never used")
 }

@@ -113,3 +113,71 @@ pub fn any_draft(phrases: Int) -> Text {
 
   draft
 }
+
+// A list of terms for `any_draft_with_terms`, which has some of its long forms.
+pub const terms_list = """
+  AB = alpha beta | table salt | beta | St. Ann: alpha beta
+  AB = salts & pepper | salt, coarse
+  II = inner island | islands
+  PI = Phillips
+  XY = never used
+  """
+
+const listed_short_forms: [Str] = ["AB", "AB", "AB", "ABs", "II", "PI", "CD", "the AB", "see AB"]
+
+const listed_long_forms: [Str] = [
+  "alpha beta",
+  "Alpha\nBetas",
+  "amino beta",
+  "table salt",
+  "table. salt",
+  "St. Ann: alpha beta",
+  "St Ann. alpha beta",
+  "salts and pepper",
+  "salt, coarse",
+  "inner island",
+  "island",
+  "Phillips",
+  "compact disc",
+  "the table salt",
+]
+
+// The marks that come between the halves of a definition, and after them.
+const forms: [(Str, Str)] = [
+  (" (", ")"),
+  (" (", "; x)"),
+  (" [", "]"),
+  ("\n[", ", x]"),
+  (", or ", ""),
+  (",\nor ", ""),
+  (" = ", ""),
+  (":** ", ""),
+  (", ", ""),
+  (" | ", " |"),
+  (" ", ""),
+  (":\n", ""),
+]
+
+// Prose with halves of definitions in every form and either order. It has no compounds.
+pub fn any_draft_with_terms(phrases: Int) -> Text {
+  var draft = ""
+  for _ in 0..phrases {
+    (short, long) = (sim.one_of(listed_short_forms), sim.one_of(listed_long_forms))
+    (between, after) = sim.one_of(forms)
+    draft.add(match Sim.below(5) {
+      0 | 1 => "{long}{between}{short}{after}"
+      2 | 3 => "{short}{between}{long}{after}"
+      else => "{long}"
+    })
+
+    draft.add(
+      if Sim.below(3) == 0 {
+        sim.one_of(forms).0
+      } else {
+        sim.one_of(joints.filter(joint => joint is not "-" | "’" | "“"))
+      }
+    )
+  }
+
+  draft
+}
