@@ -3,6 +3,8 @@
     python3 bench/make_load.py FOLDER [COUNT]
     tmp/main FOLDER/drafts --familiar FOLDER/familiar.txt > FOLDER/report.txt
 
+Add `--terms FOLDER/terms.txt` for a list with the first meaning of every acronym.
+
 Each draft has two sections and about 17 KB. The default of 100,000 drafts takes 1.7 GB.
 """
 import itertools
@@ -98,3 +100,5 @@ if __name__ == "__main__":
     with multiprocessing.Pool() as pool:
         pool.map(write_subfolder, [(top, number) for number in range(count // 10)])
     (top / "familiar.txt").write_text("\n".join(NAMES[:100]) + "\n", encoding="utf-8")
+    terms = "".join(f"{name} = {meanings[0]}\n" for name, meanings in MEANINGS.items())
+    (top / "terms.txt").write_text(terms, encoding="utf-8")

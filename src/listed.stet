@@ -110,19 +110,19 @@ fn Search.around(self, bracket: Bracket, before: Span, inside: Span) -> List<Def
 fn Search.pair(self, bracket: Bracket, short: Span, long: Span) -> Pairing? {
   from self
 
-  var part = try phrases.last_word(@index, short.start, short.end, :beside_parenthesis)
-  if not definitions.has_acronym(@index, short.start, part) { return none }
+  tail = try phrases.last_word(@index, short.start, short.end, :beside_parenthesis)
+  if not definitions.has_acronym(@index, short.start, tail) { return none }
 
   var pairing = Pairing { found: [], short_start: short.end, long_start: long.end }
   var last = phrases.last_word(@index, long.start, long.end, :beside_parenthesis)
-  var end = long.end, has_listed = false
+  var part = tail, end = long.end, has_listed = false, may_spell = true
   loop {
     name = acronyms.name_of(@index, part)
     var words: PartWords? = none
     if @use_of(part) is some(use) and @words_before(use, long, last, end) is some(quote) {
       words = PartWords { quote, definition: use.defined_by(quote) }
-      has_listed = true
-    } else if last is some(word) {
+      (has_listed, may_spell) = (true, true)
+    } else if may_spell and last is some(word) {
       words = definitions.words_for_part(@index, part, long.start, word)
       if bracket is :square and edit words is some(spelled) { spelled.definition = none }
     }
@@ -133,6 +133,8 @@ fn Search.pair(self, bracket: Bracket, short: Span, long: Span) -> Pairing? {
       if name is not none { end = taken.quote.start }
     } else if name is not none {
       break
+    } else if part != tail {
+      may_spell = false  // Spelling would give up here, so only listed words can go on.
     }
 
     part = phrases.last_word(@index, short.start, part.start, :in_compound) else break

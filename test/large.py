@@ -33,11 +33,12 @@ def write_drafts(folder, count):
         (folder / f"{number:04}.md").write_text("\n".join(parts), encoding="utf-8")
 
 
-def run(drafts, **settings):
+def run(drafts, *options, **settings):
     start = time.monotonic()
     result = subprocess.run(
-        [os.environ["PROGRAM"], drafts], capture_output=True, timeout=30, env=os.environ | settings)
-    print(f"{drafts}: {time.monotonic() - start:.2f} s")
+        [os.environ["PROGRAM"], drafts, *options],
+        capture_output=True, timeout=30, env=os.environ | settings)
+    print(f"{drafts}{' with terms' if options else ''}: {time.monotonic() - start:.2f} s")
     assert result.returncode in (0, 1) and not result.stderr, result.stderr
     return result.stdout.decode()
 
@@ -56,8 +57,17 @@ def check_large_folder():
     folder = Path("drafts")
     write_drafts(folder, 200)
     drafts = {path.name: path.read_text(encoding="utf-8") for path in sorted(folder.iterdir())}
-    glossary = run("drafts").split("\nSECTION ")[0]
+    check_glossary(run("drafts"), drafts)
 
+    pairs = [(a, b, (a[0] + b[0]).upper()) for a in WORDS for b in WORDS]
+    Path("terms").write_text("".join(f"{name} = {a} {b} | {b} {a} test\n" for a, b, name in pairs))
+    report = run("drafts", "--terms", "terms", STET_CORES="1")
+    check_glossary(report, drafts)
+    assert run("drafts", "--terms", "terms", STET_CORES="4") == report
+
+
+def check_glossary(report, drafts):
+    glossary = report.split("\nSECTION ")[0]
     entries = re.findall(r"^  (\w+): (\d+) uses?, first at ([\w.:]+)", glossary, re.MULTILINE)
     assert {name: (int(count), first) for name, count, first in entries} == plain_scan(drafts)
 
@@ -109,6 +119,33 @@ def check_awkward_drafts():
         assert expected in run(f"{name}.md"), name
 
 
+def check_awkward_terms():
+    """The same, for long lists, long wordings and the forms that only listed words have."""
+    n = 200_000
+    salt = "AB = table salt | sea table salt"
+    long = " ".join(f"w{k}" for k in range(n))
+    cases = {
+        "many-acronyms": ("".join(f"AB{k} = salt {k}\n" for k in range(n)),
+                          "".join(f"salt {k}, or AB{k}. " for k in range(n)), ": 0 undefined"),
+        "many-lines": ("".join(f"AB = kind{k} salts\n" for k in range(n)),
+                       "".join(f"AB = kind{k} salt; " for k in range(n)), f"{n} conflicting mean"),
+        "many-wordings": ("AB = " + " | ".join(f"salt{k}" for k in range(n)),
+                          "".join(f"salt{k} [AB] " for k in range(n)), "0 conflicting, 0 off-list"),
+        "long-wording": (f"AB = {long}", f"{long} (AB)" + " x (AB) AB, x, or AB" * n, ": 0 undef"),
+        "brackets": (salt, "An AB " + "[]" * 20 * n, "never defined"),
+        "listed-compound": (salt, "sea table salt " * n + "(see " + "-".join(["AB"] * n) + ")",
+                            "never defined"),
+        "ordinary-parts": (salt, "table salt" + " x" * n + " (AB" + "-x" * n + ")", '"table salt"'),
+        "off-list": (salt, "# An alpha beta (AB)\n" * n, f"{n} off-list"),
+        "one-long-word": (salt, "b" * 5 * n + " (AB" + "-x" * n + ")", "1 acronym"),
+    }
+    for name, (terms, text, expected) in cases.items():
+        Path("terms").write_text(terms, encoding="utf-8")
+        Path(f"{name}.md").write_text(text, encoding="utf-8")
+        assert expected in run(f"{name}.md", "--terms", "terms"), name
+
+
 check_large_folder()
 check_many_drafts()
 check_awkward_drafts()
+check_awkward_terms()
