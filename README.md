@@ -49,21 +49,44 @@ That prints:
   file:line:column, and the acronym beside a definition counts as a use. One in a Markdown
   `<!-- comment -->` explains nothing, but the acronyms there are still counted.
 - **The familiar list** is a text file of acronyms that need no definition. `#` starts a comment.
-- **It exits** with 0 if the worst problem is a single use, 1 if an acronym is undefined, used early
-  or conflicting, 2 for a wrong option or unreadable input, and 3 if the report couldn't be written.
+- **It exits** with 0 if the worst problem is a single use, 1 if an acronym is undefined, used early,
+  conflicting or off-list, 2 for a wrong option, unreadable input or a bad line in the list of terms,
+  and 3 if the report couldn't be written.
+
+### The list of terms
+`--terms FILE` gives the writers' agreed long forms, which needn't spell their acronyms. Each line is
+one meaning, in one or more wordings, and `#` starts a comment:
+
+    CDC = Centers for Disease Control and Prevention
+    RCT = randomized controlled trial | randomised controlled trial
+    AI = artificial intelligence
+    AI = avian influenza
+
+- **The list explains nothing by itself.** A draft has to put listed words beside their acronym, as
+  "long form (LF)" or "LF (long form)", either of those with square brackets, "long form, or LF", or
+  "LF = long form". For that `=`, a legend or a table may have `:`, `,` or `|`, and the long form has
+  to be followed by the line's end or one of `; , . ) ] |`. Case, punctuation, `&` and one word's
+  plural may differ from the list. Definitions by spelling still count.
+- **One line's wordings don't conflict.** Two lines do, if the drafts give both.
+- **An acronym on the list is always checked,** even if it's a numeral or only in titles. A section
+  that defines it by other words, such as an outdated name, gets a line like this:
+
+      off-list     CDC: 2 uses, first at a.md:1:5; the list doesn't have its definition at a.md:3:40
 
 NOTES.md has the finer rules.
 
 ## Limits
-Definitions are matched by spelling alone, so read the glossary.
-- "Paula Ivanova (PI)" passes for a definition of PI.
+Apart from the list of terms, definitions are matched by spelling alone, so read the glossary.
+- "Paula Ivanova (PI)" passes for a definition of PI. If PI is on the list, it's also off-list.
 - "hearing aid" and "hearing AIDS" pass for one meaning, though both are quoted.
-- An undefined IV isn't checked, since it's taken for a numeral, as II to XII all are.
+- An undefined IV isn't checked, since it's taken for a numeral, as II to XII all are, unless
+  they're on the list.
 - A report that's saved in the folder as `.txt` or `.md` is read as a draft, so save it elsewhere.
 
 ## Speed
 On four cores, 100,000 drafts (1.7 GB, already in the system's cache) take about 0.6 s and 41 MB,
-which includes writing a 331 MB report. bench/make_load.py writes that folder.
+which includes writing a 331 MB report. bench/make_load.py writes that folder. A list of terms that
+has all its acronyms makes it about five times slower, since each definition is then matched afresh.
 
 Each core holds one draft at a time, with an index of it. That's two to three times the size of
 ordinary prose, but ten to twenty times for a draft of nothing but line breaks, parentheses or
@@ -90,22 +113,26 @@ cover the runs that don't panic.
     early" if the section defines it later, and otherwise "undefined".
   - It's conflicting just if it has two or more meanings in the glossary, and single-use just if
     it's in the glossary and the section uses it once.
+  - It's only off-list if it's on the list of terms, and it is if the record has a wording that agrees
+    with none of its own there. That a listed wording is never called off-list is only tested.
 - **The glossary** has every acronym that's defined, and every one that's counted outside titles,
-  apart from the numerals.
+  apart from the numerals. It has one from the list of terms just if a core met it in a draft.
 - **Quotes.** Each is a byte-for-byte copy of the span that was matched, stays with its own acronym,
   and is printed unchanged. A remembered phrase only gives back a wording that it was stored with.
 - **Meanings.** Every wording is put under a meaning. Two only share one if each is the same
   singular, or is that with a plural ending from src/meanings.stet on one word: the one before the
-  first "of", or else the last.
+  first "of", or else the last. The one exception is if each agrees in that way with a wording on the
+  same line of the list of terms, as that was parsed.
 - **The report.** A core keeps each batch of drafts that it takes, and every batch that the cores
   hand in is printed, as is the glossary. Every finding is counted, and a line is written for it that
   starts with its problem and its acronym. That a batch's text keeps all its lines is only tested.
-- **The exit code** after a check is 0 just if nothing was counted as undefined, used early or
-  conflicting, and at least 2 if the check failed.
+- **The exit code** after a check is 0 just if nothing was counted as undefined, used early,
+  conflicting or off-list, and at least 2 if the check failed.
 - **Unreadable input.** No report is printed unless reading succeeded. A core that couldn't read a
   draft says so, and reading fails if any core's result does. The quick listing never takes a folder
-  that it couldn't list for a file. No draft or familiar list with a zero byte, as UTF-16 has, is
-  accepted, and no draft with a CR that no LF follows.
+  that it couldn't list for a file. No draft or list with a zero byte, as UTF-16 has, is
+  accepted, and no draft with a CR that no LF follows. With `--terms`, there's only a report if the
+  named file was read and parsed.
 
 ### Checked as it runs
 The program panics unless acronyms are numbered in the order of their first use, every record is in
@@ -124,10 +151,17 @@ a section, and every definition is of an acronym that its section uses.
 - **Wordings:** how case and punctuation are ignored, the list of plural endings, and that two
   wordings of one meaning aren't called a conflict.
 - **Finding the acronyms in the familiar list** is tested by examples.
+- **Parsing the list of terms,** and which of its lines are bad, are tested by examples. That one
+  line's wordings are joined is tested on generated lists.
+- **Finding listed words** beside their acronym, and so that the list alone explains nothing, is tested
+  by examples, and compared with trying every run of words in every form, on generated drafts.
+  Compounds, and wordings that end with a full stop or a possessive, have only examples. So has the
+  rule that a wording on the list doesn't tie two others together.
 - **The steps together, and the rest of the report's text:** its numbers, places, headings and order,
   and which section a line is under. The whole report is compared with a plain version's, on the
-  sample and on generated drafts. That also shows that a remembered phrase gives what matching again
-  would. The two versions share the rules that match a definition and that compare meanings.
+  sample and on generated drafts, with and without a list of terms. That also shows that a remembered
+  phrase gives what matching again would. The two versions share the rules that match a definition and
+  that compare meanings.
 - **Which files are drafts,** links, and the slower listing that's used after an error are tested by
   examples, and which documents stop the check also by generated folders. One test fails each call
   to the disk in turn, and expects the whole report or none.
