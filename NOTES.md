@@ -1,7 +1,12 @@
 # Notes
 
 ## Open questions
-None.
+- **Should the glossary's counts and first positions leave out skipped sections?** The ticket for
+  `--skip` says that such a section "adds nothing to the glossary", but rule 4 and SPEC.md say that
+  they match a plain scan, and the ticket doesn't change that. They clash only for an acronym that's
+  in the glossary and is also used in a skipped section. There rule 4 is kept: with CHW twice in the
+  plan and once in the references, the glossary says "3 uses". Leaving those uses out would need
+  rule 4 to say "of the sections that are checked".
 
 ## Rules that must always hold
 1. Every definition in the glossary is quoted exactly from my drafts.
@@ -9,12 +14,14 @@ None.
 3. An acronym on my familiar list is never flagged as undefined.
 4. Use counts and first positions are what a plain scan of my drafts gives.
 5. If a reviewer who reads only one section would meet an unfamiliar acronym before its explanation,
-   I'm told.
+   I'm told, unless I've asked to skip that section.
 6. A draft that couldn't be read never passes for a clean one.
 7. The list of terms alone explains nothing: every definition stands beside its acronym in my drafts.
+8. Only the sections that I name are skipped, and every other section is still checked.
+9. A skipped section is always shown as skipped, never as having no problems.
 
 ## Other rules
-The list of terms makes the exceptions to these that are given in the next section.
+The list of terms and `--skip` make the exceptions to these that are given in their own sections.
 - A word is a run of letters that have a case, accents, digits and `&`. So `NSF's`, `NSF-funded` and
   `COVID-19` use NSF and COVID, `R&D` is one acronym, and `U.S.` is none.
 - A word of more than 32 bytes, such as a gene sequence, isn't an acronym.
@@ -112,3 +119,15 @@ The list of terms makes the exceptions to these that are given in the next secti
 - A section that defines such an acronym by words that aren't listed gets an off-list line, even if
   the acronym is familiar. It gives the first such definition, which still counts as an explanation.
   With `--terms`, the last line counts these, even if the list is empty.
+
+## Rules for skipping
+- A NAME is compared with a title or a path as the SECTION line shows it. So emphasis or a number is
+  part of a title, a tab or another control character is U+FFFD, and no spaces are trimmed from NAME.
+- Titles are compared by Unicode's full case folding, so STRASSE is Straße, and however an É is stored.
+  Paths are compared byte for byte.
+- Only the checked sections decide which acronyms are in the glossary or on the "Not checked" line,
+  and what they mean. So a definition in a skipped section isn't quoted, makes no conflict, and
+  doesn't make a numeral or a title's word an acronym.
+- An entry in the glossary still counts the uses in skipped sections, and its first position may be
+  in one.
+- A skipped draft is still read, and stops the check if it can't be. So does a document with no export.
