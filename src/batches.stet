@@ -21,8 +21,8 @@ pub data Usage {
 // position in the batch's `usages`, and `position` is where the acronym is.
 pub data LaterDefinition { usage: Size, wording: Size, position: Position }
 
-// `heading` is a position in the batch's `headings`.
-pub data Section { draft: Draft, line: Size, heading: Size?, usage_count: Size }
+// `heading` is a position in the batch's `headings`. A skipped section has no usages.
+pub data Section { draft: Draft, line: Size, heading: Size?, is_skipped: Bool, usage_count: Size }
 
 pub data Batch {
   sections: List<Section> = [],
@@ -119,16 +119,17 @@ pub simd fn Batch.pack(edit self) -> Packed {
   packed
 }
 
-// A section's draft is near the one before, as is a usage's line, so only the step is kept.
+// A section's draft is near the one before, as is a usage's line, so only the step is kept. Whether
+// it's skipped is the lowest bit of its heading's column.
 inline fn section_rows(sections: [Section]) -> List<Row> {
   claim are_section_rows(result, sections)
 
   List<Row>.filled_by(sections.size, k => {
-    Section { draft, line, heading, usage_count } = sections[k]
+    Section { draft, line, heading, is_skipped, usage_count } = sections[k]
     [
       draft - (if k == 0 { 0 } else { sections[k - 1].draft }),
       line,
-      (heading else -1) + 1,
+      2 * ((heading else -1) + 1) + Int(is_skipped),
       usage_count,
     ]
   })
@@ -239,7 +240,14 @@ inline fn sections_in(rows: [Row], original: ProofOnly<List<Section>>) -> List<S
     invariant sections == original[..k] and draft == if k == 0 { 0 } else { original[k - 1].draft }
 
     draft += step
-    sections.push(Section { draft, line, heading: Size.of(heading - 1), usage_count })
+    is_skipped = heading % 2 == 1
+    sections.push(Section {
+      draft,
+      line,
+      heading: Size.of(heading / 2 - 1),
+      is_skipped,
+      usage_count,
+    })
   }
 
   sections

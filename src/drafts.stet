@@ -4,6 +4,7 @@ import io
 import ./index { Index }
 import ./layout { HeadingLevel }
 import ./listing { Draft, Listing }
+import ./skips { Skips }
 import ./tally { Share, Tally }
 import ./terms { Terms }
 
@@ -128,7 +129,7 @@ fn read_share(
     result is :failed(_, _) or Tally.end_batch(number: taken) called
   }
 
-  var tally = Tally(agreed), index = Index("")
+  var tally = Tally(agreed, Skips()), index = Index("")
   while Deals.take_batch() is some(number) {
     found.each_draft(bounds[number], bounds[number + 1], (draft, name) => {
       read_draft(edit tally, edit index, draft, name, found.path_of(name), lists, level)
@@ -201,12 +202,12 @@ fn read_draft(
   }
 
   // No part of a draft that's checked has the zeros of UTF-16.
-  claim before Tally.add_draft(_, _, _, _) {
+  claim before Tally.add_draft(_, _, _, _, _) {
     any io.read(_, _) returned read { not read.has(0) }
   }
 
   // Each line of a draft that's checked ends in LF, so none runs into the next.
-  claim before Tally.add_draft(_, _, _, _) {
+  claim before Tally.add_draft(_, _, _, _, _) {
     any io.read(_, _) returned read { has_lf_after_each_cr(read) }
   }
 
@@ -222,6 +223,7 @@ fn read_draft(
 
   tally.add_draft(
     draft,
+    name,
     index,
     if listing.is_markdown(name) { :markdown(level) } else { :plain_text },
   )

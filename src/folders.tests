@@ -4,6 +4,7 @@ import ./layout { Format }
 import ./listing { Listing }
 import ./report { Report, Totals }
 import ./review { Familiar }
+import ./skips { Skips }
 import ./tally { Share, Tally }
 import ./terms { Terms }
 
@@ -17,14 +18,16 @@ pub fn read(
   core_of: [Int] = [],
   plain: [Int] = [],
   terms_list: Str? = none,
+  skip: [Text] = [],
 ) -> Folder {
   agreed = terms_list.map(list => Terms.parse(list)) else Terms()
-  var drafts = Listing { top: "." }, tallies = List.filled(3, Tally(agreed))
+  var drafts = Listing { top: "." }, tallies = List.filled(3, Tally(agreed, Skips(skip)))
   for number, text in texts {
     core = core_of.get(number) else 0
     format: Format = if plain.has(number) { :plain_text } else { :markdown(level) }
-    tallies[core].add_draft(drafts.names.size, Index(text), format)
-    drafts.names.add("{number}.{if plain.has(number) { "txt" } else { "md" }}\0")
+    name = "{number}.{if plain.has(number) { "txt" } else { "md" }}"
+    tallies[core].add_draft(drafts.names.size, name, Index(text), format)
+    drafts.names.add("{name}\0")
     if number == texts.size - 1 or (core_of.get(number + 1) else 0) != core {
       tallies[core].end_batch(number)
     }

@@ -14,15 +14,16 @@ pub data Meaning { quotes: List<read Quote>, sense: ProofOnly<Sense> }
 pub data Entry {
   first: Place,
   count: Int = 0,
-  is_in_prose: Bool = false,
+  is_in_checked: Bool = false,  // whether a section that isn't skipped uses it
+  is_in_prose: Bool = false,    // whether one does so outside titles of capitals
   meanings: List<Meaning> = [],
 }
 
 pub data Glossary {
   entries: Map<Str, Entry>,
 
-  // Words that look like acronyms, but are only used in titles of capitals, and are neither defined
-  // nor on the list of terms.
+  // Words that look like acronyms, but that the checked sections only use in titles of capitals,
+  // and that are neither defined nor on the list of terms.
   title_words: List<Str>,
 
   // For each share, and each of its wordings, the position of that wording's meaning in its entry.
@@ -40,18 +41,24 @@ pub spec fn record_of(name: Str, known: Vocabulary) -> vocabulary.Acronym? {
 pub fn of(shares: [Share], agreed: Terms) -> Glossary {
   claim every name, entry in result.entries { is_merged(name, entry, shares) }
 
-  // Every acronym that's used outside titles has an entry, unless it's a numeral.
+  // Every acronym that's used outside titles and skipped sections has an entry, unless it's a
+  // numeral.
   claim every name: Text {
     if shares.any(share => is_in_prose(name, share)) and not is_roman_numeral(name) {
       result.entries.has(name)
     }
   }
 
-  // One on the list of terms has an entry just if a draft uses it.
+  // One on the list of terms has an entry if a checked section uses it.
   claim every name: Text {
-    if agreed.has(name) {
-      result.entries.has(name) == shares.any(share => record_of(name, share.vocabulary) is not none)
+    if agreed.has(name) and shares.any(share => is_in_checked(name, share)) {
+      result.entries.has(name)
     }
+  }
+
+  // No acronym has one unless a checked section uses or defines it.
+  claim every name, entry in result.entries {
+    entry.is_defined() or shares.any(share => is_in_checked(name, share))
   }
 
   // Each quote is one that a core took from a definition of that acronym, with that meaning.
@@ -73,6 +80,7 @@ pub fn of(shares: [Share], agreed: Terms) -> Glossary {
       counted.get(other) is some(was)
         and entry.count == was.count
         and entry.first == was.first
+        and entry.is_in_checked == was.is_in_checked
         and entry.is_in_prose == was.is_in_prose
     }
 
@@ -95,19 +103,21 @@ pub fn of(shares: [Share], agreed: Terms) -> Glossary {
   Glossary { entries, title_words, meaning_of }
 }
 
-// Removes the numerals and the words of titles, and returns the words of titles.
+// Removes the acronyms that are only in skipped sections, the numerals and the words of titles, and
+// returns the words of titles.
 fn remove_unchecked(edit entries: Map<Str, Entry>, agreed: Terms) -> List<Str> {
   claim every name: Text {
     if (old entries).get(name) is some(entry)
         and (entry.is_defined()
-          or agreed.has(name)
-          or (entry.is_in_prose and not is_roman_numeral(name))) {
+          or (entry.is_in_checked
+            and (agreed.has(name) or (entry.is_in_prose and not is_roman_numeral(name))))) {
       identical(entries.get(name), (old entries).get(name))
     } else {
       not entries.has(name)
     }
   }
 
+  entries.retain((_, entry) => entry.is_defined() or entry.is_in_checked)
   entries.retain(
     (name, entry) => entry.is_defined() or not is_roman_numeral(name) or agreed.has(name)
   )
@@ -158,7 +168,9 @@ fn add_share(edit entries: Map<Str, Entry>, known: Vocabulary) {
     edit entry = entries.get_or_insert(known.name_of(number), Entry { first: acronym.first })
     entry.first = min(entry.first, acronym.first)
     entry.count += acronym.count
-    entry.is_in_prose = entry.is_in_prose or acronym.count > acronym.count_in_titles
+    checked = acronym.count - acronym.count_skipped
+    entry.is_in_checked = entry.is_in_checked or checked > 0
+    entry.is_in_prose = entry.is_in_prose or checked > acronym.count_in_titles
   }
 }
 

@@ -28,6 +28,11 @@ pub inline fn Layout.has_barrier(self, span: Span) -> Bool {
   overlaps(span, @heading_breaks) or overlaps(span, @comments)
 }
 
+pub inline fn Layout.capital_titles_in(self, section: Span) -> [Span] {
+  rest = @capital_titles[@capital_titles.partition_point(title => title.start < section.start)..]
+  rest[..rest.partition_point(title => title.start < section.end)]
+}
+
 // The others have to be in order, and apart.
 inline fn overlaps(span: Span, others: [Span]) -> Bool {
   next = others.get(others.partition_point(other => other.end <= span.start))

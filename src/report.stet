@@ -2,7 +2,7 @@
 // time, so that cores can share them and the whole report is never in memory.
 import printf
 import unicode
-import ./batches { Batch, LaterDefinition, Packed, Usage }
+import ./batches { Batch, LaterDefinition, Packed, Section, Usage }
 import ./glossary { Entry, Glossary }
 import ./index { Position, Span }
 import ./listing { Listing }
@@ -407,10 +407,18 @@ simd fn Report.findings_text(self, share: Size, batch: Batch, flagged: [List<Siz
       }
     }
 
-    if out.bytes.size == size_before { out.add("  no problems\n") }
+    add_verdict(edit out, section, has_findings: out.bytes.size > size_before)
   }
 
   out.bytes
+}
+
+inline fn add_verdict(edit out: Page, section: Section, has_findings: Bool) {
+  if section.is_skipped {
+    out.add("  skipped\n")
+  } else if not has_findings {
+    out.add("  no problems\n")
+  }
 }
 
 const usual_line_size = 120

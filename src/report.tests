@@ -180,3 +180,62 @@ test "a wording that no draft has changes no definition, whatever the compounds"
   trace(drafts)
   expect_plain_report(drafts, "", Sim.below(3), [], [], "AB = never used\nII = never used")
 }
+
+// Returns the report without its last line.
+fn report_skipping(name: Text, drafts: [Text], core_of: [Int] = [], terms: Str? = none) -> Text {
+  text = folders.read(drafts, core_of: core_of, terms_list: terms, skip: [name]).check("").text
+  text.trim_suffix("\n").cut_last('\n').0
+}
+
+test "a skipped section gets one word, and brings no acronym or title into the report" {
+  draft = """
+    # REFERENCES
+    Smith JA. Body mass index (BMI) and IV fluids.
+
+    BOOKS
+    # BUDGET
+    One FTE.
+    # References
+    """
+  expect report_skipping("references", [draft], terms: each(none, some("IV = intravenous"))) == """
+    GLOSSARY
+      FTE: 1 use, first at 0.md:6:5, never defined
+
+    Not checked, as they're only in titles of capitals: BUDGET
+
+    SECTION 0.md:1 REFERENCES
+      skipped
+
+    SECTION 0.md:5 BUDGET
+      undefined    FTE: 1 use, first at 0.md:6:5
+      single-use   FTE: 1 use, first at 0.md:6:5
+
+    SECTION 0.md:7 References
+      skipped
+
+    """
+}
+
+test "a skipped section gives no meaning, but counts and first positions are a plain scan's" {
+  drafts: List<Text> = [
+    "Chen AI. On avian influenza (AI), body mass (BM), intravenous (IV) fluids and AIMS.\n\nBM",
+    "# AIMS\nOur artificial intelligence (AI) tracks BM in Phase IV.",
+  ]
+  expect report_skipping("0.md", drafts, [0, each(0, 1)]) == """
+    GLOSSARY
+      AI: 3 uses, first at 0.md:1:6
+          "artificial intelligence" at 1.md:2:30
+      BM: 3 uses, first at 0.md:1:46, never defined
+
+    Not checked, as they're only in titles of capitals: AIMS
+
+    SECTION 0.md:1
+      skipped
+
+    SECTION 1.md:1 AIMS
+      undefined    BM: 1 use, first at 1.md:2:41
+      single-use   AI: 1 use, first at 1.md:2:30
+      single-use   BM: 1 use, first at 1.md:2:41
+
+    """
+}

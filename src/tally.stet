@@ -7,6 +7,7 @@ import ./index { Index, Span }
 import ./layout { Layout }
 import ./listing { Draft }
 import ./names { Candidate }
+import ./skips { Skips }
 import ./terms { Terms }
 import ./vocabulary { Acronym, Place, Vocabulary }
 
@@ -19,6 +20,7 @@ pub type Tally {
   vocabulary: Vocabulary = Vocabulary {},
   counter: Counter = Counter(),
   finder: Finder,
+  skips: Skips,
   finished: List<(Size, Packed)> = [],
   batch: Batch = Batch {},
 }
@@ -38,7 +40,9 @@ pub spec fn is_in_terms_of(batch: Batch, known: Vocabulary) -> Bool {
     }
 }
 
-pub fn Tally.new(take agreed: Terms) -> Tally { Tally { finder: Finder(agreed) } }
+pub fn Tally.new(take agreed: Terms, take skips: Skips) -> Tally {
+  Tally { finder: Finder(agreed), skips }
+}
 
 pub fn Tally.end_batch(edit self, number: Size) {
   claim @finished.size == old @finished.size + 1 and @finished[old @finished.size].0 == number
@@ -61,7 +65,14 @@ pub fn Tally.into_share(take self) -> Share {
   Share { vocabulary: known, batches: finished }
 }
 
-pub simd fn Tally.add_draft(edit self, draft: Draft, index: Index, format: layout.Format) {
+// `path` is the draft's name in the listing.
+pub simd fn Tally.add_draft(
+  edit self,
+  draft: Draft,
+  path: Str,
+  index: Index,
+  format: layout.Format,
+) {
   candidates = @vocabulary.names.candidates_in(index)
   @counter.make_room(@vocabulary.names.numbers.size)
   for candidate in candidates {
@@ -72,9 +83,18 @@ pub simd fn Tally.add_draft(edit self, draft: Draft, index: Index, format: layou
   }
 
   parts = layout.of(index, format)
-  for part in parts.sections { @add_section(draft, index, candidates, parts, part) }
+  for part in parts.sections {
+    if @skips.has(path, part.heading) {
+      @skip_section(draft, index, candidates, part)
+    } else {
+      @add_section(draft, index, candidates, parts, part)
+      @count_titles(index, parts.capital_titles_in(part.span))
+    }
+  }
+}
 
-  for title in parts.capital_titles {
+inline fn Tally.count_titles(edit self, index: Index, titles: [Span]) {
+  for title in titles {
     acronyms.each_use(index, title, (name, _) => {
       acronym = @vocabulary.number_of(name)
       @vocabulary.acronyms[acronym].count_in_titles += 1
@@ -141,10 +161,38 @@ simd fn Tally.add_section(
   in_section = within(part.span, index.parenthesis_list)
   @finder.search(edit @vocabulary, draft, index, candidates, parts, part.span, in_section)
   @add_definitions(index)
+  @end_section(draft, index, part, is_skipped: false, usage_count: @counter.met.size)
+}
 
+// Its uses are still counted, since counts and first positions have to match a plain scan.
+simd fn Tally.skip_section(
+  edit self,
+  draft: Draft,
+  index: Index,
+  candidates: [Candidate],
+  part: layout.Section,
+) {
+  first = @batch.usages.size
+  @counter.count_section(candidates[index.candidates_before(part.span.start)..], part.span.end)
+  @add_usages(draft, index)
+  for usage in @batch.usages.split_off(first) {
+    @vocabulary.acronyms[usage.acronym].count_skipped += usage.count
+  }
+
+  @end_section(draft, index, part, is_skipped: true, usage_count: 0)
+}
+
+inline fn Tally.end_section(
+  edit self,
+  draft: Draft,
+  index: Index,
+  part: layout.Section,
+  is_skipped: Bool,
+  usage_count: Size,
+) {
   line = index.position_of(part.span.start).line
   heading = part.heading.map(title => @batch.headings.position_or_insert(title, ()))
-  @batch.sections.push(Section { draft, line, heading, usage_count: @counter.met.size })
+  @batch.sections.push(Section { draft, line, heading, is_skipped, usage_count })
 }
 
 simd fn Tally.add_usages(edit self, draft: Draft, index: Index) {

@@ -9,8 +9,9 @@ pub data Place { draft: Draft, position: Position }
 
 Place is Ordered
 
-// `count` includes the uses in titles that are in capitals.
-pub data Acronym { first: Place, count: Int = 0, count_in_titles: Int = 0 }
+// `first` and `count` are those of a plain scan. So the count includes the uses in skipped
+// sections, and those in the other sections' titles of capitals.
+pub data Acronym { first: Place, count: Int = 0, count_skipped: Int = 0, count_in_titles: Size = 0 }
 
 // The first definition of an acronym that has some wording. Only `add_definition` can make one.
 pub type Quote { pub readonly text: Text, pub readonly place: Place }

@@ -20,7 +20,7 @@ spec fn are_section_rows(rows: [Row], sections: [Section]) -> Bool {
   rows.size == sections.size and every k, section in sections {
     rows[k][0] == section.draft - (if k == 0 { 0 } else { sections[k - 1].draft })
       and rows[k][1] == section.line
-      and rows[k][2] == (section.heading else -1) + 1
+      and rows[k][2] == 2 * ((section.heading else -1) + 1) + Int(section.is_skipped)
       and rows[k][3] == section.usage_count
   }
 }

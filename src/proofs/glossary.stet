@@ -16,8 +16,13 @@ spec fn is_merged(name: Str, entry: Entry, shares: [Share]) -> Bool {
     }
 }
 
+spec fn is_in_checked(name: Str, share: Share) -> Bool {
+  record_of(name, share.vocabulary) is some(record) and record.count > record.count_skipped
+}
+
 spec fn is_in_prose(name: Str, share: Share) -> Bool {
-  record_of(name, share.vocabulary) is some(record) and record.count > record.count_in_titles
+  record_of(name, share.vocabulary) is some(record)
+    and record.count > record.count_skipped + record.count_in_titles
 }
 
 // Whether a share has a wording with this number, for the acronym with this name.
@@ -90,6 +95,7 @@ spec fn are_entries_of(entries: Map<Str, Entry>, shares: [Share]) -> Bool {
     match entries.get(name) {
       some(entry) => is_merged(name, entry, shares)
         and entry.meanings.is_empty()
+        and entry.is_in_checked == shares.any(share => is_in_checked(name, share))
         and entry.is_in_prose == shares.any(share => is_in_prose(name, share))
       none => every share in shares { record_of(name, share.vocabulary) is none }
     }
@@ -99,14 +105,17 @@ spec fn are_entries_of(entries: Map<Str, Entry>, shares: [Share]) -> Bool {
 spec fn is_added(after: Entry?, before: Entry?, record: vocabulary.Acronym?) -> Bool {
   acronym = record else return identical(after, before)
   entry = after else return false
-  is_in_prose = acronym.count > acronym.count_in_titles
+  is_in_checked = acronym.count > acronym.count_skipped
+  is_in_prose = acronym.count > acronym.count_skipped + acronym.count_in_titles
   match before {
     none => entry.first == acronym.first
       and entry.count == acronym.count
+      and entry.is_in_checked == is_in_checked
       and entry.is_in_prose == is_in_prose
       and entry.meanings.is_empty()
     some(was) => entry.first == min(was.first, acronym.first)
       and entry.count == was.count + acronym.count
+      and entry.is_in_checked == (was.is_in_checked or is_in_checked)
       and entry.is_in_prose == (was.is_in_prose or is_in_prose)
       and entry.meanings.size == was.meanings.size
   }
