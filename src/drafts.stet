@@ -49,16 +49,17 @@ pub fn read_all(
   top: Path,
   lists: [ListFile],
   agreed: Terms,
+  skips: Skips,
   level: HeadingLevel,
 ) -> (Listing, List<Share>) {
   claim if succeeds { last read_listed returned _ }
 
   // It takes the exact listing to read a single draft, to look in a folder with a name such as
   // "old.md", and to say what's wrong.
-  read_by_name(top, lists, agreed, level) catch _ {
+  read_by_name(top, lists, agreed, skips, level) catch _ {
     found = listing.exact(top, lists.map(list => list.path))
     log_skipped(found)
-    shares = read_listed(found, [], agreed, level)
+    shares = read_listed(found, [], agreed, skips, level)
     (found, shares)
   }
 }
@@ -67,10 +68,11 @@ fn read_by_name(
   top: Path,
   lists: [ListFile],
   agreed: Terms,
+  skips: Skips,
   level: HeadingLevel,
 ) -> (Listing, List<Share>) {
   found = listing.by_name(top, lists.map(list => list.path))
-  shares = read_listed(found, lists, agreed, level)
+  shares = read_listed(found, lists, agreed, skips, level)
   log_skipped(found)
   (found, shares)
 }
@@ -101,6 +103,7 @@ fn read_listed(
   found: Listing,
   lists: [ListFile],
   agreed: Terms,
+  skips: Skips,
   level: HeadingLevel,
 ) -> List<Share> {
   claim if succeeds { shares_of returned _ }
@@ -109,7 +112,7 @@ fn read_listed(
   count = bounds.size - 1
   with Deals = Dealer { count } {
     cores_used = List.filled(min(count, cores.count()), 0)
-    shares_of(cores.map(cores_used, _ => read_share(found, bounds, lists, agreed, level)))
+    shares_of(cores.map(cores_used, _ => read_share(found, bounds, lists, agreed, skips, level)))
   }
 }
 
@@ -119,6 +122,7 @@ fn read_share(
   bounds: [Draft],
   lists: [ListFile],
   agreed: Terms,
+  skips: Skips,
   level: HeadingLevel,
 ) -> Outcome {
   // A core that couldn't read a draft says so.
@@ -129,7 +133,7 @@ fn read_share(
     result is :failed(_, _) or Tally.end_batch(number: taken) called
   }
 
-  var tally = Tally(agreed, Skips()), index = Index("")
+  var tally = Tally(agreed, skips), index = Index("")
   while Deals.take_batch() is some(number) {
     found.each_draft(bounds[number], bounds[number + 1], (draft, name) => {
       read_draft(edit tally, edit index, draft, name, found.path_of(name), lists, level)

@@ -8,7 +8,7 @@ import ./skips { Skips }
 import ./tally { Share, Tally }
 import ./terms { Terms }
 
-pub data Folder { drafts: Listing, shares: List<Share>, agreed: Terms }
+pub data Folder { drafts: Listing, shares: List<Share>, agreed: Terms, skips: Skips }
 
 // The drafts are named 0.md, 1.md and so on, or .txt if their numbers are in `plain`. `core_of`
 // says which of three cores reads each one, and a core's batch goes on until another core's turn.
@@ -21,7 +21,8 @@ pub fn read(
   skip: [Text] = [],
 ) -> Folder {
   agreed = terms_list.map(list => Terms.parse(list)) else Terms()
-  var drafts = Listing { top: "." }, tallies = List.filled(3, Tally(agreed, Skips(skip)))
+  skips = Skips(skip)
+  var drafts = Listing { top: "." }, tallies = List.filled(3, Tally(agreed, skips))
   for number, text in texts {
     core = core_of.get(number) else 0
     format: Format = if plain.has(number) { :plain_text } else { :markdown(level) }
@@ -33,14 +34,14 @@ pub fn read(
     }
   }
 
-  Folder { drafts, shares: tallies.map(tally => tally.into_share()), agreed }
+  Folder { drafts, shares: tallies.map(tally => tally.into_share()), agreed, skips }
 }
 
 pub data Outcome { text: Text, has_passed: Bool }
 
 pub fn Folder.check(self, familiar_list: Str) -> Outcome {
   familiar = Familiar.parse(familiar_list)
-  report = Report(@drafts, @shares, familiar, @agreed)
+  report = Report(@drafts, @shares, familiar, @agreed, @skips)
   var text = report.glossary_text(), totals = Totals {}
   for part in report.part_numbers() {
     (more, counts) = report.sections_text(part)

@@ -6,6 +6,7 @@ import ./layout { HeadingLevel }
 import ./listing { Unexported }
 import ./report { Report, Totals }
 import ./review { Familiar }
+import ./skips { Skips }
 import ./terms { BadLine, Terms }
 
 // Checks that each acronym in a proposal is explained before it's used, and prints a glossary.
@@ -14,11 +15,15 @@ data Options {
   drafts: cli.File,                 // a folder of .md and .txt drafts, or one draft
   familiar: cli.File?,              // a list of acronyms that need no definition
   terms: cli.File?,                 // a list of agreed long forms, as in "LF = long form"
+  skip: List<Text>,                 // skip the sections with this title or this draft's path
   heading_level: HeadingLevel = 1,  // start a section at Markdown headings of up to this level
 }
 
 Options is cli.Cli {
-  drafts as "DRAFTS", familiar as "-f --familiar FILE", terms as "--terms FILE"
+  drafts as "DRAFTS",
+  familiar as "-f --familiar FILE",
+  terms as "--terms FILE",
+  skip as "--skip NAME"
 }
 
 type NoDrafts {}
@@ -28,19 +33,25 @@ type BadTerms { path: Text, bad: BadLine }
 type LostOutput { error: io.Error }
 
 // Prints the report, and returns whether the drafts have passed.
-fn check(top: Path, familiar_list: Path?, terms_list: Path?, level: HeadingLevel) -> Bool {
+fn check(
+  top: Path,
+  familiar_list: Path?,
+  terms_list: Path?,
+  skips: Skips,
+  level: HeadingLevel,
+) -> Bool {
   claim if succeeds {
     drafts.read_all returned _ and (any print returned totals { result == totals.has_passed() })
   }
 
   // The report is of all that was read, and of the familiar list.
-  claim before Report.new(_, shares, familiar, _) {
+  claim before Report.new(_, shares, familiar, _, _) {
     (any drafts.read_all returned read { identical(read.1, shares) })
       and (any Familiar.parse returned parsed { identical(parsed, familiar) })
   }
 
   // With --terms, it's also of the list that was named, and every line of that was good.
-  claim before Report.new(_, _, _, agreed) {
+  claim before Report.new(_, _, _, agreed, _) {
     terms_list is none or any Terms.parse returned parsed { identical(parsed, agreed) }
   }
 
@@ -64,13 +75,16 @@ fn check(top: Path, familiar_list: Path?, terms_list: Path?, level: HeadingLevel
   terms_file = terms_list.map(path => drafts.ListFile.read(path))
   agreed = terms_file.map(file => terms_in(file)) else Terms()
   lists = [familiar_file, terms_file].filter_map(file => file)
-  (found, shares) = drafts.read_all(top, lists, agreed, level)
+  (found, shares) = drafts.read_all(top, lists, agreed, skips, level)
   if shares.all(share => share.batches.all(((_, batch)) => batch.section_count == 0)) {
     fail NoDrafts {}
   }
 
   familiar = Familiar.parse(familiar_file?.text else "")
-  totals = print(Report(found, shares, familiar, agreed)) catch error { fail LostOutput { error } }
+  totals = print(Report(found, shares, familiar, agreed, skips)) catch error {
+    fail LostOutput { error }
+  }
+
   totals.has_passed()
 }
 
@@ -128,6 +142,7 @@ fn main() -> u8 {
     options.drafts.path(),
     options.familiar?.path(),
     options.terms?.path(),
+    Skips(options.skip),
     options.heading_level,
   ) catch e {
     return match e {

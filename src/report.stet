@@ -8,6 +8,7 @@ import ./index { Position, Span }
 import ./listing { Listing }
 import ./page { Page, Snippets }
 import ./review { Familiar, Findings, Problem, Standing }
+import ./skips { Skips }
 import ./tally { Share }
 import ./terms { Terms }
 import ./vocabulary { Place, Quote, Vocabulary }
@@ -17,6 +18,7 @@ pub type Report {
   shares: [Share],
   familiar: read Familiar,
   agreed: read Terms,
+  skips: read Skips,
   gathered: Glossary,
   snippets: Snippets,
   legends: List<Legend>,
@@ -87,7 +89,13 @@ data Legend {
 // one.
 data Remarks { name: Span, elsewhere: Span, conflict: Span }
 
-pub fn Report.new(drafts: Listing, shares: [Share], familiar: Familiar, agreed: Terms) -> Report {
+pub fn Report.new(
+  drafts: Listing,
+  shares: [Share],
+  familiar: Familiar,
+  agreed: Terms,
+  skips: Skips,
+) -> Report {
   claim identical(result.shares, shares) and identical(result.familiar, familiar)
   claim identical(result.agreed, agreed)
   claim identical(result.gathered, glossary.of(shares, agreed))
@@ -126,7 +134,17 @@ pub fn Report.new(drafts: Listing, shares: [Share], familiar: Familiar, agreed: 
     }
   })
 
-  Report { drafts, shares, familiar, agreed, gathered, snippets, legends, parts: parts_of(shares) }
+  Report {
+    drafts,
+    shares,
+    familiar,
+    agreed,
+    skips,
+    gathered,
+    snippets,
+    legends,
+    parts: parts_of(shares),
+  }
 }
 
 fn parts_of(shares: [Share]) -> List<Part> {
@@ -234,12 +252,17 @@ spec fn has_quotes(text: Str, quotes: [read Quote]) -> Bool {
   every quote in quotes { text.contains("\"{quote.text}\"") }
 }
 
-pub data Totals { sections: Int = 0, problems: [Int; Problem.all.size] = [0; Problem.all.size] }
+pub data Totals {
+  sections: Int = 0,
+  skipped: Int = 0,
+  problems: [Int; Problem.all.size] = [0; Problem.all.size],
+}
 
 pub fn Totals.add(edit self, more: Totals) {
   claim every kind, count in more.problems { @problems[kind] == (old @problems)[kind] + count }
 
   @sections += more.sections
+  @skipped += more.skipped
   for kind, count in more.problems { @problems[kind] += count }
 }
 
@@ -257,7 +280,8 @@ pub fn Report.summary_text(self, totals: Totals) -> Text {
   acronyms = counted(@gathered.entries.size, "acronym")
   shown = Problem.all.filter(problem => problem is not :off_list or @agreed.is_given)
   problems = shown.map(problem => "{totals.problems[Int(problem)]} {problem.label}")
-  "\n{acronyms} in {counted(totals.sections, "section")}: {problems.join(", ")}\n"
+  skipped = if @skips.is_given { " ({totals.skipped} skipped)" } else { "" }
+  "\n{acronyms} in {counted(totals.sections, "section")}{skipped}: {problems.join(", ")}\n"
 }
 
 // Returns a part's sections as they were read, and the findings of each usage.
@@ -340,7 +364,8 @@ pub simd fn Report.sections_text(self, number: Size) -> (List<u8>, Totals) {
   var problems = [0; Problem.all.size]
   for kind, usages in flagged { problems[kind] = usages.size }
   text = @findings_text(@parts[number].share, batch, flagged)
-  (text, Totals { sections: batch.sections.size, problems })
+  skipped = batch.sections.count(section => section.is_skipped)
+  (text, Totals { sections: batch.sections.size, skipped, problems })
 }
 
 // `flagged` has the positions of the usages that have each problem.
