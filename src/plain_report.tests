@@ -12,7 +12,7 @@ import ./plain_terms { Agreed }
 // `line` is that of the list of terms, if it has the wording.
 data Definition { quote: Text, wording: Text, place: Text, line: Int? }
 data Usage { first: Text, count: Int = 0, is_in_prose: Bool = false, given: List<Definition> = [] }
-data Section { start: Int, title: Text, usages: Map<Text, Usage> = Map() }
+data Section { start: Int, title: Text, is_skipped: Bool = false, usages: Map<Text, Usage> = Map() }
 
 fn is_list_marker(word: Str) -> Bool {
   number = word.strip_suffix(".") else word.strip_suffix(")") else return word is "-" | "*" | "+"
@@ -115,13 +115,21 @@ fn hidden_bytes(text: [u8]) -> List<Bool> {
   hidden
 }
 
-fn sections_of(file: Str, text: Str, level: Int, list: [Agreed]) -> List<Section> {
+// `title` is a SECTION line's path, line number and heading.
+fn is_named(title: Str, name: Str) -> Bool {
+  (path, rest) = title.cut(':')
+  heading = (rest else "").cut(' ').1 else ""
+  name != "" and (name == path or unicode.upper(name) == unicode.upper(heading))
+}
+
+fn sections_of(file: Str, text: Str, level: Int, list: [Agreed], skip: [Text]) -> List<Section> {
   Outline { sections: outline, titles, underlined } = outline_of(file, text, level)
   uses = plain_scan.uses_in(text)
   hidden = hidden_bytes(text)
   index = Index(text)
   List.filled_by(outline.size, number => {
     var section = outline[number]
+    section.is_skipped = skip.any(name => is_named(outline[number].title, name))
     end = outline.get(number + 1)?.start else text.size
     quotes = quotes_in(text, section.start, end).into_list()
       + plain_terms.quotes_in(text, Span { start: section.start, end }, list)
@@ -129,6 +137,7 @@ fn sections_of(file: Str, text: Str, level: Int, list: [Agreed]) -> List<Section
       place = "{file}:{use.line}:{use.column}"
       edit usage = section.usages.get_or_insert(use.name, Usage { first: place })
       usage.count += 1
+      if section.is_skipped { continue }
       if not titles.has(use.line) { usage.is_in_prose = true }
       possible = quotes.filter_map(((at, span)) => {
         if at != use.at { return none }
@@ -158,6 +167,7 @@ fn entries_of(sections: [Section], list: [Agreed]) -> Map<Text, Entry> {
   var entries = Map<Text, Entry>()
   for section in sections {
     for name, usage in section.usages {
+      if not sections.any(other => not other.is_skipped and other.usages.has(name)) { continue }
       edit total = entries.get_or_insert(name, Entry { usage: Usage { first: usage.first } }).usage
       total.count += usage.count
       total.is_in_prose = total.is_in_prose or usage.is_in_prose
@@ -242,12 +252,13 @@ pub fn of(
   level: Int,
   plain: [Int] = [],
   terms_list: Str? = none,
+  skip: [Text] = [],
 ) -> Text {
   list = plain_terms.parse(terms_list else "")
   var sections = List<Section>()
   for number, text in drafts {
     file = if plain.has(number) { "{number}.txt" } else { "{number}.md" }
-    sections.append(sections_of(file, text, level, list))
+    sections.append(sections_of(file, text, level, list, skip))
   }
 
   familiar = plain_scan.uses_in(familiar_list).map(use => unicode.nfc(use.name))
@@ -274,6 +285,11 @@ pub fn of(
   )
   var totals = List.filled(problems.size, 0)
   for section in sections {
+    if section.is_skipped {
+      text.add("\nSECTION {section.title}\n  skipped\n")
+      continue
+    }
+
     var lines = ""
     for kind, problem in problems {
       for name, usage in section.usages {
@@ -288,5 +304,10 @@ pub fn of(
   }
 
   counts = List.filled_by(problems.size, kind => "{totals[kind]} {problems[kind]}").join(", ")
-  text + "\n{counted(entries.size, "acronym")} in {counted(sections.size, "section")}: {counts}\n"
+  text.add("\n{counted(entries.size, "acronym")} in {counted(sections.size, "section")}")
+  if skip.size > 0 {
+    text.add(" ({sections.count(section => section.is_skipped)} skipped)")
+  }
+
+  text + ": {counts}\n"
 }

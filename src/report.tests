@@ -124,9 +124,10 @@ fn expect_plain_report(
   core_of: [Int],
   plain: [Int] = [],
   terms_list: Str? = none,
+  skip: [Text] = [],
 ) {
-  expect folders.read(drafts, level, core_of, plain, terms_list).check(familiar_list).text
-    == plain_report.of(drafts, familiar_list, level, plain, terms_list)
+  expect folders.read(drafts, level, core_of, plain, terms_list, skip).check(familiar_list).text
+    == plain_report.of(drafts, familiar_list, level, plain, terms_list, skip)
 }
 
 const sample_drafts = embed "../sample/drafts/"
@@ -238,4 +239,33 @@ test "a skipped section gives no meaning, but counts and first positions are a p
       single-use   BM: 1 use, first at 1.md:2:41
 
     """
+}
+
+const skip_names: List<Text> = ["", "aims", "AB", "ab ii", "refs", "0.md", "1.md", "1.txt", "2.MD"]
+
+test "with names to skip, generated drafts get the plain version's report" (
+  size: u8,
+  has_terms: Bool,
+) {
+  drafts = List.filled_by(1 + Sim.below(4), _ => {
+    var draft = ""
+    for _ in 0..1 + Sim.below(4) {
+      phrases = Sim.below(Int(size) / 24 + 2)
+      draft.add(sim.one_of([
+        "", "\n# Refs\n", "\n## AB II\n", "\nAB\n===\n", "\n#\n", "\n# Refs 2\n",
+      ]))
+      draft.add(
+        if has_terms { samples.any_draft_with_terms(phrases) } else { samples.any_draft(phrases) }
+      )
+    }
+
+    draft
+  })
+
+  skip = List.filled_by(1 + Sim.below(3), _ => sim.one_of(skip_names))
+  trace((drafts, skip))
+  core_of = drafts.map(_ => Sim.below(3))
+  plain = List.filled_by(Sim.below(2), _ => Sim.below(4))
+  list: Str? = if has_terms { samples.terms_list } else { none }
+  expect_plain_report(drafts, "ÉB", Sim.below(3), core_of, plain, list, skip)
 }
