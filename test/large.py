@@ -38,7 +38,7 @@ def run(drafts, *options, **settings):
     result = subprocess.run(
         [os.environ["PROGRAM"], drafts, *options],
         capture_output=True, timeout=30, env=os.environ | settings)
-    print(f"{drafts}{' with terms' if options else ''}: {time.monotonic() - start:.2f} s")
+    print(f"{drafts}{f' with {options[0]}' if options else ''}: {time.monotonic() - start:.2f} s")
     assert result.returncode in (0, 1) and not result.stderr, result.stderr
     return result.stdout.decode()
 
@@ -58,6 +58,13 @@ def check_large_folder():
     write_drafts(folder, 200)
     drafts = {path.name: path.read_text(encoding="utf-8") for path in sorted(folder.iterdir())}
     check_glossary(run("drafts"), drafts)
+
+    # Every acronym is also in a checked section, and its skipped uses still count.
+    report = run("drafts", "--skip", "part 4", "--skip", "0000.md")
+    check_glossary(report, drafts)
+    skipped = re.findall(r"^SECTION (\S+):\d+ Part (\d)\n  skipped\n\n", report, re.MULTILINE)
+    assert skipped == [(file, n) for file in drafts for n in "01234" if n == "4" or file == "0000.md"]
+    assert "in 1000 sections (204 skipped)" in report
 
     pairs = [(a, b, (a[0] + b[0]).upper()) for a in WORDS for b in WORDS]
     Path("terms").write_text("".join(f"{name} = {a} {b} | {b} {a} test\n" for a, b, name in pairs))
@@ -97,6 +104,12 @@ def check_many_drafts():
     assert {name: (int(count), first) for name, count, first in entries} == plain_scan(drafts)
     for cores in "2", "4", "7":
         assert run("many", STET_CORES=cores) == report, cores
+
+    paths = list(drafts)[::3]
+    options = [word for path in paths for word in ("--skip", path)]
+    report = run("many", *options, STET_CORES="1")
+    assert re.findall(r"^SECTION (\S+):1\n  skipped$", report, re.MULTILINE) == paths
+    assert run("many", *options, STET_CORES="4") == report
 
 
 def check_awkward_drafts():
@@ -145,7 +158,21 @@ def check_awkward_terms():
         assert expected in run(f"{name}.md", "--terms", "terms"), name
 
 
+def check_awkward_skips():
+    """The same, for many names, many titles and a long title."""
+    n = 200_000
+    options = [word for k in range(10_000) for word in ("--skip", f"é ab{k}")] + ["--skip", ""]
+    cases = {
+        "titles": ("".join(f"# É AB{k}\n" for k in range(n)), f"in {n} sections (10000 skipped)"),
+        "long-title": ("# E" + "\u0301\u0323" * 5 * n, "in 1 section (0 skipped)"),
+    }
+    for name, (text, expected) in cases.items():
+        Path(f"{name}.md").write_text(text, encoding="utf-8")
+        assert expected in run(f"{name}.md", *options), name
+
+
 check_large_folder()
 check_many_drafts()
 check_awkward_drafts()
 check_awkward_terms()
+check_awkward_skips()
