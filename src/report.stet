@@ -359,6 +359,8 @@ pub simd fn Report.sections_text(self, number: Size) -> (List<u8>, Totals) {
     result.1.problems[Int(problem)] == count_with(problem, @review(number).1)
   }
 
+  claim result.1.skipped == @review(number).0.sections.count(section => section.is_skipped)
+
   (batch, findings) = @review(number)
   flagged = Problem.all.map(problem => flagged_with(problem, findings))
   var problems = [0; Problem.all.size]
@@ -380,6 +382,8 @@ simd fn Report.findings_text(self, share: Size, batch: Batch, flagged: [List<Siz
   claim every problem: Problem {
     every at in flagged[Int(problem)] { is_written(problem, at) }
   }
+
+  claim every section in batch.sections { add_verdict(section: section) called }
 
   claim before Report.add_finding(_, _, problem, usage, at, _) {
     flagged[Int(problem)].has(at) and batch.usages.get(at) == usage
@@ -439,6 +443,9 @@ simd fn Report.findings_text(self, share: Size, batch: Batch, flagged: [List<Siz
 }
 
 inline fn add_verdict(edit out: Page, section: Section, has_findings: Bool) {
+  // A skipped section is shown as skipped and never as having no problems, and no other is.
+  claim (out.bytes == old out.bytes + "  skipped\n".bytes) == section.is_skipped
+
   if section.is_skipped {
     out.add("  skipped\n")
   } else if not has_findings {

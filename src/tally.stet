@@ -73,6 +73,22 @@ pub simd fn Tally.add_draft(
   index: Index,
   format: layout.Format,
 ) {
+  spec first = old @batch.sections.size
+  spec sections = layout.of(index, format).sections
+
+  // Every section is recorded, and as skipped just if it was named.
+  claim @batch.sections.size == first + sections.size
+    and (old @batch.sections).is_prefix_of(@batch.sections)
+  claim every k, part in sections {
+    @batch.sections[first + k].is_skipped
+      == any name in (old @skips).names { skips.is_name_of(name, path, part.heading) }
+  }
+
+  // One that wasn't named is checked.
+  claim every part in sections {
+    (old @skips).has(path, part.heading) or Tally.add_section(part: part) called
+  }
+
   candidates = @vocabulary.names.candidates_in(index)
   @counter.make_room(@vocabulary.names.numbers.size)
   for candidate in candidates {
@@ -83,7 +99,13 @@ pub simd fn Tally.add_draft(
   }
 
   parts = layout.of(index, format)
-  for part in parts.sections {
+  for done, part in parts.sections {
+    invariant @batch.sections.size == first + done
+      and (old @batch.sections).is_prefix_of(@batch.sections)
+    invariant every k in 0..done {
+      @batch.sections[first + k].is_skipped == @skips.has(path, sections[k].heading)
+    }
+
     if @skips.has(path, part.heading) {
       @skip_section(draft, index, candidates, part)
     } else {
@@ -154,6 +176,7 @@ simd fn Tally.add_section(
     and (old @batch.sections).is_prefix_of(@batch.sections)
   claim @batch.sections.last() is some(section)
     and section.draft == draft
+    and not section.is_skipped
     and section.usage_count == @counter.met.size
 
   @counter.count_section(candidates[index.candidates_before(part.span.start)..], part.span.end)
@@ -172,6 +195,22 @@ simd fn Tally.skip_section(
   candidates: [Candidate],
   part: layout.Section,
 ) {
+  spec uses = counter.up_to(part.span.end, candidates[index.candidates_before(part.span.start)..])
+  claim every acronym: Size {
+    @counter.total(acronym) == (old @counter).total(acronym) + counter.count_of(acronym, uses)
+  }
+
+  // It leaves nothing that could be flagged or quoted.
+  claim @batch.usages == old @batch.usages and @batch.later == old @batch.later
+  claim identical(@vocabulary.wordings, old @vocabulary.wordings)
+
+  claim @batch.sections.size == old @batch.sections.size + 1
+    and (old @batch.sections).is_prefix_of(@batch.sections)
+  claim @batch.sections.last() is some(section)
+    and section.draft == draft
+    and section.is_skipped
+    and section.usage_count == 0
+
   first = @batch.usages.size
   @counter.count_section(candidates[index.candidates_before(part.span.start)..], part.span.end)
   @add_usages(draft, index)
