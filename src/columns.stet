@@ -160,8 +160,9 @@ pub inline fn read(
   var rows = List<Row>()
   rows.reserve_exact(count)
   while rows.size < count {
-    // The bytes that are left are a table of the rows that are left.
     invariant at <= written.end and rows.is_prefix_of(written.rows)
+
+    // The bytes that are left are a table of the rows that are left.
     invariant is_table(packed[at..written.end], written.rows[rows.size..])
 
     (first, frame) = (rows.size, packed[at..])

@@ -99,6 +99,7 @@ pub simd fn Counter.count_section(edit self, onward: [Candidate], section_end: S
   var count: Size = 0
   spec var done = 0
   for at, candidate in onward {
+    // The candidates that are done are all in the section.
     invariant done == at and every k in 0..at { onward[k].word.start < section_end }
     invariant count <= @met.size and are_linked(@seen, @met[..count], first_met)
 
