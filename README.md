@@ -73,6 +73,21 @@ one meaning, in one or more wordings, and `#` starts a comment:
 
       off-list     CDC: 2 uses, first at a.md:1:5; the list doesn't have its definition at a.md:3:40
 
+### Skipping sections
+`--skip NAME`, which may be given several times, is for a section such as the references, whose
+initials and labels need no explanation:
+
+    tmp/main drafts --skip References --skip back/refs.txt
+
+- **NAME is a section's whole title,** apart from case, **or a draft's exact path,** which skips all
+  its sections. Give either as the SECTION line shows it. A heading that starts no section matches
+  nothing, and a NAME that's empty or matches nothing is ignored.
+- **A skipped section keeps its SECTION line,** with `skipped` under it, and the last line counts
+  those, as in "3 sections (1 skipped)". It gets no problem lines, and brings no
+  acronym or definition into the glossary or the "Not checked" line.
+- **Counts and first positions are still a plain scan's.** So if an acronym is in the glossary for
+  another section's sake, its entry includes the uses in skipped sections.
+
 NOTES.md has the finer rules.
 
 ## Limits
@@ -100,9 +115,9 @@ cover the runs that don't panic.
 ### Proved
 - **Names.** A word that gets a number gets the number of its own name, without a plural's s, and a
   name keeps its number. Every listed word that passes the test for an acronym gets one.
-- **Counts and first positions.** Given a section's words, it has one record for each acronym, with
-  the count and the first use that a plain count gives. The glossary has the sum of the cores'
-  counts, and the earliest of their first places.
+- **Counts and first positions.** Given a checked section's words, it has one record for each acronym, with
+  the count and the first use that a plain count gives. A skipped section's uses are counted too. The
+  glossary has the sum of the cores' counts, and the earliest of their first places.
 - **Explained before use.** A record is marked as explained just if a definition was found at the
   first use. If it isn't, it has a later definition just if any was found in the section.
 - **Packing.** Records come back from their bits with the same acronym, count, first position and
@@ -115,8 +130,12 @@ cover the runs that don't panic.
     it's in the glossary and the section uses it once.
   - It's only off-list if it's on the list of terms, and it is if the record has a wording that agrees
     with none of its own there. That a listed wording is never called off-list is only tested.
-- **The glossary** has every acronym that's defined, and every one that's counted outside titles,
-  apart from the numerals. It has one from the list of terms just if a core met it in a draft.
+- **The glossary** has every acronym that's defined, and every one that's counted outside titles and
+  skipped sections, apart from the numerals. It has one from the list of terms if that's counted
+  outside skipped sections, and has none that's neither defined nor counted outside them.
+- **Skipping.** Given a draft's sections, each is recorded as skipped just if a name that isn't empty
+  is its path, or its title apart from case, and every other is checked. A skipped one gets no records
+  and adds no wording. The line "skipped" is written for each, and never "no problems".
 - **Quotes.** Each is a byte-for-byte copy of the span that was matched, stays with its own acronym,
   and is printed unchanged. A remembered phrase only gives back a wording that it was stored with.
 - **Meanings.** Every wording is put under a meaning. Two only share one if each is the same
@@ -150,6 +169,10 @@ a section, and every definition is of an acronym that its section uses.
   define PI or a numeral is tested by examples too.
 - **Wordings:** how case and punctuation are ignored, the list of plural endings, and that two
   wordings of one meaning aren't called a conflict.
+- **Skipping:** how case is ignored, that the command line's names and each draft's path reach the
+  check, the last line's count, and the "Not checked" line are tested by examples. So is which of an
+  acronym's uses are put down to skipped sections. All but the command line are also compared with the
+  plain version, on generated drafts.
 - **Finding the acronyms in the familiar list** is tested by examples.
 - **Parsing the list of terms,** and which of its lines are bad, are tested by examples. That one
   line's wordings are joined is tested on generated lists.
