@@ -135,7 +135,8 @@ cover the runs that don't panic.
   outside skipped sections, and has none that's neither defined nor counted outside them.
 - **Skipping.** Given a draft's sections, each is recorded as skipped just if a name that isn't empty
   is its path, or its title apart from case, and every other is checked. A skipped one gets no records
-  and adds no wording. The line "skipped" is written for each, and never "no problems".
+  and adds no wording. Its verdict is the line "skipped", which no other section's is. That nothing
+  else is written under it is only tested.
 - **Quotes.** Each is a byte-for-byte copy of the span that was matched, stays with its own acronym,
   and is printed unchanged. A remembered phrase only gives back a wording that it was stored with.
 - **Meanings.** Every wording is put under a meaning. Two only share one if each is the same
