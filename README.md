@@ -109,54 +109,58 @@ acronyms. After that, about five bytes are kept for each acronym in each section
 written in pieces.
 
 ## What's proved and what's tested
-The proofs follow an acronym from the scan's list of words to the report, a step at a time. They
-cover the runs that don't panic.
+The proofs start from the words, sections and definitions that were found in a draft. Finding those is
+only tested. Each step below is proved by itself, for runs that don't panic. That the steps are joined
+up rightly is mostly only tested, including that the command line's options reach them and that
+every draft is read.
 
 ### Proved
-- **Names.** A word that gets a number gets the number of its own name, without a plural's s, and a
-  name keeps its number. Every listed word that passes the test for an acronym gets one.
-- **Counts and first positions.** Given a checked section's words, it has one record for each acronym, with
-  the count and the first use that a plain count gives. A skipped section's uses are counted too. The
-  glossary has the sum of the cores' counts, and the earliest of their first places.
-- **Explained before use.** A record is marked as explained just if a definition was found at the
-  first use. If it isn't, it has a later definition just if any was found in the section.
-- **Packing.** Records come back from their bits with the same acronym, count, first position and
-  definitions.
-- **Findings,** for each record, by the acronym's name:
+- **Names.** Each word that's taken for an acronym is counted under its own name, without a plural's s.
+- **Counts and first positions.** In a checked section, each acronym has the count and the first use
+  that a plain count of the words gives. For the glossary, the last step is proved: the processor's
+  cores share out the drafts, and it has the sum of their counts and the earliest of their first uses.
+  That each core's count covers all its sections just once, skipped ones included, is only tested.
+- **Explained before use.** A section explains an acronym just if a definition was found at its first
+  use there. If not, it defines it later just if any other was found in the section.
+- **Storage.** A section's counts, first positions and definitions are unchanged by being compressed
+  until the report is written.
+- **Problems,** for each acronym in a checked section:
   - One that was read from the familiar list is never flagged as undefined or used early.
   - Any other in the glossary is flagged just if it isn't explained at its first use. It's "used
     early" if the section defines it later, and otherwise "undefined".
   - It's conflicting just if it has two or more meanings in the glossary, and single-use just if
     it's in the glossary and the section uses it once.
-  - It's only off-list if it's on the list of terms, and it is if the record has a wording that agrees
-    with none of its own there. That a listed wording is never called off-list is only tested.
-- **The glossary** has every acronym that's defined, and every one that's counted outside titles and
-  skipped sections, apart from the numerals. It has one from the list of terms if that's counted
-  outside skipped sections, and has none that's neither defined nor counted outside them.
-- **Skipping.** Given a draft's sections, each is recorded as skipped just if a name that isn't empty
-  is its path, or its title apart from case, and every other is checked. A skipped one gets no records
-  and adds no wording. Its verdict is the line "skipped", which no other section's is. That nothing
-  else is written under it is only tested.
-- **Quotes.** Each is a byte-for-byte copy of the span that was matched, stays with its own acronym,
-  and is printed unchanged. A remembered phrase only gives back a wording that it was stored with.
-- **Meanings.** Every wording is put under a meaning. Two only share one if each is the same
-  singular, or is that with a plural ending from src/meanings.stet on one word: the one before the
-  first "of", or else the last. The one exception is if each agrees in that way with a wording on the
-  same line of the list of terms, as that was parsed.
-- **The report.** A core keeps each batch of drafts that it takes, and every batch that the cores
-  hand in is printed, as is the glossary. Every finding is counted, and a line is written for it that
-  starts with its problem and its acronym. That a batch's text keeps all its lines is only tested.
-- **The exit code** after a check is 0 just if nothing was counted as undefined, used early,
-  conflicting or off-list, and at least 2 if the check failed.
-- **Unreadable input.** No report is printed unless reading succeeded. A core that couldn't read a
-  draft says so, and reading fails if any core's result does. The quick listing never takes a folder
-  that it couldn't list for a file. No draft or list with a zero byte, as UTF-16 has, is
-  accepted, and no draft with a CR that no LF follows. With `--terms`, there's only a report if the
-  named file was read and parsed.
+  - It's off-list if it's on the list of terms and the section defines it by words that aren't
+    listed. One that isn't on the list never is. That listed words are never called off-list is only
+    tested.
+- **The glossary** has every acronym that's defined. It also has each that a checked section uses,
+  if that's on the list of terms, or is outside a title and isn't a numeral. It has none that's neither
+  defined nor used in a checked section. Which uses are in titles or skipped sections, and which words
+  are numerals, is only tested.
+- **Skipping.** A section is skipped just if a NAME that isn't empty is its draft's path, or its title
+  apart from case. Every other is checked. Skipping a section leaves nothing to flag or quote. The line
+  "skipped" is written for it, and for no other section. That nothing else is written under it is only
+  tested.
+- **Quotes.** Each is a byte-for-byte copy of the text that was matched, stays with its own acronym,
+  and is printed unchanged.
+- **Meanings.** Every wording that was found is put under a meaning. Two only share one if they're
+  the same apart from one word's plural ending, or if each agrees in that way with a wording on the
+  same line of the list of terms. That word is the one before the first "of", or else the last.
+  Reducing a definition to its wording, which drops case and punctuation, is only tested.
+- **The report.** The glossary is printed, and so is the text for every group of drafts that a core
+  hands in. Every problem is counted, and a line is written for it that starts with the problem and
+  its acronym. That the printed text keeps all those lines is only tested.
+- **The exit code** after a report is 0 if nothing was counted as undefined, used early, conflicting
+  or off-list, and otherwise 1. It's at least 2 if an error stopped the check.
+- **Unreadable input.** No report is printed unless reading succeeded, and reading fails if a core
+  hands in an error, as it does for any draft that it couldn't read. No draft or list with a zero
+  byte, as UTF-16 has, is accepted, and no draft with a CR that no LF follows. If the check is given a
+  list of terms, there's only a report if that was read and parsed. A subfolder that can't be listed
+  fails the first, quick listing. The slower one that then takes over is only tested.
 
 ### Checked as it runs
-The program panics unless acronyms are numbered in the order of their first use, every record is in
-a section, and every definition is of an acronym that its section uses.
+The program panics unless it has met the acronyms in the order of their first use, everything that it
+stores belongs to a section, and every definition is of an acronym that its section uses.
 
 ### Only tested
 - **The scan:** the SIMD masks, which words are acronyms, where each starts, and its line and column.
@@ -172,8 +176,8 @@ a section, and every definition is of an acronym that its section uses.
   wordings of one meaning aren't called a conflict.
 - **Skipping:** how case is ignored, that the command line's names and each draft's path reach the
   check, the last line's count, and the "Not checked" line are tested by examples. So is which of an
-  acronym's uses are put down to skipped sections. All but the command line are also compared with the
-  plain version, on generated drafts.
+  acronym's uses are put down to skipped sections. All but the command line are also compared with a
+  plain, slower version of the checker, on generated drafts.
 - **Finding the acronyms in the familiar list** is tested by examples.
 - **Parsing the list of terms,** and which of its lines are bad, are tested by examples. That one
   line's wordings are joined is tested on generated lists.
@@ -183,11 +187,11 @@ a section, and every definition is of an acronym that its section uses.
   rule that a wording on the list doesn't tie two others together.
 - **The steps together, and the rest of the report's text:** its numbers, places, headings and order,
   and which section a line is under. The whole report is compared with a plain version's, on the
-  sample and on generated drafts, with and without a list of terms. That also shows that a remembered
-  phrase gives what matching again would. The two versions share the rules that match a definition and
-  that compare meanings.
+  sample and on generated drafts, with and without a list of terms. That also shows that a definition
+  that's remembered, for speed, gives what matching it again would. The two versions share the rules
+  that match a definition and that compare meanings.
 - **Which files are drafts,** links, and the slower listing that's used after an error are tested by
   examples, and which documents stop the check also by generated folders. One test fails each call
   to the disk in turn, and expects the whole report or none.
-- **That each batch goes to one core, and each core's result is kept.** The built program has to give
+- **That each draft goes to one core, and each core's result is kept.** The built program has to give
   the same report for 3,000 drafts on one, two, four and seven cores.
