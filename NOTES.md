@@ -1,18 +1,13 @@
 # Notes
 
 ## Open questions
-- **Should the glossary's counts and first positions leave out skipped sections?** The ticket for
-  `--skip` says that such a section "adds nothing to the glossary", but rule 4 and SPEC.md say that
-  they match a plain scan, and the ticket doesn't change that. They clash only for an acronym that's
-  in the glossary and is also used in a skipped section. There rule 4 is kept: with CHW twice in the
-  plan and once in the references, the glossary says "3 uses". Leaving those uses out would need
-  rule 4 to say "of the sections that are checked".
+None.
 
 ## Rules that must always hold
 1. Every definition in the glossary is quoted exactly from my drafts.
 2. Two different meanings of an acronym are only joined if I put them on one line of my list of terms.
 3. An acronym on my familiar list is never flagged as undefined.
-4. Use counts and first positions are what a plain scan of my drafts gives.
+4. Use counts and first positions are what a plain scan of my drafts gives, skipped sections included.
 5. If a reviewer who reads only one section would meet an unfamiliar acronym before its explanation,
    I'm told, unless I've asked to skip that section.
 6. A draft that couldn't be read never passes for a clean one.
