@@ -1147,3 +1147,74 @@ test "a draft that can't be read gives no report, even if it's to be skipped" wi
     expect run_command("drafts --skip cited.docx") == unexported("drafts/cited.docx")
   })
 }
+
+// Checks a folder that has one draft, a.md, with any list of terms.
+fn expect_result(draft: Str, list: Str?, expected: CommandResult) {
+  scenarios.run(main, autostart: false, () => {
+    write_file("drafts/a.md", draft)
+    if list is some(terms) { write_file("terms.txt", terms) }
+    expect run_command(if list is none { "drafts" } else { "drafts --terms terms.txt" }) == expected
+  })
+}
+
+test "another acronym is no explanation, but several words are" with scenarios {
+  draft = """
+    The National Institute of Mental Health (NIMH) funds us.
+    We thank NIMH (NIH), and follow NIH policy.
+    We read ribosomal RNA (rRNA), and count RNA (rRNA).
+
+    """
+  stdout = """
+    GLOSSARY
+      NIH: 2 uses, first at a.md:2:16, never defined
+      NIMH: 2 uses, first at a.md:1:42
+          "National Institute of Mental Health" at a.md:1:42
+      RNA: 2 uses, first at a.md:3:19, never defined
+      rRNA: 2 uses, first at a.md:3:24
+          "ribosomal RNA" at a.md:3:24
+
+    SECTION a.md:1
+      undefined    NIH: 2 uses, first at a.md:2:16
+      undefined    RNA: 2 uses, first at a.md:3:19
+
+    4 acronyms in 1 section: 2 undefined, 0 used early, 0 conflicting, 0 single-use
+
+    """
+  expect_result(draft, none, CommandResult { exit_code: 1, stdout })
+}
+
+test "one word in capitals only defines an acronym if it's listed" with scenarios {
+  draft = """
+    ## NATIONAL INSTITUTES OF HEALTH (NIH)
+    We thank the NIH (NIMH).
+    ## TUBERCULOSIS (TB)
+    We treat TB.
+    ## INTRAVENOUS (IV)
+    We give IV drugs.
+
+    """
+  list = """
+    IV = intravenous
+
+    """
+  stdout = """
+    GLOSSARY
+      IV: 2 uses, first at a.md:5:17
+          "INTRAVENOUS" at a.md:5:17
+      NIH: 2 uses, first at a.md:1:35
+          "NATIONAL INSTITUTES OF HEALTH" at a.md:1:35
+      NIMH: 1 use, first at a.md:2:19, never defined
+      TB: 2 uses, first at a.md:3:18, never defined
+
+    Not checked, as they're only in titles of capitals: HEALTH, INSTITUTES, INTRAVENOUS, NATIONAL, OF, TUBERCULOSIS
+
+    SECTION a.md:1
+      undefined    NIMH: 1 use, first at a.md:2:19
+      undefined    TB: 2 uses, first at a.md:3:18
+      single-use   NIMH: 1 use, first at a.md:2:19
+
+    4 acronyms in 1 section: 2 undefined, 0 used early, 0 conflicting, 0 off-list, 1 single-use
+
+    """
+  expect_result(draft, list, CommandResult { exit_code: 1, stdout })
+}
