@@ -1,5 +1,7 @@
+import sim
 import ./folders
 import ./plain_report
+import ./plain_scan
 
 fn expect_plain_report(draft: Text) {
   expect folders.read([draft]).check("").text == plain_report.of([draft], "", 1)
@@ -130,4 +132,39 @@ test "a definition doesn't count if either half is in a comment, even if it was 
   earlier = each("", "Our alpha beta (AB), or AB (alpha beta).")
   text = folders.read([earlier, "Our {phrase}"]).check("").text
   expect text.contains(" 0 undefined") == is_defined
+}
+
+// Returns a word that has all of an acronym's letters, in either case, and a few more.
+fn any_word_spelling(name: Str) -> Text {
+  var word = ""
+  for char in name.chars {
+    word.add(sim.one_of(["{char}", "{char}".lower_ascii(), "{char}".upper_ascii()]))
+    for _ in 0..Sim.below(3) { word.add(sim.one_of(["M", "É", "x", "é", "2"])) }
+  }
+
+  word + sim.one_of(["", "s"])
+}
+
+test "one word that spells an acronym explains it just if it's no acronym, or is listed" (
+  is_listed: Bool,
+  is_compound: Bool,
+) {
+  name = sim.one_of(["TB", "NIH", "rRNA", "CD4"])
+  word = any_word_spelling(name)
+  uses = plain_scan.uses_in(word)
+  if uses.any(use => use.name == name) { return }
+
+  mark = sim.one_of(["", "**", "\""])
+  (part, part_words) = if is_compound { ("QZ-", "quiet zone ") } else { ("", "") }
+  short = "{mark}{part}{name}{sim.one_of(["", "s", "’s"])}{mark}"
+  long = "{mark}{part_words}{word}{sim.one_of(["", "’s"])}{mark}"
+  list = "{name} = {if is_listed { word } else { "never used" }}"
+  for draft in ["Our {long} ({short}).", "Our {short} ({long}).", "Our {short} (the {long}; x)."] {
+    for terms_list in [none, some(list)] {
+      text = folders.read([draft], terms_list: terms_list).check("").text
+      is_explained = uses.is_empty() or (is_listed and terms_list is not none)
+      expect (draft, text.contains("undefined    {name}:")) == (draft, not is_explained)
+      expect (draft, text.contains("undefined    QZ:")) == (draft, false)
+    }
+  }
 }
