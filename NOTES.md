@@ -14,6 +14,7 @@ None.
 7. The list of terms alone explains nothing: every definition stands beside its acronym in my drafts.
 8. Only the sections that I name are skipped, and every other section is still checked.
 9. A skipped section is always shown as skipped, never as having no problems.
+10. One acronym alone never passes as the explanation of another, unless I list it as that.
 
 ## Other rules
 The list of terms and `--skip` make the exceptions to these that are given in their own sections.
@@ -37,7 +38,8 @@ The list of terms and `--skip` make the exceptions to these that are given in th
   An acronym may also follow words in capitals, as in "(US EPA)", or the words that its long form
   follows, as in "deep reinforcement learning (deep RL)".
 - One word may define an acronym, as in "Tuberculosis (TB)". But one that starts with a capital never
-  defines PI, in either form, since it's likely to be a surname.
+  defines PI, in either form, since it's likely to be a surname. One that's itself an acronym defines
+  nothing, even in a compound, so "whole-body MRSI (WB-MRI)" defines only WB.
 - In a compound such as `LC-MS`, each acronym is defined by its own words. One that the long form
   keeps stays undefined, so "real-time PCR (RT-PCR)" defines only RT.
 - Each draft is a section, and in Markdown each heading of up to `--heading-level` starts another.

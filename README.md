@@ -93,6 +93,9 @@ NOTES.md has the finer rules.
 ## Limits
 Apart from the list of terms, definitions are matched by spelling alone, so read the glossary.
 - "Paula Ivanova (PI)" passes for a definition of PI. If PI is on the list, it's also off-list.
+- One word that's itself an acronym never defines another by spelling, as in "NIMH (NIH)". Nor then
+  does "TUBERCULOSIS (TB)", unless the list has `TB = tuberculosis`. Several words still do, as in
+  "ribosomal RNA (rRNA)" or "NATIONAL INSTITUTES OF HEALTH (NIH)".
 - "hearing aid" and "hearing AIDS" pass for one meaning, though both are quoted.
 - An undefined IV isn't checked, since it's taken for a numeral, as II to XII all are, unless
   they're on the list.
@@ -171,7 +174,8 @@ stores belongs to a section, and every definition is of an acronym that its sect
   generated drafts, as is that a comment defines nothing.
 - **Finding a definition,** telling it from a remark, and the ends of its quote are tested by
   examples. Letter matching is compared with trying every way in turn, on short phrases. What may
-  define PI or a numeral is tested by examples too.
+  define PI or a numeral is tested by examples too. That one acronym alone explains no other, unless
+  it's listed, is tested on generated words.
 - **Wordings:** how case and punctuation are ignored, the list of plural endings, and that two
   wordings of one meaning aren't called a conflict.
 - **Skipping:** how case is ignored, that the command line's names and each draft's path reach the

@@ -122,13 +122,13 @@ pub inline fn words_for_part(index: Index, part: Span, from: Size, last: Span) -
   }
 }
 
-// Whether the words spell the acronym only by chance, as in "Dr. Phillips (PI)" and "Aim II
-// (Implementation)".
+// Whether the words spell the acronym without explaining it, as in "NIMH (NIH)", "Dr. Phillips
+// (PI)" and "Aim II (Implementation)".
 fn is_lookalike(index: Index, name: Str, short: Span, quote: Span) -> Bool {
+  is_one_word = index.word_starts.count(quote.start, quote.end) == 1
+  if is_one_word and acronyms.name_of(index, quote) is not none { return true }
   if acronyms.is_roman_numeral(name) { return short.start < quote.start }
-  name == "PI"
-    and index.capitals.has(quote.start)
-    and index.word_starts.count(quote.start, quote.end) == 1
+  name == "PI" and is_one_word and index.capitals.has(quote.start)
 }
 
 // Whether the compound that ends with this word has an acronym in it.

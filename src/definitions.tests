@@ -107,6 +107,8 @@ table Spelling | short: Str | long: Str                | as_leading: Bool | as_f
   two_words    | "PI"       | "Principal Investigator" | true             | true
   hyphenated   | "PI"       | "Principal-Investigator" | true             | true
   disease      | "TB"       | "Tuberculosis"           | true             | true
+  acronym      | "TB"       | "TUBERCULOSIS"           | false            | false
+  with_acronym | "rRNA"     | "ribosomal RNA"          | true             | true
   longer_name  | "PIP"      | "Phillips"               | true             | true
   two          | "II"       | "Implementation"         | true             | false
   three        | "III"      | "impact in industry"     | true             | false
@@ -120,7 +122,7 @@ table Spelling | short: Str | long: Str                | as_leading: Bool | as_f
   thirteen     | "XIII"     | "Xenobiotic imaging"     | true             | true
 }
 
-test "a name doesn't define PI, nor does what follows a numeral, however they're written" {
+test "an acronym, a name beside PI or what follows a numeral defines nothing, however it's written" {
   spelling = each(Spelling.all)
   for ending in ["", "s", "’s", "-led"] {
     for mark in ["", "**", "\""] {
@@ -140,6 +142,8 @@ test "the rest of a compound is defined without its PI or its numeral" {
   expect defined_in("PI-PK (Phosphatidylinositol protein kinase)") == "PK=protein kinase"
   expect defined_in("LC-IV (liquid crystal intravenous)") == "LC=liquid crystal"
 }
+
+expect defined_in("whole-body MRSI (WB-MRI)") == "WB=whole-body"
 
 // A part of a compound, what stands for it in the long form, and what that defines.
 table Part    | short: Str | long: Str     | defines: Str? {
