@@ -1218,3 +1218,32 @@ test "one word in capitals only defines an acronym if it's listed" with scenario
     """
   expect_result(draft, list, CommandResult { exit_code: 1, stdout })
 }
+
+test "a definition wraps in a paragraph, but not out of a heading" with scenarios {
+  draft = """
+    # Uses of AI
+    (Additional information)
+
+    We use AI.
+    ## Machine Learning
+    (ML) is used, and ML is fast.
+    We also try deep learning
+    (DL), and DL is slow.
+
+    """
+  stdout = """
+    GLOSSARY
+      AI: 2 uses, first at a.md:1:11, never defined
+      DL: 2 uses, first at a.md:8:2
+          "deep learning" at a.md:8:2
+      ML: 2 uses, first at a.md:6:2, never defined
+
+    SECTION a.md:1 Uses of AI
+      undefined    AI: 2 uses, first at a.md:1:11
+      undefined    ML: 2 uses, first at a.md:6:2
+
+    3 acronyms in 1 section: 2 undefined, 0 used early, 0 conflicting, 0 single-use
+
+    """
+  expect_result(draft, none, CommandResult { exit_code: 1, stdout })
+}
