@@ -105,6 +105,31 @@ test "listed words define nothing in a comment, or across the edge of a heading 
   }
 }
 
+test "wherever its line is broken, no definition runs out of a heading, even if it was seen before" {
+  form = each(Form.all)
+  list: Str? = if form is :leading | :following {
+    each(none, some("NA = nitric acid"))
+  } else {
+    "NA = nitric acid"
+  }
+
+  (level, plain): (Int, List<Int>) = each((0, []), (6, []), (1, [2]))
+  phrase = form.of("NA", "nitric acid")
+  (short, long) = (try phrase.find_bytes("NA"), try phrase.find_bytes("nitric"))
+  for at in min(short, long) + 1..=max(short, long + "nitric ".size) {
+    if phrase[at - 1].is_letter() and phrase[at].is_letter() { continue }
+    for line_end in ["\n", "\r\n"] {
+      wrapped = "Our {phrase[..at]}{line_end}{phrase[at..]}"
+      for start in ["# ", "  ###### ", "\u{feff}##\t", "```\n# "] {
+        drafts: List<Text> = ["Our {phrase}", wrapped, "{start}{wrapped}"]
+        text = folders.read(drafts, level, plain: plain, terms_list: list).check("").text
+        expect (drafts[2], text.contains("undefined    NA: 1 use, first at 2."))
+          == (drafts[2], true)
+      }
+    }
+  }
+}
+
 test "a remark in parentheses defines nothing, though its words are listed" {
   (lead, is_defined) = each(("also called the", true), ("using", false), ("for", false))
   draft = each("table salt ({lead} NA, 2020)", "NA ({lead} table salt; see below)")

@@ -23,13 +23,13 @@ fn is_underline(line: Str) -> Bool {
   line.size >= 3 and (line == "=".repeat(line.size) or line == "-".repeat(line.size))
 }
 
-// The sections have no usages yet. `titles` has the numbers of lines, and `underlined` has where
-// each underlined heading and its underline start.
-data Outline { sections: List<Section>, titles: Set<Int>, underlined: List<Int> }
+// The sections have no usages yet. `titles` has the numbers of lines, and `edges` has the start of
+// each line that no definition may wrap onto.
+data Outline { sections: List<Section>, titles: Set<Int>, edges: List<Int> }
 
 fn outline_of(file: Str, text: Str, level: Int) -> Outline {
   var sections: List<Section> = [Section { start: 0, title: "{file}:1" }], titles = Set<Int>()
-  var start = 0, fence = "", follows_blank = true, underlined = List<Int>()
+  var start = 0, fence = "", follows_blank = true, edges = List<Int>()
   (is_markdown, lines) = (file.ends_with(".md"), text.split('\n').list())
   for number, whole_line in lines {
     line = whole_line.trim()
@@ -40,6 +40,7 @@ fn outline_of(file: Str, text: Str, level: Int) -> Outline {
 
     hashes = seen.skip(0, "#")
     has_hashes = 1 <= hashes <= 6 and seen.get(hashes) is none | some(' ' | '\t')
+    if has_hashes { edges.push(start + whole_line.size + 1) }
     if fence != "" {
       if line.starts_with(fence) and line.bytes.all(byte => byte == fence[0]) { fence = "" }
     } else {
@@ -56,7 +57,7 @@ fn outline_of(file: Str, text: Str, level: Int) -> Outline {
       below = (lines.get(number + 1) else "").trim()
       is_text = not (line.is_blank() or is_item or has_hashes or fence != "" or is_underline(line))
       is_underlined = is_markdown and is_text and is_underline(below)
-      if is_underlined { underlined.extend([start, start + whole_line.size + 1]) }
+      if is_underlined { edges.extend([start, start + whole_line.size + 1]) }
 
       is_heading = has_hashes or is_underlined
       own_level = if has_hashes { hashes } else if below.has('=') { 1 } else { 2 }
@@ -78,7 +79,7 @@ fn outline_of(file: Str, text: Str, level: Int) -> Outline {
     start += whole_line.size + 1
   }
 
-  Outline { sections, titles, underlined }
+  Outline { sections, titles, edges }
 }
 
 // Returns the quote of each definition in `start..end`, by where its acronym is.
@@ -123,7 +124,7 @@ fn is_named(title: Str, name: Str) -> Bool {
 }
 
 fn sections_of(file: Str, text: Str, level: Int, list: [Agreed], skip: [Text]) -> List<Section> {
-  Outline { sections: outline, titles, underlined } = outline_of(file, text, level)
+  Outline { sections: outline, titles, edges } = outline_of(file, text, level)
   uses = plain_scan.uses_in(text)
   hidden = hidden_bytes(text)
   index = Index(text)
@@ -142,7 +143,7 @@ fn sections_of(file: Str, text: Str, level: Int, list: [Agreed], skip: [Text]) -
       possible = quotes.filter_map(((at, span)) => {
         if at != use.at { return none }
         (from, to) = (min(use.at, span.start), max(use.at + 1, span.end))
-        if underlined.any(line => from < line < to) { return none }
+        if edges.any(line => from < line < to) { return none }
         if file.ends_with(".md") and hidden[from..to].has(true) { return none }
         some(span)
       })
