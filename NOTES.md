@@ -15,6 +15,7 @@ None.
 8. Only the sections that I name are skipped, and every other section is still checked.
 9. A skipped section is always shown as skipped, never as having no problems.
 10. One acronym alone never passes as the explanation of another, unless I list it as that.
+11. No definition crosses the end of a heading.
 
 ## Other rules
 The list of terms and `--skip` make the exceptions to these that are given in their own sections.

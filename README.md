@@ -171,7 +171,8 @@ stores belongs to a section, and every definition is of an acronym that its sect
   14 MB folder, through the built program. That only UTF-8 is accepted is compared with the standard
   library's check.
 - **Sections, titles and comments,** and which words fall in each, are tested by examples and
-  generated drafts, as is that a comment defines nothing.
+  generated drafts, as is that a comment defines nothing, and that no definition crosses the end of a
+  heading.
 - **Finding a definition,** telling it from a remark, and the ends of its quote are tested by
   examples. Letter matching is compared with trying every way in turn, on short phrases. What may
   define PI or a numeral is tested by examples too. That one acronym alone explains no other, unless

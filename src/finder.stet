@@ -82,8 +82,7 @@ pub simd fn Finder.search(
       next: candidates.get(count),
     }
 
-    is_clear = not parts.has_barrier(Span { start: before.start, end: inside.end })
-    if is_clear and @recall(index, opening) is some(found) {
+    if @recall(index, parts, opening) is some(found) {
       @found.push(found)
     } else if opening.may_define(index) {
       @match_letters(edit known, draft, index, parts, opening)
@@ -91,7 +90,7 @@ pub simd fn Finder.search(
   })
 }
 
-inline fn Finder.recall(self, index: Index, opening: Opening) -> Found? {
+inline fn Finder.recall(self, index: Index, parts: Layout, opening: Opening) -> Found? {
   claim if result is some(found) {
     any phrase in @phrases.added(found.acronym) { phrase.wording == found.wording }
   }
@@ -100,7 +99,10 @@ inline fn Finder.recall(self, index: Index, opening: Opening) -> Found? {
     acronym = try short.acronym
     before = index.bytes_of(opening.before)
     wording = try @phrases.find(acronym, :leading, phrase => {
-      before.ends_with(phrase) and index.word_starts.has(opening.before.end - phrase.size)
+      start = opening.before.end - phrase.size
+      before.ends_with(phrase)
+        and index.word_starts.has(start)
+        and not parts.has_barrier(Span { start, end: opening.inside.end })
     })
 
     return Found { acronym, at: short.word.start, wording }
@@ -110,7 +112,9 @@ inline fn Finder.recall(self, index: Index, opening: Opening) -> Found? {
   acronym = try short.acronym
   inside = index.bytes_of(opening.inside)
   wording = try @phrases.find(acronym, :following, phrase => {
-    phrase.size == inside.size + 1 and phrase.starts_with(inside)
+    phrase.size == inside.size + 1
+      and phrase.starts_with(inside)
+      and not parts.has_barrier(Span { start: short.word.start, end: opening.inside.end })
   })
 
   Found { acronym, at: short.word.start, wording }

@@ -17,7 +17,8 @@ pub data Layout {
   // Lines such as "SPECIFIC AIMS", whose words look like acronyms.
   capital_titles: List<Span>,
 
-  // The line breaks on both sides of each underlined heading's text.
+  // The line breaks on both sides of each underlined heading's text, and after each line that
+  // starts as a # heading does, even in code or plain text.
   heading_breaks: List<Span>,
 
   comments: List<Span>,
@@ -33,7 +34,7 @@ pub inline fn Layout.capital_titles_in(self, section: Span) -> [Span] {
   rest[..rest.partition_point(title => title.start < section.end)]
 }
 
-// The others have to be in order, and apart.
+// The others have to be in order, and any two either apart or the same.
 inline fn overlaps(span: Span, others: [Span]) -> Bool {
   next = others.get(others.partition_point(other => other.end <= span.start))
   next is some(other) and other.start < span.end
@@ -56,13 +57,14 @@ pub fn of(index: Index, format: Format) -> Layout {
     span = Span { start, end }
     line = index.bytes_of(span).trim()
     starts_paragraph = replace(edit follows_blank, line.is_empty())
+    var heading = heading_of(line)
+    if heading is not none { heading_breaks.push(Span { start: end, end: end + 1 }) }
     if fence is some(opening) {
       if closes_fence(line, opening) { fence = none }
       continue
     }
 
     if format is :markdown(_) { fence = opening_fence(without_list_markers(line)) }
-    var heading = heading_of(line)
     if underline is some(level) and heading is none and fence is none and is_text(index, span) {
       heading = Heading { level, title: line }
       if start > 0 { heading_breaks.push(Span { start: start - 1, end: start }) }
