@@ -1247,3 +1247,59 @@ test "a definition wraps in a paragraph, but not out of a heading" with scenario
     """
   expect_result(draft, none, CommandResult { exit_code: 1, stdout })
 }
+
+test "listed words that spell their acronym win over a longer run" with scenarios {
+  draft = """
+    We employ electroencephalography (EEG). We use electroencephalography (EEG).
+    Cells are treated with tetrodotoxin (TTX). We add tetrodotoxin (TTX).
+
+    """
+  list = """
+    EEG = electroencephalography
+    TTX = tetrodotoxin
+
+    """
+  stdout = """
+    GLOSSARY
+      EEG: 2 uses, first at a.md:1:35
+          "electroencephalography" at a.md:1:35
+      TTX: 2 uses, first at a.md:2:38
+          "tetrodotoxin" at a.md:2:38
+
+    SECTION a.md:1
+      no problems
+
+    2 acronyms in 1 section: 0 undefined, 0 used early, 0 conflicting, 0 off-list, 0 single-use
+
+    """
+  expect_result(draft, list, CommandResult { stdout })
+}
+
+test "the most words still win over listed ones that don't spell, or with none listed"
+    with scenarios {
+  draft = """
+    We study cervical carcinoma (CCA), and then colon carcinoma (CCA).
+    Many have type 2 diabetes (T2D), and T2D is costly.
+
+    """
+  list = """
+    T2D = diabetes
+
+    """
+  stdout = """
+    GLOSSARY
+      CCA: 2 uses, first at a.md:1:30, 2 conflicting meanings
+          1. "cervical carcinoma" at a.md:1:30
+          2. "colon carcinoma" at a.md:1:62
+      T2D: 2 uses, first at a.md:2:28
+          "type 2 diabetes" at a.md:2:28
+
+    SECTION a.md:1
+      conflicting  CCA: 2 uses, first at a.md:1:30; of its 2 meanings, this section gives no. 1 and 2
+      off-list     T2D: 2 uses, first at a.md:2:28; the list doesn't have its definition at a.md:2:28
+
+    2 acronyms in 1 section: 0 undefined, 0 used early, 1 conflicting, 1 off-list, 0 single-use
+
+    """
+  expect_result(draft, list, CommandResult { exit_code: 1, stdout })
+}
