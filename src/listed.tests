@@ -1,3 +1,4 @@
+import sim
 import ./folders
 
 // Returns the first definition of each wording in a draft.
@@ -136,7 +137,7 @@ test "a remark in parentheses defines nothing, though its words are listed" {
   expect defined_in(draft, sodium) == if is_defined { "NA=table salt" } else { "" }
 }
 
-test "of a use's long forms, listed or spelled, the one with the most words is taken" {
+test "the long form with the most words is taken, if the listed ones don't spell the acronym" {
   list = "AD = dementia | mild senile dementia | senile dementia"
   for long in ["dementia", "alcoholic dementia", "senile dementia", "mild senile dementia"] {
     expect defined_in("Our {long} (AD) and AD ({long}).", list) == "AD={long}"
@@ -145,6 +146,40 @@ test "of a use's long forms, listed or spelled, the one with the most words is t
   // The longer ones aren't possible here.
   expect defined_in("mild senile dementia (mild AD)", list) == "AD=senile dementia"
   expect defined_in("senile\ndementia (AD)\n---", list) == "AD=dementia"
+}
+
+// Listed words that spell their acronym, and what a draft may have after them.
+table SelfSpelled | short: Str | long: Str            | rest: Str {
+  one_word        | "TTX"      | "tetrodotoxin"       | ""
+  capitals        | "TTX"      | "TETRODOTOXIN"       | ""
+  two_words       | "MMR"      | "mismatch repair"    | ""
+  possessive      | "MMS"      | "Mommsen's syndrome" | ""
+  with_number     | "CCK-8"    | "cholecystokinin-8"  | ""
+  before_number   | "CCK-8"    | "cholecystokinin"    | "-8"
+}
+
+test "no words before them lengthen listed words that spell their acronym" (term: SelfSpelled) {
+  initial = term.short[..1]
+  words = ["{initial}ell", "{initial.lower_ascii()}ells,", "with", "the", "other"]
+  before = List.filled_by(1 + Sim.below(3), _ => sim.one_of(words)).join(" ")
+  draft = "{before} {term.long}{term.rest} ({sim.one_of(["", "or "])}{term.short})"
+  expect (draft, defined_in(draft, "{term.short} = {term.long}"))
+    == (draft, "{term.short.cut('-').0}={term.long}")
+}
+
+test "only an unlisted run before the parentheses gives way to listed words that spell" {
+  list = "CCA = carcinoma | colon carcinoma | of carcinoma | bile duct cancer"
+  (draft, expected) = each(
+    ("colon carcinoma (CCA)", "CCA=colon carcinoma"),
+    ("cases of carcinoma (CCA)", "CCA=of carcinoma"),
+    ("common bile duct cancer (CCA)", "CCA=bile duct cancer"),
+    ("cases with carcinoma (CCA, bile duct cancer)", "CCA=bile duct cancer"),
+    ("cervical cancer (CCA, carcinoma)", "CCA=cervical cancer"),
+    ("CCA (commonly carcinoma)", "CCA=commonly carcinoma"),
+    ("rare cervical carcinoma (rare CCA)", "CCA=cervical carcinoma"),
+    ("low-grade cervical carcinoma (LG-CCA)", "LG=low-grade|CCA=carcinoma"),
+  )
+  expect defined_in(draft, list) == expected
 }
 
 test "listed words may take in a compound's ordinary parts, or leave them unexplained" {

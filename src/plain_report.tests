@@ -148,8 +148,7 @@ fn sections_of(file: Str, text: Str, level: Int, list: [Agreed], skip: [Text]) -
         some(span)
       })
 
-      if possible.min_by(span => (-plain_terms.words_in(index, span).size, span.start))
-          is some(span) {
+      if plain_terms.best_of(index, use, possible, list) is some(span) {
         quote = text[span.start..span.end]
         wording = plain_terms.wording_in(quote)
         line = list.first_where(agreed => agreed.has(use.name, wording))?.line

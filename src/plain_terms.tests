@@ -1,8 +1,9 @@
 // The plain way to apply a list of terms: it tries every run of words beside every use, in every
-// form. It shares the rules for wordings, gaps and remarks with the program. It doesn't know of
-// compounds, or of wordings that end with a stop or a possessive, which examples cover.
+// form. It shares the rules for wordings, letters, gaps and remarks with the program. It doesn't
+// know of compounds, or of wordings that end with a stop or a possessive, which examples cover.
 import ./definitions { Pairing }
 import ./index { Index, Span }
+import ./letters { Matcher }
 import ./meanings
 import ./phrases
 import ./plain_scan
@@ -40,6 +41,32 @@ pub fn words_in(index: Index, span: Span) -> List<Span> {
   }
 
   words
+}
+
+// Returns the one of a use's possible long forms that's taken.
+pub fn best_of(index: Index, use: plain_scan.Use, possible: [Span], list: [Agreed]) -> Span? {
+  leading = possible.filter(span => span.end <= use.at)
+  spelling =
+    leading.filter(span => is_listed(index, use.name, span, list) and spells(index, use.name, span))
+  beaten = leading.filter(span => {
+    size = words_in(index, span).size
+    not is_listed(index, use.name, span, list)
+      and spelling.any(other => words_in(index, other).size < size)
+  })
+
+  possible
+    .filter(span => not beaten.has(span))
+    .min_by(span => (-words_in(index, span).size, span.start))
+}
+
+fn is_listed(index: Index, name: Str, span: Span, list: [Agreed]) -> Bool {
+  list.any(agreed => agreed.has(name, meanings.wording_of(index, span)))
+}
+
+fn spells(index: Index, name: Str, span: Span) -> Bool {
+  var matcher = Matcher(name), is_match = false
+  for word in reverse words_in(index, span) { is_match = matcher.prepend(index.text_of(word)) }
+  is_match
 }
 
 // Returns every long form that the list gives each use in a section, by where the use is.

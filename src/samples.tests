@@ -118,12 +118,15 @@ pub fn any_draft(phrases: Int) -> Text {
 pub const terms_list = """
   AB = alpha beta | table salt | beta | St. Ann: alpha beta
   AB = salts & pepper | salt, coarse
+  AA = amana | of amana
   II = inner island | islands
   PI = Phillips
   XY = never used
   """
 
-const listed_short_forms: [Str] = ["AB", "AB", "AB", "ABs", "II", "PI", "CD", "the AB", "see AB"]
+const listed_short_forms: [Str] = [
+  "AB", "AB", "AB", "ABs", "AA", "AA", "II", "PI", "CD", "the AB", "see AB",
+]
 
 const listed_long_forms: [Str] = [
   "alpha beta",
@@ -140,6 +143,8 @@ const listed_long_forms: [Str] = [
   "Phillips",
   "compact disc",
   "the table salt",
+  "all amana",
+  "art of amana",
 ]
 
 // The marks that come between the halves of a definition, and after them.
