@@ -106,7 +106,9 @@ The list of terms and `--skip` make the exceptions to these that are given in th
 - Listed words may cross a full stop or a colon only if their wording has the same mark after the same
   word. That includes the last, as in "Acme Inc. (AI)".
 - Of a use's possible long forms, listed or spelled, the one with the most words is taken, and on a
-  tie the earliest.
+  tie the earliest. But in "long form (LF)", listed words that spell the acronym themselves first
+  rule out any longer run that isn't listed. They may end with a compound's ordinary parts, as in
+  "cholecystokinin-8 (CCK-8)".
 - A line's wordings are one meaning, and each that the drafts give is quoted. Two lines conflict only
   if the drafts give both. Words that agree with two lines, as "bases" does with "base" and "basis",
   have the earlier line's meaning.

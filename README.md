@@ -96,6 +96,11 @@ Apart from the list of terms, definitions are matched by spelling alone, so read
 - One word that's itself an acronym never defines another by spelling, as in "NIMH (NIH)". Nor then
   does "TUBERCULOSIS (TB)", unless the list has `TB = tuberculosis`. Several words still do, as in
   "ribosomal RNA (rRNA)" or "NATIONAL INSTITUTES OF HEALTH (NIH)".
+- Of the runs of words that spell an acronym, the longest is taken, since spelling can't tell
+  "treated with tetrodotoxin (TTX)" from "cervical carcinoma (CCA)", where the first word matters. So
+  "treated with" is quoted, and can make a conflict. The cure is to list `TTX = tetrodotoxin`: in
+  "long form (LF)", listed words that spell the acronym win over any longer run that isn't listed.
+  So list a whole term, since `CCA = carcinoma` would hide "cervical" as well.
 - "hearing aid" and "hearing AIDS" pass for one meaning, though both are quoted.
 - An undefined IV isn't checked, since it's taken for a numeral, as II to XII all are, unless
   they're on the list.
@@ -189,7 +194,8 @@ stores belongs to a section, and every definition is of an acronym that its sect
 - **Finding listed words** beside their acronym, and so that the list alone explains nothing, is tested
   by examples, and compared with trying every run of words in every form, on generated drafts.
   Compounds, and wordings that end with a full stop or a possessive, have only examples. So has the
-  rule that a wording on the list doesn't tie two others together.
+  rule that a wording on the list doesn't tie two others together. That listed words which spell
+  their acronym win over a longer run is tested on generated phrases, and in that comparison.
 - **The steps together, and the rest of the report's text:** its numbers, places, headings and order,
   and which section a line is under. The whole report is compared with a plain version's, on the
   sample and on generated drafts, with and without a list of terms. That also shows that a definition

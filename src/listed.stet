@@ -50,8 +50,10 @@ pub fn definitions_in(
   // Each use keeps its best long form.
   found.retain(definition => not parts.has_barrier(definition.extent()))
   found.sort_by(definition => (definition.at, rank_of(index, definition.quote)))
-  found.dedup_by(definition => definition.at)
-  found
+  found.chunks_by(definition => definition.at).map(forms => {
+    forms.first_where(form => not forms.any(other => search.gives_way(form, other)))
+      else panic("the form that starts last gives way to none")
+  })
 }
 
 const square_brackets = ascii_set("[]")
@@ -69,6 +71,33 @@ fn square_brackets_in(index: Index, section: Span) -> List<Size> {
 // The long form with the most words comes first, and on a tie the earliest.
 fn rank_of(index: Index, quote: Span) -> (Int, Size) {
   (-index.word_starts.count(quote.start, quote.end), quote.start)
+}
+
+// Whether an unlisted run before its acronym only adds words to listed ones that spell the acronym
+// themselves, as "employ electroencephalography (EEG)" does. Those are `other`, or the end of it.
+fn Search.gives_way(self, run: Definition, other: Definition) -> Bool {
+  Definition { name, at, quote, .. } = run
+  is_around = quote.start < other.quote.start and quote.end <= other.quote.end <= at
+  if not is_around or not @is_off_list(name, quote) { return false }
+
+  var from = other.quote.start
+  while @index.first_word(from, quote.end) is some(word) {
+    // Listed words may go on past spelled ones, as in "cholecystokinin-8 (CCK-8)".
+    (spelled, longer) =
+      (Span { ..quote, start: word.start }, Span { ..other.quote, start: word.start })
+    if definitions.spells(@index, name, spelled)
+        and not (@is_off_list(name, spelled) and @is_off_list(name, longer)) {
+      return true
+    }
+
+    from = word.end
+  }
+
+  false
+}
+
+fn Search.is_off_list(self, name: Str, quote: Span) -> Bool {
+  @agreed.is_off_list(name, meanings.wording_of(@index, quote))
 }
 
 fn Search.use_of(self, word: Span) -> Use? {
