@@ -1303,3 +1303,60 @@ test "the most words still win over listed ones that don't spell, or with none l
     """
   expect_result(draft, list, CommandResult { exit_code: 1, stdout })
 }
+
+test "a numeral after a hyphen is a version, but not after a slash" with scenarios {
+  draft = """
+    Drugs are intramuscular/intravenous (IM/IV), mostly IM.
+    We use the Beck Depression Inventory (BDI-II). The BDI-II is short.
+    The Millon Clinical Multiaxial Inventory (MCMI-IV) is long, so the MCMI comes last.
+
+    """
+  stdout = """
+    GLOSSARY
+      BDI: 2 uses, first at a.md:2:39
+          "Beck Depression Inventory" at a.md:2:39
+      IM: 2 uses, first at a.md:1:38
+          "intramuscular" at a.md:1:38
+      IV: 2 uses, first at a.md:1:41
+          "intravenous" at a.md:1:41
+      MCMI: 2 uses, first at a.md:3:43
+          "Millon Clinical Multiaxial Inventory" at a.md:3:43
+
+    SECTION a.md:1
+      no problems
+
+    4 acronyms in 1 section: 0 undefined, 0 used early, 0 conflicting, 0 single-use
+
+    """
+  expect_result(draft, none, CommandResult { stdout })
+}
+
+test "a version may be in the long form, in a legend and on the list" with scenarios {
+  draft = """
+    We use the Beck Depression Inventory-II (BDI-II). The BDI-II is short.
+
+    DSM-IV = Diagnostic and Statistical Manual of Mental Disorders.
+
+    We follow the DSM-IV.
+
+    """
+  list = """
+    BDI = Beck Depression Inventory-II
+    DSM-IV = Diagnostic and Statistical Manual of Mental Disorders
+
+    """
+  stdout = """
+    GLOSSARY
+      BDI: 2 uses, first at a.md:1:42
+          "Beck Depression Inventory-II" at a.md:1:42
+      DSM: 2 uses, first at a.md:3:1
+          "Diagnostic and Statistical Manual of Mental Disorders" at a.md:3:1
+
+    SECTION a.md:1
+      no problems
+
+    2 acronyms in 1 section: 0 undefined, 0 used early, 0 conflicting, 0 off-list, 0 single-use
+
+    """
+  expect_result(draft, list, CommandResult { stdout })
+}
