@@ -192,6 +192,43 @@ test "listed words may take in a compound's ordinary parts, or leave them unexpl
   expect defined_in("Our {each(Form.all).of(short, long)}", "{short} = {long}").ends_with("={long}")
 }
 
+// A name and a long form, with $ for their version.
+table Versioned         | short: Str  | long: Str {
+  left_out              | "BDI$"      | "Beck Depression Inventory"
+  in_both               | "BDI$"      | "Beck Depression Inventory$"
+  spelled_by_last_word  | "MCMI$"     | "Millon Clinical Multiaxial Inventory"
+  spelled_by_extra_word | "BD$"       | "big data invasive"
+  with_v_or_x           | "BDV$"      | "big data vortex"
+  possessive            | "BDI$’s"    | "Beck Depression Inventory"
+  before_acronym        | "BD$-TR"    | "big data$, text revision"
+  before_word           | "BD$-based" | "big data$"
+  after_compound        | "RT-BD$"    | "real-time big data"
+  not_spelled           | "BD$"       | "table salt"
+  not_spelled_in_both   | "BD$"       | "table salt$"
+}
+
+const numerals: [Str] = ["II", "III", "IV", "V", "VI", "VII", "VIII", "IX", "X", "XI", "XII"]
+
+test "in every form, and on the list, a version's numeral works as a number does" (
+  name: Versioned,
+  form: Form,
+) {
+  (hyphen, numeral) = (sim.one_of(["-", "‐", "‑", "–"]), sim.one_of(numerals))
+  draft = "Our {form.of(name.short, name.long)}"
+  left = sim.one_of(["BD", "BD$", "BDI$", "MCMI$", "BDV$"])
+  right = sim.one_of([name.long, name.long.replace("$", ""), "never used"])
+  list = sim.one_of(["", "{left} = {right}", "{left} = {right}\nIV = invasive | Inventory"])
+  with_number = defined_in(draft.replace("$", "{hyphen}7"), list.replace("$", "-7"))
+  expect defined_in(draft.replace("$", "{hyphen}{numeral}"), list.replace("$", "-{numeral}"))
+    == with_number.replace("7", numeral)
+}
+
+test "a version stands only for the same numeral" {
+  (own, other) = (numerals[each(0..numerals.size)], numerals[each(0..numerals.size)])
+  expect defined_in("big data {other} (BD-{own})", "")
+    == if own == other { "BD=big data" } else { "" }
+}
+
 test "each acronym of a compound gets its own words, listed or spelled" {
   (draft, expected) = each(
     ("table salt and black pepper (NA/BP)", "NA=table salt|BP=black pepper"),
