@@ -69,6 +69,11 @@ The list of terms and `--skip` make the exceptions to these that are given in th
 - The Roman numerals II to XII aren't acronyms, unless a draft defines them with the numeral inside
   the parentheses. So "intravenous (IV)" defines IV, and "Aim II (Implementation)" defines nothing.
   "We give IV fluids" passes, and the report doesn't mention IV.
+- A numeral from II to XII that a hyphen or an en dash joins to the end of an acronym is a version, as
+  in BDI-II or WISC-V, but not IM/IV or the range II-IV. In every form of definition it works as a
+  number does. So it's never defined there, and stands only for the same numeral in the long form.
+  It's still a use, if the numeral is an acronym for another reason. An acronym with its version, such
+  as MCMI-IV, is still one acronym alone, and explains no other.
 - On the familiar list, an acronym isn't flagged as used early either, but it can still be single-use
   or conflicting. The list has to be UTF-8, as a draft does.
 - A draft with a CR that no LF follows stops the check. The familiar list's lines may end that way.
@@ -89,9 +94,10 @@ The list of terms and `--skip` make the exceptions to these that are given in th
 ## Rules for the list of terms
 - It's read as the familiar list is: it has to be UTF-8, its lines may end in CR alone, it covers an
   acronym however its É is stored, and it's neither a draft nor a document's export.
-- Left of a line's first `=` is exactly one use of an acronym, with any other words, so `SF-36` is SF
-  and `HIV/AIDS` is bad. A line is also bad if a wording has no words, contains its acronym, or agrees
-  with one on an earlier line for that acronym. The first bad line stops the check.
+- Left of a line's first `=` is exactly one use of an acronym, with any version or other words, so
+  `SF-36` is SF, `BDI-II` is BDI and `HIV/AIDS` is bad. A line is also bad if a wording has no words,
+  contains its acronym, or agrees with one on an earlier line for that acronym. The first bad line
+  stops the check.
 - Words in a draft are listed if they agree with one of the acronym's wordings, as two definitions
   do. They define it whatever their spelling or length, even if it's PI or a numeral, but not if they
   contain it.

@@ -48,6 +48,8 @@ That prints:
   of Health)". It's quoted byte for byte, with any line break. Positions are the acronym's, as
   file:line:column, and the acronym beside a definition counts as a use. One in a Markdown
   `<!-- comment -->` explains nothing, but the acronyms there are still counted.
+- **A version** may be a number or a numeral from II to XII, after a hyphen. So "Beck Depression
+  Inventory (BDI-II)" defines BDI, and `BDI-II` on the list of terms stands for BDI.
 - **The familiar list** is a text file of acronyms that need no definition. `#` starts a comment.
 - **It exits** with 0 if the worst problem is a single use, 1 if an acronym is undefined, used early,
   conflicting or off-list, 2 for a wrong option, unreadable input or a bad line in the list of terms,
@@ -181,7 +183,8 @@ stores belongs to a section, and every definition is of an acronym that its sect
 - **Finding a definition,** telling it from a remark, and the ends of its quote are tested by
   examples. Letter matching is compared with trying every way in turn, on short phrases. What may
   define PI or a numeral is tested by examples too. That one acronym alone explains no other, unless
-  it's listed, is tested on generated words.
+  it's listed, is tested on generated words. A version's numeral is compared with a number in its
+  place, in every form.
 - **Wordings:** how case and punctuation are ignored, the list of plural endings, and that two
   wordings of one meaning aren't called a conflict.
 - **Skipping:** how case is ignored, that the command line's names and each draft's path reach the

@@ -1,5 +1,6 @@
 // Decides which words are acronyms, and finds their uses.
 import ./index { Index, Span }
+import ./phrases
 
 // A longer word, such as a gene sequence, isn't an acronym.
 pub const max_name_bytes = 32
@@ -43,6 +44,24 @@ pub inline fn is_plural(index: Index, word: Span) -> Bool {
 // As in "Phase II" and "Aim III".
 pub fn is_roman_numeral(name: Str) -> Bool {
   name is "II" | "III" | "IV" | "VI" | "VII" | "VIII" | "IX" | "XI" | "XII"
+}
+
+// Whether a word is a numeral that a hyphen joins to the end of an acronym, as in BDI-II. It counts
+// as a use, but a definition or the list of terms takes it for a number. A range such as II-IV has
+// no acronym.
+pub fn is_version(index: Index, word: Span) -> Bool {
+  numeral = index.text_of(word).trim_suffix("s")
+  (is_roman_numeral(numeral) or numeral is "V" | "X")
+    and index.text.get(word.start - 1) != '/'
+    and phrases.last_word(index, 0, word.start, :in_compound) is some(before)
+    and name_of(index, before) is some(name)
+    and not is_roman_numeral(name)
+}
+
+// Returns the acronym that a part of a compound stands for, or none if it's an ordinary part, as a
+// version is.
+pub fn name_of_part(index: Index, part: Span) -> Str? {
+  if is_version(index, part) { none } else { name_of(index, part) }
 }
 
 // Calls `visit` with the name and position of each acronym in a span, in order. The span has to

@@ -93,7 +93,7 @@ fn pair(index: Index, short: Span, long: Span) -> Pairing? {
     if words_for_part(index, part, long.start, last) is some(words) {
       pairing.add(part, words)
       last = last_main_word(index, long.start, words.quote.start) else break
-    } else if acronyms.name_of(index, part) is not none or part != tail {
+    } else if acronyms.name_of_part(index, part) is not none or part != tail {
       break  // Only an ordinary last word, as in "(NSF-funded)", may go unexplained.
     }
 
@@ -107,6 +107,13 @@ fn pair(index: Index, short: Span, long: Span) -> Pairing? {
 // Returns the words that end with `last` and spell a part of a compound.
 pub inline fn words_for_part(index: Index, part: Span, from: Size, last: Span) -> PartWords? {
   from index
+
+  // A version stands only for the same numeral, as in "Beck Depression Inventory-II (BDI-II)".
+  if acronyms.is_version(index, part) {
+    (own, other) = (index.text_of(part).trim_suffix("s"), index.text_of(last).trim_suffix("s"))
+    if not own.equals_no_case_ascii(other) { return none }
+    return PartWords { quote: last, definition: none }
+  }
 
   // The long form may keep a part as it is, as in "real-time PCR (RT-PCR)".
   name = acronyms.name_of(index, part)
@@ -125,10 +132,19 @@ pub inline fn words_for_part(index: Index, part: Span, from: Size, last: Span) -
 // Whether the words spell the acronym without explaining it, as in "NIMH (NIH)", "Dr. Phillips
 // (PI)" and "Aim II (Implementation)".
 fn is_lookalike(index: Index, name: Str, short: Span, quote: Span) -> Bool {
-  is_one_word = index.word_starts.count(quote.start, quote.end) == 1
-  if is_one_word and acronyms.name_of(index, quote) is not none { return true }
+  if is_lone_acronym(index, quote) { return true }
   if acronyms.is_roman_numeral(name) { return short.start < quote.start }
-  name == "PI" and is_one_word and index.capitals.has(quote.start)
+  name == "PI"
+    and index.capitals.has(quote.start)
+    and index.word_starts.count(quote.start, quote.end) == 1
+}
+
+// Whether a phrase is just one acronym, with any version.
+fn is_lone_acronym(index: Index, phrase: Span) -> Bool {
+  first = index.first_word(phrase.start, phrase.end) else return false
+  if acronyms.name_of(index, first) is none { return false }
+  second = index.first_word(first.end, phrase.end) else return true
+  second.end == phrase.end and acronyms.is_version(index, second)
 }
 
 // Whether the compound that ends with this word has an acronym in it.

@@ -140,8 +140,25 @@ test "an acronym, a name beside PI or what follows a numeral defines nothing, ho
 test "the rest of a compound is defined without its PI or its numeral" {
   expect defined_in("Dr. Carlos Phillips’s (Co-PI)") == ""
   expect defined_in("PI-PK (Phosphatidylinositol protein kinase)") == "PK=protein kinase"
-  expect defined_in("LC-IV (liquid crystal intravenous)") == "LC=liquid crystal"
+  expect defined_in("LC/IV (liquid crystal intravenous)") == "LC=liquid crystal"
 }
+
+test "a numeral is only a version if a hyphen joins it to the end of an acronym" {
+  (draft, expected) = each(
+    ("intramuscular intravenous (IM-IV)", ""),
+    ("LC-IV (liquid crystal intravenous)", ""),
+    ("intramuscular intravenous (IM/IV)", "IM=intramuscular|IV=intravenous"),
+    ("intramuscular intravenous (IM IV)", "IV=intravenous"),
+    ("intravenous immunoglobulin (IV-IG)", "IV=intravenous|IG=immunoglobulin"),
+    ("non-intravenous (non-IV)", "IV=intravenous"),
+    ("inner intravenous (II-IV)", "IV=intravenous"),
+    ("Beck Depression Inventories (BDI-IIs)", "BDI=Beck Depression Inventories"),
+    ("beck depression inventory ii (BDI-II)", "BDI=beck depression inventory"),
+  )
+  expect defined_in(draft) == expected
+}
+
+expect defined_in("MCMI-IV (MMI), MMI (MCMI-IV) and NIMH-II (NIH-II)") == ""
 
 expect defined_in("whole-body MRSI (WB-MRI)") == "WB=whole-body"
 

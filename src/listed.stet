@@ -101,7 +101,7 @@ fn Search.is_off_list(self, name: Str, quote: Span) -> Bool {
 }
 
 fn Search.use_of(self, word: Span) -> Use? {
-  name = try acronyms.name_of(@index, word)
+  name = try acronyms.name_of_part(@index, word)
   Use { name, word, term: try @agreed.get(name) }
 }
 
@@ -146,7 +146,7 @@ fn Search.pair(self, bracket: Bracket, short: Span, long: Span) -> Pairing? {
   var last = phrases.last_word(@index, long.start, long.end, :beside_parenthesis)
   var part = tail, end = long.end, has_listed = false, may_spell = true
   loop {
-    name = acronyms.name_of(@index, part)
+    name = acronyms.name_of_part(@index, part)
     var words: PartWords? = none
     if @use_of(part) is some(use) and @words_before(use, long, last, end) is some(quote) {
       words = PartWords { quote, definition: use.defined_by(quote) }
@@ -208,7 +208,7 @@ fn Search.words_in_legend(self, use: Use, to: Size) -> Span? {
   var last = use.word  // It may have ordinary parts after it, as "SF-36" does.
   while @index.first_word(last.end, to) is some(part)
       and phrases.is_followed_by(@index, last, part.start, :in_compound, [])
-      and acronyms.name_of(@index, part) is none {
+      and acronyms.name_of_part(@index, part) is none {
     last = part
   }
 

@@ -33,7 +33,7 @@ pub fn text_of(indent: Indent, pieces: [Piece]) -> Text {
 
 const short_forms: [Str] = [
   "AB", "AB", "AB", "ABs", "AA", "SB", "AB's", "AB-BA", "AB-x", "x/AB", "ÉB", "II", "ABCDEFGH",
-  "ABCDEFGHs", "ABCDEFGHI", "McBride", "see AB", "AB, 2020", "Li, 2020",
+  "ABCDEFGHs", "ABCDEFGHI", "McBride", "AB-II", "see AB", "AB, 2020", "Li, 2020",
 ]
 
 const long_forms: [Str] = [
@@ -55,6 +55,7 @@ const long_forms: [Str] = [
   "a bb c d e f g h i",
   "alpha beta; see AB",
   "alpha beta BA",
+  "alpha beta-II",
 ]
 
 const joints: [Str] = [

@@ -52,13 +52,15 @@ pub fn Terms.parse(list: Str) -> Terms {
 
 fn Terms.add_line(edit self, index: Index, line: Size) {
   var at = index.text.find('=') else fail Mistake.wrong_form
-  [name] = names_in(index, Span { start: 0, end: at }) else fail Mistake.wrong_form
+  left = uses_in(index, Span { start: 0, end: at })
+  [(name, _)] =
+    left.filter(((_, word)) => not acronyms.is_version(index, word)) else fail Mistake.wrong_form
   edit term = @by_name.get_or_insert(name, Term {})
   for part in index.text[at + 1..].split('|') {
     span = Span { start: at + 1, end: at + 1 + part.size }
     text = meanings.wording_of(index, span)
     if text.is_empty() { fail Mistake.no_words }
-    if names_in(index, span).has(name) { fail Mistake.has_acronym }
+    if uses_in(index, span).any(((other, _)) => other == name) { fail Mistake.has_acronym }
     if term.agreeing(text).any(other => other.line < line) { fail Mistake.repeated }
 
     term.add(Wording { text, line, stops: stops_in(index, span) })
@@ -66,10 +68,15 @@ fn Terms.add_line(edit self, index: Index, line: Size) {
   }
 }
 
-fn names_in(index: Index, span: Span) -> List<Text> {
-  var names = List<Text>()
-  acronyms.each_use(index, span, (name, _) => names.push(unicode.nfc(name)))
-  names
+// Returns each acronym in a span, with its word.
+fn uses_in(index: Index, span: Span) -> List<(Text, Span)> {
+  var uses = List<(Text, Span)>()
+  acronyms.each_use(index, span, (name, at) => {
+    word = index.first_word(at, span.end) else panic("a use is a word")
+    uses.push((unicode.nfc(name), word))
+  })
+
+  uses
 }
 
 fn stops_in(index: Index, span: Span) -> List<List<u8>> {

@@ -23,6 +23,11 @@ test "the acronym on the left is found as in a draft" {
   expect lines_with("{left}=some = words", name, "some words") == [1]
 }
 
+test "a version on the left isn't put on the list, but its acronym is" {
+  terms = Terms.parse("DSM-IV = some words")
+  expect terms.has("DSM") and not terms.has("IV")
+}
+
 test "an acronym is on the list however its accents are stored" {
   spellings = ["ÉTÉ", "E\u{301}TE\u{301}", "ÉTE\u{301}"]
   (listed, used) = (spellings[each(0..3)], spellings[each(0..3)])
@@ -39,6 +44,8 @@ test "the first bad line is the one that's named" {
     ("= compact disc", :wrong_form),
     ("Cd = cadmium", :wrong_form),
     ("HIV/AIDS = human immunodeficiency virus", :wrong_form),
+    ("CD/II = compact disc", :wrong_form),
+    ("CD II = compact disc", :wrong_form),
     ("CD CD = compact disc", :wrong_form),
     ("CD =", :no_words),
     ("CD = compact disc |", :no_words),
