@@ -1360,3 +1360,39 @@ test "a version may be in the long form, in a legend and on the list" with scena
     """
   expect_result(draft, list, CommandResult { stdout })
 }
+
+test "a percentage, or introducing words and a comma, may come before the acronym" with scenarios {
+  draft = """
+    # Results
+    We give the odds ratio (OR, 1.2) and its 95% confidence interval (95% CI).
+    Each OR has a CI.
+    # Methods
+    We give a confidence interval (97.5% CI), and the CI is exact.
+    We use machine learning (i.e., ML) and deep learning (hereafter, DL).
+    Both ML and DL need a random forest (e.g., RF).
+
+    """
+  stdout = """
+    GLOSSARY
+      CI: 4 uses, first at a.md:2:71
+          "confidence interval" at a.md:2:71
+      DL: 2 uses, first at a.md:6:66
+          "deep learning" at a.md:6:66
+      ML: 2 uses, first at a.md:6:32
+          "machine learning" at a.md:6:32
+      OR: 2 uses, first at a.md:2:25
+          "odds ratio" at a.md:2:25
+      RF: 1 use, first at a.md:7:44, never defined
+
+    SECTION a.md:1 Results
+      no problems
+
+    SECTION a.md:4 Methods
+      undefined    RF: 1 use, first at a.md:7:44
+      single-use   RF: 1 use, first at a.md:7:44
+
+    5 acronyms in 2 sections: 1 undefined, 0 used early, 0 conflicting, 1 single-use
+
+    """
+  expect_result(draft, none, CommandResult { exit_code: 1, stdout })
+}
