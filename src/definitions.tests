@@ -46,7 +46,9 @@ test "parentheses only define an acronym if all that comes first in them introdu
   (short, long) = each(("ML", "modeling"), ("ML", "machine learning"), ("anti-ML", "modeling"))
   (leads, expected) = each((remark_leads, ""), (naming_leads, "ML={long}"))
   for lead in leads.replace("\n", ",").split(',') {
-    for start in ["{lead} ", "{lead} the ", "{lead} “"] {
+    // With no words before it, a comma ends an empty clause.
+    with_comma = if lead == "" { "" } else { "{lead}," }
+    for start in ["{lead} ", "{lead} the ", "{lead} “", "{with_comma} ", "{with_comma} the "] {
       expect (start, defined_in("Our {long} ({start}{short}).")) == (start, expected)
       expect (start, defined_in("Our {short} ({start}{long}).")) == (start, expected)
     }

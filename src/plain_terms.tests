@@ -140,11 +140,12 @@ fn is_in_brackets(
   text = index.text[..section.end]
   start = outer.end + (text[outer.end..].find(open) else return false) + 1
   next = start + (text[start..].find_where(byte => byte == open or byte == close) else return false)
-  size = text[start..next + 1].find_where(
+  from = if is_leading { end_of_lead_in(index, start, next) } else { start }
+  size = text[from..next + 1].find_where(
     byte => byte == close or byte == ';' or (is_leading and byte == ',')
   )
-  clause = Span { start, end: start + (size else return false) }
-  if inner.start < start
+  clause = Span { start: from, end: from + (size else return false) }
+  if inner.start < from
       or not reaches(index, outer, start - 1)
       or not reaches(index, inner, clause.end) {
     return false
@@ -158,6 +159,18 @@ fn is_in_brackets(
     Span { start: section.start, end: start - 1 },
     pairing,
   )
+}
+
+// Returns where `from..to` goes on after each comma that follows introducing words.
+fn end_of_lead_in(index: Index, from: Int, to: Int) -> Int {
+  comma = from + (index.text[from..to].find(',') else return from)
+  last = words_in(index, Span { start: from, end: comma }).last() else return from
+  next = words_in(index, Span { start: comma, end: to }).first() else return from
+  is_lead_in = not index.text[from..comma].has(';')
+    and definitions.only_introduces(index, from, comma)
+    and plain_scan.uses_in(index.text_of(last)).is_empty()
+    and phrases.is_spacing(index, comma + 1, next.start)
+  if is_lead_in { end_of_lead_in(index, comma + 1, to) } else { from }
 }
 
 // Whether just the marks of one of these joints are between two spans, with any spacing.

@@ -33,7 +33,8 @@ pub fn text_of(indent: Indent, pieces: [Piece]) -> Text {
 
 const short_forms: [Str] = [
   "AB", "AB", "AB", "ABs", "AA", "SB", "AB's", "AB-BA", "AB-x", "x/AB", "ÉB", "II", "ABCDEFGH",
-  "ABCDEFGHs", "ABCDEFGHI", "McBride", "AB-II", "see AB", "AB, 2020", "Li, 2020",
+  "ABCDEFGHs", "ABCDEFGHI", "McBride", "AB-II", "95% AB", "i.e., AB", "see AB", "AB, 2020",
+  "Li, 2020",
 ]
 
 const long_forms: [Str] = [
@@ -126,7 +127,7 @@ pub const terms_list = """
   """
 
 const listed_short_forms: [Str] = [
-  "AB", "AB", "AB", "ABs", "AA", "AA", "II", "PI", "CD", "the AB", "see AB",
+  "AB", "AB", "AB", "ABs", "AA", "AA", "II", "PI", "CD", "the AB", "see AB", "95% AB", "i.e., AB",
 ]
 
 const listed_long_forms: [Str] = [
