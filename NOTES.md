@@ -38,6 +38,11 @@ The list of terms and `--skip` make the exceptions to these that are given in th
   only words such as "the", "or" and "also known as" (listed in src/definitions.stet) may come first.
   An acronym may also follow words in capitals, as in "(US EPA)", or the words that its long form
   follows, as in "deep reinforcement learning (deep RL)".
+- A comma may follow the words that introduce an acronym, as in "(i.e., ML)", but "(e.g., ML)" is a
+  remark. A word that's itself an acronym introduces nothing across a comma, so "(OR, CI)" can only
+  define OR, and "(AKA, ML)" only AKA.
+- A percentage, such as 95%, 97.5% or 95 %, may come just before the acronym in its parentheses,
+  whether or not the long form has it. It's never part of the quote.
 - One word may define an acronym, as in "Tuberculosis (TB)". But one that starts with a capital never
   defines PI, in either form, since it's likely to be a surname. One that's itself an acronym defines
   nothing, even in a compound, so "whole-body MRSI (WB-MRI)" defines only WB.
@@ -101,9 +106,9 @@ The list of terms and `--skip` make the exceptions to these that are given in th
 - Words in a draft are listed if they agree with one of the acronym's wordings, as two definitions
   do. They define it whatever their spelling or length, even if it's PI or a numeral, but not if they
   contain it.
-- In parentheses or square brackets, listed words follow the rules for remarks and compounds. They
-  may take in the words for a compound's ordinary parts, as in "coronavirus disease 2019 (COVID-19)",
-  and any number of those parts may go unexplained, as in "EQ-5D-5L".
+- In parentheses or square brackets, listed words follow the rules for remarks, commas, percentages
+  and compounds. They may take in the words for a compound's ordinary parts, as in "coronavirus
+  disease 2019 (COVID-19)", and any number of those parts may go unexplained, as in "EQ-5D-5L".
 - In "long form, or LF" and "LF = long form", no "the" or other word may come between the halves, but
   for the ordinary parts of a compound, as in "5-FU" or "SF-36". So "LC-MS = liquid chromatography-mass
   spectrometry" defines nothing.

@@ -47,7 +47,8 @@ That prints:
 - **A definition** is written as "National Institutes of Health (NIH)" or "NIH (National Institutes
   of Health)". It's quoted byte for byte, with any line break. Positions are the acronym's, as
   file:line:column, and the acronym beside a definition counts as a use. One in a Markdown
-  `<!-- comment -->` explains nothing, but the acronyms there are still counted.
+  `<!-- comment -->` explains nothing, but the acronyms there are still counted. Words such as
+  "hereafter" or "i.e.," may lead up to the acronym, and so may a percentage, as in "(95% CI)".
 - **A version** may be a number or a numeral from II to XII, after a hyphen. So "Beck Depression
   Inventory (BDI-II)" defines BDI, and `BDI-II` on the list of terms stands for BDI.
 - **The familiar list** is a text file of acronyms that need no definition. `#` starts a comment.

@@ -48,7 +48,7 @@ pub table Bracket | short_form_ends: AsciiSet | long_form_ends: AsciiSet {
 pub fn around_parenthesis(index: Index, before: Span, inside: Span) -> List<Definition> {
   from index
 
-  if first_clause(index, inside, Bracket.round.short_form_ends) is some(short)
+  if short_form_clause(index, inside, :round) is some(short)
       and pair(index, short, before) is some(pairing)
       and introduces_short_form(index, short, before, pairing) {
     return pairing.found
@@ -63,6 +63,27 @@ pub fn around_parenthesis(index: Index, before: Span, inside: Span) -> List<Defi
 pub inline fn first_clause(index: Index, inside: Span, ends: AsciiSet) -> Span? {
   size = try index.text[inside.start..inside.end + 1].find_in(ends)
   Span { start: inside.start, end: inside.start + size }
+}
+
+// Returns the clause that may end with the acronym. That's the first, after any that only introduce
+// it, as in "(i.e., ML)".
+pub fn short_form_clause(index: Index, inside: Span, bracket: Bracket) -> Span? {
+  var start = inside.start
+  loop {
+    clause = try first_clause(index, Span { ..inside, start }, bracket.short_form_ends)
+    if not is_lead_in(index, clause, inside.end) { return clause }
+    start = clause.end + 1
+  }
+}
+
+// Whether a clause only introduces the next, after a comma. In "(OR, 1.2)", OR is no such word.
+fn is_lead_in(index: Index, clause: Span, to: Size) -> Bool {
+  index.text[clause.end] == ','
+    and index.last_word(clause.start, clause.end) is some(last)
+    and not has_acronym(index, clause.start, last)
+    and only_introduces(index, clause.start, clause.end)
+    and index.first_word(clause.end, to) is some(next)
+    and phrases.is_spacing(index, clause.end + 1, next.start)
 }
 
 // One or more definitions, and where the matching text starts on each side.
@@ -163,8 +184,7 @@ fn words_for(index: Index, name: Str, from: Size, last: Span) -> (Span, Bool)? {
   if name.size > acronyms.max_name_bytes { return none }
 
   // As 19 stands for 2019.
-  is_number = name.bytes.all(byte => byte.is_digit())
-  if is_number and index.text_of(last).ends_with(name) { return (last, false) }
+  if is_number(name) and index.text_of(last).ends_with(name) { return (last, false) }
 
   var matcher = Matcher(name), word = last, best: (Span, Bool)? = none
   for _ in 0..nearby_words_per_byte * name.size {
@@ -209,11 +229,20 @@ pub fn introduces_short_form(index: Index, short: Span, long: Span, pairing: Pai
 }
 
 // Returns where a defined acronym starts, with the words that qualify it. Those are the rest of its
-// compound, words in capitals, as in "(US EPA)", and words that also come before its long form, as
-// in "deep reinforcement learning (deep RL)".
+// compound, a percentage just before that, words in capitals, as in "(US EPA)", and words that also
+// come before its long form, as in "deep reinforcement learning (deep RL)".
 fn start_of_short_form(index: Index, short: Span, long: Span, pairing: Pairing) -> Size {
-  var start = pairing.short_start, long_start = pairing.long_start
-  while phrases.last_word(index, short.start, start, :in_phrase) is some(word) {
+  var start = pairing.short_start, long_start = pairing.long_start, is_in_compound = true
+  loop {
+    if is_in_compound and phrases.last_word(index, short.start, start, :in_compound) is none {
+      is_in_compound = false
+      if start_of_percentage(index, short.start, start) is some(at) {
+        (start, long_start) =
+          (at, start_of_percentage(index, long.start, long_start) else long_start)
+      }
+    }
+
+    word = phrases.last_word(index, short.start, start, :in_phrase) else break
     if phrases.last_word(index, long.start, long_start, :in_phrase) is some(other)
         and index.bytes_of(other).equals_no_case_ascii(index.bytes_of(word)) {
       long_start = other.start
@@ -227,6 +256,23 @@ fn start_of_short_form(index: Index, short: Span, long: Span, pairing: Pairing) 
 
   start
 }
+
+// Returns where a percentage starts, if `from..to` ends with one such as 95% or 97.5%.
+fn start_of_percentage(index: Index, from: Size, to: Size) -> Size? {
+  number = try index.last_word(from, to)
+  sign = number.end + (try index.text[number.end..to].find('%'))
+  if not is_number(index.text_of(number))
+      or not phrases.is_spacing(index, number.end, sign)
+      or not phrases.is_spacing(index, sign + 1, to) {
+    return none
+  }
+
+  whole = index.last_word(from, number.start) else return number.start
+  is_decimal = index.text[whole.end..number.start] == "." and is_number(index.text_of(whole))
+  if is_decimal { whole.start } else { number.start }
+}
+
+fn is_number(word: Str) -> Bool { word.bytes.all(byte => byte.is_digit()) }
 
 // Whether the words in `from..to` say no more than that a name follows, as "also known as the"
 // does.

@@ -63,6 +63,19 @@ test "the words that qualify an acronym are no remark" {
   expect defined_in("avian influenza and machine learning (AI and ML)") == "ML=machine learning"
 }
 
+test "a percentage comes just before the acronym's compound, and after what else qualifies it" {
+  before = each("exact", "exact 95%", "exact 97.5%")
+  expect defined_in("{before} confidence interval (exact 95% CI)") == "CI=confidence interval"
+  expect defined_in("{before} confidence interval (95% non-CI)") == "CI=confidence interval"
+  expect defined_in("{before} confidence interval (mostly 95% CI)") == ""
+}
+
+test "an acronym before a comma is the one that's defined, though it looks like a lead-in" {
+  (lead, rest) = (each("", "the ", "i.e., "), each("1.2", "95% CI", "CR"))
+  expect defined_in("a crude odds ratio ({lead}OR, {rest})") == "OR=odds ratio"
+  expect defined_in("above-knee amputation ({lead}AKA, {rest})") == "AKA=above-knee amputation"
+}
+
 test "what surrounds a long form isn't quoted" {
   expect defined_in("the National Science Foundation's (NSF) aims") == nsf
   expect defined_in("the **National Science Foundation**\n(NSF)") == nsf

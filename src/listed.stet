@@ -110,7 +110,7 @@ fn Search.around(self, bracket: Bracket, before: Span, inside: Span) -> List<Def
   from self
 
   var found = List<Definition>()
-  if definitions.first_clause(@index, inside, bracket.short_form_ends) is some(short) {
+  if definitions.short_form_clause(@index, inside, bracket) is some(short) {
     var long = before
     while @pair(bracket, short, long) is some(pairing) {
       if definitions.introduces_short_form(@index, short, before, pairing) {
