@@ -73,20 +73,19 @@ fn rank_of(index: Index, quote: Span) -> (Int, Size) {
   (-index.word_starts.count(quote.start, quote.end), quote.start)
 }
 
-// Whether an unlisted run before its acronym only adds words to listed ones that spell the acronym
-// themselves, as "employ electroencephalography (EEG)" does. Those are `other`, or the end of it.
+// Whether an unlisted run before its acronym starts ahead of listed words that spell the acronym
+// themselves, as in "employ electroencephalography (EEG)". Those are `other`, or the end of it.
 fn Search.gives_way(self, run: Definition, other: Definition) -> Bool {
   Definition { name, at, quote, .. } = run
-  is_around = quote.start < other.quote.start and quote.end <= other.quote.end <= at
-  if not is_around or not @is_off_list(name, quote) { return false }
+  if not (quote.start < other.quote.start < at and @is_off_list(name, quote)) { return false }
 
   var from = other.quote.start
-  while @index.first_word(from, quote.end) is some(word) {
+  while @index.first_word(from, other.quote.end) is some(word) {
     // Listed words may go on past spelled ones, as in "cholecystokinin-8 (CCK-8)".
-    (spelled, longer) =
-      (Span { ..quote, start: word.start }, Span { ..other.quote, start: word.start })
-    if definitions.spells(@index, name, spelled)
-        and not (@is_off_list(name, spelled) and @is_off_list(name, longer)) {
+    endings =
+      [quote.end, other.quote.end].filter(end => end > word.start).map(end => Span { ..word, end })
+    if endings.any(words => definitions.spells(@index, name, words))
+        and endings.any(words => not @is_off_list(name, words)) {
       return true
     }
 

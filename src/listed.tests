@@ -217,6 +217,12 @@ test "no words before them lengthen listed words that spell their acronym" (term
     == (draft, "{term.short.cut('-').0}={term.long}")
 }
 
+// Spelling gives CCS the words of both, and so gives CCK the two before those.
+expect defined_in(
+  "cold cakes, cholecystokinin and coccidiosis (CCK/CCS)",
+  "CCK = cholecystokinin\nCCS = coccidiosis",
+) == "CCK=cholecystokinin|CCS=coccidiosis"
+
 test "only an unlisted run before the parentheses gives way to listed words that spell" {
   list = "CCA = carcinoma | colon carcinoma | of carcinoma | bile duct cancer"
   (draft, expected) = each(
