@@ -125,6 +125,10 @@ def check_awkward_drafts():
         "sections": ("# An AB\n" * n, f"in {n} sections"),
         "underlined": ("An alpha beta (AB)\r\n===\r\n" * n, f"in {n} sections: 0 undefined"),
         "comments": ("<!-- amino base (AB) --> alpha beta (AB). " * n, "1 used early, 0 conflicting"),
+        "headings": ("## An AB\n(alpha beta)\n" * n, "never defined"),
+        "lead-ins": ("alpha beta (" + "or, " * 5 * n + "AB)", '"alpha beta"'),
+        "percentages": ("alpha beta (" + "95% " * 5 * n + "AB)", "never defined"),
+        "versions": ("alpha beta-II " * n + "(" + "-".join(["AB-II"] * n) + ")", ": 0 undefined"),
         "open-comments": ("<!-- alpha beta (AB) " * n, "never defined"),
     }
     for name, (text, expected) in cases.items():
@@ -150,6 +154,9 @@ def check_awkward_terms():
                             "never defined"),
         "ordinary-parts": (salt, "table salt" + " x" * n + " (AB" + "-x" * n + ")", '"table salt"'),
         "off-list": (salt, "# An alpha beta (AB)\n" * n, f"{n} off-list"),
+        "longer-runs": ("AA = amana", "all " + "amana " * n + f"({'/'.join(['AA'] * n)}) "
+                        + "all amana (AA) " * n, "0 conflicting, 0 off-list"),
+        "listed-versions": ("AB-II = table salt", "AB-II = table salt; " * n, ": 0 undefined"),
         "one-long-word": (salt, "b" * 5 * n + " (AB" + "-x" * n + ")", "1 acronym"),
     }
     for name, (terms, text, expected) in cases.items():
