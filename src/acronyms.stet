@@ -49,7 +49,9 @@ pub fn is_roman_numeral(name: Str) -> Bool {
 // Whether a word is a numeral that a hyphen joins to the end of an acronym, as in BDI-II. It counts
 // as a use, but a definition or the list of terms takes it for a number. A range such as II-IV has
 // no acronym.
-pub fn is_version(index: Index, word: Span) -> Bool {
+pub inline fn is_version(index: Index, word: Span) -> Bool {
+  if index.text[word.start] is not ('I' | 'V' | 'X') { return false }  // This is only for speed.
+
   numeral = index.text_of(word).trim_suffix("s")
   (is_roman_numeral(numeral) or numeral is "V" | "X")
     and index.text.get(word.start - 1) != '/'
@@ -60,7 +62,7 @@ pub fn is_version(index: Index, word: Span) -> Bool {
 
 // Returns the acronym that a part of a compound stands for, or none if it's an ordinary part, as a
 // version is.
-pub fn name_of_part(index: Index, part: Span) -> Str? {
+pub inline fn name_of_part(index: Index, part: Span) -> Str? {
   if is_version(index, part) { none } else { name_of(index, part) }
 }
 

@@ -225,7 +225,8 @@ pub fn last_main_word(index: Index, from: Size, to: Size) -> Span? {
 
 // Whether all that comes before a paired acronym in `short` introduces it or qualifies it.
 pub fn introduces_short_form(index: Index, short: Span, long: Span, pairing: Pairing) -> Bool {
-  only_introduces(index, short.start, start_of_short_form(index, short, long, pairing))
+  pairing.short_start == short.start
+    or only_introduces(index, short.start, start_of_short_form(index, short, long, pairing))
 }
 
 // Returns where a defined acronym starts, with the words that qualify it. Those are the rest of its
