@@ -1,7 +1,11 @@
 # Notes
 
 ## Open questions
-None.
+- **Are V and X versions too?** They're numerals from II to XII, so they're taken for versions, as in
+  WISC-V. But then "computed tomography venography (CT-V)" defines nothing, unless its words are on the
+  list of terms.
+- **Is an acronym with just a small word or a number still one acronym alone?** They're taken for
+  several words, so "the RNA (tRNA)" defines tRNA as "the RNA", and "IL-6 (IL6)" defines IL6.
 
 ## Rules that must always hold
 1. Every definition in the glossary is quoted exactly from my drafts.
