@@ -1,12 +1,5 @@
 # Notes
 
-## Open questions
-- **Are V and X versions too?** They're numerals from II to XII, so they're taken for versions, as in
-  WISC-V. But then "computed tomography venography (CT-V)" defines nothing, unless its words are on the
-  list of terms.
-- **Is an acronym with just a small word or a number still one acronym alone?** They're taken for
-  several words, so "the RNA (tRNA)" defines tRNA as "the RNA", and "IL-6 (IL6)" defines IL6.
-
 ## Rules that must always hold
 1. Every definition in the glossary is quoted exactly from my drafts.
 2. Two different meanings of an acronym are only joined if I put them on one line of my list of terms.
@@ -35,7 +28,8 @@ The list of terms and `--skip` make the exceptions to these that are given in th
   on the list of terms.
 - A definition has at most three words for each byte of its acronym, and doesn't contain the acronym.
   It may wrap onto the next line, but doesn't cross a sentence, a paragraph, a list item or the end
-  of a line that starts as a Markdown heading does.
+  of a line that starts as a Markdown heading does. But a paragraph break just inside the
+  parentheses, before the acronym or the long form there, doesn't stop it. One just before the `)` does.
 - A capital and a full stop don't end a sentence, for the sake of "U.S. Geological Survey". So "See
   Appendix C. Tomography (CT)" defines CT as "C. Tomography".
 - A remark such as "analysis (using AI)" or "ML (for modeling)" defines nothing. In the parentheses,
@@ -49,7 +43,8 @@ The list of terms and `--skip` make the exceptions to these that are given in th
   whether or not the long form has it. It's never part of the quote.
 - One word may define an acronym, as in "Tuberculosis (TB)". But one that starts with a capital never
   defines PI, in either form, since it's likely to be a surname. One that's itself an acronym defines
-  nothing, even in a compound, so "whole-body MRSI (WB-MRI)" defines only WB.
+  nothing, even in a compound, so "whole-body MRSI (WB-MRI)" defines only WB. An acronym with a small
+  word or a number is several words, so "the RNA (tRNA)" and "IL-6 (IL6)" do define.
 - In a compound such as `LC-MS`, each acronym is defined by its own words. One that the long form
   keeps stays undefined, so "real-time PCR (RT-PCR)" defines only RT.
 - Each draft is a section, and in Markdown each heading of up to `--heading-level` starts another.
@@ -82,7 +77,8 @@ The list of terms and `--skip` make the exceptions to these that are given in th
   in BDI-II or WISC-V, but not IM/IV or the range II-IV. In every form of definition it works as a
   number does. So it's never defined there, and stands only for the same numeral in the long form.
   It's still a use, if the numeral is an acronym for another reason. An acronym with its version, such
-  as MCMI-IV, is still one acronym alone, and explains no other.
+  as MCMI-IV, is still one acronym alone, and explains no other. V and X are versions too, so "computed
+  tomography venography (CT-V)" defines nothing unless its words are listed.
 - On the familiar list, an acronym isn't flagged as used early either, but it can still be single-use
   or conflicting. The list has to be UTF-8, as a draft does.
 - A draft with a CR that no LF follows stops the check. The familiar list's lines may end that way.
@@ -109,7 +105,8 @@ The list of terms and `--skip` make the exceptions to these that are given in th
   stops the check.
 - Words in a draft are listed if they agree with one of the acronym's wordings, as two definitions
   do. They define it whatever their spelling or length, even if it's PI or a numeral, but not if they
-  contain it.
+  contain it. A wording with parentheses or a symbol in it defines nothing where a draft has those
+  marks too, as in "poly(ethylene glycol) (PEG)", since they end a phrase.
 - In parentheses or square brackets, listed words follow the rules for remarks, commas, percentages
   and compounds. They may take in the words for a compound's ordinary parts, as in "coronavirus
   disease 2019 (COVID-19)", and any number of those parts may go unexplained, as in "EQ-5D-5L".
