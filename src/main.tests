@@ -1,15 +1,36 @@
-// These tests run the real main on a simulated machine.
+// Runs the real main on a simulated machine. The tests here are of the report as a whole and the
+// exit code. Those of each other subject have a file in cases/.
 import file_details
 import server/scenarios { CommandResult, main_host, run_command, start_command, write_file }
 
-const clean = "We study avian influenza (AI). AI spreads.\n"
+pub data File { path: Text, contents: List<u8> }
 
-fn with_clean_draft(scene: fn()) {
-  scenarios.run(main, autostart: false, files: [("drafts/aims.md", clean)], scene)
+pub fn File.new(path: Str, contents: [u8] = []) -> File { File { path, contents } }
+
+pub const clean_draft = File("drafts/aims.md", "We study avian influenza (AI). AI spreads.\n")
+
+// Runs one case, on a new machine that has just these files. Of two with one path, it has the
+// later.
+pub fn run(arguments: Str, files: [File]) -> CommandResult {
+  var result = CommandResult {}
+  on_machine(files, () => { result = run_command(arguments) })
+  result
 }
 
-fn sections_in(result: CommandResult) -> List<Text> {
+// A test only needs this if it makes the machine fail.
+pub fn on_machine(files: [File], scene: fn()) {
+  scenarios.run(main, autostart: false, () => {
+    for file in files { write_file(file.path, file.contents) }
+    scene()
+  })
+}
+
+pub fn sections_in(result: CommandResult) -> List<Text> {
   result.stdout.lines().filter_map(line => line.strip_prefix("SECTION ").map(rest => "{rest}"))
+}
+
+pub fn unexported(path: Str) -> CommandResult {
+  CommandResult { exit_code: 2, stderr: "acronyms: {path} can't be read, so export it as text\n" }
 }
 
 test "a clean folder passes" with scenarios {
@@ -24,19 +45,46 @@ test "a clean folder passes" with scenarios {
     1 acronym in 1 section: 0 undefined, 0 used early, 0 conflicting, 0 single-use
 
     """
-  with_clean_draft(() => { expect run_command("drafts") == CommandResult { stdout } })
+  expect run("drafts", [clean_draft]) == CommandResult { stdout }
 }
 
 test "an undefined acronym fails the check, unless it's familiar" with scenarios {
-  with_clean_draft(() => {
-    write_file("drafts/plan.txt", "We read DNA.")
-    expect run_command("drafts").exit_code == 1
+  plan = File("drafts/plan.txt", "We read DNA.")
+  expect run("drafts", [clean_draft, plan]).exit_code == 1
 
-    // The list isn't a draft, even if it's kept with them.
-    write_file("drafts/known.txt", "\u{feff}DNA\nNIH\n")
-    result = run_command("drafts --familiar drafts/known.txt")
-    expect result.exit_code == 0 and sections_in(result) == ["aims.md:1", "plan.txt:1"]
+  // The list isn't a draft, even if it's kept with them.
+  list = File("drafts/known.txt", "\u{feff}DNA\nNIH\n")
+  result = run("drafts --familiar drafts/known.txt", [clean_draft, plan, list])
+  expect result.exit_code == 0 and sections_in(result) == ["aims.md:1", "plan.txt:1"]
+}
+
+test "each kind of problem gives its exit code" with scenarios {
+  (draft, exit_code) = each(
+    ("an XY", 1),
+    ("an AI or avian influenza (AI)", 1),
+    ("art institute (AI)", 1),
+    ("big data (BD)", 0),
+  )
+  expect run("drafts", [clean_draft, File("drafts/plan.md", draft)]).exit_code == exit_code
+}
+
+test "a file's name can't forge a line of the report" with scenarios {
+  result = run("drafts", [clean_draft, File("drafts/b\nSECTION c.md")])
+  expect sections_in(result) == ["aims.md:1", "b\u{fffd}SECTION c.md:1"]
+}
+
+test "a report that's lost is an error" with scenarios {
+  on_machine([clean_draft], () => {
+    process = start_command("drafts")
+    process.close_output()
+    expect process.wait_for_exit(1m) == 3
   })
+}
+
+const clean = "We study avian influenza (AI). AI spreads.\n"
+
+fn with_clean_draft(scene: fn()) {
+  scenarios.run(main, autostart: false, files: [("drafts/aims.md", clean)], scene)
 }
 
 test "sections come from files and Markdown headings" with scenarios {
@@ -108,14 +156,6 @@ test "input that can't be read gives no report" with scenarios {
       exit_code: 2,
       stderr: "acronyms: \"drafts/word.txt\": it isn't UTF-8 text\n",
     }
-  })
-}
-
-test "a report that's lost is an error" with scenarios {
-  with_clean_draft(() => {
-    process = start_command("drafts")
-    process.close_output()
-    expect process.wait_for_exit(1m) == 3
   })
 }
 
@@ -200,26 +240,6 @@ test "every file is read, named as skipped or hidden" with scenarios {
   })
 }
 
-test "each kind of problem gives its exit code" with scenarios {
-  (draft, exit_code) = each(
-    ("an XY", 1),
-    ("an AI or avian influenza (AI)", 1),
-    ("art institute (AI)", 1),
-    ("big data (BD)", 0),
-  )
-  with_clean_draft(() => {
-    write_file("drafts/plan.md", draft)
-    expect run_command("drafts").exit_code == exit_code
-  })
-}
-
-test "a file's name can't forge a line of the report" with scenarios {
-  with_clean_draft(() => {
-    write_file("drafts/b\nSECTION c.md", "")
-    expect sections_in(run_command("drafts")) == ["aims.md:1", "b\u{fffd}SECTION c.md:1"]
-  })
-}
-
 // Windows PowerShell's >> adds UTF-16 to a file, with no byte-order mark.
 const added_in_utf16 = "X\0Y\0Z\0\r\0\n\0"
 
@@ -239,10 +259,6 @@ test "a Word draft stops the check, though another folder has a draft of its nam
     write_file("drafts/old/plan.txt", "An old plan.\n")
     expect run_command("drafts") == unexported("drafts/plan.docx")
   })
-}
-
-fn unexported(path: Str) -> CommandResult {
-  CommandResult { exit_code: 2, stderr: "acronyms: {path} can't be read, so export it as text\n" }
 }
 
 table Extension | text: Str   | is_draft: Bool | is_document: Bool {
@@ -273,12 +289,12 @@ table Subfolder | text: Str {
   like_draft    | "plan.txt/"
 }
 
-data File { folder: Subfolder, stem: Stem, extension: Extension }
+data FileName { folder: Subfolder, stem: Stem, extension: Extension }
 
-fn File.path(self) -> Text { "drafts/{@folder.text}{@stem.text}{@extension.text}" }
+fn FileName.path(self) -> Text { "drafts/{@folder.text}{@stem.text}{@extension.text}" }
 
 test "there's only a report if each document's text is in a draft that's read" (
-  files: List<File>,
+  files: List<FileName>,
   is_first_the_list: Bool,
 ) with scenarios {
   list = if is_first_the_list { files.first() } else { none }
