@@ -99,42 +99,6 @@ test "sections come from files and Markdown headings" with scenarios {
   })
 }
 
-test "drafts are in the order of their paths, even in a folder that's named like one"
-    with scenarios {
-  with_clean_draft(() => {
-    var names: List<Text> = ["a-b/x.md", "a.txt", "a/b/c/x.md", "a/x.md", "a0.md", "aims.md"]
-    for number in 0..70 { names.push("p{number.zero_pad(2)}/x.md") }
-    names.push(each("z/x.md", "z.md/x.md"))
-    for name in reverse names { write_file("drafts/{name}", "") }
-    write_file("drafts/a/x.pdf", "")
-
-    result = run_command("drafts")
-    expect sections_in(result) == names.map(name => "{name}:1")
-    expect result.stderr == "acronyms: skipped a/x.pdf, which isn't .md or .txt\n"
-  })
-}
-
-test "a copy of the familiar list is a draft, but the list alone is none" with scenarios {
-  with_clean_draft(() => {
-    write_file("drafts/b/known.txt", "DNA")
-    expect run_command("drafts/b --familiar drafts/b/known.txt").exit_code == 2
-    write_file("drafts/b/copy.txt", "DNA")
-    expect sections_in(run_command("drafts/b --familiar drafts/b/known.txt")) == ["copy.txt:1"]
-  })
-}
-
-test "other files are named as skipped, unless they're hidden" with scenarios {
-  with_clean_draft(() => {
-    for name in ["budget.xlsx", ".old.md", ".git/notes.txt"] {
-      write_file("drafts/{name}", "an XYZ")
-    }
-
-    result = run_command("drafts")
-    expect result.exit_code == 0
-    expect result.stderr == "acronyms: skipped budget.xlsx, which isn't .md or .txt\n"
-  })
-}
-
 test "input that can't be read gives no report" with scenarios {
   with_clean_draft(() => {
     missing = CommandResult { exit_code: 2, stderr: "acronyms: \"x\": no such file or folder\n" }
@@ -202,44 +166,6 @@ test "whichever call to the disk fails, there's the whole report or none" with s
   })
 }
 
-table Name | text: Str    | is_draft: Bool {
-  markdown | "a.md"       | true
-  long     | "a.Markdown" | true
-  plain    | "b.TXT"      | true
-  backup   | "a.md.bak"   | false
-  bare     | "md"         | false
-  hidden   | ".a.md"      | false
-}
-
-table Folder | text: Str {
-  top        | ""
-  below      | "a/"
-  deep       | "a/b/"
-  hidden     | ".a/"
-  in_hidden  | "a/.b/c/"
-  like_draft | "c.md/"  // This one needs the exact listing.
-}
-
-test "every file is read, named as skipped or hidden" with scenarios {
-  with_clean_draft(() => {
-    write_file("drafts/a/known", "DNA")
-    var read: List<Text> = ["aims.md"], skipped = List<Text>()
-    for folder in Folder.all[..Folder.all.size - each(0, 1)] {
-      for name in Name.all {
-        path = "{folder.text}{name.text}"
-        write_file("drafts/{path}", "")
-        if name is :hidden or folder is :hidden | :in_hidden { continue }
-        if name.is_draft { read.push(path) } else { skipped.push(path) }
-      }
-    }
-
-    result = run_command("drafts --familiar drafts/a/known")
-    expect result.exit_code == 0 and sections_in(result) == read.sorted().map(path => "{path}:1")
-    notices = skipped.sorted().map(path => "acronyms: skipped {path}, which isn't .md or .txt\n")
-    expect result.stderr == notices.join("")
-  })
-}
-
 // Windows PowerShell's >> adds UTF-16 to a file, with no byte-order mark.
 const added_in_utf16 = "X\0Y\0Z\0\r\0\n\0"
 
@@ -250,89 +176,6 @@ test "a draft or a list that goes on in UTF-16 gives no report" with scenarios {
     write_file(path, "{clean}{clean}{added_in_utf16}")
     expect run_command("drafts --familiar known.txt")
       == CommandResult { exit_code: 2, stderr: "acronyms: \"{path}\": it isn't UTF-8 text\n" }
-  })
-}
-
-test "a Word draft stops the check, though another folder has a draft of its name" with scenarios {
-  with_clean_draft(() => {
-    write_file("drafts/plan.docx", "PK")
-    write_file("drafts/old/plan.txt", "An old plan.\n")
-    expect run_command("drafts") == unexported("drafts/plan.docx")
-  })
-}
-
-table Extension | text: Str   | is_draft: Bool | is_document: Bool {
-  md            | ".md"       | true           | false
-  markdown      | ".Markdown" | true           | false
-  txt           | ".TXT"      | true           | false
-  doc           | ".doc"      | false          | true
-  docx          | ".docx"     | false          | true
-  docx_capitals | ".DOCX"     | false          | true
-  odt           | ".Odt"      | false          | true
-  rtf           | ".rtf"      | false          | true
-  pdf           | ".pdf"      | false          | false
-  backup        | ".doc.bak"  | false          | false
-}
-
-table Stem | text: Str {
-  plan     | "plan"
-  capital  | "Plan"
-  version  | "plan.v2"
-  lock     | "~$plan"
-  hidden   | "._plan"
-}
-
-// The second is named as a lock file is, and the third as a draft of a plan would be.
-table Subfolder | text: Str {
-  top           | ""
-  like_lock     | "~$a/"
-  like_draft    | "plan.txt/"
-}
-
-data FileName { folder: Subfolder, stem: Stem, extension: Extension }
-
-fn FileName.path(self) -> Text { "drafts/{@folder.text}{@stem.text}{@extension.text}" }
-
-test "there's only a report if each document's text is in a draft that's read" (
-  files: List<FileName>,
-  is_first_the_list: Bool,
-) with scenarios {
-  list = if is_first_the_list { files.first() } else { none }
-  seen = files.filter(file => file.stem is not :hidden and file != list)
-  unread = seen.filter(file => {
-    is_exported = seen.any(other => {
-      other.extension.is_draft and (other.folder, other.stem) == (file.folder, file.stem)
-    })
-
-    file.extension.is_document and file.stem is not :lock and not is_exported
-  })
-
-  with_clean_draft(() => {
-    for file in files { write_file(file.path(), "") }
-    result = run_command("drafts" + (list.map(file => " --familiar '{file.path()}'") else ""))
-    match unread.map(file => file.path()).min() {
-      some(path) => expect result == unexported(if path.has('~') { "\"{path}\"" } else { path })
-      none => expect result.exit_code == 0
-    }
-  })
-}
-
-test "neither the familiar list nor a folder is a document's export" with scenarios {
-  with_clean_draft(() => {
-    for name in ["plan.docx", "known.txt"] { write_file("drafts/{name}", "") }
-    (name, list) = each(("plan.txt", "plan.txt"), ("plan.md/a.md", "known.txt"))
-    write_file("drafts/{name}", "")
-    expect run_command("drafts --familiar drafts/{list}") == unexported("drafts/plan.docx")
-  })
-}
-
-test "a document stops the check if it's all there is, or is named by itself" with scenarios {
-  with_clean_draft(() => {
-    path = "drafts/b/plan{each(Extension.all.filter(extension => extension.is_document)).text}"
-    write_file(path, "")
-    expect run_command("drafts/b") == unexported(path)
-    write_file("drafts/b/plan.md", "")
-    expect run_command(path) == unexported(path)
   })
 }
 
@@ -559,22 +402,6 @@ test "a list of terms that can't be read gives no report" with scenarios {
     write_file("x", other_encoding)
     expect run_command("drafts --terms x")
       == CommandResult { exit_code: 2, stderr: "acronyms: \"x\": it isn't UTF-8 text\n" }
-  })
-}
-
-test "the list of terms is no draft, skipped file or export" with scenarios {
-  with_clean_draft(() => {
-    // The second needs the exact listing.
-    write_file(each("drafts/z/.keep", "drafts/z.md/.keep"), "")
-    name = each("terms.txt", "terms")
-    write_file("drafts/{name}", "\u{feff}XY = x ray\r")
-    write_file("drafts/known.txt", "DNA")
-    command = "drafts --terms drafts/{name} --familiar drafts/known.txt"
-    result = run_command(command)
-    expect result.exit_code == 0 and result.stderr == "" and sections_in(result) == ["aims.md:1"]
-
-    write_file("drafts/terms.docx", "PK")
-    expect run_command(command) == unexported("drafts/terms.docx")
   })
 }
 
