@@ -1,7 +1,6 @@
 // Runs the real main on a simulated machine. The tests here are of the report as a whole and the
 // exit code. Those of each other subject have a file in cases/.
-import file_details
-import server/scenarios { CommandResult, main_host, run_command, start_command, write_file }
+import server/scenarios { CommandResult, run_command, start_command, write_file }
 
 pub data File { path: Text, contents: List<u8> }
 
@@ -96,86 +95,6 @@ test "sections come from files and Markdown headings" with scenarios {
       == ["plan.MD:1 Plan", "plan.MD:2 Year 1"]
     expect sections_in(run_command("drafts/b/plan.MD --heading-level 0")) == ["drafts/b/plan.MD:1"]
     expect run_command("drafts --heading-level 7").exit_code == 2
-  })
-}
-
-test "input that can't be read gives no report" with scenarios {
-  with_clean_draft(() => {
-    missing = CommandResult { exit_code: 2, stderr: "acronyms: \"x\": no such file or folder\n" }
-    expect run_command("x") == missing
-    expect run_command("drafts --familiar x") == missing
-
-    write_file("empty/.keep", "")
-    expect run_command("empty")
-      == CommandResult { exit_code: 2, stderr: "acronyms: the folder has no .md or .txt drafts\n" }
-
-    other_encoding: [u8] =
-      each([0x93, 'A', 'I', 0x94], ['A', 0, 'I', 0], [0x1c, 0x20, 'A', 0, 'I', 0])
-    write_file("known", other_encoding)
-    expect run_command("drafts --familiar known")
-      == CommandResult { exit_code: 2, stderr: "acronyms: \"known\": it isn't UTF-8 text\n" }
-
-    write_file("drafts/word.txt", other_encoding)
-    expect run_command("drafts") == CommandResult {
-      exit_code: 2,
-      stderr: "acronyms: \"drafts/word.txt\": it isn't UTF-8 text\n",
-    }
-  })
-}
-
-test "a subfolder or a draft that can't be read gives no report" with scenarios {
-  with_clean_draft(() => {
-    write_file("drafts/old/plan/b.md", "an XYZ")
-
-    // The second needs the exact listing.
-    write_file(each("drafts/z/c.md", "drafts/z.md/c.md"), "")
-    path: Path = each("drafts/old", "drafts/old/plan", "drafts/old/plan/b.md")
-    main_host().run_function(() => {
-      file_details.chmod(path, 0) catch e { panic("{e}") }
-    })
-
-    expect run_command("drafts") == CommandResult {
-      exit_code: 2,
-      stderr: "acronyms: \"{path.display()}\": access is denied\n",
-    }
-  })
-}
-
-test "whichever call to the disk fails, there's the whole report or none" with scenarios {
-  with_clean_draft(() => {
-    write_file("drafts/old/plan/b.md", "an XYZ and DNA")
-    write_file("drafts/old/logo.png", "")
-    write_file("drafts/old/plan/b.docx", "")
-    write_file("drafts/known.txt", "DNA")
-    command = "drafts --familiar drafts/known.txt"
-    whole = run_command(command)
-    expect whole.exit_code == 1
-
-    // After one failure the drafts are listed again, and the second failure may strike that.
-    calls_between = each(0, 5, 10, 15, 1000)
-    var calls_before = 0
-    loop {
-      main_host().edit_disk(disk => { disk.failing_calls = [calls_before, calls_between] })
-      result = run_command(command)
-      expect result == whole or (result.exit_code == 2 and result.stdout == "")
-      if main_host().edit_disk(disk => disk.failing_calls.size == 2) { break }
-      calls_before += 1
-    }
-
-    expect calls_before > 10
-  })
-}
-
-// Windows PowerShell's >> adds UTF-16 to a file, with no byte-order mark.
-const added_in_utf16 = "X\0Y\0Z\0\r\0\n\0"
-
-test "a draft or a list that goes on in UTF-16 gives no report" with scenarios {
-  with_clean_draft(() => {
-    write_file("known.txt", "DNA")
-    path = each("drafts/aims.md", "known.txt")
-    write_file(path, "{clean}{clean}{added_in_utf16}")
-    expect run_command("drafts --familiar known.txt")
-      == CommandResult { exit_code: 2, stderr: "acronyms: \"{path}\": it isn't UTF-8 text\n" }
   })
 }
 
@@ -346,36 +265,6 @@ test "a news agency isn't a new agency, but regions of interest are a region's p
   expect_failed_check("aims.md", draft, stdout)
 }
 
-fn lone_cr(path: Str) -> CommandResult {
-  stderr = "acronyms: {path} has a CR with no LF, so save it with LF or CR LF line endings\n"
-  CommandResult { exit_code: 2, stderr }
-}
-
-test "a draft whose lines end in CR alone gives no report" with scenarios {
-  with_clean_draft(() => {
-    write_file("drafts/aims.md", "We study soil.\r\n")
-    write_file(
-      "drafts/mac.md",
-      "# Summary\rWe use polymerase chain reaction (PCR).\r# Plan\rWe run PCR.\r",
-    )
-    expect run_command("drafts") == lone_cr("drafts/mac.md")
-  })
-}
-
-test "any lone CR in a draft stops the check, but none in the familiar list does" with scenarios {
-  (ending, is_lone) =
-    each(("\r", true), ("\r\r\n", true), ("\n\r", true), ("\r \n", true), ("\r\n\r\n", false))
-  path = each("drafts/plan.md", "drafts/z.md/plan.txt")
-  with_clean_draft(() => {
-    write_file("drafts/known.txt", "# methods\rDNA\r")
-    for text in [ending, "We read DNA.\r\n".repeat(9) + ending, "{ending}We read DNA.\n"] {
-      write_file(path, text)
-      result = run_command("drafts --familiar drafts/known.txt")
-      expect if is_lone { result == lone_cr(path) } else { result.exit_code == 0 }
-    }
-  })
-}
-
 test "the first bad line of the list of terms stops the check" with scenarios {
   list = """
     # Agreed terms
@@ -390,18 +279,6 @@ test "the first bad line of the list of terms stops the check" with scenarios {
     write_file("drafts/a.md", "Nothing to explain.\n")
     write_file("terms.txt", list)
     expect run_command("drafts --terms terms.txt") == CommandResult { exit_code: 2, stderr }
-  })
-}
-
-test "a list of terms that can't be read gives no report" with scenarios {
-  with_clean_draft(() => {
-    expect run_command("drafts --terms x")
-      == CommandResult { exit_code: 2, stderr: "acronyms: \"x\": no such file or folder\n" }
-
-    other_encoding: [u8] = each([0x93, 'A', 'I', 0x94], ['A', 0, 'I', 0])
-    write_file("x", other_encoding)
-    expect run_command("drafts --terms x")
-      == CommandResult { exit_code: 2, stderr: "acronyms: \"x\": it isn't UTF-8 text\n" }
   })
 }
 
@@ -977,17 +854,6 @@ test "a draft that's named by itself is skipped by the path that the report show
   (name, count) = each(("drafts/aims.md", 1), ("aims.md", 0))
   with_clean_draft(() => {
     expect run_command("drafts/aims.md --skip {name}").stdout.contains(" ({count} skipped): ")
-  })
-}
-
-test "a draft that can't be read gives no report, even if it's to be skipped" with scenarios {
-  with_clean_draft(() => {
-    write_file("drafts/refs.txt", "Smith JA.\rChen KL.")
-    expect run_command("drafts --skip refs.txt") == lone_cr("drafts/refs.txt")
-
-    write_file("drafts/refs.txt", "Smith JA.")
-    write_file("drafts/cited.docx", "PK")
-    expect run_command("drafts --skip cited.docx") == unexported("drafts/cited.docx")
   })
 }
 
