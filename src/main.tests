@@ -86,18 +86,6 @@ fn with_clean_draft(scene: fn()) {
   scenarios.run(main, autostart: false, files: [("drafts/aims.md", clean)], scene)
 }
 
-test "sections come from files and Markdown headings" with scenarios {
-  with_clean_draft(() => {
-    write_file("drafts/b/plan.MD", "\u{feff}# Plan\n## Year 1\n")
-    write_file("drafts/c.txt", "Table\n# of participants\n")
-    expect sections_in(run_command("drafts")) == ["aims.md:1", "b/plan.MD:1 Plan", "c.txt:1"]
-    expect sections_in(run_command("drafts/b --heading-level 2"))
-      == ["plan.MD:1 Plan", "plan.MD:2 Year 1"]
-    expect sections_in(run_command("drafts/b/plan.MD --heading-level 0")) == ["drafts/b/plan.MD:1"]
-    expect run_command("drafts --heading-level 7").exit_code == 2
-  })
-}
-
 fn expect_failed_check(name: Str, draft: Str, stdout: Str) {
   scenarios.run(main, autostart: false, () => {
     write_file("drafts/{name}", draft)
@@ -126,90 +114,6 @@ test "a surname doesn't define PI, nor an aim's name its numeral" with scenarios
 
     """
   expect_failed_check("team.md", draft, stdout)
-}
-
-test "a numbered item is checked, but a numbered heading is a title" with scenarios {
-  draft = """
-    ## 2. APPROACH
-
-    We use these methods:
-
-    1. PCR
-
-    12) ELISA
-
-    """
-  stdout = """
-    GLOSSARY
-      ELISA: 1 use, first at plan.md:7:5, never defined
-      PCR: 1 use, first at plan.md:5:4, never defined
-
-    Not checked, as they're only in titles of capitals: APPROACH
-
-    SECTION plan.md:1
-      undefined    PCR: 1 use, first at plan.md:5:4
-      undefined    ELISA: 1 use, first at plan.md:7:5
-      single-use   PCR: 1 use, first at plan.md:5:4
-      single-use   ELISA: 1 use, first at plan.md:7:5
-
-    2 acronyms in 1 section: 2 undefined, 0 used early, 0 conflicting, 2 single-use
-
-    """
-  expect_failed_check("plan.md", draft, stdout)
-}
-
-test "tildes in plain text hide no title, and an exported document is skipped" with scenarios {
-  draft = "Summary\n~~~~~~~\nWe study soil.\n\nSPECIFIC AIMS\n=============\nWe study more soil.\n"
-  stdout = """
-    GLOSSARY
-
-    Not checked, as they're only in titles of capitals: AIMS, SPECIFIC
-
-    SECTION aims.txt:1
-      no problems
-
-    0 acronyms in 1 section: 0 undefined, 0 used early, 0 conflicting, 0 single-use
-
-    """
-  skipped = ["aims.DOCX", "figure.pdf", "\"~$aims.docx\""]
-  stderr = skipped.map(name => "acronyms: skipped {name}, which isn't .md or .txt\n").join("")
-  scenarios.run(main, autostart: false, () => {
-    write_file("drafts/aims.txt", draft)
-    for name in ["aims.DOCX", "~$aims.docx", "figure.pdf"] { write_file("drafts/{name}", "PK") }
-    expect run_command("drafts") == CommandResult { stdout, stderr }
-  })
-}
-
-test "an underlined heading starts a section" with scenarios {
-  draft = """
-    Summary
-    =======
-    We use polymerase chain reaction (PCR).
-
-    Detail
-    ------
-    PCR is fast.
-
-    Plan
-    ====
-    We run PCR, and then PCR again.
-
-    """
-  stdout = """
-    GLOSSARY
-      PCR: 4 uses, first at all.md:3:35
-          "polymerase chain reaction" at all.md:3:35
-
-    SECTION all.md:1 Summary
-      no problems
-
-    SECTION all.md:9 Plan
-      undefined    PCR: 2 uses, first at all.md:11:8; another section defines it, at all.md:3:35
-
-    1 acronym in 2 sections: 1 undefined, 0 used early, 0 conflicting, 0 single-use
-
-    """
-  expect_failed_check("all.md", draft, stdout)
 }
 
 test "a definition in a comment doesn't count, but its use does" with scenarios {

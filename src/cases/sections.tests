@@ -1,0 +1,98 @@
+// How drafts are cut into sections, and which of their lines are titles.
+import server/scenarios { CommandResult }
+import /src/main { File, clean_draft, run, sections_in }
+
+test "sections come from files and Markdown headings" with scenarios {
+  files = [
+    clean_draft,
+    File("drafts/b/plan.MD", "\u{feff}# Plan\n## Year 1\n"),
+    File("drafts/c.txt", "Table\n# of participants\n"),
+  ]
+  expect sections_in(run("drafts", files)) == ["aims.md:1", "b/plan.MD:1 Plan", "c.txt:1"]
+  expect sections_in(run("drafts/b --heading-level 2", files))
+    == ["plan.MD:1 Plan", "plan.MD:2 Year 1"]
+  expect sections_in(run("drafts/b/plan.MD --heading-level 0", files)) == ["drafts/b/plan.MD:1"]
+  expect run("drafts --heading-level 7", files).exit_code == 2
+}
+
+test "an underlined heading starts a section" with scenarios {
+  draft = """
+    Summary
+    =======
+    We use polymerase chain reaction (PCR).
+
+    Detail
+    ------
+    PCR is fast.
+
+    Plan
+    ====
+    We run PCR, and then PCR again.
+
+    """
+  stdout = """
+    GLOSSARY
+      PCR: 4 uses, first at all.md:3:35
+          "polymerase chain reaction" at all.md:3:35
+
+    SECTION all.md:1 Summary
+      no problems
+
+    SECTION all.md:9 Plan
+      undefined    PCR: 2 uses, first at all.md:11:8; another section defines it, at all.md:3:35
+
+    1 acronym in 2 sections: 1 undefined, 0 used early, 0 conflicting, 0 single-use
+
+    """
+  expect run("drafts", [File("drafts/all.md", draft)]) == CommandResult { exit_code: 1, stdout }
+}
+
+test "a numbered item is checked, but a numbered heading is a title" with scenarios {
+  draft = """
+    ## 2. APPROACH
+
+    We use these methods:
+
+    1. PCR
+
+    12) ELISA
+
+    """
+  stdout = """
+    GLOSSARY
+      ELISA: 1 use, first at plan.md:7:5, never defined
+      PCR: 1 use, first at plan.md:5:4, never defined
+
+    Not checked, as they're only in titles of capitals: APPROACH
+
+    SECTION plan.md:1
+      undefined    PCR: 1 use, first at plan.md:5:4
+      undefined    ELISA: 1 use, first at plan.md:7:5
+      single-use   PCR: 1 use, first at plan.md:5:4
+      single-use   ELISA: 1 use, first at plan.md:7:5
+
+    2 acronyms in 1 section: 2 undefined, 0 used early, 0 conflicting, 2 single-use
+
+    """
+  expect run("drafts", [File("drafts/plan.md", draft)]) == CommandResult { exit_code: 1, stdout }
+}
+
+test "tildes in plain text hide no title, and an exported document is skipped" with scenarios {
+  draft = "Summary\n~~~~~~~\nWe study soil.\n\nSPECIFIC AIMS\n=============\nWe study more soil.\n"
+  stdout = """
+    GLOSSARY
+
+    Not checked, as they're only in titles of capitals: AIMS, SPECIFIC
+
+    SECTION aims.txt:1
+      no problems
+
+    0 acronyms in 1 section: 0 undefined, 0 used early, 0 conflicting, 0 single-use
+
+    """
+  shown = ["aims.DOCX", "figure.pdf", "\"~$aims.docx\""]
+  stderr = shown.map(name => "acronyms: skipped {name}, which isn't .md or .txt\n").join("")
+  others = ["aims.DOCX", "~$aims.docx", "figure.pdf"].map(name => File("drafts/{name}", "PK"))
+  expect run("drafts", others + [File("drafts/aims.txt", draft)])
+    == CommandResult { stdout, stderr }
+}
