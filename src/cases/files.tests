@@ -36,6 +36,16 @@ test "the list of terms is no draft, skipped file or export" with scenarios {
   expect run(command, files + [File("drafts/terms.docx", "PK")]) == unexported("drafts/terms.docx")
 }
 
+test "a folder with only other files and hidden drafts has no drafts" with scenarios {
+  stderr = """
+    acronyms: skipped figure.pdf, which isn't .md or .txt
+    acronyms: the folder has no .md or .txt drafts
+
+    """
+  files = [File("drafts/figure.pdf", "PDF"), File("drafts/.old.md", "An XYZ.\n")]
+  expect run("drafts", files) == CommandResult { exit_code: 2, stderr }
+}
+
 test "other files are named as skipped, unless they're hidden" with scenarios {
   others = ["budget.xlsx", ".old.md", ".git/notes.txt"].map(name => File("drafts/{name}", "an XYZ"))
   result = run("drafts", others + [clean_draft])

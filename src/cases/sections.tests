@@ -15,6 +15,37 @@ test "sections come from files and Markdown headings" with scenarios {
   expect run("drafts --heading-level 7", files).exit_code == 2
 }
 
+test "at heading level 0 a draft is one section, and a familiar acronym is never early"
+    with scenarios {
+  draft = """
+    # Aims
+    The PI uses machine learning (ML).
+    # Plan
+    Our principal investigator (PI) applies ML to HIV at the NIH.
+
+    """
+  stdout = """
+    GLOSSARY
+      HIV: 1 use, first at a.md:4:47, familiar
+      ML: 2 uses, first at a.md:2:31
+          "machine learning" at a.md:2:31
+      NIH: 1 use, first at a.md:4:58, never defined
+      PI: 2 uses, first at a.md:2:5, familiar
+          "principal investigator" at a.md:4:29
+
+    SECTION a.md:1
+      undefined    NIH: 1 use, first at a.md:4:58
+      single-use   HIV: 1 use, first at a.md:4:47
+      single-use   NIH: 1 use, first at a.md:4:58
+
+    4 acronyms in 1 section: 1 undefined, 0 used early, 0 conflicting, 2 single-use
+
+    """
+  files = [File("drafts/a.md", draft), File("known.txt", "PIs  # but not NIH\nHIV/AIDS\n")]
+  expect run("drafts -f known.txt --heading-level 0", files)
+    == CommandResult { exit_code: 1, stdout }
+}
+
 test "an underlined heading starts a section" with scenarios {
   draft = """
     Summary
@@ -45,6 +76,24 @@ test "an underlined heading starts a section" with scenarios {
 
     """
   expect run("drafts", [File("drafts/all.md", draft)]) == CommandResult { exit_code: 1, stdout }
+}
+
+test "a byte-order mark and CR LF hide no heading, and code has none" with scenarios {
+  draft = "\u{feff}# Équipe\r\nÀ l’ÉTS (École de technologie supérieure), we code.\r\n"
+    + "```\r\n# not a heading\r\n```\r\nThe ÉTS hosts us.\r\n"
+  stdout = """
+    GLOSSARY
+      ÉTS: 2 uses, first at a.md:2:5
+          "École de technologie supérieure" at a.md:2:5
+
+    SECTION a.md:1 Équipe
+      no problems
+
+    1 acronym in 1 section: 0 undefined, 0 used early, 0 conflicting, 0 single-use
+
+    """
+  files = [File("drafts/a.md", draft)]
+  expect run("drafts", files) == CommandResult { stdout }
 }
 
 test "a numbered item is checked, but a numbered heading is a title" with scenarios {

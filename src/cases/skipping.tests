@@ -63,6 +63,28 @@ test "a skipped section ends where the next one starts" with scenarios {
     == CommandResult { exit_code: 1, stdout }
 }
 
+test "a skipped section gives no meaning, but its uses are counted" with scenarios {
+  stdout = """
+    GLOSSARY
+      AI: 4 uses, first at a.md:2:6
+          "artificial intelligence" at b.md:2:35
+
+    SECTION a.md:1 References
+      skipped
+
+    SECTION b.md:1 Aims
+      no problems
+
+    1 acronym in 2 sections (1 skipped): 0 undefined, 0 used early, 0 conflicting, 0 single-use
+
+    """
+  files = [
+    File("drafts/a.md", "# References\nChen AI. On avian influenza (AI). 2020.\n"),
+    File("drafts/b.md", "# Aims\nWe build artificial intelligence (AI), and test the AI.\n"),
+  ]
+  expect run("drafts --skip References", files) == CommandResult { stdout }
+}
+
 test "a skipped section adds no listed or familiar acronym" with scenarios {
   aims = """
     # Aims

@@ -87,6 +87,41 @@ test "a percentage, or introducing words and a comma, may come before the acrony
   expect run("drafts", [File("drafts/a.md", draft)]) == CommandResult { exit_code: 1, stdout }
 }
 
+test "each acronym of a compound gets its own words, and a remark gets none" with scenarios {
+  draft = """
+    We use liquid chromatography with mass spectrometry (LC-MS) and real-time PCR (RT-PCR).
+    The Environmental Protection Agency (US EPA) asks for a statistical analysis (using SAS).
+    So the EPA gets our LC, MS and RT results.
+
+    """
+  stdout = """
+    GLOSSARY
+      EPA: 2 uses, first at a.md:2:41
+          "Environmental Protection Agency" at a.md:2:41
+      LC: 2 uses, first at a.md:1:54
+          "liquid chromatography" at a.md:1:54
+      MS: 2 uses, first at a.md:1:57
+          "mass spectrometry" at a.md:1:57
+      PCR: 2 uses, first at a.md:1:75, never defined
+      RT: 2 uses, first at a.md:1:80
+          "real-time" at a.md:1:80
+      SAS: 1 use, first at a.md:2:85, never defined
+      US: 1 use, first at a.md:2:38, never defined
+
+    SECTION a.md:1
+      undefined    PCR: 2 uses, first at a.md:1:75
+      undefined    US: 1 use, first at a.md:2:38
+      undefined    SAS: 1 use, first at a.md:2:85
+      single-use   US: 1 use, first at a.md:2:38
+      single-use   SAS: 1 use, first at a.md:2:85
+
+    7 acronyms in 1 section: 3 undefined, 0 used early, 0 conflicting, 2 single-use
+
+    """
+  files = [File("drafts/a.md", draft)]
+  expect run("drafts", files) == CommandResult { exit_code: 1, stdout }
+}
+
 test "a numeral after a hyphen is a version, but not after a slash" with scenarios {
   draft = """
     Drugs are intramuscular/intravenous (IM/IV), mostly IM.
@@ -112,6 +147,33 @@ test "a numeral after a hyphen is a version, but not after a slash" with scenari
 
     """
   expect run("drafts", [File("drafts/a.md", draft)]) == CommandResult { stdout }
+}
+
+test "V is a version, and an acronym with a small word is several words" with scenarios {
+  draft = """
+    We give the Wechsler Intelligence Scale for Children (WISC-V), and the WISC is timed.
+    We use computed tomography venography (CT-V), and CT is quick.
+    We extract the RNA (tRNA), since tRNA is a short RNA.
+
+    """
+  stdout = """
+    GLOSSARY
+      CT: 2 uses, first at a.md:2:40, never defined
+      RNA: 2 uses, first at a.md:3:16, never defined
+      tRNA: 2 uses, first at a.md:3:21
+          "the RNA" at a.md:3:21
+      WISC: 2 uses, first at a.md:1:55
+          "Wechsler Intelligence Scale for Children" at a.md:1:55
+
+    SECTION a.md:1
+      undefined    CT: 2 uses, first at a.md:2:40
+      undefined    RNA: 2 uses, first at a.md:3:16
+
+    4 acronyms in 1 section: 2 undefined, 0 used early, 0 conflicting, 0 single-use
+
+    """
+  files = [File("drafts/a.md", draft)]
+  expect run("drafts", files) == CommandResult { exit_code: 1, stdout }
 }
 
 test "a definition wraps in a paragraph, but not out of a heading" with scenarios {
@@ -141,6 +203,31 @@ test "a definition wraps in a paragraph, but not out of a heading" with scenario
 
     """
   expect run("drafts", [File("drafts/a.md", draft)]) == CommandResult { exit_code: 1, stdout }
+}
+
+test "a heading's last word doesn't lengthen the long form below it" with scenarios {
+  draft = """
+    ## Treatment
+    Tetrodotoxin (TTX) blocks spikes.
+
+    Tests
+    -----
+    Tetrodotoxin (TTX) acts fast.
+
+    """
+  stdout = """
+    GLOSSARY
+      TTX: 2 uses, first at a.md:2:15
+          "Tetrodotoxin" at a.md:2:15
+
+    SECTION a.md:1
+      no problems
+
+    1 acronym in 1 section: 0 undefined, 0 used early, 0 conflicting, 0 single-use
+
+    """
+  files = [File("drafts/a.md", draft)]
+  expect run("drafts", files) == CommandResult { stdout }
 }
 
 test "a definition in a comment doesn't count, but its use does" with scenarios {

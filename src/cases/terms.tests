@@ -153,6 +153,41 @@ test "listed words define an acronym in brackets, after a comma and in legends" 
   expect run("drafts --terms terms.txt", files) == CommandResult { exit_code: 1, stdout }
 }
 
+test "a compound mixes listed and spelled words, but not in square brackets" with scenarios {
+  draft = """
+    We give the EuroQol five-level scale (EQ-5D-5L), and score the EQ twice.
+    We track glycated hemoglobin and blood pressure (HbA1c/BP), so HbA1c and BP are logged.
+    Drugs are intramuscular/intravenous [IM/IV], and IM comes before IV.
+
+    """
+  list = """
+    EQ-5D-5L = EuroQol five-level scale
+    HbA1c = glycated hemoglobin
+    IV = intravenous
+
+    """
+  stdout = """
+    GLOSSARY
+      BP: 2 uses, first at a.md:2:56
+          "blood pressure" at a.md:2:56
+      EQ: 2 uses, first at a.md:1:39
+          "EuroQol five-level scale" at a.md:1:39
+      HbA1c: 2 uses, first at a.md:2:50
+          "glycated hemoglobin" at a.md:2:50
+      IM: 2 uses, first at a.md:3:38, never defined
+      IV: 2 uses, first at a.md:3:41
+          "intravenous" at a.md:3:41
+
+    SECTION a.md:1
+      undefined    IM: 2 uses, first at a.md:3:38
+
+    5 acronyms in 1 section: 1 undefined, 0 used early, 0 conflicting, 0 off-list, 0 single-use
+
+    """
+  files = [File("drafts/a.md", draft), File("terms.txt", list)]
+  expect run("drafts --terms terms.txt", files) == CommandResult { exit_code: 1, stdout }
+}
+
 test "listed words define PI and a numeral, and a listed acronym is always checked" with scenarios {
   a = """
     # CMS PARTNERS
