@@ -1,39 +1,34 @@
 import sim
-import ./folders
-import ./plain_report
+import ./folders { expect_plain_report }
 import ./plain_scan
-
-fn expect_plain_report(draft: Text) {
-  expect folders.read([draft]).check("").text == plain_report.of([draft], "", 1)
-}
 
 test "a long form that was seen before is matched afresh if what's before it matters" {
   known = each("alpha beta (AB)", "an apple (AA)", "ant (AA)", "amana (AA)", "s beta (SB)")
   before = each("", "x", "é", "all ", "an ", "Sam’", "(", "\n# ")
-  expect_plain_report("{known}.\n# Next\n{before}{known}.")
+  expect_plain_report(["{known}.\n# Next\n{before}{known}."])
 }
 
 test "what's in the parentheses is matched afresh if what's before them matters" {
   inside = each("alpha beta", "the alpha beta", "x-ray alpha beta", "alpha BA", "alpha beta; see")
   before = each("AB", "ABs", "XR-AB", "AB-x", "AB's", "BA", "big apple AB", "bad AB")
   (plain, other) = ("AB ({inside}).", "{before} ({inside}{each(")", "(", "s)")}.")
-  expect_plain_report("{plain}\n# Next\n{other}")
-  expect_plain_report("{other}\n# Next\n{plain}")
+  expect_plain_report(["{plain}\n# Next\n{other}"])
+  expect_plain_report(["{other}\n# Next\n{plain}"])
 }
 
 test "phrases that are too long or too many to remember are still found" {
   long = "alpha b{"e".repeat(each(246..250))}"
   many = List.filled_by(100, k => "alpha{k} beta (AB), AB (alpha{k} beta). ").join("")
-  expect_plain_report("{long} (AB), AB ({long}). {many}".repeat(2))
+  expect_plain_report(["{long} (AB), AB ({long}). {many}".repeat(2)])
 }
 
 test "a remembered long form doesn't define an acronym across punctuation" {
   gap = each(".", ",", ";", ":", "-", "/", "\n", "\t", "", "x")
-  expect_plain_report("AB (alpha beta).\n# Next\nAB{gap}(alpha beta), alpha beta{gap}(AB).")
+  expect_plain_report(["AB (alpha beta).\n# Next\nAB{gap}(alpha beta), alpha beta{gap}(AB)."])
 }
 
 test "a long form that's remembered before a numeral doesn't define it from after it" {
-  expect_plain_report("intravenous (IV).\n# Next\nIV (intravenous), IV (intravenous).")
+  expect_plain_report(["intravenous (IV).\n# Next\nIV (intravenous), IV (intravenous)."])
 }
 
 // How two lines start, and whether the second goes on from the first.

@@ -2,6 +2,7 @@
 import ./index { Index }
 import ./layout { Format }
 import ./listing { Listing }
+import ./plain_report
 import ./report { Report, Totals }
 import ./review { Familiar }
 import ./skips { Skips }
@@ -50,4 +51,23 @@ pub fn Folder.check(self, familiar_list: Str) -> Outcome {
   }
 
   Outcome { text: text + report.summary_text(totals), has_passed: totals.has_passed() }
+}
+
+// Returns the first definition of each wording in a draft, as the glossary would quote it.
+pub fn quoted_from(draft: Str, list: Str) -> Text {
+  known = read([draft], terms_list: list).shares[0].vocabulary
+  known.wordings.map((key, quote) => "{known.name_of(key.0)}={quote.text}").join("|")
+}
+
+pub fn expect_plain_report(
+  drafts: [Text],
+  familiar_list: Str = "",
+  level: Int = 1,
+  core_of: [Int] = [],
+  plain: [Int] = [],
+  terms_list: Str? = none,
+  skip: [Text] = [],
+) {
+  expect read(drafts, level, core_of, plain, terms_list, skip).check(familiar_list).text
+    == plain_report.of(drafts, familiar_list, level, plain, terms_list, skip)
 }

@@ -1,11 +1,5 @@
 import sim
-import ./folders
-
-// Returns the first definition of each wording in a draft.
-fn defined_in(draft: Str, list: Str) -> Text {
-  known = folders.read([draft], terms_list: list).shares[0].vocabulary
-  known.wordings.map((key, quote) => "{known.name_of(key.0)}={quote.text}").join("|")
-}
+import ./folders { quoted_from }
 
 const sodium = "NA = table salt"
 
@@ -35,8 +29,8 @@ test "listed words define their acronym whatever their spelling or length, and n
     ("IV", "drip"),
   ] {
     draft = "We use: {form.of(short, long)}"
-    expect defined_in(draft, "{short} = {long}") == "{short}={long}"
-    expect defined_in(draft, "{short} = salt lick\nXY = {long}") == ""
+    expect quoted_from(draft, "{short} = {long}") == "{short}={long}"
+    expect quoted_from(draft, "{short} = salt lick\nXY = {long}") == ""
   }
 }
 
@@ -44,7 +38,7 @@ test "listed words are quoted as the draft has them" {
   long = each("Salt & Pepper", "salt-and-peppers", "salt, and\r\n  pepper", "SALT* and *pepper")
   mark = each("", "**", "_", "\"")
   draft = each(Form.all).of("{mark}NAs{mark}", "{mark}{long}{mark}")
-  expect defined_in("Our {draft}.", "NA = salt and pepper").cut('|').0 == "NA={long}"
+  expect quoted_from("Our {draft}.", "NA = salt and pepper").cut('|').0 == "NA={long}"
 }
 
 test "listed words don't cross what ends a phrase" {
@@ -63,7 +57,7 @@ test "listed words don't cross what ends a phrase" {
     "<!-- -->",
     "\u{1b}",
   )
-  expect defined_in(each(Form.all).of("NA", "table{gap}salt"), sodium) == ""
+  expect quoted_from(each(Form.all).of("NA", "table{gap}salt"), sodium) == ""
 }
 
 test "listed words only cross a full stop or a colon where their wording has the same one" {
@@ -78,31 +72,31 @@ test "listed words only cross a full stop or a colon where their wording has the
     ("St.\n\nJude Main Campus", false),
   )
   list = "XY = Saint Jude Main. Campus | St Jude Main Campus | St. Jude: Main Campus"
-  expect defined_in(each(Form.all).of("XY", long), list)
+  expect quoted_from(each(Form.all).of("XY", long), list)
     == if is_defined { "XY={long}" } else { "" }
 }
 
 test "a wording may end with a full stop or a possessive, but doesn't start with one" {
   form = each(Form.all)
-  expect defined_in(form.of("XY", "Acme Inc."), "XY = Acme Inc.") == "XY=Acme Inc"
-  expect defined_in(form.of("XY", "Boston Children’s"), "XY = Boston Children's")
+  expect quoted_from(form.of("XY", "Acme Inc."), "XY = Acme Inc.") == "XY=Acme Inc"
+  expect quoted_from(form.of("XY", "Boston Children’s"), "XY = Boston Children's")
     == "XY=Boston Children’s"
-  expect defined_in(form.of("XY", "a cell's phase"), "XY = S phase") == ""
+  expect quoted_from(form.of("XY", "a cell's phase"), "XY = S phase") == ""
 }
 
-expect defined_in("Acme Inc. (XY)", "XY = Acme Inc") == ""
-expect defined_in("table salt's (NA) taste", sodium) == "NA=table salt"
-expect defined_in("stable salt (NA), table salty (NA), table salt, (NA)", sodium) == ""
+expect quoted_from("Acme Inc. (XY)", "XY = Acme Inc") == ""
+expect quoted_from("table salt's (NA) taste", sodium) == "NA=table salt"
+expect quoted_from("stable salt (NA), table salty (NA), table salt, (NA)", sodium) == ""
 
 test "words that contain their acronym don't define it" {
-  expect defined_in(each(Form.all).of("AIDS", "hearing AIDS"), "AIDS = hearing aids") == ""
+  expect quoted_from(each(Form.all).of("AIDS", "hearing AIDS"), "AIDS = hearing aids") == ""
 }
 
 test "listed words define nothing in a comment, or across the edge of a heading or a section" {
   form = each(Form.all)
   (phrase, wrapped) = (form.of("NA", "table salt"), form.of("NA", "table\nsalt"))
   for draft in ["<!-- {phrase} -->", "## {wrapped}", "{wrapped}\n---", "{wrapped}\n==="] {
-    expect (draft, defined_in(draft, sodium)) == (draft, "")
+    expect (draft, quoted_from(draft, sodium)) == (draft, "")
   }
 }
 
@@ -134,7 +128,7 @@ test "wherever its line is broken, no definition runs out of a heading, even if 
 test "a remark in parentheses defines nothing, though its words are listed" {
   (lead, is_defined) = each(("also called the", true), ("using", false), ("for", false))
   draft = each("table salt ({lead} NA, 2020)", "NA ({lead} table salt; see below)")
-  expect defined_in(draft, sodium) == if is_defined { "NA=table salt" } else { "" }
+  expect quoted_from(draft, sodium) == if is_defined { "NA=table salt" } else { "" }
 }
 
 // What may come first in an acronym's brackets, and whether it's still defined after that.
@@ -182,7 +176,7 @@ test "what leads up to an acronym in its brackets decides just whether it's defi
     expected = if lead.defines and percentage.defines { "CI={long}" } else { "" }
     for (before, after) in [("", ""), ("95% ", "s"), ("", ", 1.2"), ("90% ", "-based; x")] {
       draft = "Our {before}{long} {open}{lead.text}{percentage.text}CI{after}{close}."
-      expect (draft, defined_in(draft, list)) == (draft, expected)
+      expect (draft, quoted_from(draft, list)) == (draft, expected)
     }
   }
 }
@@ -190,12 +184,12 @@ test "what leads up to an acronym in its brackets decides just whether it's defi
 test "the long form with the most words is taken, if the listed ones don't spell the acronym" {
   list = "AD = dementia | mild senile dementia | senile dementia"
   for long in ["dementia", "alcoholic dementia", "senile dementia", "mild senile dementia"] {
-    expect defined_in("Our {long} (AD) and AD ({long}).", list) == "AD={long}"
+    expect quoted_from("Our {long} (AD) and AD ({long}).", list) == "AD={long}"
   }
 
   // The longer ones aren't possible here.
-  expect defined_in("mild senile dementia (mild AD)", list) == "AD=senile dementia"
-  expect defined_in("senile\ndementia (AD)\n---", list) == "AD=dementia"
+  expect quoted_from("mild senile dementia (mild AD)", list) == "AD=senile dementia"
+  expect quoted_from("senile\ndementia (AD)\n---", list) == "AD=dementia"
 }
 
 // Listed words that spell their acronym, and what a draft may have after them.
@@ -213,12 +207,12 @@ test "no words before them lengthen listed words that spell their acronym" (term
   words = ["{initial}ell", "{initial.lower_ascii()}ells,", "with", "the", "other"]
   before = List.filled_by(1 + Sim.below(3), _ => sim.one_of(words)).join(" ")
   draft = "{before} {term.long}{term.rest} ({sim.one_of(["", "or "])}{term.short})"
-  expect (draft, defined_in(draft, "{term.short} = {term.long}"))
+  expect (draft, quoted_from(draft, "{term.short} = {term.long}"))
     == (draft, "{term.short.cut('-').0}={term.long}")
 }
 
 // Spelling gives CCS the words of both, and so gives CCK the two before those.
-expect defined_in(
+expect quoted_from(
   "cold cakes, cholecystokinin and coccidiosis (CCK/CCS)",
   "CCK = cholecystokinin\nCCS = coccidiosis",
 ) == "CCK=cholecystokinin|CCS=coccidiosis"
@@ -235,7 +229,7 @@ test "only an unlisted run before the parentheses gives way to listed words that
     ("rare cervical carcinoma (rare CCA)", "CCA=cervical carcinoma"),
     ("low-grade cervical carcinoma (LG-CCA)", "LG=low-grade|CCA=carcinoma"),
   )
-  expect defined_in(draft, list) == expected
+  expect quoted_from(draft, list) == expected
 }
 
 test "listed words may take in a compound's ordinary parts, or leave them unexplained" {
@@ -245,7 +239,8 @@ test "listed words may take in a compound's ordinary parts, or leave them unexpl
     ("EQ-5D-5L", "EuroQol five-level scale"),
     ("5-FU", "5-fluorouracil"),
   )
-  expect defined_in("Our {each(Form.all).of(short, long)}", "{short} = {long}").ends_with("={long}")
+  expect quoted_from("Our {each(Form.all).of(short, long)}", "{short} = {long}")
+    .ends_with("={long}")
 }
 
 // A name and a long form, with $ for their version.
@@ -274,14 +269,14 @@ test "in every form, and on the list, a version's numeral works as a number does
   left = sim.one_of(["BD", "BD$", "BDI$", "MCMI$", "BDV$"])
   right = sim.one_of([name.long, name.long.replace("$", ""), "never used"])
   list = sim.one_of(["", "{left} = {right}", "{left} = {right}\nIV = invasive | Inventory"])
-  with_number = defined_in(draft.replace("$", "{hyphen}7"), list.replace("$", "-7"))
-  expect defined_in(draft.replace("$", "{hyphen}{numeral}"), list.replace("$", "-{numeral}"))
+  with_number = quoted_from(draft.replace("$", "{hyphen}7"), list.replace("$", "-7"))
+  expect quoted_from(draft.replace("$", "{hyphen}{numeral}"), list.replace("$", "-{numeral}"))
     == with_number.replace("7", numeral)
 }
 
 test "a version stands only for the same numeral" {
   (own, other) = (numerals[each(0..numerals.size)], numerals[each(0..numerals.size)])
-  expect defined_in("big data {other} (BD-{own})", "")
+  expect quoted_from("big data {other} (BD-{own})", "")
     == if own == other { "BD=big data" } else { "" }
 }
 
@@ -293,11 +288,11 @@ test "each acronym of a compound gets its own words, listed or spelled" {
     ("table salt-9 (NA-9)", "NA=table salt"),
     ("table salt (NA/BP)", ""),
   )
-  expect defined_in(draft, sodium) == expected
+  expect quoted_from(draft, sodium) == expected
 }
 
 test "a definition by spelling still counts, whether or not its section uses a listed acronym" {
-  expect defined_in("nitric acid (NA), BP (black pepper)\n# B\nbig data (BD)", sodium)
+  expect quoted_from("nitric acid (NA), BP (black pepper)\n# B\nbig data (BD)", sodium)
     == "NA=nitric acid|BP=black pepper|BD=big data"
 }
 
@@ -313,7 +308,7 @@ test "square brackets are read as parentheses are, but only for listed words" {
     ("table salt [NA), table salt (NA]", ""),
     ("table salt [NA\n# Next\n]", ""),
   )
-  expect defined_in(draft, sodium) == expected
+  expect quoted_from(draft, sodium) == expected
 }
 
 test "only a comma and \"or\" may join a long form to the acronym after it" {
@@ -333,11 +328,11 @@ test "only a comma and \"or\" may join a long form to the acronym after it" {
     (",\n* or ", false),
     (", or BP/", false),
   )
-  expect defined_in("table salt{joint}NA", sodium) == if is_defined { "NA=table salt" } else { "" }
+  expect quoted_from("table salt{joint}NA", sodium) == if is_defined { "NA=table salt" } else { "" }
 }
 
-expect defined_in("nitric acid, or NA; black pepper, or BP", sodium) == ""
-expect defined_in("## table salt,\nor NA\n\n## table salt, or\nNA", sodium) == ""
+expect quoted_from("nitric acid, or NA; black pepper, or BP", sodium) == ""
+expect quoted_from("## table salt,\nor NA\n\n## table salt, or\nNA", sodium) == ""
 
 test "a legend's long form has to be followed by the line's end or by punctuation" {
   (ending, is_defined) = each(
@@ -357,7 +352,7 @@ test "a legend's long form has to be followed by the line's end or by punctuatio
     (" (x)", false),
     (" <!-- -->", false),
   )
-  expect defined_in("NA{each("=", ": ", ", ", " | ")}table salt{ending}", sodium)
+  expect quoted_from("NA{each("=", ": ", ", ", " | ")}table salt{ending}", sodium)
     == if is_defined { "NA=table salt" } else { "" }
 }
 
@@ -377,11 +372,11 @@ test "only one mark may join a legend's acronym to its long form" {
     (":\n* ", false),
     ("/BP = ", false),
   )
-  expect defined_in("NA{joint}table salt", sodium) == if is_defined { "NA=table salt" } else { "" }
+  expect quoted_from("NA{joint}table salt", sodium) == if is_defined { "NA=table salt" } else { "" }
 }
 
-expect defined_in("NA = nitric acid; BP = black pepper", sodium) == ""
-expect defined_in("## NA:\ntable salt\n\n## NA\n= table salt", sodium) == ""
+expect quoted_from("NA = nitric acid; BP = black pepper", sodium) == ""
+expect quoted_from("## NA:\ntable salt\n\n## NA\n= table salt", sodium) == ""
 
 test "one use takes the long form with the most words in any form, and on a tie the earliest" {
   list = "NA = salt | table salt | sea salt | salt, fine grain"
@@ -394,5 +389,5 @@ test "one use takes the long form with the most words in any form, and on a tie 
     ("nitric acid (NA, sea salt)", "NA=nitric acid"),
     ("nitric acid (NA, salt, fine grain)", "NA=salt, fine grain"),
   )
-  expect defined_in(draft, list) == expected
+  expect quoted_from(draft, list) == expected
 }

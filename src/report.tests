@@ -1,6 +1,5 @@
 import sim
-import ./folders { Outcome }
-import ./plain_report
+import ./folders { Outcome, expect_plain_report }
 import ./samples
 
 fn report_on(draft: Str, familiar_list: Str = "") -> Outcome {
@@ -115,19 +114,6 @@ test "quotes are exact, meanings stay apart, and a familiar acronym is never und
   is_flagged = report.text.contains("  undefined") or report.text.contains("  used early")
   expect is_flagged == (has_surprise and not is_familiar)
   expect report.has_passed == (not is_flagged and senses.size <= 1)
-}
-
-fn expect_plain_report(
-  drafts: [Text],
-  familiar_list: Str,
-  level: Int,
-  core_of: [Int],
-  plain: [Int] = [],
-  terms_list: Str? = none,
-  skip: [Text] = [],
-) {
-  expect folders.read(drafts, level, core_of, plain, terms_list, skip).check(familiar_list).text
-    == plain_report.of(drafts, familiar_list, level, plain, terms_list, skip)
 }
 
 const sample_drafts = embed "../sample/drafts/"
