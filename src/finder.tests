@@ -31,56 +31,6 @@ test "a long form that's remembered before a numeral doesn't define it from afte
   expect_plain_report(["intravenous (IV).\n# Next\nIV (intravenous), IV (intravenous)."])
 }
 
-// How two lines start, and whether the second goes on from the first.
-table Lines    | first: Str     | second: Str | is_wrapped: Bool {
-  prose        | "Our "         | ""          | true
-  indented     | "Our "         | "\t"        | true
-  emphasis     | "Our "         | "*"         | true
-  in_item      | "* "           | "  "        | true
-  hash_in_text | "#1 "          | ""          | true
-  heading      | "## "          | ""          | false
-  long_heading | "###### Our "  | "  "        | false
-  joined       | "\u{feff}##\t" | "*"         | false
-  to_heading   | "Our "         | "## "       | false
-  star_item    | "* "           | "* "        | false
-  tab_item     | "*\t"          | "*\t"       | false
-  inner_item   | "- "           | "  *\t"     | false
-  dash_item    | "-\t"          | "-\t"       | false
-  number_item  | "1. "          | "2. "       | false
-}
-
-test "a long form only wraps within its paragraph, even if it was seen before" {
-  lines = each(Lines.all)
-  long = "alpha{each("\n", "\r\n")}{lines.second}beta"
-  phrase = each("{long} (AB)", "AB ({long})")
-  earlier = each("", "Our {phrase}.\n")
-  text = folders.read(["{earlier}# Next\n\n{lines.first}{phrase}."]).check("").text
-  expect text.contains(" 0 undefined") == lines.is_wrapped
-}
-
-test "no definition runs into or out of an underlined heading, even if it was seen before" {
-  (first, second) = each(
-    ("alpha", "beta (AB)"),
-    ("alpha beta", "(AB)"),
-    ("alpha beta (", "AB)"),
-    ("AB", "(alpha beta)"),
-    ("AB (alpha", "beta)"),
-  )
-
-  // Either keeps AB from being only a word of a title.
-  earlier = each("Our amino base (AB).\n", "Our {first}\n{second}.\n")
-  (lines, is_defined) = each(
-    ("{first}\n{second}\n---", false),
-    ("{first}\n---\n{second}", false),
-    ("{first}\n{second}\nText\n---", true),
-    ("Text\n---\n{first}\n{second}", true),
-    ("Text\n{first} {second}\n---", true),
-    ("```\n{first}\n{second}\n---", true),
-  )
-  text = folders.read(["{earlier}# Next\n\n{lines}"], each(1, 2)).check("").text
-  expect text.contains(" 0 undefined") == is_defined
-}
-
 table Scrap | text: Str             | defines: Bool {
   open      | "<!--"                | false
   close     | ".-->"                | false

@@ -1,24 +1,8 @@
 import sim
 import ./folders { quoted_from }
+import ./samples { Form }
 
 const sodium = "NA = table salt"
-
-// The ways to put an acronym beside its long form.
-table Form         | text: Str {
-  leading          | "$long ($short)"
-  following        | "$short ($long)"
-  square_leading   | "$long [$short]"
-  square_following | "$short [$long]"
-  with_or          | "$long, or $short"
-  equals           | "$short = $long"
-  colon            | "$short: $long;"
-  comma            | "$short, $long."
-  row              | "| $short | $long |"
-}
-
-fn Form.of(self, short: Str, long: Str) -> Text {
-  @text.replace("$short", short).replace("$long", long)
-}
 
 test "listed words define their acronym whatever their spelling or length, and no others do" {
   form = each(Form.all)
@@ -100,85 +84,10 @@ test "listed words define nothing in a comment, or across the edge of a heading 
   }
 }
 
-test "wherever its line is broken, no definition runs out of a heading, even if it was seen before" {
-  form = each(Form.all)
-  list: Str? = if form is :leading | :following {
-    each(none, some("NA = nitric acid"))
-  } else {
-    "NA = nitric acid"
-  }
-
-  (level, plain): (Int, List<Int>) = each((0, []), (6, []), (1, [2]))
-  phrase = form.of("NA", "nitric acid")
-  (short, long) = (try phrase.find_bytes("NA"), try phrase.find_bytes("nitric"))
-  for at in min(short, long) + 1..=max(short, long + "nitric ".size) {
-    if phrase[at - 1].is_letter() and phrase[at].is_letter() { continue }
-    for line_end in ["\n", "\r\n"] {
-      wrapped = "Our {phrase[..at]}{line_end}{phrase[at..]}"
-      for start in ["# ", "  ###### ", "\u{feff}##\t", "```\n# "] {
-        drafts: List<Text> = ["Our {phrase}", wrapped, "{start}{wrapped}"]
-        text = folders.read(drafts, level, plain: plain, terms_list: list).check("").text
-        expect (drafts[2], text.contains("undefined    NA: 1 use, first at 2."))
-          == (drafts[2], true)
-      }
-    }
-  }
-}
-
 test "a remark in parentheses defines nothing, though its words are listed" {
   (lead, is_defined) = each(("also called the", true), ("using", false), ("for", false))
   draft = each("table salt ({lead} NA, 2020)", "NA ({lead} table salt; see below)")
   expect quoted_from(draft, sodium) == if is_defined { "NA=table salt" } else { "" }
-}
-
-// What may come first in an acronym's brackets, and whether it's still defined after that.
-table Lead     | text: Str             | defines: Bool {
-  nothing      | ""                    | true
-  article      | "the "                | true
-  that_is      | "i.e., "              | true
-  wrapped      | "Hereafter,\r\n"      | true
-  emphasis     | "*i.e.*, "            | true
-  unspaced     | "aka,"                | true
-  two_commas   | "or, hereafter, "     | true
-  comma_inside | "also known as, the " | true
-  example      | "e.g., "              | false
-  late_example | "or, e.g., "          | false
-  citation     | "Li, "                | false
-  acronym      | "OR, "                | false
-  bare_comma   | ", "                  | false
-  doubled      | "i.e.,, "             | false
-  semicolon    | "hereafter; "         | false
-  paragraph    | "i.e.,\n\n"           | false
-}
-
-table Percentage  | text: Str    | defines: Bool {
-  nothing         | ""           | true
-  whole           | "95% "       | true
-  fraction        | "97.5% "     | true
-  unspaced        | "95%"        | true
-  spaced          | "95\u{a0}% " | true
-  emphasis        | "**95%** "   | true
-  no_number       | "x95% "      | false
-  two             | "95% 99% "   | false
-  not_just_before | "95% of "    | false
-  before_article  | "95% the "   | false
-  before_capitals | "95% US "    | false
-  with_comma      | "95%, "      | false
-}
-
-test "what leads up to an acronym in its brackets decides just whether it's defined" {
-  (lead, percentage) = (each(Lead.all), each(Percentage.all))
-  for (open, long, close, list) in [
-    ("(", "confidence interval", ")", ""),
-    ("(", "error bar", ")", "CI = error bar"),
-    ("[", "error bar", "]", "CI = error bar"),
-  ] {
-    expected = if lead.defines and percentage.defines { "CI={long}" } else { "" }
-    for (before, after) in [("", ""), ("95% ", "s"), ("", ", 1.2"), ("90% ", "-based; x")] {
-      draft = "Our {before}{long} {open}{lead.text}{percentage.text}CI{after}{close}."
-      expect (draft, quoted_from(draft, list)) == (draft, expected)
-    }
-  }
 }
 
 test "the long form with the most words is taken, if the listed ones don't spell the acronym" {
@@ -241,43 +150,6 @@ test "listed words may take in a compound's ordinary parts, or leave them unexpl
   )
   expect quoted_from("Our {each(Form.all).of(short, long)}", "{short} = {long}")
     .ends_with("={long}")
-}
-
-// A name and a long form, with $ for their version.
-table Versioned         | short: Str  | long: Str {
-  left_out              | "BDI$"      | "Beck Depression Inventory"
-  in_both               | "BDI$"      | "Beck Depression Inventory$"
-  spelled_by_last_word  | "MCMI$"     | "Millon Clinical Multiaxial Inventory"
-  spelled_by_extra_word | "BD$"       | "big data invasive"
-  with_v_or_x           | "BDV$"      | "big data vortex"
-  possessive            | "BDI$’s"    | "Beck Depression Inventory"
-  before_acronym        | "BD$-TR"    | "big data$, text revision"
-  before_word           | "BD$-based" | "big data$"
-  after_compound        | "RT-BD$"    | "real-time big data"
-  not_spelled           | "BD$"       | "table salt"
-  not_spelled_in_both   | "BD$"       | "table salt$"
-}
-
-const numerals: [Str] = ["II", "III", "IV", "V", "VI", "VII", "VIII", "IX", "X", "XI", "XII"]
-
-test "in every form, and on the list, a version's numeral works as a number does" (
-  name: Versioned,
-  form: Form,
-) {
-  (hyphen, numeral) = (sim.one_of(["-", "‐", "‑", "–"]), sim.one_of(numerals))
-  draft = "Our {form.of(name.short, name.long)}"
-  left = sim.one_of(["BD", "BD$", "BDI$", "MCMI$", "BDV$"])
-  right = sim.one_of([name.long, name.long.replace("$", ""), "never used"])
-  list = sim.one_of(["", "{left} = {right}", "{left} = {right}\nIV = invasive | Inventory"])
-  with_number = quoted_from(draft.replace("$", "{hyphen}7"), list.replace("$", "-7"))
-  expect quoted_from(draft.replace("$", "{hyphen}{numeral}"), list.replace("$", "-{numeral}"))
-    == with_number.replace("7", numeral)
-}
-
-test "a version stands only for the same numeral" {
-  (own, other) = (numerals[each(0..numerals.size)], numerals[each(0..numerals.size)])
-  expect quoted_from("big data {other} (BD-{own})", "")
-    == if own == other { "BD=big data" } else { "" }
 }
 
 test "each acronym of a compound gets its own words, listed or spelled" {

@@ -188,3 +188,20 @@ pub fn any_draft_with_terms(phrases: Int) -> Text {
 
   draft
 }
+
+// The ways to put an acronym beside its long form.
+pub table Form     | text: Str {
+  leading          | "$long ($short)"
+  following        | "$short ($long)"
+  square_leading   | "$long [$short]"
+  square_following | "$short [$long]"
+  with_or          | "$long, or $short"
+  equals           | "$short = $long"
+  colon            | "$short: $long;"
+  comma            | "$short, $long."
+  row              | "| $short | $long |"
+}
+
+pub fn Form.of(self, short: Str, long: Str) -> Text {
+  @text.replace("$short", short).replace("$long", long)
+}
