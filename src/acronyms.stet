@@ -1,4 +1,8 @@
 // Decides which words are acronyms, and finds their uses.
+//
+// There are two things to ask of a word. `name_of` says which acronym it uses, which is what's
+// counted, and what a long form may contain. `role_of` says what can be defined there, and is for
+// the acronym's side of a definition or of a line in the list of terms. They differ for a version.
 import ./index { Index, Span }
 import ./phrases
 
@@ -41,29 +45,42 @@ pub inline fn is_plural(index: Index, word: Span) -> Bool {
   (index.text[word.end - 1] == 's') & ((before -% 'A' < 26) | (before -% '0' < 10))
 }
 
-// As in "Phase II" and "Aim III".
-pub fn is_roman_numeral(name: Str) -> Bool {
-  name is "II" | "III" | "IV" | "VI" | "VII" | "VIII" | "IX" | "XI" | "XII"
+// As in "Phase II" and "Aim III". V and X have just one capital, so they only matter as versions.
+const numerals: [Str] = ["II", "III", "IV", "V", "VI", "VII", "VIII", "IX", "X", "XI", "XII"]
+
+pub fn is_roman_numeral(name: Str) -> Bool { numerals.has(name) }
+
+// Returns the numeral that a word is, in the singular or the plural. A long form may have it in
+// lower case, where `is_plural` would see no plural.
+pub fn numeral_of(word: Str) -> Str? {
+  bare = word.trim_suffix("s")
+  numerals.first_where(numeral => bare.equals_no_case_ascii(numeral))
 }
 
-// Whether a word is a numeral that a hyphen joins to the end of an acronym, as in BDI-II. It counts
-// as a use, but a definition or the list of terms takes it for a number. A range such as II-IV has
-// no acronym.
-pub inline fn is_version(index: Index, word: Span) -> Bool {
-  if index.text[word.start] is not ('I' | 'V' | 'X') { return false }  // This is only for speed.
+// What a part of a compound is to a definition. A version is a numeral that a hyphen joins to the
+// end of an acronym, as in BDI-II. It works as a number does, so it's never defined.
+pub type Role = acronym(name: Str) | version(numeral: Str) | ordinary
 
-  numeral = index.text_of(word).trim_suffix("s")
-  (is_roman_numeral(numeral) or numeral is "V" | "X")
-    and index.text.get(word.start - 1) != '/'
-    and phrases.last_word(index, 0, word.start, :in_compound) is some(before)
-    and name_of(index, before) is some(name)
-    and not is_roman_numeral(name)
+pub inline fn role_of(index: Index, part: Span) -> Role {
+  // The first letter is only tested for speed.
+  if index.text[part.start] is 'I' | 'V' | 'X' and version_of(index, part) is some(numeral) {
+    return :version(numeral)
+  }
+
+  if name_of(index, part) is some(name) { :acronym(name) } else { :ordinary }
 }
 
-// Returns the acronym that a part of a compound stands for, or none if it's an ordinary part, as a
-// version is.
-pub inline fn name_of_part(index: Index, part: Span) -> Str? {
-  if is_version(index, part) { none } else { name_of(index, part) }
+// A range such as II-IV has no acronym, and so no version.
+fn version_of(index: Index, part: Span) -> Str? {
+  numeral = try numeral_of(index.text_of(part))
+  before = try phrases.last_word(index, 0, part.start, :in_compound)
+  is_in_capitals = index.bytes_of(part).starts_with(numeral)
+  has_hyphen = index.text[part.start - 1] != '/'
+  if is_in_capitals and has_hyphen and not is_roman_numeral(try name_of(index, before)) {
+    numeral
+  } else {
+    none
+  }
 }
 
 // Calls `visit` with the name and position of each acronym in a span, in order. The span has to

@@ -1,5 +1,5 @@
 // Pairs acronyms with their definitions, which are written as "long form (LF)" or "LF (long form)".
-import ./acronyms
+import ./acronyms { Role }
 import ./index { Index, Span }
 import ./letters { Matcher }
 import ./phrases
@@ -90,7 +90,7 @@ fn is_lead_in(index: Index, clause: Span, to: Size) -> Bool {
 pub data Pairing { found: List<Definition>, short_start: Size, long_start: Size }
 
 // The words that stand for one part of a compound, and what they define.
-pub data PartWords { quote: Span, definition: Definition? }
+pub data PartWords { quote: Span, definition: Definition? = none }
 
 // Takes the part before those that it has.
 pub inline fn Pairing.add(edit self, part: Span, words: PartWords) {
@@ -111,10 +111,11 @@ fn pair(index: Index, short: Span, long: Span) -> Pairing? {
   var last = try phrases.last_word(index, long.start, long.end, :beside_parenthesis)
   var part = tail, pairing = Pairing { found: [], short_start: short.end, long_start: long.end }
   loop {
-    if words_for_part(index, part, long.start, last) is some(words) {
+    role = acronyms.role_of(index, part)
+    if words_for_part(index, part, role, long.start, last) is some(words) {
       pairing.add(part, words)
       last = last_main_word(index, long.start, words.quote.start) else break
-    } else if acronyms.name_of_part(index, part) is not none or part != tail {
+    } else if role is :acronym(_) or part != tail {
       break  // Only an ordinary last word, as in "(NSF-funded)", may go unexplained.
     }
 
@@ -126,27 +127,31 @@ fn pair(index: Index, short: Span, long: Span) -> Pairing? {
 }
 
 // Returns the words that end with `last` and spell a part of a compound.
-pub inline fn words_for_part(index: Index, part: Span, from: Size, last: Span) -> PartWords? {
-  from index
+pub inline fn words_for_part(
+  index: Index,
+  part: Span,
+  role: Role,
+  from: Size,
+  last: Span,
+) -> PartWords? {
+  from role
 
-  // A version stands only for the same numeral, as in "Beck Depression Inventory-II (BDI-II)".
-  if acronyms.is_version(index, part) {
-    (own, other) = (index.text_of(part).trim_suffix("s"), index.text_of(last).trim_suffix("s"))
-    if not own.equals_no_case_ascii(other) { return none }
-    return PartWords { quote: last, definition: none }
-  }
+  match role {
+    // A version stands only for the same numeral, as in "Beck Depression Inventory-II (BDI-II)".
+    :version(numeral) => if acronyms.numeral_of(index.text_of(last)) == numeral {
+      PartWords { quote: last }
+    } else {
+      none
+    }
+    :ordinary => PartWords { quote: (try words_for(index, index.text_of(part), from, last)).0 }
+    :acronym(name) => {
+      // The long form may keep a part as it is, as in "real-time PCR (RT-PCR)".
+      if acronyms.name_of(index, last) == name { return PartWords { quote: last } }
 
-  // The long form may keep a part as it is, as in "real-time PCR (RT-PCR)".
-  name = acronyms.name_of(index, part)
-  if name is not none and acronyms.name_of(index, last) == name {
-    return PartWords { quote: last, definition: none }
-  }
-
-  (quote, is_settled) = try words_for(index, name else index.text_of(part), from, last)
-  if name is some(acronym) and not is_lookalike(index, acronym, part, quote) {
-    PartWords { quote, definition: Definition { name: acronym, at: part.start, quote, is_settled } }
-  } else {
-    PartWords { quote, definition: none }
+      (quote, is_settled) = try words_for(index, name, from, last)
+      if is_lookalike(index, name, part, quote) { return PartWords { quote } }
+      PartWords { quote, definition: Definition { name, at: part.start, quote, is_settled } }
+    }
   }
 }
 
@@ -165,13 +170,13 @@ fn is_lone_acronym(index: Index, phrase: Span) -> Bool {
   first = index.first_word(phrase.start, phrase.end) else return false
   if acronyms.name_of(index, first) is none { return false }
   second = index.first_word(first.end, phrase.end) else return true
-  second.end == phrase.end and acronyms.is_version(index, second)
+  second.end == phrase.end and acronyms.role_of(index, second) is :version(_)
 }
 
 // Whether the compound that ends with this word has an acronym in it.
 pub fn has_acronym(index: Index, from: Size, last: Span) -> Bool {
   var part = last
-  while acronyms.name_of(index, part) is none {
+  while acronyms.role_of(index, part) is not :acronym(_) {
     part = phrases.last_word(index, from, part.start, :in_compound) else return false
   }
 

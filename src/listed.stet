@@ -100,7 +100,7 @@ fn Search.is_off_list(self, name: Str, quote: Span) -> Bool {
 }
 
 fn Search.use_of(self, word: Span) -> Use? {
-  name = try acronyms.name_of_part(@index, word)
+  :acronym(name) = acronyms.role_of(@index, word) else return none
   Use { name, word, term: try @agreed.get(name) }
 }
 
@@ -145,21 +145,21 @@ fn Search.pair(self, bracket: Bracket, short: Span, long: Span) -> Pairing? {
   var last = phrases.last_word(@index, long.start, long.end, :beside_parenthesis)
   var part = tail, end = long.end, has_listed = false, may_spell = true
   loop {
-    name = acronyms.name_of_part(@index, part)
+    role = acronyms.role_of(@index, part)
     var words: PartWords? = none
     if @use_of(part) is some(use) and @words_before(use, long, last, end) is some(quote) {
       words = PartWords { quote, definition: use.defined_by(quote) }
       (has_listed, may_spell) = (true, true)
     } else if may_spell and last is some(word) {
-      words = definitions.words_for_part(@index, part, long.start, word)
+      words = definitions.words_for_part(@index, part, role, long.start, word)
       if bracket is :square and edit words is some(spelled) { spelled.definition = none }
     }
 
     if words is some(taken) {
       pairing.add(part, taken)
       last = definitions.last_main_word(@index, long.start, taken.quote.start)
-      if name is not none { end = taken.quote.start }
-    } else if name is not none {
+      if role is :acronym(_) { end = taken.quote.start }
+    } else if role is :acronym(_) {
       break
     } else if part != tail {
       may_spell = false  // Spelling would give up here, so only listed words can go on.
@@ -181,7 +181,7 @@ fn Use.defined_by(self, quote: Span) -> Definition {
 fn Search.words_before_or(self, use: Use, from: Size) -> Span? {
   var first = use.word  // It may have ordinary parts before it, as "5-FU" does.
   while phrases.last_word(@index, from, first.start, :in_compound) is some(part)
-      and acronyms.name_of(@index, part) is none {
+      and acronyms.role_of(@index, part) is not :acronym(_) {
     first = part
   }
 
@@ -207,7 +207,7 @@ fn Search.words_in_legend(self, use: Use, to: Size) -> Span? {
   var last = use.word  // It may have ordinary parts after it, as "SF-36" does.
   while @index.first_word(last.end, to) is some(part)
       and phrases.is_followed_by(@index, last, part.start, :in_compound, [])
-      and acronyms.name_of_part(@index, part) is none {
+      and acronyms.role_of(@index, part) is not :acronym(_) {
     last = part
   }
 

@@ -53,8 +53,8 @@ pub fn Terms.parse(list: Str) -> Terms {
 fn Terms.add_line(edit self, index: Index, line: Size) {
   var at = index.text.find('=') else fail Mistake.wrong_form
   left = uses_in(index, Span { start: 0, end: at })
-  [(name, _)] =
-    left.filter(((_, word)) => not acronyms.is_version(index, word)) else fail Mistake.wrong_form
+  [(name, _)] = left.filter(((_, word)) => acronyms.role_of(index, word) is :acronym(_))
+    else fail Mistake.wrong_form
   edit term = @by_name.get_or_insert(name, Term {})
   for part in index.text[at + 1..].split('|') {
     span = Span { start: at + 1, end: at + 1 + part.size }

@@ -39,3 +39,16 @@ test "a version stands only for the same numeral" {
   expect quoted_from("big data {other} (BD-{own})", "")
     == if own == other { "BD=big data" } else { "" }
 }
+
+test "a version is in capitals, but its long form may have it in any case, and either may be plural" {
+  (own, other) = (each("II", "IIs"), each("II", "IIs", "ii", "iis", "Ii"))
+  expect quoted_from("big data {other} (BD-{own})", "") == "BD=big data"
+  expect quoted_from("big data IIS (BD-{own})", "") == ""
+  expect quoted_from("big data invasive (BD-{each("Iv", "iv")})", "") == "BD=big data"
+}
+
+test "after a long form and \"or\", or in a legend, only the acronym that's nearest is defined" {
+  (version, list) = (each("II", "V"), "BD = table salt\nTR = table salt")
+  expect quoted_from("table salt, or BD-{version}-TR", list) == "BD=table salt"
+  expect quoted_from("BD-{version}-TR = table salt", list) == "TR=table salt"
+}
