@@ -7,9 +7,12 @@ import ./phrases
 // A definition has at most this many words for each byte of its acronym.
 const nearby_words_per_byte = 3
 
+// How a long form was found: by its letters, or by its wording on the list of terms.
+pub type Source = spelling | list
+
 // `at` is where the acronym is, and `quote` is where its long form is. It's settled if no text
 // before the quote could have made that any different.
-pub data Definition { name: Str, at: Size, quote: Span, is_settled: Bool }
+pub data Definition { name: Str, at: Size, quote: Span, source: Source, is_settled: Bool = false }
 
 // Returns the span of both halves, and all that's between them.
 pub inline fn Definition.extent(self) -> Span {
@@ -49,13 +52,13 @@ pub fn around_parenthesis(index: Index, before: Span, inside: Span) -> List<Defi
   from index
 
   if short_form_clause(index, inside, :round) is some(short)
-      and pair(index, short, before) is some(pairing)
+      and pair_by_spelling(index, short, before) is some(pairing)
       and introduces_short_form(index, short, before, pairing) {
     return pairing.found
   }
 
   long = first_clause(index, inside, Bracket.round.long_form_ends) else return []
-  pairing = pair(index, before, long) else return []
+  pairing = pair_by_spelling(index, before, long) else return []
   if only_introduces(index, long.start, pairing.long_start) { pairing.found } else { [] }
 }
 
@@ -90,33 +93,62 @@ fn is_lead_in(index: Index, clause: Span, to: Size) -> Bool {
 pub data Pairing { found: List<Definition>, short_start: Size, long_start: Size }
 
 // The words that stand for one part of a compound, and what they define.
-pub data PartWords { quote: Span, definition: Definition? = none }
+data PartWords { quote: Span, definition: Definition? = none }
 
-// Takes the part before those that it has.
-pub inline fn Pairing.add(edit self, part: Span, words: PartWords) {
-  from words
+// What's left of a long form for the next part of a compound. Spelled words have to end with
+// `last`. Listed ones may go on as far as `end`, over the words that ordinary parts have taken.
+pub data Rest { long: Span, last: Span?, end: Size, may_spell: Bool = true }
 
-  if words.definition is some(definition) { @found.push(definition) }
-  (@short_start, @long_start) = (part.start, words.quote.start)
+pub inline fn Rest.new(index: Index, long: Span) -> Rest {
+  last = phrases.last_word(index, long.start, long.end, :beside_parenthesis)
+  Rest { long, last, end: long.end }
+}
+
+inline fn Rest.before(self, index: Index, taken: Span, role: Role) -> Rest {
+  last = last_main_word(index, @long.start, taken.start)
+  Rest { long: @long, last, end: if role is :acronym(_) { taken.start } else { @end } }
+}
+
+fn pair_by_spelling(index: Index, short: Span, long: Span) -> Pairing? {
+  from index
+
+  pair(index, short, long, (_, _) => none)
 }
 
 // Pairs the acronym at the end of `short` with the words at the end of `long`. In a compound such
-// as RT-PCR, each acronym gets its own words.
-fn pair(index: Index, short: Span, long: Span) -> Pairing? {
+// as RT-PCR, each acronym gets its own words, from the last to the first. Those are what
+// `listed_words` finds for its name, or else words that spell it.
+pub inline fn pair(
+  index: Index,
+  short: Span,
+  long: Span,
+  listed_words: fn(Str, Rest) -> Span?,
+) -> Pairing? {
   from index
 
   tail = try phrases.last_word(index, short.start, short.end, :beside_parenthesis)
   if not has_acronym(index, short.start, tail) { return none }
 
-  var last = try phrases.last_word(index, long.start, long.end, :beside_parenthesis)
-  var part = tail, pairing = Pairing { found: [], short_start: short.end, long_start: long.end }
+  var pairing = Pairing { found: [], short_start: short.end, long_start: long.end }
+  var part = tail, rest = Rest(index, long)
   loop {
     role = acronyms.role_of(index, part)
-    if words_for_part(index, part, role, long.start, last) is some(words) {
-      pairing.add(part, words)
-      last = last_main_word(index, long.start, words.quote.start) else break
-    } else if role is :acronym(_) or part != tail {
-      break  // Only an ordinary last word, as in "(NSF-funded)", may go unexplained.
+    words: PartWords? = if role is :acronym(name) and listed_words(name, rest) is some(quote) {
+      PartWords { quote, definition: Definition { name, at: part.start, quote, source: :list } }
+    } else {
+      spelled_words(index, part, role, rest)
+    }
+
+    if words is some(PartWords { quote, definition }) {
+      if definition is some(found) { pairing.found.push(found) }
+      (pairing.short_start, pairing.long_start) = (part.start, quote.start)
+      rest = rest.before(index, quote, role)
+    } else if role is :acronym(_) {
+      break
+    } else if part != tail {
+      // Spelling only leaves an ordinary last part unexplained, as in "(NSF-funded)". Listed words
+      // may leave any number, as in "(EQ-5D-5L)".
+      rest.may_spell = false
     }
 
     part = phrases.last_word(index, short.start, part.start, :in_compound) else break
@@ -126,22 +158,17 @@ fn pair(index: Index, short: Span, long: Span) -> Pairing? {
   if pairing.found.is_empty() { none } else { pairing }
 }
 
-// Returns the words that end with `last` and spell a part of a compound.
-pub inline fn words_for_part(
-  index: Index,
-  part: Span,
-  role: Role,
-  from: Size,
-  last: Span,
-) -> PartWords? {
+// Returns the words that spell a part of a compound.
+inline fn spelled_words(index: Index, part: Span, role: Role, rest: Rest) -> PartWords? {
   from role
 
+  if not rest.may_spell { return none }
+  (from, last) = (rest.long.start, try rest.last)
   match role {
     // A version stands only for the same numeral, as in "Beck Depression Inventory-II (BDI-II)".
-    :version(numeral) => if acronyms.numeral_of(index.text_of(last)) == numeral {
+    :version(numeral) => {
+      if acronyms.numeral_of(index.text_of(last)) != numeral { return none }
       PartWords { quote: last }
-    } else {
-      none
     }
     :ordinary => PartWords { quote: (try words_for(index, index.text_of(part), from, last)).0 }
     :acronym(name) => {
@@ -150,7 +177,8 @@ pub inline fn words_for_part(
 
       (quote, is_settled) = try words_for(index, name, from, last)
       if is_lookalike(index, name, part, quote) { return PartWords { quote } }
-      PartWords { quote, definition: Definition { name, at: part.start, quote, is_settled } }
+      definition = Definition { name, at: part.start, quote, source: :spelling, is_settled }
+      PartWords { quote, definition }
     }
   }
 }
@@ -174,7 +202,7 @@ fn is_lone_acronym(index: Index, phrase: Span) -> Bool {
 }
 
 // Whether the compound that ends with this word has an acronym in it.
-pub fn has_acronym(index: Index, from: Size, last: Span) -> Bool {
+fn has_acronym(index: Index, from: Size, last: Span) -> Bool {
   var part = last
   while acronyms.role_of(index, part) is not :acronym(_) {
     part = phrases.last_word(index, from, part.start, :in_compound) else return false
@@ -219,7 +247,7 @@ pub fn spells(index: Index, name: Str, phrase: Span) -> Bool {
 }
 
 // Returns the last word of the phrase before `to` that isn't a small one.
-pub fn last_main_word(index: Index, from: Size, to: Size) -> Span? {
+fn last_main_word(index: Index, from: Size, to: Size) -> Span? {
   var word = try phrases.last_word(index, from, to, :in_phrase)
   while letters.is_small_word(index.text_of(word)) {
     word = try phrases.last_word(index, from, word.start, :in_phrase)

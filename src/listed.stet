@@ -1,7 +1,7 @@
 // Finds the definitions of a section that uses acronyms from the list of terms. Words that agree
 // with the list needn't spell their acronym.
 import ./acronyms
-import ./definitions { Bracket, Definition, Pairing, PartWords }
+import ./definitions { Bracket, Definition, Pairing, Rest }
 import ./index { Index, Span }
 import ./layout { Layout }
 import ./meanings
@@ -132,49 +132,23 @@ fn Search.around(self, bracket: Bracket, before: Span, inside: Span) -> List<Def
   found
 }
 
-// Pairs the compound at the end of `short` with the words at the end of `long`, if any of its
-// acronyms gets listed words. Its other parts are spelled, and ordinary ones may go unexplained.
-// In square brackets, spelled words only hold their part's place.
+// Pairs a compound with its words, if any of its acronyms gets listed ones.
 fn Search.pair(self, bracket: Bracket, short: Span, long: Span) -> Pairing? {
   from self
 
-  tail = try phrases.last_word(@index, short.start, short.end, :beside_parenthesis)
-  if not definitions.has_acronym(@index, short.start, tail) { return none }
+  var pairing = try definitions.pair(@index, short, long, (name, rest) => {
+    @words_before(name, try @agreed.get(name), rest)
+  })
 
-  var pairing = Pairing { found: [], short_start: short.end, long_start: long.end }
-  var last = phrases.last_word(@index, long.start, long.end, :beside_parenthesis)
-  var part = tail, end = long.end, has_listed = false, may_spell = true
-  loop {
-    role = acronyms.role_of(@index, part)
-    var words: PartWords? = none
-    if @use_of(part) is some(use) and @words_before(use, long, last, end) is some(quote) {
-      words = PartWords { quote, definition: use.defined_by(quote) }
-      (has_listed, may_spell) = (true, true)
-    } else if may_spell and last is some(word) {
-      words = definitions.words_for_part(@index, part, role, long.start, word)
-      if bracket is :square and edit words is some(spelled) { spelled.definition = none }
-    }
-
-    if words is some(taken) {
-      pairing.add(part, taken)
-      last = definitions.last_main_word(@index, long.start, taken.quote.start)
-      if role is :acronym(_) { end = taken.quote.start }
-    } else if role is :acronym(_) {
-      break
-    } else if part != tail {
-      may_spell = false  // Spelling would give up here, so only listed words can go on.
-    }
-
-    part = phrases.last_word(@index, short.start, part.start, :in_compound) else break
-  }
-
-  if has_listed { pairing } else { none }
+  // Spelled words define nothing in square brackets, and only hold their part's place.
+  if bracket is :square { pairing.found.retain(found => found.source is :list) }
+  if pairing.found.any(found => found.source is :list) { pairing } else { none }
 }
 
 fn Use.defined_by(self, quote: Span) -> Definition {
   from self
 
-  Definition { name: @name, at: @word.start, quote, is_settled: false }
+  Definition { name: @name, at: @word.start, quote, source: :list }
 }
 
 // Returns the long form of "long form, or LF".
@@ -195,8 +169,7 @@ fn Search.words_before_or(self, use: Use, from: Size) -> Span? {
     return none
   }
 
-  last = phrases.last_word(@index, from, comma, :beside_parenthesis)
-  @words_before(use, Span { start: from, end: comma }, last, comma)
+  @words_before(use.name, use.term, Rest(@index, Span { start: from, end: comma }))
 }
 
 const legend_joints = ascii_set("=:,|")
@@ -237,20 +210,21 @@ fn Search.words_in_legend(self, use: Use, to: Size) -> Span? {
   best
 }
 
-// Returns the best listed words in `long` that come before `end`. Spelled ones would end with
-// `last`. These may go on past it, as in "Boston Children's (BCH)" or "Short Form 36 (SF-36)".
-fn Search.words_before(self, use: Use, long: Span, last: Span?, end: Size) -> Span? {
+// Returns the best listed words at the end of what's left of a long form. They may go on past its
+// `last`, as in "Boston Children's (BCH)" or "Short Form 36 (SF-36)".
+fn Search.words_before(self, name: Str, term: Term, rest: Rest) -> Span? {
+  Rest { long, last, end, .. } = rest
   var quotes = List<Span>(), ending = last else @index.last_word(long.start, end)
   while ending is some(word) {
     next = @index.first_word(word.end, long.end)
     gap: Gap = if next is none { :beside_parenthesis } else { :in_phrase }
     var first = word
-    for size in 1..=use.term.most_words {
-      if acronyms.name_of(@index, first) == use.name { break }
+    for size in 1..=term.most_words {
+      if acronyms.name_of(@index, first) == name { break }
       quote = Span { start: first.start, end: word.end }
-      if use.term.sizes.has(size)
+      if term.sizes.has(size)
           and phrases.owner_of(@index, long.start, first) is none
-          and @is_listed(use.term, quote, next?.start else long.end, gap) {
+          and @is_listed(term, quote, next?.start else long.end, gap) {
         quotes.push(quote)
       }
 
