@@ -45,32 +45,67 @@ pub table Bracket | short_form_ends: AsciiSet | long_form_ends: AsciiSet {
   square          | ascii_set(",;]")          | ascii_set(";]")
 }
 
-// Returns the definitions at one opening parenthesis. `before` reaches back to the last
-// parenthesis, and `inside` on to the next. A remark whose last words happen to fit defines
-// nothing, as in "analysis (using AI)" or "AI (which is also important)".
+// Returns what spelling defines at one opening parenthesis. `before` reaches back to the last
+// parenthesis, and `inside` on to the next.
 pub fn around_parenthesis(index: Index, before: Span, inside: Span) -> List<Definition> {
   from index
 
-  if short_form_clause(index, inside, :round) is some(short)
-      and pair_by_spelling(index, short, before) is some(pairing)
-      and introduces_short_form(index, short, before, pairing) {
-    return pairing.found
+  found =
+    leading(index, :round, before, inside, (short, long) => pair_by_spelling(index, short, long))
+  if not found.is_empty() { return found }
+  following(index, :round, before, inside, (short, long) => pair_by_spelling(index, short, long))
+}
+
+// Returns the definitions of "long form (LF)". A remark whose last words happen to fit defines
+// nothing, as in "analysis (using AI)".
+pub inline fn leading(
+  index: Index,
+  bracket: Bracket,
+  before: Span,
+  inside: Span,
+  pair_up: fn(Span, Span) -> Pairing?,
+) -> List<Definition> {
+  from pair_up
+
+  short = short_form_clause(index, inside, bracket) else return []
+  var long = before
+  while pair_up(short, long) is some(pairing) {
+    if introduces_short_form(index, short, before, pairing) { return pairing.found }
+
+    // A shorter wording on the list may leave a word to qualify the acronym, as in "mean pulse
+    // (mean HR)".
+    [Definition { quote, source: :list, .. }] = pairing.found else break
+    long.start = quote.start + 1
   }
 
-  long = first_clause(index, inside, Bracket.round.long_form_ends) else return []
-  pairing = pair_by_spelling(index, before, long) else return []
+  []
+}
+
+// Returns the definitions of "LF (long form)". A remark defines nothing here either, as in "AI
+// (which is also important)".
+pub inline fn following(
+  index: Index,
+  bracket: Bracket,
+  before: Span,
+  inside: Span,
+  pair_up: fn(Span, Span) -> Pairing?,
+) -> List<Definition> {
+  from pair_up
+
+  long = first_clause(index, inside, bracket.long_form_ends) else return []
+  pairing = pair_up(before, long) else return []
   if only_introduces(index, long.start, pairing.long_start) { pairing.found } else { [] }
 }
 
 // Leaves out what follows a definition in its parentheses, as in "(NSF; see below)".
-pub inline fn first_clause(index: Index, inside: Span, ends: AsciiSet) -> Span? {
+inline fn first_clause(index: Index, inside: Span, ends: AsciiSet) -> Span? {
   size = try index.text[inside.start..inside.end + 1].find_in(ends)
   Span { start: inside.start, end: inside.start + size }
 }
 
 // Returns the clause that may end with the acronym. That's the first, after any that only introduce
 // it, as in "(i.e., ML)".
-pub fn short_form_clause(index: Index, inside: Span, bracket: Bracket) -> Span? {
+fn short_form_clause(index: Index, inside: Span, bracket: Bracket) -> Span? {
   var start = inside.start
   loop {
     clause = try first_clause(index, Span { ..inside, start }, bracket.short_form_ends)

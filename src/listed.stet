@@ -104,31 +104,26 @@ fn Search.use_of(self, word: Span) -> Use? {
   Use { name, word, term: try @agreed.get(name) }
 }
 
-// Returns the definitions that listed words give at one opening bracket.
+// Returns the definitions that listed words give at one opening bracket. They may be on both sides.
 fn Search.around(self, bracket: Bracket, before: Span, inside: Span) -> List<Definition> {
   from self
 
-  var found = List<Definition>()
-  if definitions.short_form_clause(@index, inside, bracket) is some(short) {
-    var long = before
-    while @pair(bracket, short, long) is some(pairing) {
-      if definitions.introduces_short_form(@index, short, before, pairing) {
-        found.extend(pairing.found)
-        break
-      }
-
-      // A shorter wording may leave a word to qualify the acronym, as in "mean pulse (mean HR)".
-      [only] = pairing.found else break
-      long.start = only.quote.start + 1
-    }
-  }
-
-  if definitions.first_clause(@index, inside, bracket.long_form_ends) is some(long)
-      and @pair(bracket, before, long) is some(pairing)
-      and definitions.only_introduces(@index, long.start, pairing.long_start) {
-    found.extend(pairing.found)
-  }
-
+  var found = definitions.leading(
+    @index,
+    bracket,
+    before,
+    inside,
+    (short, long) => @pair(bracket, short, long),
+  )
+  found.append(
+    definitions.following(
+      @index,
+      bracket,
+      before,
+      inside,
+      (short, long) => @pair(bracket, short, long),
+    )
+  )
   found
 }
 
