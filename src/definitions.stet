@@ -270,17 +270,6 @@ fn words_for(index: Index, name: Str, from: Size, last: Span) -> (Span, Bool)? {
   best
 }
 
-// Whether all the words of a phrase spell an acronym.
-pub fn spells(index: Index, name: Str, phrase: Span) -> Bool {
-  var matcher = Matcher(name), start = phrase.end, is_match = false
-  while phrases.last_word(index, phrase.start, start, :in_phrase) is some(word) {
-    is_match = matcher.prepend(index.text_of(word))
-    start = word.start
-  }
-
-  is_match and start == phrase.start
-}
-
 // Returns the last word of the phrase before `to` that isn't a small one.
 fn last_main_word(index: Index, from: Size, to: Size) -> Span? {
   var word = try phrases.last_word(index, from, to, :in_phrase)

@@ -1,6 +1,7 @@
 // Finds the definitions of a section that uses acronyms from the list of terms. Words that agree
 // with the list needn't spell their acronym.
 import ./acronyms
+import ./choice
 import ./definitions { Bracket, Definition, Pairing, Rest }
 import ./index { Index, Span }
 import ./layout { Layout }
@@ -47,13 +48,9 @@ pub fn definitions_in(
     }
   }
 
-  // Each use keeps its best long form.
   found.retain(definition => not parts.has_barrier(definition.extent()))
-  found.sort_by(definition => (definition.at, rank_of(index, definition.quote)))
-  found.chunks_by(definition => definition.at).map(forms => {
-    forms.first_where(form => not forms.any(other => search.gives_way(form, other)))
-      else panic("the form that starts last gives way to none")
-  })
+  found.sort_by(definition => definition.at)
+  found.chunks_by(definition => definition.at).map(forms => choice.best_of(index, agreed, forms))
 }
 
 const square_brackets = ascii_set("[]")
@@ -66,37 +63,6 @@ fn square_brackets_in(index: Index, section: Span) -> List<Size> {
   }
 
   found
-}
-
-// The long form with the most words comes first, and on a tie the earliest.
-fn rank_of(index: Index, quote: Span) -> (Int, Size) {
-  (-index.word_starts.count(quote.start, quote.end), quote.start)
-}
-
-// Whether an unlisted run before its acronym starts ahead of listed words that spell the acronym
-// themselves, as in "employ electroencephalography (EEG)". Those are `other`, or the end of it.
-fn Search.gives_way(self, run: Definition, other: Definition) -> Bool {
-  Definition { name, at, quote, .. } = run
-  if not (quote.start < other.quote.start < at and @is_off_list(name, quote)) { return false }
-
-  var from = other.quote.start
-  while @index.first_word(from, other.quote.end) is some(word) {
-    // Listed words may go on past spelled ones, as in "cholecystokinin-8 (CCK-8)".
-    endings =
-      [quote.end, other.quote.end].filter(end => end > word.start).map(end => Span { ..word, end })
-    if endings.any(words => definitions.spells(@index, name, words))
-        and endings.any(words => not @is_off_list(name, words)) {
-      return true
-    }
-
-    from = word.end
-  }
-
-  false
-}
-
-fn Search.is_off_list(self, name: Str, quote: Span) -> Bool {
-  @agreed.is_off_list(name, meanings.wording_of(@index, quote))
 }
 
 fn Search.use_of(self, word: Span) -> Use? {
@@ -229,7 +195,7 @@ fn Search.words_before(self, name: Str, term: Term, rest: Rest) -> Span? {
     ending = @index.first_word(word.end, end)
   }
 
-  quotes.min_by(quote => rank_of(@index, quote))
+  quotes.min_by(quote => choice.rank_of(@index, quote))
 }
 
 // Whether the words of `quote` are listed, and are one phrase with a gap of this kind from there to

@@ -120,6 +120,11 @@ test "no words before them lengthen listed words that spell their acronym" (term
     == (draft, "{term.short.cut('-').0}={term.long}")
 }
 
+test "listed words that spell their acronym still win if a longer wording takes them in" {
+  list = "CCK = cholecystokinin | of cholecystokinin-8"
+  expect quoted_from("cuts of cholecystokinin-8 (CCK-8)", list) == "CCK=of cholecystokinin-8"
+}
+
 // Spelling gives CCS the words of both, and so gives CCK the two before those.
 expect quoted_from(
   "cold cakes, cholecystokinin and coccidiosis (CCK/CCS)",
