@@ -1,10 +1,12 @@
 fn headings_in(text: Str, level: HeadingLevel = 1) -> Text {
-  of(Index(text), :markdown(level)).sections.map(section => section.heading else "(none)").join("|")
+  Layout(Index(text), :markdown(level)).sections
+    .map(section => section.heading else "(none)")
+    .join("|")
 }
 
 fn titles_in(text: Str, format: Format = :markdown(1)) -> Text {
   index = Index(text)
-  of(index, format).capital_titles.map(span => index.text_of(span)).join("|")
+  Layout(index, format).capital_titles.map(span => index.text_of(span)).join("|")
 }
 
 const outline = "Intro\n# Aims\r\n## First\ntext\n# Budget"
@@ -61,7 +63,7 @@ table Line | text: Str {
 test "every word is in exactly one section" (lines: List<Line>, level: HeadingLevel) {
   text = lines.map(line => line.text).join("\n")
   index = Index(text)
-  sections = of(index, :markdown(level)).sections
+  sections = Layout(index, :markdown(level)).sections
   expect sections.map(section => index.text_of(section.span)).join("").trim() == text.trim()
 }
 
@@ -153,7 +155,7 @@ test "just a line of text with an underline is a heading, and its section starts
     for rest in ["", "\nText"] {
       index = Index(start + "\n{below.text}{rest}".replace("\n", line_end))
       for level in 0..=3 {
-        sections = of(index, :markdown(level)).sections[1..]
+        sections = Layout(index, :markdown(level)).sections[1..]
         is_heading = above.heading is not none and below.level is some(own) and own <= level
         expect sections.map(section => (section.heading, section.span.start))
           == if is_heading { [(above.heading, (try start.find_last('\n')) + 1)] } else { [] }
@@ -187,6 +189,6 @@ table Markup | text: Str {
 
 test "plain text is one section, and no line of it hides a title" (parts: List<List<Markup>>) {
   text = parts.map(lines => lines.map(line => "{line.text}\n").join("") + "\nAIMS\n").join("")
-  expect of(Index(text), :plain_text).sections.size == 1
+  expect Layout(Index(text), :plain_text).sections.size == 1
   expect titles_in(text, :plain_text) == parts.map(_ => "AIMS").join("|")
 }

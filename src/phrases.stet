@@ -1,6 +1,6 @@
 // Walks backward over the words of a phrase, and stops at punctuation that would end it.
 import ./index { Index, Span }
-import ./layout
+import ./lines
 
 // What may stand between two words.
 pub type Gap =
@@ -43,7 +43,7 @@ pub fn is_followed_by(index: Index, word: Span, to: Size, kind: Gap, stops: [u8]
 // heading.
 pub fn is_spacing(index: Index, from: Size, to: Size) -> Bool {
   gap = index.text_of(Span { start: from, end: to })
-  is_gap(gap, :beside_parenthesis) and not (gap.has('\n') and layout.is_in_heading(index, from))
+  is_gap(gap, :beside_parenthesis) and not (gap.has('\n') and lines.is_in_heading(index, from))
 }
 
 inline fn is_gap_after(index: Index, word: Span, gap: Str, kind: Gap) -> Bool {
@@ -52,7 +52,7 @@ inline fn is_gap_after(index: Index, word: Span, gap: Str, kind: Gap) -> Bool {
   // As in U.S. Geological Survey.
   is_initial = index.bytes_of(word) is ['A'..='Z']
   is_gap(if is_initial { gap.trim_prefix(".") } else { gap }, kind)
-    and not (gap.has('\n') and layout.is_in_heading(index, word.end))
+    and not (gap.has('\n') and lines.is_in_heading(index, word.end))
 }
 
 // A phrase may wrap onto the next line, but not into another paragraph or the next item of a list.
@@ -62,7 +62,7 @@ fn is_gap(gap: Str, kind: Gap) -> Bool {
   if gap == " " { return true }
 
   (this_line, some(next_line)) = gap.cut('\n') else return is_all_filler(gap, kind)
-  is_bullet = layout.starts_with_bullet(next_line.trim_start())
+  is_bullet = lines.starts_with_bullet(next_line.trim_start())
   is_all_filler(this_line.trim_suffix("\r"), kind)
     and is_all_filler(next_line, :beside_parenthesis)
     and not is_bullet

@@ -74,7 +74,7 @@ pub simd fn Tally.add_draft(
   format: layout.Format,
 ) {
   spec first = old @batch.sections.size
-  spec sections = layout.of(index, format).sections
+  spec sections = Layout(index, format).sections
 
   // Every section is recorded, and as skipped just if it was named.
   claim @batch.sections.size == first + sections.size
@@ -98,7 +98,7 @@ pub simd fn Tally.add_draft(
     }
   }
 
-  parts = layout.of(index, format)
+  parts = Layout(index, format)
   for done, part in parts.sections {
     invariant @batch.sections.size == first + done
       and (old @batch.sections).is_prefix_of(@batch.sections)
