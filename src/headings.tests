@@ -1,5 +1,5 @@
 // No definition crosses the end of a heading, whether it's spelled, listed or remembered.
-import ./folders
+import ./folders { quoted_from }
 import ./samples { Form }
 
 test "wherever its line is broken, no definition runs out of a heading, even if it was seen before" {
@@ -75,4 +75,10 @@ test "no definition runs into or out of an underlined heading, even if it was se
   )
   text = folders.read(["{earlier}# Next\n\n{lines}"], each(1, 2)).check("").text
   expect text.contains(" 0 undefined") == is_defined
+}
+
+test "a search for spelled words stops at a # heading, but a run into an underlined one is lost" {
+  expect quoted_from("Treated\ntetrodotoxin (TTX)", "") == "TTX=Treated\ntetrodotoxin"
+  expect quoted_from("## Treated\ntetrodotoxin (TTX)", "") == "TTX=tetrodotoxin"
+  expect quoted_from("Treated\ntetrodotoxin (TTX)\n---", "") == ""
 }

@@ -25,7 +25,10 @@ pub data Layout {
   comments: List<Span>,
 }
 
-// Whether a span has anything in it that a definition can't.
+// Whether a span has anything in it that a definition can't. Every definition has to pass this,
+// whether it was spelled, listed or remembered, so this is what keeps them all from crossing a
+// heading's end. It only refuses, and never shortens a long form, which `phrases.leaves_heading`
+// does for # headings. That one sees neither underlines nor the gaps beside a parenthesis.
 pub inline fn Layout.has_barrier(self, span: Span) -> Bool {
   overlaps(span, @heading_breaks) or overlaps(span, @comments)
 }

@@ -61,8 +61,8 @@ inline fn end_of_line(index: Index, number: Size) -> Size {
   (index.line_starts.get(number + 1) else index.text.size + 1) - 1
 }
 
-// Whether a position is on a line that starts as a heading does, at any level.
-pub fn is_in_heading(index: Index, at: Size) -> Bool {
+// Whether a position is on a line that starts as a # heading does, at any level.
+pub fn is_in_hash_heading(index: Index, at: Size) -> Bool {
   start = index.line_starts[index.position_of(at).line - 1]
   line = index.text[start..at]
   not is_prose(line) and heading_of(line) is not none

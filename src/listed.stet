@@ -199,7 +199,8 @@ fn Search.words_before(self, name: Str, term: Term, rest: Rest) -> Span? {
 }
 
 // Whether the words of `quote` are listed, and are one phrase with a gap of this kind from there to
-// `to`, apart from the stops that the list has.
+// `to`, apart from the stops that the list has. A barrier is tested here too, so that a shorter
+// wording can be taken in place of one that crosses it.
 fn Search.is_listed(self, term: Term, quote: Span, to: Size, kind: Gap) -> Bool {
   not @parts.has_barrier(quote)
     and term.agreeing(meanings.wording_of(@index, quote)).any(listed => {

@@ -43,7 +43,7 @@ pub fn is_followed_by(index: Index, word: Span, to: Size, kind: Gap, stops: [u8]
 // heading.
 pub fn is_spacing(index: Index, from: Size, to: Size) -> Bool {
   gap = index.text_of(Span { start: from, end: to })
-  is_gap(gap, :beside_parenthesis) and not (gap.has('\n') and lines.is_in_heading(index, from))
+  is_gap(gap, :beside_parenthesis) and not leaves_heading(index, from, gap)
 }
 
 inline fn is_gap_after(index: Index, word: Span, gap: Str, kind: Gap) -> Bool {
@@ -52,7 +52,15 @@ inline fn is_gap_after(index: Index, word: Span, gap: Str, kind: Gap) -> Bool {
   // As in U.S. Geological Survey.
   is_initial = index.bytes_of(word) is ['A'..='Z']
   is_gap(if is_initial { gap.trim_prefix(".") } else { gap }, kind)
-    and not (gap.has('\n') and lines.is_in_heading(index, word.end))
+    and not leaves_heading(index, word.end, gap)
+}
+
+// The end of a # heading ends a phrase, as a full stop does, so a search stops there with the words
+// that it has. Below "## Treatment", that leaves "Tetrodotoxin (TTX)" its one word. It's the
+// barrier in layout.stet that rules out crossing a heading, but that alone would leave TTX
+// undefined.
+inline fn leaves_heading(index: Index, start: Size, gap: Str) -> Bool {
+  gap.has('\n') and lines.is_in_hash_heading(index, start)
 }
 
 // A phrase may wrap onto the next line, but not into another paragraph or the next item of a list.
