@@ -43,36 +43,37 @@ simd fn has_lone_cr(contents: [u8]) -> Bool {
 // Why a draft can't be checked. Lines that end in a CR alone would be read as one.
 pub type DraftError = unreadable(io.Error) | lone_cr(path: Text)
 
+// What the command line says about how to read the drafts. `lists` has those that may be among
+// them.
+pub data ReadOptions {
+  lists: [ListFile],
+  agreed: read Terms,
+  skips: read Skips,
+  level: HeadingLevel,
+}
+
+fn ReadOptions.list_paths(self) -> List<Path> { @lists.map(list => list.path) }
+
 // Finds the drafts, names the files that it skips, and returns what each core found. Fails if any
 // draft can't be read.
-pub fn read_all(
-  top: Path,
-  lists: [ListFile],
-  agreed: Terms,
-  skips: Skips,
-  level: HeadingLevel,
-) -> (Listing, List<Share>) {
+pub fn read_all(top: Path, options: ReadOptions) -> (Listing, List<Share>) {
   claim if succeeds { last read_listed returned _ }
 
   // It takes the exact listing to read a single draft, to look in a folder with a name such as
   // "old.md", and to say what's wrong.
-  read_by_name(top, lists, agreed, skips, level) catch _ {
-    found = listing.exact(top, lists.map(list => list.path))
+  read_by_name(top, options) catch _ {
+    found = listing.exact(top, options.list_paths())
     log_skipped(found)
-    shares = read_listed(found, [], agreed, skips, level)
+
+    // This listing has left the lists out already.
+    shares = read_listed(found, ReadOptions { ..options, lists: [] })
     (found, shares)
   }
 }
 
-fn read_by_name(
-  top: Path,
-  lists: [ListFile],
-  agreed: Terms,
-  skips: Skips,
-  level: HeadingLevel,
-) -> (Listing, List<Share>) {
-  found = listing.by_name(top, lists.map(list => list.path))
-  shares = read_listed(found, lists, agreed, skips, level)
+fn read_by_name(top: Path, options: ReadOptions) -> (Listing, List<Share>) {
+  found = listing.by_name(top, options.list_paths())
+  shares = read_listed(found, options)
   log_skipped(found)
   (found, shares)
 }
@@ -98,33 +99,19 @@ fn Dealer.stop(edit self) { @is_stopped = true }
 
 type Outcome = finished(Share) | failed(batch: Size, error: DraftError)
 
-// `lists` has those that may be among the drafts.
-fn read_listed(
-  found: Listing,
-  lists: [ListFile],
-  agreed: Terms,
-  skips: Skips,
-  level: HeadingLevel,
-) -> List<Share> {
+fn read_listed(found: Listing, options: ReadOptions) -> List<Share> {
   claim if succeeds { shares_of returned _ }
 
   bounds = batch_bounds(found)
   count = bounds.size - 1
   with Deals = Dealer { count } {
     cores_used = List.filled(min(count, cores.count()), 0)
-    shares_of(cores.map(cores_used, _ => read_share(found, bounds, lists, agreed, skips, level)))
+    shares_of(cores.map(cores_used, _ => read_share(found, bounds, options)))
   }
 }
 
 // Reads batches on one core, for as long as there are any.
-fn read_share(
-  found: Listing,
-  bounds: [Draft],
-  lists: [ListFile],
-  agreed: Terms,
-  skips: Skips,
-  level: HeadingLevel,
-) -> Outcome {
+fn read_share(found: Listing, bounds: [Draft], options: ReadOptions) -> Outcome {
   // A core that couldn't read a draft says so.
   claim if result is :finished(_) { read_draft never failed }
 
@@ -133,10 +120,10 @@ fn read_share(
     result is :failed(_, _) or Tally.end_batch(number: taken) called
   }
 
-  var tally = Tally(agreed, skips), index = Index("")
+  var tally = Tally(options.agreed, options.skips), index = Index("")
   while Deals.take_batch() is some(number) {
     found.each_draft(bounds[number], bounds[number + 1], (draft, name) => {
-      read_draft(edit tally, edit index, draft, name, found.path_of(name), lists, level)
+      read_draft(edit tally, edit index, draft, name, found.path_of(name), options)
     }) catch error {
       Deals.stop()
       return match error {
@@ -196,8 +183,7 @@ fn read_draft(
   draft: Draft,
   name: Str,
   path: Path,
-  lists: [ListFile],
-  level: HeadingLevel,
+  options: ReadOptions,
 ) {
   // A draft is never passed over, unless it's one of the lists.
   claim if succeeds {
@@ -216,7 +202,7 @@ fn read_draft(
   }
 
   var contents = io.read(path)
-  for list in lists {
+  for list in options.lists {
     if contents == list.text.bytes and io.is_same_file(path, list.path) { return }
   }
 
@@ -229,6 +215,6 @@ fn read_draft(
     draft,
     name,
     index,
-    if listing.is_markdown(name) { :markdown(level) } else { :plain_text },
+    if listing.is_markdown(name) { :markdown(options.level) } else { :plain_text },
   )
 }

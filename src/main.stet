@@ -1,7 +1,7 @@
 import cli
 import cores
 import io
-import ./drafts { DraftError }
+import ./drafts { DraftError, ReadOptions }
 import ./layout { HeadingLevel }
 import ./listing { Unexported }
 import ./report { Report, Totals }
@@ -75,7 +75,7 @@ fn check(
   terms_file = terms_list.map(path => drafts.ListFile.read(path))
   agreed = terms_file.map(file => terms_in(file)) else Terms()
   lists = [familiar_file, terms_file].filter_map(file => file)
-  (found, shares) = drafts.read_all(top, lists, agreed, skips, level)
+  (found, shares) = drafts.read_all(top, ReadOptions { lists, agreed, skips, level })
   if shares.all(share => share.batches.all(((_, batch)) => batch.section_count == 0)) {
     fail NoDrafts {}
   }
