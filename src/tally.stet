@@ -180,7 +180,8 @@ simd fn Tally.add_section(
     and section.usage_count == @counter.met.size
 
   @counter.count_section(candidates[index.candidates_before(part.span.start)..], part.span.end)
-  @add_usages(draft, index)
+  @add_first_places(draft, index)
+  @add_usages(index)
   in_section = within(part.span, index.parenthesis_list)
   @finder.search(edit @vocabulary, draft, index, candidates, parts, part.span, in_section)
   @add_definitions(index)
@@ -211,13 +212,9 @@ simd fn Tally.skip_section(
     and section.is_skipped
     and section.usage_count == 0
 
-  first = @batch.usages.size
   @counter.count_section(candidates[index.candidates_before(part.span.start)..], part.span.end)
-  @add_usages(draft, index)
-  for usage in @batch.usages.split_off(first) {
-    @vocabulary.acronyms[usage.acronym].count_skipped += usage.count
-  }
-
+  @add_first_places(draft, index)
+  for met in @counter.met { @vocabulary.acronyms[met.acronym].count_skipped += met.count }
   @end_section(draft, index, part, is_skipped: true, usage_count: 0)
 }
 
@@ -234,14 +231,10 @@ inline fn Tally.end_section(
   @batch.sections.push(Section { draft, line, heading, is_skipped, usage_count })
 }
 
-simd fn Tally.add_usages(edit self, draft: Draft, index: Index) {
-  spec first = old @batch.usages.size
-  claim @batch.usages.size == first + @counter.met.size
-    and @batch.usages[..first] == old @batch.usages
-  claim every k, met in @counter.met { is_record_of(@batch.usages[first + k], met, index, []) }
-
-  // An acronym's first place is set by the first section that uses it.
+// An acronym's first place is set by the first section that uses it, even if that's skipped.
+simd fn Tally.add_first_places(edit self, draft: Draft, index: Index) {
   claim (old @vocabulary.acronyms).is_prefix_of(@vocabulary.acronyms)
+  claim every met in @counter.met { met.acronym < @vocabulary.acronyms.size }
   claim every number in old @vocabulary.acronyms.size..@vocabulary.acronyms.size {
     any met in @counter.met {
       met.acronym == number
@@ -250,18 +243,26 @@ simd fn Tally.add_usages(edit self, draft: Draft, index: Index) {
     }
   }
 
-  for Met { acronym, at, count } in @counter.met {
-    @finder.phrases.prefetch_text(acronym)
-    position = index.position_of(at)
-    if acronym >= @vocabulary.acronyms.size {
-      if acronym > @vocabulary.acronyms.size {
-        panic("acronyms are numbered in the order of first use")
-      }
-
-      @vocabulary.acronyms.push(Acronym { first: Place { draft, position } })
+  for Met { acronym, at, .. } in @counter.met {
+    if acronym < @vocabulary.acronyms.size { continue }
+    if acronym > @vocabulary.acronyms.size {
+      panic("acronyms are numbered in the order of first use")
     }
 
-    @batch.usages.push(Usage { acronym, first: position, count })
+    @vocabulary.acronyms.push(Acronym { first: Place { draft, position: index.position_of(at) } })
+  }
+}
+
+simd fn Tally.add_usages(edit self, index: Index) {
+  spec first = old @batch.usages.size
+  proved require every met in @counter.met { met.acronym < @vocabulary.acronyms.size }
+  claim @batch.usages.size == first + @counter.met.size
+    and @batch.usages[..first] == old @batch.usages
+  claim every k, met in @counter.met { is_record_of(@batch.usages[first + k], met, index, []) }
+
+  for Met { acronym, at, count } in @counter.met {
+    @finder.phrases.prefetch_text(acronym)
+    @batch.usages.push(Usage { acronym, first: index.position_of(at), count })
   }
 }
 
