@@ -65,14 +65,14 @@ pub spec fn first_usage(sections: [Section], number: Int) -> Int {
   }
 }
 
-// A wording belongs to one acronym, so a usage needs just one of the two. A term is twice an
+// A wording belongs to one acronym, so a usage needs just one of the two. A tag is twice an
 // acronym's number, or twice a wording's plus 1.
-pub spec fn Usage.term(self) -> Int {
+pub spec fn Usage.tag(self) -> Int {
   if @is_explained { 2 * @wording + 1 } else { 2 * @acronym }
 }
 
-inline fn term_of(usage: Usage) -> Int {
-  claim result == usage.term()
+inline fn tag_of(usage: Usage) -> Int {
+  claim result == usage.tag()
 
   is_explained = Int(usage.is_explained)
   (1 - is_explained) * 2 * usage.acronym + is_explained * (2 * usage.wording + 1)
@@ -157,7 +157,7 @@ inline fn usage_rows(sections: [Section], usages: [Usage]) -> List<Row> {
         )
       }
 
-      rows.push([term_of(usage), usage.first.line - line, usage.first.column, usage.count - 1])
+      rows.push([tag_of(usage), usage.first.line - line, usage.first.column, usage.count - 1])
       line = usage.first.line
     }
   }
@@ -172,7 +172,7 @@ inline fn later_rows(later: [LaterDefinition]) -> List<Row> {
   later.map<Row>(one => [one.usage, one.wording, one.position.line, one.position.column])
 }
 
-pub spec fn are_acronyms_of_terms(acronyms: [Size], known: Vocabulary) -> Bool {
+pub spec fn are_acronyms_of_tags(acronyms: [Size], known: Vocabulary) -> Bool {
   acronyms.size == 2 * max(known.acronyms.size, known.wordings.size)
     and (every number in 0..known.acronyms.size { acronyms[2 * number] == number })
     and every number in 0..known.wordings.size {
@@ -180,9 +180,9 @@ pub spec fn are_acronyms_of_terms(acronyms: [Size], known: Vocabulary) -> Bool {
     }
 }
 
-// Returns the acronym of each term. Terms that don't exist get 0.
-pub fn acronyms_of_terms(known: Vocabulary) -> List<Size> {
-  claim are_acronyms_of_terms(result, known)
+// Returns the acronym of each tag. Tags that don't exist get 0.
+pub fn acronyms_of_tags(known: Vocabulary) -> List<Size> {
+  claim are_acronyms_of_tags(result, known)
 
   var acronyms = List<Size>.filled(2 * max(known.acronyms.size, known.wordings.size), 0)
   for number in 0..known.acronyms.size { acronyms[2 * number] = number }
@@ -195,14 +195,14 @@ pub fn acronyms_of_terms(known: Vocabulary) -> List<Size> {
 
 // Whether a usage has come back as it was, apart from `is_defined_later`.
 pub spec fn is_restored(usage: Usage, original: Usage, acronym_of: [Size]) -> Bool {
-  acronym_of.get(original.term()) == usage.acronym
+  acronym_of.get(original.tag()) == usage.acronym
     and usage.first == original.first
     and usage.count == original.count
     and usage.is_explained == original.is_explained
     and usage.wording == if original.is_explained { original.wording } else { 0 }
 }
 
-// `acronym_of` is what `acronyms_of_terms` gives.
+// `acronym_of` is what `acronyms_of_tags` gives.
 pub simd fn Packed.unpack(self, acronym_of: [Size]) -> Batch {
   claim result.sections == @original.sections and result.later == @original.later
   claim result.usages.size
@@ -275,17 +275,17 @@ inline fn usages_in(
 
     first = usages.size
     var line = section.line
-    for done, [term, step, column, more] in rows[first..first + section.usage_count] {
+    for done, [tag, step, column, more] in rows[first..first + section.usage_count] {
       invariant usages.size == first + done
       invariant line == if done == 0 { section.line } else { original[first + done - 1].first.line }
 
       line += step
       usages.push(Usage {
-        acronym: acronym_of[term],
+        acronym: acronym_of[tag],
         first: Position { line, column },
         count: more + 1,
-        is_explained: term % 2 == 1,
-        wording: term % 2 * (term / 2),
+        is_explained: tag % 2 == 1,
+        wording: tag % 2 * (tag / 2),
       })
     }
   }

@@ -54,7 +54,7 @@ pub data ReadOptions {
 
 fn ReadOptions.list_paths(self) -> List<Path> { @lists.map(list => list.path) }
 
-// Finds the drafts, names the files that it skips, and returns what each core found. Fails if any
+// Finds the drafts, names the other files, and returns what each core found. Fails if any
 // draft can't be read.
 pub fn read_all(top: Path, options: ReadOptions) -> (Listing, List<Share>) {
   claim if succeeds { last read_listed returned _ }
@@ -63,7 +63,7 @@ pub fn read_all(top: Path, options: ReadOptions) -> (Listing, List<Share>) {
   // "old.md", and to say what's wrong.
   read_by_name(top, options) catch _ {
     found = listing.exact(top, options.list_paths())
-    log_skipped(found)
+    log_other_files(found)
 
     // This listing has left the lists out already.
     shares = read_listed(found, ReadOptions { ..options, lists: [] })
@@ -74,12 +74,12 @@ pub fn read_all(top: Path, options: ReadOptions) -> (Listing, List<Share>) {
 fn read_by_name(top: Path, options: ReadOptions) -> (Listing, List<Share>) {
   found = listing.by_name(top, options.list_paths())
   shares = read_listed(found, options)
-  log_skipped(found)
+  log_other_files(found)
   (found, shares)
 }
 
-fn log_skipped(found: Listing) {
-  for name in found.skipped {
+fn log_other_files(found: Listing) {
+  for name in found.other_files {
     Log.line("acronyms: skipped {name}, which isn't .md or .txt")
   }
 }

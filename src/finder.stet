@@ -4,7 +4,7 @@ import ./index { Index, Span }
 import ./layout { Layout }
 import ./listed
 import ./listing { Draft }
-import ./memory { Phrases }
+import ./memory { Memory }
 import ./names { Candidate }
 import ./terms { Terms }
 import ./vocabulary { Place, Vocabulary }
@@ -18,14 +18,14 @@ pub type Finder {
   // A phrase is kept only if it gives the same definition wherever it stands beside its acronym. A
   // leading one runs from the start of the long form up to the parenthesis. A following one is all
   // that's in the parentheses and then a space, so that it's usually the same text.
-  pub readonly phrases: Phrases = Phrases(),
+  pub readonly memory: Memory = Memory(),
 
   // The definitions of the latest section, in the order of their acronyms.
   pub readonly found: List<Found> = [],
 }
 
 pub fn Finder.new(take agreed: Terms) -> Finder {
-  claim every acronym: Size { result.phrases.added(acronym) == [] }
+  claim every acronym: Size { result.memory.added(acronym) == [] }
   claim result.found == []
 
   Finder { agreed }
@@ -35,7 +35,7 @@ pub fn Finder.new(take agreed: Terms) -> Finder {
 pub spec fn Finder.agrees_with(self, known: Vocabulary) -> Bool {
   (every found in @found { known.is_wording_of(found.acronym, found.wording) })
     and every acronym: Size {
-      every phrase in @phrases.added(acronym) { known.is_wording_of(acronym, phrase.wording) }
+      every phrase in @memory.added(acronym) { known.is_wording_of(acronym, phrase.wording) }
     }
 }
 
@@ -92,13 +92,13 @@ pub simd fn Finder.search(
 
 inline fn Finder.recall(self, index: Index, parts: Layout, opening: Opening) -> Found? {
   claim if result is some(found) {
-    any phrase in @phrases.added(found.acronym) { phrase.wording == found.wording }
+    any phrase in @memory.added(found.acronym) { phrase.wording == found.wording }
   }
 
   if opening.only_word_inside(index) is some(short) {
     acronym = try short.acronym
     before = index.bytes_of(opening.before)
-    wording = try @phrases.find(acronym, :leading, phrase => {
+    wording = try @memory.find(acronym, :leading, phrase => {
       start = opening.before.end - phrase.size
       before.ends_with(phrase)
         and index.word_starts.has(start)
@@ -111,7 +111,7 @@ inline fn Finder.recall(self, index: Index, parts: Layout, opening: Opening) -> 
   short = try opening.word_just_before(index)
   acronym = try short.acronym
   inside = index.bytes_of(opening.inside)
-  wording = try @phrases.find(acronym, :following, phrase => {
+  wording = try @memory.find(acronym, :following, phrase => {
     phrase.size == inside.size + 1
       and phrase.starts_with(inside)
       and not parts.has_barrier(Span { start: short.word.start, end: opening.inside.end })
@@ -144,13 +144,13 @@ fn Finder.match_letters(
     if index.bytes_of(quote).has('\n') { continue }
 
     if opening.only_word_inside(index)?.word.start == at and is_settled {
-      @phrases.add(acronym, :leading, index.text[quote.start..before.end], wording)
+      @memory.add(acronym, :leading, index.text[quote.start..before.end], wording)
     }
 
     // If there's an acronym inside, the words before the parenthesis might explain that instead.
     is_all_inside = quote.start == inside.start and not opening.has_candidate_inside()
     if opening.word_just_before(index)?.word.start == at and is_all_inside {
-      @phrases.add(acronym, :following, concat([index.bytes_of(inside), " "]), wording)
+      @memory.add(acronym, :following, concat([index.bytes_of(inside), " "]), wording)
     }
   }
 }

@@ -4,8 +4,13 @@ import file_details
 import io
 
 // `names` has each draft's path below `top`, in order, with a NUL after each. If `top` isn't a
-// folder, it's the only draft. `skipped` has the files that aren't in a format that can be read.
-pub data Listing { top: Path, is_folder: Bool = true, names: Text = "", skipped: List<Text> = [] }
+// folder, it's the only draft. `other_files` has those that aren't in a format that can be read.
+pub data Listing {
+  top: Path,
+  is_folder: Bool = true,
+  names: Text = "",
+  other_files: List<Text> = [],
+}
 
 // A draft is known by where its name starts in a listing's `names`.
 pub type Draft = Size
@@ -53,7 +58,7 @@ pub fn exact(top: Path, lists: [Path]) -> Listing {
       listing.names.add("{entry.name}\0")
     } else {
       if entry.stat.kind is :link { check_link(top, entry.name) }
-      listing.skipped.push(entry.name)
+      listing.other_files.push(entry.name)
     }
   }
 
@@ -65,7 +70,7 @@ pub fn exact(top: Path, lists: [Path]) -> Listing {
 // times faster than `exact`, but one of the lists or a folder with such a name is taken for a
 // draft, which the reader has to notice.
 pub fn by_name(top: Path, lists: [Path]) -> Listing {
-  var runs = List<Run>(), skipped = List<Text>()
+  var runs = List<Run>(), other_files = List<Text>()
   add_folder(edit runs, "", io.list_names(top))
   while runs.any(run => run.unopened > 0) {
     opened = cores.map(runs, run => if run.unopened > 0 { some(open_all(top, run)) } else { none })
@@ -73,7 +78,7 @@ pub fn by_name(top: Path, lists: [Path]) -> Listing {
     for number, found in take opened {
       if take found is some((inner, files)) {
         next.append(inner)
-        skipped.append(files)
+        other_files.append(files)
       } else {
         next.push(replace(edit runs[number], Run {}))
       }
@@ -82,23 +87,23 @@ pub fn by_name(top: Path, lists: [Path]) -> Listing {
     runs = next
   }
 
-  skipped.retain(name => not is_among(top.inside(name) else panic("it was listed"), lists))
+  other_files.retain(name => not is_among(top.inside(name) else panic("it was listed"), lists))
 
   var names = ""
   names.reserve(runs.sum(run => run.names.size))
   for run in take runs { names.add(run.names) }
-  listing = Listing { top, names, skipped: skipped.sorted() }
+  listing = Listing { top, names, other_files: other_files.sorted() }
   listing.check_documents(lists)
   listing
 }
 
 fn is_among(path: Path, lists: [Path]) -> Bool { lists.any(list => io.is_same_file(path, list)) }
 
-// Fails at the first skipped document that has no draft of the same name beside it. A name that
+// Fails at the first document that has no draft of the same name beside it. A name that
 // starts with ~$ is only Word's lock on a document.
 fn Listing.check_documents(self, lists: [Path]) {
   documents =
-    @skipped.filter(name => is_document_name(name) and not file_of(name).starts_with("~$"))
+    @other_files.filter(name => is_document_name(name) and not file_of(name).starts_with("~$"))
   if documents.is_empty() { return }
 
   var unread = Set.of(documents.map(name => without_extension(name)))
@@ -166,7 +171,7 @@ fn open_all(top: Path, run: Run) -> (List<Run>, List<Text>) {
   (runs, files)
 }
 
-// Fails if skipping a link could leave drafts unread. What's behind one that leads out of the
+// Fails if passing over a link could leave drafts unread. What's behind one that leads out of the
 // folder or to nothing can't be told, and a hidden folder isn't read under its own name.
 fn check_link(top: Path, name: Str) {
   path = top.inside(name) else panic("a listed name is a valid one")

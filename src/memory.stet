@@ -12,7 +12,7 @@ pub table Side | bit: u8 {
   following    | 2
 }
 
-pub type Phrases { by_acronym: List<Remembered> = [] }
+pub type Memory { by_acronym: List<Remembered> = [] }
 
 // One acronym's phrases are in one list, so that they can be fetched together. A phrase has its
 // wording's number in four bytes, a byte for its sides and one for its size, and then its text.
@@ -27,17 +27,17 @@ const header_size = 6
 pub spec data Phrase { side: Side, text: List<u8>, wording: Int }
 
 // The phrases that have been added for an acronym. Its bytes hold some of them, and no others.
-pub spec fn Phrases.added(self, acronym: Int) -> [Phrase] {
+pub spec fn Memory.added(self, acronym: Int) -> [Phrase] {
   if 0 <= acronym < @by_acronym.size { @by_acronym[acronym].added } else { [] }
 }
 
-pub fn Phrases.new() -> Phrases {
+pub fn Memory.new() -> Memory {
   claim every acronym: Size { result.added(acronym) == [] }
 
-  Phrases {}
+  Memory {}
 }
 
-pub fn Phrases.add(edit self, acronym: Size, side: Side, phrase: [u8], wording: Size) {
+pub fn Memory.add(edit self, acronym: Size, side: Side, phrase: [u8], wording: Size) {
   claim every other: Size {
     @added(other) == (old self).added(other)
       or (other == acronym
@@ -76,7 +76,7 @@ fn Remembered.add(edit self, side: Side, phrase: [u8], size: u8, wording: u32) {
 }
 
 // Returns the wording of the first of an acronym's phrases that fits.
-pub inline fn Phrases.find(self, acronym: Size, side: Side, fits: fn([u8]) -> Bool) -> Size? {
+pub inline fn Memory.find(self, acronym: Size, side: Side, fits: fn([u8]) -> Bool) -> Size? {
   claim if result is some(wording) {
     any phrase in @added(acronym) {
       phrase.side == side
@@ -121,9 +121,9 @@ inline fn Remembered.find(self, test: fn(u8, [u8]) -> Bool) -> Size? {
 
 // Reaching an acronym's phrases takes two fetches from memory. These start the first and the
 // second.
-pub inline fn Phrases.prefetch_list(self, acronym: Size) { @by_acronym.prefetch(acronym) }
+pub inline fn Memory.prefetch_list(self, acronym: Size) { @by_acronym.prefetch(acronym) }
 
-pub inline fn Phrases.prefetch_text(self, acronym: Size) {
+pub inline fn Memory.prefetch_text(self, acronym: Size) {
   if @by_acronym.get(acronym) is some(known) {
     known.bytes.prefetch(0)
     known.bytes.prefetch(min(known.bytes.size - 1, 64))

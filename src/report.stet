@@ -21,15 +21,15 @@ pub type Report {
   skips: read Skips,
   gathered: Glossary,
   snippets: Snippets,
-  legends: List<Legend>,
+  lookups: List<Lookup>,
 
   // Each batch, in order, and the number of its share.
   parts: List<Part>,
 }
-  claim @legends.size == @shares.size
-  claim every share, legend in @legends {
-    is_legend_of(legend, @shares[share].vocabulary, @gathered, @familiar, @snippets)
-      and are_off_list(legend.off_list, @shares[share].vocabulary, @agreed)
+  claim @lookups.size == @shares.size
+  claim every share, lookup in @lookups {
+    is_lookup_of(lookup, @shares[share].vocabulary, @gathered, @familiar, @snippets)
+      and are_off_list(lookup.off_list, @shares[share].vocabulary, @agreed)
   }
   claim every part in @parts { is_part_of(part, @shares) }
 
@@ -37,29 +37,29 @@ type Part { number: Size, batch: read Packed, share: Size }
 
 spec fn is_part_of(part: Part, shares: [Share]) -> Bool {
   part.share < shares.size
-    and tally.is_in_terms_of(part.batch.original, shares[part.share].vocabulary)
+    and tally.is_numbered_by(part.batch.original, shares[part.share].vocabulary)
 }
 
 spec fn has_part(parts: [Part], share: Int, batch: Packed) -> Bool {
   any part in parts { part.share == share and identical(part.batch, batch) }
 }
 
-// Whether what a legend has for each number is about the acronym with that number.
-spec fn is_legend_of(
-  legend: Legend,
+// Whether what a lookup has for each number is about the acronym with that number.
+spec fn is_lookup_of(
+  lookup: Lookup,
   known: Vocabulary,
   gathered: Glossary,
   familiar: Familiar,
   snippets: Snippets,
 ) -> Bool {
   names = known.names.numbers
-  legend.standings.size == names.size == legend.remarks.size
-    and batches.are_acronyms_of_terms(legend.acronym_of, known)
+  lookup.standings.size == names.size == lookup.remarks.size
+    and batches.are_acronyms_of_tags(lookup.acronym_of, known)
     and every number in 0..names.size {
       name = names.key_at(number)
-      review.is_standing_of(legend.standings[number], name, gathered, familiar)
+      review.is_standing_of(lookup.standings[number], name, gathered, familiar)
         and (not gathered.entries.has(name)
-          or snippets.has(legend.remarks[number].name, name.bytes + ": ".bytes))
+          or snippets.has(lookup.remarks[number].name, name.bytes + ": ".bytes))
     }
 }
 
@@ -78,7 +78,7 @@ spec fn is_off_list(wording: Int, known: Vocabulary, agreed: Terms) -> Bool {
 }
 
 // What to say of one share's acronyms and wordings, by their numbers.
-data Legend {
+data Lookup {
   standings: List<Standing>,
   remarks: List<Remarks>,
   acronym_of: List<Size>,
@@ -115,9 +115,9 @@ pub fn Report.new(
     remarks.push(remarks_on(name, entry, drafts, edit snippets))
   }
 
-  legends = shares.map(share => {
+  lookups = shares.map(share => {
     names = share.vocabulary.names.numbers
-    Legend {
+    Lookup {
       standings: List.filled_by(
         names.size,
         k => review.standing_of(names.key_at(k), gathered, familiar),
@@ -126,7 +126,7 @@ pub fn Report.new(
         some(number) => remarks[number]
         none => Remarks { name: nothing, elsewhere: nothing, conflict: nothing }
       }),
-      acronym_of: batches.acronyms_of_terms(share.vocabulary),
+      acronym_of: batches.acronyms_of_tags(share.vocabulary),
       off_list: List.filled_by(share.vocabulary.wordings.size, k => {
         key = share.vocabulary.wordings.key_at(k)
         agreed.is_off_list(names.key_at(key.0), key.1)
@@ -142,7 +142,7 @@ pub fn Report.new(
     skips,
     gathered,
     snippets,
-    legends,
+    lookups,
     parts: parts_of(shares),
   }
 }
@@ -340,9 +340,9 @@ inline fn Report.review(self, number: Size) -> (Batch, List<Findings>) {
   }
 
   part = @parts[number]
-  legend = @legends[part.share]
-  batch = part.batch.unpack(legend.acronym_of)
-  findings = review.findings(batch.usages, batch.later, legend.standings, legend.off_list)
+  lookup = @lookups[part.share]
+  batch = part.batch.unpack(lookup.acronym_of)
+  findings = review.findings(batch.usages, batch.later, lookup.standings, lookup.off_list)
   (batch, findings)
 }
 
@@ -389,7 +389,7 @@ simd fn Report.findings_text(self, share: Size, batch: Batch, flagged: [List<Siz
     flagged[Int(problem)].has(at) and batch.usages.get(at) == usage
   }
 
-  legend = @legends[share]
+  lookup = @lookups[share]
   var written = [0; Problem.all.size], local = Snippets(), end: Size = 0
   var out = Page(usual_line_size * (batch.sections.size + flagged.sum(usages => usages.size)))
   headings =
@@ -408,12 +408,12 @@ simd fn Report.findings_text(self, share: Size, batch: Batch, flagged: [List<Siz
 
     // Writing the report pushes these out of the cache, so they're fetched ahead of their use.
     for usage in batch.usages[end..][..section.usage_count] {
-      @snippets.prefetch(legend.remarks[usage.acronym].name)
+      @snippets.prefetch(lookup.remarks[usage.acronym].name)
     }
 
     end += section.usage_count
     for usage in batch.usages[end..].first_items(section.usage_count) {
-      legend.remarks.prefetch(usage.acronym)
+      lookup.remarks.prefetch(usage.acronym)
     }
 
     later = later_onward[..later_onward.find_where(one => one.usage >= end) else later_onward.size]
@@ -495,7 +495,7 @@ inline fn Report.add_finding(
     ).is_prefix_of(out.bytes)
   }
 
-  remarks = @legends[context.share].remarks[usage.acronym]
+  remarks = @lookups[context.share].remarks[usage.acronym]
   out.add(labels[Int(problem)][..label_size])
   out.add_snippet(@snippets, remarks.name)
   out.add_number(usage.count)
@@ -516,7 +516,7 @@ inline fn Report.add_finding(
     :off_list => {
       out.add("; the list doesn't have its definition at ")
       later = definitions_of(at, context.later)
-      add_place(edit out, context, first_off_list(usage, later, @legends[context.share].off_list))
+      add_place(edit out, context, first_off_list(usage, later, @lookups[context.share].off_list))
     }
     :single_use => {}
   }

@@ -4,7 +4,7 @@ import ./folders
 fn review_of(draft: Str, familiar_list: Str = "", terms_list: Str? = none) -> List<Text> {
   folder = folders.read([draft], terms_list: terms_list)
   shares = folder.shares
-  batch = shares[0].batches[0].1.unpack(batches.acronyms_of_terms(shares[0].vocabulary))
+  batch = shares[0].batches[0].1.unpack(batches.acronyms_of_tags(shares[0].vocabulary))
   names = shares[0].vocabulary.names.numbers.keys()
   (gathered, familiar) = (glossary.of(shares, folder.agreed), Familiar.parse(familiar_list))
   standings = names.map(name => standing_of(name, gathered, familiar))

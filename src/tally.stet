@@ -13,7 +13,7 @@ import ./vocabulary { Acronym, Place, Vocabulary }
 
 // What one core found. Each batch is beside its number among those of all the cores.
 pub type Share { pub readonly vocabulary: Vocabulary, pub readonly batches: List<(Size, Packed)> }
-  claim every numbered in @batches { is_in_terms_of(numbered.1.original, @vocabulary) }
+  claim every numbered in @batches { is_numbered_by(numbered.1.original, @vocabulary) }
 
 // One core's work so far. It has to be given its drafts in order.
 pub type Tally {
@@ -24,12 +24,12 @@ pub type Tally {
   finished: List<(Size, Packed)> = [],
   batch: Batch = Batch {},
 }
-  claim @finder.agrees_with(@vocabulary) and is_in_terms_of(@batch, @vocabulary)
-  claim every numbered in @finished { is_in_terms_of(numbered.1.original, @vocabulary) }
+  claim @finder.agrees_with(@vocabulary) and is_numbered_by(@batch, @vocabulary)
+  claim every numbered in @finished { is_numbered_by(numbered.1.original, @vocabulary) }
 
 // Whether a batch's acronyms are in the vocabulary, and each definition is one of its own
 // acronym's.
-pub spec fn is_in_terms_of(batch: Batch, known: Vocabulary) -> Bool {
+pub spec fn is_numbered_by(batch: Batch, known: Vocabulary) -> Bool {
   (every usage in batch.usages {
     usage.acronym < known.acronyms.size
       and (not usage.is_explained or known.is_wording_of(usage.acronym, usage.wording))
@@ -94,7 +94,7 @@ pub simd fn Tally.add_draft(
   for candidate in candidates {
     if candidate.acronym is some(acronym) {
       @counter.prefetch(acronym)
-      @finder.phrases.prefetch_list(acronym)
+      @finder.memory.prefetch_list(acronym)
     }
   }
 
@@ -261,7 +261,7 @@ simd fn Tally.add_usages(edit self, index: Index) {
   claim every k, met in @counter.met { is_record_of(@batch.usages[first + k], met, index, []) }
 
   for Met { acronym, at, count } in @counter.met {
-    @finder.phrases.prefetch_text(acronym)
+    @finder.memory.prefetch_text(acronym)
     @batch.usages.push(Usage { acronym, first: index.position_of(at), count })
   }
 }

@@ -6,7 +6,7 @@ import ./samples { Indent, Piece }
 // Returns a draft's record, and the vocabulary that it refers to.
 fn tally_of(text: Str, level: layout.HeadingLevel) -> (Batch, Vocabulary) {
   share = folders.read([text], level).shares[0]
-  (share.batches[0].1.unpack(batches.acronyms_of_terms(share.vocabulary)), share.vocabulary)
+  (share.batches[0].1.unpack(batches.acronyms_of_tags(share.vocabulary)), share.vocabulary)
 }
 
 test "counts and first positions match a plain scan" (indent: Indent, parts: List<List<Piece>>) {

@@ -45,7 +45,7 @@ spec fn are_rows_in_section(rows: [Row], usages: [Usage], first: Int, section: S
 }
 
 spec fn is_usage_row(row: Row, usage: Usage, line_before: Int) -> Bool {
-  row[0] == usage.term()
+  row[0] == usage.tag()
     and row[1] == usage.first.line - line_before
     and row[2] == usage.first.column
     and row[3] == usage.count - 1

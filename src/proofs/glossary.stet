@@ -1,4 +1,4 @@
-// The terms of the glossary's claims.
+// The spec functions of the glossary's claims.
 part of glossary
 
 spec fn has_name(known: Vocabulary, acronym: Int, name: Str) -> Bool {
