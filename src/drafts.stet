@@ -157,7 +157,7 @@ fn shares_of(take outcomes: List<Outcome>) -> List<Share> {
   shares
 }
 
-// A batch's part of the report is written at once, so it should be large, but fit in a cache.
+// What the report says of a batch is written at once, so it should be large, but fit in a cache.
 const most_drafts_in_batch = 64
 
 // Smaller folders get smaller batches, so that long drafts are spread over the cores too.
@@ -191,7 +191,7 @@ fn read_draft(
       and (Tally.add_draft(draft: draft) called or io.is_same_file returned true)
   }
 
-  // No part of a draft that's checked has the zeros of UTF-16.
+  // No draft that's checked has the zeros of UTF-16.
   claim before Tally.add_draft(_, _, _, _, _) {
     any io.read(_, _) returned read { not read.has(0) }
   }

@@ -57,7 +57,7 @@ pub simd fn Finder.search(
   draft: Draft,
   index: Index,
   candidates: [Candidate],
-  parts: Layout,
+  layout: Layout,
   section: Span,
   parentheses: [Size],
 ) {
@@ -68,7 +68,7 @@ pub simd fn Finder.search(
 
   // A remembered phrase might not be the best long form of an acronym on the list.
   if @agreed.is_given
-      and listed.definitions_in(index, parts, section, parentheses, @agreed) is some(all) {
+      and listed.definitions_in(index, layout, section, parentheses, @agreed) is some(all) {
     for definition in all { @found.push(record(edit known, draft, index, definition)) }
     return
   }
@@ -82,15 +82,15 @@ pub simd fn Finder.search(
       next: candidates.get(count),
     }
 
-    if @recall(index, parts, opening) is some(found) {
+    if @recall(index, layout, opening) is some(found) {
       @found.push(found)
     } else if opening.may_define(index) {
-      @match_letters(edit known, draft, index, parts, opening)
+      @match_letters(edit known, draft, index, layout, opening)
     }
   })
 }
 
-inline fn Finder.recall(self, index: Index, parts: Layout, opening: Opening) -> Found? {
+inline fn Finder.recall(self, index: Index, layout: Layout, opening: Opening) -> Found? {
   claim if result is some(found) {
     any phrase in @memory.added(found.acronym) { phrase.wording == found.wording }
   }
@@ -102,7 +102,7 @@ inline fn Finder.recall(self, index: Index, parts: Layout, opening: Opening) -> 
       start = opening.before.end - phrase.size
       before.ends_with(phrase)
         and index.word_starts.has(start)
-        and not parts.has_barrier(Span { start, end: opening.inside.end })
+        and not layout.has_barrier(Span { start, end: opening.inside.end })
     })
 
     return Found { acronym, at: short.word.start, wording }
@@ -114,7 +114,7 @@ inline fn Finder.recall(self, index: Index, parts: Layout, opening: Opening) -> 
   wording = try @memory.find(acronym, :following, phrase => {
     phrase.size == inside.size + 1
       and phrase.starts_with(inside)
-      and not parts.has_barrier(Span { start: short.word.start, end: opening.inside.end })
+      and not layout.has_barrier(Span { start: short.word.start, end: opening.inside.end })
   })
 
   Found { acronym, at: short.word.start, wording }
@@ -125,7 +125,7 @@ fn Finder.match_letters(
   edit known: Vocabulary,
   draft: Draft,
   index: Index,
-  parts: Layout,
+  layout: Layout,
   opening: Opening,
 ) {
   proved require @agrees_with(known)
@@ -134,7 +134,7 @@ fn Finder.match_letters(
   Opening { before, inside, .. } = opening
   matched = definitions.around_parenthesis(index, before, inside)
   for definition in matched {
-    if parts.has_barrier(definition.extent()) { continue }
+    if layout.has_barrier(definition.extent()) { continue }
 
     Definition { quote, is_settled, .. } = definition
     Found { acronym, at, wording } = record(edit known, draft, index, definition)

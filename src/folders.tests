@@ -44,8 +44,8 @@ pub fn Folder.check(self, familiar_list: Str) -> Outcome {
   familiar = Familiar.parse(familiar_list)
   report = Report(@drafts, @shares, familiar, @agreed, @skips)
   var text = report.glossary_text(), totals = Totals {}
-  for part in report.part_numbers() {
-    (more, counts) = report.sections_text(part)
+  for batch in report.batch_numbers() {
+    (more, counts) = report.sections_text(batch)
     text.add(more.utf8() else panic("the report isn't UTF-8"))
     totals.add(counts)
   }

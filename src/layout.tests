@@ -187,8 +187,8 @@ table Markup | text: Str {
   blank      | ""
 }
 
-test "plain text is one section, and no line of it hides a title" (parts: List<List<Markup>>) {
-  text = parts.map(lines => lines.map(line => "{line.text}\n").join("") + "\nAIMS\n").join("")
+test "plain text is one section, and no line of it hides a title" (stretches: List<List<Markup>>) {
+  text = stretches.map(lines => lines.map(line => "{line.text}\n").join("") + "\nAIMS\n").join("")
   expect Layout(Index(text), :plain_text).sections.size == 1
-  expect titles_in(text, :plain_text) == parts.map(_ => "AIMS").join("|")
+  expect titles_in(text, :plain_text) == stretches.map(_ => "AIMS").join("|")
 }

@@ -9,7 +9,7 @@ import ./meanings
 import ./phrases { Gap }
 import ./terms { Term, Terms }
 
-type Search { index: read Index, parts: read Layout, agreed: read Terms }
+type Search { index: read Index, layout: read Layout, agreed: read Terms }
 
 // A use of an acronym that's on the list.
 data Use { name: Str, word: Span, term: read Term }
@@ -18,16 +18,16 @@ data Use { name: Str, word: Span, term: read Term }
 // returns none if the section uses no acronym on the list.
 pub fn definitions_in(
   index: Index,
-  parts: Layout,
+  layout: Layout,
   section: Span,
   parentheses: [Size],
   agreed: Terms,
 ) -> List<Definition>? {
-  from index, parts, agreed
+  from index, layout, agreed
 
   var starts = List<Size>()
   acronyms.each_use(index, section, (_, at) => starts.push(at))
-  search = Search { index, parts, agreed }
+  search = Search { index, layout, agreed }
   uses = starts.filter_map(at => search.use_of(try index.first_word(at, section.end)))
   if uses.is_empty() { return none }
 
@@ -48,7 +48,7 @@ pub fn definitions_in(
     }
   }
 
-  found.retain(definition => not parts.has_barrier(definition.extent()))
+  found.retain(definition => not layout.has_barrier(definition.extent()))
   found.sort_by(definition => definition.at)
   found.chunks_by(definition => definition.at).map(forms => choice.best_of(index, agreed, forms))
 }
@@ -202,7 +202,7 @@ fn Search.words_before(self, name: Str, term: Term, rest: Rest) -> Span? {
 // `to`, apart from the stops that the list has. A barrier is tested here too, so that a shorter
 // wording can be taken in place of one that crosses it.
 fn Search.is_listed(self, term: Term, quote: Span, to: Size, kind: Gap) -> Bool {
-  not @parts.has_barrier(quote)
+  not @layout.has_barrier(quote)
     and term.agreeing(meanings.wording_of(@index, quote)).any(listed => {
       var at = quote.start
       for stops in listed.stops {

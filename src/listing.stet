@@ -179,7 +179,7 @@ fn check_link(top: Path, name: Str) {
   if stat.kind is not :folder { return }
 
   target = file_details.resolve_inside_text(top, name, :follow)
-  if target.split('/').any(part => is_hidden(part)) { fail io.error(path, :link) }
+  if target.split('/').any(folder => is_hidden(folder)) { fail io.error(path, :link) }
 }
 
 pub fn is_markdown(name: Str) -> Bool {

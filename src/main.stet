@@ -100,25 +100,25 @@ fn print(report: Report) -> Totals {
     any io.write_stdout(text) returned _ { text == report.glossary_text().bytes }
   }
 
-  // Every part is printed, and the totals are those of all the parts.
+  // Every batch is printed, and the totals are those of all the batches.
   claim if succeeds {
-    every part in report.part_numbers() {
-      any io.write_stdout(text) returned _ { text == report.sections_text(part).0 }
+    every batch in report.batch_numbers() {
+      any io.write_stdout(text) returned _ { text == report.sections_text(batch).0 }
     }
   }
 
   claim if succeeds {
     every kind, total in result.problems {
-      total == report.part_numbers().sum(part => report.sections_text(part).1.problems[kind])
+      total == report.batch_numbers().sum(batch => report.sections_text(batch).1.problems[kind])
     }
   }
 
   io.write_stdout(report.glossary_text())
   totals = cores.fold(
-    report.part_numbers(),
+    report.batch_numbers(),
     :in_order,
     Totals {},
-    part => report.sections_text(part),
+    batch => report.sections_text(batch),
     (edit totals, take piece) => {
       io.write_stdout(piece.0)
       totals.add(piece.1)

@@ -59,7 +59,7 @@ fn Remembered.add(edit self, side: Side, phrase: [u8], size: u8, wording: u32) {
   if @find((_, text) => text == phrase) is some(at) and @bytes.load_le32(at) == wording {
     @bytes[at + sides_at] |= side.bit
     proof side_may_be_added(before[at..], @bytes[at..], side, added)
-    proof both_parts_have_only(@bytes[..at], @bytes[at..], added)
+    proof both_halves_have_only(@bytes[..at], @bytes[at..], added)
   } else if @bytes.size + header_size + phrase.size <= most_bytes_per_acronym {
     @bytes.reserve_exact(header_size + phrase.size)
     @bytes.put_le32(wording)

@@ -23,25 +23,26 @@ pub type Report {
   snippets: Snippets,
   lookups: List<Lookup>,
 
-  // Each batch, in order, and the number of its share.
-  parts: List<Part>,
+  // The batches of all the shares, in order.
+  batches: List<BatchRef>,
 }
   claim @lookups.size == @shares.size
   claim every share, lookup in @lookups {
     is_lookup_of(lookup, @shares[share].vocabulary, @gathered, @familiar, @snippets)
       and are_off_list(lookup.off_list, @shares[share].vocabulary, @agreed)
   }
-  claim every part in @parts { is_part_of(part, @shares) }
+  claim every ref in @batches { is_batch_of(ref, @shares) }
 
-type Part { number: Size, batch: read Packed, share: Size }
+// `number` is a batch's place among all of them, and `share` is the number of the one that has it.
+type BatchRef { number: Size, packed: read Packed, share: Size }
 
-spec fn is_part_of(part: Part, shares: [Share]) -> Bool {
-  part.share < shares.size
-    and tally.is_numbered_by(part.batch.original, shares[part.share].vocabulary)
+spec fn is_batch_of(ref: BatchRef, shares: [Share]) -> Bool {
+  ref.share < shares.size
+    and tally.is_numbered_by(ref.packed.original, shares[ref.share].vocabulary)
 }
 
-spec fn has_part(parts: [Part], share: Int, batch: Packed) -> Bool {
-  any part in parts { part.share == share and identical(part.batch, batch) }
+spec fn has_batch(refs: [BatchRef], share: Int, batch: Packed) -> Bool {
+  any ref in refs { ref.share == share and identical(ref.packed, batch) }
 }
 
 // Whether what a lookup has for each number is about the acronym with that number.
@@ -102,7 +103,7 @@ pub fn Report.new(
 
   // No batch is left out.
   claim every share in 0..shares.size {
-    every numbered in shares[share].batches { has_part(result.parts, share, numbered.1) }
+    every numbered in shares[share].batches { has_batch(result.batches, share, numbered.1) }
   }
 
   gathered = glossary.of(shares, agreed)
@@ -143,39 +144,39 @@ pub fn Report.new(
     gathered,
     snippets,
     lookups,
-    parts: parts_of(shares),
+    batches: batches_of(shares),
   }
 }
 
-fn parts_of(shares: [Share]) -> List<Part> {
-  claim every part in result { is_part_of(part, shares) }
+fn batches_of(shares: [Share]) -> List<BatchRef> {
+  claim every ref in result { is_batch_of(ref, shares) }
   claim every share in 0..shares.size {
-    every numbered in shares[share].batches { has_part(result, share, numbered.1) }
+    every numbered in shares[share].batches { has_batch(result, share, numbered.1) }
   }
 
-  var parts = List<Part>()
+  var refs = List<BatchRef>()
   for share in 0..shares.size {
     invariant every earlier in 0..share {
-      every numbered in shares[earlier].batches { has_part(parts, earlier, numbered.1) }
+      every numbered in shares[earlier].batches { has_batch(refs, earlier, numbered.1) }
     }
 
     for (number, batch) in shares[share].batches {
-      invariant every part in parts { is_part_of(part, shares) }
+      invariant every ref in refs { is_batch_of(ref, shares) }
 
-      parts.push(Part { number, batch, share })
+      refs.push(BatchRef { number, packed: batch, share })
     }
   }
 
-  parts.sort_by(part => part.number)
-  parts
+  refs.sort_by(ref => ref.number)
+  refs
 }
 
 // Returns the numbers that `sections_text` takes, in order.
-pub fn Report.part_numbers(self) -> List<Size> {
+pub fn Report.batch_numbers(self) -> List<Size> {
   // What's claimed of printing is about these, so none may be missing.
-  claim result.size == @parts.size and every at, number in result { number == at }
+  claim result.size == @batches.size and every at, number in result { number == at }
 
-  List<Size>.filled_by(@parts.size, number => number)
+  List<Size>.filled_by(@batches.size, number => number)
 }
 
 fn remarks_on(name: Str, entry: Entry, drafts: Listing, edit snippets: Snippets) -> Remarks {
@@ -284,12 +285,12 @@ pub fn Report.summary_text(self, totals: Totals) -> Text {
   "\n{acronyms} in {counted(totals.sections, "section")}{skipped}: {problems.join(", ")}\n"
 }
 
-// Returns a part's sections as they were read, and the findings of each usage.
+// Returns a batch's sections as they were read, and the findings of each usage.
 inline fn Report.review(self, number: Size) -> (Batch, List<Findings>) {
-  require number < @parts.size
+  require number < @batches.size
 
-  spec read = @parts[number].batch.original
-  spec names = @shares[@parts[number].share].vocabulary.names.numbers
+  spec read = @batches[number].packed.original
+  spec names = @shares[@batches[number].share].vocabulary.names.numbers
   claim result.0.sections == read.sections and result.0.later == read.later
   claim result.0.usages.size == result.1.size == read.usages.size
   claim result.1.size == batches.first_usage(read.sections, read.sections.size)
@@ -330,7 +331,7 @@ inline fn Report.review(self, number: Size) -> (Batch, List<Findings>) {
   }
 
   // It's off-list just if the section gives it a wording that is, even if it's familiar.
-  spec known = @shares[@parts[number].share].vocabulary
+  spec known = @shares[@batches[number].share].vocabulary
   claim every at, usage in read.usages {
     result.1[at][Int(Problem.off_list)]
       == ((usage.is_explained and is_off_list(usage.wording, known, @agreed))
@@ -339,14 +340,14 @@ inline fn Report.review(self, number: Size) -> (Batch, List<Findings>) {
         ))
   }
 
-  part = @parts[number]
-  lookup = @lookups[part.share]
-  batch = part.batch.unpack(lookup.acronym_of)
+  ref = @batches[number]
+  lookup = @lookups[ref.share]
+  batch = ref.packed.unpack(lookup.acronym_of)
   findings = review.findings(batch.usages, batch.later, lookup.standings, lookup.off_list)
   (batch, findings)
 }
 
-// Returns what the report says of a part's sections.
+// Returns what the report says of a batch's sections.
 pub simd fn Report.sections_text(self, number: Size) -> (List<u8>, Totals) {
   // Every finding gets a line, and is counted.
   claim every problem: Problem {
@@ -365,7 +366,7 @@ pub simd fn Report.sections_text(self, number: Size) -> (List<u8>, Totals) {
   flagged = Problem.all.map(problem => flagged_with(problem, findings))
   var problems = [0; Problem.all.size]
   for kind, usages in flagged { problems[kind] = usages.size }
-  text = @findings_text(@parts[number].share, batch, flagged)
+  text = @findings_text(@batches[number].share, batch, flagged)
   skipped = batch.sections.count(section => section.is_skipped)
   (text, Totals { sections: batch.sections.size, skipped, problems })
 }

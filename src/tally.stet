@@ -79,14 +79,14 @@ pub simd fn Tally.add_draft(
   // Every section is recorded, and as skipped just if it was named.
   claim @batch.sections.size == first + sections.size
     and (old @batch.sections).is_prefix_of(@batch.sections)
-  claim every k, part in sections {
+  claim every k, section in sections {
     @batch.sections[first + k].is_skipped
-      == any name in (old @skips).names { skips.is_name_of(name, path, part.heading) }
+      == any name in (old @skips).names { skips.is_name_of(name, path, section.heading) }
   }
 
   // One that wasn't named is checked.
-  claim every part in sections {
-    (old @skips).has(path, part.heading) or Tally.add_section(part: part) called
+  claim every section in sections {
+    (old @skips).has(path, section.heading) or Tally.add_section(section: section) called
   }
 
   candidates = @vocabulary.names.candidates_in(index)
@@ -98,19 +98,19 @@ pub simd fn Tally.add_draft(
     }
   }
 
-  parts = Layout(index, format)
-  for done, part in parts.sections {
+  layout = Layout(index, format)
+  for done, section in layout.sections {
     invariant @batch.sections.size == first + done
       and (old @batch.sections).is_prefix_of(@batch.sections)
     invariant every k in 0..done {
       @batch.sections[first + k].is_skipped == @skips.has(path, sections[k].heading)
     }
 
-    if @skips.has(path, part.heading) {
-      @skip_section(draft, index, candidates, part)
+    if @skips.has(path, section.heading) {
+      @skip_section(draft, index, candidates, section)
     } else {
-      @add_section(draft, index, candidates, parts, part)
-      @count_titles(index, parts.capital_titles_in(part.span))
+      @add_section(draft, index, candidates, layout, section)
+      @count_titles(index, layout.capital_titles_in(section.span))
     }
   }
 }
@@ -150,11 +150,12 @@ simd fn Tally.add_section(
   draft: Draft,
   index: Index,
   candidates: [Candidate],
-  parts: Layout,
-  part: layout.Section,
+  layout: Layout,
+  section: layout.Section,
 ) {
   spec first = old @batch.usages.size
-  spec uses = counter.up_to(part.span.end, candidates[index.candidates_before(part.span.start)..])
+  spec uses =
+    counter.up_to(section.span.end, candidates[index.candidates_before(section.span.start)..])
 
   // The section gets one usage for each acronym that it uses, and no earlier usage is changed.
   claim counter.is_plain_count(@counter.met, uses)
@@ -174,18 +175,21 @@ simd fn Tally.add_section(
   claim has_new_later(@batch.later, old @batch.later, first)
   claim @batch.sections.size == old @batch.sections.size + 1
     and (old @batch.sections).is_prefix_of(@batch.sections)
-  claim @batch.sections.last() is some(section)
-    and section.draft == draft
-    and not section.is_skipped
-    and section.usage_count == @counter.met.size
+  claim @batch.sections.last() is some(last)
+    and last.draft == draft
+    and not last.is_skipped
+    and last.usage_count == @counter.met.size
 
-  @counter.count_section(candidates[index.candidates_before(part.span.start)..], part.span.end)
+  @counter.count_section(
+    candidates[index.candidates_before(section.span.start)..],
+    section.span.end,
+  )
   @add_first_places(draft, index)
   @add_usages(index)
-  in_section = within(part.span, index.parenthesis_list)
-  @finder.search(edit @vocabulary, draft, index, candidates, parts, part.span, in_section)
+  in_section = within(section.span, index.parenthesis_list)
+  @finder.search(edit @vocabulary, draft, index, candidates, layout, section.span, in_section)
   @add_definitions(index)
-  @end_section(draft, index, part, is_skipped: false, usage_count: @counter.met.size)
+  @end_section(draft, index, section, is_skipped: false, usage_count: @counter.met.size)
 }
 
 // Its uses are still counted, since counts and first positions have to match a plain scan.
@@ -194,9 +198,10 @@ simd fn Tally.skip_section(
   draft: Draft,
   index: Index,
   candidates: [Candidate],
-  part: layout.Section,
+  section: layout.Section,
 ) {
-  spec uses = counter.up_to(part.span.end, candidates[index.candidates_before(part.span.start)..])
+  spec uses =
+    counter.up_to(section.span.end, candidates[index.candidates_before(section.span.start)..])
   claim every acronym: Size {
     @counter.total(acronym) == (old @counter).total(acronym) + counter.count_of(acronym, uses)
   }
@@ -207,27 +212,30 @@ simd fn Tally.skip_section(
 
   claim @batch.sections.size == old @batch.sections.size + 1
     and (old @batch.sections).is_prefix_of(@batch.sections)
-  claim @batch.sections.last() is some(section)
-    and section.draft == draft
-    and section.is_skipped
-    and section.usage_count == 0
+  claim @batch.sections.last() is some(last)
+    and last.draft == draft
+    and last.is_skipped
+    and last.usage_count == 0
 
-  @counter.count_section(candidates[index.candidates_before(part.span.start)..], part.span.end)
+  @counter.count_section(
+    candidates[index.candidates_before(section.span.start)..],
+    section.span.end,
+  )
   @add_first_places(draft, index)
   for met in @counter.met { @vocabulary.acronyms[met.acronym].count_skipped += met.count }
-  @end_section(draft, index, part, is_skipped: true, usage_count: 0)
+  @end_section(draft, index, section, is_skipped: true, usage_count: 0)
 }
 
 inline fn Tally.end_section(
   edit self,
   draft: Draft,
   index: Index,
-  part: layout.Section,
+  section: layout.Section,
   is_skipped: Bool,
   usage_count: Size,
 ) {
-  line = index.position_of(part.span.start).line
-  heading = part.heading.map(title => @batch.headings.position_or_insert(title, ()))
+  line = index.position_of(section.span.start).line
+  heading = section.heading.map(title => @batch.headings.position_or_insert(title, ()))
   @batch.sections.push(Section { draft, line, heading, is_skipped, usage_count })
 }
 

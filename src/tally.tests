@@ -9,8 +9,8 @@ fn tally_of(text: Str, level: layout.HeadingLevel) -> (Batch, Vocabulary) {
   (share.batches[0].1.unpack(batches.acronyms_of_tags(share.vocabulary)), share.vocabulary)
 }
 
-test "counts and first positions match a plain scan" (indent: Indent, parts: List<List<Piece>>) {
-  texts = parts.map(pieces => "# {samples.text_of(indent, pieces)}.\n")
+test "counts and first positions match a plain scan" (indent: Indent, bodies: List<List<Piece>>) {
+  texts = bodies.map(pieces => "# {samples.text_of(indent, pieces)}.\n")
   text = texts.join("")
   uses = plain_scan.uses_in(text)
   (batch, known) = tally_of(text, 1)
@@ -18,9 +18,9 @@ test "counts and first positions match a plain scan" (indent: Indent, parts: Lis
   expect sections.size == max(texts.size, 1)
 
   var start = 0, rest = batch.usages[..]
-  for number, part in texts {
+  for number, body in texts {
     var expected = Map<Text, (Position, Size)>()
-    for use in uses.filter(use => start <= use.at < start + part.size) {
+    for use in uses.filter(use => start <= use.at < start + body.size) {
       expected.get_or_insert(use.name, (Position { line: use.line, column: use.column }, 0)).1 += 1
     }
 
@@ -29,7 +29,7 @@ test "counts and first positions match a plain scan" (indent: Indent, parts: Lis
     expect usages.map(usage => ("{known.name_of(usage.acronym)}", (usage.first, usage.count)))
       == expected.into_list()
     expect sections[number].line == text[..start].count("\n") + 1
-    start += part.size
+    start += body.size
   }
 }
 

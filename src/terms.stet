@@ -56,8 +56,8 @@ fn Terms.add_line(edit self, index: Index, line: Size) {
   [(name, _)] = left.filter(((_, word)) => acronyms.role_of(index, word) is :acronym(_))
     else fail Mistake.wrong_form
   edit term = @by_name.get_or_insert(name, Term {})
-  for part in index.text[at + 1..].split('|') {
-    span = Span { start: at + 1, end: at + 1 + part.size }
+  for written in index.text[at + 1..].split('|') {
+    span = Span { start: at + 1, end: at + 1 + written.size }
     text = meanings.wording_of(index, span)
     if text.is_empty() { fail Mistake.no_words }
     if uses_in(index, span).any(((other, _)) => other == name) { fail Mistake.has_acronym }

@@ -40,14 +40,14 @@ proof fn more_may_be_added(bytes: [u8], added: [Phrase], more: [Phrase]) {
   }
 }
 
-proof fn both_parts_have_only(a: [u8], b: [u8], added: [Phrase]) {
+proof fn both_halves_have_only(a: [u8], b: [u8], added: [Phrase]) {
   require has_only(a, added), has_only(b, added)
   claim has_only(a + b, added)
   decreases a.size
 
   if a.size > 0 {
     end = header_size + a[size_at]
-    both_parts_have_only(a[end..], b, added)
+    both_halves_have_only(a[end..], b, added)
   }
 }
 
@@ -57,7 +57,7 @@ proof fn record_may_be_passed(bytes: [u8], at: Int, end: Int, added: [Phrase]) {
   claim end <= bytes.size and has_only(bytes[..end], added) and has_only(bytes[end..], added)
 
   record = bytes[at..end]
-  both_parts_have_only(bytes[..at], record, added)
+  both_halves_have_only(bytes[..at], record, added)
 }
 
 proof fn side_may_be_added(before: [u8], after: [u8], side: Side, added: [Phrase]) {
