@@ -46,16 +46,17 @@ pub inline fn is_plural(index: Index, word: Span) -> Bool {
 }
 
 // As in "Phase II" and "Aim III". V and X have just one capital, so they only matter as versions.
-const numerals: [Str] = ["II", "III", "IV", "V", "VI", "VII", "VIII", "IX", "X", "XI", "XII"]
-
-pub fn is_roman_numeral(name: Str) -> Bool { numerals.has(name) }
-
-// Returns the numeral that a word is, in the singular or the plural. A long form may have it in
-// lower case, where `is_plural` would see no plural.
-pub fn numeral_of(word: Str) -> Str? {
-  bare = word.trim_suffix("s")
-  numerals.first_where(numeral => bare.equals_no_case_ascii(numeral))
+pub fn is_roman_numeral(name: Str) -> Bool {
+  name is "II" | "III" | "IV" | "V" | "VI" | "VII" | "VIII" | "IX" | "X" | "XI" | "XII"
 }
+
+// Whether a word of a long form is a version's numeral, in any case, in the singular or the plural.
+pub fn repeats_version(word: Str, numeral: Str) -> Bool {
+  singular_numeral(word).equals_no_case_ascii(numeral)
+}
+
+// No numeral ends in s. `is_plural` wouldn't do here, since it sees no plural in lower case.
+inline fn singular_numeral(word: Str) -> Str { word.trim_suffix("s") }
 
 // What a part of a compound is to a definition. A version is a numeral that a hyphen joins to the
 // end of an acronym, as in BDI-II. It works as a number does, so it's never defined.
@@ -71,16 +72,12 @@ pub inline fn role_of(index: Index, part: Span) -> Role {
 }
 
 // A range such as II-IV has no acronym, and so no version.
-fn version_of(index: Index, part: Span) -> Str? {
-  numeral = try numeral_of(index.text_of(part))
+inline fn version_of(index: Index, part: Span) -> Str? {
+  numeral = singular_numeral(index.text_of(part))
+  if not is_roman_numeral(numeral) or index.text.get(part.start - 1) == '/' { return none }
+
   before = try phrases.last_word(index, 0, part.start, :in_compound)
-  is_in_capitals = index.bytes_of(part).starts_with(numeral)
-  has_hyphen = index.text[part.start - 1] != '/'
-  if is_in_capitals and has_hyphen and not is_roman_numeral(try name_of(index, before)) {
-    numeral
-  } else {
-    none
-  }
+  if is_roman_numeral(try name_of(index, before)) { none } else { numeral }
 }
 
 // Calls `visit` with the name and position of each acronym in a span, in order. The span has to

@@ -202,7 +202,7 @@ inline fn spelled_words(index: Index, part: Span, role: Role, rest: Rest) -> Par
   match role {
     // A version stands only for the same numeral, as in "Beck Depression Inventory-II (BDI-II)".
     :version(numeral) => {
-      if acronyms.numeral_of(index.text_of(last)) != numeral { return none }
+      if not acronyms.repeats_version(index.text_of(last), numeral) { return none }
       PartWords { quote: last }
     }
     :ordinary => PartWords { quote: (try words_for(index, index.text_of(part), from, last)).0 }
