@@ -130,6 +130,14 @@ pub data Pairing { found: List<Definition>, short_start: Size, long_start: Size 
 // The words that stand for one part of a compound, and what they define.
 data PartWords { quote: Span, definition: Definition? = none }
 
+// Takes the part before those that it has.
+inline fn Pairing.add(edit self, part: Span, words: PartWords) {
+  from words
+
+  if words.definition is some(definition) { @found.push(definition) }
+  (@short_start, @long_start) = (part.start, words.quote.start)
+}
+
 // What's left of a long form for the next part of a compound. Spelled words have to end with
 // `last`. Listed ones may go on as far as `end`, over the words that ordinary parts have taken.
 pub data Rest { long: Span, last: Span?, end: Size, may_spell: Bool = true }
@@ -147,7 +155,7 @@ inline fn Rest.before(self, index: Index, taken: Span, role: Role) -> Rest {
 fn pair_by_spelling(index: Index, short: Span, long: Span) -> Pairing? {
   from index
 
-  pair(index, short, long, (_, _) => none)
+  pair(index, short, long, has_list: false, (_, _) => none)
 }
 
 // Pairs the acronym at the end of `short` with the words at the end of `long`. In a compound such
@@ -157,6 +165,7 @@ pub inline fn pair(
   index: Index,
   short: Span,
   long: Span,
+  has_list: Bool,
   listed_words: fn(Str, Rest) -> Span?,
 ) -> Pairing? {
   from index
@@ -174,19 +183,19 @@ pub inline fn pair(
       spelled_words(index, part, role, rest)
     }
 
-    if words is some(PartWords { quote, definition }) {
-      if definition is some(found) { pairing.found.push(found) }
-      (pairing.short_start, pairing.long_start) = (part.start, quote.start)
-      rest = rest.before(index, quote, role)
-    } else if role is :acronym(_) {
-      break
+    if words is some(taken) { pairing.add(part, taken) } else if role is :acronym(_) { break }
+
+    previous = phrases.last_word(index, short.start, part.start, :in_compound) else break
+    if words is some(taken) {
+      rest = rest.before(index, taken.quote, role)
     } else if part != tail {
       // Spelling only leaves an ordinary last part unexplained, as in "(NSF-funded)". Listed words
       // may leave any number, as in "(EQ-5D-5L)".
+      if not has_list { break }
       rest.may_spell = false
     }
 
-    part = phrases.last_word(index, short.start, part.start, :in_compound) else break
+    part = previous
   }
 
   pairing.found.reverse()

@@ -94,10 +94,10 @@ fn Search.around(self, bracket: Bracket, before: Span, inside: Span) -> List<Def
 }
 
 // Pairs a compound with its words, if any of its acronyms gets listed ones.
-fn Search.pair(self, bracket: Bracket, short: Span, long: Span) -> Pairing? {
+inline fn Search.pair(self, bracket: Bracket, short: Span, long: Span) -> Pairing? {
   from self
 
-  var pairing = try definitions.pair(@index, short, long, (name, rest) => {
+  var pairing = try definitions.pair(@index, short, long, has_list: true, (name, rest) => {
     @words_before(name, try @agreed.get(name), rest)
   })
 
