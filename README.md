@@ -1,10 +1,14 @@
 # Proposal Acronym Checker
 
-Finds the acronyms in a folder of grant drafts, pairs them with their definitions, and checks that
-each is explained before it's used. It prints a glossary, and then the problems in each section that
-reviewers will read separately.
+Grant proposals are often assembled from old material, so an acronym may come before its explanation,
+or have two meanings. This command finds those problems before a reviewer does. It reads a folder of
+drafts and prints a glossary. Then it lists the problems in each section, since a reviewer may read
+only one.
 
-    stet build
+## Checking a proposal
+Run `stet build` once in this folder, which writes the program to tmp/main. Then give it a folder of
+drafts. Here it checks the sample proposal, with a list of the acronyms that every reviewer knows:
+
     tmp/main sample/drafts --familiar sample/familiar.txt
 
 That prints:
@@ -13,6 +17,59 @@ That prints:
       AI: 3 uses, first at 1-summary.md:2:18, 2 conflicting meanings
           1. "Avian influenza" at 1-summary.md:2:18
           2. "artificial intelligence" at 2-plan.md:3:41
+      CDC: 2 uses, first at 2-plan.md:4:63, never defined
+      DNA: 1 use, first at 1-summary.md:3:48, familiar
+      PCR: 4 uses, first at 1-summary.md:3:28
+          "polymerase chain reaction" at 1-summary.md:3:28
+      PI: 2 uses, first at 2-plan.md:2:5
+          "principal investigators" at 2-plan.md:2:65
+      RG: 1 use, first at 2-plan.md:7:12, never defined
+      USDA: 1 use, first at 1-summary.md:3:81, familiar
+
+    SECTION 1-summary.md:1 Project Summary
+      conflicting  AI: 2 uses, first at 1-summary.md:2:18; of its 2 meanings, this section gives no. 1
+      single-use   DNA: 1 use, first at 1-summary.md:3:48
+      single-use   USDA: 1 use, first at 1-summary.md:3:81
+
+    SECTION 2-plan.md:1 Research Plan
+      undefined    PCR: 2 uses, first at 2-plan.md:2:83; another section defines it, at 1-summary.md:3:28
+      undefined    CDC: 2 uses, first at 2-plan.md:4:63
+      used early   PI: 2 uses, first at 2-plan.md:2:5; not defined until 2-plan.md:2:65
+      conflicting  AI: 1 use, first at 2-plan.md:3:41; of its 2 meanings, this section gives no. 2
+      single-use   AI: 1 use, first at 2-plan.md:3:41
+
+    SECTION 2-plan.md:6 References
+      undefined    RG: 1 use, first at 2-plan.md:7:12
+      single-use   RG: 1 use, first at 2-plan.md:7:12
+
+    7 acronyms in 3 sections: 3 undefined, 1 used early, 2 conflicting, 4 single-use
+
+Each place is given as file:line:column, and is where the acronym stands. An acronym can have these
+problems in a section:
+- It's **undefined** if the section never explains it.
+- It's **used early** if the section uses it before explaining it.
+- It's **conflicting** if it has two meanings anywhere in the proposal.
+- It's **off-list** if the section explains it in words that aren't on your list of terms.
+- It's **single-use** if the section uses it just once. That's only advice.
+
+The program exits with 0 if the worst problem is a single use, and with 1 if there's any other. It
+exits with 2 for a wrong option, input that it can't read or a bad line in the list of terms, and with
+3 if the report couldn't be written.
+
+That report has two false alarms. The long form of CDC isn't recognized, since "Prevention" gives it
+no letter, and RG is only an author's initials. A list of terms cures the first, and skipping the
+references cures the second:
+
+    tmp/main sample/drafts --familiar sample/familiar.txt --terms sample/terms.txt --skip References
+
+That prints:
+
+    GLOSSARY
+      AI: 3 uses, first at 1-summary.md:2:18, 2 conflicting meanings
+          1. "Avian influenza" at 1-summary.md:2:18
+          2. "artificial intelligence" at 2-plan.md:3:41
+      CDC: 2 uses, first at 2-plan.md:4:63
+          "Centers for Disease Control and Prevention" at 2-plan.md:4:63
       DNA: 1 use, first at 1-summary.md:3:48, familiar
       PCR: 4 uses, first at 1-summary.md:3:28
           "polymerase chain reaction" at 1-summary.md:3:28
@@ -29,32 +86,33 @@ That prints:
       undefined    PCR: 2 uses, first at 2-plan.md:2:83; another section defines it, at 1-summary.md:3:28
       used early   PI: 2 uses, first at 2-plan.md:2:5; not defined until 2-plan.md:2:65
       conflicting  AI: 1 use, first at 2-plan.md:3:41; of its 2 meanings, this section gives no. 2
+      off-list     AI: 1 use, first at 2-plan.md:3:41; the list doesn't have its definition at 2-plan.md:3:41
       single-use   AI: 1 use, first at 2-plan.md:3:41
 
-    5 acronyms in 2 sections: 1 undefined, 1 used early, 2 conflicting, 3 single-use
+    SECTION 2-plan.md:6 References
+      skipped
 
-## Using it
+    6 acronyms in 3 sections (1 skipped): 1 undefined, 1 used early, 2 conflicting, 1 off-list, 3 single-use
+
+## What it reads
 - **Drafts** are the UTF-8 `.md`, `.markdown` and `.txt` files in the folder and below it, or one
-  file that you name. Export other formats to text first. A `.doc`, `.docx`, `.odt` or `.rtf` file
-  stops the check until a draft of the same name is beside it, as plan.txt would be for plan.docx.
-  Skipped files are named on standard error. A draft's lines have to end in LF or CR LF.
-  A link that leads out of the folder stops the check, so copy what it leads to in its place.
-- **Sections.** Each draft is a section, and a Markdown heading with one `#`, or underlined with
-  `===`, starts another. `--heading-level 2` also splits at `##` and at lines underlined with `---`,
-  and `--heading-level 0` only by file.
+  file that you name. Their lines have to end in LF or CR LF. Other files are named on standard error
+  and aren't read, so export them to text first. A `.doc`, `.docx`, `.odt` or `.rtf` file stops the
+  check until a draft of the same name is beside it, as plan.txt would be for plan.docx. A link that
+  leads out of the folder stops it too, so copy what the link leads to in its place.
+- **A section** starts with each draft, and at each Markdown heading that has one `#` or is underlined
+  with `===`. With `--heading-level 2`, one also starts at `##` and at a line that's underlined with
+  `---`. With `--heading-level 0`, each draft is one section.
 - **An acronym** is a word with at least two capitals, and no more lower-case letters than capitals,
   such as NSF, mRNA, PhD or R&D. A plural, such as PIs, is a use of its singular.
 - **A definition** is written as "National Institutes of Health (NIH)" or "NIH (National Institutes
-  of Health)". It's quoted byte for byte, with any line break. Positions are the acronym's, as
-  file:line:column, and the acronym beside a definition counts as a use. One in a Markdown
-  `<!-- comment -->` explains nothing, but the acronyms there are still counted. Words such as
-  "hereafter" or "i.e.," may lead up to the acronym, and so may a percentage, as in "(95% CI)".
+  of Health)". It's quoted byte for byte, with any line break, and the acronym beside it counts as a
+  use. Words such as "hereafter" or "i.e.," may lead up to the acronym, and so may a percentage, as in
+  "(95% CI)". A definition in a Markdown `<!-- comment -->` explains nothing, but the acronyms there
+  are still counted.
 - **A version** may be a number or a numeral from II to XII, after a hyphen. So "Beck Depression
   Inventory (BDI-II)" defines BDI, and `BDI-II` on the list of terms stands for BDI.
-- **The familiar list** is a text file of acronyms that need no definition. `#` starts a comment.
-- **It exits** with 0 if the worst problem is a single use, 1 if an acronym is undefined, used early,
-  conflicting or off-list, 2 for a wrong option, unreadable input or a bad line in the list of terms,
-  and 3 if the report couldn't be written.
+- **The familiar list** is a text file of acronyms that need no definition. A `#` starts a comment.
 
 ### The list of terms
 `--terms FILE` gives the writers' agreed long forms, which needn't spell their acronyms. Each line is
@@ -72,15 +130,11 @@ one meaning, in one or more wordings, and `#` starts a comment:
   plural may differ from the list. Definitions by spelling still count.
 - **One line's wordings don't conflict.** Two lines do, if the drafts give both.
 - **An acronym on the list is always checked,** even if it's a numeral or only in titles. A section
-  that defines it by other words, such as an outdated name, gets a line like this:
-
-      off-list     CDC: 2 uses, first at a.md:1:5; the list doesn't have its definition at a.md:3:40
+  that defines it by other words, such as an outdated name, gets an off-list line.
 
 ### Skipping sections
-`--skip NAME`, which may be given several times, is for a section such as the references, whose
-initials and labels need no explanation:
-
-    tmp/main drafts --skip References --skip back/refs.txt
+`--skip NAME` is for a section such as the references, whose initials and labels need no explanation.
+You may give it several times.
 
 - **NAME is a section's whole title,** apart from case, **or a draft's exact path,** which skips all
   its sections. Give either as the SECTION line shows it. A heading that starts no section matches
