@@ -148,20 +148,50 @@ You may give it several times.
 NOTES.md has the finer rules.
 
 ## Limits
-Apart from the list of terms, definitions are matched by spelling alone, so read the glossary.
-- "Paula Ivanova (PI)" passes for a definition of PI. If PI is on the list, it's also off-list.
-- One word that's itself an acronym never defines another by spelling, as in "NIMH (NIH)". Nor then
-  does "TUBERCULOSIS (TB)", unless the list has `TB = tuberculosis`. Several words still do, as in
-  "ribosomal RNA (rRNA)" or "NATIONAL INSTITUTES OF HEALTH (NIH)".
-- Of the runs of words that spell an acronym, the longest is taken, since spelling can't tell
-  "treated with tetrodotoxin (TTX)" from "cervical carcinoma (CCA)", where the first word matters. So
-  "treated with" is quoted, and can make a conflict. The cure is to list `TTX = tetrodotoxin`: in
-  "long form (LF)", listed words that spell the acronym win over any longer run that isn't listed.
-  So list a whole term, since `CCA = carcinoma` would hide "cervical" as well.
-- "hearing aid" and "hearing AIDS" pass for one meaning, though both are quoted.
-- An undefined IV isn't checked, since it's taken for a numeral, as II to XII all are, unless
-  they're on the list.
-- A report that's saved in the folder as `.txt` or `.md` is read as a draft, so save it elsewhere.
+### An unexplained acronym can still exit with 0
+- **A code fence that's never closed hides every later heading,** with no warning. A divider such as
+  `~~~~~~~~` opens one, and so do three backticks inside a comment. The hidden sections then borrow
+  the definitions above them, or are skipped along with the section above.
+- **A commented-out heading still starts a section.** With `--skip References`, a `# References` line
+  inside a comment skips the live text after it.
+- **Some drafts go unread.** A plan.tex, plan.Rmd, plan.docm or plan.pages in the folder is only named
+  on standard error, and an outdated plan.txt passes for the export of plan.docx. An empty draft has
+  "no problems". A file that you name by itself is one section, unless it ends in .md or .markdown.
+- **Words can spell an acronym by chance,** so read the glossary. "Paula Ivanova (PI)" passes for a
+  definition of PI, and "MS (Methods)" for one of MS. If the acronym is on the list of terms, such a
+  definition is off-list.
+- **Some text that a reviewer won't read still explains.** A definition counts if it's `~~struck
+  out~~`, in YAML front matter or in a `[//]: # (…)` comment.
+- **Markup can hide a use.** There's no acronym in `NSF&nbsp;award` or `R\&D`. A subscript isn't part
+  of its word, so "project manager (PM)" explains PM₂.₅.
+- **An undefined numeral from II to XII isn't checked,** unless it's on the list of terms. So "We give
+  IV fluids" passes, and the report doesn't mention IV.
+- **An acronym that's only in titles of capitals is just named as not checked,** as in "## CRISPR".
+  After a blank line, "(1) PCR", "◦ ELISA", "> PCR" and a row of capitals and figures with tabs between
+  them are taken for titles too.
+
+### A sound draft can still fail
+- **Only the last `--familiar` or `--terms` counts,** with no warning, so keep each list in one file.
+- **A listed wording with parentheses or a symbol in it defines nothing,** as with "poly(ethylene
+  glycol) (PEG)" or "50% inhibitory concentration (IC50)". Put such an acronym on the familiar list.
+- **A mark before the parenthesis loses the definition,** as in "Research Electronic Data Capture®
+  (REDCap)". So does a footnote's `[^1]`, or a thin space.
+- **Some long forms have to be on the list of terms.** Spelling finds nothing in "Clinical Global
+  Impression (CGI-I)" or "tumor necrosis factor-alpha (TNF-α)". It never takes one word in capitals
+  for a long form either, in "TUBERCULOSIS (TB)" any more than in "NIMH (NIH)".
+- **The word before a long form can be taken into it.** Spelling takes the longest run of words, since
+  it can't tell "treated with tetrodotoxin (TTX)" from "cervical carcinoma (CCA)", where the first word
+  matters. So "treated with" is quoted, and can make a conflict. The cure is to list
+  `TTX = tetrodotoxin`. List a whole term, since `CCA = carcinoma` would hide "cervical" as well.
+- **Small differences make a conflict,** unless both wordings are on one line of the list. That goes
+  for "non-governmental" and "nongovernmental", "Alzheimer's" and "Alzheimer", "mosquito" and
+  "mosquitoes", and a word with and without the ligature ﬁ. It also goes for two versions, such as
+  "Patient Health Questionnaire-9" and "Patient Health Questionnaire-2".
+- **A report that's saved in the folder** as `.txt` or `.md` is read as a draft, so save it elsewhere.
+
+### A conflict can be missed
+Case and plurals are ignored, so "hearing aid" and "hearing AIDS" pass for one meaning, though both are
+quoted.
 
 ## Speed
 On four cores, 100,000 drafts (1.7 GB, already in the system's cache) take about 0.6 s and 41 MB,
