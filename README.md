@@ -203,94 +203,89 @@ ordinary prose, but ten to twenty times for a draft of nothing but line breaks, 
 acronyms. After that, about five bytes are kept for each acronym in each section, and the report is
 written in pieces.
 
-## What's proved and what's tested
-The proofs start from the words, sections and definitions that were found in a draft. Finding those is
-only tested. Each step below is proved by itself, for runs that don't panic. That the steps are joined
-up rightly is mostly only tested, including that the command line's options reach them and that
-every draft is read.
+## What's proved and what's only tested
+A proof holds for every input, unless the program panics, while a test only tries some. `stet prove`
+checks the proofs, and `stet test --scripts` runs the tests.
 
-### Proved
-- **Names.** Each word that's taken for an acronym is counted under its own name, without a plural's s.
-- **Counts and first positions.** In a checked section, each acronym has the count and the first use
-  that a plain count of the words gives. For the glossary, the last step is proved: the processor's
-  cores share out the drafts, and it has the sum of their counts and the earliest of their first uses.
-  That each core's count covers all its sections just once, skipped ones included, is only tested.
-- **Explained before use.** A section explains an acronym just if a definition was found at its first
-  use there. If not, it defines it later just if any other was found in the section.
-- **Storage.** A section's counts, first positions and definitions are unchanged by being compressed
-  until the report is written.
-- **Problems,** for each acronym in a checked section:
-  - One that was read from the familiar list is never flagged as undefined or used early.
-  - Any other in the glossary is flagged just if it isn't explained at its first use. It's "used
-    early" if the section defines it later, and otherwise "undefined".
-  - It's conflicting just if it has two or more meanings in the glossary, and single-use just if
-    it's in the glossary and the section uses it once.
-  - It's off-list if it's on the list of terms and the section defines it by words that aren't
-    listed. One that isn't on the list never is. That listed words are never called off-list is only
-    tested.
-- **The glossary** has every acronym that's defined. It also has each that a checked section uses,
-  if that's on the list of terms, or is outside a title and isn't a numeral. It has none that's neither
-  defined nor used in a checked section. Which uses are in titles or skipped sections, and which words
-  are numerals, is only tested.
-- **Skipping.** A section is skipped just if a NAME that isn't empty is its draft's path, or its title
-  apart from case. Every other is checked. Skipping a section leaves nothing to flag or quote. The line
-  "skipped" is written for it, and for no other section. That nothing else is written under it is only
-  tested.
-- **Quotes.** Each is a byte-for-byte copy of the text that was matched, stays with its own acronym,
-  and is printed unchanged.
-- **Meanings.** Every wording that was found is put under a meaning. Two only share one if they're
-  the same apart from one word's plural ending, or if each agrees in that way with a wording on the
-  same line of the list of terms. That word is the one before the first "of", or else the last.
-  Reducing a definition to its wording, which drops case and punctuation, is only tested.
-- **The report.** The glossary is printed, and so is the text for every group of drafts that a core
-  hands in. Every problem is counted, and a line is written for it that starts with the problem and
-  its acronym. That the printed text keeps all those lines is only tested.
-- **The exit code** after a report is 0 if nothing was counted as undefined, used early, conflicting
-  or off-list, and otherwise 1. It's at least 2 if an error stopped the check.
-- **Unreadable input.** No report is printed unless reading succeeded, and reading fails if a core
-  hands in an error, as it does for any draft that it couldn't read. No draft or list with a zero
-  byte, as UTF-16 has, is accepted, and no draft with a CR that no LF follows. If the check is given a
-  list of terms, there's only a report if that was read and parsed. A subfolder that can't be listed
-  fails the first, quick listing. The slower one that then takes over is only tested.
+No rule below is proved all the way from your files to the printed report. Two things are only tested,
+and every rule depends on them:
+- **Finding things in a draft.** The proofs start from the acronyms, sections, titles, comments and
+  definitions that were found there.
+- **How the proved pieces fit together.** That's mostly only tested, including that your options
+  reach them, and that every draft is read just once.
 
-### Checked as it runs
-The program panics unless it has met the acronyms in the order of their first use, everything that it
-stores belongs to a section, and every definition is of an acronym that its section uses.
+### You're told if a section uses an acronym before explaining it
+It's proved that an acronym in the glossary, unless it's familiar, is flagged in a checked section just
+if no definition was found at its first use there. It's "used early" if one was found later in that
+section, and otherwise "undefined".
 
-### Only tested
-- **The scan:** the SIMD masks, which words are acronyms, where each starts, and its line and column.
-  These are compared with a plain scan on generated text, and counts and first positions also on a
-  14 MB folder, through the built program. That only UTF-8 is accepted is compared with the standard
-  library's check.
-- **Sections, titles and comments,** and which words fall in each, are tested by examples and
-  generated drafts, as is that a comment defines nothing, and that no definition crosses the end of a
-  heading.
-- **Finding a definition,** telling it from a remark, and the ends of its quote are tested by
-  examples. Letter matching is compared with trying every way in turn, on short phrases. What may
-  define PI or a numeral is tested by examples too. That one acronym alone explains no other, unless
-  it's listed, is tested on generated words. A version's numeral is compared with a number in its
-  place, in every form.
-- **Wordings:** how case and punctuation are ignored, the list of plural endings, and that two
-  wordings of one meaning aren't called a conflict.
-- **Skipping:** how case is ignored, that the command line's names and each draft's path reach the
-  check, the last line's count, and the "Not checked" line are tested by examples. So is which of an
-  acronym's uses are put down to skipped sections. All but the command line are also compared with a
-  plain, slower version of the checker, on generated drafts.
-- **Finding the acronyms in the familiar list** is tested by examples.
-- **Parsing the list of terms,** and which of its lines are bad, are tested by examples. That one
-  line's wordings are joined is tested on generated lists.
-- **Finding listed words** beside their acronym, and so that the list alone explains nothing, is tested
-  by examples, and compared with trying every run of words in every form, on generated drafts.
-  Compounds, and wordings that end with a full stop or a possessive, have only examples. So has the
-  rule that a wording on the list doesn't tie two others together. That listed words which spell
-  their acronym win over a longer run is tested on generated phrases, and in that comparison.
-- **The steps together, and the rest of the report's text:** its numbers, places, headings and order,
-  and which section a line is under. The whole report is compared with a plain version's, on the
-  sample and on generated drafts, with and without a list of terms. That also shows that a definition
-  that's remembered, for speed, gives what matching it again would. The two versions share the rules
-  that match a definition and that compare meanings.
-- **Which files are drafts,** links, and the slower listing that's used after an error are tested by
-  examples, and which documents stop the check also by generated folders. One test fails each call
-  to the disk in turn, and expects the whole report or none.
-- **That each draft goes to one core, and each core's result is kept.** The built program has to give
-  the same report for 3,000 drafts on one, two, four and seven cores.
+It's also proved that the glossary has every acronym that's defined, and each that a checked section
+uses, if that's on the list of terms, or is outside a title and isn't a numeral. It has none that's
+neither defined nor used in a checked section.
+
+What counts as an acronym, a numeral, a title or a definition is only tested. So it's only tested that
+a remark, a comment, another acronym alone or the list of terms alone explains nothing, and that no
+definition crosses the end of a heading.
+
+### A familiar acronym is never flagged as undefined or used early
+This is proved for each acronym that was read from the familiar list. Finding the acronyms in that
+list is only tested.
+
+### Every definition is quoted exactly
+It's proved that each quote is a byte-for-byte copy of the text that was matched, stays with its own
+acronym, and is printed unchanged. Where a quote starts and ends is only tested.
+
+### Different meanings are never merged
+It's proved that every wording that was found is put under a meaning. Two only share one if they're the
+same apart from one word's plural ending, or if each agrees in that way with a wording on the same line
+of the list of terms. An acronym is flagged as conflicting just if it has two or more meanings.
+
+Dropping case and punctuation to get a wording is only tested, as is the list of plural endings. So is
+the opposite rule, that two wordings of one meaning aren't called a conflict.
+
+### A definition that isn't on your list of terms is flagged
+It's proved that an acronym on the list is off-list in a checked section that was found to define it
+by unlisted words, and that one which isn't on the list never is. Reading the list's lines is only
+tested, and so is the opposite rule, that listed words are never called off-list.
+
+### Counts and first positions are those of a plain scan
+It's proved that each word that's taken for an acronym is counted under its own name, without a
+plural's s. In a checked section, each acronym gets the count and the first use that a plain count of
+those words gives. One in the glossary is flagged as single-use just if that count is 1.
+
+The glossary's totals over the whole proposal, skipped sections included, are only tested, apart from
+the last step of adding them up. So are line and column numbers.
+
+### Only the sections that you name are skipped
+It's proved that a section is skipped just if a NAME that isn't empty is its draft's path, or its
+title apart from case, and that every other is checked. A skipped section leaves nothing to flag or
+quote. The line "skipped" is written for it, and for no other section.
+
+How case is ignored is only tested, and so is that nothing else is written under a skipped section.
+
+### A draft that can't be read never passes for a clean one
+It's proved that no report is printed if reading a draft failed, or if the list of terms that the check
+was given wasn't read and parsed. No draft or list with a zero byte, as UTF-16 has, is accepted, and no
+draft with a CR that no LF follows.
+
+Finding the drafts is mostly only tested. That includes links, subfolders that can't be listed, and
+documents with no export. It's also only tested that a draft which isn't UTF-8 is refused.
+
+### The report and the exit code show every problem
+It's proved that the glossary is printed, that every problem is counted, and that a line is written for
+it which starts with the problem and its acronym. After a report, the exit code is 0 if nothing was
+counted as undefined, used early, conflicting or off-list, and otherwise 1. It's at least 2 if an error
+stopped the check.
+
+That the printed text keeps all those lines is only tested. So is the rest of that text: its numbers,
+places, headings and order, and which section a line is under.
+
+### How the rest is tested
+Besides examples, the tests compare the whole report with that of a plain, slow version of the checker,
+on generated drafts, with and without `--terms` and `--skip`. The two share the rules that match a
+definition by spelling and that compare meanings, so those have tests of their own. Listed words in a
+compound, and listed wordings that end with a full stop or a possessive, aren't in that comparison.
+
+One test fails each call to the disk in turn, and expects the whole report or none. The built program
+has to match a plain scan of a 14 MB folder, and give the same report for 3,000 drafts on one, two,
+four and seven cores.
